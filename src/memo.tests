@@ -1,0 +1,18 @@
+test "it agrees with the built-in Map" (writes: List<(u8, Int)>) {
+  var memo = Memo.new(0), model = Map<u64, Int>()
+  for (byte, value) in writes {
+    memo.put(u64(byte) + 1, value)
+    model[u64(byte) + 1] = value
+  }
+
+  expect memo.size == model.size
+  for key in 0..=256 { expect memo.get(u64(key)) == model.get(u64(key)) }
+}
+
+test "nothing is lost as it grows" {
+  var memo = Memo.new(0)
+  for n in 1..=5000 { memo.put(u64(n) << 40, n) }
+  for n in 1..=5000 {
+    expect memo.get(u64(n) << 40) == n and memo.get(u64(n)) is none
+  }
+}
