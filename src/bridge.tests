@@ -1,0 +1,41 @@
+// Carries games between the real code and the plain model.
+import ./dyadic
+import ./forms { Value }
+import ./games { Games, Options }
+import ./plain_games { Plain }
+
+pub fn game_of(edit games: Games, left: [Value], right: [Value]) -> Value {
+  var options = Options.new()
+  for option in left { games.offer_left(edit options, option) }
+  for option in right { games.offer_right(edit options, option) }
+  games.reduce(options)
+}
+
+// Returns the value of each of the model's games.
+pub fn values_of(edit games: Games, plain: Plain) -> List<Value> {
+  var values = List<Value>()
+  for node in plain.nodes {
+    value = game_of(edit games, node.left.map(i => values[i]), node.right.map(i => values[i]))
+    values.push(value)
+  }
+
+  values
+}
+
+// Adds a value to the model, option by option, just as it's stored.
+pub fn spelled_out(edit plain: Plain, games: Games, value: Value) -> Int {
+  var done = Map<Value, Int>()
+  spell_out(edit plain, games, value, edit done)
+}
+
+fn spell_out(edit plain: Plain, games: Games, value: Value, edit done: Map<Value, Int>) -> Int {
+  if value.is_number() { return plain.number(value.left_stop(), dyadic.one) }
+  if done.get(value) is some(game) { return game }
+  left = games.forms.left(value.form)
+    .map(option => spell_out(edit plain, games, option.shifted(value.ceiling), edit done))
+  right = games.forms.right(value.form)
+    .map(option => spell_out(edit plain, games, option.shifted(value.ceiling), edit done))
+  game = plain.game(left, right)
+  done[value] = game
+  game
+}

@@ -1,0 +1,101 @@
+// How canonical values are stored.
+//
+// Adding a number to a game that isn't one just adds it to each option. So {3|1} and {1|-1} have
+// the same form, which is stored once, and a value is a form and a place on the number line.
+import ./dyadic { Dyadic }
+import ./memo { Memo }
+
+pub type FormId = u32
+
+// All numbers have this form, and it has no options.
+pub const number_form: FormId = 0
+
+// A game in canonical form. Two values from the same Forms are equal games just when they're `==`.
+//
+// `floor` and `ceiling` are the tightest bounds on the game, in half units. An even bound, 2x, is
+// the number x itself. An odd one is just beside x: a ceiling of 2x + 1 says that the game is less
+// than every number above x, though it isn't at most x. So * has the bounds -1 and 1.
+pub data Value { floor: Int, ceiling: Int, form: FormId }
+
+pub const zero = Value { floor: 0, ceiling: 0, form: number_form }
+
+pub fn number(x: Dyadic) -> Value { Value { floor: 2 * x, ceiling: 2 * x, form: number_form } }
+
+pub inline fn Value.is_number(self) -> Bool { @form == number_form }
+
+// The number that play comes to if Left moves first, and both stop as soon as they reach one.
+pub fn Value.left_stop(self) -> Dyadic { @ceiling.floor_div(2) }
+
+// The same, if Right moves first.
+pub fn Value.right_stop(self) -> Dyadic { @floor.ceil_div(2) }
+
+pub inline fn Value.shifted(self, half_units: Int) -> Value {
+  Value { floor: @floor + half_units, ceiling: @ceiling + half_units, form: @form }
+}
+
+// A form's left options are options[start..middle], and its right ones are options[middle..end].
+data Form { start: Size, middle: Size, end: Size }
+
+pub type Forms { forms: List<Form>, options: List<Value>, by_hash: Memo<FormId> }
+
+pub fn Forms.new() -> Forms {
+  Forms {
+    forms: [Form { start: 0, middle: 0, end: 0 }],
+    options: [],
+    by_hash: Memo.new(number_form),
+  }
+}
+
+pub fn Forms.count(self) -> Size { @forms.size }
+
+// A form's options are measured from the ceiling of the value that has it. So shift each by that.
+pub inline fn Forms.left(self, form: FormId) -> [Value] {
+  @options[@forms[form].start..@forms[form].middle]
+}
+
+pub inline fn Forms.right(self, form: FormId) -> [Value] {
+  @options[@forms[form].middle..@forms[form].end]
+}
+
+// Returns the value with these options, storing its form if it's new. The options have to be the
+// canonical ones of a game that isn't a number. They're left sorted and shifted, as they're stored.
+pub fn Forms.store(edit self, edit left: [Value], edit right: [Value]) -> Value {
+  (floor, ceiling) = bounds(left, right)
+  for edit option in left { option = option.shifted(-ceiling) }
+  for edit option in right { option = option.shifted(-ceiling) }
+  left.sort_by(option => (-option.ceiling, option.form))
+  right.sort_by(option => (option.floor, option.form))
+
+  // Keys are odd, so never 0. If two forms have the same hash, the later takes the next key.
+  var key = hash_all(hash_all(1, left) +% 1, right) | 1
+  while @by_hash.get(key) is some(form) {
+    if @left(form) == left and @right(form) == right { return Value { floor, ceiling, form } }
+    key = key +% 2
+  }
+
+  form = FormId(@forms.size)
+  start = @options.size
+  @options.extend(left)
+  @options.extend(right)
+  @forms.push(Form { start, middle: start + left.size, end: @options.size })
+  @by_hash.put(key, form)
+  Value { floor, ceiling, form }
+}
+
+// Returns the floor and the ceiling of a game with these options, if it isn't a number. A number is
+// at least the game just when no left option is at least that number, and likewise for Right.
+pub fn bounds(left: [Value], right: [Value]) -> (Int, Int) {
+  var ceiling = -2 * dyadic.max_units, floor = 2 * dyadic.max_units
+  for option in left { ceiling = max(ceiling, option.floor + 1) }
+  for option in right { floor = min(floor, option.ceiling - 1) }
+  (floor, ceiling)
+}
+
+fn hash_all(seed: u64, values: [Value]) -> u64 {
+  var hash = seed
+  for value in values {
+    hash = memo.hash(memo.hash(hash ^ u64.wrap(value.ceiling)) ^ value.form)
+  }
+
+  hash
+}

@@ -1,0 +1,109 @@
+// Reduces games to their canonical values.
+import ./dyadic
+import ./forms { Forms, Value }
+import ./order { Order }
+
+// A value needs a denominator that's larger than `dyadic.one`.
+pub data TooFine {}
+
+// The options of a game that's being put together. None is dominated by another of its player's.
+pub type Options { left: List<Value> = [], right: List<Value> = [] }
+
+pub fn Options.new() -> Options { Options {} }
+
+// All the values that have been met so far.
+pub type Games { pub readonly forms: Forms, pub readonly order: Order }
+
+pub fn Games.new() -> Games { Games { forms: Forms.new(), order: Order.new() } }
+
+pub inline fn Games.is_at_most(edit self, a: Value, b: Value) -> Bool {
+  @order.is_at_most(@forms, a, b)
+}
+
+// Gives Left another option, unless there's one as good. Those that it dominates are dropped.
+pub fn Games.offer_left(edit self, edit options: Options, option: Value) {
+  if @order.has_at_least(@forms, options.left, 0, option) { return }
+  options.left.retain(other => not @is_at_most(other, option))
+  options.left.push(option)
+}
+
+pub fn Games.offer_right(edit self, edit options: Options, option: Value) {
+  if @order.has_at_most(@forms, options.right, 0, option) { return }
+  options.right.retain(other => not @is_at_most(option, other))
+  options.right.push(option)
+}
+
+// Returns the value of the game that has these options.
+pub fn Games.reduce(edit self, take options: Options) -> Value {
+  (floor, ceiling) = forms.bounds(options.left, options.right)
+
+  // If there's room for a number between the two players' options, the game is the simplest such.
+  if ceiling <= floor {
+    low = ceiling.ceil_div(2)
+    high = floor.floor_div(2)
+    if low > high { fail TooFine {} }
+    return forms.number(dyadic.simplest(low, high))
+  }
+
+  game = Draft { floor, ceiling, options }
+  var canonical = Options {}
+  for option in game.options.left { @bypass_left(game, option, edit canonical) }
+  for option in game.options.right { @bypass_right(game, option, edit canonical) }
+  @forms.store(edit canonical.left, edit canonical.right)
+}
+
+// A game that isn't a number, and may still have reversible options.
+type Draft { floor: Int, ceiling: Int, options: Options }
+
+// A left option is reversible if Right has an answer to it that's at most the game itself. It's
+// then replaced by Left's options after that answer. If the answer is a number, those would be
+// dominated, so it does no harm that a number's options aren't stored.
+fn Games.bypass_left(edit self, game: Draft, option: Value, edit canonical: Options) {
+  for i in 0..@forms.right(option.form).size {
+    answer = @forms.right(option.form)[i].shifted(option.ceiling)
+    if not is_at_most_draft(edit @order, @forms, answer, game) { continue }
+    for k in 0..@forms.left(answer.form).size {
+      @bypass_left(game, @forms.left(answer.form)[k].shifted(answer.ceiling), edit canonical)
+    }
+
+    return
+  }
+
+  @offer_left(edit canonical, option)
+}
+
+fn Games.bypass_right(edit self, game: Draft, option: Value, edit canonical: Options) {
+  for i in 0..@forms.left(option.form).size {
+    answer = @forms.left(option.form)[i].shifted(option.ceiling)
+    if not is_at_least_draft(edit @order, @forms, answer, game) { continue }
+    for k in 0..@forms.right(answer.form).size {
+      @bypass_right(game, @forms.right(answer.form)[k].shifted(answer.ceiling), edit canonical)
+    }
+
+    return
+  }
+
+  @offer_right(edit canonical, option)
+}
+
+fn is_at_most_draft(edit order: Order, forms: Forms, value: Value, game: Draft) -> Bool {
+  if value.ceiling > game.ceiling or value.floor > game.floor { return false }
+  if value.ceiling <= game.floor { return true }
+  if order.has_at_most(forms, game.options.right, 0, value) { return false }
+  for option in forms.left(value.form) {
+    if is_at_least_draft(edit order, forms, option.shifted(value.ceiling), game) { return false }
+  }
+
+  true
+}
+
+fn is_at_least_draft(edit order: Order, forms: Forms, value: Value, game: Draft) -> Bool {
+  if value.ceiling < game.ceiling or value.floor < game.floor { return false }
+  if value.floor >= game.ceiling { return true }
+  if order.has_at_least(forms, game.options.left, 0, value) { return false }
+  for option in forms.right(value.form) {
+    if is_at_most_draft(edit order, forms, option.shifted(value.ceiling), game) { return false }
+  }
+
+  true
+}

@@ -1,0 +1,64 @@
+import ./bridge { game_of, spelled_out, values_of }
+import ./dyadic { one }
+import ./forms { number, zero }
+import ./plain_games { Plain }
+
+test "a game with room between its options is a number" {
+  var games = Games.new()
+  star = game_of(edit games, [zero], [zero])
+  expect not star.is_number()
+  expect game_of(edit games, [], []) == zero
+  expect game_of(edit games, [star], [star]) == zero
+  expect game_of(edit games, [number(2 * one)], []) == number(3 * one)
+  expect game_of(edit games, [zero], [number(one)]) == number(one / 2)
+}
+
+test "games that differ by a number share one form" {
+  var games = Games.new()
+  low = game_of(edit games, [number(one)], [number(-one)])
+  high = game_of(edit games, [number(3 * one)], [number(one)])
+  expect low.form == high.form and games.forms.count() == 2
+  expect high.left_stop() == 3 * one and high.right_stop() == one
+}
+
+test "a fraction that's too fine is refused, and not rounded" {
+  var games = Games.new(), half = number(one)
+  for _ in 0..dyadic.fraction_bits { half = game_of(edit games, [zero], [half]) }
+  expect half == number(1)
+  expect game_of(edit games, [zero], [half]) fails TooFine {}
+}
+
+test "the games born by day two have 22 values" {
+  var games = Games.new(), values = Set<Value>()
+  day_one = [zero, number(one), number(-one), game_of(edit games, [zero], [zero])]
+  subsets = List.filled_by(
+    16,
+    bits => [0, 1, 2, 3].filter(i => ((bits >> i) & 1) == 1).map(i => day_one[i]),
+  )
+  for left in subsets {
+    for right in subsets { values.add(game_of(edit games, left, right)) }
+  }
+
+  expect values.size == 22
+}
+
+test "values compare as their games do, and equal games have the same one" (seed: u64) {
+  var plain = Plain.random(seed, 40), games = Games.new()
+  values = values_of(edit games, plain)
+  for a, first in values {
+    for b, second in values {
+      expect games.is_at_most(first, second) == plain.is_at_most(a, b)
+      expect (first == second) == plain.is_equal(a, b)
+    }
+  }
+}
+
+test "a value equals its game, and has no dominated or reversible option" (seed: u64) {
+  var plain = Plain.random(seed, 40), games = Games.new()
+  values = values_of(edit games, plain)
+  for game, value in values {
+    canonical = spelled_out(edit plain, games, value)
+    expect plain.is_equal(game, canonical)
+    expect plain.is_simplest(canonical)
+  }
+}
