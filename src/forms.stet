@@ -57,6 +57,14 @@ pub inline fn Forms.right(self, form: FormId) -> [Value] {
   @options[@forms[form].middle..@forms[form].end]
 }
 
+pub inline fn Forms.left_option(self, value: Value, index: Int) -> Value {
+  @left(value.form)[index].shifted(value.ceiling)
+}
+
+pub inline fn Forms.right_option(self, value: Value, index: Int) -> Value {
+  @right(value.form)[index].shifted(value.ceiling)
+}
+
 // Returns the value with these options, storing its form if it's new. The options have to be the
 // canonical ones of a game that isn't a number. They're left sorted and shifted, as they're stored.
 pub fn Forms.store(edit self, edit left: [Value], edit right: [Value]) -> Value {

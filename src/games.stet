@@ -1,6 +1,7 @@
-// Reduces games to their canonical values.
+// Reduces games to their canonical values, and adds and negates those.
 import ./dyadic
-import ./forms { Forms, Value }
+import ./forms { FormId, Forms, Value }
+import ./memo { Memo }
 import ./order { Order }
 
 // A value needs a denominator that's larger than `dyadic.one`.
@@ -12,9 +13,16 @@ pub type Options { left: List<Value> = [], right: List<Value> = [] }
 pub fn Options.new() -> Options { Options {} }
 
 // All the values that have been met so far.
-pub type Games { pub readonly forms: Forms, pub readonly order: Order }
+pub type Games {
+  pub readonly forms: Forms,
+  pub readonly order: Order,
+  sums: Memo<Value>,        // by a pair of forms, and measured from the sum of the two ceilings
+  negatives: List<FormId>,  // by form, with number_form for those that aren't known yet
+}
 
-pub fn Games.new() -> Games { Games { forms: Forms.new(), order: Order.new() } }
+pub fn Games.new() -> Games {
+  Games { forms: Forms.new(), order: Order.new(), sums: Memo.new(forms.zero), negatives: [] }
+}
 
 pub inline fn Games.is_at_most(edit self, a: Value, b: Value) -> Bool {
   @order.is_at_most(@forms, a, b)
@@ -52,6 +60,56 @@ pub fn Games.reduce(edit self, take options: Options) -> Value {
   @forms.store(edit canonical.left, edit canonical.right)
 }
 
+// Returns the value of two games that are played side by side.
+pub inline fn Games.sum(edit self, a: Value, b: Value) -> Value {
+  if a.is_number() { return b.shifted(a.ceiling) }
+  if b.is_number() { return a.shifted(b.ceiling) }
+  @sum_of_forms(a, b)
+}
+
+fn Games.sum_of_forms(edit self, a: Value, b: Value) -> Value {
+  pair = (u64(min(a.form, b.form)) << 32) | max(a.form, b.form)
+  shift = a.ceiling + b.ceiling
+  if @sums.get(pair) is some(known) { return known.shifted(shift) }
+
+  var options = Options {}
+  for (moved, other) in [(a, b), (b, a)] {
+    for i in 0..@forms.left(moved.form).size {
+      after = @sum(@forms.left_option(moved, i), other)
+      @offer_left(edit options, after)
+    }
+
+    for i in 0..@forms.right(moved.form).size {
+      after = @sum(@forms.right_option(moved, i), other)
+      @offer_right(edit options, after)
+    }
+  }
+
+  total = @reduce(options)
+  @sums.put(pair, total.shifted(-shift))
+  total
+}
+
+// Returns the value of the same game with the players' roles swapped.
+pub inline fn Games.negative(edit self, value: Value) -> Value {
+  form = if value.is_number() { forms.number_form } else { @negative_form(value) }
+  Value { floor: -value.ceiling, ceiling: -value.floor, form }
+}
+
+fn Games.negative_form(edit self, value: Value) -> FormId {
+  if @negatives.get(value.form) is some(known) and known != forms.number_form { return known }
+
+  // The mirror image of a canonical form is canonical already.
+  var left = List<Value>(), right = List<Value>()
+  for i in 0..@forms.right(value.form).size { left.push(@negative(@forms.right_option(value, i))) }
+  for i in 0..@forms.left(value.form).size { right.push(@negative(@forms.left_option(value, i))) }
+  form = @forms.store(edit left, edit right).form
+  @negatives.grow_to(@forms.count(), forms.number_form)
+  @negatives[value.form] = form
+  @negatives[form] = value.form
+  form
+}
+
 // A game that isn't a number, and may still have reversible options.
 type Draft { floor: Int, ceiling: Int, options: Options }
 
@@ -60,10 +118,10 @@ type Draft { floor: Int, ceiling: Int, options: Options }
 // dominated, so it does no harm that a number's options aren't stored.
 fn Games.bypass_left(edit self, game: Draft, option: Value, edit canonical: Options) {
   for i in 0..@forms.right(option.form).size {
-    answer = @forms.right(option.form)[i].shifted(option.ceiling)
+    answer = @forms.right_option(option, i)
     if not is_at_most_draft(edit @order, @forms, answer, game) { continue }
     for k in 0..@forms.left(answer.form).size {
-      @bypass_left(game, @forms.left(answer.form)[k].shifted(answer.ceiling), edit canonical)
+      @bypass_left(game, @forms.left_option(answer, k), edit canonical)
     }
 
     return
@@ -74,10 +132,10 @@ fn Games.bypass_left(edit self, game: Draft, option: Value, edit canonical: Opti
 
 fn Games.bypass_right(edit self, game: Draft, option: Value, edit canonical: Options) {
   for i in 0..@forms.left(option.form).size {
-    answer = @forms.left(option.form)[i].shifted(option.ceiling)
+    answer = @forms.left_option(option, i)
     if not is_at_least_draft(edit @order, @forms, answer, game) { continue }
     for k in 0..@forms.right(answer.form).size {
-      @bypass_right(game, @forms.right(answer.form)[k].shifted(answer.ceiling), edit canonical)
+      @bypass_right(game, @forms.right_option(answer, k), edit canonical)
     }
 
     return

@@ -62,3 +62,22 @@ test "a value equals its game, and has no dominated or reversible option" (seed:
     expect plain.is_simplest(canonical)
   }
 }
+
+test "the sum of two values is the value of the two games side by side" (seed: u64) {
+  var plain = Plain.random(seed, 16), games = Games.new(), sums = List<(Int, Int, Int)>()
+  for a in 0..16 {
+    for b in 0..16 { sums.push((a, b, plain.sum(a, b))) }
+  }
+
+  values = values_of(edit games, plain)
+  for (a, b, both) in sums { expect games.sum(values[a], values[b]) == values[both] }
+}
+
+test "swapping the players negates a value, and the two add up to zero" (seed: u64) {
+  plain = Plain.random(seed, 30)
+  var games = Games.new()
+  values = values_of(edit games, plain)
+  negatives = values.map(value => games.negative(value))
+  expect negatives == values_of(edit games, plain.swapped())
+  for i, value in values { expect games.sum(value, negatives[i]) == zero }
+}

@@ -4,9 +4,13 @@ import random
 
 pub data Node { left: List<Int>, right: List<Int> }
 
-pub type Plain { pub readonly nodes: List<Node>, known: Map<(Int, Int), Bool> }
+pub type Plain {
+  pub readonly nodes: List<Node>,
+  known: Map<(Int, Int), Bool>,
+  sums: Map<(Int, Int), Int>,
+}
 
-pub fn Plain.new() -> Plain { Plain { nodes: [], known: Map() } }
+pub fn Plain.new() -> Plain { Plain { nodes: [], known: Map(), sums: Map() } }
 
 pub fn Plain.game(edit self, take left: List<Int>, take right: List<Int>) -> Int {
   @nodes.push(Node { left, right })
@@ -23,6 +27,22 @@ pub fn Plain.is_at_most(edit self, a: Int, b: Int) -> Bool {
 }
 
 pub fn Plain.is_equal(edit self, a: Int, b: Int) -> Bool { @is_at_most(a, b) and @is_at_most(b, a) }
+
+// A move in a sum is a move in either of its parts.
+pub fn Plain.sum(edit self, a: Int, b: Int) -> Int {
+  if @sums.get((a, b)) is some(game) { return game }
+  (first, second) = (copy @nodes[a], copy @nodes[b])
+  left = first.left.map(option => @sum(option, b)) + second.left.map(option => @sum(a, option))
+  right = first.right.map(option => @sum(option, b)) + second.right.map(option => @sum(a, option))
+  game = @game(left, right)
+  @sums[(a, b)] = game
+  game
+}
+
+// The same games, with the players' roles swapped in all of them.
+pub fn Plain.swapped(self) -> Plain {
+  Plain { ..Plain.new(), nodes: @nodes.map(node => Node { left: node.right, right: node.left }) }
+}
 
 // The number numerator / denominator, by Conway's construction.
 pub fn Plain.number(edit self, numerator: Int, denominator: Int) -> Int {
