@@ -1,8 +1,21 @@
-// Carries games between the real code and the plain model.
+// Carries games and boards between the real code and the plain models.
 import ./dyadic
 import ./forms { Value }
 import ./games { Games, Options }
+import ./grid { Grid }
+import ./plain_boards { Cells, Setup }
 import ./plain_games { Plain }
+import ./tiles { Rules, Square, Tile }
+
+pub fn grid_of(setup: Setup) -> Grid { Grid.parse(setup.board.replace("/", "\n")) }
+
+pub fn rules_of(setup: Setup) -> Rules {
+  Rules.new(setup.left.map(tile => Tile.parse(tile)), setup.right.map(tile => Tile.parse(tile)))
+}
+
+pub fn cells_at(corner: Square, squares: [Square]) -> Cells {
+  squares.map(square => (corner.row + square.row, corner.column + square.column))
+}
 
 pub fn game_of(edit games: Games, left: [Value], right: [Value]) -> Value {
   var options = Options.new()

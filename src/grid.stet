@@ -1,0 +1,169 @@
+// A bitboard of any size, and the flood fill that splits it into islands.
+import ./dyadic
+import ./tiles { Rules, Square, Tile, step_across, step_down }
+
+// With no more squares than this, every value's whole part fits in a Dyadic.
+pub const max_squares = dyadic.max_whole
+
+// A set of squares, which are usually the free ones. A square is bit number row * width + column.
+pub type Grid { pub readonly width: Size, pub readonly height: Size, words: List<u64> }
+
+// A part of a board that no tile can reach into from outside. Its grid is cropped to fit it.
+pub data Island { corner: Square, grid: Grid }
+
+pub type BadBoard = too_large | unknown_symbol(Square)
+
+pub fn Grid.blank(width: Size, height: Size) -> Grid {
+  Grid { width, height, words: List.filled((width * height).ceil_div(64), u64(0)) }
+}
+
+// Reads a drawing in which a period is a free square. A letter, a # or a space is one that isn't.
+pub fn Grid.parse(drawing: [u8]) -> Grid {
+  lines = drawing.trim_end().split('\n').map(line => line.trim_end())
+  width = lines.map(line => line.size).max() else 0
+  if i128(width) * lines.size > max_squares { fail BadBoard.too_large }
+
+  var grid = Grid.blank(width, lines.size)
+  for row, line in lines {
+    for column, symbol in line {
+      if symbol == '.' {
+        grid.add(Square { row, column })
+      } else if not (symbol.is_letter() or symbol is '#' | ' ') {
+        fail BadBoard.unknown_symbol(Square { row, column })
+      }
+    }
+  }
+
+  grid
+}
+
+// Returns a line for each row, in the form that `parse` reads.
+pub fn Grid.drawing(self) -> List<Text> {
+  List.filled_by(@height, row => {
+    var line = ""
+    for column in 0..@width {
+      line.push(if @has(Square { row, column }) { '.' } else { '#' })
+    }
+
+    line
+  })
+}
+
+inline fn Grid.index_of(self, square: Square) -> Int { square.row * @width + square.column }
+
+inline fn Grid.covers(self, square: Square) -> Bool {
+  0 <= square.row < @height and 0 <= square.column < @width
+}
+
+// A square that's off the board isn't in the set.
+pub inline fn Grid.has(self, square: Square) -> Bool {
+  if not @covers(square) { return false }
+  index = @index_of(square)
+  ((@words[index >> 6] >> (index & 63)) & 1) == 1
+}
+
+pub inline fn Grid.add(edit self, square: Square) {
+  require @covers(square)
+
+  index = @index_of(square)
+  @words[index >> 6] |= u64(1) << (index & 63)
+}
+
+inline fn Grid.remove(edit self, square: Square) {
+  require @covers(square)
+
+  index = @index_of(square)
+  @words[index >> 6] &= ~(u64(1) << (index & 63))
+}
+
+pub fn Grid.count(self) -> Int { @words.sum(word => word.count_ones()) }
+
+// Returns the squares in reading order.
+pub fn Grid.squares(self) -> List<Square> {
+  var squares = List<Square>()
+  for at, word in @words {
+    var remaining = word
+    while remaining != 0 {
+      index = 64 * at + remaining.trailing_zeros()
+      squares.push(Square { row: index / @width, column: index % @width })
+      remaining &= remaining - 1
+    }
+  }
+
+  squares
+}
+
+// Returns the corner of the tile's frame, for each place where the tile can be laid.
+pub fn Grid.places(self, tile: Tile) -> List<Square> {
+  lead = tile.squares[0]
+  var corners = List<Square>()
+  for free in @squares() {
+    corner = Square { row: free.row - lead.row, column: free.column - lead.column }
+    if tile.squares[1..].all(square => @has(corner.plus(square))) { corners.push(corner) }
+  }
+
+  corners
+}
+
+// Returns what's still free once the tile has been laid in one of its `places`.
+pub fn Grid.after(self, tile: Tile, corner: Square) -> Grid {
+  var rest = copy self
+  for square in tile.squares { rest.remove(corner.plus(square)) }
+  rest
+}
+
+// Returns the islands, in reading order of their first squares. The flood only passes between two
+// squares if some move would cover both, so it leaves out those that no move can use.
+pub fn Grid.islands(self, rules: Rules) -> List<Island> {
+  var usable = Grid.blank(@width, @height), across = copy usable, down = copy usable
+  for player in tiles.Player.all {
+    for tile in rules.tiles(player) {
+      for corner in @places(tile) {
+        for square in tile.squares { usable.add(corner.plus(square)) }
+        for square in tile.joined_across { across.add(corner.plus(square)) }
+        for square in tile.joined_down { down.add(corner.plus(square)) }
+      }
+    }
+  }
+
+  var islands = List<Island>()
+  for seed in usable.squares() {
+    if usable.has(seed) {
+      islands.push(cropped(flood(edit usable, across, down, seed)))
+    }
+  }
+
+  islands
+}
+
+// Takes the seed out of `dry`, with all that's joined to it, and returns those squares.
+fn flood(edit dry: Grid, across: Grid, down: Grid, seed: Square) -> List<Square> {
+  var wet: List<Square> = [seed], done = 0
+  dry.remove(seed)
+  while done < wet.size {
+    square = wet[done]
+    done += 1
+    before = Square { ..square, column: square.column - 1 }
+    above = Square { ..square, row: square.row - 1 }
+    for (neighbor, is_joined) in [
+      (square.plus(step_across), across.has(square)),
+      (square.plus(step_down), down.has(square)),
+      (before, across.has(before)),
+      (above, down.has(above)),
+    ] {
+      if is_joined and dry.has(neighbor) {
+        dry.remove(neighbor)
+        wet.push(neighbor)
+      }
+    }
+  }
+
+  wet
+}
+
+fn cropped(squares: [Square]) -> Island {
+  frame = tiles.frame_of(squares)
+  var grid = Grid.blank(frame.width, frame.height)
+  for square in squares { grid.add(frame.inside(square)) }
+  Island { corner: frame.corner, grid }
+}

@@ -1,0 +1,48 @@
+import ./bridge { cells_at, grid_of, rules_of }
+import ./plain_boards { Cells, Setup, domineering, moves, random_setup }
+
+fn islands_of(setup: Setup) -> List<Text> {
+  grid_of(setup).islands(rules_of(setup)).map(island => island.grid.drawing().join("/"))
+}
+
+test "letters, spaces and the ends of short lines aren't free" {
+  expect Grid.parse(".L.\r\n .\n\n#.\n\n").drawing() == [".#.", "#.#", "###", "#.#"]
+  expect Grid.parse("").count() == 0
+}
+
+test "a bad drawing is refused" {
+  expect Grid.parse("..\n.?") fails :unknown_symbol(Square { row: 1, column: 1 })
+  expect Grid.parse(".".repeat(1001) + "\n.".repeat(999)) fails :too_large
+  expect Grid.parse(".".repeat(1000) + "\n.".repeat(999)).count() == 1999
+}
+
+test "an island doesn't wrap around the edge, or reach across a corner" {
+  expect islands_of(domineering("##../..##/##.#")) == ["..", ".."]
+}
+
+test "squares that touch are apart if no tile can cover both" {
+  expect islands_of(Setup { board: "..##/....", left: ["xx/xx"], right: ["xxxxx"] }) == ["../.."]
+  expect islands_of(Setup { board: "../..", left: ["x"], right: ["xx"] }) == ["..", ".."]
+}
+
+test "a tile's places are just the legal ones" (seed: u64) {
+  setup = random_setup(seed, 13, 11, 70)
+  for drawing in setup.left + setup.right {
+    tile = Tile.parse(drawing)
+    found = grid_of(setup).places(tile).map(corner => cells_at(corner, tile.squares))
+    expect found == moves(setup.free(), [drawing])
+  }
+}
+
+test "the islands are the groups of moves that overlap" (seed: u64) {
+  setup = random_setup(seed, 13, 11, 50)
+  var groups = List<Cells>()
+  for move in moves(setup.free(), setup.left + setup.right) {
+    touched = groups.filter(group => move.any(cell => group.has(cell)))
+    groups.retain(group => not touched.has(group))
+    groups.push(Set.of(touched.flatten() + move).keys().sorted())
+  }
+
+  islands = grid_of(setup).islands(rules_of(setup))
+  expect islands.map(island => cells_at(island.corner, island.grid.squares())) == groups.sorted()
+}

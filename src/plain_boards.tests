@@ -1,0 +1,90 @@
+// The game as it's played, on a whole board, for tests to compare with. It has no bitboards,
+// islands or values, and it reads the drawings for itself.
+import random
+
+// A list of (row, column), in reading order.
+pub type Cells = List<(Int, Int)>
+
+// The drawings of a board, with a slash between its rows, and of each player's tiles.
+pub data Setup { board: Text, left: List<Text>, right: List<Text> }
+
+pub fn domineering(board: Str) -> Setup { Setup { board, left: ["x/x"], right: ["xx"] } }
+
+pub fn Setup.swapped(self) -> Setup { Setup { board: @board, left: @right, right: @left } }
+
+pub fn Setup.free(self) -> Cells { cells_of(@board, '.') }
+
+fn cells_of(drawing: Str, wanted: u8) -> Cells {
+  var cells = Cells()
+  for row, line in drawing.split('/').list() {
+    for column, symbol in line.bytes {
+      if symbol == wanted { cells.push((row, column)) }
+    }
+  }
+
+  cells
+}
+
+// Returns the cells that each legal move covers.
+pub fn moves(free: Cells, tiles: [Text]) -> List<Cells> {
+  var found = List<Cells>()
+  for drawing in tiles {
+    tile = cells_of(drawing, 'x')
+    for (row, column) in free {
+      laid = tile.map(((r, c)) => (row + r - tile[0].0, column + c - tile[0].1))
+      if laid.all(cell => free.has(cell)) { found.push_unique(laid) }
+    }
+  }
+
+  found
+}
+
+// Each pair is Left's tiles and Right's, with a space between a player's tiles. They include games
+// with every kind of symmetry and with none, and a player who has no move or the same as the other.
+const pairs: List<(Text, Text)> = [
+  ("x/x", "xx"),
+  ("x/x/x", "xx"),
+  ("x/x/x", "xxx"),
+  ("xx x/x", "xx x/x"),
+  ("xx/xx", "xx x/x"),
+  ("xx/x.", ".x/xx"),
+  ("xx/x.", "xx/.x"),
+  ("xx/x.", "x./xx"),
+  ("xx/x.", "xx"),
+  ("x", "xx/x."),
+  (".xx/xx.", "x./xx/.x"),
+  (".xx/xx.", "x/x"),
+  ("xxx/.x.", "x/x"),
+  ("x./xx/x.", "xx"),
+  (".x/xx xx/x.", "xx/.x x./xx"),
+  ("xx/.x", "xx x/x"),
+  ("xxx/x..", "x/x xx"),
+  ("x/x", "xx/x. xxx"),
+  ("xxx/x.. ..x/xxx", "xx/.x/.x x./x./xx"),
+  ("xxx/x..", "xx/x./x."),
+  ("xxx/x..", ".x/.x/xx"),
+  ("xx", "xxxxxxxxx"),
+]
+
+// Returns a board with `free` free squares, most of them next to another, and any pair of tiles.
+pub fn random_setup(seed: u64, width: Int, height: Int, free: Int) -> Setup {
+  var rng = random.new(seed), rows = List.filled(height, List.filled(width, u8('#')))
+  var row = rng.below(height), column = rng.below(width), made = 0
+  while made < free {
+    made += Int(rows[row][column] == '#')
+    rows[row][column] = '.'
+    step = 2 * rng.below(2) - 1
+    match rng.below(21) {
+      0 => (row, column) = (rng.below(height), rng.below(width))
+      1..=10 => row = (row + step).clamp(0, height - 1)
+      else => column = (column + step).clamp(0, width - 1)
+    }
+  }
+
+  (left, right) = pairs[rng.below(pairs.size)]
+  Setup {
+    board: rows.map(line => line.utf8_lossy()).join("/"),
+    left: left.words().map(word => copy word),
+    right: right.words().map(word => copy word),
+  }
+}
