@@ -1,6 +1,7 @@
 // The game as it's played, on a whole board, for tests to compare with. It has no bitboards,
 // islands or values, and it reads the drawings for itself.
 import random
+import ./plain_games { Plain }
 
 // A list of (row, column), in reading order.
 pub type Cells = List<(Int, Int)>
@@ -37,6 +38,23 @@ pub fn moves(free: Cells, tiles: [Text]) -> List<Cells> {
   }
 
   found
+}
+
+pub fn without(free: Cells, move: Cells) -> Cells { free.filter(cell => not move.has(cell)) }
+
+// Adds the board's whole game tree to the model, and returns its root.
+pub fn Setup.game_tree(self, edit plain: Plain) -> Int {
+  var done = Map<Cells, Int>()
+  @subtree(edit plain, @free(), edit done)
+}
+
+fn Setup.subtree(self, edit plain: Plain, free: Cells, edit done: Map<Cells, Int>) -> Int {
+  if done.get(free) is some(game) { return game }
+  left = moves(free, @left).map(move => @subtree(edit plain, without(free, move), edit done))
+  right = moves(free, @right).map(move => @subtree(edit plain, without(free, move), edit done))
+  game = plain.game(left, right)
+  done[free] = game
+  game
 }
 
 // Each pair is Left's tiles and Right's, with a space between a player's tiles. They include games

@@ -1,0 +1,59 @@
+import ./bridge { grid_of, rules_of, spelled_out }
+import ./notation { Writer }
+import ./plain_boards { Setup, domineering, random_setup }
+import ./plain_games { Plain }
+
+fn worth(setup: Setup) -> Text {
+  var solver = Solver.new(rules_of(setup))
+  value = solver.board_value(grid_of(setup))
+  var writer = Writer.new(solver.games.forms, 200)
+  writer.text(value)
+}
+
+fn rectangle(rows: Int, columns: Int) -> Text { List.filled(rows, ".".repeat(columns)).join("/") }
+
+// These are in Winning Ways, by Berlekamp, Conway and Guy.
+test "the published values of Domineering" {
+  expect worth(domineering("./.")) == "1" and worth(domineering(".....")) == "-2"
+  expect worth(domineering("../.#")) == "*" and worth(domineering(".#/.#/..")) == "1/2"
+  expect worth(domineering(rectangle(2, 2))) == `{1|-1}`
+  expect worth(domineering(rectangle(2, 3))) == `{2|-1/2}`
+  expect worth(domineering(rectangle(2, 4))) == `{{2|0}|0}`
+  expect worth(domineering(rectangle(2, 5))) == "1/2"
+  expect worth(domineering(rectangle(3, 3))) == `{1|-1}`
+  expect worth(domineering(rectangle(3, 4))) == "-3/2"
+}
+
+// When both lay dominoes along a strip, the game is Dawson's Kayles.
+test "the published nimbers of a strip" {
+  nimbers = [
+    "0", "0", "*", "*", "*2", "0", "*3", "*", "*", "0", "*3", "*3", "*2", "*2", "*4", "0", "*5",
+  ]
+  for length, nimber in nimbers {
+    expect worth(Setup { board: ".".repeat(length), left: ["xx"], right: ["xx"] }) == nimber
+  }
+}
+
+fn expect_value_of_whole_tree(setup: Setup) {
+  var solver = Solver.new(rules_of(setup)), plain = Plain.new()
+  value = solver.board_value(grid_of(setup))
+  canonical = spelled_out(edit plain, solver.games, value)
+  whole = setup.game_tree(edit plain)
+  expect plain.is_equal(canonical, whole) and plain.is_simplest(canonical)
+}
+
+test "a board's value equals its whole game tree" (seed: u64) {
+  expect_value_of_whole_tree(random_setup(seed, 5, 4, 11))
+}
+
+test "swapping the tiles negates the value" (seed: u64) {
+  setup = random_setup(seed, 5, 5, 14)
+  var solver = Solver.new(rules_of(setup)), swapped = Solver.new(rules_of(setup.swapped()))
+  value = solver.board_value(grid_of(setup))
+  negative = solver.games.negative(value)
+  other = swapped.board_value(grid_of(setup))
+  var plain = Plain.new()
+  first = spelled_out(edit plain, solver.games, negative)
+  second = spelled_out(edit plain, swapped.games, other)
+  expect plain.is_equal(first, second)
+}
