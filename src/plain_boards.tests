@@ -42,6 +42,22 @@ pub fn moves(free: Cells, tiles: [Text]) -> List<Cells> {
 
 pub fn without(free: Cells, move: Cells) -> Cells { free.filter(cell => not move.has(cell)) }
 
+// Returns the moves by which a player wins, by a direct search of the whole board.
+pub fn Setup.winning_moves(self, is_left: Bool) -> List<Cells> {
+  var known = Map<(Cells, Bool), Bool>()
+  moves(@free(), if is_left { @left } else { @right })
+    .filter(move => not @wins(without(@free(), move), not is_left, edit known))
+}
+
+// A player who is to move wins if some move leaves the other player losing.
+fn Setup.wins(self, free: Cells, is_left: Bool, edit known: Map<(Cells, Bool), Bool>) -> Bool {
+  if known.get((free, is_left)) is some(answer) { return answer }
+  answer = moves(free, if is_left { @left } else { @right })
+    .any(move => not @wins(without(free, move), not is_left, edit known))
+  known[(free, is_left)] = answer
+  answer
+}
+
 // Adds the board's whole game tree to the model, and returns its root.
 pub fn Setup.game_tree(self, edit plain: Plain) -> Int {
   var done = Map<Cells, Int>()

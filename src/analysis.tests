@@ -1,0 +1,52 @@
+import ./bridge { cells_at, grid_of, rules_of }
+import ./plain_boards { Cells, Setup, domineering, random_setup }
+
+fn analysis_of(setup: Setup) -> Analysis {
+  var solver = Solver.new(rules_of(setup))
+  analyze(edit solver, grid_of(setup))
+}
+
+fn advice(analysis: Analysis, player: Player) -> List<Cells> {
+  analysis.findings
+    .flat_map(finding => finding.winning_moves.filter(move => move.player == player))
+    .map(move => cells_at(Square { row: 0, column: 0 }, move.squares))
+    .sorted()
+}
+
+fn expect_same_as_direct_search(setup: Setup) {
+  analysis = analysis_of(setup)
+  left = setup.winning_moves(is_left: true).sorted()
+  right = setup.winning_moves(is_left: false).sorted()
+  expect advice(analysis, :left) == left and advice(analysis, :right) == right
+  expect (analysis.outcome is :left | :first) == not left.is_empty()
+  expect (analysis.outcome is :right | :first) == not right.is_empty()
+}
+
+test "each of the four outcomes" {
+  expect analysis_of(domineering("./.")).outcome == :left
+  expect analysis_of(domineering("..")).outcome == :right
+  expect analysis_of(domineering("../..")).outcome == :first
+  expect analysis_of(domineering("..#../..#..")).outcome == :second
+  expect analysis_of(domineering("#")).outcome == :second
+}
+
+test "the winner and the winning moves match a direct search" (seed: u64) {
+  expect_same_as_direct_search(random_setup(seed, 5, 5, 14))
+}
+
+test "and they do on a board of many islands" (seed: u64) {
+  parts = [0, 1, 2, 3].map(n => random_setup(seed +% u64(n), 3, 2, 4).board)
+  expect_same_as_direct_search(Setup { ..random_setup(seed, 1, 1, 1), board: parts.join("//") })
+}
+
+test "and on every Domineering board of 3 by 4" {
+  for bits in 0..4096 {
+    var board = ""
+    for i in 0..12 {
+      board.push(if ((bits >> i) & 1) == 1 { '.' } else { '#' })
+      if i % 4 == 3 { board.push('/') }
+    }
+
+    expect_same_as_direct_search(domineering(board))
+  }
+}
