@@ -1,0 +1,85 @@
+// Puts an analysis into words.
+import ./analysis { Analysis, Finding, Move }
+import ./dyadic
+import ./forms { Forms, Value }
+import ./grid { Island }
+import ./notation { Writer }
+import ./tiles { Player, Square }
+
+// A value that's longer than this is given a label.
+const value_width = 72
+
+// With `is_full`, it ends by spelling out every label.
+pub fn write<E>(analysis: Analysis, forms: Forms, is_full: Bool, print: fn(Str) fails E) {
+  var writer = Writer.new(forms, value_width)
+  for i, finding in analysis.findings {
+    print("Island {i + 1} is worth {worth(edit writer, finding.value)}")
+    for line in drawing(finding.island) { print("  {line}") }
+    print("")
+  }
+
+  print("The board is worth {worth(edit writer, analysis.total)}")
+  print(analysis.outcome.sentence)
+  for player in Player.all {
+    for line in advice(analysis.findings, player) { print(line) }
+  }
+
+  if not writer.has_labels() { return }
+  print("")
+  if not is_full {
+    return print("G1 and the like are values too long for a line. --full spells them out.")
+  }
+
+  while writer.next_definition() is some(line) { print(line) }
+}
+
+// A label says nothing of a value's size, so its stops are shown too.
+fn worth(edit writer: Writer, value: Value) -> Text {
+  text = writer.text(value)
+  if not text.starts_with("G") { return text }
+  left = dyadic.text(value.left_stop())
+  right = dyadic.text(value.right_stop())
+  "{text}, which stops at {left} if Left starts and at {right} if Right does"
+}
+
+fn advice(findings: [Finding], player: Player) -> List<Text> {
+  var lines = List<Text>()
+  for i, finding in findings {
+    moves = finding.winning_moves.filter(move => move.player == player)
+    if not moves.is_empty() {
+      lines.push("  in island {i + 1}: {moves.map(move_name).join(", ")}")
+    }
+  }
+
+  if lines.is_empty() {
+    return ["{player.title}, moving first, has no winning move."]
+  }
+
+  lines.insert(0, "{player.title}, moving first, wins by playing")
+  lines
+}
+
+fn drawing(island: Island) -> List<Text> {
+  Island { corner, grid } = island
+  margin = "{corner.row + grid.height}".size
+  cell = 1 + column_name(corner.column + grid.width - 1).size
+  heading = List.filled_by(grid.width, at => column_name(corner.column + at).pad_start(cell))
+  var lines: List<Text> = [" ".repeat(margin) + heading.join("")]
+  for row, symbols in grid.drawing() {
+    cells = symbols.bytes.map(symbol => "{Char(symbol)}".pad_start(cell))
+    lines.push("{corner.row + row + 1}".pad_start(margin) + cells.join(""))
+  }
+
+  lines
+}
+
+fn move_name(move: Move) -> Text { move.squares.map(square_name).join("-") }
+
+// The top left square is a1.
+pub fn square_name(square: Square) -> Text { "{column_name(square.column)}{square.row + 1}" }
+
+// Columns are named as in a spreadsheet, where aa follows z.
+fn column_name(column: Int) -> Text {
+  earlier = if column >= 26 { column_name(column / 26 - 1) } else { "" }
+  "{earlier}{Char('a' + u8(column % 26))}"
+}
