@@ -17,6 +17,15 @@ pub fn Grid.blank(width: Size, height: Size) -> Grid {
   Grid { width, height, words: List.filled((width * height).ceil_div(64), u64(0)) }
 }
 
+pub fn Grid.full(width: Size, height: Size) -> Grid {
+  var grid = Grid.blank(width, height)
+  for row in 0..height {
+    for column in 0..width { grid.add(Square { row, column }) }
+  }
+
+  grid
+}
+
 // Reads a drawing in which a period is a free square. A letter, a # or a space is one that isn't.
 pub fn Grid.parse(drawing: [u8]) -> Grid {
   lines = drawing.trim_end().split('\n').map(line => line.trim_end())
