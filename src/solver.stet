@@ -2,16 +2,35 @@
 import ./forms { Value }
 import ./games { Games, Options }
 import ./grid { Grid }
+import ./memo { Memo }
+import ./patch { Patch, Side, Stencil }
 import ./tiles { Player, Rules }
 
-// It remembers every island that it has solved.
-pub type Solver { pub readonly rules: Rules, pub games: Games, grids: Map<Grid, Value> }
+// What's known about the patches of one width.
+type Shelf { stencils: List<Stencil>, values: Memo<Value> }
 
-pub fn Solver.new(take rules: Rules) -> Solver {
-  Solver { rules, games: Games.new(), grids: Map() }
+// It remembers every island that it has solved.
+pub type Solver {
+  pub readonly rules: Rules,
+  pub games: Games,
+  shelves: List<Shelf>,     // by width - 1
+  grids: Map<Grid, Value>,  // the islands that don't fit in a patch
+  pending: List<Step> = [],
 }
 
-pub fn Solver.solved_count(self) -> Size { @grids.size }
+// The work that's left on the patches being solved, as a stack. Each move has a step for each of
+// the islands that it leaves, and then one to offer their sum to its player.
+type Step = add(Patch) | offer(Player)
+
+pub fn Solver.new(take rules: Rules) -> Solver {
+  shelves = List.filled_by(patch.max_squares, i => {
+    Shelf { stencils: patch.stencils(rules, Side(i + 1)), values: Memo.new(forms.zero) }
+  })
+
+  Solver { rules, games: Games.new(), shelves, grids: Map() }
+}
+
+pub fn Solver.solved_count(self) -> Int { @grids.size + @shelves.sum(shelf => shelf.values.size) }
 
 // Returns the value of any set of free squares.
 pub fn Solver.board_value(edit self, board: Grid) -> Value {
@@ -25,6 +44,7 @@ pub fn Solver.board_value(edit self, board: Grid) -> Value {
 }
 
 pub fn Solver.island_value(edit self, island: Grid) -> Value {
+  if Patch.of(island) is some(small) { return @patch_value(small) }
   if @grids.get(island) is some(known) { return known }
 
   var options = Options.new()
@@ -40,6 +60,49 @@ pub fn Solver.island_value(edit self, island: Grid) -> Value {
   value = @games.reduce(options)
   @grids[island] = value
   value
+}
+
+inline fn Solver.patch_value(edit self, island: Patch) -> Value {
+  @shelves[island.width - 1].values.get(island.cells) else @solve_patch(island)
+}
+
+fn Solver.solve_patch(edit self, island: Patch) -> Value {
+  start = @pending.size
+  plan(edit @pending, @shelves, island)
+
+  var options = Options.new(), after = forms.zero
+  for at in start..@pending.size {
+    match @pending[at] {
+      :add(part) => {
+        value = @patch_value(part)
+        after = @games.sum(after, value)
+      }
+      :offer(player) => {
+        @offer(edit options, player, after)
+        after = forms.zero
+      }
+    }
+  }
+
+  @pending.truncate(start)
+  value = @games.reduce(options)
+  @shelves[island.width - 1].values.put(island.cells, value)
+  value
+}
+
+// Every move is listed before any is looked up, so that the waits for memory overlap.
+fn plan(edit steps: List<Step>, shelves: [Shelf], island: Patch) {
+  stencils = shelves[island.width - 1].stencils
+  for stencil in stencils {
+    patch.each_bit(stencil.places(island.cells), corner => {
+      patch.each_island(island.cells ^ (stencil.shape << corner), island.width, stencils, part => {
+        shelves[part.width - 1].values.prefetch(part.cells)
+        steps.push(:add(part))
+      })
+
+      steps.push(:offer(stencil.player))
+    })
+  }
 }
 
 inline fn Solver.offer(edit self, edit options: Options, player: Player, option: Value) {

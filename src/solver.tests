@@ -57,3 +57,20 @@ test "swapping the tiles negates the value" (seed: u64) {
   second = spelled_out(edit plain, swapped.games, other)
   expect plain.is_equal(first, second)
 }
+
+type Branch = Int where 1 <= it <= 8
+
+table Extra | drawing: Str {
+  corner    | "xx/x."
+  bar       | "xxx"
+  domino    | "xx"
+}
+
+// Two long arms make a frame that's too large for a patch, until moves have shortened them.
+test "an island that doesn't fit in a word has the right value too" (branch: Branch, other: Extra) {
+  var rows = List.filled(9, ".")
+  rows[0] = ".".repeat(8)
+  rows[branch] = ".."
+  setup = Setup { ..domineering(rows.join("/")), left: ["x/x", other.drawing] }
+  expect_value_of_whole_tree(setup)
+}
