@@ -17,6 +17,8 @@ pub fn Patch.of(island: Grid) -> Patch? {
   Patch { cells: mask_of(island.squares(), width), width, height: Side(island.height) }
 }
 
+pub inline fn Patch.row(self, row: Int) -> u64 { (@cells >> (row * @width)) & row_mask(@width) }
+
 fn mask_of(squares: [Square], width: Side) -> u64 {
   var mask: u64 = 0
   for square in squares { mask |= u64(1) << (square.row * width + square.column) }
@@ -117,7 +119,7 @@ inline fn flood(seed: u64, across: u64, down: u64, width: Side) -> u64 {
 
 // These move every square by one row. They take two shifts, since a row can fill the word.
 inline fn raised(cells: u64, width: Side) -> u64 { (cells >> 1) >> (width - 1) }
-inline fn lowered(cells: u64, width: Side) -> u64 { (cells <<% 1) <<% (width - 1) }
+pub inline fn lowered(cells: u64, width: Side) -> u64 { (cells <<% 1) <<% (width - 1) }
 
 inline fn row_mask(width: Side) -> u64 { u64.max_value() >> (64 - width) }
 

@@ -4,6 +4,7 @@ import ./games { Games, Options }
 import ./grid { Grid }
 import ./memo { Memo }
 import ./patch { Patch, Side, Stencil }
+import ./symmetry { Standard, Symmetries }
 import ./tiles { Player, Rules }
 
 // What's known about the patches of one width.
@@ -13,6 +14,7 @@ type Shelf { stencils: List<Stencil>, values: Memo<Value> }
 pub type Solver {
   pub readonly rules: Rules,
   pub games: Games,
+  symmetries: Symmetries,
   shelves: List<Shelf>,     // by width - 1
   grids: Map<Grid, Value>,  // the islands that don't fit in a patch
   pending: List<Step> = [],
@@ -20,14 +22,15 @@ pub type Solver {
 
 // The work that's left on the patches being solved, as a stack. Each move has a step for each of
 // the islands that it leaves, and then one to offer their sum to its player.
-type Step = add(Patch) | offer(Player)
+type Step = add(Standard) | offer(Player)
 
 pub fn Solver.new(take rules: Rules) -> Solver {
   shelves = List.filled_by(patch.max_squares, i => {
     Shelf { stencils: patch.stencils(rules, Side(i + 1)), values: Memo.new(forms.zero) }
   })
 
-  Solver { rules, games: Games.new(), shelves, grids: Map() }
+  symmetries = Symmetries.of(rules)
+  Solver { rules, games: Games.new(), symmetries, shelves, grids: Map() }
 }
 
 pub fn Solver.solved_count(self) -> Int { @grids.size + @shelves.sum(shelf => shelf.values.size) }
@@ -44,7 +47,7 @@ pub fn Solver.board_value(edit self, board: Grid) -> Value {
 }
 
 pub fn Solver.island_value(edit self, island: Grid) -> Value {
-  if Patch.of(island) is some(small) { return @patch_value(small) }
+  if Patch.of(island) is some(small) { return @patch_value(@symmetries.standard(small)) }
   if @grids.get(island) is some(known) { return known }
 
   var options = Options.new()
@@ -62,13 +65,15 @@ pub fn Solver.island_value(edit self, island: Grid) -> Value {
   value
 }
 
-inline fn Solver.patch_value(edit self, island: Patch) -> Value {
-  @shelves[island.width - 1].values.get(island.cells) else @solve_patch(island)
+inline fn Solver.patch_value(edit self, standard: Standard) -> Value {
+  island = standard.patch
+  value = @shelves[island.width - 1].values.get(island.cells) else @solve_patch(island)
+  if standard.is_negated { @games.negative(value) } else { value }
 }
 
 fn Solver.solve_patch(edit self, island: Patch) -> Value {
   start = @pending.size
-  plan(edit @pending, @shelves, island)
+  plan(edit @pending, @shelves, @symmetries, island)
 
   var options = Options.new(), after = forms.zero
   for at in start..@pending.size {
@@ -91,13 +96,14 @@ fn Solver.solve_patch(edit self, island: Patch) -> Value {
 }
 
 // Every move is listed before any is looked up, so that the waits for memory overlap.
-fn plan(edit steps: List<Step>, shelves: [Shelf], island: Patch) {
+fn plan(edit steps: List<Step>, shelves: [Shelf], symmetries: Symmetries, island: Patch) {
   stencils = shelves[island.width - 1].stencils
   for stencil in stencils {
     patch.each_bit(stencil.places(island.cells), corner => {
       patch.each_island(island.cells ^ (stencil.shape << corner), island.width, stencils, part => {
-        shelves[part.width - 1].values.prefetch(part.cells)
-        steps.push(:add(part))
+        standard = symmetries.standard(part)
+        shelves[standard.patch.width - 1].values.prefetch(standard.patch.cells)
+        steps.push(:add(standard))
       })
 
       steps.push(:offer(stencil.player))

@@ -81,6 +81,9 @@ fn Tile.of(drawn: [Square]) -> Tile {
   }
 }
 
+// Returns the tile as a turn or a reflection leaves it.
+pub fn Tile.moved(self, image: fn(Square) -> Square) -> Tile { Tile.of(@squares.map(image)) }
+
 fn is_one_piece(squares: [Square]) -> Bool {
   var unreached = Set.of(squares[1..]), edge: List<Square> = [squares[0]]
   while edge.pop() is some(square) {
