@@ -32,7 +32,7 @@ fn Order.compare_options(edit self, forms: Forms, a: Value, b: Value) -> Bool {
 
   is_at_most = not @has_at_least(forms, forms.left(a.form), a.ceiling, b)
     and not @has_at_most(forms, forms.right(b.form), b.ceiling, a)
-  @make_room(forms)
+  @make_room()
   @slots[@slot_of(hash)] = Slot { forms: pair, answer: 2 * distance + Int(is_at_most) }
   is_at_most
 }
@@ -68,11 +68,11 @@ pub inline fn Order.has_at_most(
 
 inline fn Order.slot_of(self, hash: u64) -> Int { Int(hash & u64(@slots.size - 1)) }
 
-// The cache starts again at twice the size when it's been overwritten a few times, as long as it
-// stays in proportion to the forms that there are to compare.
-inline fn Order.make_room(edit self, forms: Forms) {
+// The cache starts again at twice the size once it has been overwritten twice. It has no ceiling,
+// since comparing large sums takes exponential time in a cache that's too small for them.
+inline fn Order.make_room(edit self) {
   @writes += 1
-  if @writes > 2 * @slots.size and @slots.size < 16 * forms.count() {
+  if @writes > 2 * @slots.size {
     @slots = List.filled(2 * @slots.size, Slot {})
     @writes = 0
   }
