@@ -1,7 +1,8 @@
 // Adds up a board's islands, to find who wins and by which moves.
-import ./forms { Value, zero }
+import ./forms { Value }
 import ./grid { Grid, Island }
 import ./solver { Solver }
+import ./sums { Search }
 import ./tiles { Player, Square }
 
 pub table Outcome | sentence: Str {
@@ -25,46 +26,43 @@ pub data Move { player: Player, squares: List<Square> }
 // A move wins if the player who makes it then wins the whole board.
 pub data Finding { island: Island, value: Value, winning_moves: List<Move> }
 
-pub data Analysis { findings: List<Finding>, total: Value, outcome: Outcome }
+// The board is worth the sum of the values in `total`.
+pub data Analysis { findings: List<Finding>, total: List<Value>, outcome: Outcome }
 
-pub fn analyze(edit solver: Solver, board: Grid) -> Analysis {
-  var findings = List<Finding>()
+// The total is left as several terms once adding an island takes more than `effort` comparisons.
+pub fn analyze(edit solver: Solver, board: Grid, effort: Int) -> Analysis {
+  var findings = List<Finding>(), search = Search.new()
   for island in take board.islands(solver.rules) {
     value = solver.island_value(island.grid)
     findings.push(Finding { island, value, winning_moves: [] })
   }
 
-  // The largest island goes last, so that the sum of the others is known too.
-  by_size = List.filled_by(findings.size, i => i).sorted_by(i => findings[i].island.grid.count())
-  var total = zero, others = zero
-  for i in by_size {
-    others = total
-    total = solver.games.sum(total, findings[i].value)
+  total = sums.add_up(edit solver.games, findings.map(finding => finding.value), effort)
+  for edit finding in findings {
+    finding.winning_moves = winning_moves(edit solver, edit search, finding, total)
   }
 
-  for i, edit finding in findings {
-    // Left wins by a move to `after` if after + total - value is at least zero. Subtracting the
-    // largest value is slow, so there the sum of the others stands in for total - value.
-    (debit, rest) = if i == by_size.last() { (zero, others) } else { (finding.value, total) }
-    finding.winning_moves = winning_moves(edit solver, finding.island, debit, rest)
-  }
-
-  outcome = outcome_of(solver.games.is_at_most(zero, total), solver.games.is_at_most(total, zero))
-  Analysis { findings, total, outcome }
+  is_at_least_zero = search.is_at_least_zero(edit solver.games, total)
+  is_at_most_zero = search.is_at_most_zero(edit solver.games, total)
+  Analysis { findings, total, outcome: outcome_of(is_at_least_zero, is_at_most_zero) }
 }
 
-// The rest of the board is worth `rest - debit`.
-fn winning_moves(edit solver: Solver, island: Island, debit: Value, rest: Value) -> List<Move> {
+fn winning_moves(
+  edit solver: Solver,
+  edit search: Search,
+  finding: Finding,
+  total: [Value],
+) -> List<Move> {
+  Finding { island, value, .. } = finding
   var moves = List<Move>()
   for player in Player.all {
     for tile in copy solver.rules.tiles(player) {
       for corner in island.grid.places(tile) {
-        after = solver.board_value(island.grid.after(tile, corner))
-        minus_after = solver.games.negative(after)
-        loss = solver.games.sum(debit, minus_after)
+        remainder = solver.board_value(island.grid.after(tile, corner))
+        after = sums.exchanged(edit solver.games, total, value, remainder)
         wins = match player {
-          :left => solver.games.is_at_most(loss, rest)
-          :right => solver.games.is_at_most(rest, loss)
+          :left => search.is_at_least_zero(edit solver.games, after)
+          :right => search.is_at_most_zero(edit solver.games, after)
         }
 
         if not wins { continue }

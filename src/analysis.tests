@@ -1,9 +1,9 @@
 import ./bridge { cells_at, grid_of, rules_of }
 import ./plain_boards { Cells, Setup, domineering, random_setup }
 
-fn analysis_of(setup: Setup) -> Analysis {
+fn analysis_of(setup: Setup, effort: Int = 1_000_000) -> Analysis {
   var solver = Solver.new(rules_of(setup))
-  analyze(edit solver, grid_of(setup))
+  analyze(edit solver, grid_of(setup), effort)
 }
 
 fn advice(analysis: Analysis, player: Player) -> List<Cells> {
@@ -14,12 +14,15 @@ fn advice(analysis: Analysis, player: Player) -> List<Cells> {
 }
 
 fn expect_same_as_direct_search(setup: Setup) {
-  analysis = analysis_of(setup)
   left = setup.winning_moves(is_left: true).sorted()
   right = setup.winning_moves(is_left: false).sorted()
-  expect advice(analysis, :left) == left and advice(analysis, :right) == right
-  expect (analysis.outcome is :left | :first) == not left.is_empty()
-  expect (analysis.outcome is :right | :first) == not right.is_empty()
+
+  // With no effort allowed, the total is left in as many terms as it can be.
+  for analysis in [analysis_of(setup), analysis_of(setup, effort: 0)] {
+    expect advice(analysis, :left) == left and advice(analysis, :right) == right
+    expect (analysis.outcome is :left | :first) == not left.is_empty()
+    expect (analysis.outcome is :right | :first) == not right.is_empty()
+  }
 }
 
 test "each of the four outcomes" {
@@ -49,4 +52,10 @@ test "and on every Domineering board of 3 by 4" {
 
     expect_same_as_direct_search(domineering(board))
   }
+}
+
+test "and on a board whose total is left in several terms" {
+  setup = domineering("..#...#..#../..#...#.##../#########/...#..../.#.#.##.")
+  expect analysis_of(setup, effort: 0).total.size > 1
+  expect_same_as_direct_search(setup)
 }

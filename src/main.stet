@@ -16,12 +16,13 @@ import ./tiles { Rules, Tile }
 // a free square and # for a taken one. Draw a tile with x for a square, . for a gap and / between
 // rows, as in xx/x.
 data Options {
-  file: cli.FileOrDash?,  // the board, if it isn't on standard input
-  empty: Text?,           // use an empty board of this size, such as 4x5
-  left: List<Text>,       // a tile that Left may lay (x/x if there's none)
-  right: List<Text>,      // a tile that Right may lay (xx if there's none)
-  full: Bool,             // spell out the values that are too long for a line
-  stats: Bool,            // say on standard error how much work it took
+  file: cli.FileOrDash?,     // the board, if it isn't on standard input
+  empty: Text?,              // use an empty board of this size, such as 4x5
+  left: List<Text>,          // a tile that Left may lay (x/x if there's none)
+  right: List<Text>,         // a tile that Right may lay (xx if there's none)
+  full: Bool,                // spell out the values that are too long for a line
+  effort: Size = 1_000_000,  // split the total if an addition takes more comparisons
+  stats: Bool,               // say on standard error how much work it took
 } where file is none or empty is none, "give either a FILE or --empty"
 
 Options is cli.Cli {
@@ -82,7 +83,7 @@ fn run(options: Options) {
     Rules.new(read_tiles("--left", options.left, "x/x"), read_tiles("--right", options.right, "xx"))
   board = if options.empty is some(size) { empty_board(size) } else { read_board(options.file) }
   var solver = Solver.new(rules)
-  found = analysis.analyze(edit solver, board) catch games.TooFine(_) {
+  found = analysis.analyze(edit solver, board, options.effort) catch games.TooFine(_) {
     fail Failure.unsolved("a value needs a denominator above 2^{dyadic.fraction_bits}")
   }
 

@@ -62,6 +62,14 @@ test "the options choose the board and the tiles" with scenarios {
   })
 }
 
+test "a total that takes too much effort is left in several terms" with scenarios {
+  input = "..#...#....\n..#...#...."
+  with_tool(() => {
+    expect run_command("--effort 0", input: input).stdout
+      .contains(`worth {{3|1}|{1/2|-3/2}} + {{2|0}|0}`)
+  })
+}
+
 test "bad input is refused" with scenarios {
   too_large = refusal("a board can have at most 1,000,000 squares")
   with_tool(() => {

@@ -18,7 +18,13 @@ pub fn write<E>(analysis: Analysis, forms: Forms, is_full: Bool, print: fn(Str) 
     print("")
   }
 
-  print("The board is worth {worth(edit writer, analysis.total)}")
+  total = if analysis.total is [only] {
+    worth(edit writer, only)
+  } else {
+    analysis.total.map(term => writer.text(term)).join(" + ")
+  }
+
+  print("The board is worth {total}")
   print(analysis.outcome.sentence)
   for player in Player.all {
     for line in advice(analysis.findings, player) { print(line) }

@@ -5,7 +5,7 @@ import ./solver { Solver }
 fn report_on(board: Str, is_full: Bool = false) -> List<Text> {
   setup = domineering(board)
   var solver = Solver.new(rules_of(setup)), lines = List<Text>()
-  found = analysis.analyze(edit solver, grid_of(setup))
+  found = analysis.analyze(edit solver, grid_of(setup), effort: 1_000_000)
   write(found, solver.games.forms, is_full, line => lines.push(line))
   lines
 }
