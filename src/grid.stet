@@ -87,30 +87,37 @@ inline fn Grid.remove(edit self, square: Square) {
 
 pub fn Grid.count(self) -> Int { @words.sum(word => word.count_ones()) }
 
-// Returns the squares in reading order.
-pub fn Grid.squares(self) -> List<Square> {
-  var squares = List<Square>()
+// Visits the squares in reading order.
+inline fn Grid.each_square<E>(self, visit: fn(Square) fails E) {
   for at, word in @words {
     var remaining = word
     while remaining != 0 {
       index = 64 * at + remaining.trailing_zeros()
-      squares.push(Square { row: index / @width, column: index % @width })
+      visit(Square { row: index / @width, column: index % @width })
       remaining &= remaining - 1
     }
   }
+}
 
+pub fn Grid.squares(self) -> List<Square> {
+  var squares = List<Square>()
+  @each_square(square => squares.push(square))
   squares
 }
 
-// Returns the corner of the tile's frame, for each place where the tile can be laid.
-pub fn Grid.places(self, tile: Tile) -> List<Square> {
+// Visits the corner of the tile's frame, for each place where the tile can be laid. It makes no
+// list, since a deep search would hold one for every move in the game.
+pub inline fn Grid.each_place<E>(self, tile: Tile, visit: fn(Square) fails E) {
   lead = tile.squares[0]
-  var corners = List<Square>()
-  for free in @squares() {
+  @each_square(free => {
     corner = Square { row: free.row - lead.row, column: free.column - lead.column }
-    if tile.squares[1..].all(square => @has(corner.plus(square))) { corners.push(corner) }
-  }
+    if tile.squares[1..].all(square => @has(corner.plus(square))) { visit(corner) }
+  })
+}
 
+pub fn Grid.places(self, tile: Tile) -> List<Square> {
+  var corners = List<Square>()
+  @each_place(tile, corner => corners.push(corner))
   corners
 }
 
@@ -127,11 +134,11 @@ pub fn Grid.islands(self, rules: Rules) -> List<Island> {
   var usable = Grid.blank(@width, @height), across = copy usable, down = copy usable
   for player in tiles.Player.all {
     for tile in rules.tiles(player) {
-      for corner in @places(tile) {
+      @each_place(tile, corner => {
         for square in tile.squares { usable.add(corner.plus(square)) }
         for square in tile.joined_across { across.add(corner.plus(square)) }
         for square in tile.joined_down { down.add(corner.plus(square)) }
-      }
+      })
     }
   }
 

@@ -83,8 +83,11 @@ fn run(options: Options) {
     Rules.new(read_tiles("--left", options.left, "x/x"), read_tiles("--right", options.right, "xx"))
   board = if options.empty is some(size) { empty_board(size) } else { read_board(options.file) }
   var solver = Solver.new(rules)
-  found = analysis.analyze(edit solver, board, options.effort) catch games.TooFine(_) {
-    fail Failure.unsolved("a value needs a denominator above 2^{dyadic.fraction_bits}")
+  found = analysis.analyze(edit solver, board, options.effort) catch e {
+    fail Failure.unsolved(match e {
+      games.TooFine(_) => "a value needs a denominator above 2^{dyadic.fraction_bits}"
+      TooDeep(_) => "an island is too large to solve"
+    })
   }
 
   io.with_stdout(add => {

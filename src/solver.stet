@@ -47,16 +47,19 @@ pub fn Solver.board_value(edit self, board: Grid) -> Value {
 }
 
 pub fn Solver.island_value(edit self, island: Grid) -> Value {
+  // This keeps the search within the stack. It takes a level for each move in the game.
+  max_depth 4096
+
   if Patch.of(island) is some(small) { return @patch_value(@symmetries.standard(small)) }
   if @grids.get(island) is some(known) { return known }
 
   var options = Options.new()
   for player in Player.all {
     for tile in copy @rules.tiles(player) {
-      for corner in island.places(tile) {
+      island.each_place(tile, corner => {
         after = @board_value(island.after(tile, corner))
         @offer(edit options, player, after)
-      }
+      })
     }
   }
 

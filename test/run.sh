@@ -23,6 +23,30 @@ expect_exit 0 "$PROGRAM" board
 expect_text out 'The board is worth {3/2|-1/2}'
 expect_text out 'Whoever moves first wins.'
 
+# Tens of millions of comparisons. Whoever lays their dominoes along the longer side wins.
+expect_exit 0 "$PROGRAM" --empty 4x8
+expect_text out 'Right wins, whoever moves first.'
+
+# A strip that's too long for one word.
+expect_exit 0 "$PROGRAM" --empty 1x201
+expect_text out 'The board is worth -100'
+
+# The largest board, as 333 rows of 250 islands. Each is {2|-1/2}, and two of those make 3/2.
+awk 'BEGIN {
+  for (i = 0; i < 250; i++) { free = free "...#"; wall = wall "####" }
+  for (row = 0; row < 1000; row++) print (row % 3 == 0 ? wall : free)
+}' > largest
+expect_exit 0 "$PROGRAM" largest
+expect_text out 'Island 83250 is worth {2|-1/2}'
+expect_text out 'The board is worth 124875/2'
+
+echo . >> largest
+expect_exit 2 "$PROGRAM" largest
+expect_text err 'at most 1,000,000 squares'
+
+expect_exit 1 "$PROGRAM" --empty 1x9000
+expect_text err 'an island is too large to solve'
+
 expect_exit 2 "$PROGRAM" missing
 expect_text err 'no such file or folder'
 
