@@ -105,8 +105,19 @@ pub inline fn each_island(cells: u64, width: Side, stencils: [Stencil], visit: f
 // Returns all that the seed is joined to. `across` has the squares that are joined to the next one,
 // and `down` those that are joined to the one below.
 inline fn flood(seed: u64, across: u64, down: u64, width: Side) -> u64 {
+  // The flood covers the seed, and never stops between two squares that are joined.
+  claim (result & seed) == seed
+  claim every at in 0..63 {
+    if has(across, at) { has(result, at) == has(result, at + 1) }
+  } by bits
+
+  claim (lowered(result & down, width) & ~result) == 0
+  claim (raised(result, width) & down & ~result) == 0
+
   var wet = seed
   loop {
+    invariant (wet & seed) == seed
+
     spread = wet
       | ((wet & across) <<% 1)
       | ((wet >> 1) & across)
@@ -118,8 +129,17 @@ inline fn flood(seed: u64, across: u64, down: u64, width: Side) -> u64 {
 }
 
 // These move every square by one row. They take two shifts, since a row can fill the word.
-inline fn raised(cells: u64, width: Side) -> u64 { (cells >> 1) >> (width - 1) }
-pub inline fn lowered(cells: u64, width: Side) -> u64 { (cells <<% 1) <<% (width - 1) }
+inline fn raised(cells: u64, width: Side) -> u64 {
+  claim every at in 0..64 { has(result, at) == has(cells, at + width) } by bits
+
+  (cells >> 1) >> (width - 1)
+}
+
+pub inline fn lowered(cells: u64, width: Side) -> u64 {
+  claim every at in 0..64 { has(result, at) == has(cells, at - width) } by bits
+
+  (cells <<% 1) <<% (width - 1)
+}
 
 inline fn row_mask(width: Side) -> u64 { u64.max_value() >> (64 - width) }
 
@@ -144,3 +164,5 @@ inline fn cropped(island: u64, width: Side) -> Patch {
 
   Patch { cells, width: narrow, height: Side(height) }
 }
+
+spec fn has(cells: u64, at: Int) -> Bool { 0 <= at < 64 and ((cells >> at) & 1) == 1 }
