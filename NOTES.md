@@ -4,6 +4,8 @@
 SPEC.md is a short brief. These are the readings that were chosen where it's silent.
 - **Which tiles?** Any that are one piece, and a player may have several. They're laid as drawn, and never turned. With none given, the game is Domineering.
 - **What's an island?** Two free squares are in the same island if a chain of overlapping moves joins them. So squares that touch can be in different islands, and a square that no tile can cover is in none.
+- **Must the total be one canonical value?** Each island's always is. The total's can take minutes when the winner takes a moment, so it's left as an exact sum of several values once one addition passes `--effort` comparisons.
+- **How large?** The spec gives no limits, but fixed-point numbers and the stack need the three below. Passing one is an error, never a wrong answer.
 
 ## Rules that must always hold
 1. The winner that's announced is the one that a direct search of the whole board finds.
@@ -12,3 +14,13 @@ SPEC.md is a short brief. These are the readings that were chosen where it's sil
 4. A number is an exact fraction with a power of two below the line. Nothing is ever rounded.
 5. Swapping the players' tiles negates every value.
 6. Splitting a board loses no move and invents none: each move lies within exactly one island.
+
+## Other rules
+- A board has at most 1,000,000 squares, counted as its rows times its longest row.
+- A board isn't solved if some position in it needs a denominator above 2^40, or if an island's search goes more than 4,096 moves deep.
+- Squares are named as in a spreadsheet: a1 is at the top left, and column aa follows z.
+- Islands are numbered in reading order of their first squares.
+- Short rows end in taken squares. A board with no moves is worth 0, and has no islands.
+- A player who has no winning move is given no advice.
+- A value of more than 72 characters gets a label, and is shown with its stops: the numbers that best play reaches when Left starts and when Right does.
+- Nothing is printed until the whole board is solved. If the output can't be written, the exit code is 3.

@@ -27,6 +27,10 @@ expect_text out 'Whoever moves first wins.'
 expect_exit 0 "$PROGRAM" --empty 4x8
 expect_text out 'Right wins, whoever moves first.'
 
+# A late game with 25 islands. The canonical form of its total takes minutes to find, and agrees.
+expect_exit 0 "$PROGRAM" "$(dirname "$0")/late.txt"
+expect_text out 'Right wins, whoever moves first.'
+
 # A strip that's too long for one word.
 expect_exit 0 "$PROGRAM" --empty 1x201
 expect_text out 'The board is worth -100'

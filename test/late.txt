@@ -1,0 +1,25 @@
+.##.....##.#.##...##...#.
+..##.#####.##......##..#.
+..#..#.#....#.#..###.####
+..#####..###..#..###.....
+...##.#....#..######.#.##
+##...##.####..####...#.##
+##.#..#####..####.######.
+...#..#....###..#...##...
+#.....##.##..#####...####
+#####..####.#.##..##.####
+.###..####.####...###.##.
+.#.#####.###.#.##...#....
+.#..###....###.##..#...#.
+.##.##.....#.......#...#.
+.###.#.##.##.#..##..###.#
+.###.####..###.....#..#.#
+..##.##..####.##.###.####
+........##.##..##.....##.
+#..###....##.##..##..#...
+##############....##.#...
+##.....##.........###..##
+#...##..##...##.###..##..
+#.#.##..####.#####..#....
+#.#..####....#.###..###.#
+#......####....#...##...#
