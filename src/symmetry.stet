@@ -3,7 +3,6 @@
 // If reflecting the tiles gives each player the same set, a reflected island has the same value. If
 // it gives each player the other's set, as a quarter turn does in Domineering, the value is
 // negated.
-import arrays
 import ./patch { Patch }
 import ./tiles { Rules, Square, Tile }
 
@@ -14,12 +13,18 @@ type Effect = keeps | negates | changes
 pub type Symmetries { upright: [Effect; 4], transposed: [Effect; 4], can_transpose: Bool }
 
 pub fn Symmetries.of(rules: Rules) -> Symmetries {
-  transposed = arrays.map([0, 1, 2, 3], kind => effect_of(rules, true, kind))
+  transposed = effects_of(rules, is_transposed: true)
   Symmetries {
-    upright: arrays.map([0, 1, 2, 3], kind => effect_of(rules, false, kind)),
+    upright: effects_of(rules, is_transposed: false),
     transposed,
     can_transpose: transposed.any(effect => effect != :changes),
   }
+}
+
+fn effects_of(rules: Rules, is_transposed: Bool) -> [Effect; 4] {
+  var effects = [Effect.changes; 4]
+  for kind in 0..4 { effects[kind] = effect_of(rules, is_transposed, kind) }
+  effects
 }
 
 fn effect_of(rules: Rules, is_transposed: Bool, kind: Int) -> Effect {
