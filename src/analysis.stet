@@ -1,9 +1,10 @@
 // Adds up a board's islands, to find who wins and by which moves.
 import ./forms { Value }
-import ./grid { Grid, Island }
+import ./grid { Grid, Island, Placement }
 import ./solver { Solver }
+import ./study { Study }
 import ./sums { Search }
-import ./tiles { Player, Square }
+import ./tiles { Player, Rules, Square }
 
 pub table Outcome | sentence: Str {
   left            | "Left wins, whoever moves first."
@@ -27,50 +28,68 @@ pub data Move { player: Player, squares: List<Square> }
 pub data Finding { island: Island, value: Value, winning_moves: List<Move> }
 
 // The board is worth the sum of the values in `total`.
-pub data Analysis { findings: List<Finding>, total: List<Value>, outcome: Outcome }
+pub data Analysis { findings: List<Finding>, total: List<Value>, outcome: Outcome, solved: Int }
 
 // The total is left as several terms once adding an island takes more than `effort` comparisons.
 pub fn analyze(edit solver: Solver, board: Grid, effort: Int) -> Analysis {
-  var findings = List<Finding>(), search = Search.new()
-  for island in take board.islands(solver.rules) {
-    value = solver.island_value(island.grid)
-    findings.push(Finding { island, value, winning_moves: [] })
+  // Islands of the same shape have the same value and the same winning moves.
+  islands = board.islands(solver.rules)
+  var studies = List<Study>(), by_shape = Map<Grid, Int>(), shapes = List<Int>()
+  for island in islands {
+    shape = by_shape.get_or_insert(island.grid, studies.size)
+    if shape == studies.size { studies.push(Study.of(edit solver, island.grid)) }
+    shapes.push(shape)
   }
 
-  total = sums.add_up(edit solver.games, findings.map(finding => finding.value), effort)
-  for edit finding in findings {
-    finding.winning_moves = winning_moves(edit solver, edit search, finding, total)
-  }
-
+  total = sums.add_up(edit solver.games, shapes.map(shape => studies[shape].value), effort)
+  var search = Search.new(), winning = List<List<Placement>>(), findings = List<Finding>()
   is_at_least_zero = search.is_at_least_zero(edit solver.games, total)
   is_at_most_zero = search.is_at_most_zero(edit solver.games, total)
-  Analysis { findings, total, outcome: outcome_of(is_at_least_zero, is_at_most_zero) }
+  outcome = outcome_of(is_at_least_zero, is_at_most_zero)
+  for edit study in studies {
+    winning.push(winning_moves(edit solver, edit search, edit study, total, outcome))
+  }
+
+  for i, island in take islands {
+    moves = winning[shapes[i]].map(placement => move_of(placement, island.corner, solver.rules))
+    findings.push(Finding { island, value: studies[shapes[i]].value, winning_moves: moves })
+  }
+
+  solved = solver.solved_count() + studies.sum(study => study.solved_count())
+  Analysis { findings, total, outcome, solved }
+}
+
+table wins_moving_first(player: Player, outcome: Outcome) -> Bool {
+  :left  | :left or :first  => true
+  :right | :right or :first => true
+  _      | _                => false
 }
 
 fn winning_moves(
   edit solver: Solver,
   edit search: Search,
-  finding: Finding,
+  edit study: Study,
   total: [Value],
-) -> List<Move> {
-  Finding { island, value, .. } = finding
-  var moves = List<Move>()
-  for player in Player.all {
-    for tile in copy solver.rules.tiles(player) {
-      for corner in island.grid.places(tile) {
-        remainder = solver.board_value(island.grid.after(tile, corner))
-        after = sums.exchanged(edit solver.games, total, value, remainder)
-        wins = match player {
-          :left => search.is_at_least_zero(edit solver.games, after)
-          :right => search.is_at_most_zero(edit solver.games, after)
-        }
-
-        if not wins { continue }
-        squares = tile.squares.map(square => island.corner.plus(corner).plus(square))
-        moves.push(Move { player, squares })
-      }
+  outcome: Outcome,
+) -> List<Placement> {
+  var moves = List<Placement>()
+  for move, placement in copy study.placements {
+    if not wins_moving_first(placement.player, outcome) { continue }
+    remainder = study.option(edit solver, move)
+    after = sums.exchanged(edit solver.games, total, study.value, remainder)
+    wins = match placement.player {
+      :left => search.is_at_least_zero(edit solver.games, after)
+      :right => search.is_at_most_zero(edit solver.games, after)
     }
+
+    if wins { moves.push(placement) }
   }
 
   moves
+}
+
+fn move_of(placement: Placement, island_corner: Square, rules: Rules) -> Move {
+  corner = island_corner.plus(placement.corner)
+  squares = placement.tile_in(rules).squares.map(square => corner.plus(square))
+  Move { player: placement.player, squares }
 }

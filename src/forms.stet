@@ -36,13 +36,13 @@ pub inline fn Value.shifted(self, half_units: Int) -> Value {
 // A form's left options are options[start..middle], and its right ones are options[middle..end].
 data Form { start: Size, middle: Size, end: Size }
 
-pub type Forms { forms: List<Form>, options: List<Value>, by_hash: Memo<FormId> }
+pub type Forms { forms: List<Form>, options: List<Value>, by_hash: Memo<u64, FormId> }
 
 pub fn Forms.new() -> Forms {
   Forms {
     forms: [Form { start: 0, middle: 0, end: 0 }],
     options: [],
-    by_hash: Memo.new(number_form),
+    by_hash: Memo.new(u64(0), number_form),
   }
 }
 

@@ -3,6 +3,7 @@ import ./dyadic
 import ./forms { FormId, Forms, Value }
 import ./memo { Memo }
 import ./order { Order }
+import ./tiles { Player }
 
 // A value needs a denominator that's larger than `dyadic.one`.
 pub data TooFine {}
@@ -16,12 +17,17 @@ pub fn Options.new() -> Options { Options {} }
 pub type Games {
   pub readonly forms: Forms,
   pub readonly order: Order,
-  sums: Memo<Value>,        // by a pair of forms, and measured from the sum of the two ceilings
+  sums: Memo<u64, Value>,   // by a pair of forms, and measured from the sum of the two ceilings
   negatives: List<FormId>,  // by form, with number_form for those that aren't known yet
 }
 
 pub fn Games.new() -> Games {
-  Games { forms: Forms.new(), order: Order.new(), sums: Memo.new(forms.zero), negatives: [] }
+  Games {
+    forms: Forms.new(),
+    order: Order.new(),
+    sums: Memo.new(u64(0), forms.zero),
+    negatives: [],
+  }
 }
 
 pub inline fn Games.is_at_most(edit self, a: Value, b: Value) -> Bool {
@@ -39,6 +45,13 @@ pub fn Games.offer_right(edit self, edit options: Options, option: Value) {
   if @order.has_at_most(@forms, options.right, 0, option) { return }
   options.right.retain(other => not @is_at_most(option, other))
   options.right.push(option)
+}
+
+pub inline fn Games.offer(edit self, edit options: Options, player: Player, option: Value) {
+  match player {
+    :left => @offer_left(edit options, option)
+    :right => @offer_right(edit options, option)
+  }
 }
 
 // Returns the value of the game that has these options.

@@ -1,6 +1,6 @@
 // A bitboard of any size, and the flood fill that splits it into islands.
 import ./dyadic
-import ./tiles { Rules, Square, Tile, step_across, step_down }
+import ./tiles { Player, Rules, Square, Tile, step_across, step_down }
 
 // With no more squares than this, every value's whole part fits in a Dyadic.
 pub const max_squares = dyadic.max_whole
@@ -10,6 +10,15 @@ pub type Grid { pub readonly width: Size, pub readonly height: Size, words: List
 
 // A part of a board that no tile can reach into from outside. Its grid is cropped to fit it.
 pub data Island { corner: Square, grid: Grid }
+
+// A move, as which of the player's tiles is laid, and where the corner of its frame goes.
+pub data Placement { player: Player, tile: Int, corner: Square }
+
+pub fn Placement.tile_in(self, rules: Rules) -> read Tile { rules.tiles(@player)[@tile] }
+
+pub inline fn Placement.each_square(self, rules: Rules, visit: fn(Square)) {
+  for square in @tile_in(rules).squares { visit(@corner.plus(square)) }
+}
 
 pub type BadBoard = too_large | unknown_symbol(Square)
 
@@ -58,7 +67,7 @@ pub fn Grid.drawing(self) -> List<Text> {
   })
 }
 
-inline fn Grid.index_of(self, square: Square) -> Int { square.row * @width + square.column }
+pub inline fn Grid.index_of(self, square: Square) -> Int { square.row * @width + square.column }
 
 inline fn Grid.covers(self, square: Square) -> Bool {
   0 <= square.row < @height and 0 <= square.column < @width
@@ -121,6 +130,18 @@ pub fn Grid.places(self, tile: Tile) -> List<Square> {
   corners
 }
 
+// Returns every legal move, with Left's first.
+pub fn Grid.placements(self, rules: Rules) -> List<Placement> {
+  var placements = List<Placement>()
+  for player in Player.all {
+    for tile, shape in rules.tiles(player) {
+      @each_place(shape, corner => placements.push(Placement { player, tile, corner }))
+    }
+  }
+
+  placements
+}
+
 // Returns what's still free once the tile has been laid in one of its `places`.
 pub fn Grid.after(self, tile: Tile, corner: Square) -> Grid {
   var rest = copy self
@@ -132,7 +153,7 @@ pub fn Grid.after(self, tile: Tile, corner: Square) -> Grid {
 // squares if some move would cover both, so it leaves out those that no move can use.
 pub fn Grid.islands(self, rules: Rules) -> List<Island> {
   var usable = Grid.blank(@width, @height), across = copy usable, down = copy usable
-  for player in tiles.Player.all {
+  for player in Player.all {
     for tile in rules.tiles(player) {
       @each_place(tile, corner => {
         for square in tile.squares { usable.add(corner.plus(square)) }

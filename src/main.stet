@@ -96,11 +96,11 @@ fn run(options: Options) {
     fail Failure.write_failed("the output is incomplete: {e.text()}")
   }
 
-  if options.stats { io.print_error(statistics(solver)) }
+  if options.stats { io.print_error(statistics(solver, found.solved)) }
 }
 
-fn statistics(solver: Solver) -> Text {
-  islands = solver.solved_count().with_commas()
+fn statistics(solver: Solver, solved: Int) -> Text {
+  islands = solved.with_commas()
   forms = solver.games.forms.count().with_commas()
   comparisons = solver.games.order.comparisons.with_commas()
   "islands solved: {islands}, forms stored: {forms}, comparisons: {comparisons}"

@@ -1,17 +1,34 @@
-// A hash table from nonzero u64s to small values, with open addressing. Each value is stored beside
-// its key, so most lookups touch one cache line, and that line can be fetched ahead of time.
+// A hash table for small keys and values, with open addressing. Each value is stored beside its
+// key, so most lookups touch one cache line, and that line can be fetched ahead of time.
 
-const no_key: u64 = 0
 const initial_slots = 16
 
-data Slot<V: Plain> { key: u64, value: V }
+// A vacant key marks an empty slot, so it can't be stored.
+pub trait Hashed {
+  hash(self) -> u64
+  is_vacant(self) -> Bool
+}
+
+pub u64 is Hashed {
+  fn hash(self) -> u64 { hash(self) }
+  fn is_vacant(self) -> Bool { self == 0 }
+}
+
+data Slot<K: Plain, V: Plain> { key: K, value: V }
 
 // The number of slots is a power of two, and a quarter of them or more are empty.
-pub type Memo<V: Plain> { slots: List<Slot<V>>, pub readonly size: Size } where slots.size > 0
+pub type Memo<K: Plain + Equal + Hashed, V: Plain> {
+  slots: List<Slot<K, V>>,
+  empty: Slot<K, V>,
+  pub readonly size: Size,
+} where slots.size > 0
 
 // Empty slots hold `filler`, which is never returned.
-pub fn Memo.new<V: Plain>(filler: V) -> Memo<V> {
-  Memo { slots: List.filled(initial_slots, Slot { key: no_key, value: filler }), size: 0 }
+pub fn Memo.new<K: Plain + Equal + Hashed, V: Plain>(vacant: K, filler: V) -> Memo<K, V> {
+  require vacant.is_vacant()
+
+  empty = Slot { key: vacant, value: filler }
+  Memo { slots: List.filled(initial_slots, empty), empty, size: 0 }
 }
 
 // Mixes a key so that each of its bits affects all of the result.
@@ -20,37 +37,39 @@ pub inline fn hash(key: u64) -> u64 {
   (key *% golden) ^ key.mul_high(golden)
 }
 
-pub inline fn Memo.get<V: Plain>(self, key: u64) -> V? {
+pub inline fn Memo.get(self, key: K) -> V? {
   slot = @slots[search(@slots, key)]
-  if slot.key == no_key { none } else { slot.value }
+  if slot.key.is_vacant() { none } else { slot.value }
 }
 
 // Starts loading the memory that `get` will need for this key.
-pub inline fn Memo.prefetch<V: Plain>(self, key: u64) { @slots.prefetch(home(@slots, key)) }
+pub inline fn Memo.prefetch(self, key: K) { @slots.prefetch(home(@slots, key)) }
 
-pub fn Memo.put<V: Plain>(edit self, key: u64, value: V) {
-  require key != no_key
+pub fn Memo.put(edit self, key: K, value: V) {
+  require not key.is_vacant()
 
   at = search(@slots, key)
-  if @slots[at].key == no_key { @size += 1 }
+  if @slots[at].key.is_vacant() { @size += 1 }
   @slots[at] = Slot { key, value }
-  if 4 * @size > 3 * @slots.size { @slots = doubled(@slots, value) }
+  if 4 * @size > 3 * @slots.size { @grow() }
 }
 
-fn doubled<V: Plain>(slots: [Slot<V>], filler: V) -> List<Slot<V>> {
-  var larger = List.filled(2 * slots.size, Slot { key: no_key, value: filler })
-  for slot in slots {
-    if slot.key != no_key { larger[search(larger, slot.key)] = slot }
+fn Memo.grow(edit self) {
+  var larger = List.filled(2 * @slots.size, @empty)
+  for slot in @slots {
+    if not slot.key.is_vacant() { larger[search(larger, slot.key)] = slot }
   }
 
-  larger
+  @slots = larger
 }
 
 // Returns the slot that has the key, or else the empty one where it would go.
-inline fn search<V: Plain>(slots: [Slot<V>], key: u64) -> Int {
+inline fn search<K: Plain + Equal + Hashed, V: Plain>(slots: [Slot<K, V>], key: K) -> Int {
   var at = home(slots, key)
-  while slots[at].key != key and slots[at].key != no_key { at = (at + 1) & (slots.size - 1) }
+  while slots[at].key != key and not slots[at].key.is_vacant() { at = (at + 1) & (slots.size - 1) }
   at
 }
 
-inline fn home<V: Plain>(slots: [Slot<V>], key: u64) -> Int { Int(hash(key) & u64(slots.size - 1)) }
+inline fn home<K: Plain + Hashed, V: Plain>(slots: [Slot<K, V>], key: K) -> Int {
+  Int(key.hash() & u64(slots.size - 1))
+}

@@ -1,5 +1,5 @@
 test "it agrees with the built-in Map" (writes: List<(u8, Int)>) {
-  var memo = Memo.new(0), model = Map<u64, Int>()
+  var memo = Memo.new(u64(0), 0), model = Map<u64, Int>()
   for (byte, value) in writes {
     memo.put(u64(byte) + 1, value)
     model[u64(byte) + 1] = value
@@ -10,7 +10,7 @@ test "it agrees with the built-in Map" (writes: List<(u8, Int)>) {
 }
 
 test "nothing is lost as it grows" {
-  var memo = Memo.new(0)
+  var memo = Memo.new(u64(0), 0)
   for n in 1..=5000 { memo.put(u64(n) << 40, n) }
   for n in 1..=5000 {
     expect memo.get(u64(n) << 40) == n and memo.get(u64(n)) is none

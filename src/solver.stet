@@ -8,7 +8,7 @@ import ./symmetry { Standard, Symmetries }
 import ./tiles { Player, Rules }
 
 // What's known about the patches of one width.
-type Shelf { stencils: List<Stencil>, values: Memo<Value> }
+type Shelf { stencils: List<Stencil>, values: Memo<u64, Value> }
 
 // It remembers every island that it has solved.
 pub type Solver {
@@ -26,7 +26,7 @@ type Step = add(Standard) | offer(Player)
 
 pub fn Solver.new(take rules: Rules) -> Solver {
   shelves = List.filled_by(patch.max_squares, i => {
-    Shelf { stencils: patch.stencils(rules, Side(i + 1)), values: Memo.new(forms.zero) }
+    Shelf { stencils: patch.stencils(rules, Side(i + 1)), values: Memo.new(u64(0), forms.zero) }
   })
 
   symmetries = Symmetries.of(rules)
@@ -58,7 +58,7 @@ pub fn Solver.island_value(edit self, island: Grid) -> Value {
     for tile in copy @rules.tiles(player) {
       island.each_place(tile, corner => {
         after = @board_value(island.after(tile, corner))
-        @offer(edit options, player, after)
+        @games.offer(edit options, player, after)
       })
     }
   }
@@ -86,7 +86,7 @@ fn Solver.solve_patch(edit self, island: Patch) -> Value {
         after = @games.sum(after, value)
       }
       :offer(player) => {
-        @offer(edit options, player, after)
+        @games.offer(edit options, player, after)
         after = forms.zero
       }
     }
@@ -111,12 +111,5 @@ fn plan(edit steps: List<Step>, shelves: [Shelf], symmetries: Symmetries, island
 
       steps.push(:offer(stencil.player))
     })
-  }
-}
-
-inline fn Solver.offer(edit self, edit options: Options, player: Player, option: Value) {
-  match player {
-    :left => @games.offer_left(edit options, option)
-    :right => @games.offer_right(edit options, option)
   }
 }

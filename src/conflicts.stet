@@ -1,0 +1,102 @@
+// An island as a graph, in which two moves are joined if they overlap.
+//
+// A position is then the set of moves that are still legal, whatever the island's frame is. Playing
+// a move takes one mask, and a flood through the graph finds the islands that are left.
+import ./grid { Grid, Placement }
+import ./moves { Moves, no_moves, only }
+import ./tiles { Player, Rules }
+
+pub type Conflicts<n> {
+  pub readonly all: Moves<n>,
+  owned: [Moves<n>; 2],      // by player
+  overlaps: List<Moves<n>>,  // by move: those that it makes illegal, including itself
+  nearby: List<Moves<n>>,    // by move: those that overlap one of those
+}
+
+// A move's number is its place in the list.
+pub fn Conflicts.of<n>(island: Grid, rules: Rules, placements: [Placement]) -> Conflicts<n> {
+  require placements.size <= 64 * n
+
+  var covering = List.filled(island.width * island.height, no_moves<n>())
+  var owned = [no_moves<n>(); 2]
+  for move, placement in placements {
+    owned[Int(placement.player)] = owned[Int(placement.player)].plus(only<n>(move))
+    placement.each_square(rules, square => {
+      edit users = covering[island.index_of(square)]
+      users = users.plus(only<n>(move))
+    })
+  }
+
+  overlaps = placements.map(placement => {
+    var found = no_moves<n>()
+    placement.each_square(rules, square => {
+      found = found.plus(covering[island.index_of(square)])
+    })
+
+    found
+  })
+
+  nearby = overlaps.map(near => {
+    var found = no_moves<n>()
+    near.each(move => { found = found.plus(overlaps[move]) })
+    found
+  })
+
+  Conflicts { all: owned[0].plus(owned[1]), owned, overlaps, nearby }
+}
+
+pub inline fn Conflicts.moves_of<n>(self, player: Player) -> Moves<n> { @owned[Int(player)] }
+
+pub inline fn Conflicts.overlapping<n>(self, move: Int) -> Moves<n> { @overlaps[move] }
+
+// What's left of a position, as it's being split. Each of its islands has one of the seeds.
+pub data Remains<n> { moves: Moves<n>, seeds: Moves<n> }
+
+pub inline fn Remains.of<n>(position: Moves<n>) -> Remains<n> {
+  Remains { moves: position, seeds: position }
+}
+
+// The position has to be one island, so that whatever is left was joined to the move's neighbors.
+pub inline fn Conflicts.after<n>(self, island: Moves<n>, move: Int) -> Remains<n> {
+  moves = island.without(@overlaps[move])
+  Remains { moves, seeds: moves.within(@nearby[move]) }
+}
+
+// Takes one island out of the remains, which mustn't be empty. Once the flood has reached every
+// seed there's just one island, so most floods stop within a few moves of where they began.
+pub inline fn Conflicts.take_island<n>(self, edit remains: Remains<n>) -> Moves<n> {
+  var edge = remains.seeds.without(remains.seeds.rest()), dry = remains.moves.without(edge)
+  loop {
+    wetted = @overlaps[edge.first()].within(dry)
+    dry = dry.without(wetted)
+    edge = edge.rest().plus(wetted)
+    if not dry.meets(remains.seeds) {
+      dry = no_moves<n>()
+      break
+    }
+
+    if edge.is_empty() { break }
+  }
+
+  island = remains.moves.without(dry)
+  remains = Remains { moves: dry, seeds: remains.seeds.within(dry) }
+  island
+}
+
+// Says whether the player has a move that's plainly as good: it costs them no move that this one
+// doesn't, and their opponent every move that this one does. Of two that are alike, the first
+// stays.
+pub inline fn Conflicts.is_outdone<n>(self, position: Moves<n>, player: Player, move: Int) -> Bool {
+  own = @moves_of(player)
+  lost = @overlaps[move].within(position)
+  var rivals = lost.within(own).without(only<n>(move))
+  while not rivals.is_empty() {
+    rival = rivals.first()
+    rivals = rivals.rest()
+    instead = @overlaps[rival].within(position)
+    worse = instead.without(lost).within(own).plus(lost.without(instead).without(own))
+    if worse.is_empty() and (instead != lost or rival < move) { return true }
+  }
+
+  false
+}

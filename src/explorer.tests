@@ -1,0 +1,38 @@
+// The Solver, which tries every move on every shape, is the plain version of the Explorer.
+import ./bridge { grid_of, rules_of }
+import ./grid { Grid }
+import ./plain_boards { Setup, domineering, random_setup }
+import ./solver { Solver }
+
+fn expect_same_as_solver<n>(edit solver: Solver, island: Grid) {
+  placements = island.placements(solver.rules)
+  if placements.size > 64 * n { return }
+  var explorer = Explorer.new(Conflicts.of<n>(island, solver.rules, placements))
+  value = explorer.value(edit solver.games)
+  expect value == solver.island_value(island)
+  for move, placement in placements {
+    option = explorer.option(edit solver.games, move)
+    after = island.after(placement.tile_in(solver.rules), placement.corner)
+    expect option == solver.board_value(after)
+  }
+}
+
+fn expect_same_on_each_island<n>(setup: Setup) {
+  var solver = Solver.new(rules_of(setup))
+  for island in grid_of(setup).islands(solver.rules) {
+    expect_same_as_solver<n>(edit solver, island.grid)
+  }
+}
+
+test "an island and its options have the values that the Solver finds" (seed: u64) {
+  expect_same_on_each_island<1>(random_setup(seed, 6, 5, 17))
+}
+
+// Large tiles that lie many ways make a game with many moves, but only a few in a row.
+test "and so does an island with more moves than a word has bits" {
+  left: List<Text> = ["xxx/x..", "xxx/..x", "x../xxx", "..x/xxx", "xxx/.x.", "xx/xx"]
+  right: List<Text> = ["xx/x./x.", "xx/.x/.x", "x./x./xx", ".x/.x/xx", "x./xx/x."]
+  setup = Setup { board: "....#/...../...../.....", left, right }
+  expect 64 < grid_of(setup).placements(rules_of(setup)).size <= 128
+  expect_same_on_each_island<2>(setup)
+}

@@ -1,0 +1,63 @@
+// Solves one shape of island, by whichever method suits it, and keeps what's needed to judge its
+// moves once the rest of the board is known.
+import ./conflicts { Conflicts }
+import ./explorer { Explorer }
+import ./forms { Value }
+import ./grid { Grid, Placement }
+import ./solver { Solver }
+
+// An island with no more moves than this has few positions, and other islands have most of them
+// too.
+const few_moves = 12
+
+type Method = by_shapes | in_one_word(Explorer<1>) | in_two_words(Explorer<2>)
+
+pub type Study {
+  pub readonly island: Grid,
+  pub readonly placements: List<Placement>,
+  pub readonly value: Value,
+  method: Method,
+}
+
+pub fn Study.of(edit solver: Solver, take island: Grid) -> Study {
+  placements = island.placements(solver.rules)
+  var method = method_for(solver, island, placements)
+  value = match edit method {
+    :by_shapes => solver.island_value(island)
+    :in_one_word(explorer) => explorer.value(edit solver.games)
+    :in_two_words(explorer) => explorer.value(edit solver.games)
+  }
+
+  Study { island, placements, value, method }
+}
+
+fn method_for(solver: Solver, island: Grid, placements: [Placement]) -> Method {
+  // A straight strip only breaks into shorter strips, so it has few shapes but many positions.
+  if placements.size <= few_moves or island.width == 1 or island.height == 1 { return :by_shapes }
+  match placements.size {
+    0..=64 => :in_one_word(Explorer.new(Conflicts.of<1>(island, solver.rules, placements)))
+    65..=128 => :in_two_words(Explorer.new(Conflicts.of<2>(island, solver.rules, placements)))
+    else => :by_shapes
+  }
+}
+
+// Returns the value of what's left after one of the placements.
+pub fn Study.option(edit self, edit solver: Solver, move: Int) -> Value {
+  match edit @method {
+    :by_shapes => {
+      placement = @placements[move]
+      solver.board_value(@island.after(placement.tile_in(solver.rules), placement.corner))
+    }
+    :in_one_word(explorer) => explorer.option(edit solver.games, move)
+    :in_two_words(explorer) => explorer.option(edit solver.games, move)
+  }
+}
+
+// Counts the islands that were solved here, and not by the Solver.
+pub fn Study.solved_count(self) -> Int {
+  match @method {
+    :by_shapes => 0
+    :in_one_word(explorer) => explorer.solved_count()
+    :in_two_words(explorer) => explorer.solved_count()
+  }
+}
