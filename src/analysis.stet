@@ -41,13 +41,19 @@ pub fn analyze(edit solver: Solver, board: Grid, effort: Int) -> Analysis {
     shapes.push(shape)
   }
 
-  total = sums.add_up(edit solver.games, shapes.map(shape => studies[shape].value), effort)
+  values = shapes.map(shape => studies[shape].value)
+  total = sums.add_up(edit solver.games, values, effort)
   var search = Search.new(), winning = List<List<Placement>>(), findings = List<Finding>()
   is_at_least_zero = search.is_at_least_zero(edit solver.games, total)
   is_at_most_zero = search.is_at_most_zero(edit solver.games, total)
   outcome = outcome_of(is_at_least_zero, is_at_most_zero)
   for edit study in studies {
-    winning.push(winning_moves(edit solver, edit search, edit study, total, outcome))
+    winning.push(winning_moves(edit solver, edit search, edit study, Board {
+      values,
+      total,
+      outcome,
+      effort,
+    }))
   }
 
   for i, island in take islands {
@@ -65,19 +71,39 @@ table wins_moving_first(player: Player, outcome: Outcome) -> Bool {
   _      | _                => false
 }
 
+// What's known of the whole board.
+data Board { values: [Value], total: [Value], outcome: Outcome, effort: Int }
+
 fn winning_moves(
   edit solver: Solver,
   edit search: Search,
   edit study: Study,
-  total: [Value],
-  outcome: Outcome,
+  board: Board,
 ) -> List<Placement> {
-  var moves = List<Placement>()
+  var moves = List<Placement>(), others: List<Value>? = none
+  (least, most) = sums.bounds_without(board.total, study.value)
   for move, placement in copy study.placements {
-    if not wins_moving_first(placement.player, outcome) { continue }
+    player = placement.player
+    if not wins_moving_first(player, board.outcome) { continue }
+    if study.is_searched() {
+      // The rest of the board lies between two numbers, which settle most moves.
+      (worst, best) = if player is :left { (least, most) } else { (most, least) }
+      if not study.wins_after(edit solver, move, best) { continue }
+      if study.wins_after(edit solver, move, worst) {
+        moves.push(placement)
+        continue
+      }
+
+      if others is none { others = add_up_others(edit solver, board, study.value) }
+      if others is some([other]) {
+        if study.wins_after(edit solver, move, other) { moves.push(placement) }
+        continue
+      }
+    }
+
     remainder = study.option(edit solver, move)
-    after = sums.exchanged(edit solver.games, total, study.value, remainder)
-    wins = match placement.player {
+    after = sums.exchanged(edit solver.games, board.total, study.value, remainder)
+    wins = match player {
       :left => search.is_at_least_zero(edit solver.games, after)
       :right => search.is_at_most_zero(edit solver.games, after)
     }
@@ -86,6 +112,12 @@ fn winning_moves(
   }
 
   moves
+}
+
+fn add_up_others(edit solver: Solver, board: Board, value: Value) -> List<Value> {
+  var others = copy board.values
+  _ = others.remove(others.find(value) else panic("the island is on the board"))
+  sums.add_up(edit solver.games, others, board.effort)
 }
 
 fn move_of(placement: Placement, island_corner: Square, rules: Rules) -> Move {

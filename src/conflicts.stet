@@ -100,3 +100,9 @@ pub inline fn Conflicts.is_outdone<n>(self, position: Moves<n>, player: Player, 
 
   false
 }
+
+// A rough measure of how good a move is, from how many of each player's moves it takes away.
+pub inline fn Conflicts.gain<n>(self, position: Moves<n>, player: Player, move: Int) -> Int {
+  lost = @overlaps[move].within(position)
+  3 * lost.count() - 5 * lost.within(@moves_of(player)).count()
+}

@@ -1,15 +1,38 @@
 // Finds the values of the positions that can arise in one island, on the graph of its moves.
+//
+// A small position is solved by trying every move. A large one has millions of positions below it,
+// but only a few hundred of those appear in its canonical form. So its value is guessed from its
+// best moves, and a search for a winner, which skips most positions, shows that the others can't
+// change it.
+part duels
+
 import ./conflicts { Conflicts, Remains }
-import ./forms { Value }
+import ./floors { Floors, Range }
+import ./forms { Value, whole_move, zero }
 import ./games { Games, Options }
 import ./memo { Memo }
 import ./moves { Moves, no_moves }
 import ./tiles { Player }
 
-pub type Explorer<n> { graph: Conflicts<n>, values: Memo<Moves<n>, Value> }
+// Positions with up to this many moves are solved by trying them all. They only affect the speed.
+pub data Sizes {
+  in_search: Int = 12,    // one that a search could go into instead
+  when_needed: Int = 22,  // one whose value has to be known
+}
 
-pub fn Explorer.new<n>(take graph: Conflicts<n>) -> Explorer<n> {
-  Explorer { graph, values: Memo.new(no_moves<n>(), forms.zero) }
+pub type Explorer<n> {
+  graph: Conflicts<n>,
+  sizes: Sizes,
+  values: Memo<Moves<n>, Value>,
+  floors: Floors<n>,
+  children: List<Child<n>> = [],  // a stack, with the moves of each position that's being searched
+}
+
+// What a move leaves: its largest island, unless that's solved, and the value of all the others.
+data Child<n> { island: Moves<n>, loose: Value, promise: Int }
+
+pub fn Explorer.new<n>(take graph: Conflicts<n>, sizes: Sizes = Sizes {}) -> Explorer<n> {
+  Explorer { graph, sizes, values: Memo.new(no_moves<n>(), zero), floors: Floors.new<n>() }
 }
 
 pub fn Explorer.solved_count<n>(self) -> Int { @values.size }
@@ -24,8 +47,21 @@ pub fn Explorer.option<n>(edit self, edit games: Games, move: Int) -> Value {
   @sum_of(edit games, @graph.after(@graph.all, move))
 }
 
+// Says whether the player wins what a first move leaves, beside another game, if their opponent
+// starts.
+pub fn Explorer.wins_after<n>(
+  edit self,
+  edit games: Games,
+  move: Int,
+  player: Player,
+  other: Value,
+) -> Bool {
+  child = @child_of(edit games, @graph.after(@graph.all, move), zero)
+  @floor_of(edit games, child.beside(other), player, 0) >= 0
+}
+
 inline fn Explorer.sum_of<n>(edit self, edit games: Games, parts: Remains<n>) -> Value {
-  var total = forms.zero, remains = parts
+  var total = zero, remains = parts
   while not remains.moves.is_empty() {
     island = @graph.take_island(edit remains)
     value = @value_of(edit games, island)
@@ -36,10 +72,21 @@ inline fn Explorer.sum_of<n>(edit self, edit games: Games, parts: Remains<n>) ->
 }
 
 inline fn Explorer.value_of<n>(edit self, edit games: Games, island: Moves<n>) -> Value {
-  @values.get(island) else @try_every_move(edit games, island)
+  @values.get(island) else @solve(edit games, island)
 }
 
-simd fn Explorer.try_every_move<n>(edit self, edit games: Games, island: Moves<n>) -> Value {
+simd fn Explorer.solve<n>(edit self, edit games: Games, island: Moves<n>) -> Value {
+  value = if island.count() <= @sizes.when_needed {
+    @try_every_move(edit games, island)
+  } else {
+    @guess_and_check(edit games, island)
+  }
+
+  @values.put(island, value)
+  value
+}
+
+inline fn Explorer.try_every_move<n>(edit self, edit games: Games, island: Moves<n>) -> Value {
   var options = Options.new()
   for player in Player.all {
     island.within(@graph.moves_of(player)).each(move => {
@@ -50,7 +97,118 @@ simd fn Explorer.try_every_move<n>(edit self, edit games: Games, island: Moves<n
     })
   }
 
-  value = games.reduce(options)
-  @values.put(island, value)
-  value
+  games.reduce(options)
+}
+
+// The guess is the value of the game in which only some of the moves are allowed. Giving a player
+// one more option changes nothing unless it's at least as good for them as the game itself. So once
+// no move that's left out is that good, the guess is the value.
+fn Explorer.guess_and_check<n>(edit self, edit games: Games, island: Moves<n>) -> Value {
+  var options = Options.new(), left_out = List<(Player, Child<n>)>()
+  for player in Player.all {
+    var children = @children_of(edit games, island, player)
+    if @best_of(edit games, children, player) is some(best) {
+      option = @child_value(edit games, children.remove(best))
+      games.offer(edit options, player, option)
+    }
+
+    for child in children { left_out.push((player, child)) }
+  }
+
+  left_out.sort_by(((_, child)) => -child.promise)
+  var guess = games.reduce(options), at = 0, passed = 0
+  while passed < left_out.size {
+    at %= left_out.size
+    (player, child) = left_out[at]
+    against = games.negative(guess)
+    if @floor_of(edit games, child.beside(against), player, 0) < 0 {
+      (at, passed) = (at + 1, passed + 1)
+    } else {
+      _ = left_out.remove(at)
+      option = @child_value(edit games, child)
+      games.offer(edit options, player, option)
+      (guess, passed) = (games.reduce(options), 0)
+    }
+  }
+
+  guess
+}
+
+// Returns what each of the player's moves leaves, with the most promising first.
+simd fn Explorer.children_of<n>(
+  edit self,
+  edit games: Games,
+  island: Moves<n>,
+  player: Player,
+) -> List<Child<n>> {
+  var children = List<Child<n>>()
+  island.within(@graph.moves_of(player)).each(move => {
+    if not @graph.is_outdone(island, player, move) {
+      child = @child_of(edit games, @graph.after(island, move), zero)
+      children.push(Child { ..child, promise: @graph.gain(island, player, move) })
+    }
+  })
+
+  children.sort_by(child => -child.promise)
+  children
+}
+
+// Finds the child with the highest floor, which is nearly always one of the canonical options.
+fn Explorer.best_of<n>(edit self, edit games: Games, children: [Child<n>], player: Player) -> Int? {
+  first = try children.first()
+  var best = 0, floor = @exact_floor(edit games, first.beside(zero), player)
+  for at in 1..children.size {
+    loop {
+      bound = @floor_of(edit games, children[at].beside(zero), player, floor + 1)
+      if bound <= floor { break }
+      (best, floor) = (at, bound)
+    }
+  }
+
+  best
+}
+
+fn Explorer.exact_floor<n>(edit self, edit games: Games, game: Sum<n>, player: Player) -> Int {
+  var bound = @floor_of(edit games, game, player, 0)
+  is_rising = bound >= 0
+  loop {
+    next = @floor_of(edit games, game, player, bound + Int(is_rising))
+    if is_rising and next <= bound or not is_rising and next >= bound { return bound }
+    bound = next
+  }
+}
+
+fn Explorer.child_value<n>(edit self, edit games: Games, child: Child<n>) -> Value {
+  if child.island.is_empty() { return child.loose }
+  value = @value_of(edit games, child.island)
+  games.sum(value, child.loose)
+}
+
+// Solves all of the islands that remain but the largest, and adds them to `loose`.
+inline fn Explorer.child_of<n>(
+  edit self,
+  edit games: Games,
+  parts: Remains<n>,
+  loose: Value,
+) -> Child<n> {
+  var remains = parts, total = loose, largest = no_moves<n>()
+  while not remains.moves.is_empty() {
+    var island = @graph.take_island(edit remains)
+    if island.count() > largest.count() { swap(edit island, edit largest) }
+    if not island.is_empty() {
+      value = @value_of(edit games, island)
+      total = games.sum(total, value)
+    }
+  }
+
+  if largest.is_empty() { return Child { island: largest, loose: total, promise: 0 } }
+  value = @values.get(largest) else {
+    if largest.count() > @sizes.in_search {
+      return Child { island: largest, loose: total, promise: 0 }
+    }
+
+    @solve(edit games, largest)
+  }
+
+  Child { island: no_moves<n>(), loose: games.sum(total, value), promise: 0 }
 }

@@ -4,23 +4,38 @@ import ./grid { Grid }
 import ./plain_boards { Setup, domineering, random_setup }
 import ./solver { Solver }
 
-fn expect_same_as_solver<n>(edit solver: Solver, island: Grid) {
+fn expect_same_as_solver<n>(edit solver: Solver, island: Grid, sizes: Sizes) {
   placements = island.placements(solver.rules)
   if placements.size > 64 * n { return }
-  var explorer = Explorer.new(Conflicts.of<n>(island, solver.rules, placements))
+  var explorer = Explorer.new(Conflicts.of<n>(island, solver.rules, placements), sizes)
   value = explorer.value(edit solver.games)
   expect value == solver.island_value(island)
   for move, placement in placements {
-    option = explorer.option(edit solver.games, move)
-    after = island.after(placement.tile_in(solver.rules), placement.corner)
-    expect option == solver.board_value(after)
+    option = solver.board_value(island.after(placement.tile_in(solver.rules), placement.corner))
+
+    // These make the sum as close as it can be.
+    for other in [
+      option,
+      value,
+      forms.number(option.left_stop()),
+      forms.number(option.right_stop()),
+    ] {
+      minus = solver.games.negative(other)
+      wins = explorer.wins_after(edit solver.games, move, placement.player, minus)
+      (lesser, greater) = if placement.player is :left { (other, option) } else { (option, other) }
+      expect wins == solver.games.is_at_most(lesser, greater)
+    }
+
+    expect explorer.option(edit solver.games, move) == option
   }
 }
 
 fn expect_same_on_each_island<n>(setup: Setup) {
   var solver = Solver.new(rules_of(setup))
   for island in grid_of(setup).islands(solver.rules) {
-    expect_same_as_solver<n>(edit solver, island.grid)
+    expect_same_as_solver<n>(edit solver, island.grid, Sizes {})
+    expect_same_as_solver<n>(edit solver, island.grid, Sizes { in_search: 0, when_needed: 0 })
+    expect_same_as_solver<n>(edit solver, island.grid, Sizes { in_search: 3, when_needed: 6 })
   }
 }
 

@@ -4,6 +4,7 @@
 // the same form, which is stored once, and a value is a form and a place on the number line.
 import ./dyadic { Dyadic }
 import ./memo { Memo }
+import ./tiles { Player }
 
 pub type FormId = u32
 
@@ -19,6 +20,9 @@ pub data Value { floor: Int, ceiling: Int, form: FormId }
 
 pub const zero = Value { floor: 0, ceiling: 0, form: number_form }
 
+// One spare move, in half units.
+pub const whole_move = 2 * dyadic.one
+
 pub fn number(x: Dyadic) -> Value { Value { floor: 2 * x, ceiling: 2 * x, form: number_form } }
 
 pub inline fn Value.is_number(self) -> Bool { @form == number_form }
@@ -28,6 +32,17 @@ pub fn Value.left_stop(self) -> Dyadic { @ceiling.floor_div(2) }
 
 // The same, if Right moves first.
 pub fn Value.right_stop(self) -> Dyadic { @floor.ceil_div(2) }
+
+// The bounds as a player counts them, so that more is always better for that player.
+pub inline fn Value.floor_for(self, player: Player) -> Int {
+  if player is :left { @floor } else { -@ceiling }
+}
+
+pub inline fn Value.ceiling_for(self, player: Player) -> Int {
+  if player is :left { @ceiling } else { -@floor }
+}
+
+pub inline fn Value.spread(self) -> Int { @ceiling - @floor }
 
 pub inline fn Value.shifted(self, half_units: Int) -> Value {
   Value { floor: @floor + half_units, ceiling: @ceiling + half_units, form: @form }
@@ -55,6 +70,14 @@ pub inline fn Forms.left(self, form: FormId) -> [Value] {
 
 pub inline fn Forms.right(self, form: FormId) -> [Value] {
   @options[@forms[form].middle..@forms[form].end]
+}
+
+pub inline fn Forms.options_of(self, form: FormId, player: Player) -> [Value] {
+  if player is :left { @left(form) } else { @right(form) }
+}
+
+pub inline fn Forms.option(self, value: Value, player: Player, index: Int) -> Value {
+  @options_of(value.form, player)[index].shifted(value.ceiling)
 }
 
 pub inline fn Forms.left_option(self, value: Value, index: Int) -> Value {

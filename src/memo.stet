@@ -23,7 +23,7 @@ pub type Memo<K: Plain + Equal + Hashed, V: Plain> {
   pub readonly size: Size,
 } where slots.size > 0
 
-// Empty slots hold `filler`, which is never returned.
+// Empty slots hold `filler`.
 pub fn Memo.new<K: Plain + Equal + Hashed, V: Plain>(vacant: K, filler: V) -> Memo<K, V> {
   require vacant.is_vacant()
 
@@ -45,13 +45,21 @@ pub inline fn Memo.get(self, key: K) -> V? {
 // Starts loading the memory that `get` will need for this key.
 pub inline fn Memo.prefetch(self, key: K) { @slots.prefetch(home(@slots, key)) }
 
+// A new key starts with the filler.
+pub inline fn Memo.get_or_insert(edit self, key: K) -> edit V {
+  require not key.is_vacant()
+
+  if 4 * @size >= 3 * @slots.size { @grow() }
+  edit slot = @slots[search(@slots, key)]
+  @size += Int(slot.key.is_vacant())
+  slot.key = key
+  slot.value
+}
+
 pub fn Memo.put(edit self, key: K, value: V) {
   require not key.is_vacant()
 
-  at = search(@slots, key)
-  if @slots[at].key.is_vacant() { @size += 1 }
-  @slots[at] = Slot { key, value }
-  if 4 * @size > 3 * @slots.size { @grow() }
+  @get_or_insert(key) = value
 }
 
 fn Memo.grow(edit self) {

@@ -10,6 +10,8 @@ import ./solver { Solver }
 // too.
 const few_moves = 12
 
+const many_moves = 30
+
 type Method = by_shapes | in_one_word(Explorer<1>) | in_two_words(Explorer<2>)
 
 pub type Study {
@@ -34,6 +36,9 @@ pub fn Study.of(edit solver: Solver, take island: Grid) -> Study {
 fn method_for(solver: Solver, island: Grid, placements: [Placement]) -> Method {
   // A straight strip only breaks into shorter strips, so it has few shapes but many positions.
   if placements.size <= few_moves or island.width == 1 or island.height == 1 { return :by_shapes }
+
+  // Here no position is better than another, so a search for a winner could skip hardly any.
+  if solver.rules.is_impartial() { return :by_shapes }
   match placements.size {
     0..=64 => :in_one_word(Explorer.new(Conflicts.of<1>(island, solver.rules, placements)))
     65..=128 => :in_two_words(Explorer.new(Conflicts.of<2>(island, solver.rules, placements)))
@@ -50,6 +55,24 @@ pub fn Study.option(edit self, edit solver: Solver, move: Int) -> Value {
     }
     :in_one_word(explorer) => explorer.option(edit solver.games, move)
     :in_two_words(explorer) => explorer.option(edit solver.games, move)
+  }
+}
+
+// Says whether it's quicker to ask `wins_after` than to find the value of each option.
+pub fn Study.is_searched(self) -> Bool {
+  @method is not :by_shapes and @placements.size > many_moves
+}
+
+// Says whether a placement wins for its player, when the island is played beside another game.
+pub fn Study.wins_after(edit self, edit solver: Solver, move: Int, other: Value) -> Bool {
+  player = @placements[move].player
+  match edit @method {
+    :in_one_word(explorer) => explorer.wins_after(edit solver.games, move, player, other)
+    :in_two_words(explorer) => explorer.wins_after(edit solver.games, move, player, other)
+    :by_shapes => {
+      option = @option(edit solver, move)
+      solver.games.sum(option, other).floor_for(player) >= 0
+    }
   }
 }
 

@@ -40,6 +40,15 @@ pub fn exchanged(edit games: Games, total: [Value], removed: Value, added: Value
   terms
 }
 
+// Returns a number that's at most the total less `removed`, and one that's at least that.
+pub fn bounds_without(total: [Value], removed: Value) -> (Value, Value) {
+  floor = total.sum(term => term.floor) - removed.ceiling
+  ceiling = total.sum(term => term.ceiling) - removed.floor
+  (zero.shifted(floor.floor_div(step) * step), zero.shifted(ceiling.ceil_div(step) * step))
+}
+
+const step = forms.whole_move / 16
+
 // It remembers its answers by the terms' forms and the sum of their ceilings.
 pub type Search { known: Map<(List<FormId>, Int), Bool> }
 
@@ -51,7 +60,7 @@ pub fn Search.is_at_least_zero(edit self, edit games: Games, terms: [Value]) -> 
   for term in terms {
     floor += term.floor
     ceiling += term.ceiling
-    widest = max(widest, spread(term))
+    widest = max(widest, term.spread())
   }
 
   // Right can play for the floor of any one term, and hold Left to the ceilings of the others.
@@ -92,8 +101,6 @@ fn Search.has_win_for_right(edit self, edit games: Games, parts: [Value]) -> Boo
   false
 }
 
-fn spread(value: Value) -> Int { value.ceiling - value.floor }
-
 // Returns terms with the same sum, in which no two cancel and none is a number, unless it's alone.
 // Those with the most at stake come first, since that's where a winning move usually is.
 fn simplified(edit games: Games, terms: [Value]) -> List<Value> {
@@ -111,6 +118,6 @@ fn simplified(edit games: Games, terms: [Value]) -> List<Value> {
 
   if parts.is_empty() { parts.push(zero) }
   parts[0] = parts[0].shifted(shift)
-  parts.sort_by(part => (-spread(part), part.form))
+  parts.sort_by(part => (-part.spread(), part.form))
   parts
 }

@@ -101,6 +101,15 @@ pub table Player | title: Str {
   right          | "Right"
 }
 
+pub inline fn Player.opponent(self) -> Player {
+  if self is :left { :right } else { :left }
+}
+
+// Returns an amount that's counted for Left as this player counts it.
+pub inline fn Player.own(self, amount: Int) -> Int {
+  if self is :left { amount } else { -amount }
+}
+
 // The tiles that each player may lay, as many times as they like.
 pub type Rules { pub readonly left: List<Tile>, pub readonly right: List<Tile> }
 
@@ -114,4 +123,9 @@ pub fn Rules.tiles(self, player: Player) -> [Tile] {
     :left => @left
     :right => @right
   }
+}
+
+// Says whether both players always have the same moves.
+pub fn Rules.is_impartial(self) -> Bool {
+  @left.size == @right.size and @left.all(tile => @right.has(tile))
 }

@@ -1,0 +1,235 @@
+// The search for who wins an unsolved island beside other games. It's an alpha-beta search with a
+// null window, so it needs only one good move from the winner at each turn.
+part of explorer
+
+// An island that may be empty, the islands that have broken off it, and the game that it's being
+// weighed against. Those two are kept apart, since their sum would be a new form at every step.
+data Sum<n> { island: Moves<n>, loose: Value, other: Value }
+
+inline fn Child.beside<n>(self, other: Value) -> Sum<n> {
+  Sum { island: @island, loose: @loose, other }
+}
+
+inline fn Sum.key<n>(self) -> floors.Key<n> { floors.Key.of(@island, @loose.form, @other.form) }
+
+// How much more the sum is worth to the player than its key is.
+inline fn Sum.shift<n>(self, player: Player) -> Int { player.own(@loose.ceiling + @other.ceiling) }
+
+// Finds whether the sum's floor for the player reaches the goal. If so, it returns a number from
+// the goal up to the floor, and otherwise one below the goal that's at least the floor. A goal of 0
+// asks whether the player wins when their opponent starts. It has to be even unless `other` is a
+// number.
+inline fn Explorer.floor_of<n>(
+  edit self,
+  edit games: Games,
+  game: Sum<n>,
+  player: Player,
+  goal: Int,
+) -> Int {
+  @at_a_glance(edit games, game, player, goal) else @search(edit games, game, player, goal)
+}
+
+// Answers as `floor_of` does, if that takes no search.
+simd fn Explorer.at_a_glance<n>(
+  edit self,
+  edit games: Games,
+  game: Sum<n>,
+  player: Player,
+  goal: Int,
+) -> Int? {
+  if game.island.is_empty() {
+    return floor_of_pair(edit games, game.loose, game.other, player, goal)
+  }
+
+  @recall(game, player, goal)
+}
+
+inline fn Explorer.recall<n>(self, game: Sum<n>, player: Player, goal: Int) -> Int? {
+  Sum { island, loose, other } = game
+  if @floors.get(game.key(), player) is some((known, _)) {
+    shift = game.shift(player)
+    if known.least + shift >= goal { return known.least + shift }
+    if known.most + shift < goal { return known.most + shift }
+  }
+
+  if not other.is_number() and not loose.is_number() {
+    if @floors.get(floors.Key.of(island, loose.form, forms.number_form), player) is some(known) {
+      shift = player.own(loose.ceiling)
+      if settled(known, other.floor_for(player) + shift, other.ceiling_for(player) + shift, goal)
+          is some(bound) {
+        return bound
+      }
+    }
+  }
+
+  if other.is_number() and loose.is_number() { return none }
+  known = try @floors.get(floors.Key.of(island, forms.number_form, forms.number_form), player)
+  floor = loose.floor_for(player) + other.floor_for(player)
+  ceiling = loose.ceiling_for(player) + other.ceiling_for(player)
+  least = known.0.least + floor
+  most = min(known.0.most + ceiling, ceiling - max(loose.spread(), other.spread()) - known.1.least)
+  if least >= goal { least } else if most < goal { most } else { none }
+}
+
+// The floor of a sum is at least the two floors together, and at most one's floor and the other's
+// ceiling. A player's ceiling is the negative of their opponent's floor.
+inline fn settled(known: (Range, Range), floor: Int, ceiling: Int, goal: Int) -> Int? {
+  least = known.0.least + floor
+  most = min(known.0.most + ceiling, floor - known.1.least)
+  if least >= goal { least } else if most < goal { most } else { none }
+}
+
+inline fn floor_of_pair(edit games: Games, a: Value, b: Value, player: Player, goal: Int) -> Int {
+  least = a.floor_for(player) + b.floor_for(player)
+  most = least + min(a.spread(), b.spread())
+  if least >= goal { return least }
+  if most < goal { return most }
+
+  bar = games.negative(b).shifted(player.own(goal))
+  reaches = if player is :left { games.is_at_most(bar, a) } else { games.is_at_most(a, bar) }
+  if reaches { goal } else { goal - 1 }
+}
+
+simd fn Explorer.search<n>(
+  edit self,
+  edit games: Games,
+  game: Sum<n>,
+  player: Player,
+  goal: Int,
+) -> Int {
+  // If the other game's floor is enough, the answer will serve for many more games than this one.
+  if not game.other.is_number() {
+    least = game.other.floor_for(player)
+    bound = @floor_of(edit games, Sum { ..game, other: zero }, player, goal - least) + least
+    if bound >= goal { return bound }
+  }
+
+  start = @children.size
+  var bound = -1 - @best_reply(edit games, game, player.opponent(), -goal)
+  @children.truncate(start)
+  shift = game.shift(player)
+  if bound >= goal and game.loose.is_number() and game.other.is_number() {
+    bound = shift + @against_number(edit games, game.island, player, goal - shift, bound - shift)
+  }
+
+  if bound >= goal {
+    @floors.raise(game.key(), player, bound - shift)
+  } else {
+    @floors.lower(game.key(), player, bound - shift)
+  }
+
+  bound
+}
+
+// Less than any floor, for a player who has no move.
+const hopeless = -(1 << 62)
+
+// A game with this much at stake is usually a better place to move than an island is.
+const urgent = 2 * whole_move
+
+// Answers as `floor_of` does, about the highest floor that the mover can get by one move.
+inline fn Explorer.best_reply<n>(
+  edit self,
+  edit games: Games,
+  game: Sum<n>,
+  mover: Player,
+  goal: Int,
+) -> Int {
+  var best = hopeless, ranked = [u32(0); 64 * n], count = 0
+  for place in Place.all {
+    for i in 0..games.forms.options_of(game.at(place).form, mover).size {
+      after = game.with_value(place, games.forms.option(game.at(place), mover, i))
+      if @at_a_glance(edit games, after, mover, goal) is some(bound) and bound >= goal {
+        return bound
+      }
+    }
+  }
+
+  game.island.within(@graph.moves_of(mover)).each(move => {
+    ranked[count] = u32((@graph.gain(game.island, mover, move) + 1024) * 256 + 255 - move)
+    count += 1
+  })
+
+  // Look at every move before searching any, since one may already be known to be good enough.
+  start = @children.size
+  while count > 0 {
+    var top = 0
+    for k in 1..count {
+      top = if ranked[k] > ranked[top] { k } else { top }
+    }
+
+    move = 255 - Int(ranked[top] & 255)
+    count -= 1
+    ranked[top] = ranked[count]
+    if @graph.is_outdone(game.island, mover, move) { continue }
+
+    child = @child_of(edit games, @graph.after(game.island, move), game.loose)
+    if @at_a_glance(edit games, child.beside(game.other), mover, goal) is some(bound) {
+      if bound >= goal { return bound }
+      best = max(best, bound)
+    } else {
+      @children.push(Child { ..child, promise: @promise_of(child, mover) })
+    }
+  }
+
+  for is_urgent in [true, false] {
+    for place in Place.all {
+      value = game.at(place)
+      if (value.spread() >= urgent) != is_urgent { continue }
+      for i in 0..games.forms.options_of(value.form, mover).size {
+        after = game.with_value(place, games.forms.option(value, mover, i))
+        best = max(best, @floor_of(edit games, after, mover, goal))
+        if best >= goal { return best }
+      }
+    }
+
+    while @children.size > start {
+      var top = start
+      for k in start + 1..@children.size {
+        top = if @children[k].promise > @children[top].promise { k } else { top }
+      }
+
+      after = @children.swap_remove(top).beside(game.other)
+      best = max(best, @recall(after, mover, goal) else @search(edit games, after, mover, goal))
+      if best >= goal { return best }
+    }
+  }
+
+  best
+}
+
+type Place = other | loose
+
+inline fn Sum.at<n>(self, place: Place) -> Value {
+  if place is :other { @other } else { @loose }
+}
+
+inline fn Sum.with_value<n>(self, place: Place, value: Value) -> Sum<n> {
+  if place is :other { Sum { ..self, other: value } } else { Sum { ..self, loose: value } }
+}
+
+// A rough measure of how good a child is for the player who chose it, in half units.
+inline fn Explorer.promise_of<n>(self, child: Child<n>, player: Player) -> Int {
+  own = child.island.within(@graph.moves_of(player)).count()
+  (5 * own - 3 * child.island.count()) * (whole_move / 6)
+    + player.own(child.loose.floor + child.loose.ceiling) / 2
+}
+
+// An island whose options all leave the player at least `bound` could still be a number below the
+// goal. So the opponent also gets to move in the goal, as a number. Any other game in a sum would
+// have made that move needless.
+inline fn Explorer.against_number<n>(
+  edit self,
+  edit games: Games,
+  island: Moves<n>,
+  player: Player,
+  goal: Int,
+  bound: Int,
+) -> Int {
+  if goal <= 0 and goal % whole_move == 0 { return min(bound, 0) & -whole_move }
+
+  lesser = goal - min(goal & -goal, whole_move)
+  alone = Sum { island, loose: zero, other: zero }
+  reply = @floor_of(edit games, alone, player.opponent(), -lesser)
+  if reply >= -lesser { -reply } else { max(goal, min(bound, -1 - reply)) }
+}
