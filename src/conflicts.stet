@@ -83,6 +83,18 @@ pub inline fn Conflicts.take_island<n>(self, edit remains: Remains<n>) -> Moves<
   island
 }
 
+// Returns the moves of the position that are joined to any of the seeds.
+pub inline fn Conflicts.flooded<n>(self, position: Moves<n>, seeds: Moves<n>) -> Moves<n> {
+  var edge = position.within(seeds), dry = position.without(seeds)
+  while not edge.is_empty() {
+    wetted = @overlaps[edge.first()].within(dry)
+    dry = dry.without(wetted)
+    edge = edge.rest().plus(wetted)
+  }
+
+  position.without(dry)
+}
+
 // Says whether the player has a move that's plainly as good: it costs them no move that this one
 // doesn't, and their opponent every move that this one does. Of two that are alike, the first
 // stays.

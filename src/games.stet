@@ -19,6 +19,7 @@ pub type Games {
   pub readonly order: Order,
   sums: Memo<u64, Value>,   // by a pair of forms, and measured from the sum of the two ceilings
   negatives: List<FormId>,  // by form, with number_form for those that aren't known yet
+  nimbers: List<Value> = [forms.zero],
 }
 
 pub fn Games.new() -> Games {
@@ -71,6 +72,16 @@ pub fn Games.reduce(edit self, take options: Options) -> Value {
   for option in game.options.left { @bypass_left(game, option, edit canonical) }
   for option in game.options.right { @bypass_right(game, option, edit canonical) }
   @forms.store(edit canonical.left, edit canonical.right)
+}
+
+// Returns *size, in which either player can move to any smaller nimber.
+pub fn Games.nimber(edit self, size: Size) -> Value {
+  while @nimbers.size <= size {
+    var left = copy @nimbers, right = copy @nimbers
+    @nimbers.push(@forms.store(edit left, edit right))
+  }
+
+  @nimbers[size]
 }
 
 // Returns the value of two games that are played side by side.

@@ -4,7 +4,9 @@ import ./conflicts { Conflicts }
 import ./explorer { Explorer }
 import ./forms { Value }
 import ./grid { Grid, Placement }
+import ./nimbers { Nimbers }
 import ./solver { Solver }
+import ./tiles { Rules }
 
 // An island with no more moves than this has few positions, and other islands have most of them
 // too.
@@ -12,7 +14,7 @@ const few_moves = 12
 
 const many_moves = 30
 
-type Method = by_shapes | in_one_word(Explorer<1>) | in_two_words(Explorer<2>)
+type Method = by_shapes | in_one_word(Explorer<1>) | in_two_words(Explorer<2>) | in_halves(Nimbers)
 
 pub type Study {
   pub readonly island: Grid,
@@ -28,6 +30,7 @@ pub fn Study.of(edit solver: Solver, take island: Grid) -> Study {
     :by_shapes => solver.island_value(island)
     :in_one_word(explorer) => explorer.value(edit solver.games)
     :in_two_words(explorer) => explorer.value(edit solver.games)
+    :in_halves(found) => solver.games.nimber(found.whole)
   }
 
   Study { island, placements, value, method }
@@ -38,12 +41,28 @@ fn method_for(solver: Solver, island: Grid, placements: [Placement]) -> Method {
   if placements.size <= few_moves or island.width == 1 or island.height == 1 { return :by_shapes }
 
   // Here no position is better than another, so a search for a winner could skip hardly any.
-  if solver.rules.is_impartial() { return :by_shapes }
+  if solver.rules.is_impartial() { return impartial_method(solver.rules, island, placements) }
   match placements.size {
     0..=64 => :in_one_word(Explorer.new(Conflicts.of<1>(island, solver.rules, placements)))
     65..=128 => :in_two_words(Explorer.new(Conflicts.of<2>(island, solver.rules, placements)))
     else => :by_shapes
   }
+}
+
+fn impartial_method(rules: Rules, island: Grid, placements: [Placement]) -> Method {
+  lefts = placements[..placements.size / 2]
+  if lefts.size > 64 { return :by_shapes }
+  found =
+    nimbers.solve(Conflicts.of<1>(island, rules, lefts), nimbers.usual_limit) else return :by_shapes
+
+  // Right has the same moves, but may list its tiles in another order.
+  options = placements.map(placement => {
+    tile = rules.left.find(placement.tile_in(rules)) else panic("Left has the same tiles")
+    twin = Placement { ..placement, player: :left, tile }
+    found.options[lefts.find(twin) else panic("Left has the same moves")]
+  })
+
+  :in_halves(Nimbers { ..found, options })
 }
 
 // Returns the value of what's left after one of the placements.
@@ -55,12 +74,13 @@ pub fn Study.option(edit self, edit solver: Solver, move: Int) -> Value {
     }
     :in_one_word(explorer) => explorer.option(edit solver.games, move)
     :in_two_words(explorer) => explorer.option(edit solver.games, move)
+    :in_halves(found) => solver.games.nimber(found.options[move])
   }
 }
 
 // Says whether it's quicker to ask `wins_after` than to find the value of each option.
 pub fn Study.is_searched(self) -> Bool {
-  @method is not :by_shapes and @placements.size > many_moves
+  @method is :in_one_word(_) | :in_two_words(_) and @placements.size > many_moves
 }
 
 // Says whether a placement wins for its player, when the island is played beside another game.
@@ -69,7 +89,7 @@ pub fn Study.wins_after(edit self, edit solver: Solver, move: Int, other: Value)
   match edit @method {
     :in_one_word(explorer) => explorer.wins_after(edit solver.games, move, player, other)
     :in_two_words(explorer) => explorer.wins_after(edit solver.games, move, player, other)
-    :by_shapes => {
+    :by_shapes | :in_halves(_) => {
       option = @option(edit solver, move)
       solver.games.sum(option, other).floor_for(player) >= 0
     }
@@ -82,5 +102,6 @@ pub fn Study.solved_count(self) -> Int {
     :by_shapes => 0
     :in_one_word(explorer) => explorer.solved_count()
     :in_two_words(explorer) => explorer.solved_count()
+    :in_halves(found) => found.solved
   }
 }

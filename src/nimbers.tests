@@ -1,0 +1,32 @@
+import ./bridge { grid_of, rules_of }
+import ./plain_boards { Setup, random_setup }
+import ./solver { Solver }
+
+fn expect_same_as_solver(board: Str, tiles: [Text]) {
+  setup = Setup { board, left: tiles, right: tiles }
+  var solver = Solver.new(rules_of(setup))
+  for island in grid_of(setup).islands(solver.rules) {
+    placements = island.grid.placements(solver.rules).filter(move => move.player == :left)
+    if not 4 <= placements.size <= 64 { continue }
+    graph = Conflicts.of<1>(island.grid, solver.rules, placements)
+    found = solve(graph, usual_limit) else panic("the island is small")
+    expect solver.games.nimber(found.whole) == solver.island_value(island.grid)
+    for move, placement in placements {
+      after = island.grid.after(placement.tile_in(solver.rules), placement.corner)
+      expect solver.games.nimber(found.options[move]) == solver.board_value(after)
+    }
+  }
+}
+
+test "an island and its options have the nimbers that the Solver finds" (seed: u64) {
+  setup = random_setup(seed, 6, 5, 16)
+  expect_same_as_solver(setup.board, setup.left + setup.right)
+  expect_same_as_solver(setup.board, ["xx", "x/x"])
+}
+
+test "it gives up on a table that's too large" {
+  setup = Setup { board: "..../..../....", left: ["xx", "x/x"], right: [] }
+  graph =
+    Conflicts.of<1>(grid_of(setup), rules_of(setup), grid_of(setup).placements(rules_of(setup)))
+  expect solve(graph, 10) is none and solve(graph, usual_limit) is not none
+}
