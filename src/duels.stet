@@ -41,7 +41,39 @@ simd fn Explorer.at_a_glance<n>(
     return floor_of_pair(edit games, game.loose, game.other, player, goal)
   }
 
-  @recall(game, player, goal)
+  @recall(game, player, goal) else @win_in_pieces(edit games, game, player, goal)
+}
+
+// Returns a bound that reaches the goal, if the player has one even with the island cut up.
+inline fn Explorer.win_in_pieces<n>(
+  edit self,
+  edit games: Games,
+  game: Sum<n>,
+  player: Player,
+  goal: Int,
+) -> Int? {
+  pieces = try @cuts[Int(player)].best_for(game.island)
+  var values = [zero; cuts.max_pieces], count = 0
+  var least = game.loose.floor_for(player) + game.other.floor_for(player)
+  var spreads = game.loose.spread() + game.other.spread()
+  var widest = max(game.loose.spread(), game.other.spread())
+  for piece in pieces {
+    if piece.is_empty() { break }
+    part = piece.within(game.island)
+    if part.is_empty() { continue }
+    value = @values.get(part) else @solve_scattered(edit games, part)
+    (values[count], count) = (value, count + 1)
+    least += value.floor_for(player)
+    (spreads, widest) = (spreads + value.spread(), max(widest, value.spread()))
+  }
+
+  if least >= goal { return least }
+  if least + spreads - widest < goal { return none }
+
+  var total = game.loose
+  for value in values[..count] { total = games.sum(total, value) }
+  bound = floor_of_pair(edit games, total, game.other, player, goal)
+  if bound >= goal { bound } else { none }
 }
 
 inline fn Explorer.recall<n>(self, game: Sum<n>, player: Player, goal: Int) -> Int? {

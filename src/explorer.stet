@@ -7,6 +7,7 @@
 part duels
 
 import ./conflicts { Conflicts, Remains }
+import ./cuts { Cuts }
 import ./floors { Floors, Range }
 import ./forms { Value, whole_move, zero }
 import ./games { Games, Options }
@@ -24,6 +25,7 @@ pub type Explorer<n> {
   graph: Conflicts<n>,
   sizes: Sizes,
   values: Memo<Moves<n>, Value>,
+  cuts: [Cuts<n>; 2],  // by player
   floors: Floors<n>,
   children: List<Child<n>> = [],  // a stack, with the moves of each position that's being searched
 }
@@ -32,7 +34,11 @@ pub type Explorer<n> {
 data Child<n> { island: Moves<n>, loose: Value, promise: Int }
 
 pub fn Explorer.new<n>(take graph: Conflicts<n>, sizes: Sizes = Sizes {}) -> Explorer<n> {
-  Explorer { graph, sizes, values: Memo.new(no_moves<n>(), zero), floors: Floors.new<n>() }
+  count = graph.all.count()
+  piece_size = min(count * 2 / 5, sizes.when_needed)
+  tries = if count > sizes.when_needed { count * count / 16 } else { 0 }
+  cuts = [Cuts.of(graph, :left, piece_size, tries), Cuts.of(graph, :right, piece_size, tries)]
+  Explorer { graph, sizes, cuts, values: Memo.new(no_moves<n>(), zero), floors: Floors.new<n>() }
 }
 
 pub fn Explorer.solved_count<n>(self) -> Int { @values.size }
@@ -83,6 +89,13 @@ simd fn Explorer.solve<n>(edit self, edit games: Games, island: Moves<n>) -> Val
   }
 
   @values.put(island, value)
+  value
+}
+
+// Solves a position that may be several islands.
+simd fn Explorer.solve_scattered<n>(edit self, edit games: Games, position: Moves<n>) -> Value {
+  value = @sum_of(edit games, Remains.of(position))
+  @values.put(position, value)
   value
 }
 
