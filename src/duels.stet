@@ -6,8 +6,30 @@ part of explorer
 // weighed against. Those two are kept apart, since their sum would be a new form at every step.
 data Sum<n> { island: Moves<n>, loose: Value, other: Value }
 
-inline fn Child.beside<n>(self, other: Value) -> Sum<n> {
-  Sum { island: @island, loose: @loose, other }
+// Returns the child beside another game, and who the player is in that sum.
+inline fn Child.beside<n>(
+  self,
+  edit games: Games,
+  other: Value,
+  player: Player,
+) -> (Sum<n>, Player) {
+  if @is_negated {
+    (Sum { island: @island, loose: @loose, other: games.negative(other) }, player.opponent())
+  } else {
+    (Sum { island: @island, loose: @loose, other }, player)
+  }
+}
+
+fn Explorer.child_floor<n>(
+  edit self,
+  edit games: Games,
+  child: Child<n>,
+  other: Value,
+  player: Player,
+  goal: Int,
+) -> Int {
+  (game, side) = child.beside(edit games, other, player)
+  @floor_of(edit games, game, side, goal)
 }
 
 inline fn Sum.key<n>(self) -> floors.Key<n> { floors.Key.of(@island, @loose.form, @other.form) }
@@ -196,11 +218,12 @@ inline fn Explorer.best_reply<n>(
     if @graph.is_outdone(game.island, mover, move) { continue }
 
     child = @child_of(edit games, @graph.after(game.island, move), game.loose)
-    if @at_a_glance(edit games, child.beside(game.other), mover, goal) is some(bound) {
+    (after, side) = child.beside(edit games, game.other, mover)
+    if @at_a_glance(edit games, after, side, goal) is some(bound) {
       if bound >= goal { return bound }
       best = max(best, bound)
     } else {
-      @children.push(Child { ..child, promise: @promise_of(child, mover) })
+      @children.push(Child { ..child, promise: @promise_of(child, side) })
     }
   }
 
@@ -221,8 +244,8 @@ inline fn Explorer.best_reply<n>(
         top = if @children[k].promise > @children[top].promise { k } else { top }
       }
 
-      after = @children.swap_remove(top).beside(game.other)
-      best = max(best, @recall(after, mover, goal) else @search(edit games, after, mover, goal))
+      (after, side) = @children.swap_remove(top).beside(edit games, game.other, mover)
+      best = max(best, @recall(after, side, goal) else @search(edit games, after, side, goal))
       if best >= goal { return best }
     }
   }
@@ -240,11 +263,11 @@ inline fn Sum.with_value<n>(self, place: Place, value: Value) -> Sum<n> {
   if place is :other { Sum { ..self, other: value } } else { Sum { ..self, loose: value } }
 }
 
-// A rough measure of how good a child is for the player who chose it, in half units.
-inline fn Explorer.promise_of<n>(self, child: Child<n>, player: Player) -> Int {
+// A rough measure of how good a child is for the player who chose it, in 48ths of a move.
+inline fn Explorer.promise_of<n>(self, child: Child<n>, player: Player) -> i32 {
   own = child.island.within(@graph.moves_of(player)).count()
-  (5 * own - 3 * child.island.count()) * (whole_move / 6)
-    + player.own(child.loose.floor + child.loose.ceiling) / 2
+  middle = player.own(child.loose.floor + child.loose.ceiling) / (whole_move / 8)
+  i32(8 * (5 * own - 3 * child.island.count()) + 3 * middle)
 }
 
 // An island whose options all leave the player at least `bound` could still be a number below the

@@ -11,9 +11,12 @@ import ./cuts { Cuts }
 import ./floors { Floors, Range }
 import ./forms { Value, whole_move, zero }
 import ./games { Games, Options }
+import ./grid { Grid, Placement }
 import ./memo { Memo }
+import ./mirrors { Image, Mirrors }
 import ./moves { Moves, no_moves }
-import ./tiles { Player }
+import ./symmetry { Symmetries }
+import ./tiles { Player, Rules }
 
 // Positions with up to this many moves are solved by trying them all. They only affect the speed.
 pub data Sizes {
@@ -23,6 +26,7 @@ pub data Sizes {
 
 pub type Explorer<n> {
   graph: Conflicts<n>,
+  mirrors: Mirrors<n>,
   sizes: Sizes,
   values: Memo<Moves<n>, Value>,
   cuts: [Cuts<n>; 2],  // by player
@@ -31,14 +35,30 @@ pub type Explorer<n> {
 }
 
 // What a move leaves: its largest island, unless that's solved, and the value of all the others.
-data Child<n> { island: Moves<n>, loose: Value, promise: Int }
+// With `is_negated`, both are as they'd be with the players' roles swapped.
+data Child<n> { island: Moves<n>, loose: Value, is_negated: Bool = false, promise: i32 = 0 }
 
-pub fn Explorer.new<n>(take graph: Conflicts<n>, sizes: Sizes = Sizes {}) -> Explorer<n> {
+pub fn Explorer.new<n>(
+  island: Grid,
+  rules: Rules,
+  placements: [Placement],
+  symmetries: Symmetries,
+  sizes: Sizes = Sizes {},
+) -> Explorer<n> {
+  graph = Conflicts.of<n>(island, rules, placements)
+  mirrors = Mirrors.of<n>(island, rules, placements, symmetries.motions_of(island))
   count = graph.all.count()
   piece_size = min(count * 2 / 5, sizes.when_needed)
   tries = if count > sizes.when_needed { count * count / 16 } else { 0 }
   cuts = [Cuts.of(graph, :left, piece_size, tries), Cuts.of(graph, :right, piece_size, tries)]
-  Explorer { graph, sizes, cuts, values: Memo.new(no_moves<n>(), zero), floors: Floors.new<n>() }
+  Explorer {
+    graph,
+    mirrors,
+    sizes,
+    cuts,
+    values: Memo.new(no_moves<n>(), zero),
+    floors: Floors.new<n>(),
+  }
 }
 
 pub fn Explorer.solved_count<n>(self) -> Int { @values.size }
@@ -63,7 +83,7 @@ pub fn Explorer.wins_after<n>(
   other: Value,
 ) -> Bool {
   child = @child_of(edit games, @graph.after(@graph.all, move), zero)
-  @floor_of(edit games, child.beside(other), player, 0) >= 0
+  @child_floor(edit games, child, other, player, 0) >= 0
 }
 
 inline fn Explorer.sum_of<n>(edit self, edit games: Games, parts: Remains<n>) -> Value {
@@ -78,7 +98,9 @@ inline fn Explorer.sum_of<n>(edit self, edit games: Games, parts: Remains<n>) ->
 }
 
 inline fn Explorer.value_of<n>(edit self, edit games: Games, island: Moves<n>) -> Value {
-  @values.get(island) else @solve(edit games, island)
+  image = @mirrors.standard(island)
+  value = @values.get(image.island) else @solve(edit games, image.island)
+  if image.is_negated { games.negative(value) } else { value }
 }
 
 simd fn Explorer.solve<n>(edit self, edit games: Games, island: Moves<n>) -> Value {
@@ -134,7 +156,7 @@ fn Explorer.guess_and_check<n>(edit self, edit games: Games, island: Moves<n>) -
     at %= left_out.size
     (player, child) = left_out[at]
     against = games.negative(guess)
-    if @floor_of(edit games, child.beside(against), player, 0) < 0 {
+    if @child_floor(edit games, child, against, player, 0) < 0 {
       (at, passed) = (at + 1, passed + 1)
     } else {
       _ = left_out.remove(at)
@@ -158,7 +180,7 @@ simd fn Explorer.children_of<n>(
   island.within(@graph.moves_of(player)).each(move => {
     if not @graph.is_outdone(island, player, move) {
       child = @child_of(edit games, @graph.after(island, move), zero)
-      children.push(Child { ..child, promise: @graph.gain(island, player, move) })
+      children.push(Child { ..child, promise: i32(@graph.gain(island, player, move)) })
     }
   })
 
@@ -169,10 +191,10 @@ simd fn Explorer.children_of<n>(
 // Finds the child with the highest floor, which is nearly always one of the canonical options.
 fn Explorer.best_of<n>(edit self, edit games: Games, children: [Child<n>], player: Player) -> Int? {
   first = try children.first()
-  var best = 0, floor = @exact_floor(edit games, first.beside(zero), player)
+  var best = 0, floor = @exact_floor(edit games, first, player)
   for at in 1..children.size {
     loop {
-      bound = @floor_of(edit games, children[at].beside(zero), player, floor + 1)
+      bound = @child_floor(edit games, children[at], zero, player, floor + 1)
       if bound <= floor { break }
       (best, floor) = (at, bound)
     }
@@ -181,11 +203,11 @@ fn Explorer.best_of<n>(edit self, edit games: Games, children: [Child<n>], playe
   best
 }
 
-fn Explorer.exact_floor<n>(edit self, edit games: Games, game: Sum<n>, player: Player) -> Int {
-  var bound = @floor_of(edit games, game, player, 0)
+fn Explorer.exact_floor<n>(edit self, edit games: Games, child: Child<n>, player: Player) -> Int {
+  var bound = @child_floor(edit games, child, zero, player, 0)
   is_rising = bound >= 0
   loop {
-    next = @floor_of(edit games, game, player, bound + Int(is_rising))
+    next = @child_floor(edit games, child, zero, player, bound + Int(is_rising))
     if is_rising and next <= bound or not is_rising and next >= bound { return bound }
     bound = next
   }
@@ -194,7 +216,8 @@ fn Explorer.exact_floor<n>(edit self, edit games: Games, game: Sum<n>, player: P
 fn Explorer.child_value<n>(edit self, edit games: Games, child: Child<n>) -> Value {
   if child.island.is_empty() { return child.loose }
   value = @value_of(edit games, child.island)
-  games.sum(value, child.loose)
+  total = games.sum(value, child.loose)
+  if child.is_negated { games.negative(total) } else { total }
 }
 
 // Solves all of the islands that remain but the largest, and adds them to `loose`.
@@ -214,14 +237,20 @@ inline fn Explorer.child_of<n>(
     }
   }
 
-  if largest.is_empty() { return Child { island: largest, loose: total, promise: 0 } }
-  value = @values.get(largest) else {
-    if largest.count() > @sizes.in_search {
-      return Child { island: largest, loose: total, promise: 0 }
+  if largest.is_empty() { return Child { island: largest, loose: total } }
+  Image { island, is_negated } = @mirrors.standard(largest)
+  value = @values.get(island) else {
+    if island.count() > @sizes.in_search {
+      return Child {
+        island,
+        loose: if is_negated { games.negative(total) } else { total },
+        is_negated,
+      }
     }
 
-    @solve(edit games, largest)
+    @solve(edit games, island)
   }
 
-  Child { island: no_moves<n>(), loose: games.sum(total, value), promise: 0 }
+  upright = if is_negated { games.negative(value) } else { value }
+  Child { island: no_moves<n>(), loose: games.sum(total, upright) }
 }

@@ -7,7 +7,7 @@ import ./solver { Solver }
 fn expect_same_as_solver<n>(edit solver: Solver, island: Grid, sizes: Sizes) {
   placements = island.placements(solver.rules)
   if placements.size > 64 * n { return }
-  var explorer = Explorer.new(Conflicts.of<n>(island, solver.rules, placements), sizes)
+  var explorer = Explorer.new<n>(island, solver.rules, placements, solver.symmetries, sizes)
   value = explorer.value(edit solver.games)
   expect value == solver.island_value(island)
   for move, placement in placements {
@@ -41,6 +41,15 @@ fn expect_same_on_each_island<n>(setup: Setup) {
 
 test "an island and its options have the values that the Solver finds" (seed: u64) {
   expect_same_on_each_island<1>(random_setup(seed, 6, 5, 17))
+}
+
+test "and so does one that has symmetries" (seed: u64) {
+  setup = random_setup(seed, 1, 1, 1)
+  for board in [
+    "..../..../..../....", "#..#/..../..../#..#", "...../...../.....", "..##/..../#.../#...",
+  ] {
+    expect_same_on_each_island<1>(Setup { ..setup, board })
+  }
 }
 
 // Large tiles that lie many ways make a game with many moves, but only a few in a row.

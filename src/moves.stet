@@ -56,6 +56,16 @@ pub inline fn Moves.without<n>(self, other: Moves<n>) -> Moves<n> {
 
 pub inline fn Moves.meets<n>(self, other: Moves<n>) -> Bool { not @within(other).is_empty() }
 
+// Puts all sets in one order.
+pub inline fn Moves.is_before<n>(self, other: Moves<n>) -> Bool {
+  var is_before = false
+  for k in 0..n {
+    is_before = (@words[k] < other.words[k]) | ((@words[k] == other.words[k]) & is_before)
+  }
+
+  is_before
+}
+
 // Returns the move with the lowest number, or 64 * n if there's none.
 pub inline fn Moves.first<n>(self) -> Int {
   for k in 0..n - 1 {

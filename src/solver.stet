@@ -14,7 +14,7 @@ type Shelf { stencils: List<Stencil>, values: Memo<u64, Value> }
 pub type Solver {
   pub readonly rules: Rules,
   pub games: Games,
-  symmetries: Symmetries,
+  pub readonly symmetries: Symmetries,
   shelves: List<Shelf>,     // by width - 1
   grids: Map<Grid, Value>,  // the islands that don't fit in a patch
   pending: List<Step> = [],

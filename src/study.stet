@@ -43,8 +43,8 @@ fn method_for(solver: Solver, island: Grid, placements: [Placement]) -> Method {
   // Here no position is better than another, so a search for a winner could skip hardly any.
   if solver.rules.is_impartial() { return impartial_method(solver.rules, island, placements) }
   match placements.size {
-    0..=64 => :in_one_word(Explorer.new(Conflicts.of<1>(island, solver.rules, placements)))
-    65..=128 => :in_two_words(Explorer.new(Conflicts.of<2>(island, solver.rules, placements)))
+    0..=64 => :in_one_word(Explorer.new<1>(island, solver.rules, placements, solver.symmetries))
+    65..=128 => :in_two_words(Explorer.new<2>(island, solver.rules, placements, solver.symmetries))
     else => :by_shapes
   }
 }

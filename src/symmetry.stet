@@ -3,6 +3,7 @@
 // If reflecting the tiles gives each player the same set, a reflected island has the same value. If
 // it gives each player the other's set, as a quarter turn does in Domineering, the value is
 // negated.
+import ./grid { Grid }
 import ./patch { Patch }
 import ./tiles { Rules, Square, Tile }
 
@@ -56,6 +57,39 @@ fn tile_image(tile: Tile, is_transposed: Bool, kind: Int) -> Tile {
       column: if kind % 2 == 1 { -column } else { column },
     }
   })
+}
+
+// A symmetry that keeps values or negates them.
+pub data Motion { is_transposed: Bool, kind: Int, negates: Bool }
+
+// Returns where a square goes, in a frame that the motion leaves the same shape.
+pub fn Motion.moved(self, square: Square, frame: Grid) -> Square {
+  (row, column) = if @is_transposed {
+    (square.column, square.row)
+  } else {
+    (square.row, square.column)
+  }
+
+  Square {
+    row: if @kind >= 2 { frame.height - 1 - row } else { row },
+    column: if @kind % 2 == 1 { frame.width - 1 - column } else { column },
+  }
+}
+
+// Returns the motions that take the island to itself, apart from the one that moves nothing.
+pub fn Symmetries.motions_of(self, island: Grid) -> List<Motion> {
+  var motions = List<Motion>()
+  squares = island.squares()
+  for number in 1..if island.width == island.height { 8 } else { 4 } {
+    (is_transposed, kind) = (number >= 4, number % 4)
+    effect = if is_transposed { @transposed[kind] } else { @upright[kind] }
+    motion = Motion { is_transposed, kind, negates: effect == :negates }
+    if effect != :changes and squares.all(square => island.has(motion.moved(square, island))) {
+      motions.push(motion)
+    }
+  }
+
+  motions
 }
 
 // An island has the value of `patch`, or else the negative of that.
