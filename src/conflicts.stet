@@ -62,6 +62,19 @@ pub inline fn Conflicts.after<n>(self, island: Moves<n>, move: Int) -> Remains<n
   Remains { moves, seeds: moves.within(@nearby[move]) }
 }
 
+// Returns what's left of an island if a move is taken away without being played.
+pub inline fn Conflicts.struck<n>(self, island: Moves<n>, move: Int) -> Remains<n> {
+  moves = island.without(only<n>(move))
+  Remains { moves, seeds: moves.within(@overlaps[move]) }
+}
+
+// Returns the remains with only the moves that are kept.
+pub inline fn Conflicts.keeping<n>(self, remains: Remains<n>, kept: Moves<n>) -> Remains<n> {
+  var seeds = remains.seeds
+  remains.moves.without(kept).each(move => { seeds = seeds.plus(@overlaps[move]) })
+  Remains { moves: kept, seeds: seeds.within(kept) }
+}
+
 // Takes one island out of the remains, which mustn't be empty. Once the flood has reached every
 // seed there's just one island, so most floods stop within a few moves of where they began.
 pub inline fn Conflicts.take_island<n>(self, edit remains: Remains<n>) -> Moves<n> {
@@ -95,26 +108,28 @@ pub inline fn Conflicts.flooded<n>(self, position: Moves<n>, seeds: Moves<n>) ->
   position.without(dry)
 }
 
-// Says whether the player has a move that's plainly as good: it costs them no move that this one
-// doesn't, and their opponent every move that this one does. Of two that are alike, the first
-// stays.
-pub inline fn Conflicts.is_outdone<n>(self, position: Moves<n>, player: Player, move: Int) -> Bool {
-  own = @moves_of(player)
-  lost = @overlaps[move].within(position)
-  var rivals = lost.within(own).without(only<n>(move))
-  while not rivals.is_empty() {
-    rival = rivals.first()
-    rivals = rivals.rest()
-    instead = @overlaps[rival].within(position)
-    worse = instead.without(lost).within(own).plus(lost.without(instead).without(own))
-    if worse.is_empty() and (instead != lost or rival < move) { return true }
-  }
-
-  false
-}
-
 // A rough measure of how good a move is, from how many of each player's moves it takes away.
 pub inline fn Conflicts.gain<n>(self, position: Moves<n>, player: Player, move: Int) -> Int {
   lost = @overlaps[move].within(position)
   3 * lost.count() - 5 * lost.within(@moves_of(player)).count()
+}
+
+// Returns the part of an island that has `move`, if its only link to the rest is that `move`
+// overlaps `hook`, and it has at most `limit` moves.
+pub inline fn Conflicts.hanging<n>(
+  self,
+  island: Moves<n>,
+  move: Int,
+  hook: Int,
+  limit: Int,
+) -> Moves<n>? {
+  beyond = @overlaps[hook].within(island).without(only<n>(move))
+  var part = @overlaps[move].within(island).without(only<n>(hook))
+  var edge = part.without(only<n>(move))
+  loop {
+    if part.meets(beyond) | (part.count() > limit) { return none }
+    if edge.is_empty() { return part }
+    wetted = @overlaps[edge.first()].within(island).without(part)
+    (edge, part) = (edge.rest().plus(wetted), part.plus(wetted))
+  }
 }

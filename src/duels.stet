@@ -32,9 +32,8 @@ fn Explorer.child_floor<n>(
   @floor_of(edit games, game, side, goal)
 }
 
-inline fn Sum.key<n>(self) -> floors.Key<n> { floors.Key.of(@island, @loose.form, @other.form) }
-
-// How much more the sum is worth to the player than its key is.
+// How much more the sum is worth to the player than it would be if both games had a ceiling of
+// zero.
 inline fn Sum.shift<n>(self, player: Player) -> Int { player.own(@loose.ceiling + @other.ceiling) }
 
 // Finds whether the sum's floor for the player reaches the goal. If so, it returns a number from
@@ -63,18 +62,22 @@ simd fn Explorer.at_a_glance<n>(
     return floor_of_pair(edit games, game.loose, game.other, player, goal)
   }
 
-  @recall(game, player, goal) else @win_in_pieces(edit games, game, player, goal)
+  @recall(game, player, goal)
+    else @in_pieces(edit games, game, player, goal, player.opponent())
+    else @in_pieces(edit games, game, player, goal, player)
 }
 
-// Returns a bound that reaches the goal, if the player has one even with the island cut up.
-inline fn Explorer.win_in_pieces<n>(
+// Answers as `floor_of` does if the cutter, who may be either player, wins even with the island cut
+// up.
+inline fn Explorer.in_pieces<n>(
   edit self,
   edit games: Games,
   game: Sum<n>,
   player: Player,
   goal: Int,
+  cutter: Player,
 ) -> Int? {
-  pieces = try @cuts[Int(player)].best_for(game.island)
+  pieces = try @cuts[Int(cutter)].best_for(game.island)
   var values = [zero; cuts.max_pieces], count = 0
   var least = game.loose.floor_for(player) + game.other.floor_for(player)
   var spreads = game.loose.spread() + game.other.spread()
@@ -83,54 +86,55 @@ inline fn Explorer.win_in_pieces<n>(
     if piece.is_empty() { break }
     part = piece.within(game.island)
     if part.is_empty() { continue }
-    value = @values.get(part) else @solve_scattered(edit games, part)
+    value = @scattered_value(edit games, part)
     (values[count], count) = (value, count + 1)
     least += value.floor_for(player)
     (spreads, widest) = (spreads + value.spread(), max(widest, value.spread()))
   }
 
-  if least >= goal { return least }
-  if least + spreads - widest < goal { return none }
+  most = least + spreads - widest
+  bound = if least >= goal {
+    least
+  } else if most < goal {
+    most
+  } else {
+    var total = game.loose
+    for value in values[..count] { total = games.sum(total, value) }
+    floor_of_pair(edit games, total, game.other, player, goal)
+  }
 
-  var total = game.loose
-  for value in values[..count] { total = games.sum(total, value) }
-  bound = floor_of_pair(edit games, total, game.other, player, goal)
-  if bound >= goal { bound } else { none }
+  if (bound >= goal) == (cutter == player) { bound } else { none }
 }
 
 inline fn Explorer.recall<n>(self, game: Sum<n>, player: Player, goal: Int) -> Int? {
   Sum { island, loose, other } = game
-  if @floors.get(game.key(), player) is some((known, _)) {
-    shift = game.shift(player)
-    if known.least + shift >= goal { return known.least + shift }
-    if known.most + shift < goal { return known.most + shift }
-  }
 
-  if not other.is_number() and not loose.is_number() {
-    if @floors.get(floors.Key.of(island, loose.form, forms.number_form), player) is some(known) {
-      shift = player.own(loose.ceiling)
-      if settled(known, other.floor_for(player) + shift, other.ceiling_for(player) + shift, goal)
-          is some(bound) {
-        return bound
-      }
-    }
-  }
-
-  if other.is_number() and loose.is_number() { return none }
-  known = try @floors.get(floors.Key.of(island, forms.number_form, forms.number_form), player)
+  // The floor of a sum is at least the two floors together, and at most one's floor and the other's
+  // ceiling. A player's ceiling is the negative of their opponent's floor.
+  alone = try @floors.alone(island)
   floor = loose.floor_for(player) + other.floor_for(player)
   ceiling = loose.ceiling_for(player) + other.ceiling_for(player)
-  least = known.0.least + floor
-  most = min(known.0.most + ceiling, ceiling - max(loose.spread(), other.spread()) - known.1.least)
-  if least >= goal { least } else if most < goal { most } else { none }
-}
+  least = alone.least(player) + floor
+  if least >= goal { return least }
+  most = min(
+    alone.most(player) + ceiling,
+    ceiling - max(loose.spread(), other.spread()) - alone.least(player.opponent()),
+  )
+  if most < goal { return most }
+  if loose.is_number() and other.is_number() { return none }
 
-// The floor of a sum is at least the two floors together, and at most one's floor and the other's
-// ceiling. A player's ceiling is the negative of their opponent's floor.
-inline fn settled(known: (Range, Range), floor: Int, ceiling: Int, goal: Int) -> Int? {
-  least = known.0.least + floor
-  most = min(known.0.most + ceiling, floor - known.1.least)
-  if least >= goal { least } else if most < goal { most } else { none }
+  if @floors.beside(island, loose.form, other.form) is some(known) {
+    shift = game.shift(player)
+    if known.least(player) + shift >= goal { return known.least(player) + shift }
+    if known.most(player) + shift < goal { return known.most(player) + shift }
+  }
+
+  if loose.is_number() or other.is_number() { return none }
+  known = try @floors.beside(island, loose.form, forms.number_form)
+  low = player.own(loose.ceiling) + other.floor_for(player)
+  if known.least(player) + low >= goal { return known.least(player) + low }
+  high = low + min(known.most(player) + other.spread(), -known.least(player.opponent()))
+  if high < goal { high } else { none }
 }
 
 inline fn floor_of_pair(edit games: Games, a: Value, b: Value, player: Player, goal: Int) -> Int {
@@ -151,28 +155,55 @@ simd fn Explorer.search<n>(
   player: Player,
   goal: Int,
 ) -> Int {
-  // If the other game's floor is enough, the answer will serve for many more games than this one.
-  if not game.other.is_number() {
-    least = game.other.floor_for(player)
-    bound = @floor_of(edit games, Sum { ..game, other: zero }, player, goal - least) + least
-    if bound >= goal { return bound }
+  var history = @floors.visit(game.island)
+  if history.visits == 1 {
+    history.idle_link = @idle_link(edit games, game.island).map(move => u8(move))
+    if history.idle_link is some(move) { @floors.note_idle_link(game.island, move) }
   }
 
-  start = @children.size
-  var bound = -1 - @best_reply(edit games, game, player.opponent(), -goal)
-  @children.truncate(start)
-  shift = game.shift(player)
-  if bound >= goal and game.loose.is_number() and game.other.is_number() {
-    bound = shift + @against_number(edit games, game.island, player, goal - shift, bound - shift)
-  }
-
-  if bound >= goal {
-    @floors.raise(game.key(), player, bound - shift)
+  bound = if history.idle_link is some(move) {
+    child = @child_of(edit games, @graph.struck(game.island, move), game.loose)
+    @child_floor(edit games, child, game.other, player, goal)
+  } else if history.visits > game.island.count() + 4 {
+    // Bounds aren't doing much good here, and the island's value will answer every question.
+    value = @value_of(edit games, game.island)
+    total = games.sum(value, game.loose)
+    floor_of_pair(edit games, total, game.other, player, goal)
   } else {
-    @floors.lower(game.key(), player, bound - shift)
+    // If the other game's floor is enough, the answer will serve for many more games than this one.
+    if not game.other.is_number() {
+      least = game.other.floor_for(player)
+      rough = @floor_of(edit games, Sum { ..game, other: zero }, player, goal - least) + least
+      if rough >= goal { return rough }
+    }
+
+    @try_replies(edit games, game, player, goal)
+  }
+
+  edit known = @floors.ranges(game.island, game.loose.form, game.other.form)
+  if bound >= goal {
+    known.raise(player, bound - game.shift(player))
+  } else {
+    known.lower(player, bound - game.shift(player))
   }
 
   bound
+}
+
+inline fn Explorer.try_replies<n>(
+  edit self,
+  edit games: Games,
+  game: Sum<n>,
+  player: Player,
+  goal: Int,
+) -> Int {
+  start = @children.size
+  bound = -1 - @best_reply(edit games, game, player.opponent(), -goal)
+  @children.truncate(start)
+  if bound < goal or not game.loose.is_number() or not game.other.is_number() { return bound }
+
+  shift = game.shift(player)
+  shift + @against_number(edit games, game.island, player, goal - shift, bound - shift)
 }
 
 // Less than any floor, for a player who has no move.
@@ -199,7 +230,7 @@ inline fn Explorer.best_reply<n>(
     }
   }
 
-  game.island.within(@graph.moves_of(mover)).each(move => {
+  @candidates(game.island, mover).each(move => {
     ranked[count] = u32((@graph.gain(game.island, mover, move) + 1024) * 256 + 255 - move)
     count += 1
   })
@@ -215,7 +246,6 @@ inline fn Explorer.best_reply<n>(
     move = 255 - Int(ranked[top] & 255)
     count -= 1
     ranked[top] = ranked[count]
-    if @graph.is_outdone(game.island, mover, move) { continue }
 
     child = @child_of(edit games, @graph.after(game.island, move), game.loose)
     (after, side) = child.beside(edit games, game.other, mover)

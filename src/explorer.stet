@@ -8,13 +8,14 @@ part duels
 
 import ./conflicts { Conflicts, Remains }
 import ./cuts { Cuts }
-import ./floors { Floors, Range }
+import ./floors { Floors }
 import ./forms { Value, whole_move, zero }
 import ./games { Games, Options }
 import ./grid { Grid, Placement }
 import ./memo { Memo }
 import ./mirrors { Image, Mirrors }
-import ./moves { Moves, no_moves }
+import ./moves { Moves, no_moves, only }
+import ./rivals { Rivals }
 import ./symmetry { Symmetries }
 import ./tiles { Player, Rules }
 
@@ -27,6 +28,7 @@ pub data Sizes {
 pub type Explorer<n> {
   graph: Conflicts<n>,
   mirrors: Mirrors<n>,
+  rivals: Rivals<n>,
   sizes: Sizes,
   values: Memo<Moves<n>, Value>,
   cuts: [Cuts<n>; 2],  // by player
@@ -47,13 +49,15 @@ pub fn Explorer.new<n>(
 ) -> Explorer<n> {
   graph = Conflicts.of<n>(island, rules, placements)
   mirrors = Mirrors.of<n>(island, rules, placements, symmetries.motions_of(island))
+  rivals = Rivals.of(graph)
   count = graph.all.count()
-  piece_size = min(count * 2 / 5, sizes.when_needed)
-  tries = if count > sizes.when_needed { count * count / 16 } else { 0 }
+  piece_size = min(count / 2, sizes.when_needed)
+  tries = if count > sizes.when_needed { count * count / 24 } else { 0 }
   cuts = [Cuts.of(graph, :left, piece_size, tries), Cuts.of(graph, :right, piece_size, tries)]
   Explorer {
     graph,
     mirrors,
+    rivals,
     sizes,
     cuts,
     values: Memo.new(no_moves<n>(), zero),
@@ -87,7 +91,7 @@ pub fn Explorer.wins_after<n>(
 }
 
 inline fn Explorer.sum_of<n>(edit self, edit games: Games, parts: Remains<n>) -> Value {
-  var total = zero, remains = parts
+  var total = zero, remains = @graph.keeping(parts, @rivals.thinned(parts.moves))
   while not remains.moves.is_empty() {
     island = @graph.take_island(edit remains)
     value = @value_of(edit games, island)
@@ -104,7 +108,9 @@ inline fn Explorer.value_of<n>(edit self, edit games: Games, island: Moves<n>) -
 }
 
 simd fn Explorer.solve<n>(edit self, edit games: Games, island: Moves<n>) -> Value {
-  value = if island.count() <= @sizes.when_needed {
+  value = if island.count() >= @sizes.in_search and @idle_link(edit games, island) is some(move) {
+    @sum_of(edit games, @graph.struck(island, move))
+  } else if island.count() <= @sizes.when_needed {
     @try_every_move(edit games, island)
   } else {
     @guess_and_check(edit games, island)
@@ -114,21 +120,49 @@ simd fn Explorer.solve<n>(edit self, edit games: Games, island: Moves<n>) -> Val
   value
 }
 
-// Solves a position that may be several islands.
+// Returns the value of a position that may be several islands.
+inline fn Explorer.scattered_value<n>(edit self, edit games: Games, position: Moves<n>) -> Value {
+  @values.get(position) else @solve_scattered(edit games, position)
+}
+
 simd fn Explorer.solve_scattered<n>(edit self, edit games: Games, position: Moves<n>) -> Value {
   value = @sum_of(edit games, Remains.of(position))
   @values.put(position, value)
   value
 }
 
+inline fn Explorer.candidates<n>(self, island: Moves<n>, player: Player) -> Moves<n> {
+  @rivals.worth_trying(island, player).within(@graph.moves_of(player))
+}
+
+// Looks for a move that can be struck out, so that a small part of the island falls off. The island
+// is worth at least as much to the move's player as it is without the move, and at most as much as
+// it would be if the move and its rival didn't overlap. Those are the same if the move adds nothing
+// to the part.
+simd fn Explorer.idle_link<n>(edit self, edit games: Games, island: Moves<n>) -> Int? {
+  linked = @rivals.linked(island)
+  limit = min(island.count() / 2, 16)
+  for player in Player.all {
+    own = linked.within(@graph.moves_of(player))
+    for move in own.listed() {
+      for hook in @graph.overlapping(move).within(own).without(only<n>(move)).listed() {
+        part = @graph.hanging(island, move, hook, limit) else continue
+        if part.count() < 3 { continue }
+        whole = @value_of(edit games, part)
+        if whole == @scattered_value(edit games, part.without(only<n>(move))) { return move }
+      }
+    }
+  }
+
+  none
+}
+
 inline fn Explorer.try_every_move<n>(edit self, edit games: Games, island: Moves<n>) -> Value {
   var options = Options.new()
   for player in Player.all {
-    island.within(@graph.moves_of(player)).each(move => {
-      if not @graph.is_outdone(island, player, move) {
-        option = @sum_of(edit games, @graph.after(island, move))
-        games.offer(edit options, player, option)
-      }
+    @candidates(island, player).each(move => {
+      option = @sum_of(edit games, @graph.after(island, move))
+      games.offer(edit options, player, option)
     })
   }
 
@@ -177,11 +211,9 @@ simd fn Explorer.children_of<n>(
   player: Player,
 ) -> List<Child<n>> {
   var children = List<Child<n>>()
-  island.within(@graph.moves_of(player)).each(move => {
-    if not @graph.is_outdone(island, player, move) {
-      child = @child_of(edit games, @graph.after(island, move), zero)
-      children.push(Child { ..child, promise: i32(@graph.gain(island, player, move)) })
-    }
+  @candidates(island, player).each(move => {
+    child = @child_of(edit games, @graph.after(island, move), zero)
+    children.push(Child { ..child, promise: i32(@graph.gain(island, player, move)) })
   })
 
   children.sort_by(child => -child.promise)
@@ -227,7 +259,9 @@ inline fn Explorer.child_of<n>(
   parts: Remains<n>,
   loose: Value,
 ) -> Child<n> {
-  var remains = parts, total = loose, largest = no_moves<n>()
+  var remains = @graph.keeping(parts, @rivals.thinned(parts.moves))
+  var total = loose
+  var largest = no_moves<n>()
   while not remains.moves.is_empty() {
     var island = @graph.take_island(edit remains)
     if island.count() > largest.count() { swap(edit island, edit largest) }

@@ -1,16 +1,53 @@
 // What searches have found out about the floors of unsolved islands, alone or beside other games.
-import ./forms { FormId }
+import ./forms { FormId, number_form }
 import ./memo { Hashed, Memo }
 import ./moves { Moves, no_moves }
 import ./tiles { Player }
 
-// A floor is from `least` to `most`, in half units and as its player counts them.
-pub data Range { least: Int, most: Int }
+// A lower bound in 32 bits. Nearly every bound is within a few half units of a fraction with a
+// small denominator, and those are kept exactly. Any other is rounded down, so it's still a bound.
+type Code = i32
+
+const dropped_bits = 23
+const unknown: Code = i32.min_value()
+
+// Below any floor.
+const far = 1 << 60
+
+inline fn encoded(bound: Int) -> Code {
+  coarse = (bound + 4) >> dropped_bits
+  fine = min((bound + 4) & ((1 << dropped_bits) - 1), 7)
+  i32((8 * coarse + fine).clamp(unknown, i32.max_value()))
+}
+
+inline fn decoded(code: Code) -> Int {
+  if code == unknown { -far } else { (Int(code) >> 3) * (1 << dropped_bits) + (Int(code) & 7) - 4 }
+}
+
+// Bounds on each player's floor, in half units and as that player counts them.
+pub type Ranges { leasts: [Code; 2] = [unknown; 2], negated_mosts: [Code; 2] = [unknown; 2] }
+
+pub inline fn Ranges.least(self, player: Player) -> Int { decoded(@leasts[Int(player)]) }
+
+pub inline fn Ranges.most(self, player: Player) -> Int { -decoded(@negated_mosts[Int(player)]) }
+
+pub inline fn Ranges.raise(edit self, player: Player, least: Int) {
+  @leasts[Int(player)] = max(@leasts[Int(player)], encoded(least))
+}
+
+pub inline fn Ranges.lower(edit self, player: Player, most: Int) {
+  @negated_mosts[Int(player)] = max(@negated_mosts[Int(player)], encoded(-most))
+}
+
+// How often an island has been searched, and a move that can be struck out of it.
+pub data History { visits: u32 = 0, idle_link: u8? = none }
+
+data Record { ranges: Ranges = Ranges {}, history: History = History {} }
 
 // An island beside the two games that have these forms and a ceiling of zero.
-pub data Key<n> { island: Moves<n>, forms: u64 }
+data Key<n> { island: Moves<n>, forms: u64 }
 
-pub inline fn Key.of<n>(island: Moves<n>, first: FormId, second: FormId) -> Key<n> {
+inline fn Key.of<n>(island: Moves<n>, first: FormId, second: FormId) -> Key<n> {
   Key { island, forms: (u64(max(first, second)) << 32) | min(first, second) }
 }
 
@@ -19,25 +56,40 @@ Key<n> is Hashed {
   fn is_vacant(self) -> Bool { @island.is_empty() }
 }
 
-const far = 1 << 60
-const unknown = Range { least: -far, most: far }
-
-pub type Floors<n> { ranges: Memo<Key<n>, [Range; 2]> }
+pub type Floors<n> { records: Memo<Moves<n>, Record>, sums: Memo<Key<n>, Ranges> }
 
 pub fn Floors.new<n>() -> Floors<n> {
-  Floors { ranges: Memo.new(Key { island: no_moves<n>(), forms: 0 }, [unknown; 2]) }
+  Floors {
+    records: Memo.new(no_moves<n>(), Record {}),
+    sums: Memo.new(Key { island: no_moves<n>(), forms: 0 }, Ranges {}),
+  }
 }
 
-// Returns the player's range, and then their opponent's.
-pub inline fn Floors.get<n>(self, key: Key<n>, player: Player) -> (Range, Range)? {
-  ranges = try @ranges.get(key)
-  (ranges[Int(player)], ranges[Int(player.opponent())])
+// Counts one more search of the island.
+pub inline fn Floors.visit<n>(edit self, island: Moves<n>) -> History {
+  edit history = @records.get_or_insert(island).history
+  history.visits += 1
+  history
 }
 
-pub inline fn Floors.raise<n>(edit self, key: Key<n>, player: Player, least: Int) {
-  @ranges.get_or_insert(key)[Int(player)].least = least
+pub fn Floors.note_idle_link<n>(edit self, island: Moves<n>, move: u8) {
+  @records.get_or_insert(island).history.idle_link = move
 }
 
-pub inline fn Floors.lower<n>(edit self, key: Key<n>, player: Player, most: Int) {
-  @ranges.get_or_insert(key)[Int(player)].most = most
+// Returns none if the island has never been searched, even beside other games.
+pub inline fn Floors.alone<n>(self, island: Moves<n>) -> Ranges? { @records.get(island)?.ranges }
+
+// At least one of the two forms isn't a number's.
+pub inline fn Floors.beside<n>(self, island: Moves<n>, first: FormId, second: FormId) -> Ranges? {
+  @sums.get(Key.of(island, first, second))
+}
+
+pub inline fn Floors.ranges<n>(
+  edit self,
+  island: Moves<n>,
+  first: FormId,
+  second: FormId,
+) -> edit Ranges {
+  if first == number_form and second == number_form { return @records.get_or_insert(island).ranges }
+  @sums.get_or_insert(Key.of(island, first, second))
 }

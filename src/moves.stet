@@ -93,3 +93,17 @@ pub inline fn Moves.each<n, E>(self, visit: fn(Int) fails E) {
     remaining = remaining.rest()
   }
 }
+
+// Goes through the moves, for a loop that may end early.
+pub data Listed<n> { remaining: Moves<n> }
+
+pub inline fn Moves.listed<n>(self) -> Listed<n> { Listed { remaining: self } }
+
+pub Listed<n> is Iterator {
+  inline fn next(edit self) -> Int? {
+    if @remaining.is_empty() { return none }
+    move = @remaining.first()
+    @remaining = @remaining.rest()
+    move
+  }
+}
