@@ -1,13 +1,13 @@
 // Lets one position stand for all of its images, in an island that looks the same when it's turned
 // or reflected. An empty board has up to eight.
 import ./grid { Grid, Placement }
-import ./moves { Moves, no_moves, only }
+import ./moves { Moves }
 import ./symmetry { Motion }
 import ./tiles { Rules, Square }
 
 // `images` has an entry for each setting of each four bits of a position, with the eight images of
-// those moves. It's empty if the island has no symmetry.
-pub type Mirrors<n> { images: List<[Moves<n>; 8]>, negates: [Bool; 8] }
+// those moves, word by word. It's empty if the island has no symmetry.
+pub type Mirrors<n> { images: List<[[u64; 8]; n]>, negates: [Bool; 8] }
 
 // A position has the value of `island`, or else the negative of that.
 pub data Image<n> { island: Moves<n>, is_negated: Bool }
@@ -30,7 +30,7 @@ pub fn Mirrors.of<n>(
     squares
   })
 
-  var images = List.filled(16 * 16 * n, [no_moves<n>(); 8])
+  var images = List.filled(16 * 16 * n, [[u64(0); 8]; n])
   for move, placement in placements {
     // The first image is the move itself, and so are any that no motion needs.
     var targets = [move; 8]
@@ -43,7 +43,7 @@ pub fn Mirrors.of<n>(
     for bits in 0..16 {
       if ((bits >> (move % 4)) & 1) == 0 { continue }
       edit entry = images[16 * (move / 4) + bits]
-      for k in 0..8 { entry[k] = entry[k].plus(only<n>(targets[k])) }
+      for k, target in targets { entry[target / 64][k] |= u64(1) << (target % 64) }
     }
   }
 
@@ -75,16 +75,20 @@ pub inline fn Mirrors.standard<n>(self, position: Moves<n>) -> Image<n> {
 
 simd fn Mirrors.least_image<n>(self, position: Moves<n>) -> Image<n> {
   entries = @images[..16 * 16 * n]
-  var images = [no_moves<n>(); 8]
+  var images = [[u64(0); 8]; n]
   for at in 0..16 * n {
     bits = Int((position.words[at / 16] >> (4 * (at % 16))) & 15)
-    for k in 0..8 { images[k] = images[k].plus(entries[16 * at + bits][k]) }
+    for word in 0..n {
+      for k in 0..8 { images[word][k] |= entries[16 * at + bits][word][k] }
+    }
   }
 
   var least = position, chosen = 0
   for k in 1..8 {
-    is_less = images[k].is_before(least)
-    least = if is_less { images[k] } else { least }
+    var image = position
+    for word in 0..n { image.words[word] = images[word][k] }
+    is_less = image.is_before(least)
+    least = if is_less { image } else { least }
     chosen = if is_less { k } else { chosen }
   }
 

@@ -11,8 +11,11 @@ import ./tiles { Player }
 // marks one of the pair or both.
 data Pattern<n> { obstacles: Moves<n>, pair: Moves<n>, marked: Moves<n> }
 
+// A set of moves in each of four lanes, word by word.
+data Lanes<n> { words: [[u64; 4]; n] }
+
 // Four patterns, laid out to be tested at once.
-data Block<n> { obstacles: [Moves<n>; 4], pairs: [Moves<n>; 4], marks: [Moves<n>; 4] }
+data Block<n> { obstacles: Lanes<n>, pairs: Lanes<n>, marks: Lanes<n> }
 
 // Two moves that are alike outdo each other. So the moves that lose to one with a lower number are
 // marked first, and the others only among the moves that are left.
@@ -75,7 +78,7 @@ fn blocks<n>(take patterns: List<Pattern<n>>) -> List<Block<n>> {
     patterns.truncate(max_patterns)
   }
 
-  nothing = [no_moves<n>(); 4]
+  nothing = Lanes { words: [[u64(0); 4]; n] }
   var blocks = List.filled(patterns.size.ceil_div(4), Block {
     obstacles: nothing,
     pairs: nothing,
@@ -84,9 +87,11 @@ fn blocks<n>(take patterns: List<Pattern<n>>) -> List<Block<n>> {
 
   for at, pattern in patterns {
     edit block = blocks[at / 4]
-    block.obstacles[at % 4] = pattern.obstacles
-    block.pairs[at % 4] = pattern.pair
-    block.marks[at % 4] = pattern.marked
+    for word in 0..n {
+      block.obstacles.words[word][at % 4] = pattern.obstacles.words[word]
+      block.pairs.words[word][at % 4] = pattern.pair.words[word]
+      block.marks.words[word][at % 4] = pattern.marked.words[word]
+    }
   }
 
   blocks
@@ -112,16 +117,29 @@ pub inline fn Rivals.linked<n>(self, position: Moves<n>) -> Moves<n> {
 
 // A pair only counts if both of its moves are among the entrants.
 inline fn marked<n>(blocks: [Block<n>], position: Moves<n>, entrants: Moves<n>) -> Moves<n> {
-  var marks = [no_moves<n>(); 4]
+  var marks = [[u64(0); 4]; n]
   for block in blocks {
-    for k in 0..4 {
-      applies =
-        block.obstacles[k].within(position).plus(block.pairs[k].without(entrants)).is_empty()
-      for w in 0..n {
-        marks[k].words[w] |= if applies { block.marks[k].words[w] } else { 0 }
+    var hindrances = [u64(0); 4]
+    for word in 0..n {
+      (present, absent) = (position.words[word], ~entrants.words[word])
+      for k in 0..4 {
+        hindrances[k] |= (block.obstacles.words[word][k] & present)
+          | (block.pairs.words[word][k] & absent)
+      }
+    }
+
+    for word in 0..n {
+      for k in 0..4 {
+        marks[word][k] |= block.marks.words[word][k]
+          & (if hindrances[k] == 0 { u64.max_value() } else { 0 })
       }
     }
   }
 
-  marks[0].plus(marks[1]).plus(marks[2].plus(marks[3]))
+  var all = no_moves<n>()
+  for word in 0..n {
+    for k in 0..4 { all.words[word] |= marks[word][k] }
+  }
+
+  all
 }
