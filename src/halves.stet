@@ -148,6 +148,25 @@ pub inline fn Half.striking_steps(self, state: Int) -> [(u8, Step)] {
 // What a blow does to each state.
 pub inline fn Half.struck(self, blow: Int) -> [Step] { @after_blows[blow] }
 
+// Sorts the states into layers, so that each leads only to states in earlier layers.
+pub fn Half.layers(self) -> List<List<u16>> {
+  var depths = List<Int>(), layers = List<List<u16>>()
+  for state in 0..@size() {
+    var depth = 0
+    for step in @quiet_steps(state) { depth = max(depth, depths[step.state] + 1) }
+    for (_, step) in @striking_steps(state) { depth = max(depth, depths[step.state] + 1) }
+    for after in @after_blows {
+      if after[state].state != state { depth = max(depth, depths[after[state].state] + 1) }
+    }
+
+    depths.push(depth)
+    layers.grow_to(depth + 1, [])
+    layers[depth].push(u16(state))
+  }
+
+  layers
+}
+
 // Lists the state if it's new, with all that it leads to. Returns none if there are too many.
 pub inline fn Half.state_of(
   edit self,

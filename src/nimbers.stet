@@ -2,8 +2,8 @@
 //
 // A search for a winner is no help there, so nearly every position has to be solved. To make that
 // cheap, the island is cut in two where it's narrow. Each half has only thousands of states, and a
-// position is a pair of them. The nimbers then fill a dense table, a byte each and a row at a time,
-// with no flood fill and no hashing.
+// position is a pair of them. The nimbers then fill a dense table, a byte each and eight rows at a
+// time, with no flood fill and no hashing.
 import ./conflicts { Conflicts, Remains }
 import ./halves { Half, Nimber, Step, Strays }
 
@@ -39,56 +39,117 @@ inline fn nimber_at(cells: [u8], width: Size, row: Step, column: Step) -> Nimber
   Nimber(cells[Int(row.state) * width + column.state] ^ row.nimber ^ column.nimber)
 }
 
-// Each state comes after all that it can lead to, so the table is filled in reading order.
-simd fn filled(tall: Half, wide: Half) -> List<u8>? {
-  width = wide.size()
-  var cells = List.filled(tall.size() * width, u8(0)), seen = List.filled(width, u32(0))
-  var shifts = List.filled(tall.blow_count(), Step { state: 0, nimber: 0 })
-  for row in 0..tall.size() {
-    seen.fill(0)
-    for step in tall.quiet_steps(row) {
-      mark(edit seen, cells[Int(step.state) * width..][..width], step.nimber)
-    }
+// The table is filled this many rows at a time, one in each lane of a vector.
+const lanes = 8
 
-    for (blow, step) in tall.striking_steps(row) {
-      mark_struck(
-        edit seen,
-        cells[Int(step.state) * width..][..width],
-        step.nimber,
-        wide.struck(blow),
-      )
-    }
+fn filled(tall: Half, wide: Half) -> List<u8>? {
+  var cells = List.filled(tall.size() * wide.size(), u8(0))
+  var scratch = Scratch {
+    seen: List.filled(lanes * wide.size(), u32(0)),
+    band: List.filled(wide.size(), [u8(0); lanes]),
+    struck: List.filled(tall.blow_count() * wide.size(), [u8(0); lanes]),
+    misses: List.filled(tall.blow_count(), [u8(0); lanes]),
+  }
 
-    for blow in 0..shifts.size { shifts[blow] = tall.struck(blow)[row] }
-    start = row * width
-    for column in 0..width {
-      var marks = seen[column]
-      for step in wide.quiet_steps(column) { marks |= bit(cells[start + step.state] ^ step.nimber) }
-
-      for (blow, step) in wide.striking_steps(column) {
-        shift = shifts[blow]
-        marks |= bit(cells[Int(shift.state) * width + step.state] ^ shift.nimber ^ step.nimber)
+  for layer in tall.layers() {
+    for rows in layer.chunks(lanes) {
+      for lane, row in rows {
+        mark_own_moves(
+          edit scratch.seen[lane * wide.size()..][..wide.size()],
+          cells,
+          tall,
+          wide,
+          row,
+        )
+        scratch.strike(cells, tall, row, lane)
       }
 
-      if marks == u32.max_value() { return none }
-      cells[start + column] = u8((~marks).trailing_zeros())
+      if not scratch.sweep(wide) { return none }
+      for lane, row in rows {
+        copy_lane(scratch.band, lane, edit cells[Int(row) * wide.size()..][..wide.size()])
+      }
     }
   }
 
   cells
 }
 
+// What's known about the rows that are being filled.
+type Scratch {
+  seen: List<u32>,          // by lane and column: the nimbers that the tall half's moves reach
+  band: List<[u8; lanes]>,  // by column: the finished cells
+  // by blow and column: the cells once the tall half has taken that blow
+  struck: List<[u8; lanes]>,
+  // by blow: all ones in the lanes that it misses, whose cells are in `band`
+  misses: List<[u8; lanes]>,
+}
+
 // Every cell is a Nimber, so the mask changes nothing. It lets the loops be vectorized.
 inline fn bit(nimber: u8) -> u32 { u32(1) << (nimber & 31) }
 
-inline fn mark(edit seen: [u32], row: [u8], nimber: Nimber) {
-  require row.size == seen.size
+simd fn mark_own_moves(edit seen: [u32], cells: [u8], tall: Half, wide: Half, row: u16) {
+  width = seen.size
+  seen.fill(0)
+  for step in tall.quiet_steps(row) {
+    after = cells[Int(step.state) * width..][..width]
+    for column in 0..width { seen[column] |= bit(after[column] ^ step.nimber) }
+  }
 
-  for column in 0..seen.size { seen[column] |= bit(row[column] ^ nimber) }
+  for (blow, step) in tall.striking_steps(row) {
+    (after, shifts) = (cells[Int(step.state) * width..][..width], wide.struck(blow)[..width])
+    for column, shift in shifts {
+      seen[column] |= bit(after[shift.state] ^ shift.nimber ^ step.nimber)
+    }
+  }
 }
 
-inline fn mark_struck(edit seen: [u32], row: [u8], nimber: Nimber, struck: [Step]) {
-  require struck.size == seen.size
+simd fn Scratch.strike(edit self, cells: [u8], tall: Half, row: u16, lane: Int) {
+  require 0 <= lane < lanes
 
-  for column, step in struck { seen[column] |= bit(row[step.state] ^ step.nimber ^ nimber) }
+  width = @band.size
+  for blow in 0..@misses.size {
+    step = tall.struck(blow)[row]
+    @misses[blow][lane] = if step.state == row { 255 } else { 0 }
+    if step.state == row { continue }
+    after = cells[Int(step.state) * width..][..width]
+    edit struck = @struck[blow * width..][..width]
+    for column in 0..width { struck[column][lane] = after[column] ^ step.nimber }
+  }
+}
+
+// Adds the wide half's moves, a column at a time. Returns false if a cell would be too large.
+simd fn Scratch.sweep(edit self, wide: Half) -> Bool {
+  width = @band.size
+  var largest = 0
+  for column in 0..width {
+    var marks = [u32(0); lanes]
+    for step in wide.quiet_steps(column) {
+      after = @band[step.state]
+      for lane in 0..lanes { marks[lane] |= bit(after[lane] ^ step.nimber) }
+    }
+
+    for (blow, step) in wide.striking_steps(column) {
+      (missed, hit, misses) =
+        (@band[step.state], @struck[Int(blow) * width + step.state], @misses[blow])
+      for lane in 0..lanes {
+        marks[lane] |= bit(
+          ((missed[lane] & misses[lane]) | (hit[lane] & ~misses[lane])) ^ step.nimber
+        )
+      }
+    }
+
+    for lane in 0..lanes {
+      least = (~(marks[lane] | @seen[lane * width + column])).trailing_zeros()
+      @band[column][lane] = u8(least)
+      largest |= least
+    }
+  }
+
+  largest < 32
+}
+
+fn copy_lane(band: [[u8; lanes]], lane: Int, edit row: [u8]) {
+  require 0 <= lane < lanes, row.size == band.size
+
+  for column in 0..row.size { row[column] = band[column][lane] }
 }
