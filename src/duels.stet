@@ -62,9 +62,7 @@ simd fn Explorer.at_a_glance<n>(
     return floor_of_pair(edit games, game.loose, game.other, player, goal)
   }
 
-  @recall(game, player, goal)
-    else @in_pieces(edit games, game, player, goal, player.opponent())
-    else @in_pieces(edit games, game, player, goal, player)
+  @recall(game, player, goal) else @in_pieces(edit games, game, player, goal, player)
 }
 
 // Answers as `floor_of` does if the cutter, who may be either player, wins even with the island cut
@@ -210,7 +208,7 @@ inline fn Explorer.try_replies<n>(
 const hopeless = -(1 << 62)
 
 // A game with this much at stake is usually a better place to move than an island is.
-const urgent = 2 * whole_move
+const urgent = 3 * whole_move
 
 // Answers as `floor_of` does, about the highest floor that the mover can get by one move.
 inline fn Explorer.best_reply<n>(
@@ -246,6 +244,13 @@ inline fn Explorer.best_reply<n>(
     move = 255 - Int(ranked[top] & 255)
     count -= 1
     ranked[top] = ranked[count]
+
+    // Most moves are so poor that the other player wins in pieces, and those needn't be split up.
+    unsplit = Sum { ..game, island: game.island.without(@graph.overlapping(move)) }
+    if @in_pieces(edit games, unsplit, mover, goal, mover.opponent()) is some(bound) {
+      best = max(best, bound)
+      continue
+    }
 
     child = @child_of(edit games, @graph.after(game.island, move), game.loose)
     (after, side) = child.beside(edit games, game.other, mover)

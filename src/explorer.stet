@@ -21,8 +21,13 @@ import ./tiles { Player, Rules }
 
 // Positions with up to this many moves are solved by trying them all. They only affect the speed.
 pub data Sizes {
-  in_search: Int = 12,    // one that a search could go into instead
-  when_needed: Int = 22,  // one whose value has to be known
+  in_search: Int,    // one that a search could go into instead
+  when_needed: Int,  // one whose value has to be known, such as a piece of a cut
+}
+
+// A larger island is searched for longer, so it pays to solve larger pieces of it.
+pub fn Sizes.suiting(move_count: Int) -> Sizes {
+  Sizes { in_search: 12, when_needed: (move_count * 2 / 5).clamp(14, 22) }
 }
 
 pub type Explorer<n> {
@@ -45,15 +50,17 @@ pub fn Explorer.new<n>(
   rules: Rules,
   placements: [Placement],
   symmetries: Symmetries,
-  sizes: Sizes = Sizes {},
+  sizes: Sizes,
 ) -> Explorer<n> {
   graph = Conflicts.of<n>(island, rules, placements)
   mirrors = Mirrors.of<n>(island, rules, placements, symmetries.motions_of(island))
   rivals = Rivals.of(graph)
   count = graph.all.count()
-  piece_size = min(count / 2, sizes.when_needed)
   tries = if count > sizes.when_needed { count * count / 24 } else { 0 }
-  cuts = [Cuts.of(graph, :left, piece_size, tries), Cuts.of(graph, :right, piece_size, tries)]
+  cuts = [
+    Cuts.of(graph, :left, sizes.when_needed, tries),
+    Cuts.of(graph, :right, sizes.when_needed, tries),
+  ]
   Explorer {
     graph,
     mirrors,

@@ -33,7 +33,7 @@ fn expect_same_as_solver<n>(edit solver: Solver, island: Grid, sizes: Sizes) {
 fn expect_same_on_each_island<n>(setup: Setup) {
   var solver = Solver.new(rules_of(setup))
   for island in grid_of(setup).islands(solver.rules) {
-    expect_same_as_solver<n>(edit solver, island.grid, Sizes {})
+    expect_same_as_solver<n>(edit solver, island.grid, Sizes.suiting(0))
     expect_same_as_solver<n>(edit solver, island.grid, Sizes { in_search: 0, when_needed: 0 })
     expect_same_as_solver<n>(edit solver, island.grid, Sizes { in_search: 3, when_needed: 6 })
   }

@@ -68,11 +68,12 @@ pub inline fn Order.has_at_most(
 
 inline fn Order.slot_of(self, hash: u64) -> Int { Int(hash & u64(@slots.size - 1)) }
 
-// The cache starts again at twice the size once it has been overwritten twice. It has no ceiling,
-// since comparing large sums takes exponential time in a cache that's too small for them.
+// The cache starts again at twice the size once it has been overwritten eight times, since a
+// small one is much quicker to reach. It has no ceiling, since comparing large sums takes
+// exponential time in a cache that's too small for them.
 inline fn Order.make_room(edit self) {
   @writes += 1
-  if @writes > 2 * @slots.size {
+  if @writes > 8 * @slots.size {
     @slots = List.filled(2 * @slots.size, Slot {})
     @writes = 0
   }

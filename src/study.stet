@@ -1,7 +1,7 @@
 // Solves one shape of island, by whichever method suits it, and keeps what's needed to judge its
 // moves once the rest of the board is known.
 import ./conflicts { Conflicts }
-import ./explorer { Explorer }
+import ./explorer { Explorer, Sizes }
 import ./forms { Value }
 import ./grid { Grid, Placement }
 import ./nimbers { Nimbers }
@@ -42,9 +42,12 @@ fn method_for(solver: Solver, island: Grid, placements: [Placement]) -> Method {
 
   // Here no position is better than another, so a search for a winner could skip hardly any.
   if solver.rules.is_impartial() { return impartial_method(solver.rules, island, placements) }
+  sizes = Sizes.suiting(placements.size)
   match placements.size {
-    0..=64 => :in_one_word(Explorer.new<1>(island, solver.rules, placements, solver.symmetries))
-    65..=128 => :in_two_words(Explorer.new<2>(island, solver.rules, placements, solver.symmetries))
+    0..=64 =>
+      :in_one_word(Explorer.new<1>(island, solver.rules, placements, solver.symmetries, sizes))
+    65..=128 =>
+      :in_two_words(Explorer.new<2>(island, solver.rules, placements, solver.symmetries, sizes))
     else => :by_shapes
   }
 }
