@@ -1,7 +1,7 @@
 // Carries games and boards between the real code and the plain models.
 import ./dyadic
 import ./forms { Value }
-import ./games { Games, Options }
+import ./games { Games }
 import ./grid { Grid }
 import ./plain_boards { Cells, Setup }
 import ./plain_games { Plain }
@@ -18,7 +18,7 @@ pub fn cells_at(corner: Square, squares: [Square]) -> Cells {
 }
 
 pub fn game_of(edit games: Games, left: [Value], right: [Value]) -> Value {
-  var options = Options.new()
+  var options = games.no_options()
   for option in left { games.offer_left(edit options, option) }
   for option in right { games.offer_right(edit options, option) }
   games.reduce(options)

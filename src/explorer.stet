@@ -10,7 +10,7 @@ import ./conflicts { Conflicts, Remains }
 import ./cuts { Cuts }
 import ./floors { Floors }
 import ./forms { Value, whole_move, zero }
-import ./games { Games, Options }
+import ./games { Games }
 import ./grid { Grid, Placement }
 import ./memo { Memo }
 import ./mirrors { Image, Mirrors }
@@ -165,7 +165,7 @@ simd fn Explorer.idle_link<n>(edit self, edit games: Games, island: Moves<n>) ->
 }
 
 inline fn Explorer.try_every_move<n>(edit self, edit games: Games, island: Moves<n>) -> Value {
-  var options = Options.new()
+  var options = games.no_options()
   for player in Player.all {
     @candidates(island, player).each(move => {
       option = @sum_of(edit games, @graph.after(island, move))
@@ -180,7 +180,7 @@ inline fn Explorer.try_every_move<n>(edit self, edit games: Games, island: Moves
 // one more option changes nothing unless it's at least as good for them as the game itself. So once
 // no move that's left out is that good, the guess is the value.
 fn Explorer.guess_and_check<n>(edit self, edit games: Games, island: Moves<n>) -> Value {
-  var options = Options.new(), left_out = List<(Player, Child<n>)>()
+  var options = games.no_options(), left_out = List<(Player, Child<n>)>()
   for player in Player.all {
     var children = @children_of(edit games, island, player)
     if @best_of(edit games, children, player) is some(best) {

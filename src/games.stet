@@ -11,8 +11,6 @@ pub data TooFine {}
 // The options of a game that's being put together. None is dominated by another of its player's.
 pub type Options { left: List<Value> = [], right: List<Value> = [] }
 
-pub fn Options.new() -> Options { Options {} }
-
 // All the values that have been met so far.
 pub type Games {
   pub readonly forms: Forms,
@@ -20,6 +18,7 @@ pub type Games {
   sums: Memo<u64, Value>,   // by a pair of forms, and measured from the sum of the two ceilings
   negatives: List<FormId>,  // by form, with number_form for those that aren't known yet
   nimbers: List<Value> = [forms.zero],
+  spares: List<Options> = [],
 }
 
 pub fn Games.new() -> Games {
@@ -36,13 +35,13 @@ pub inline fn Games.is_at_most(edit self, a: Value, b: Value) -> Bool {
 }
 
 // Gives Left another option, unless there's one as good. Those that it dominates are dropped.
-pub fn Games.offer_left(edit self, edit options: Options, option: Value) {
+pub inline fn Games.offer_left(edit self, edit options: Options, option: Value) {
   if @order.has_at_least(@forms, options.left, 0, option) { return }
   options.left.retain(other => not @is_at_most(other, option))
   options.left.push(option)
 }
 
-pub fn Games.offer_right(edit self, edit options: Options, option: Value) {
+pub inline fn Games.offer_right(edit self, edit options: Options, option: Value) {
   if @order.has_at_most(@forms, options.right, 0, option) { return }
   options.right.retain(other => not @is_at_most(option, other))
   options.right.push(option)
@@ -55,12 +54,22 @@ pub inline fn Games.offer(edit self, edit options: Options, player: Player, opti
   }
 }
 
+// Returns options with none for either player, in lists that `reduce` has finished with.
+pub inline fn Games.no_options(edit self) -> Options { @spares.pop() else Options {} }
+
+inline fn Games.recycle(edit self, take options: Options) {
+  options.left.clear()
+  options.right.clear()
+  @spares.push(options)
+}
+
 // Returns the value of the game that has these options.
 pub fn Games.reduce(edit self, take options: Options) -> Value {
   (floor, ceiling) = forms.bounds(options.left, options.right)
 
   // If there's room for a number between the two players' options, the game is the simplest such.
   if ceiling <= floor {
+    @recycle(options)
     low = ceiling.ceil_div(2)
     high = floor.floor_div(2)
     if low > high { fail TooFine {} }
@@ -68,10 +77,13 @@ pub fn Games.reduce(edit self, take options: Options) -> Value {
   }
 
   game = Draft { floor, ceiling, options }
-  var canonical = Options {}
+  var canonical = @no_options()
   for option in game.options.left { @bypass_left(game, option, edit canonical) }
   for option in game.options.right { @bypass_right(game, option, edit canonical) }
-  @forms.store(edit canonical.left, edit canonical.right)
+  value = @forms.store(edit canonical.left, edit canonical.right)
+  @recycle(take game.options)
+  @recycle(canonical)
+  value
 }
 
 // Returns *size, in which either player can move to any smaller nimber.
@@ -96,7 +108,7 @@ fn Games.sum_of_forms(edit self, a: Value, b: Value) -> Value {
   shift = a.ceiling + b.ceiling
   if @sums.get(pair) is some(known) { return known.shifted(shift) }
 
-  var options = Options {}
+  var options = @no_options()
   for (moved, other) in [(a, b), (b, a)] {
     for i in 0..@forms.left(moved.form).size {
       after = @sum(@forms.left_option(moved, i), other)

@@ -1,6 +1,6 @@
 // Finds the value of an island, by trying every move and adding up the islands that it leaves.
 import ./forms { Value }
-import ./games { Games, Options }
+import ./games { Games }
 import ./grid { Grid }
 import ./memo { Memo }
 import ./patch { Patch, Side, Stencil }
@@ -53,7 +53,7 @@ pub fn Solver.island_value(edit self, island: Grid) -> Value {
   if Patch.of(island) is some(small) { return @patch_value(@symmetries.standard(small)) }
   if @grids.get(island) is some(known) { return known }
 
-  var options = Options.new()
+  var options = @games.no_options()
   for player in Player.all {
     for tile in copy @rules.tiles(player) {
       island.each_place(tile, corner => {
@@ -78,7 +78,7 @@ fn Solver.solve_patch(edit self, island: Patch) -> Value {
   start = @pending.size
   plan(edit @pending, @shelves, @symmetries, island)
 
-  var options = Options.new(), after = forms.zero
+  var options = @games.no_options(), after = forms.zero
   for at in start..@pending.size {
     match @pending[at] {
       :add(part) => {
