@@ -1,5 +1,6 @@
 // Adds up a board's islands, to find who wins and by which moves.
 import ./forms { Value }
+import ./games { Games }
 import ./grid { Grid, Island, Placement }
 import ./solver { Solver }
 import ./study { Study }
@@ -27,42 +28,37 @@ pub data Move { player: Player, squares: List<Square> }
 // A move wins if the player who makes it then wins the whole board.
 pub data Finding { island: Island, value: Value, winning_moves: List<Move> }
 
-// The board is worth the sum of the values in `total`.
+// The board is worth the sum of the values in `total`. `solved` counts the positions that it took.
 pub data Analysis { findings: List<Finding>, total: List<Value>, outcome: Outcome, solved: Int }
 
 // The total is left as several terms once adding an island takes more than `effort` comparisons.
 pub fn analyze(edit solver: Solver, board: Grid, effort: Int) -> Analysis {
   // Islands of the same shape have the same value and the same winning moves.
-  islands = board.islands(solver.rules)
-  var studies = List<Study>(), by_shape = Map<Grid, Int>(), shapes = List<Int>()
-  for island in islands {
+  var findings = List<Finding>(), studies = List<Study>(), by_shape = Map<Grid, Int>()
+  for island in take board.islands(solver.rules) {
     shape = by_shape.get_or_insert(island.grid, studies.size)
     if shape == studies.size { studies.push(Study.of(edit solver, island.grid)) }
-    shapes.push(shape)
+    findings.push(Finding { island, value: studies[shape].value, winning_moves: [] })
   }
 
-  values = shapes.map(shape => studies[shape].value)
-  total = sums.add_up(edit solver.games, values, effort)
-  var search = Search.new(), winning = List<List<Placement>>(), findings = List<Finding>()
-  is_at_least_zero = search.is_at_least_zero(edit solver.games, total)
-  is_at_most_zero = search.is_at_most_zero(edit solver.games, total)
-  outcome = outcome_of(is_at_least_zero, is_at_most_zero)
-  for edit study in studies {
-    winning.push(winning_moves(edit solver, edit search, edit study, Board {
-      values,
-      total,
-      outcome,
-      effort,
-    }))
-  }
-
-  for i, island in take islands {
-    moves = winning[shapes[i]].map(placement => move_of(placement, island.corner, solver.rules))
-    findings.push(Finding { island, value: studies[shapes[i]].value, winning_moves: moves })
+  var judge = Judge.new(edit solver.games, findings.map(finding => finding.value), effort)
+  var winning = List<List<Placement>>()
+  for edit study in studies { winning.push(judge.winning_moves(edit solver, edit study)) }
+  for edit finding in findings {
+    shape = by_shape.get(finding.island.grid) else panic("every shape was studied")
+    corner = finding.island.corner
+    finding.winning_moves =
+      winning[shape].map(placement => move_of(placement, corner, solver.rules))
   }
 
   solved = solver.solved_count() + studies.sum(study => study.solved_count())
-  Analysis { findings, total, outcome, solved }
+  Analysis { findings, total: judge.total, outcome: judge.outcome, solved }
+}
+
+fn move_of(placement: Placement, island_corner: Square, rules: Rules) -> Move {
+  corner = island_corner.plus(placement.corner)
+  squares = placement.tile_in(rules).squares.map(square => corner.plus(square))
+  Move { player: placement.player, squares }
 }
 
 table wins_moving_first(player: Player, outcome: Outcome) -> Bool {
@@ -71,57 +67,74 @@ table wins_moving_first(player: Player, outcome: Outcome) -> Bool {
   _      | _                => false
 }
 
-// What's known of the whole board.
-data Board { values: [Value], total: [Value], outcome: Outcome, effort: Int }
+// What's known of the whole board, by which a move in one island is judged.
+type Judge {
+  values: List<Value>,
+  effort: Int,
+  total: List<Value>,
+  outcome: Outcome,
+  search: Search,
+}
 
-fn winning_moves(
-  edit solver: Solver,
-  edit search: Search,
-  edit study: Study,
-  board: Board,
-) -> List<Placement> {
+fn Judge.new(edit games: Games, take values: List<Value>, effort: Int) -> Judge {
+  total = sums.add_up(edit games, values, effort)
+  var search = Search.new()
+  is_at_least_zero = search.is_at_least_zero(edit games, total)
+  is_at_most_zero = search.is_at_most_zero(edit games, total)
+  Judge { values, effort, total, outcome: outcome_of(is_at_least_zero, is_at_most_zero), search }
+}
+
+fn Judge.winning_moves(edit self, edit solver: Solver, edit study: Study) -> List<Placement> {
   var moves = List<Placement>(), others: List<Value>? = none
-  (least, most) = sums.bounds_without(board.total, study.value)
   for move, placement in copy study.placements {
-    player = placement.player
-    if not wins_moving_first(player, board.outcome) { continue }
-    if study.is_searched() {
-      // The rest of the board lies between two numbers, which settle most moves.
-      (worst, best) = if player is :left { (least, most) } else { (most, least) }
-      if not study.wins_after(edit solver, move, best) { continue }
-      if study.wins_after(edit solver, move, worst) {
-        moves.push(placement)
-        continue
-      }
-
-      if others is none { others = add_up_others(edit solver, board, study.value) }
-      if others is some([other]) {
-        if study.wins_after(edit solver, move, other) { moves.push(placement) }
-        continue
-      }
-    }
-
-    remainder = study.option(edit solver, move)
-    after = sums.exchanged(edit solver.games, board.total, study.value, remainder)
-    wins = match player {
-      :left => search.is_at_least_zero(edit solver.games, after)
-      :right => search.is_at_most_zero(edit solver.games, after)
-    }
-
+    if not wins_moving_first(placement.player, @outcome) { continue }
+    wins = @by_bounds(edit solver.games, edit study, move)
+      else @by_others(edit solver.games, edit study, move, edit others)
+      else @by_value(edit solver, edit study, move)
     if wins { moves.push(placement) }
   }
 
   moves
 }
 
-fn add_up_others(edit solver: Solver, board: Board, value: Value) -> List<Value> {
-  var others = copy board.values
-  _ = others.remove(others.find(value) else panic("the island is on the board"))
-  sums.add_up(edit solver.games, others, board.effort)
+// The rest of the board lies between two numbers, which settle most moves.
+fn Judge.by_bounds(self, edit games: Games, edit study: Study, move: Int) -> Bool? {
+  (least, most) = sums.bounds_without(@total, study.value)
+  (worst, best) = if study.placements[move].player is :left { (least, most) } else { (most, least) }
+  if not try study.wins_after(edit games, move, best) { return false }
+  if try study.wins_after(edit games, move, worst) { true } else { none }
 }
 
-fn move_of(placement: Placement, island_corner: Square, rules: Rules) -> Move {
-  corner = island_corner.plus(placement.corner)
-  squares = placement.tile_in(rules).squares.map(square => corner.plus(square))
-  Move { player: placement.player, squares }
+// With more moves than this, an island's options take longer to solve than the others take to add.
+const many_moves = 22
+
+// `others` keeps the sum of the other islands, from one move to the next.
+fn Judge.by_others(
+  self,
+  edit games: Games,
+  edit study: Study,
+  move: Int,
+  edit others: List<Value>?,
+) -> Bool? {
+  if not study.is_searched() or study.placements.size <= many_moves or @total.size > 1 {
+    return none
+  }
+
+  if others is none {
+    var values = copy @values
+    _ = values.remove(values.find(study.value) else panic("the island is on the board"))
+    others = sums.add_up(edit games, values, @effort)
+  }
+
+  some([other]) = others else return none
+  study.wins_after(edit games, move, other)
+}
+
+fn Judge.by_value(edit self, edit solver: Solver, edit study: Study, move: Int) -> Bool {
+  remainder = study.option(edit solver, move)
+  after = sums.exchanged(edit solver.games, @total, study.value, remainder)
+  match study.placements[move].player {
+    :left => @search.is_at_least_zero(edit solver.games, after)
+    :right => @search.is_at_most_zero(edit solver.games, after)
+  }
 }

@@ -59,3 +59,52 @@ test "and on a board whose total is left in several terms" {
   expect analysis_of(setup, effort: 0).total.size > 1
   expect_same_as_direct_search(setup)
 }
+
+// The plain way: the Solver finds the value of the whole board, and of what each move leaves.
+fn expect_same_as_solver(setup: Setup) {
+  (board, rules) = (grid_of(setup), rules_of(setup))
+  var solver = Solver.new(rules)
+  found = analyze(edit solver, board, each(0, 1_000_000))
+  for finding in found.findings {
+    expect finding.value == solver.island_value(finding.island.grid)
+  }
+
+  var total = forms.zero
+  for term in found.total { total = solver.games.sum(total, term) }
+  expect total == solver.board_value(board)
+
+  var winning = List<Move>()
+  for placement in board.placements(rules) {
+    after = solver.board_value(board.after(placement.tile_in(rules), placement.corner))
+    if after.floor_for(placement.player) >= 0 {
+      winning.push(move_of(placement, Square { row: 0, column: 0 }, rules))
+    }
+  }
+
+  expect Set.of(found.findings.flat_map(finding => finding.winning_moves)) == Set.of(winning)
+}
+
+test "a board with large islands gets the answers that trying every move gives" (seed: u64) {
+  parts = [random_setup(seed, 7, 4, 19).board, random_setup(seed +% 1, 5, 3, 9).board]
+  expect_same_as_solver(Setup { ..random_setup(seed, 1, 1, 1), board: parts.join("//") })
+  expect_same_as_solver(domineering(parts.join("//")))
+}
+
+test "and so do games in progress" {
+  set_time_limit(120s)
+  expect_same_as_solver(
+    domineering(".....##./..#####./....#.../##....../.#.#.##./.#.###../..#...##/..#...##")
+  )
+  expect_same_as_solver(Setup {
+    board: "..###..../.###.#.../.....#.../....##.../....#..../#...####./#...#..../#...####./....#....",
+    left: ["x/x/x"],
+    right: ["xxx"],
+  })
+
+  // Right's tiles are in the other order.
+  expect_same_as_solver(Setup {
+    board: "###....#/#....###/.#..#.../.#..#.../.....#../##...##./###.#.#./#...#...",
+    left: ["xx", "x/x"],
+    right: ["x/x", "xx"],
+  })
+}

@@ -56,7 +56,7 @@ pub fn Explorer.new<n>(
   mirrors = Mirrors.of<n>(island, rules, placements, symmetries.motions_of(island))
   rivals = Rivals.of(graph)
   count = graph.all.count()
-  tries = if count > sizes.when_needed { count * count / 24 } else { 0 }
+  tries = if count > sizes.when_needed { count * count * count / 1600 } else { 0 }
   cuts = [
     Cuts.of(graph, :left, sizes.when_needed, tries),
     Cuts.of(graph, :right, sizes.when_needed, tries),

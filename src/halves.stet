@@ -31,7 +31,7 @@ pub simd fn cut(graph: Conflicts<1>) -> Cut {
       (first, second) = (likely_states(graph, half, rest), likely_states(graph, rest, half))
 
       // A state takes as long to list as this many cells take to fill.
-      cost = first * second + 200 * (first + second)
+      cost = first * second + 600 * (first + second)
       if cost >= least_cost { continue }
       least_cost = cost
       best = Cut { larger: if first > second { half } else { rest }, likely_cells: first * second }
@@ -41,11 +41,16 @@ pub simd fn cut(graph: Conflicts<1>) -> Cut {
   best
 }
 
-// The states roughly double with every two moves, and with every two that are on the border.
+// The states roughly double with every two moves, and with every blow that the half can take.
 inline fn likely_states(graph: Conflicts<1>, half: Moves<1>, rest: Moves<1>) -> Int {
-  var border = 0
-  half.each(move => { border += Int(graph.overlapping(move).meets(rest)) })
-  power = min(half.count() + border, 60)
+  var blows = 0, last = no_moves<1>()
+  rest.each(move => {
+    blow = graph.overlapping(move).within(half)
+    blows += Int(not blow.is_empty() and blow != last)
+    last = if blow.is_empty() { last } else { blow }
+  })
+
+  power = min(half.count() + 2 * blows, 60)
   ((2 + (power & 1)) << (power / 2)) / 32 + 1
 }
 

@@ -3,6 +3,7 @@
 import ./conflicts { Conflicts }
 import ./explorer { Explorer, Sizes }
 import ./forms { Value }
+import ./games { Games }
 import ./grid { Grid, Placement }
 import ./nimbers { Nimbers }
 import ./solver { Solver }
@@ -11,8 +12,6 @@ import ./tiles { Rules }
 // An island with no more moves than this has few positions, and other islands have most of them
 // too.
 const few_moves = 12
-
-const many_moves = 30
 
 type Method = by_shapes | in_one_word(Explorer<1>) | in_two_words(Explorer<2>) | in_halves(Nimbers)
 
@@ -81,21 +80,17 @@ pub fn Study.option(edit self, edit solver: Solver, move: Int) -> Value {
   }
 }
 
-// Says whether it's quicker to ask `wins_after` than to find the value of each option.
-pub fn Study.is_searched(self) -> Bool {
-  @method is :in_one_word(_) | :in_two_words(_) and @placements.size > many_moves
-}
+// Says whether `wins_after` gives answers.
+pub fn Study.is_searched(self) -> Bool { @method is :in_one_word(_) | :in_two_words(_) }
 
 // Says whether a placement wins for its player, when the island is played beside another game.
-pub fn Study.wins_after(edit self, edit solver: Solver, move: Int, other: Value) -> Bool {
+// Returns none if the method has no quicker way to tell than by the option's value.
+pub fn Study.wins_after(edit self, edit games: Games, move: Int, other: Value) -> Bool? {
   player = @placements[move].player
   match edit @method {
-    :in_one_word(explorer) => explorer.wins_after(edit solver.games, move, player, other)
-    :in_two_words(explorer) => explorer.wins_after(edit solver.games, move, player, other)
-    :by_shapes | :in_halves(_) => {
-      option = @option(edit solver, move)
-      solver.games.sum(option, other).floor_for(player) >= 0
-    }
+    :in_one_word(explorer) => explorer.wins_after(edit games, move, player, other)
+    :in_two_words(explorer) => explorer.wins_after(edit games, move, player, other)
+    :by_shapes | :in_halves(_) => none
   }
 }
 

@@ -44,10 +44,9 @@ pub fn exchanged(edit games: Games, total: [Value], removed: Value, added: Value
 pub fn bounds_without(total: [Value], removed: Value) -> (Value, Value) {
   floor = total.sum(term => term.floor) - removed.ceiling
   ceiling = total.sum(term => term.ceiling) - removed.floor
+  step = forms.whole_move / 16
   (zero.shifted(floor.floor_div(step) * step), zero.shifted(ceiling.ceil_div(step) * step))
 }
-
-const step = forms.whole_move / 16
 
 // It remembers its answers by the terms' forms and the sum of their ceilings.
 pub type Search { known: Map<(List<FormId>, Int), Bool> }
