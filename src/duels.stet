@@ -218,7 +218,7 @@ inline fn Explorer.best_reply<n>(
   mover: Player,
   goal: Int,
 ) -> Int {
-  var best = hopeless, ranked = [u32(0); 64 * n], count = 0
+  // Look at every move before searching any, since one may already be known to be good enough.
   for place in Place.all {
     for i in 0..games.forms.options_of(game.at(place).form, mover).size {
       after = game.with_value(place, games.forms.option(game.at(place), mover, i))
@@ -228,13 +228,47 @@ inline fn Explorer.best_reply<n>(
     }
   }
 
-  @candidates(game.island, mover).each(move => {
-    ranked[count] = u32((@graph.gain(game.island, mover, move) + 1024) * 256 + 255 - move)
-    count += 1
-  })
-
-  // Look at every move before searching any, since one may already be known to be good enough.
   start = @children.size
+  var best = @glance_at_moves(edit games, game, mover, goal)
+  if best >= goal { return best }
+
+  for is_urgent in [true, false] {
+    for place in Place.all {
+      value = game.at(place)
+      if (value.spread() >= urgent) != is_urgent { continue }
+      for i in 0..games.forms.options_of(value.form, mover).size {
+        after = game.with_value(place, games.forms.option(value, mover, i))
+        best = max(best, @floor_of(edit games, after, mover, goal))
+        if best >= goal { return best }
+      }
+    }
+
+    while @children.size > start {
+      (after, side) = @most_promising(start).beside(edit games, game.other, mover)
+      best = max(best, @recall(after, side, goal) else @search(edit games, after, side, goal))
+      if best >= goal { return best }
+    }
+  }
+
+  best
+}
+
+// Returns the best bound of the moves in the island that take no search, and stops at one that
+// reaches the goal. The others are pushed on `children`.
+inline fn Explorer.glance_at_moves<n>(
+  edit self,
+  edit games: Games,
+  game: Sum<n>,
+  mover: Player,
+  goal: Int,
+) -> Int {
+  // Each has a move's gain, above a byte that's highest for the first move.
+  var ranked = [i32(0); 64 * n], count = 0, best = hopeless
+  for move in @candidates(game.island, mover).listed() {
+    ranked[count] = i32(256 * @graph.gain(game.island, mover, move) + 255 - move)
+    count += 1
+  }
+
   while count > 0 {
     var top = 0
     for k in 1..count {
@@ -262,30 +296,17 @@ inline fn Explorer.best_reply<n>(
     }
   }
 
-  for is_urgent in [true, false] {
-    for place in Place.all {
-      value = game.at(place)
-      if (value.spread() >= urgent) != is_urgent { continue }
-      for i in 0..games.forms.options_of(value.form, mover).size {
-        after = game.with_value(place, games.forms.option(value, mover, i))
-        best = max(best, @floor_of(edit games, after, mover, goal))
-        if best >= goal { return best }
-      }
-    }
+  best
+}
 
-    while @children.size > start {
-      var top = start
-      for k in start + 1..@children.size {
-        top = if @children[k].promise > @children[top].promise { k } else { top }
-      }
-
-      (after, side) = @children.swap_remove(top).beside(edit games, game.other, mover)
-      best = max(best, @recall(after, side, goal) else @search(edit games, after, side, goal))
-      if best >= goal { return best }
-    }
+// Takes a child off the stack, from among those at `start` or above.
+inline fn Explorer.most_promising<n>(edit self, start: Int) -> Child<n> {
+  var top = start
+  for k in start + 1..@children.size {
+    top = if @children[k].promise > @children[top].promise { k } else { top }
   }
 
-  best
+  @children.swap_remove(top)
 }
 
 type Place = other | loose

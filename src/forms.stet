@@ -49,7 +49,7 @@ pub inline fn Value.shifted(self, half_units: Int) -> Value {
 }
 
 // A form's left options are options[start..middle], and its right ones are options[middle..end].
-data Form { start: Size, middle: Size, end: Size }
+data Form { start: u32, middle: u32, end: u32 }
 
 pub type Forms { forms: List<Form>, options: List<Value>, by_hash: Memo<u64, FormId> }
 
@@ -108,7 +108,7 @@ pub fn Forms.store(edit self, edit left: [Value], edit right: [Value]) -> Value 
   start = @options.size
   @options.extend(left)
   @options.extend(right)
-  @forms.push(Form { start, middle: start + left.size, end: @options.size })
+  @forms.push(Form { start: u32(start), middle: u32(start + left.size), end: u32(@options.size) })
   @by_hash.put(key, form)
   Value { floor, ceiling, form }
 }

@@ -71,10 +71,9 @@ inline fn Strays.sum_of(edit self, graph: Conflicts<1>, parts: Remains<1>) -> Ni
 
 // A game's nimber is the least that none of its options has.
 simd fn Strays.solve(edit self, graph: Conflicts<1>, island: Moves<1>) -> Nimber? {
-  var seen: u32 = 0, untried = island
-  while not untried.is_empty() {
-    seen |= u32(1) << try @sum_of(graph, graph.after(island, untried.first()))
-    untried = untried.rest()
+  var seen: u32 = 0
+  for move in island.listed() {
+    seen |= u32(1) << try @sum_of(graph, graph.after(island, move))
   }
 
   nimber = try Nimber.of((~seen).trailing_zeros())
@@ -212,10 +211,7 @@ simd fn Half.list(edit self, graph: Conflicts<1>, edit strays: Strays, moves: Mo
   }
 
   middle = @pending.size
-  var untried = moves
-  while not untried.is_empty() {
-    move = untried.first()
-    untried = untried.rest()
+  for move in moves.listed() {
     word = packed(
       try @state_of(graph, edit strays, moves.without(graph.overlapping(move))),
       @blows_dealt[move],
