@@ -51,12 +51,47 @@ pub inline fn Value.shifted(self, half_units: Int) -> Value {
 // A form's left options are options[start..middle], and its right ones are options[middle..end].
 data Form { start: u32, middle: u32, end: u32 }
 
-pub type Forms { forms: List<Form>, options: List<Value>, by_hash: Memo<u64, FormId> }
+// The switches {t|-t} that games are probed with, as each one's t in half units.
+const stakes = [whole_move / 4, whole_move / 2]
+
+// The floor and the ceiling of a game's sum with each switch. If one game is at most another, so is
+// each of these. They tell apart many games that have the same bounds of their own.
+pub data Probes { floors: [Int; 2], ceilings: [Int; 2] }
+
+fn Probes.of_zero() -> Probes {
+  Probes { floors: [-stakes[0] - 1, -stakes[1] - 1], ceilings: [stakes[0] + 1, stakes[1] + 1] }
+}
+
+// Returns true only if this game isn't at most the other, once that has been shifted.
+pub inline fn Probes.exceeds(self, other: Probes, shift: Int) -> Bool {
+  var exceeds = false
+  for k in 0..2 {
+    exceeds |= (@floors[k] > other.floors[k] + shift) | (@ceilings[k] > other.ceilings[k] + shift)
+  }
+
+  exceeds
+}
+
+// Two earlier values that add up to a form, with its ceiling at zero. Both are zero if the form
+// wasn't first met as a sum.
+pub data Origin { first: Value, second: Value }
+
+const no_origin = Origin { first: zero, second: zero }
+
+pub type Forms {
+  forms: List<Form>,
+  options: List<Value>,
+  origins: List<Origin>,
+  probes: List<Probes>,  // each with its ceiling at zero
+  by_hash: Memo<u64, FormId>,
+}
 
 pub fn Forms.new() -> Forms {
   Forms {
     forms: [Form { start: 0, middle: 0, end: 0 }],
     options: [],
+    origins: [no_origin],
+    probes: [Probes.of_zero()],
     by_hash: Memo.new(u64(0), number_form),
   }
 }
@@ -88,6 +123,34 @@ pub inline fn Forms.right_option(self, value: Value, index: Int) -> Value {
   @right(value.form)[index].shifted(value.ceiling)
 }
 
+pub inline fn Forms.probes_of(self, form: FormId) -> Probes { @probes[form] }
+
+// Returns the probes of a game that isn't a number. A move is either in the switch or in the game.
+pub fn Forms.probes_from(self, floor: Int, ceiling: Int, left: [Value], right: [Value]) -> Probes {
+  var probes = Probes { floors: [0; 2], ceilings: [0; 2] }
+  for k, stake in stakes {
+    var highest = floor + stake, lowest = ceiling - stake
+    for option in left {
+      highest = max(highest, @probes[option.form].floors[k] + option.ceiling)
+    }
+
+    for option in right {
+      lowest = min(lowest, @probes[option.form].ceilings[k] + option.ceiling)
+    }
+
+    (probes.floors[k], probes.ceilings[k]) = (lowest - 1, highest + 1)
+  }
+
+  probes
+}
+
+pub inline fn Forms.origin(self, form: FormId) -> Origin { @origins[form] }
+
+// The total has to be the sum of the other two, and newer than both.
+pub fn Forms.note_origin(edit self, total: Value, first: Value, second: Value) {
+  @origins[total.form] = Origin { first: first.shifted(-total.ceiling), second }
+}
+
 // Returns the value with these options, storing its form if it's new. The options have to be the
 // canonical ones of a game that isn't a number. They're left sorted and shifted, as they're stored.
 pub fn Forms.store(edit self, edit left: [Value], edit right: [Value]) -> Value {
@@ -109,6 +172,8 @@ pub fn Forms.store(edit self, edit left: [Value], edit right: [Value]) -> Value 
   @options.extend(left)
   @options.extend(right)
   @forms.push(Form { start: u32(start), middle: u32(start + left.size), end: u32(@options.size) })
+  @origins.push(no_origin)
+  @probes.push(@probes_from(floor - ceiling, 0, left, right))
   @by_hash.put(key, form)
   Value { floor, ceiling, form }
 }

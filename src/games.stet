@@ -1,6 +1,6 @@
 // Reduces games to their canonical values, and adds and negates those.
 import ./dyadic
-import ./forms { FormId, Forms, Value }
+import ./forms { FormId, Forms, Probes, Value }
 import ./memo { Memo }
 import ./order { Order }
 import ./tiles { Player }
@@ -76,7 +76,8 @@ pub fn Games.reduce(edit self, take options: Options) -> Value {
     return forms.number(dyadic.simplest(low, high))
   }
 
-  game = Draft { floor, ceiling, options }
+  probes = @forms.probes_from(floor, ceiling, options.left, options.right)
+  game = Draft { floor, ceiling, probes, options }
   var canonical = @no_options()
   for option in game.options.left { @bypass_left(game, option, edit canonical) }
   for option in game.options.right { @bypass_right(game, option, edit canonical) }
@@ -121,7 +122,9 @@ fn Games.sum_of_forms(edit self, a: Value, b: Value) -> Value {
     }
   }
 
+  count = @forms.count()
   total = @reduce(options)
+  if total.form >= count { @forms.note_origin(total, a, b) }
   @sums.put(pair, total.shifted(-shift))
   total
 }
@@ -147,7 +150,7 @@ fn Games.negative_form(edit self, value: Value) -> FormId {
 }
 
 // A game that isn't a number, and may still have reversible options.
-type Draft { floor: Int, ceiling: Int, options: Options }
+type Draft { floor: Int, ceiling: Int, probes: Probes, options: Options }
 
 // A left option is reversible if Right has an answer to it that's at most the game itself. It's
 // then replaced by Left's options after that answer. If the answer is a number, those would be
@@ -183,6 +186,7 @@ fn Games.bypass_right(edit self, game: Draft, option: Value, edit canonical: Opt
 fn is_at_most_draft(edit order: Order, forms: Forms, value: Value, game: Draft) -> Bool {
   if value.ceiling > game.ceiling or value.floor > game.floor { return false }
   if value.ceiling <= game.floor { return true }
+  if forms.probes_of(value.form).exceeds(game.probes, -value.ceiling) { return false }
   if order.has_at_most(forms, game.options.right, 0, value) { return false }
   for option in forms.left(value.form) {
     if is_at_least_draft(edit order, forms, option.shifted(value.ceiling), game) { return false }
@@ -194,6 +198,7 @@ fn is_at_most_draft(edit order: Order, forms: Forms, value: Value, game: Draft) 
 fn is_at_least_draft(edit order: Order, forms: Forms, value: Value, game: Draft) -> Bool {
   if value.ceiling < game.ceiling or value.floor < game.floor { return false }
   if value.floor >= game.ceiling { return true }
+  if game.probes.exceeds(forms.probes_of(value.form), value.ceiling) { return false }
   if order.has_at_least(forms, game.options.left, 0, value) { return false }
   for option in forms.right(value.form) {
     if is_at_most_draft(edit order, forms, option.shifted(value.ceiling), game) { return false }

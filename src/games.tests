@@ -81,3 +81,31 @@ test "swapping the players negates a value, and the two add up to zero" (seed: u
   expect negatives == values_of(edit games, plain.swapped())
   for i, value in values { expect games.sum(value, negatives[i]) == zero }
 }
+
+test "sums that share a term compare as their games do" (seed: u64) {
+  var plain = Plain.random(seed, 14), games = Games.new(), sums = List<(Int, Value)>()
+  values = values_of(edit games, plain)
+  for a in 6..14 {
+    for b in a..14 {
+      sums.push((plain.sum(a, b), games.sum(values[a], values[b])))
+    }
+  }
+
+  for (a, first) in sums {
+    for (b, second) in sums {
+      expect games.is_at_most(first, second) == plain.is_at_most(a, b)
+    }
+  }
+}
+
+test "a value's probes are the bounds of its sums with two switches" (seed: u64) {
+  var games = Games.new()
+  for value in values_of(edit games, Plain.random(seed, 30)) {
+    for k, stake in [one / 4, one / 2] {
+      switch = game_of(edit games, [number(stake)], [number(-stake)])
+      both = games.sum(value, switch).shifted(-value.ceiling)
+      probes = games.forms.probes_of(value.form)
+      expect probes.floors[k] == both.floor and probes.ceilings[k] == both.ceiling
+    }
+  }
+}

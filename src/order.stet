@@ -24,17 +24,44 @@ pub inline fn Order.is_at_most(edit self, forms: Forms, a: Value, b: Value) -> B
 }
 
 fn Order.compare_options(edit self, forms: Forms, a: Value, b: Value) -> Bool {
-  pair = (u64(a.form) << 32) | b.form
   distance = b.ceiling - a.ceiling
+  if forms.probes_of(a.form).exceeds(forms.probes_of(b.form), distance) { return false }
+  if cancelled(forms, a, b) is some((lesser, greater)) {
+    return @is_at_most(forms, lesser, greater)
+  }
+
+  pair = (u64(a.form) << 32) | b.form
   hash = memo.hash(memo.hash(pair) ^ u64.wrap(distance))
   slot = @slots[@slot_of(hash)]
   if slot.forms == pair and (slot.answer >> 1) == distance { return (slot.answer & 1) == 1 }
 
-  is_at_most = not @has_at_least(forms, forms.left(a.form), a.ceiling, b)
-    and not @has_at_most(forms, forms.right(b.form), b.ceiling, a)
+  // A move that refutes it is likelier to be in the game with more at stake.
+  (lefts, rights) = (forms.left(a.form), forms.right(b.form))
+  is_at_most = not if a.spread() >= b.spread() {
+    @has_at_least(forms, lefts, a.ceiling, b) or @has_at_most(forms, rights, b.ceiling, a)
+  } else {
+    @has_at_most(forms, rights, b.ceiling, a) or @has_at_least(forms, lefts, a.ceiling, b)
+  }
+
   @make_room()
   @slots[@slot_of(hash)] = Slot { forms: pair, answer: 2 * distance + Int(is_at_most) }
   is_at_most
+}
+
+// If two sums have a term in common, returns what's left of each without it. Those compare in the
+// same way, and are far smaller.
+inline fn cancelled(forms: Forms, a: Value, b: Value) -> (Value, Value)? {
+  (x, y) = (forms.origin(a.form), forms.origin(b.form))
+  if x.first.is_number() or y.first.is_number() { return none }
+  for (common, rest) in [(x.first, x.second), (x.second, x.first)] {
+    for (twin, other) in [(y.first, y.second), (y.second, y.first)] {
+      if common.form == twin.form {
+        return (rest.shifted(a.ceiling + common.ceiling), other.shifted(b.ceiling + twin.ceiling))
+      }
+    }
+  }
+
+  none
 }
 
 // Says whether any of the options, once it's shifted, is at least the value.
@@ -68,12 +95,12 @@ pub inline fn Order.has_at_most(
 
 inline fn Order.slot_of(self, hash: u64) -> Int { Int(hash & u64(@slots.size - 1)) }
 
-// The cache starts again at twice the size once it has been overwritten eight times, since a
+// The cache starts again at twice the size once it has been overwritten four times, since a
 // small one is much quicker to reach. It has no ceiling, since comparing large sums takes
 // exponential time in a cache that's too small for them.
 inline fn Order.make_room(edit self) {
   @writes += 1
-  if @writes > 8 * @slots.size {
+  if @writes > 4 * @slots.size {
     @slots = List.filled(2 * @slots.size, Slot {})
     @writes = 0
   }
