@@ -74,7 +74,7 @@ pub inline fn Probes.exceeds(self, other: Probes, shift: Int) -> Bool {
 
 // Two earlier values that add up to a form, with its ceiling at zero. Both are zero if the form
 // wasn't first met as a sum.
-pub data Origin { first: Value, second: Value }
+data Origin { first: Value, second: Value }
 
 const no_origin = Origin { first: zero, second: zero }
 
@@ -144,7 +144,20 @@ pub fn Forms.probes_from(self, floor: Int, ceiling: Int, left: [Value], right: [
   probes
 }
 
-pub inline fn Forms.origin(self, form: FormId) -> Origin { @origins[form] }
+// If two sums have a term in common, returns what's left of each without it. Those have the same
+// difference, and are far smaller.
+pub inline fn Forms.cancelled(self, a: Value, b: Value) -> (Value, Value)? {
+  (x, y) = (@origins[a.form], @origins[b.form])
+  if x.first.is_number() or y.first.is_number() { return none }
+  (x_first, y_first) = (x.first.shifted(a.ceiling), y.first.shifted(b.ceiling))
+  for (common, rest) in [(x_first, x.second), (x.second, x_first)] {
+    for (twin, other) in [(y_first, y.second), (y.second, y_first)] {
+      if common.form == twin.form { return (rest, other.shifted(twin.ceiling - common.ceiling)) }
+    }
+  }
+
+  none
+}
 
 // The total has to be the sum of the other two, and newer than both.
 pub fn Forms.note_origin(edit self, total: Value, first: Value, second: Value) {

@@ -110,15 +110,14 @@ fn Games.sum_of_forms(edit self, a: Value, b: Value) -> Value {
   if @sums.get(pair) is some(known) { return known.shifted(shift) }
 
   var options = @no_options()
-  for (moved, other) in [(a, b), (b, a)] {
-    for i in 0..@forms.left(moved.form).size {
-      after = @sum(@forms.left_option(moved, i), other)
-      @offer_left(edit options, after)
-    }
-
-    for i in 0..@forms.right(moved.form).size {
-      after = @sum(@forms.right_option(moved, i), other)
-      @offer_right(edit options, after)
+  for player in Player.all {
+    (poor_in_a, poor_in_b) = @poor_moves(a, b, player)
+    for (moved, other, poor) in [(a, b, poor_in_a), (b, a, poor_in_b)] {
+      for i in 0..@forms.options_of(moved.form, player).size {
+        if i < 64 and ((poor >> i) & 1) == 1 { continue }
+        after = @sum(@forms.option(moved, player, i), other)
+        @offer(edit options, player, after)
+      }
     }
   }
 
@@ -127,6 +126,41 @@ fn Games.sum_of_forms(edit self, a: Value, b: Value) -> Value {
   if total.form >= count { @forms.note_origin(total, a, b) }
   @sums.put(pair, total.shifted(-shift))
   total
+}
+
+// Returns masks of some of the player's moves in each game that a move in the other dominates, in
+// their sum. That depends only on what each move gains, which is often a far smaller game than the
+// sum is. So those options never have to be added up.
+inline fn Games.poor_moves(edit self, a: Value, b: Value, player: Player) -> (u64, u64) {
+  var poor_in_a: u64 = 0, poor_in_b: u64 = 0
+  for i in 0..min(@forms.options_of(a.form, player).size, 64) {
+    (a_after, a_before) = @gain(a, player, i)
+    for k in 0..min(@forms.options_of(b.form, player).size, 64) {
+      if ((poor_in_b >> k) & 1) == 1 { continue }
+      (b_after, b_before) = @gain(b, player, k)
+      if a_before.form == a.form and b_before.form == b.form { continue }
+
+      in_a = @sum(a_after, b_before)
+      in_b = @sum(a_before, b_after)
+      (first, second) = if player is :left { (in_a, in_b) } else { (in_b, in_a) }
+      if @is_at_most(first, second) {
+        poor_in_a |= u64(1) << i
+        break
+      }
+
+      if @is_at_most(second, first) { poor_in_b |= u64(1) << k }
+    }
+  }
+
+  (poor_in_a, poor_in_b)
+}
+
+// Returns two values that differ just as one of a game's options does from the game, with any terms
+// that those have in common left out.
+inline fn Games.gain(self, game: Value, player: Player, index: Int) -> (Value, Value) {
+  var pair = (@forms.option(game, player, index), game)
+  while @forms.cancelled(pair.0, pair.1) is some(smaller) { pair = smaller }
+  pair
 }
 
 // Returns the value of the same game with the players' roles swapped.

@@ -109,3 +109,17 @@ test "a value's probes are the bounds of its sums with two switches" (seed: u64)
     }
   }
 }
+
+test "a sum of sums is the value of all its games side by side" (seed: u64) {
+  var plain = Plain.random(seed, 12), games = Games.new()
+  (left, right) = (plain.sum(8, 9), plain.sum(10, 11))
+  (three, four) = (plain.sum(left, 11), plain.sum(left, right))
+
+  // The sums come first, so that their forms are first met as sums.
+  values = values_of(edit games, Plain.random(seed, 12))
+  first = games.sum(values[8], values[9])
+  second = games.sum(values[10], values[11])
+  totals = [games.sum(first, values[11]), games.sum(first, second)]
+  expected = values_of(edit games, plain)
+  expect totals == [expected[three], expected[four]]
+}

@@ -26,9 +26,7 @@ pub inline fn Order.is_at_most(edit self, forms: Forms, a: Value, b: Value) -> B
 fn Order.compare_options(edit self, forms: Forms, a: Value, b: Value) -> Bool {
   distance = b.ceiling - a.ceiling
   if forms.probes_of(a.form).exceeds(forms.probes_of(b.form), distance) { return false }
-  if cancelled(forms, a, b) is some((lesser, greater)) {
-    return @is_at_most(forms, lesser, greater)
-  }
+  if forms.cancelled(a, b) is some((lesser, greater)) { return @is_at_most(forms, lesser, greater) }
 
   pair = (u64(a.form) << 32) | b.form
   hash = memo.hash(memo.hash(pair) ^ u64.wrap(distance))
@@ -46,22 +44,6 @@ fn Order.compare_options(edit self, forms: Forms, a: Value, b: Value) -> Bool {
   @make_room()
   @slots[@slot_of(hash)] = Slot { forms: pair, answer: 2 * distance + Int(is_at_most) }
   is_at_most
-}
-
-// If two sums have a term in common, returns what's left of each without it. Those compare in the
-// same way, and are far smaller.
-inline fn cancelled(forms: Forms, a: Value, b: Value) -> (Value, Value)? {
-  (x, y) = (forms.origin(a.form), forms.origin(b.form))
-  if x.first.is_number() or y.first.is_number() { return none }
-  for (common, rest) in [(x.first, x.second), (x.second, x.first)] {
-    for (twin, other) in [(y.first, y.second), (y.second, y.first)] {
-      if common.form == twin.form {
-        return (rest.shifted(a.ceiling + common.ceiling), other.shifted(b.ceiling + twin.ceiling))
-      }
-    }
-  }
-
-  none
 }
 
 // Says whether any of the options, once it's shifted, is at least the value.
