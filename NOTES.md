@@ -17,10 +17,11 @@ SPEC.md is a short brief. These are the readings that were chosen where it's sil
 
 ## Other rules
 - A board has at most 1,000,000 squares, counted as its rows times its longest row.
-- A board isn't solved if some position in it needs a denominator above 2^40, or if an island's search goes more than 4,096 moves deep.
+- A board isn't solved if a position that has to be solved needs a denominator above 2^40, or if an island's search goes more than 4,096 moves deep.
 - Squares are named as in a spreadsheet: a1 is at the top left, and column aa follows z.
 - Islands are numbered in reading order of their first squares.
 - Short rows end in taken squares. A board with no moves is worth 0, and has no islands.
 - A player who has no winning move is given no advice.
 - A value of more than 72 characters gets a label, and is shown with its stops: the numbers that best play reaches when Left starts and when Right does.
+- The numbers of the labels that only `--full` shows, and the counts from `--stats`, depend on the order of the work, so they can change when the program does.
 - Nothing is printed until the whole board is solved. If the output can't be written, the exit code is 3.

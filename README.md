@@ -53,28 +53,43 @@ still exact, and so are the winner and the moves. A larger `--effort` adds more 
 
 ## How long it takes
 The time grows exponentially with an island's size, and with the number of unsettled islands when
-the game is close. Everything that's solved stays in memory, so an empty 7x7 or 8x8 is out of reach.
+the game is close. It uses one core, and everything that's solved stays in memory.
 
-| Domineering board | Time on one core | Memory | Comparisons |
-|-|-|-|-|
-| Empty 5x5 | 0.04 s | 3 MB | 0.4 million |
-| Empty 5x6 | 1.5 s | 40 MB | 13 million |
-| Empty 6x6 | 28 s | 700 MB | 250 million |
-| test/late.txt, 25x25 | 0.3 s | 20 MB | 4 million |
-| 1000x1000, in islands of 2x4 | 0.8 s | 130 MB | 4 million |
+| Board | Time | Memory |
+|-|-|-|
+| Empty 5x6 | 0.01 s | 2 MB |
+| Empty 4x8 | 0.06 s | 5 MB |
+| Empty 6x6 | 0.09 s | 5 MB |
+| Empty 7x7 | 44 s | 700 MB |
+| test/winding.txt, 13x13 with an island of 46 squares | 0.02 s | 4 MB |
+| test/late.txt, 25x25 | 0.05 s | 7 MB |
+| test/bars.txt, 9x9, with `-l x/x/x -r xxx` | 0.01 s | 2 MB |
+| test/impartial.txt, 8x8, with dominoes either way for both | 0.03 s | 5 MB |
+| 1000x1000, in islands of 2x3 | 0.2 s | 35 MB |
+
+Each island is solved in one of three ways, which give the same value.
+- **By search,** if it has 13 to 128 moves. Its value is guessed from its best moves, and a search for
+  a winner shows that no other move can change it.
+- **In halves,** if both players have the same tiles and at most 64 moves each, and the island is
+  narrow somewhere. The nimbers of all the pairs of the halves' states fill one table.
+- **By shapes** otherwise, and for a straight strip. That tries every move on every shape that can be
+  left, and is far slower on a large island.
 
 ## What's proved and what's tested
 Proved:
 - Reducing a number gives exactly the same number, in lowest terms, with a power of two below the
   line. Turning that fraction into text is only tested.
 - The number that's chosen from a range lies in that range. That it's the simplest is only tested.
-- On an island that fits in one word, the flood fill never stops between two squares that are marked
-  as joined. Marking them, and stopping everywhere else, are only tested.
+- On an island that's solved by shapes and fits in one word, the flood fill never stops between two
+  squares that are marked as joined. Marking them, stopping everywhere else, and the floods that the
+  other two ways use are only tested.
 
 Tested against plain models, on generated boards and tiles:
 - The winner and the list of winning moves match a direct search of the whole board. That's also
   tried on every Domineering board of 3 by 4.
-- A value equals its board's whole game tree, and has no option that could be simplified away.
+- A value that's found by shapes equals its board's whole game tree, and has no option that could be
+  simplified away.
+- Solving by search or in halves gives the same values and winning moves as solving by shapes.
 - Swapping the players' tiles negates the value.
 - The islands are just the groups of moves that overlap.
 - A value's text, read back, is that value.
@@ -86,9 +101,13 @@ checked at run time.
 | In src/ | What it has |
 |-|-|
 | tiles, grid | Tiles, and a bitboard of any size |
-| patch, symmetry | The fast bitboard for an island that fits in one word, and its reflections |
 | dyadic, forms, memo | Exact fractions, and the tables that store each form once |
 | order, games, sums | Comparing, reducing and adding values |
-| solver, analysis | An island's value, and then the winner and the winning moves |
+| solver, patch, symmetry | Solving by shapes, with a bitboard that fits in one word and its reflections |
+| moves, conflicts | An island as a graph of the moves that overlap |
+| explorer, duels, floors | Solving by search: the guess, the search for a winner, and what that remembers |
+| rivals, cuts, mirrors | What the search can skip: outdone moves, lost causes and mirror images |
+| nimbers, halves | Solving in halves |
+| study, analysis | Choosing the way for each island, and then the winner and the winning moves |
 | notation, report, main | The command |
 | plain_games, plain_boards | The tests' models |

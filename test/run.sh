@@ -23,9 +23,26 @@ expect_exit 0 "$PROGRAM" board
 expect_text out 'The board is worth {3/2|-1/2}'
 expect_text out 'Whoever moves first wins.'
 
-# Tens of millions of comparisons. Whoever lays their dominoes along the longer side wins.
+# Whoever lays their dominoes along the longer side wins.
 expect_exit 0 "$PROGRAM" --empty 4x8
 expect_text out 'Right wins, whoever moves first.'
+
+# These four answers were found by trying every move, which took 15 to 55 seconds each.
+expect_exit 0 "$PROGRAM" --empty 6x6
+expect_text out 'worth G1, which stops at 1 if Left starts and at -1 if Right does'
+expect_text out 'f1-f2, a3-a4, b3-b4, c3-c4, d3-d4, e3-e4, f3-f4, a5-a6,'
+
+expect_exit 0 "$PROGRAM" "$(dirname "$0")/winding.txt"
+expect_text out 'Island 1 is worth G1, which stops at 5/2 if Left starts and at 1 if Right does'
+expect_text out 'The board is worth G2, which stops at 6 if Left starts and at 9/2 if Right does'
+
+expect_exit 0 "$PROGRAM" "$(dirname "$0")/bars.txt" -l x/x/x -r xxx
+expect_text out 'worth G1, which stops at 3/4 if Left starts and at -13/4 if Right does'
+expect_text out 'in island 1: b1-b2-b3, c1-c2-c3'
+
+expect_exit 0 "$PROGRAM" "$(dirname "$0")/impartial.txt" -l xx -l x/x -r xx -r x/x
+expect_text out 'The board is worth *16'
+expect_text out 'in island 1: a4-a5, d4-d5, d5-d6, g5-g6, g6-g7, b7-c7'
 
 # A late game with 25 islands. The canonical form of its total takes minutes to find, and agrees.
 expect_exit 0 "$PROGRAM" "$(dirname "$0")/late.txt"

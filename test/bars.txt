@@ -1,0 +1,9 @@
+.........
+.........
+......###
+..#...###
+#.#.....#
+#.#...#.#
+#.....#.#
+..###.#..
+.....###.

@@ -1,0 +1,13 @@
+###.#..##.###
+##..##.####..
+.#...###.#...
+###.##...##.#
+###.....#...#
+.##.....#...#
+.###..#.....#
+.#.##.###...#
+..##.##.##..#
+##....#..###.
+.######....#.
+...#.##.##.#.
+...######..#.
