@@ -40,7 +40,7 @@ expect_exit 0 "$PROGRAM" "$(dirname "$0")/bars.txt" -l x/x/x -r xxx
 expect_text out 'worth G1, which stops at 3/4 if Left starts and at -13/4 if Right does'
 expect_text out 'in island 1: b1-b2-b3, c1-c2-c3'
 
-expect_exit 0 "$PROGRAM" "$(dirname "$0")/impartial.txt" -l xx -l x/x -r xx -r x/x
+expect_exit 0 "$PROGRAM" "$(dirname "$0")/impartial.txt" -l x/x -l xx -r x/x -r xx
 expect_text out 'The board is worth *16'
 expect_text out 'in island 1: a4-a5, d4-d5, d5-d6, g5-g6, g6-g7, b7-c7'
 
