@@ -1,5 +1,6 @@
-import ./bridge { cells_at, grid_of, rules_of }
+import ./bridge { cells_at, copied_into, grid_of, rules_of }
 import ./plain_boards { Cells, Setup, domineering, random_setup }
+import ./textbook { Board, Textbook }
 
 fn analysis_of(setup: Setup, effort: Int = 1_000_000) -> Analysis {
   var solver = Solver.new(rules_of(setup))
@@ -107,4 +108,77 @@ test "and so do games in progress" {
     left: ["xx", "x/x"],
     right: ["x/x", "xx"],
   })
+}
+
+// Returns the value of each island, and then of the whole board.
+fn values_in(edit book: Textbook, games: Games, analysis: Analysis) -> List<Int> {
+  var total = book.number(0, 1)
+  for term in analysis.total {
+    value = copied_into(edit book, games, term)
+    total = book.sum(total, value)
+  }
+
+  analysis.findings.map(finding => copied_into(edit book, games, finding.value)) + [total]
+}
+
+fn expect_same_as_textbook(setup: Setup) {
+  var book = Textbook.new(), board = Board.of(setup)
+  whole = board.value(edit book, board.all())
+  for effort in [0, 1_000_000] {
+    var solver = Solver.new(rules_of(setup))
+    found = analyze(edit solver, grid_of(setup), effort)
+    islands = found.findings.map(finding => {
+      cells = cells_at(finding.island.corner, finding.island.grid.squares())
+      board.value(edit book, board.squares_of(cells))
+    })
+
+    expect values_in(edit book, solver.games, found) == islands + [whole]
+    expect found.outcome
+      == outcome_of(book.wins_second(whole, true), book.wins_second(whole, false))
+    for player in Player.all {
+      is_left = player is :left
+      winning = plain_boards.moves(setup.free(), if is_left { setup.left } else { setup.right })
+        .filter(move => {
+          after = board.value(edit book, board.all() & ~board.squares_of(move))
+          book.wins_second(after, is_left)
+        })
+
+      expect advice(found, player) == winning.sorted()
+    }
+  }
+}
+
+test "an island of some 24 squares gets the textbook's answers" (seed: u64) {
+  set_time_limit(120s)
+  expect_same_as_textbook(random_setup(seed, 7, 6, 24))
+}
+
+test "and so does one in Domineering, beside other islands" (seed: u64) {
+  set_time_limit(120s)
+  parts = [random_setup(seed, 7, 6, 24).board, random_setup(seed +% 1, 5, 3, 9).board]
+  expect_same_as_textbook(domineering(parts.join("//")))
+}
+
+test "and so does an impartial one" (seed: u64) {
+  set_time_limit(120s)
+  setup = random_setup(seed, 7, 6, 22)
+  expect_same_as_textbook(Setup {
+    ..setup,
+    left: setup.left + setup.right,
+    right: setup.right + setup.left,
+  })
+}
+
+test "the winning moves among 26 squares match a direct search" (seed: u64) {
+  set_time_limit(120s)
+  setup = random_setup(seed, 7, 6, 26)
+  found = analysis_of(setup)
+  var board = Board.of(setup)
+  for player in Player.all {
+    is_left = player is :left
+    winning = plain_boards.moves(setup.free(), if is_left { setup.left } else { setup.right })
+      .filter(move => not board.wins_first(board.all() & ~board.squares_of(move), not is_left))
+    expect advice(found, player) == winning.sorted()
+    expect wins_moving_first(player, found.outcome) == not winning.is_empty()
+  }
 }

@@ -5,6 +5,7 @@ import ./games { Games }
 import ./grid { Grid }
 import ./plain_boards { Cells, Setup }
 import ./plain_games { Plain }
+import ./textbook { Textbook }
 import ./tiles { Rules, Square, Tile }
 
 pub fn grid_of(setup: Setup) -> Grid { Grid.parse(setup.board.replace("/", "\n")) }
@@ -49,6 +50,28 @@ fn spell_out(edit plain: Plain, games: Games, value: Value, edit done: Map<Value
   right = games.forms.right(value.form)
     .map(option => spell_out(edit plain, games, option.shifted(value.ceiling), edit done))
   game = plain.game(left, right)
+  done[value] = game
+  game
+}
+
+// Adds a value to the textbook just as it's stored, so it only matches a canonical form if it's one.
+pub fn copied_into(edit book: Textbook, games: Games, value: Value) -> Int {
+  var done = Map<Value, Int>()
+  copy_into(edit book, games, value, edit done)
+}
+
+fn copy_into(edit book: Textbook, games: Games, value: Value, edit done: Map<Value, Int>) -> Int {
+  if done.get(value) is some(game) { return game }
+  left = games.forms.left(value.form)
+    .map(option => copy_into(edit book, games, option.shifted(value.ceiling), edit done))
+  right = games.forms.right(value.form)
+    .map(option => copy_into(edit book, games, option.shifted(value.ceiling), edit done))
+  game = if value.is_number() {
+    book.number(value.left_stop(), dyadic.one)
+  } else {
+    book.stored(left, right)
+  }
+
   done[value] = game
   game
 }
