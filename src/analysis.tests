@@ -1,5 +1,5 @@
 import ./bridge { cells_at, copied_into, grid_of, rules_of }
-import ./plain_boards { Cells, Setup, domineering, random_setup }
+import ./plain_boards { Cells, Setup, corridor_setup, crowded_setup, domineering, random_setup }
 import ./textbook { Board, Textbook }
 
 fn analysis_of(setup: Setup, effort: Int = 1_000_000) -> Analysis {
@@ -161,12 +161,17 @@ test "and so does one in Domineering, beside other islands" (seed: u64) {
 
 test "and so does an impartial one" (seed: u64) {
   set_time_limit(120s)
-  setup = random_setup(seed, 7, 6, 22)
-  expect_same_as_textbook(Setup {
-    ..setup,
-    left: setup.left + setup.right,
-    right: setup.right + setup.left,
-  })
+  expect_same_as_textbook(random_setup(seed, 7, 6, 22).impartial())
+}
+
+test "and so does one with more moves than a word has bits" (seed: u64) {
+  set_time_limit(120s)
+  expect_same_as_textbook(crowded_setup(seed, 21, 7))
+}
+
+test "and so does a long corridor" (seed: u64) {
+  set_time_limit(120s)
+  expect_same_as_textbook(corridor_setup(seed, 46, 1))
 }
 
 test "the winning moves among 26 squares match a direct search" (seed: u64) {

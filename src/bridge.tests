@@ -54,7 +54,8 @@ fn spell_out(edit plain: Plain, games: Games, value: Value, edit done: Map<Value
   game
 }
 
-// Adds a value to the textbook just as it's stored, so it only matches a canonical form if it's one.
+// Adds a value to the textbook just as it's stored, so it only matches a canonical form if it's
+// one.
 pub fn copied_into(edit book: Textbook, games: Games, value: Value) -> Int {
   var done = Map<Value, Int>()
   copy_into(edit book, games, value, edit done)

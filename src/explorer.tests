@@ -1,7 +1,7 @@
 // The Solver, which tries every move on every shape, is the plain version of the Explorer.
 import ./bridge { grid_of, rules_of }
 import ./grid { Grid }
-import ./plain_boards { Setup, domineering, random_setup }
+import ./plain_boards { Setup, corridor_setup, crowded_setup, domineering, random_setup }
 import ./solver { Solver }
 
 fn expect_same_as_solver<n>(edit solver: Solver, island: Grid, sizes: Sizes) {
@@ -58,5 +58,35 @@ test "and so does an island with more moves than a word has bits" {
   right: List<Text> = ["xx/x./x.", "xx/.x/.x", "x./x./xx", ".x/.x/xx", "x./xx/x."]
   setup = Setup { board: "....#/...../...../.....", left, right }
   expect 64 < grid_of(setup).placements(rules_of(setup)).size <= 128
+  expect_same_on_each_island<2>(setup)
+}
+
+test "and so do generated ones" (seed: u64) {
+  set_time_limit(120s)
+  expect_same_on_each_island<2>(crowded_setup(seed, 19, 7))
+}
+
+// Here the floods, the idle links and the cuts all cross from one word to the other.
+test "and a corridor with dominoes in both words" (seed: u64) {
+  set_time_limit(120s)
+  setup = Setup { ..corridor_setup(seed, 36, 1), left: ["xx", "x/x"], right: ["x/x", "xx", "xxx"] }
+  var solver = Solver.new(rules_of(setup))
+  [island] = grid_of(setup).islands(solver.rules) else panic("a corridor is one island")
+  count = island.grid.placements(solver.rules).size
+  expect 64 < count <= 128
+  expect_same_as_solver<2>(edit solver, island.grid, Sizes.suiting(count))
+}
+
+test "and a symmetric island with more moves than a word has bits" {
+  set_time_limit(120s)
+  setup = Setup {
+    board: each("#...#/...../...../...../#...#", "...../...../...../....."),
+    left: ["xxx/x..", "xxx/..x", "x../xxx", "..x/xxx", "xx/xx"],
+    right: ["xx/x./x.", "xx/.x/.x", "x./x./xx", ".x/.x/xx", "xx/xx"],
+  }
+
+  (board, rules) = (grid_of(setup), rules_of(setup))
+  expect 64 < board.placements(rules).size <= 128
+  expect Symmetries.of(rules).motions_of(board).size == if board.height == 5 { 7 } else { 3 }
   expect_same_on_each_island<2>(setup)
 }

@@ -115,10 +115,66 @@ pub fn random_setup(seed: u64, width: Int, height: Int, free: Int) -> Setup {
     }
   }
 
-  (left, right) = pairs[rng.below(pairs.size)]
+  setup_of(rows, pairs[rng.below(pairs.size)])
+}
+
+fn setup_of(rows: [List<u8>], pair: (Text, Text)) -> Setup {
   Setup {
     board: rows.map(line => line.utf8_lossy()).join("/"),
-    left: left.words().map(word => copy word),
-    right: right.words().map(word => copy word),
+    left: pair.0.words().map(word => copy word),
+    right: pair.1.words().map(word => copy word),
   }
+}
+
+// Small tiles, which can follow a corridor around its bends.
+const corridor_pairs: List<(Text, Text)> = [
+  ("x/x", "xx"),
+  ("x/x xx/x.", "xx"),
+  ("x/x xxx", "xx x/x/x"),
+  ("xx x/x", "xx .x/xx"),
+  ("xx x/x", "xx x/x"),
+  ("xx x/x xx/.x", "xx/.x x/x xx"),
+]
+
+// Returns a corridor of `length` squares, with up to `alcoves` more beside it. It's one island with
+// a large frame and many moves, but few enough positions for the plain models.
+pub fn corridor_setup(seed: u64, length: Int, alcoves: Int) -> Setup {
+  var rng = random.new(seed), path: Cells = [(1, 1)], is_down = false
+  while path.size < length {
+    (row, column) = path[path.size - 1]
+    is_down = is_down != (rng.below(3) == 0)
+    path.push(if is_down { (row + 1, column) } else { (row, column + 1) })
+  }
+
+  (bottom, right) = path[length - 1]
+  var rows = List.filled(bottom + 2, List.filled(right + 2, u8('#')))
+  for (row, column) in path { rows[row][column] = '.' }
+  for _ in 0..alcoves {
+    (row, column) = path[rng.below(length)]
+    step = 2 * rng.below(2) - 1
+    if rng.below(2) == 0 { rows[row + step][column] = '.' } else { rows[row][column + step] = '.' }
+  }
+
+  if rng.below(2) == 0 { rows.reverse() }
+  setup_of(rows, corridor_pairs[rng.below(corridor_pairs.size)])
+}
+
+const large_tiles: List<Text> = [
+  "xxx/x..", "xxx/..x", "x../xxx", "..x/xxx", "xxx/.x.", ".x./xxx", "xx/x./x.", "xx/.x/.x",
+  "x./x./xx", ".x/.x/xx", "x./xx/x.", ".x/xx/.x", "xx/xx", ".xx/xx.", "xx./.xx", "x./xx/.x",
+  ".x/xx/x.", "xxxx", "x/x/x/x",
+]
+
+// Returns a game with many moves but only a few in a row, since each player has `count` large
+// tiles.
+pub fn crowded_setup(seed: u64, free: Int, count: Int) -> Setup {
+  var rng = random.new(seed), left = copy large_tiles, right = copy large_tiles
+  rng.shuffle(edit left)
+  rng.shuffle(edit right)
+  Setup { ..random_setup(seed, 5, 5, free), left: copy left[..count], right: copy right[..count] }
+}
+
+// Returns the same board, with both players' tiles for each of them.
+pub fn Setup.impartial(self) -> Setup {
+  Setup { board: @board, left: @left + @right, right: @right + @left }
 }

@@ -1,7 +1,8 @@
-import ./bridge { grid_of, rules_of, spelled_out }
+import ./bridge { copied_into, grid_of, rules_of, spelled_out }
 import ./notation { Writer }
-import ./plain_boards { Setup, domineering, random_setup }
+import ./plain_boards { Setup, corridor_setup, domineering, random_setup }
 import ./plain_games { Plain }
+import ./textbook { Board, Textbook }
 
 fn worth(setup: Setup) -> Text {
   var solver = Solver.new(rules_of(setup))
@@ -73,4 +74,31 @@ test "an island that doesn't fit in a word has the right value too" (branch: Bra
   rows[branch] = ".."
   setup = Setup { ..domineering(rows.join("/")), left: ["x/x", other.drawing] }
   expect_value_of_whole_tree(setup)
+}
+
+fn expect_value_in_textbook(setup: Setup) {
+  var solver = Solver.new(rules_of(setup)), book = Textbook.new(), board = Board.of(setup)
+  value = solver.board_value(grid_of(setup))
+  found = copied_into(edit book, solver.games, value)
+  expect found == board.value(edit book, board.all())
+}
+
+test "and so does a corridor of any shape, whose frame shrinks to a word as it's played" (
+  seed: u64,
+) {
+  set_time_limit(120s)
+  expect_value_in_textbook(corridor_setup(seed, 22, 3))
+}
+
+// The room gives every kind of tile a place, and the two arms make the frame too large.
+test "and so does a room at the end of two long arms, with any tiles" (seed: u64) {
+  set_time_limit(120s)
+  setup = random_setup(seed, 4, 4, 9)
+  var rows = setup.board.split('/').map(row => ".{row}") + List.filled(4, ".")
+  rows.insert(0, ".".repeat(8))
+  expect_value_in_textbook(Setup {
+    ..setup,
+    board: rows.join("/"),
+    left: setup.left + ["xx", "x/x"],
+  })
 }

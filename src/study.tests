@@ -1,0 +1,33 @@
+import ./bridge { grid_of, rules_of }
+import ./patch
+import ./plain_boards { Setup, corridor_setup, crowded_setup, domineering, random_setup }
+
+// The tests tell "by shapes" in a frame that fits in one word from that in a larger one.
+type Way = in_patch | in_grid | in_one_word | in_two_words | in_halves
+
+// Returns how the board's largest island is solved.
+fn way_of(setup: Setup) -> Way? {
+  solver = Solver.new(rules_of(setup))
+  islands = grid_of(setup).islands(solver.rules)
+  island = (try islands.max_by(island => island.grid.count())).grid
+  match method_for(solver, island, island.placements(solver.rules)) {
+    :by_shapes => if patch.Patch.of(island) is none { :in_grid } else { :in_patch }
+    :in_one_word(_) => :in_one_word
+    :in_two_words(_) => :in_two_words
+    :in_halves(_) => :in_halves
+  }
+}
+
+fn share(way: Way, setup: fn(u64) -> Setup) -> Int {
+  List.filled_by(40, seed => way_of(setup(u64(seed)))).count(found => found == way) * 100 / 40
+}
+
+// If a change to the limits sent them another way, those tests would pass and show nothing.
+test "the generated boards reach the ways that they're meant to test" {
+  set_time_limit(120s)
+  expect share(:in_one_word, seed => random_setup(seed, 7, 6, 24)) >= 50
+  expect share(:in_halves, seed => random_setup(seed, 7, 6, 22).impartial()) >= 50
+  expect share(:in_two_words, seed => crowded_setup(seed, 21, 7)) >= 50
+  expect share(:in_two_words, seed => corridor_setup(seed, 46, 1)) >= 10
+  expect share(:in_halves, seed => corridor_setup(seed, 46, 1)) >= 10
+}
