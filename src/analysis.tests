@@ -1,5 +1,8 @@
 import ./bridge { cells_at, copied_into, grid_of, rules_of }
-import ./plain_boards { Cells, Setup, corridor_setup, crowded_setup, domineering, random_setup }
+import ./plain_boards {
+  Cells, Setup, corridor_setup, crowded_setup, domineering, random_setup, rectangle,
+  symmetric_board,
+}
 import ./textbook { Board, Textbook }
 
 fn analysis_of(setup: Setup, effort: Int = 1_000_000) -> Analysis {
@@ -186,4 +189,53 @@ test "the winning moves among 26 squares match a direct search" (seed: u64) {
     expect advice(found, player) == winning.sorted()
     expect wins_moving_first(player, found.outcome) == not winning.is_empty()
   }
+}
+
+// The two games are solved apart, so neither can borrow an answer from the other.
+fn expect_negated_by_swapping(setup: Setup) {
+  var solver = Solver.new(rules_of(setup)), other = Solver.new(rules_of(setup.swapped()))
+  found = analyze(edit solver, grid_of(setup), 1_000_000)
+  swapped = analyze(edit other, grid_of(setup), 1_000_000)
+  expect found.findings.map(finding => finding.island)
+    == swapped.findings.map(finding => finding.island)
+
+  var book = Textbook.new()
+  values = values_in(edit book, solver.games, found)
+  negatives = values_in(edit book, other.games, swapped)
+  expect values.map(value => book.negative(value)) == negatives
+  for player in Player.all {
+    expect advice(found, player) == advice(swapped, player.opponent())
+    expect wins_moving_first(player, found.outcome)
+      == wins_moving_first(player.opponent(), swapped.outcome)
+  }
+}
+
+test "swapping the tiles negates every value, and swaps the winners and their moves" (seed: u64) {
+  set_time_limit(120s)
+  parts = [random_setup(seed, 7, 6, 26).board, random_setup(seed +% 1, 5, 3, 9).board]
+  expect_negated_by_swapping(Setup { ..random_setup(seed, 1, 1, 1), board: parts.join("//") })
+}
+
+test "and it does in two words, and in halves" (seed: u64) {
+  set_time_limit(120s)
+  expect_negated_by_swapping(crowded_setup(seed, 21, 7))
+  expect_negated_by_swapping(random_setup(seed, 7, 6, 22).impartial())
+}
+
+// Mirror images stand for each other only on an island that has symmetries.
+test "and on islands that look the same when they're turned or reflected" (seed: u64) {
+  set_time_limit(120s)
+  setup = Setup { ..random_setup(seed, 1, 1, 1), board: symmetric_board(seed) }
+  expect_negated_by_swapping(setup)
+  expect_negated_by_swapping(domineering(setup.board))
+}
+
+test "and those get the textbook's answers too" (seed: u64) {
+  set_time_limit(120s)
+  expect_same_as_textbook(Setup { ..random_setup(seed, 1, 1, 1), board: symmetric_board(seed) })
+}
+
+test "swapping the tiles negates an empty board that's too large for the textbook" {
+  set_time_limit(120s)
+  expect_negated_by_swapping(domineering(each(rectangle(5, 5), rectangle(5, 6), rectangle(3, 9))))
 }

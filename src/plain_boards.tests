@@ -178,3 +178,32 @@ pub fn crowded_setup(seed: u64, free: Int, count: Int) -> Setup {
 pub fn Setup.impartial(self) -> Setup {
   Setup { board: @board, left: @left + @right, right: @right + @left }
 }
+
+pub fn rectangle(rows: Int, columns: Int) -> Text {
+  List.filled(rows, ".".repeat(columns)).join("/")
+}
+
+// Returns 5 by 5 squares with a few taken, which some turn or reflection leaves as they are.
+pub fn symmetric_board(seed: u64) -> Text {
+  var rng = random.new(seed), rows = List.filled(5, List.filled(5, u8('.')))
+  kinds = [rng.below(7), rng.below(7)]
+  while rows.flatten().count(symbol => symbol == '.') > 21 {
+    var taken: Cells = [(rng.below(5), rng.below(5))]
+    while taken.pop() is some((r, c)) {
+      if rows[r][c] == '#' { continue }
+      rows[r][c] = '#'
+      images = [
+        (r, 4 - c),
+        (4 - r, c),
+        (4 - r, 4 - c),
+        (c, r),
+        (c, 4 - r),
+        (4 - c, r),
+        (4 - c, 4 - r),
+      ]
+      for kind in kinds { taken.push(images[kind]) }
+    }
+  }
+
+  rows.map(line => line.utf8_lossy()).join("/")
+}

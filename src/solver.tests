@@ -1,6 +1,6 @@
 import ./bridge { copied_into, grid_of, rules_of, spelled_out }
 import ./notation { Writer }
-import ./plain_boards { Setup, corridor_setup, domineering, random_setup }
+import ./plain_boards { Setup, corridor_setup, domineering, random_setup, rectangle }
 import ./plain_games { Plain }
 import ./textbook { Board, Textbook }
 
@@ -10,8 +10,6 @@ fn worth(setup: Setup) -> Text {
   var writer = Writer.new(solver.games.forms, 200)
   writer.text(value)
 }
-
-fn rectangle(rows: Int, columns: Int) -> Text { List.filled(rows, ".".repeat(columns)).join("/") }
 
 // These are in Winning Ways, by Berlekamp, Conway and Guy.
 test "the published values of Domineering" {
