@@ -172,9 +172,16 @@ test "and so does one with more moves than a word has bits" (seed: u64) {
   expect_same_as_textbook(crowded_setup(seed, 21, 7))
 }
 
-test "and so does a long corridor" (seed: u64) {
+test "and so does a corridor" (seed: u64) {
   set_time_limit(120s)
-  expect_same_as_textbook(corridor_setup(seed, 46, 1))
+  expect_same_as_textbook(corridor_setup(seed, 28, 2))
+}
+
+test "and one that's long enough to need two words" {
+  set_time_limit(120s)
+  setup = Setup { ..corridor_setup(1, 36, 1), left: ["xx", "x/x"], right: ["x/x", "xx", "xxx"] }
+  expect 64 < grid_of(setup).placements(rules_of(setup)).size <= 128
+  expect_same_as_textbook(setup)
 }
 
 test "the winning moves among 26 squares match a direct search" (seed: u64) {

@@ -13,29 +13,46 @@ pub type Conflicts<n> {
   nearby: List<Moves<n>>,    // by move: those that overlap one of those
 }
 
+// Says whether playing one move makes the other illegal.
+pub spec fn Conflicts.spoils<n>(self, move: Int, other: Int) -> Bool {
+  0 <= move < @overlaps.size and @overlaps[move].has(other)
+}
+
+// No move in the part overlaps a move of the position that's outside it.
+pub spec fn Conflicts.is_sealed<n>(self, part: Moves<n>, position: Moves<n>) -> Bool {
+  every move in 0..64 * n {
+    every other in 0..64 * n {
+      if part.has(move) and @spoils(move, other) and position.has(other) { part.has(other) }
+    }
+  }
+}
+
 // A move's number is its place in the list.
 pub fn Conflicts.of<n>(island: Grid, rules: Rules, placements: [Placement]) -> Conflicts<n> {
   require placements.size <= 64 * n
-
-  var covering = List.filled(island.width * island.height, no_moves<n>())
-  var owned = [no_moves<n>(); 2]
-  for move, placement in placements {
-    owned[Int(placement.player)] = owned[Int(placement.player)].plus(only<n>(move))
-    placement.each_square(rules, square => {
-      edit users = covering[island.index_of(square)]
-      users = users.plus(only<n>(move))
-    })
+  claim every move in 0..64 * n { result.all.has(move) == (move < placements.size) }
+  claim every move, placement in placements {
+    every player: Player {
+      result.moves_of(player).has(move) == (placement.player == player)
+    }
   }
 
-  overlaps = placements.map(placement => {
-    var found = no_moves<n>()
-    placement.each_square(rules, square => {
-      found = found.plus(covering[island.index_of(square)])
-    })
+  var owned = [no_moves<n>(); 2]
+  for move, placement in placements {
+    invariant every other in 0..64 * n {
+      every side in 0..2 {
+        owned[side].has(other) == (other < move and Int(placements[other].player) == side)
+      }
+    }
 
-    found
+    owned[Int(placement.player)] = owned[Int(placement.player)].plus(only<n>(move))
+  }
+
+  covered = placements.map(placement => {
+    placement.tile_in(rules).squares.map(square => island.index_of(placement.corner.plus(square)))
   })
 
+  overlaps = overlaps_of<n>(covered, island.width * island.height)
   nearby = overlaps.map(near => {
     var found = no_moves<n>()
     near.each(move => { found = found.plus(overlaps[move]) })
@@ -43,6 +60,67 @@ pub fn Conflicts.of<n>(island: Grid, rules: Rules, placements: [Placement]) -> C
   })
 
   Conflicts { all: owned[0].plus(owned[1]), owned, overlaps, nearby }
+}
+
+// `covered` has the squares of each move, as numbers below `area`.
+fn overlaps_of<n>(covered: [List<Int>], area: Size) -> List<Moves<n>> {
+  require covered.size <= 64 * n
+
+  // Two moves overlap just when they have a square in common.
+  claim result.size == covered.size
+  claim every move, squares in covered {
+    every other in 0..64 * n {
+      result[move].has(other)
+        == (other < covered.size and any square in squares { covered[other].has(square) })
+    }
+  }
+
+  var covering = List.filled(area, no_moves<n>())
+  for move, squares in covered {
+    invariant every index, users in covering {
+      every other in 0..64 * n {
+        users.has(other) == (other < move and covered[other].has(index))
+      }
+    }
+
+    for done, square in squares {
+      invariant every index, users in covering {
+        every other in 0..64 * n {
+          users.has(other)
+            == ((other < move and covered[other].has(index))
+              or (other == move and squares[..done].has(index)))
+        }
+      }
+
+      covering[square] = covering[square].plus(only<n>(move))
+    }
+  }
+
+  var overlaps = List<Moves<n>>()
+  for move, squares in covered {
+    invariant overlaps.size == move
+    invariant every earlier in 0..move {
+      every other in 0..64 * n {
+        overlaps[earlier].has(other)
+          == (other < covered.size
+            and any square in covered[earlier] { covered[other].has(square) })
+      }
+    }
+
+    var found = no_moves<n>()
+    for done, square in squares {
+      invariant every other in 0..64 * n {
+        found.has(other)
+          == (other < covered.size and any k in 0..done { covered[other].has(squares[k]) })
+      }
+
+      found = found.plus(covering[square])
+    }
+
+    overlaps.push(found)
+  }
+
+  overlaps
 }
 
 pub inline fn Conflicts.moves_of<n>(self, player: Player) -> Moves<n> { @owned[Int(player)] }
@@ -58,12 +136,20 @@ pub inline fn Remains.of<n>(position: Moves<n>) -> Remains<n> {
 
 // The position has to be one island, so that whatever is left was joined to the move's neighbors.
 pub inline fn Conflicts.after<n>(self, island: Moves<n>, move: Int) -> Remains<n> {
+  claim every other in 0..64 * n {
+    result.moves.has(other) == (island.has(other) and not @spoils(move, other))
+  }
+
   moves = island.without(@overlaps[move])
   Remains { moves, seeds: moves.within(@nearby[move]) }
 }
 
 // Returns what's left of an island if a move is taken away without being played.
 pub inline fn Conflicts.struck<n>(self, island: Moves<n>, move: Int) -> Remains<n> {
+  claim every other in 0..64 * n {
+    result.moves.has(other) == (island.has(other) and other != move)
+  }
+
   moves = island.without(only<n>(move))
   Remains { moves, seeds: moves.within(@overlaps[move]) }
 }
@@ -78,8 +164,18 @@ pub inline fn Conflicts.keeping<n>(self, remains: Remains<n>, kept: Moves<n>) ->
 // Takes one island out of the remains, which mustn't be empty. Once the flood has reached every
 // seed there's just one island, so most floods stop within a few moves of where they began.
 pub inline fn Conflicts.take_island<n>(self, edit remains: Remains<n>) -> Moves<n> {
+  // Each move is either in the island or still remains, and none in the island overlaps the others.
+  claim every move in 0..64 * n {
+    (old remains).moves.has(move) == (result.has(move) or remains.moves.has(move))
+      and not (result.has(move) and remains.moves.has(move))
+  }
+
+  claim @is_sealed(result, (old remains).moves)
+
   var edge = remains.seeds.without(remains.seeds.rest()), dry = remains.moves.without(edge)
   loop {
+    invariant @is_flooding(remains.moves, edge, dry)
+
     wetted = @overlaps[edge.first()].within(dry)
     dry = dry.without(wetted)
     edge = edge.rest().plus(wetted)
@@ -98,14 +194,37 @@ pub inline fn Conflicts.take_island<n>(self, edit remains: Remains<n>) -> Moves<
 
 // Returns the moves of the position that are joined to any of the seeds.
 pub inline fn Conflicts.flooded<n>(self, position: Moves<n>, seeds: Moves<n>) -> Moves<n> {
+  claim every move in 0..64 * n {
+    if seeds.has(move) or result.has(move) { result.has(move) == position.has(move) }
+  }
+
+  claim @is_sealed(result, position)
+
   var edge = position.within(seeds), dry = position.without(seeds)
   while not edge.is_empty() {
+    invariant @is_flooding(position, edge, dry)
+    invariant every move in 0..64 * n { not (dry.has(move) and seeds.has(move)) }
+
     wetted = @overlaps[edge.first()].within(dry)
     dry = dry.without(wetted)
     edge = edge.rest().plus(wetted)
   }
 
   position.without(dry)
+}
+
+// Only the moves on the flood's edge can still overlap a dry one.
+spec fn Conflicts.is_flooding<n>(self, position: Moves<n>, edge: Moves<n>, dry: Moves<n>) -> Bool {
+  (every move in 0..64 * n {
+    if dry.has(move) { position.has(move) }
+  })
+    and every move in 0..64 * n {
+      every other in 0..64 * n {
+        if position.has(move) and @spoils(move, other) and dry.has(other) {
+          edge.has(move) or dry.has(move)
+        }
+      }
+    }
 }
 
 // A rough measure of how good a move is, from how many of each player's moves it takes away.
@@ -123,10 +242,35 @@ pub inline fn Conflicts.hanging<n>(
   hook: Int,
   limit: Int,
 ) -> Moves<n>? {
+  claim if result is some(part) {
+    every inner in 0..64 * n {
+      if part.has(inner) {
+        island.has(inner)
+          and (inner == move or not @spoils(hook, inner))
+          and every other in 0..64 * n {
+            if @spoils(inner, other) and island.has(other) {
+              part.has(other) or (inner == move and other == hook)
+            }
+          }
+      }
+    }
+  }
+
   beyond = @overlaps[hook].within(island).without(only<n>(move))
   var part = @overlaps[move].within(island).without(only<n>(hook))
   var edge = part.without(only<n>(move))
   loop {
+    invariant every inner in 0..64 * n {
+      if part.has(inner) {
+        island.has(inner)
+          and (edge.has(inner) or every other in 0..64 * n {
+            if @spoils(inner, other) and island.has(other) {
+              part.has(other) or (inner == move and other == hook)
+            }
+          })
+      }
+    }
+
     if part.meets(beyond) | (part.count() > limit) { return none }
     if edge.is_empty() { return part }
     wetted = @overlaps[edge.first()].within(island).without(part)

@@ -15,6 +15,11 @@ const unknown: Code = i32.min_value()
 const far = 1 << 60
 
 inline fn encoded(bound: Int) -> Code {
+  claim decoded(result) <= max(bound, -far)
+  claim if bound.abs() < 1 << 50 and (bound + 4).floor_mod(1 << dropped_bits) < 8 {
+    decoded(result) == bound
+  }
+
   coarse = (bound + 4) >> dropped_bits
   fine = min((bound + 4) & ((1 << dropped_bits) - 1), 7)
   i32((8 * coarse + fine).clamp(unknown, i32.max_value()))
@@ -32,10 +37,19 @@ pub inline fn Ranges.least(self, player: Player) -> Int { decoded(@leasts[Int(pl
 pub inline fn Ranges.most(self, player: Player) -> Int { -decoded(@negated_mosts[Int(player)]) }
 
 pub inline fn Ranges.raise(edit self, player: Player, least: Int) {
+  // Nothing is forgotten, and nothing is remembered that wasn't found.
+  claim (old self).least(player) <= @least(player) <= max((old self).least(player), least)
+  claim @least(player.opponent()) == (old self).least(player.opponent())
+  claim every side: Player { @most(side) == (old self).most(side) }
+
   @leasts[Int(player)] = max(@leasts[Int(player)], encoded(least))
 }
 
 pub inline fn Ranges.lower(edit self, player: Player, most: Int) {
+  claim min((old self).most(player), most) <= @most(player) <= (old self).most(player)
+  claim @most(player.opponent()) == (old self).most(player.opponent())
+  claim every side: Player { @least(side) == (old self).least(side) }
+
   @negated_mosts[Int(player)] = max(@negated_mosts[Int(player)], encoded(-most))
 }
 

@@ -28,6 +28,6 @@ test "the generated boards reach the ways that they're meant to test" {
   expect share(:in_one_word, seed => random_setup(seed, 7, 6, 24)) >= 50
   expect share(:in_halves, seed => random_setup(seed, 7, 6, 22).impartial()) >= 50
   expect share(:in_two_words, seed => crowded_setup(seed, 21, 7)) >= 50
-  expect share(:in_two_words, seed => corridor_setup(seed, 46, 1)) >= 10
-  expect share(:in_halves, seed => corridor_setup(seed, 46, 1)) >= 10
+  expect share(:in_one_word, seed => corridor_setup(seed, 28, 2)) >= 30
+  expect share(:in_halves, seed => corridor_setup(seed, 28, 2)) >= 10
 }
