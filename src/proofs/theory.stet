@@ -1,0 +1,186 @@
+// The laws of games, each proved by induction on their trees.
+part of theory
+
+pub proof fn bounds_decide(a: Game, b: Game) {
+  decreases a.size() + b.size()
+  claim if a.ceiling <= b.floor { at_most(a, b) }
+  claim if at_most(a, b) { a.floor <= b.floor and a.ceiling <= b.ceiling }
+
+  prove every option in a.left {
+    (if b.ceiling <= option.floor { at_most(b, option) })
+      and (if at_most(b, option) { b.floor <= option.floor })
+  } by {
+    bounds_decide(b, option)
+  }
+
+  prove every option in b.right {
+    (if option.ceiling <= a.floor { at_most(option, a) })
+      and (if at_most(option, a) { option.ceiling <= a.ceiling })
+  } by {
+    bounds_decide(option, a)
+  }
+
+  unfold at_most(a, b)
+}
+
+pub proof fn reflexive(game: Game) {
+  decreases game.size()
+  claim at_most(game, game)
+  claim every option in game.left { not at_most(game, option) }
+  claim every option in game.right { not at_most(option, game) }
+
+  prove every option in game.left { not at_most(game, option) } by {
+    reflexive(option)
+    unfold at_most(game, option)
+  }
+
+  prove every option in game.right { not at_most(option, game) } by {
+    reflexive(option)
+    unfold at_most(option, game)
+  }
+
+  unfold at_most(game, game)
+}
+
+pub proof fn transitive(a: Game, b: Game, c: Game) {
+  decreases a.size() + b.size() + c.size()
+  claim if at_most(a, b) and at_most(b, c) { at_most(a, c) }
+
+  if at_most(a, b) and at_most(b, c) {
+    bounds_decide(a, b)
+    bounds_decide(b, c)
+    prove every option in a.left { not at_most(c, option) } by {
+      transitive(b, c, option)
+      unfold at_most(a, b)
+    }
+
+    prove every option in c.right { not at_most(option, a) } by {
+      transitive(option, a, b)
+      unfold at_most(b, c)
+    }
+
+    unfold at_most(a, c)
+  }
+}
+
+// Equal games can stand for each other in a comparison.
+pub proof fn substitute(a: Game, b: Game, same_a: Game, same_b: Game) {
+  claim if equal(a, same_a) and equal(b, same_b) {
+    at_most(a, b) == at_most(same_a, same_b) and at_most(b, a) == at_most(same_b, same_a)
+  }
+
+  transitive(same_a, a, b)
+  transitive(same_a, b, same_b)
+  transitive(a, same_a, same_b)
+  transitive(a, same_b, b)
+  transitive(same_b, b, a)
+  transitive(same_b, a, same_a)
+  transitive(b, same_b, same_a)
+  transitive(b, same_a, a)
+}
+
+pub proof fn chain(a: Game, b: Game, c: Game) {
+  claim if equal(a, b) and equal(b, c) { equal(a, c) }
+
+  transitive(a, b, c)
+  transitive(c, b, a)
+}
+
+pub proof fn shifts_add(game: Game, first: Int, second: Int) {
+  decreases game.size()
+  claim shifted(shifted(game, first), second) == shifted(game, first + second)
+
+  prove every option in game.left {
+    shifted(shifted(option, first), second) == shifted(option, first + second)
+  } by {
+    shifts_add(option, first, second)
+  }
+
+  prove every option in game.right {
+    shifted(shifted(option, first), second) == shifted(option, first + second)
+  } by {
+    shifts_add(option, first, second)
+  }
+
+  unfold shifted(game, first)
+  unfold shifted(game, first + second)
+  unfold shifted(shifted(game, first), second)
+}
+
+pub proof fn no_shift(game: Game) {
+  decreases game.size()
+  claim shifted(game, 0) == game
+
+  prove every option in game.left { shifted(option, 0) == option } by { no_shift(option) }
+  prove every option in game.right { shifted(option, 0) == option } by { no_shift(option) }
+
+  unfold shifted(game, 0)
+}
+
+pub proof fn shift_keeps_order(a: Game, b: Game, shift: Int) {
+  decreases a.size() + b.size()
+  claim at_most(shifted(a, shift), shifted(b, shift)) == at_most(a, b)
+
+  prove every option in a.left {
+    at_most(shifted(b, shift), shifted(option, shift)) == at_most(b, option)
+  } by {
+    shift_keeps_order(b, option, shift)
+  }
+
+  prove every option in b.right {
+    at_most(shifted(option, shift), shifted(a, shift)) == at_most(option, a)
+  } by {
+    shift_keeps_order(option, a, shift)
+  }
+
+  unfold shifted(a, shift)
+  unfold shifted(b, shift)
+  unfold at_most(a, b)
+  unfold at_most(shifted(a, shift), shifted(b, shift))
+}
+
+pub proof fn negation_reverses_order(a: Game, b: Game) {
+  decreases a.size() + b.size()
+  claim at_most(negative(b), negative(a)) == at_most(a, b)
+
+  prove every option in a.left { at_most(negative(option), negative(b)) == at_most(b, option) } by {
+    negation_reverses_order(b, option)
+  }
+
+  prove every option in b.right {
+    at_most(negative(a), negative(option)) == at_most(option, a)
+  } by {
+    negation_reverses_order(option, a)
+  }
+
+  unfold negative(a)
+  unfold negative(b)
+  unfold at_most(a, b)
+  unfold at_most(negative(b), negative(a))
+}
+
+pub proof fn negation_undoes_itself(game: Game, shift: Int) {
+  decreases game.size()
+  claim negative(shifted(game, shift)) == shifted(negative(game), -shift)
+  claim negative(negative(game)) == game
+
+  prove every option in game.left {
+    negative(shifted(option, shift)) == shifted(negative(option), -shift)
+      and negative(negative(option)) == option
+  } by {
+    negation_undoes_itself(option, shift)
+  }
+
+  prove every option in game.right {
+    negative(shifted(option, shift)) == shifted(negative(option), -shift)
+      and negative(negative(option)) == option
+  } by {
+    negation_undoes_itself(option, shift)
+  }
+
+  unfold negative(game)
+  unfold negative(negative(game))
+  unfold shifted(game, shift)
+  unfold negative(shifted(game, shift))
+  unfold shifted(negative(game), -shift)
+}

@@ -1,0 +1,126 @@
+// The theory of games that the claims are written in. Nothing here runs.
+//
+// It takes two textbook results as given. Nobody needs to move in a number while there's another
+// game to move in, so a number has no options here. And a game with room for a number between the
+// two players' options is the simplest such number, so it has no other form here.
+part proofs/theory
+
+// A number, or else a choice of moves for each player. Its bounds are those of a Value.
+pub spec type Game {
+  pub readonly floor: Int,
+  pub readonly ceiling: Int,
+  pub readonly left: List<Game>,
+  pub readonly right: List<Game>,
+}
+  claim @floor <= @ceiling
+  claim if @left.size == 0 {
+    @right.size == 0 and @floor == @ceiling
+  } else {
+    is_ceiling(@left, @ceiling) and is_floor(@right, @floor)
+  }
+
+pub spec fn is_ceiling(left: [Game], ceiling: Int) -> Bool {
+  (every option in left { option.floor < ceiling })
+    and (any option in left { option.floor + 1 == ceiling })
+}
+
+pub spec fn is_floor(right: [Game], floor: Int) -> Bool {
+  (every option in right { option.ceiling > floor })
+    and (any option in right { option.ceiling - 1 == floor })
+}
+
+pub spec fn ceiling_of(left: [Game]) -> Int {
+  opaque
+
+  claim left.size == 0 or is_ceiling(left, result)
+
+  last = left.last() else return 0
+  if left.size == 1 {
+    last.floor + 1
+  } else {
+    max(ceiling_of(left[..left.size - 1]), last.floor + 1)
+  }
+}
+
+pub spec fn floor_of(right: [Game]) -> Int {
+  opaque
+
+  claim right.size == 0 or is_floor(right, result)
+
+  last = right.last() else return 0
+  if right.size == 1 {
+    last.ceiling - 1
+  } else {
+    min(floor_of(right[..right.size - 1]), last.ceiling - 1)
+  }
+}
+
+pub spec fn number(half_units: Int) -> Game {
+  Game { floor: half_units, ceiling: half_units, left: [], right: [] }
+}
+
+pub spec fn Game.is_number(self) -> Bool { @left.size == 0 }
+
+// Says whether these options leave no choice of numbers between them.
+pub spec fn is_choice(left: [Game], right: [Game]) -> Bool {
+  left.size > 0 and right.size > 0 and floor_of(right) <= ceiling_of(left)
+}
+
+// The game with these options. It only means something if `is_choice` is true.
+pub spec fn choice(left: [Game], right: [Game]) -> Game {
+  if not is_choice(left, right) { return number(0) }
+  Game { floor: floor_of(right), ceiling: ceiling_of(left), left, right }
+}
+
+// The number of positions in the game's tree, which is what inductions go by.
+pub spec fn Game.size(self) -> Int {
+  opaque
+
+  claim result > 0
+  claim every option in @left { option.size() < result }
+  claim every option in @right { option.size() < result }
+
+  1 + @left.sum(option => option.size()) + @right.sum(option => option.size())
+}
+
+// Conway's order: `a` is at most `b` if Left has no move in `a` to a game that's at least `b`, and
+// Right has none in `b` to a game that's at most `a`.
+pub spec fn at_most(a: Game, b: Game) -> Bool {
+  opaque
+
+  decreases a.size() + b.size()
+
+  if a.is_number() and b.is_number() { return a.ceiling <= b.ceiling }
+  (every option in a.left { not at_most(b, option) })
+    and (every option in b.right { not at_most(option, a) })
+}
+
+pub spec fn equal(a: Game, b: Game) -> Bool { at_most(a, b) and at_most(b, a) }
+
+// The same game with the players' roles swapped.
+pub spec fn negative(game: Game) -> Game {
+  opaque
+
+  claim result.floor == -game.ceiling and result.ceiling == -game.floor
+
+  Game {
+    floor: -game.ceiling,
+    ceiling: -game.floor,
+    left: game.right.map(option => negative(option)),
+    right: game.left.map(option => negative(option)),
+  }
+}
+
+// The game with a number added to it.
+pub spec fn shifted(game: Game, shift: Int) -> Game {
+  opaque
+
+  claim result.floor == game.floor + shift and result.ceiling == game.ceiling + shift
+
+  Game {
+    floor: game.floor + shift,
+    ceiling: game.ceiling + shift,
+    left: game.left.map(option => shifted(option, shift)),
+    right: game.right.map(option => shifted(option, shift)),
+  }
+}
