@@ -3,7 +3,9 @@
 // It takes two textbook results as given. Nobody needs to move in a number while there's another
 // game to move in, so a number has no options here. And a game with room for a number between the
 // two players' options is the simplest such number, so it has no other form here.
-part proofs/theory
+part proofs/order, proofs/sums
+
+import ./tiles { Player }
 
 // A number, or else a choice of moves for each player. Its bounds are those of a Value.
 pub spec type Game {
@@ -60,6 +62,10 @@ pub spec fn number(half_units: Int) -> Game {
 }
 
 pub spec fn Game.is_number(self) -> Bool { @left.size == 0 }
+
+pub spec fn Game.options(self, player: Player) -> [Game] {
+  if player is :left { @left } else { @right }
+}
 
 // Says whether these options leave no choice of numbers between them.
 pub spec fn is_choice(left: [Game], right: [Game]) -> Bool {
@@ -122,5 +128,57 @@ pub spec fn shifted(game: Game, shift: Int) -> Game {
     ceiling: game.ceiling + shift,
     left: game.left.map(option => shifted(option, shift)),
     right: game.right.map(option => shifted(option, shift)),
+  }
+}
+
+// Two games side by side. A move is a move in either of them.
+pub spec fn sum(a: Game, b: Game) -> Game {
+  opaque
+
+  decreases (a.size() + b.size(), a.left.size + b.left.size + a.right.size + b.right.size + 1)
+  claim a.floor + b.floor <= result.floor <= min(a.floor + b.ceiling, a.ceiling + b.floor)
+  claim max(a.floor + b.ceiling, a.ceiling + b.floor) <= result.ceiling <= a.ceiling + b.ceiling
+
+  if a.is_number() and b.is_number() { return number(a.ceiling + b.ceiling) }
+  left = moves_in_sum(a, b, :left, a.left.size + b.left.size)
+  right = moves_in_sum(a, b, :right, a.right.size + b.right.size)
+  prove every i, option in a.left { left[i] == sum(option, b) }
+  prove every i, option in b.left { left[a.left.size + i] == sum(a, option) }
+  prove every i, option in a.right { right[i] == sum(option, b) }
+  prove every i, option in b.right { right[a.right.size + i] == sum(a, option) }
+  Game { floor: floor_of(right), ceiling: ceiling_of(left), left, right }
+}
+
+// The player's first `count` moves in the sum, starting with those in `a`.
+spec fn moves_in_sum(a: Game, b: Game, player: Player, count: Int) -> [Game] {
+  opaque
+
+  require 0 <= count <= a.options(player).size + b.options(player).size
+  decreases (a.size() + b.size(), count)
+  claim result.size == count
+  claim every i in 0..count {
+    result[i]
+      == if i < a.options(player).size {
+        sum(a.options(player)[i], b)
+      } else {
+        sum(a, b.options(player)[i - a.options(player).size])
+      }
+  }
+
+  if count == 0 { return [] }
+  (in_a, in_b, last) = (a.options(player), b.options(player), count - 1)
+  after = if last < in_a.size { sum(in_a[last], b) } else { sum(a, in_b[last - in_a.size]) }
+  moves_in_sum(a, b, player, last) + [after]
+}
+
+// Trading `a` for `b` is just the same as trading `c` for `d`, whatever else is in play.
+pub spec fn same_trade(a: Game, b: Game, c: Game, d: Game) -> Bool {
+  opaque
+
+  every x: Game {
+    every y: Game {
+      at_most(sum(a, x), sum(b, y)) == at_most(sum(c, x), sum(d, y))
+        and at_most(sum(b, y), sum(a, x)) == at_most(sum(d, y), sum(c, x))
+    }
   }
 }
