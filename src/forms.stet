@@ -2,8 +2,11 @@
 //
 // Adding a number to a game that isn't one just adds it to each option. So {3|1} and {1|-1} have
 // the same form, which is stored once, and a value is a form and a place on the number line.
+part proofs/forms
+
 import ./dyadic { Dyadic }
 import ./memo { Memo }
+import ./theory { Game, at_most, equal }
 import ./tiles { Player }
 
 pub type FormId = u32
@@ -64,6 +67,16 @@ fn Probes.of_zero() -> Probes {
 
 // Returns true only if this game isn't at most the other, once that has been shifted.
 pub inline fn Probes.exceeds(self, other: Probes, shift: Int) -> Bool {
+  claim every a: Game {
+    every b: Game {
+      if result and is_probed(self, a) and is_probed(other, b) {
+        not at_most(a, theory.shifted(b, shift))
+      }
+    }
+  } by {
+    probes_keep_order(a, b, shift)
+  }
+
   var exceeds = false
   for k in 0..2 {
     exceeds |= (@floors[k] > other.floors[k] + shift) | (@ceilings[k] > other.ceilings[k] + shift)
@@ -84,15 +97,116 @@ pub type Forms {
   origins: List<Origin>,
   probes: List<Probes>,  // each with its ceiling at zero
   by_hash: Memo<u64, FormId>,
+  pub readonly games: ProofOnly<List<Game>>,  // what each form means, with its ceiling at zero
+}
+
+// The game that a value stands for. `games` is that of a Forms.
+pub spec fn game_of(games: [Game], value: Value) -> Game { game_at(games, value, 0) }
+
+// The same, once the value has been shifted.
+pub spec fn game_at(games: [Game], value: Value, shift: Int) -> Game {
+  theory.shifted(games.get(value.form) else theory.number(0), value.ceiling + shift)
+}
+
+pub spec fn games_of(games: [Game], values: [Value]) -> [Game] {
+  values.map(value => game_of(games, value))
+}
+
+// The value's form has been stored, and its two bounds are as far apart as that form's are.
+pub spec fn is_known(games: [Game], value: Value) -> Bool {
+  value.form < games.size
+    and games[value.form].ceiling == 0
+    and value.floor == games[value.form].floor + value.ceiling
+}
+
+pub spec fn are_known(games: [Game], values: [Value]) -> Bool {
+  every value in values { is_known(games, value) }
+}
+
+// The value is known, and behaves just as the game does.
+pub spec fn stands_for(games: [Game], value: Value, game: Game) -> Bool {
+  is_known(games, value) and equal(game_of(games, value), game)
+}
+
+// The options are those of a game that isn't a number.
+pub spec fn is_unsettled(left: [Game], right: [Game]) -> Bool {
+  left.size > 0 and right.size > 0 and theory.floor_of(right) < theory.ceiling_of(left)
+}
+
+// Everything that's stored is true of the forms' games.
+pub spec fn Forms.is_sound(self) -> Bool {
+  opaque
+
+  @games.size > 0
+    and @games[0] == theory.number(0)
+    and @forms.size == @games.size
+    and @origins.size == @games.size
+    and @probes.size == @games.size
+    and (every form, game in @games {
+      game.ceiling == 0
+        and (form == 0 or game.floor < 0)
+        and @forms[form].start <= @forms[form].middle <= @forms[form].end <= @options.size
+        and is_listed(@games, @stored(form, :left), game.left, 0)
+        and is_listed(@games, @stored(form, :right), game.right, 0)
+        and is_probed(@probes[form], game)
+        and is_origin(@games, @origins[form], game)
+    })
+}
+
+pub spec fn Forms.stored(self, form: Int, player: Player) -> [Value] {
+  Form { start, middle, end } = @forms.get(form) else return []
+  if not start <= middle <= end <= @options.size { return [] }
+  if player is :left { @options[start..middle] } else { @options[middle..end] }
+}
+
+pub spec fn is_listed(games: [Game], values: [Value], options: [Game], shift: Int) -> Bool {
+  values.size == options.size and every i, value in values {
+    is_known(games, value) and game_at(games, value, shift) == options[i]
+  }
+}
+
+// The game isn't a number, and has just these options.
+pub spec fn has_options(games: [Game], game: Game, left: [Value], right: [Value]) -> Bool {
+  game.floor < game.ceiling
+    and is_listed(games, left, game.left, 0)
+    and is_listed(games, right, game.right, 0)
+}
+
+pub spec fn Forms.is_probed(self) -> Bool { has_probes(@games, @probes) }
+
+spec fn has_probes(games: [Game], probes: [Probes]) -> Bool {
+  games.size <= probes.size and every form, game in games { is_probed(probes[form], game) }
+}
+
+pub spec fn is_probed(probes: Probes, game: Game) -> Bool {
+  every k in 0..2 {
+    both = theory.sum(game, switch(stakes[k]))
+    probes.floors[k] == both.floor and probes.ceilings[k] == both.ceiling
+  }
+}
+
+pub spec fn switch(stake: Int) -> Game {
+  theory.choice([theory.number(stake)], [theory.number(-stake)])
+}
+
+spec fn is_origin(games: [Game], origin: Origin, game: Game) -> Bool {
+  origin.first.form == number_form
+    or (is_known(games, origin.first)
+      and is_known(games, origin.second)
+      and equal(game, theory.sum(game_of(games, origin.first), game_of(games, origin.second))))
 }
 
 pub fn Forms.new() -> Forms {
+  claim result.is_sound() and result.games == [theory.number(0)]
+
+  proof zero_is_probed()
   Forms {
     forms: [Form { start: 0, middle: 0, end: 0 }],
     options: [],
     origins: [no_origin],
     probes: [Probes.of_zero()],
     by_hash: Memo.new(u64(0), number_form),
+    games: proof_only([theory.number(0)]),
   }
 }
 
@@ -100,10 +214,14 @@ pub fn Forms.count(self) -> Size { @forms.size }
 
 // A form's options are measured from the ceiling of the value that has it. So shift each by that.
 pub inline fn Forms.left(self, form: FormId) -> [Value] {
+  claim if @is_sound() { result == @stored(form, :left) }
+
   @options[@forms[form].start..@forms[form].middle]
 }
 
 pub inline fn Forms.right(self, form: FormId) -> [Value] {
+  claim if @is_sound() { result == @stored(form, :right) }
+
   @options[@forms[form].middle..@forms[form].end]
 }
 
@@ -123,18 +241,42 @@ pub inline fn Forms.right_option(self, value: Value, index: Int) -> Value {
   @right(value.form)[index].shifted(value.ceiling)
 }
 
-pub inline fn Forms.probes_of(self, form: FormId) -> Probes { @probes[form] }
+pub inline fn Forms.probes_of(self, form: FormId) -> Probes {
+  claim if @is_sound() { form < @games.size and is_probed(result, @games[form]) }
+
+  @probes[form]
+}
 
 // Returns the probes of a game that isn't a number. A move is either in the switch or in the game.
 pub fn Forms.probes_from(self, floor: Int, ceiling: Int, left: [Value], right: [Value]) -> Probes {
+  claim every game: Game {
+    if @is_probed()
+        and has_options(@games, game, left, right)
+        and game.floor == floor
+        and game.ceiling == ceiling {
+      is_probed(result, game)
+    }
+  } by {
+    probes_by_options(@games, @probes, game, left, right, result)
+  }
+
   var probes = Probes { floors: [0; 2], ceilings: [0; 2] }
   for k, stake in stakes {
+    invariant every done in 0..k {
+      probes.ceilings[done] == highest_of(@probes, left, done, floor + stakes[done]) + 1
+        and probes.floors[done] == lowest_of(@probes, right, done, ceiling - stakes[done]) - 1
+    }
+
     var highest = floor + stake, lowest = ceiling - stake
-    for option in left {
+    for at, option in left {
+      invariant highest == highest_of(@probes, left[..at], k, floor + stake)
+
       highest = max(highest, @probes[option.form].floors[k] + option.ceiling)
     }
 
-    for option in right {
+    for at, option in right {
+      invariant lowest == lowest_of(@probes, right[..at], k, ceiling - stake)
+
       lowest = min(lowest, @probes[option.form].ceilings[k] + option.ceiling)
     }
 
@@ -147,11 +289,25 @@ pub fn Forms.probes_from(self, floor: Int, ceiling: Int, left: [Value], right: [
 // If two sums have a term in common, returns what's left of each without it. Those have the same
 // difference, and are far smaller.
 pub inline fn Forms.cancelled(self, a: Value, b: Value) -> (Value, Value)? {
+  claim if @is_sound() and is_known(@games, a) and is_known(@games, b) and result is some((c, d)) {
+    is_known(@games, c)
+      and is_known(@games, d)
+      and theory.same_trade(
+        game_of(@games, a),
+        game_of(@games, b),
+        game_of(@games, c),
+        game_of(@games, d),
+      )
+  }
+
   (x, y) = (@origins[a.form], @origins[b.form])
   if x.first.is_number() or y.first.is_number() { return none }
   (x_first, y_first) = (x.first.shifted(a.ceiling), y.first.shifted(b.ceiling))
+  proof origin_of(self, a, x_first)
+  proof origin_of(self, b, y_first)
   for (common, rest) in [(x_first, x.second), (x.second, x_first)] {
     for (twin, other) in [(y_first, y.second), (y.second, y_first)] {
+      proof shared_term(@games, a, common, rest, b, twin, other)
       if common.form == twin.form { return (rest, other.shifted(twin.ceiling - common.ceiling)) }
     }
   }
@@ -159,28 +315,53 @@ pub inline fn Forms.cancelled(self, a: Value, b: Value) -> (Value, Value)? {
   none
 }
 
+pub spec fn is_sum(games: [Game], total: Value, first: Value, second: Value) -> Bool {
+  is_known(games, first)
+    and is_known(games, second)
+    and stands_for(games, total, theory.sum(game_of(games, first), game_of(games, second)))
+}
+
 // The total has to be the sum of the other two, and newer than both.
 pub fn Forms.note_origin(edit self, total: Value, first: Value, second: Value) {
+  claim @games == old @games
+  claim if (old self).is_sound() and is_sum(@games, total, first, second) { @is_sound() }
+
+  proof origin_is_shifted(@games, total, first, second)
   @origins[total.form] = Origin { first: first.shifted(-total.ceiling), second }
 }
 
 // Returns the value with these options, storing its form if it's new. The options have to be the
 // canonical ones of a game that isn't a number. They're left sorted and shifted, as they're stored.
 pub fn Forms.store(edit self, edit left: [Value], edit right: [Value]) -> Value {
+  spec game = theory.choice(games_of(old @games, old left), games_of(old @games, old right))
+  claim (old @games).is_prefix_of(@games)
+  claim if (old self).is_sound() and has_options(old @games, game, old left, old right) {
+    @is_sound()
+      and stands_for(@games, result, game)
+      and result.floor == game.floor
+      and result.ceiling == game.ceiling
+  }
+
+  spec (before, given_left, given_right) = (self, left, right)
   (floor, ceiling) = bounds(left, right)
   for edit option in left { option = option.shifted(-ceiling) }
   for edit option in right { option = option.shifted(-ceiling) }
   left.sort_by(option => (-option.ceiling, option.form))
   right.sort_by(option => (option.floor, option.form))
+  prove are_moved(given_left, left, -ceiling) and are_moved(given_right, right, -ceiling)
+  spec lowered = theory.choice(games_of(@games, left), games_of(@games, right))
+  proof moved_options(@games, given_left, given_right, left, right, floor, ceiling)
 
   // Keys are odd, so never 0. If two forms have the same hash, the later takes the next key.
   var key = hash_all(hash_all(1, left) +% 1, right) | 1
   while @by_hash.get(key) is some(form) {
+    proof found_form(self, form, left, right)
     if @left(form) == left and @right(form) == right { return Value { floor, ceiling, form } }
     key = key +% 2
   }
 
   form = FormId(@forms.size)
+  proof sound_is_probed(self)
   start = @options.size
   @options.extend(left)
   @options.extend(right)
@@ -188,16 +369,35 @@ pub fn Forms.store(edit self, edit left: [Value], edit right: [Value]) -> Value 
   @origins.push(no_origin)
   @probes.push(@probes_from(floor - ceiling, 0, left, right))
   @by_hash.put(key, form)
+  @games = proof_only(@games + [lowered])
+  proof new_form(before, self, left, right, lowered)
   Value { floor, ceiling, form }
 }
 
 // Returns the floor and the ceiling of a game with these options, if it isn't a number. A number is
 // at least the game just when no left option is at least that number, and likewise for Right.
 pub fn bounds(left: [Value], right: [Value]) -> (Int, Int) {
-  var ceiling = -2 * dyadic.max_units, floor = 2 * dyadic.max_units
+  claim are_bounds(left, right, result.0, result.1)
+
+  var ceiling = Int.min_value(), floor = Int.max_value()
   for option in left { ceiling = max(ceiling, option.floor + 1) }
   for option in right { floor = min(floor, option.ceiling - 1) }
   (floor, ceiling)
+}
+
+pub spec fn are_bounds(left: [Value], right: [Value], floor: Int, ceiling: Int) -> Bool {
+  (every option in left { option.floor < ceiling })
+    and (every option in right { option.ceiling > floor })
+    and (if left.size == 0 {
+      ceiling == Int.min_value()
+    } else {
+      any option in left { option.floor + 1 == ceiling }
+    })
+    and (if right.size == 0 {
+      floor == Int.max_value()
+    } else {
+      any option in right { option.ceiling - 1 == floor }
+    })
 }
 
 fn hash_all(seed: u64, values: [Value]) -> u64 {

@@ -70,8 +70,8 @@ pub fn Games.reduce(edit self, take options: Options) -> Value {
   // If there's room for a number between the two players' options, the game is the simplest such.
   if ceiling <= floor {
     @recycle(options)
-    low = ceiling.ceil_div(2)
-    high = floor.floor_div(2)
+    low = max(ceiling.ceil_div(2), -dyadic.max_units)
+    high = min(floor.floor_div(2), dyadic.max_units)
     if low > high { fail TooFine {} }
     return forms.number(dyadic.simplest(low, high))
   }

@@ -103,6 +103,15 @@ pub spec fn at_most(a: Game, b: Game) -> Bool {
 
 pub spec fn equal(a: Game, b: Game) -> Bool { at_most(a, b) and at_most(b, a) }
 
+// Says whether one of the player's options is at least as good for them as the game.
+pub spec fn reaches(options: [Game], player: Player, game: Game) -> Bool {
+  if player is :left {
+    any option in options { at_most(game, option) }
+  } else {
+    any option in options { at_most(option, game) }
+  }
+}
+
 // The same game with the players' roles swapped.
 pub spec fn negative(game: Game) -> Game {
   opaque

@@ -184,3 +184,73 @@ pub proof fn negation_undoes_itself(game: Game, shift: Int) {
   unfold negative(shifted(game, shift))
   unfold shifted(negative(game), -shift)
 }
+
+// A number tells where a game's bounds are.
+pub proof fn against_number(game: Game, half_units: Int) {
+  claim at_most(number(half_units), game) == (half_units <= game.floor)
+  claim at_most(game, number(half_units)) == (game.ceiling <= half_units)
+
+  bounds_decide(number(half_units), game)
+  bounds_decide(game, number(half_units))
+}
+
+// A game depends only on what its options reach.
+pub proof fn same_reach(game: Game, left: [Game], right: [Game]) {
+  require not game.is_number()
+  require every goal: Game {
+    reaches(left, :left, goal) == reaches(game.left, :left, goal)
+  }
+
+  require every goal: Game {
+    reaches(right, :right, goal) == reaches(game.right, :right, goal)
+  }
+
+  claim is_choice(left, right) and equal(choice(left, right), game)
+  claim ceiling_of(left) == game.ceiling and floor_of(right) == game.floor
+
+  reaches_number(left, game.ceiling - 1)
+  reaches_number(left, game.ceiling)
+  reaches_number(game.left, game.ceiling - 1)
+  reaches_number(game.left, game.ceiling)
+  reaches_number(right, game.floor + 1)
+  reaches_number(right, game.floor)
+  reaches_number(game.right, game.floor + 1)
+  reaches_number(game.right, game.floor)
+  prove is_choice(left, right)
+    and ceiling_of(left) == game.ceiling
+    and floor_of(right) == game.floor
+  other = choice(left, right)
+  out_of_reach(game, other)
+  out_of_reach(other, game)
+  reflexive(game)
+  reflexive(other)
+}
+
+pub proof fn reaches_number(options: [Game], half_units: Int) {
+  claim reaches(options, :left, number(half_units))
+    == any option in options { half_units <= option.floor }
+  claim reaches(options, :right, number(half_units))
+    == any option in options { option.ceiling <= half_units }
+
+  prove every option in options {
+    at_most(number(half_units), option) == (half_units <= option.floor)
+      and at_most(option, number(half_units)) == (option.ceiling <= half_units)
+  } by {
+    against_number(option, half_units)
+  }
+}
+
+// Conway's order again, in terms of reach.
+pub proof fn out_of_reach(a: Game, b: Game) {
+  claim a.is_number() and b.is_number()
+    or at_most(a, b) == (not reaches(a.left, :left, b) and not reaches(b.right, :right, a))
+
+  unfold at_most(a, b)
+}
+
+pub proof fn shift_equals(a: Game, b: Game, shift: Int) {
+  claim equal(shifted(a, shift), shifted(b, shift)) == equal(a, b)
+
+  shift_keeps_order(a, b, shift)
+  shift_keeps_order(b, a, shift)
+}

@@ -257,3 +257,13 @@ pub proof fn compare_gains(
   substitute(sum(p, b), sum(q, b_after), sum(b, p), sum(b_after, q))
   substitute(sum(p, s), sum(q, r), sum(s, p), sum(r, q))
 }
+
+pub proof fn shift_beside(a: Game, shift: Int, b: Game) {
+  claim sum(shifted(a, shift), b) == shifted(sum(a, b), shift)
+  claim sum(a, shifted(b, shift)) == shifted(sum(a, b), shift)
+
+  no_shift(a)
+  no_shift(b)
+  shifts_leave_sums(a, b, shift, 0)
+  shifts_leave_sums(a, b, 0, shift)
+}
