@@ -254,3 +254,12 @@ pub proof fn shift_equals(a: Game, b: Game, shift: Int) {
   shift_keeps_order(a, b, shift)
   shift_keeps_order(b, a, shift)
 }
+
+pub proof fn shift_up(game: Game, low: Int, high: Int) {
+  claim if low <= high { at_most(shifted(game, low), shifted(game, high)) }
+
+  sum_with_number(game, low)
+  sum_with_number(game, high)
+  sum_keeps_order(number(low), number(high), game)
+  against_number(number(high), low)
+}
