@@ -35,11 +35,23 @@ pub fn text(number: Dyadic) -> Text {
   if denominator == 1 { "{numerator}" } else { "{numerator}/{denominator}" }
 }
 
+// Whole numbers come first, starting with those nearest to zero, and then the smaller denominators.
+pub spec fn is_simpler(a: Dyadic, b: Dyadic) -> Bool {
+  if b % one == 0 {
+    a % one == 0 and a.abs() < b.abs()
+  } else {
+    a % one == 0 or u64(a.abs()).trailing_zeros() > u64(b.abs()).trailing_zeros()
+  }
+}
+
 // Returns the simplest number from low to high, including both. That's the whole number nearest to
 // zero if there is one, and otherwise the one with the smallest denominator.
 pub fn simplest(low: Dyadic, high: Dyadic) -> Dyadic {
   require low <= high
   claim low <= result <= high
+  claim every other: Dyadic {
+    if low <= other <= high and other != result { is_simpler(result, other) }
+  }
 
   if low > 0 { return simplest_positive(low, high) }
   if high < 0 { return -simplest_positive(-high, -low) }
@@ -49,6 +61,9 @@ pub fn simplest(low: Dyadic, high: Dyadic) -> Dyadic {
 fn simplest_positive(low: Dyadic, high: Dyadic) -> Dyadic {
   require 0 < low <= high
   claim low <= result <= high
+  claim every other: Dyadic {
+    if low <= other <= high and other != result { is_simpler(result, other) }
+  }
 
   whole = low.round_up(one)
   if whole <= high { whole } else { Int(roundest(u64(low), u64(high))) }
@@ -58,8 +73,42 @@ fn simplest_positive(low: Dyadic, high: Dyadic) -> Dyadic {
 fn roundest(low: u64, high: u64) -> u64 {
   require 0 < low <= high
   claim low <= result <= high by bits
+  claim every other: u64 {
+    if low <= other <= high and other != result { result.trailing_zeros() > other.trailing_zeros() }
+  } by {
+    has_most_zeros(low, high, other)
+  }
 
   // Keep the bits of high down to the first in which it differs from the number below the range.
   dropped = (((low - 1) ^ high) >> 1).bit_width()
   (high >> dropped) << dropped
+}
+
+proof fn has_most_zeros(low: u64, high: u64, other: u64) {
+  spec width = (((low - 1) ^ high) >> 1).bit_width()
+
+  require 0 < low <= high
+
+  claim if low <= other <= high and other != (high >> width) << width {
+    other.trailing_zeros() < width <= u64((high >> width) << width).trailing_zeros()
+  }
+
+  dropped = (((low - 1) ^ high) >> 1).bit_width()
+  prove dropped < 64 and (high >> dropped) == ((low - 1) >> dropped) + 1 by bits
+  in_one_block(low - 1, high, other, dropped)
+}
+
+proof fn in_one_block(below: u64, high: u64, other: u64, dropped: Int) {
+  require 0 <= dropped < 64, (high >> dropped) == (below >> dropped) + 1
+  claim if below < other <= high and other != (high >> dropped) << dropped {
+    other.trailing_zeros() < dropped <= u64((high >> dropped) << dropped).trailing_zeros()
+  }
+
+  prove if below < other <= high { below >> dropped <= other >> dropped <= high >> dropped } by {
+    cases dropped
+  }
+
+  prove if other.trailing_zeros() >= dropped { (other >> dropped) << dropped == other } by bits
+  prove (below >> dropped) << dropped <= below by bits
+  prove dropped <= u64((high >> dropped) << dropped).trailing_zeros() by bits
 }

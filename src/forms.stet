@@ -101,15 +101,15 @@ pub type Forms {
 }
 
 // The game that a value stands for. `games` is that of a Forms.
-pub spec fn game_of(games: [Game], value: Value) -> Game { game_at(games, value, 0) }
+pub spec fn as_game(games: [Game], value: Value) -> Game { game_at(games, value, 0) }
 
 // The same, once the value has been shifted.
 pub spec fn game_at(games: [Game], value: Value, shift: Int) -> Game {
   theory.shifted(games.get(value.form) else theory.number(0), value.ceiling + shift)
 }
 
-pub spec fn games_of(games: [Game], values: [Value]) -> [Game] {
-  values.map(value => game_of(games, value))
+pub spec fn as_games(games: [Game], values: [Value]) -> [Game] {
+  values.map(value => as_game(games, value))
 }
 
 // The value's form has been stored, and its two bounds are as far apart as that form's are.
@@ -125,12 +125,7 @@ pub spec fn are_known(games: [Game], values: [Value]) -> Bool {
 
 // The value is known, and behaves just as the game does.
 pub spec fn stands_for(games: [Game], value: Value, game: Game) -> Bool {
-  is_known(games, value) and equal(game_of(games, value), game)
-}
-
-// The options are those of a game that isn't a number.
-pub spec fn is_unsettled(left: [Game], right: [Game]) -> Bool {
-  left.size > 0 and right.size > 0 and theory.floor_of(right) < theory.ceiling_of(left)
+  is_known(games, value) and equal(as_game(games, value), game)
 }
 
 // Everything that's stored is true of the forms' games.
@@ -193,7 +188,7 @@ spec fn is_origin(games: [Game], origin: Origin, game: Game) -> Bool {
   origin.first.form == number_form
     or (is_known(games, origin.first)
       and is_known(games, origin.second)
-      and equal(game, theory.sum(game_of(games, origin.first), game_of(games, origin.second))))
+      and equal(game, theory.sum(as_game(games, origin.first), as_game(games, origin.second))))
 }
 
 pub fn Forms.new() -> Forms {
@@ -293,10 +288,10 @@ pub inline fn Forms.cancelled(self, a: Value, b: Value) -> (Value, Value)? {
     is_known(@games, c)
       and is_known(@games, d)
       and theory.same_trade(
-        game_of(@games, a),
-        game_of(@games, b),
-        game_of(@games, c),
-        game_of(@games, d),
+        as_game(@games, a),
+        as_game(@games, b),
+        as_game(@games, c),
+        as_game(@games, d),
       )
   }
 
@@ -318,7 +313,7 @@ pub inline fn Forms.cancelled(self, a: Value, b: Value) -> (Value, Value)? {
 pub spec fn is_sum(games: [Game], total: Value, first: Value, second: Value) -> Bool {
   is_known(games, first)
     and is_known(games, second)
-    and stands_for(games, total, theory.sum(game_of(games, first), game_of(games, second)))
+    and stands_for(games, total, theory.sum(as_game(games, first), as_game(games, second)))
 }
 
 // The total has to be the sum of the other two, and newer than both.
@@ -333,7 +328,7 @@ pub fn Forms.note_origin(edit self, total: Value, first: Value, second: Value) {
 // Returns the value with these options, storing its form if it's new. The options have to be the
 // canonical ones of a game that isn't a number. They're left sorted and shifted, as they're stored.
 pub fn Forms.store(edit self, edit left: [Value], edit right: [Value]) -> Value {
-  spec game = theory.choice(games_of(old @games, old left), games_of(old @games, old right))
+  spec game = theory.choice(as_games(old @games, old left), as_games(old @games, old right))
   claim (old @games).is_prefix_of(@games)
   claim if (old self).is_sound() and has_options(old @games, game, old left, old right) {
     @is_sound()
@@ -349,7 +344,7 @@ pub fn Forms.store(edit self, edit left: [Value], edit right: [Value]) -> Value 
   left.sort_by(option => (-option.ceiling, option.form))
   right.sort_by(option => (option.floor, option.form))
   prove are_moved(given_left, left, -ceiling) and are_moved(given_right, right, -ceiling)
-  spec lowered = theory.choice(games_of(@games, left), games_of(@games, right))
+  spec lowered = theory.choice(as_games(@games, left), as_games(@games, right))
   proof moved_options(@games, given_left, given_right, left, right, floor, ceiling)
 
   // Keys are odd, so never 0. If two forms have the same hash, the later takes the next key.

@@ -1,8 +1,14 @@
 // Reduces games to their canonical values, and adds and negates those.
-import ./dyadic
-import ./forms { FormId, Forms, Probes, Value }
+part proofs/reducing
+
+import ./dyadic { Dyadic }
+import ./forms {
+  FormId, Forms, Probes, Value, are_known, game_at, as_game, as_games, is_known, options_of_value,
+  stands_for,
+}
 import ./memo { Memo }
-import ./order { Order }
+import ./order { Order, stays_sound }
+import ./theory { Game, at_most, equal, is_as_good, reaches, stands_in }
 import ./tiles { Player }
 
 // A value needs a denominator that's larger than `dyadic.one`.
@@ -21,7 +27,60 @@ pub type Games {
   spares: List<Options> = [],
 }
 
+// Everything in the tables is true. It's so at first, and each method keeps it so, as long as the
+// values that it's given are known.
+pub spec fn Games.is_sound(self) -> Bool {
+  @forms.is_sound()
+    and @order.is_sound(@forms.games)
+    and every spare in @spares { spare.left.size == 0 and spare.right.size == 0 }
+}
+
+pub spec fn Games.knows(self, value: Value) -> Bool {
+  @is_sound() and is_known(@forms.games, value)
+}
+
+pub spec fn Games.knows_all(self, options: Options) -> Bool {
+  @is_sound() and are_known(@forms.games, options.left) and are_known(@forms.games, options.right)
+}
+
+// The game that a value stands for.
+pub spec fn Games.game(self, value: Value) -> Game { as_game(@forms.games, value) }
+
+pub spec fn Games.games(self, options: Options, player: Player) -> [Game] {
+  as_games(@forms.games, if player is :left { options.left } else { options.right })
+}
+
+// The player can now do as well as they could before, or as they can by the option, and no better.
+pub spec fn Games.has_added(
+  self,
+  before: Options,
+  after: Options,
+  player: Player,
+  option: Value,
+) -> Bool {
+  @knows_all(after)
+    and (if player is :left { after.right == before.right } else { after.left == before.left })
+    and every goal: Game {
+      reaches(@games(after, player), player, goal)
+        == (reaches(@games(before, player), player, goal)
+          or is_as_good(@game(option), player, goal))
+    }
+}
+
+// The game is worth just what the one with these options is. If there's a choice of numbers between
+// those, that's the simplest of them.
+pub spec fn is_value_of(game: Game, left: [Game], right: [Game]) -> Bool {
+  if theory.is_choice(left, right) { return equal(game, theory.choice(left, right)) }
+  any x: Dyadic {
+    game == theory.number(2 * x) and theory.fits(left, right, 2 * x) and every other: Dyadic {
+      if other != x and theory.fits(left, right, 2 * other) { dyadic.is_simpler(x, other) }
+    }
+  }
+}
+
 pub fn Games.new() -> Games {
+  claim result.is_sound()
+
   Games {
     forms: Forms.new(),
     order: Order.new(),
@@ -31,23 +90,70 @@ pub fn Games.new() -> Games {
 }
 
 pub inline fn Games.is_at_most(edit self, a: Value, b: Value) -> Bool {
+  claim if (old self).knows(a) and (old self).knows(b) {
+    @is_sound() and result == at_most(@game(a), @game(b))
+  }
+
   @order.is_at_most(@forms, a, b)
 }
 
 // Gives Left another option, unless there's one as good. Those that it dominates are dropped.
 pub inline fn Games.offer_left(edit self, edit options: Options, option: Value) {
+  claim if (old self).knows_all(old options) and (old self).knows(option) {
+    @has_added(old options, options, :left, option)
+  }
+
+  proof offering(@forms.games, options.left, :left, option)
   if @order.has_at_least(@forms, options.left, 0, option) { return }
-  options.left.retain(other => not @is_at_most(other, option))
+  @drop_dominated(edit options.left, :left, option)
   options.left.push(option)
+  proof offered(@forms.games, (old options).left, options.left, :left, option)
 }
 
 pub inline fn Games.offer_right(edit self, edit options: Options, option: Value) {
+  claim if (old self).knows_all(old options) and (old self).knows(option) {
+    @has_added(old options, options, :right, option)
+  }
+
+  proof offering(@forms.games, options.right, :right, option)
   if @order.has_at_most(@forms, options.right, 0, option) { return }
-  options.right.retain(other => not @is_at_most(option, other))
+  @drop_dominated(edit options.right, :right, option)
   options.right.push(option)
+  proof offered(@forms.games, (old options).right, options.right, :right, option)
+}
+
+inline fn Games.drop_dominated(edit self, edit values: List<Value>, player: Player, option: Value) {
+  claim if (old self).knows(option) and are_known(@forms.games, old values) {
+    @is_sound() and values == undominated(@forms.games, old values, player, option)
+  }
+
+  var kept = 0
+  for at in 0..values.size {
+    invariant values.size == (old values).size
+      and 0 <= kept <= at
+      and values[at..] == (old values)[at..]
+    invariant if (old self).knows(option) and are_known(@forms.games, old values) {
+      @is_sound()
+        and values[..kept] == undominated(@forms.games, (old values)[..at], player, option)
+    }
+
+    other = values[at]
+    if if player is :left { @is_at_most(other, option) } else { @is_at_most(option, other) } {
+      continue
+    }
+
+    values[kept] = other
+    kept += 1
+  }
+
+  values.truncate(kept)
 }
 
 pub inline fn Games.offer(edit self, edit options: Options, player: Player, option: Value) {
+  claim if (old self).knows_all(old options) and (old self).knows(option) {
+    @has_added(old options, options, player, option)
+  }
+
   match player {
     :left => @offer_left(edit options, option)
     :right => @offer_right(edit options, option)
@@ -55,9 +161,17 @@ pub inline fn Games.offer(edit self, edit options: Options, player: Player, opti
 }
 
 // Returns options with none for either player, in lists that `reduce` has finished with.
-pub inline fn Games.no_options(edit self) -> Options { @spares.pop() else Options {} }
+pub inline fn Games.no_options(edit self) -> Options {
+  claim if (old self).is_sound() {
+    @is_sound() and result.left.size == 0 and result.right.size == 0
+  }
+
+  @spares.pop() else Options {}
+}
 
 inline fn Games.recycle(edit self, take options: Options) {
+  claim if (old self).is_sound() { @is_sound() }
+
   options.left.clear()
   options.right.clear()
   @spares.push(options)
@@ -65,6 +179,17 @@ inline fn Games.recycle(edit self, take options: Options) {
 
 // Returns the value of the game that has these options.
 pub fn Games.reduce(edit self, take options: Options) -> Value {
+  claim (old @forms.games).is_prefix_of(@forms.games)
+  claim if succeeds and (old self).knows_all(options) {
+    @knows(result)
+      and is_value_of(
+        @game(result),
+        (old self).games(options, :left),
+        (old self).games(options, :right),
+      )
+  }
+
+  spec (is_fair, known, given) = (@knows_all(options), @forms.games, options)
   (floor, ceiling) = forms.bounds(options.left, options.right)
 
   // If there's room for a number between the two players' options, the game is the simplest such.
@@ -73,15 +198,51 @@ pub fn Games.reduce(edit self, take options: Options) -> Value {
     low = max(ceiling.ceil_div(2), -dyadic.max_units)
     high = min(floor.floor_div(2), dyadic.max_units)
     if low > high { fail TooFine {} }
-    return forms.number(dyadic.simplest(low, high))
+    simplest = dyadic.simplest(low, high)
+    proof settled(@forms, given, floor, ceiling, simplest)
+    return forms.number(simplest)
   }
 
+  proof unsettled(@forms, options, floor, ceiling)
   probes = @forms.probes_from(floor, ceiling, options.left, options.right)
   game = Draft { floor, ceiling, probes, options }
   var canonical = @no_options()
-  for option in game.options.left { @bypass_left(game, option, edit canonical) }
-  for option in game.options.right { @bypass_right(game, option, edit canonical) }
+  spec whole = game.tree(known)
+  prove if is_fair { game.is_sound(known) }
+  proof theory.reflexive(whole)
+  for done, option in game.options.left {
+    invariant if is_fair {
+      @knows_all(canonical)
+        and canonical.right.size == 0
+        and stands_in(@games(canonical, :left), :left, whole, whole.left[..done])
+    }
+
+    @bypass_left(game, option, edit canonical)
+  }
+
+  spec best_left = canonical.left
+  for done, option in game.options.right {
+    invariant if is_fair {
+      @knows_all(canonical)
+        and canonical.left == best_left
+        and stands_in(@games(canonical, :right), :right, whole, whole.right[..done])
+    }
+
+    @bypass_right(game, option, edit canonical)
+  }
+
+  spec reduced = theory.choice(@games(canonical, :left), @games(canonical, :right))
+  proof if is_fair {
+    theory.bypassed(whole, @games(canonical, :left), @games(canonical, :right))
+  }
+
+  prove if is_fair {
+    forms.has_options(known, reduced, canonical.left, canonical.right)
+  }
+
   value = @forms.store(edit canonical.left, edit canonical.right)
+  proof grown(known, self)
+  proof theory.chain(@game(value), reduced, whole)
   @recycle(take game.options)
   @recycle(canonical)
   value
@@ -186,14 +347,77 @@ fn Games.negative_form(edit self, value: Value) -> FormId {
 // A game that isn't a number, and may still have reversible options.
 type Draft { floor: Int, ceiling: Int, probes: Probes, options: Options }
 
+spec fn Draft.tree(self, games: [Game]) -> Game {
+  theory.choice(as_games(games, @options.left), as_games(games, @options.right))
+}
+
+spec fn Draft.is_sound(self, games: [Game]) -> Bool {
+  tree = @tree(games)
+  forms.has_options(games, tree, @options.left, @options.right)
+    and tree.floor == @floor
+    and tree.ceiling == @ceiling
+    and forms.is_probed(@probes, tree)
+}
+
+// The option is one that could be added to the game without changing it.
+spec fn Games.can_bypass(
+  self,
+  game: Draft,
+  player: Player,
+  option: Value,
+  canonical: Options,
+) -> Bool {
+  @knows(option)
+    and @knows_all(canonical)
+    and game.is_sound(@forms.games)
+    and not is_as_good(@game(option), player, game.tree(@forms.games))
+}
+
+// What's been added to the player's canonical options can stand in for the replaced ones.
+spec fn Games.has_bypassed(
+  self,
+  game: Draft,
+  player: Player,
+  replaced: [Game],
+  before: Options,
+  after: Options,
+) -> Bool {
+  @knows_all(after)
+    and (if player is :left { after.right == before.right } else { after.left == before.left })
+    and theory.is_replacement(
+      @games(before, player),
+      @games(after, player),
+      player,
+      game.tree(@forms.games),
+      replaced,
+    )
+}
+
 // A left option is reversible if Right has an answer to it that's at most the game itself. It's
 // then replaced by Left's options after that answer. If the answer is a number, those would be
 // dominated, so it does no harm that a number's options aren't stored.
 fn Games.bypass_left(edit self, game: Draft, option: Value, edit canonical: Options) {
+  claim if (old self).can_bypass(game, :left, option, old canonical) {
+    @has_bypassed(game, :left, [@game(option)], old canonical, canonical)
+  }
+
+  spec is_fair = @can_bypass(game, :left, option, canonical)
+  proof options_of_value(@forms, option)
   for i in 0..@forms.right(option.form).size {
+    invariant canonical == old canonical and (not is_fair or @is_sound())
+
     answer = @forms.right_option(option, i)
     if not is_at_most_draft(edit @order, @forms, answer, game) { continue }
+    proof options_of_value(@forms, answer)
+    proof if is_fair {
+      theory.reverses(game.tree(@forms.games), :left, @game(option), i)
+    }
+
     for k in 0..@forms.left(answer.form).size {
+      invariant if is_fair {
+        @has_bypassed(game, :left, @game(answer).left[..k], old canonical, canonical)
+      }
+
       @bypass_left(game, @forms.left_option(answer, k), edit canonical)
     }
 
@@ -204,10 +428,27 @@ fn Games.bypass_left(edit self, game: Draft, option: Value, edit canonical: Opti
 }
 
 fn Games.bypass_right(edit self, game: Draft, option: Value, edit canonical: Options) {
+  claim if (old self).can_bypass(game, :right, option, old canonical) {
+    @has_bypassed(game, :right, [@game(option)], old canonical, canonical)
+  }
+
+  spec is_fair = @can_bypass(game, :right, option, canonical)
+  proof options_of_value(@forms, option)
   for i in 0..@forms.left(option.form).size {
+    invariant canonical == old canonical and (not is_fair or @is_sound())
+
     answer = @forms.left_option(option, i)
     if not is_at_least_draft(edit @order, @forms, answer, game) { continue }
+    proof options_of_value(@forms, answer)
+    proof if is_fair {
+      theory.reverses(game.tree(@forms.games), :right, @game(option), i)
+    }
+
     for k in 0..@forms.right(answer.form).size {
+      invariant if is_fair {
+        @has_bypassed(game, :right, @game(answer).right[..k], old canonical, canonical)
+      }
+
       @bypass_right(game, @forms.right_option(answer, k), edit canonical)
     }
 
@@ -217,12 +458,32 @@ fn Games.bypass_right(edit self, game: Draft, option: Value, edit canonical: Opt
   @offer_right(edit canonical, option)
 }
 
+spec fn can_weigh(order: Order, forms: Forms, value: Value, game: Draft) -> Bool {
+  forms.is_sound()
+    and order.is_sound(forms.games)
+    and is_known(forms.games, value)
+    and game.is_sound(forms.games)
+}
+
 fn is_at_most_draft(edit order: Order, forms: Forms, value: Value, game: Draft) -> Bool {
+  claim if can_weigh(old order, forms, value, game) {
+    order.is_sound(forms.games)
+      and result == at_most(as_game(forms.games, value), game.tree(forms.games))
+  }
+
+  proof weighing(forms, value, game)
+  proof theory.bounds_decide(as_game(forms.games, value), game.tree(forms.games))
+  proof theory.bounds_decide(game.tree(forms.games), as_game(forms.games, value))
   if value.ceiling > game.ceiling or value.floor > game.floor { return false }
   if value.ceiling <= game.floor { return true }
   if forms.probes_of(value.form).exceeds(game.probes, -value.ceiling) { return false }
   if order.has_at_most(forms, game.options.right, 0, value) { return false }
-  for option in forms.left(value.form) {
+  for done, option in forms.left(value.form) {
+    invariant if can_weigh(old order, forms, value, game) {
+      order.is_sound(forms.games)
+        and not reaches(as_game(forms.games, value).left[..done], :left, game.tree(forms.games))
+    }
+
     if is_at_least_draft(edit order, forms, option.shifted(value.ceiling), game) { return false }
   }
 
@@ -230,11 +491,24 @@ fn is_at_most_draft(edit order: Order, forms: Forms, value: Value, game: Draft) 
 }
 
 fn is_at_least_draft(edit order: Order, forms: Forms, value: Value, game: Draft) -> Bool {
+  claim if can_weigh(old order, forms, value, game) {
+    order.is_sound(forms.games)
+      and result == at_most(game.tree(forms.games), as_game(forms.games, value))
+  }
+
+  proof weighing(forms, value, game)
+  proof theory.bounds_decide(as_game(forms.games, value), game.tree(forms.games))
+  proof theory.bounds_decide(game.tree(forms.games), as_game(forms.games, value))
   if value.ceiling < game.ceiling or value.floor < game.floor { return false }
   if value.floor >= game.ceiling { return true }
   if game.probes.exceeds(forms.probes_of(value.form), value.ceiling) { return false }
   if order.has_at_least(forms, game.options.left, 0, value) { return false }
-  for option in forms.right(value.form) {
+  for done, option in forms.right(value.form) {
+    invariant if can_weigh(old order, forms, value, game) {
+      order.is_sound(forms.games)
+        and not reaches(as_game(forms.games, value).right[..done], :right, game.tree(forms.games))
+    }
+
     if is_at_most_draft(edit order, forms, option.shifted(value.ceiling), game) { return false }
   }
 

@@ -1,7 +1,7 @@
 // Compares games. One is at most another if Left would never be worse off for trading it for that.
 part proofs/comparing
 
-import ./forms { Forms, Value, are_known, game_at, game_of, is_known, options_of_value }
+import ./forms { Forms, Value, are_known, game_at, as_game, is_known, options_of_value }
 import ./memo
 import ./theory { Game, at_most }
 
@@ -44,7 +44,7 @@ pub fn Order.new() -> Order {
 // The bounds settle most comparisons, and all of those with a number.
 pub inline fn Order.is_at_most(edit self, forms: Forms, a: Value, b: Value) -> Bool {
   claim if (old self).can_compare(forms, a, b) {
-    @is_sound(forms.games) and result == at_most(game_of(forms.games, a), game_of(forms.games, b))
+    @is_sound(forms.games) and result == at_most(as_game(forms.games, a), as_game(forms.games, b))
   }
 
   proof at_a_glance(forms, a, b)
@@ -56,7 +56,7 @@ pub inline fn Order.is_at_most(edit self, forms: Forms, a: Value, b: Value) -> B
 
 fn Order.compare_options(edit self, forms: Forms, a: Value, b: Value) -> Bool {
   claim if (old self).can_compare(forms, a, b) and a.form != b.form {
-    @is_sound(forms.games) and result == at_most(game_of(forms.games, a), game_of(forms.games, b))
+    @is_sound(forms.games) and result == at_most(as_game(forms.games, a), as_game(forms.games, b))
   }
 
   distance = b.ceiling - a.ceiling
@@ -65,10 +65,10 @@ fn Order.compare_options(edit self, forms: Forms, a: Value, b: Value) -> Bool {
   if forms.probes_of(a.form).exceeds(forms.probes_of(b.form), distance) { return false }
   if forms.cancelled(a, b) is some((lesser, greater)) {
     proof theory.trade_keeps_order(
-      game_of(forms.games, a),
-      game_of(forms.games, b),
-      game_of(forms.games, lesser),
-      game_of(forms.games, greater),
+      as_game(forms.games, a),
+      as_game(forms.games, b),
+      as_game(forms.games, lesser),
+      as_game(forms.games, greater),
     )
     return @is_at_most(forms, lesser, greater)
   }
@@ -103,14 +103,14 @@ pub inline fn Order.has_at_least(
   claim if (old self).can_compare(forms, value, value) and are_known(forms.games, options) {
     @is_sound(forms.games)
       and result == any option in options {
-        at_most(game_of(forms.games, value), game_at(forms.games, option, shift))
+        at_most(as_game(forms.games, value), game_at(forms.games, option, shift))
       }
   }
 
   for done, option in options {
     invariant if (old self).can_compare(forms, value, value) and are_known(forms.games, options) {
       @is_sound(forms.games) and every at in 0..done {
-        not at_most(game_of(forms.games, value), game_at(forms.games, options[at], shift))
+        not at_most(as_game(forms.games, value), game_at(forms.games, options[at], shift))
       }
     }
 
@@ -130,14 +130,14 @@ pub inline fn Order.has_at_most(
   claim if (old self).can_compare(forms, value, value) and are_known(forms.games, options) {
     @is_sound(forms.games)
       and result == any option in options {
-        at_most(game_at(forms.games, option, shift), game_of(forms.games, value))
+        at_most(game_at(forms.games, option, shift), as_game(forms.games, value))
       }
   }
 
   for done, option in options {
     invariant if (old self).can_compare(forms, value, value) and are_known(forms.games, options) {
       @is_sound(forms.games) and every at in 0..done {
-        not at_most(game_at(forms.games, options[at], shift), game_of(forms.games, value))
+        not at_most(game_at(forms.games, options[at], shift), as_game(forms.games, value))
       }
     }
 

@@ -3,7 +3,7 @@
 // It takes two textbook results as given. Nobody needs to move in a number while there's another
 // game to move in, so a number has no options here. And a game with room for a number between the
 // two players' options is the simplest such number, so it has no other form here.
-part proofs/order, proofs/sums
+part proofs/order, proofs/reversing, proofs/sums
 
 import ./tiles { Player }
 
@@ -103,13 +103,18 @@ pub spec fn at_most(a: Game, b: Game) -> Bool {
 
 pub spec fn equal(a: Game, b: Game) -> Bool { at_most(a, b) and at_most(b, a) }
 
-// Says whether one of the player's options is at least as good for them as the game.
-pub spec fn reaches(options: [Game], player: Player, game: Game) -> Bool {
-  if player is :left {
-    any option in options { at_most(game, option) }
-  } else {
-    any option in options { at_most(option, game) }
-  }
+pub spec fn is_as_good(a: Game, player: Player, b: Game) -> Bool {
+  if player is :left { at_most(b, a) } else { at_most(a, b) }
+}
+
+// Says whether one of the player's options is at least as good for them as the goal.
+pub spec fn reaches(options: [Game], player: Player, goal: Game) -> Bool {
+  any option in options { is_as_good(option, player, goal) }
+}
+
+// Says whether a number lies between the two players' options.
+pub spec fn fits(left: [Game], right: [Game], half_units: Int) -> Bool {
+  not reaches(left, :left, number(half_units)) and not reaches(right, :right, number(half_units))
 }
 
 // The same game with the players' roles swapped.

@@ -2,7 +2,7 @@
 part of order
 
 proof fn at_a_glance(forms: Forms, a: Value, b: Value) {
-  spec is_less = at_most(game_of(forms.games, a), game_of(forms.games, b))
+  spec is_less = at_most(as_game(forms.games, a), as_game(forms.games, b))
   claim if forms.is_sound() and is_known(forms.games, a) and is_known(forms.games, b) {
     if a.ceiling > b.ceiling or a.floor > b.floor {
       not is_less
@@ -11,7 +11,7 @@ proof fn at_a_glance(forms: Forms, a: Value, b: Value) {
     }
   }
 
-  theory.bounds_decide(game_of(forms.games, a), game_of(forms.games, b))
+  theory.bounds_decide(as_game(forms.games, a), as_game(forms.games, b))
   if is_known(forms.games, a) and a.form == b.form {
     theory.shift_up(forms.games[a.form], a.ceiling, b.ceiling)
   }
@@ -19,7 +19,7 @@ proof fn at_a_glance(forms: Forms, a: Value, b: Value) {
 
 proof fn by_distance(games: [Game], a: Value, b: Value) {
   claim if is_known(games, a) and is_known(games, b) {
-    at_most(game_of(games, a), game_of(games, b))
+    at_most(as_game(games, a), as_game(games, b))
       == at_most(games[a.form], theory.shifted(games[b.form], b.ceiling - a.ceiling))
   }
 
@@ -39,18 +39,18 @@ proof fn by_options(forms: Forms, a: Value, b: Value) {
   claim if forms.is_sound() and is_known(games, a) and is_known(games, b) and a.form != b.form {
     are_known(games, lefts)
       and are_known(games, rights)
-      and at_most(game_of(games, a), game_of(games, b))
+      and at_most(as_game(games, a), as_game(games, b))
         == not ((any option in lefts {
-          at_most(game_of(games, b), game_at(games, option, a.ceiling))
+          at_most(as_game(games, b), game_at(games, option, a.ceiling))
         })
           or (any option in rights {
-            at_most(game_at(games, option, b.ceiling), game_of(games, a))
+            at_most(game_at(games, option, b.ceiling), as_game(games, a))
           }))
   }
 
   options_of_value(forms, a)
   options_of_value(forms, b)
-  theory.out_of_reach(game_of(forms.games, a), game_of(forms.games, b))
+  theory.out_of_reach(as_game(forms.games, a), as_game(forms.games, b))
 }
 
 // The cache stays true when more forms are stored.

@@ -3,7 +3,7 @@ part of forms
 
 // The options that are stored for a value are those of its game.
 pub proof fn options_of_value(forms: Forms, value: Value) {
-  spec game = game_of(forms.games, value)
+  spec game = as_game(forms.games, value)
   claim if forms.is_sound() and is_known(forms.games, value) {
     game.floor == value.floor
       and game.ceiling == value.ceiling
@@ -17,14 +17,14 @@ pub proof fn options_of_value(forms: Forms, value: Value) {
     unfold forms.is_sound()
     unfold theory.shifted(forms.games[value.form], value.ceiling)
     prove every option in forms.stored(value.form, :left) {
-      theory.shifted(game_of(forms.games, option), value.ceiling)
+      theory.shifted(as_game(forms.games, option), value.ceiling)
         == game_at(forms.games, option, value.ceiling)
     } by {
       shift_value(forms.games, option, value.ceiling)
     }
 
     prove every option in forms.stored(value.form, :right) {
-      theory.shifted(game_of(forms.games, option), value.ceiling)
+      theory.shifted(as_game(forms.games, option), value.ceiling)
         == game_at(forms.games, option, value.ceiling)
     } by {
       shift_value(forms.games, option, value.ceiling)
@@ -33,7 +33,7 @@ pub proof fn options_of_value(forms: Forms, value: Value) {
 }
 
 pub proof fn shift_value(games: [Game], value: Value, shift: Int) {
-  claim theory.shifted(game_of(games, value), shift) == game_at(games, value, shift)
+  claim theory.shifted(as_game(games, value), shift) == game_at(games, value, shift)
 
   theory.shifts_add(games.get(value.form) else theory.number(0), value.ceiling, shift)
 }
@@ -86,15 +86,15 @@ proof fn origin_of(forms: Forms, value: Value, first: Value) {
   if forms.is_sound() and is_known(forms.games, value) {
     unfold forms.is_sound()
     (games, terms) = (forms.games, forms.origins[value.form])
-    (a, b) = (game_of(games, terms.first), game_of(games, terms.second))
+    (a, b) = (as_game(games, terms.first), as_game(games, terms.second))
     shift_value(games, terms.first, value.ceiling)
     theory.shift_beside(a, value.ceiling, b)
     theory.shift_equals(games[value.form], theory.sum(a, b), value.ceiling)
-    theory.commutative(game_of(games, first), b)
+    theory.commutative(as_game(games, first), b)
     theory.chain(
-      game_of(games, value),
-      theory.sum(game_of(games, first), b),
-      theory.sum(b, game_of(games, first)),
+      as_game(games, value),
+      theory.sum(as_game(games, first), b),
+      theory.sum(b, as_game(games, first)),
     )
   }
 }
@@ -112,9 +112,9 @@ proof fn shared_term(
       and is_sum(games, a, common, rest)
       and is_sum(games, b, twin, other) {
     theory.same_trade(
-      game_of(games, a),
-      game_of(games, b),
-      game_of(games, rest),
+      as_game(games, a),
+      as_game(games, b),
+      as_game(games, rest),
       game_at(games, other, twin.ceiling - common.ceiling),
     )
   }
@@ -123,12 +123,12 @@ proof fn shared_term(
     shift = twin.ceiling - common.ceiling
     shift_value(games, common, shift)
     shift_value(games, other, shift)
-    theory.shift_beside(game_of(games, common), shift, game_of(games, other))
+    theory.shift_beside(as_game(games, common), shift, as_game(games, other))
     theory.cancel(
-      game_of(games, a),
-      game_of(games, b),
-      game_of(games, common),
-      game_of(games, rest),
+      as_game(games, a),
+      as_game(games, b),
+      as_game(games, common),
+      as_game(games, rest),
       game_at(games, other, shift),
     )
   }
@@ -138,7 +138,7 @@ proof fn origin_is_shifted(games: [Game], total: Value, first: Value, second: Va
   claim if is_sum(games, total, first, second) {
     equal(
       games[total.form],
-      theory.sum(game_at(games, first, -total.ceiling), game_of(games, second)),
+      theory.sum(game_at(games, first, -total.ceiling), as_game(games, second)),
     )
   }
 
@@ -146,10 +146,10 @@ proof fn origin_is_shifted(games: [Game], total: Value, first: Value, second: Va
     shift_value(games, total, -total.ceiling)
     shift_value(games, first, -total.ceiling)
     theory.no_shift(games[total.form])
-    theory.shift_beside(game_of(games, first), -total.ceiling, game_of(games, second))
+    theory.shift_beside(as_game(games, first), -total.ceiling, as_game(games, second))
     theory.shift_equals(
-      game_of(games, total),
-      theory.sum(game_of(games, first), game_of(games, second)),
+      as_game(games, total),
+      theory.sum(as_game(games, first), as_game(games, second)),
       -total.ceiling,
     )
   }
@@ -264,9 +264,9 @@ proof fn moved_reach(games: [Game], from: [Value], to: [Value], shift: Int, opti
   require are_moved(from, to, shift), is_listed(games, from, options, 0)
   claim are_known(games, to)
   claim every goal: Game {
-    theory.reaches(games_of(games, to), :left, goal)
+    theory.reaches(as_games(games, to), :left, goal)
         == theory.reaches(options.map(option => theory.shifted(option, shift)), :left, goal)
-      and theory.reaches(games_of(games, to), :right, goal)
+      and theory.reaches(as_games(games, to), :right, goal)
         == theory.reaches(options.map(option => theory.shifted(option, shift)), :right, goal)
   }
 
@@ -275,12 +275,12 @@ proof fn moved_reach(games: [Game], from: [Value], to: [Value], shift: Int, opti
     shift_value(games, value, shift)
   }
 
-  prove every i, value in to { games_of(games, to)[i] == game_of(games, value) }
+  prove every i, value in to { as_games(games, to)[i] == as_game(games, value) }
   prove every game in moved {
-    any other in games_of(games, to) { other == game }
+    any other in as_games(games, to) { other == game }
   }
 
-  prove every game in games_of(games, to) {
+  prove every game in as_games(games, to) {
     any other in moved { other == game }
   }
 }
@@ -294,8 +294,8 @@ proof fn moved_options(
   floor: Int,
   ceiling: Int,
 ) {
-  spec game = theory.choice(games_of(games, left), games_of(games, right))
-  spec lowered = theory.choice(games_of(games, new_left), games_of(games, new_right))
+  spec game = theory.choice(as_games(games, left), as_games(games, right))
+  spec lowered = theory.choice(as_games(games, new_left), as_games(games, new_right))
 
   require are_moved(left, new_left, -ceiling), are_moved(right, new_right, -ceiling)
   require are_bounds(left, right, floor, ceiling)
@@ -309,7 +309,7 @@ proof fn moved_options(
       and equal(theory.shifted(lowered, ceiling), game)
   }
 
-  whole = theory.choice(games_of(games, left), games_of(games, right))
+  whole = theory.choice(as_games(games, left), as_games(games, right))
   if has_options(games, whole, left, right) {
     bounds_of_options(games, left, right, floor, ceiling)
     moved_reach(games, left, new_left, -ceiling, whole.left)
@@ -317,11 +317,11 @@ proof fn moved_options(
     unfold theory.shifted(whole, -ceiling)
     theory.same_reach(
       theory.shifted(whole, -ceiling),
-      games_of(games, new_left),
-      games_of(games, new_right),
+      as_games(games, new_left),
+      as_games(games, new_right),
     )
     theory.shift_equals(
-      theory.choice(games_of(games, new_left), games_of(games, new_right)),
+      theory.choice(as_games(games, new_left), as_games(games, new_right)),
       theory.shifted(whole, -ceiling),
       ceiling,
     )
@@ -340,13 +340,13 @@ pub proof fn bounds_of_options(
   claim if are_bounds(left, right, floor, ceiling)
       and are_known(games, left)
       and are_known(games, right) {
-    (left.size == 0 or theory.ceiling_of(games_of(games, left)) == ceiling)
-      and (right.size == 0 or theory.floor_of(games_of(games, right)) == floor)
+    (left.size == 0 or theory.ceiling_of(as_games(games, left)) == ceiling)
+      and (right.size == 0 or theory.floor_of(as_games(games, right)) == floor)
   }
 
   if are_known(games, left) and are_known(games, right) {
-    prove every i, value in left { games_of(games, left)[i].floor == value.floor }
-    prove every i, value in right { games_of(games, right)[i].ceiling == value.ceiling }
+    prove every i, value in left { as_games(games, left)[i].floor == value.floor }
+    prove every i, value in right { as_games(games, right)[i].ceiling == value.ceiling }
   }
 }
 
@@ -357,7 +357,7 @@ proof fn found_form(forms: Forms, form: FormId, left: [Value], right: [Value]) {
       and forms.stored(form, :right) == right {
     form < forms.games.size
       and forms.games[form]
-        == theory.choice(games_of(forms.games, left), games_of(forms.games, right))
+        == theory.choice(as_games(forms.games, left), as_games(forms.games, right))
   }
 
   if forms.is_sound()
@@ -365,8 +365,8 @@ proof fn found_form(forms: Forms, form: FormId, left: [Value], right: [Value]) {
       and forms.stored(form, :left) == left
       and forms.stored(form, :right) == right {
     unfold forms.is_sound()
-    prove forms.games[form].left == games_of(forms.games, left)
-    prove forms.games[form].right == games_of(forms.games, right)
+    prove forms.games[form].left == as_games(forms.games, left)
+    prove forms.games[form].right == as_games(forms.games, right)
   }
 }
 
