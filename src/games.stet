@@ -1,5 +1,5 @@
 // Reduces games to their canonical values, and adds and negates those.
-part proofs/reducing
+part proofs/negating, proofs/reducing
 
 import ./dyadic { Dyadic }
 import ./forms {
@@ -32,6 +32,8 @@ pub type Games {
 pub spec fn Games.is_sound(self) -> Bool {
   @forms.is_sound()
     and @order.is_sound(@forms.games)
+    and are_negatives(@forms.games, @negatives)
+    and are_nimbers(@forms.games, @nimbers)
     and every spare in @spares { spare.left.size == 0 and spare.right.size == 0 }
 }
 
@@ -81,6 +83,8 @@ pub spec fn is_value_of(game: Game, left: [Game], right: [Game]) -> Bool {
 pub fn Games.new() -> Games {
   claim result.is_sound()
 
+  proof theory.no_shift(theory.number(0))
+  proof theory.reflexive(theory.number(0))
   Games {
     forms: Forms.new(),
     order: Order.new(),
@@ -250,11 +254,25 @@ pub fn Games.reduce(edit self, take options: Options) -> Value {
 
 // Returns *size, in which either player can move to any smaller nimber.
 pub fn Games.nimber(edit self, size: Size) -> Value {
-  while @nimbers.size <= size {
-    var left = copy @nimbers, right = copy @nimbers
-    @nimbers.push(@forms.store(edit left, edit right))
+  claim (old @forms.games).is_prefix_of(@forms.games)
+  claim if (old self).is_sound() {
+    @is_sound() and stands_for(@forms.games, result, theory.nimbers(size + 1)[size])
   }
 
+  while @nimbers.size <= size {
+    invariant (old @forms.games).is_prefix_of(@forms.games)
+    invariant if (old self).is_sound() { @is_sound() }
+
+    spec known = @forms.games
+    proof next_nimber(known, @nimbers)
+    var left = copy @nimbers, right = copy @nimbers
+    next = @forms.store(edit left, edit right)
+    proof grown(known, self)
+    proof one_more_nimber(known, @forms.games, @nimbers, next)
+    @nimbers.push(next)
+  }
+
+  proof nimber_at(@forms.games, @nimbers, size)
   @nimbers[size]
 }
 
@@ -326,22 +344,72 @@ inline fn Games.gain(self, game: Value, player: Player, index: Int) -> (Value, V
 
 // Returns the value of the same game with the players' roles swapped.
 pub inline fn Games.negative(edit self, value: Value) -> Value {
+  claim (old @forms.games).is_prefix_of(@forms.games)
+  claim if (old self).knows(value) {
+    @is_sound() and stands_for(@forms.games, result, theory.negative((old self).game(value)))
+  }
+
+  proof negative_number(@forms)
   form = if value.is_number() { forms.number_form } else { @negative_form(value) }
+  proof negative_value(@forms.games, value, form)
   Value { floor: -value.ceiling, ceiling: -value.floor, form }
 }
 
 fn Games.negative_form(edit self, value: Value) -> FormId {
+  claim (old @forms.games).is_prefix_of(@forms.games)
+  claim if (old self).knows(value) and value.form != forms.number_form {
+    @is_sound() and are_opposite(@forms.games, value.form, result)
+  }
+
   if @negatives.get(value.form) is some(known) and known != forms.number_form { return known }
 
   // The mirror image of a canonical form is canonical already.
-  var left = List<Value>(), right = List<Value>()
-  for i in 0..@forms.right(value.form).size { left.push(@negative(@forms.right_option(value, i))) }
-  for i in 0..@forms.left(value.form).size { right.push(@negative(@forms.left_option(value, i))) }
-  form = @forms.store(edit left, edit right).form
+  spec (is_fair, game) = (@knows(value) and value.form != forms.number_form, @game(value))
+  var left = @negated_options(value, :right)
+  spec (halfway, given_left) = (@forms.games, left)
+  var right = @negated_options(value, :left)
+  spec (known, given_right) = (@forms.games, right)
+  proof forms.still_known(halfway, known, left)
+  proof options_of_value(@forms, value)
+  proof if is_fair { mirror_image(known, game, left, right) }
+  mirrored = @forms.store(edit left, edit right)
+  proof grown(known, self)
+  proof if is_fair {
+    theory.chain(
+      @game(mirrored),
+      theory.choice(as_games(known, given_left), as_games(known, given_right)),
+      theory.negative(game),
+    )
+    opposite_forms(@forms.games, value, mirrored)
+  }
+
+  form = mirrored.form
   @negatives.grow_to(@forms.count(), forms.number_form)
   @negatives[value.form] = form
   @negatives[form] = value.form
   form
+}
+
+inline fn Games.negated_options(edit self, value: Value, player: Player) -> List<Value> {
+  claim (old @forms.games).is_prefix_of(@forms.games)
+  claim if (old self).knows(value) {
+    @is_sound() and negate(@forms.games, result, (old self).game(value).options(player))
+  }
+
+  spec (is_fair, options) = (@knows(value), @game(value).options(player))
+  proof options_of_value(@forms, value)
+  var negatives = List<Value>()
+  for i in 0..@forms.options_of(value.form, player).size {
+    invariant (old @forms.games).is_prefix_of(@forms.games)
+    invariant if is_fair {
+      @is_sound() and negate(@forms.games, negatives, options[..i])
+    }
+
+    proof options_of_value(@forms, value)
+    negatives.push(@negative(@forms.option(value, player, i)))
+  }
+
+  negatives
 }
 
 // A game that isn't a number, and may still have reversible options.

@@ -131,6 +131,17 @@ pub spec fn negative(game: Game) -> Game {
   }
 }
 
+// The games *0 up to *(count - 1). In each, either player can move to any earlier one.
+pub spec fn nimbers(count: Int) -> [Game] {
+  claim result.size == max(count, 0)
+  claim count <= 0 or result[0] == number(0)
+  claim every i in 1..count { result[i].floor == -1 and result[i].ceiling == 1 }
+
+  if count <= 0 { return [] }
+  earlier = nimbers(count - 1)
+  earlier + [if count == 1 { number(0) } else { choice(earlier, earlier) }]
+}
+
 // The game with a number added to it.
 pub spec fn shifted(game: Game, shift: Int) -> Game {
   opaque

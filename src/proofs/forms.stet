@@ -400,3 +400,9 @@ proof fn new_form(before: Forms, after: Forms, left: [Value], right: [Value], ga
       and after.stored(before.games.size, :right) == right
   }
 }
+
+pub proof fn still_known(games: [Game], more: [Game], values: [Value]) {
+  claim if games.is_prefix_of(more) and are_known(games, values) {
+    are_known(more, values) and as_games(more, values) == as_games(games, values)
+  }
+}

@@ -263,3 +263,38 @@ pub proof fn shift_up(game: Game, low: Int, high: Int) {
   sum_keeps_order(number(low), number(high), game)
   against_number(number(high), low)
 }
+
+// Each game in one list equals the one in the same place in the other.
+pub spec fn are_equal(first: [Game], second: [Game]) -> Bool {
+  first.size == second.size and every i, game in first { equal(game, second[i]) }
+}
+
+pub proof fn equal_options(game: Game, left: [Game], right: [Game]) {
+  require not game.is_number(), are_equal(left, game.left), are_equal(right, game.right)
+  claim is_choice(left, right) and equal(choice(left, right), game)
+  claim ceiling_of(left) == game.ceiling and floor_of(right) == game.floor
+
+  prove every goal: Game {
+    reaches(left, :left, goal) == reaches(game.left, :left, goal)
+      and reaches(right, :right, goal) == reaches(game.right, :right, goal)
+  } by {
+    reflexive(goal)
+    prove every i, option in left { at_most(goal, option) == at_most(goal, game.left[i]) } by {
+      substitute(goal, option, goal, game.left[i])
+    }
+
+    prove every i, option in right { at_most(option, goal) == at_most(game.right[i], goal) } by {
+      substitute(goal, option, goal, game.right[i])
+    }
+  }
+
+  same_reach(game, left, right)
+}
+
+pub proof fn earlier_nimbers(count: Int, more: Int) {
+  require 0 <= count <= more
+  decreases more
+  claim nimbers(more)[..count] == nimbers(count)
+
+  if count < more { earlier_nimbers(count, more - 1) }
+}

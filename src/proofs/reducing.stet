@@ -3,8 +3,11 @@ part of games
 
 // The tables stay true when more forms are stored.
 proof fn grown(before: [Game], after: Games) {
-  claim if after.order.is_sound(before) and before.is_prefix_of(after.forms.games) {
-    after.order.is_sound(after.forms.games)
+  spec games = after.forms.games
+  claim if before.is_prefix_of(games) {
+    (after.order.is_sound(games) or not after.order.is_sound(before))
+      and (are_negatives(games, after.negatives) or not are_negatives(before, after.negatives))
+      and (are_nimbers(games, after.nimbers) or not are_nimbers(before, after.nimbers))
   }
 
   stays_sound(after.order, before, after.forms.games)
