@@ -1,5 +1,5 @@
 // Reduces games to their canonical values, and adds and negates those.
-part proofs/negating, proofs/reducing
+part proofs/adding, proofs/negating, proofs/reducing
 
 import ./dyadic { Dyadic }
 import ./forms {
@@ -34,6 +34,7 @@ pub spec fn Games.is_sound(self) -> Bool {
     and @order.is_sound(@forms.games)
     and are_negatives(@forms.games, @negatives)
     and are_nimbers(@forms.games, @nimbers)
+    and are_sums(@forms.games, @sums)
     and every spare in @spares { spare.left.size == 0 and spare.right.size == 0 }
 }
 
@@ -278,49 +279,198 @@ pub fn Games.nimber(edit self, size: Size) -> Value {
 
 // Returns the value of two games that are played side by side.
 pub inline fn Games.sum(edit self, a: Value, b: Value) -> Value {
+  claim (old @forms.games).is_prefix_of(@forms.games)
+  claim if succeeds and (old self).knows(a) and (old self).knows(b) {
+    @is_sound()
+      and stands_for(@forms.games, result, theory.sum((old self).game(a), (old self).game(b)))
+  }
+
+  proof plus_number(@forms, a, b)
   if a.is_number() { return b.shifted(a.ceiling) }
   if b.is_number() { return a.shifted(b.ceiling) }
   @sum_of_forms(a, b)
 }
 
 fn Games.sum_of_forms(edit self, a: Value, b: Value) -> Value {
+  claim (old @forms.games).is_prefix_of(@forms.games)
+  claim if succeeds and (old self).knows(a) and (old self).knows(b) and not a.is_number() {
+    @is_sound()
+      and stands_for(@forms.games, result, theory.sum((old self).game(a), (old self).game(b)))
+  }
+
   pair = (u64(min(a.form, b.form)) << 32) | max(a.form, b.form)
   shift = a.ceiling + b.ceiling
-  if @sums.get(pair) is some(known) { return known.shifted(shift) }
+  prove pair >> 32 == min(a.form, b.form) and (pair & 0xffff_ffff) == max(a.form, b.form)
+  if @sums.get(pair) is some(known) {
+    proof shifted_sum(@forms.games, a, b, known, shift)
+    return known.shifted(shift)
+  }
 
+  spec (is_fair, whole) =
+    (@knows(a) and @knows(b) and not a.is_number(), theory.sum(@game(a), @game(b)))
+  proof options_of_value(@forms, a)
+  proof theory.options_of_sum(@game(a), @game(b))
   var options = @no_options()
-  for player in Player.all {
-    (poor_in_a, poor_in_b) = @poor_moves(a, b, player)
-    for (moved, other, poor) in [(a, b, poor_in_a), (b, a, poor_in_b)] {
-      for i in 0..@forms.options_of(moved.form, player).size {
-        if i < 64 and ((poor >> i) & 1) == 1 { continue }
-        after = @sum(@forms.option(moved, player, i), other)
-        @offer(edit options, player, after)
-      }
+  for done, player in Player.all {
+    invariant (old @forms.games).is_prefix_of(@forms.games)
+    invariant if is_fair {
+      @knows_all(options)
+        and (if done < 1 {
+          options.left.size == 0
+        } else {
+          reach_alike(@games(options, :left), :left, whole.left)
+        })
+        and (if done < 2 {
+          options.right.size == 0
+        } else {
+          reach_alike(@games(options, :right), :right, whole.right)
+        })
     }
+
+    @offer_moves(edit options, player, a, b)
   }
 
   count = @forms.count()
+  proof if is_fair {
+    theory.same_reach(whole, @games(options, :left), @games(options, :right))
+  }
+
+  spec drafted = theory.choice(@games(options, :left), @games(options, :right))
   total = @reduce(options)
+  proof theory.chain(@game(total), drafted, whole)
   if total.form >= count { @forms.note_origin(total, a, b) }
+  proof shifted_sum(@forms.games, a, b, total, 0)
   @sums.put(pair, total.shifted(-shift))
   total
+}
+
+// Offers the player what each of their moves in the sum leaves, apart from some that are dominated.
+inline fn Games.offer_moves(edit self, edit options: Options, player: Player, a: Value, b: Value) {
+  claim (old @forms.games).is_prefix_of(@forms.games)
+  claim if succeeds
+      and (old self).knows(a)
+      and (old self).knows(b)
+      and (old self).knows_all(old options)
+      and (old self).games(old options, player).size == 0 {
+    @knows_all(options)
+      and @games(options, player.opponent()) == (old self).games(old options, player.opponent())
+      and reach_alike(
+        @games(options, player),
+        player,
+        theory.sum((old self).game(a), (old self).game(b)).options(player),
+      )
+  }
+
+  spec known = @forms.games
+  (poor_in_a, poor_in_b) = @poor_moves(a, b, player)
+  proof options_stay(known, @forms.games, options)
+  @offer_sums(edit options, player, a, b, poor_in_a)
+  @offer_sums(edit options, player, b, a, poor_in_b)
+}
+
+inline fn Games.offer_sums(
+  edit self,
+  edit options: Options,
+  player: Player,
+  moved: Value,
+  other: Value,
+  poor: u64,
+) {
+  claim (old @forms.games).is_prefix_of(@forms.games)
+  claim if succeeds
+      and (old self).knows(moved)
+      and (old self).knows(other)
+      and (old self).knows_all(old options) {
+    @knows_all(options)
+      and @games(options, player.opponent()) == (old self).games(old options, player.opponent())
+      and adds_moves(
+        (old self).games(old options, player),
+        @games(options, player),
+        player,
+        (old self).game(moved).options(player),
+        (old self).game(other),
+        poor,
+      )
+  }
+
+  spec is_fair = @knows(moved) and @knows(other) and @knows_all(options)
+  spec (own, rival) = (@games(options, player), @games(options, player.opponent()))
+  spec (moves, beside) = (@game(moved).options(player), @game(other))
+  proof options_of_value(@forms, moved)
+  for i in 0..@forms.options_of(moved.form, player).size {
+    invariant (old @forms.games).is_prefix_of(@forms.games)
+    invariant if is_fair {
+      @knows_all(options)
+        and @games(options, player.opponent()) == rival
+        and adds_moves(own, @games(options, player), player, moves[..i], beside, poor)
+    }
+
+    if i < 64 and ((poor >> i) & 1) == 1 { continue }
+    spec known = @forms.games
+    proof options_of_value(@forms, moved)
+    after = @sum(@forms.option(moved, player, i), other)
+    proof options_stay(known, @forms.games, options)
+    proof if is_fair {
+      theory.as_good_as_equal(@game(after), theory.sum(moves[i], beside), player)
+    }
+
+    @offer(edit options, player, after)
+  }
 }
 
 // Returns masks of some of the player's moves in each game that a move in the other dominates, in
 // their sum. That depends only on what each move gains, which is often a far smaller game than the
 // sum is. So those options never have to be added up.
 inline fn Games.poor_moves(edit self, a: Value, b: Value, player: Player) -> (u64, u64) {
+  claim (old @forms.games).is_prefix_of(@forms.games)
+  claim if succeeds and (old self).knows(a) and (old self).knows(b) {
+    @is_sound() and can_skip((old self).game(a), (old self).game(b), player, result.0, result.1)
+  }
+
+  spec (is_fair, game_a, game_b) = (@knows(a) and @knows(b), @game(a), @game(b))
+  proof options_of_value(@forms, a)
+  proof options_of_value(@forms, b)
+  proof skip_nothing(game_a, game_b, player)
   var poor_in_a: u64 = 0, poor_in_b: u64 = 0
   for i in 0..min(@forms.options_of(a.form, player).size, 64) {
+    invariant (old @forms.games).is_prefix_of(@forms.games)
+    invariant every later in i..64 { not has_bit(poor_in_a, later) }
+    invariant if is_fair {
+      @is_sound() and can_skip(game_a, game_b, player, poor_in_a, poor_in_b)
+    }
+
     (a_after, a_before) = @gain(a, player, i)
+    spec (known, first_mask) = (@forms.games, poor_in_a)
+    proof options_of_value(@forms, b)
     for k in 0..min(@forms.options_of(b.form, player).size, 64) {
+      invariant known.is_prefix_of(@forms.games) and poor_in_a == first_mask
+      invariant if is_fair {
+        @is_sound() and can_skip(game_a, game_b, player, poor_in_a, poor_in_b)
+      }
+
       if ((poor_in_b >> k) & 1) == 1 { continue }
       (b_after, b_before) = @gain(b, player, k)
       if a_before.form == a.form and b_before.form == b.form { continue }
 
       in_a = @sum(a_after, b_before)
       in_b = @sum(a_before, b_after)
+      proof if is_fair {
+        compare_moves(
+          game_a,
+          i,
+          @game(a_after),
+          @game(a_before),
+          game_b,
+          k,
+          @game(b_after),
+          @game(b_before),
+          player,
+          @game(in_a),
+          @game(in_b),
+        )
+        skip_one(game_a, game_b, player, poor_in_a, poor_in_b, i, k)
+      }
+
       (first, second) = if player is :left { (in_a, in_b) } else { (in_b, in_a) }
       if @is_at_most(first, second) {
         poor_in_a |= u64(1) << i
@@ -337,8 +487,16 @@ inline fn Games.poor_moves(edit self, a: Value, b: Value, player: Player) -> (u6
 // Returns two values that differ just as one of a game's options does from the game, with any terms
 // that those have in common left out.
 inline fn Games.gain(self, game: Value, player: Player, index: Int) -> (Value, Value) {
+  claim if @knows(game) { @is_gain(game, player, index, result.0, result.1) }
+
+  proof options_of_value(@forms, game)
   var pair = (@forms.option(game, player, index), game)
-  while @forms.cancelled(pair.0, pair.1) is some(smaller) { pair = smaller }
+  while @forms.cancelled(pair.0, pair.1) is some(smaller) {
+    invariant if @knows(game) { @is_gain(game, player, index, pair.0, pair.1) }
+
+    pair = smaller
+  }
+
   pair
 }
 

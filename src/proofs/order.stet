@@ -298,3 +298,12 @@ pub proof fn earlier_nimbers(count: Int, more: Int) {
 
   if count < more { earlier_nimbers(count, more - 1) }
 }
+
+pub proof fn as_good_as_equal(a: Game, b: Game, player: Player) {
+  claim every goal: Game {
+    if equal(a, b) { is_as_good(a, player, goal) == is_as_good(b, player, goal) }
+  } by {
+    reflexive(goal)
+    substitute(a, goal, b, goal)
+  }
+}

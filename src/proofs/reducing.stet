@@ -8,6 +8,7 @@ proof fn grown(before: [Game], after: Games) {
     (after.order.is_sound(games) or not after.order.is_sound(before))
       and (are_negatives(games, after.negatives) or not are_negatives(before, after.negatives))
       and (are_nimbers(games, after.nimbers) or not are_nimbers(before, after.nimbers))
+      and (are_sums(games, after.sums) or not are_sums(before, after.sums))
   }
 
   stays_sound(after.order, before, after.forms.games)
