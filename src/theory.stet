@@ -3,7 +3,7 @@
 // It takes two textbook results as given. Nobody needs to move in a number while there's another
 // game to move in, so a number has no options here. And a game with room for a number between the
 // two players' options is the simplest such number, so it has no other form here.
-part proofs/order, proofs/reversing, proofs/sums
+part proofs/order, proofs/reversing, proofs/sums, proofs/totals
 
 import ./tiles { Player }
 
@@ -194,6 +194,18 @@ spec fn moves_in_sum(a: Game, b: Game, player: Player, count: Int) -> [Game] {
   (in_a, in_b, last) = (a.options(player), b.options(player), count - 1)
   after = if last < in_a.size { sum(in_a[last], b) } else { sum(a, in_b[last - in_a.size]) }
   moves_in_sum(a, b, player, last) + [after]
+}
+
+// All of the games side by side.
+pub spec fn total(games: [Game]) -> Game {
+  claim result.floor >= games.sum(game => game.floor)
+    and result.ceiling <= games.sum(game => game.ceiling)
+  claim every game in games {
+    result.floor <= games.sum(other => other.ceiling) - game.ceiling + game.floor
+  }
+
+  last = games.last() else return number(0)
+  sum(total(games[..games.size - 1]), last)
 }
 
 // Trading `a` for `b` is just the same as trading `c` for `d`, whatever else is in play.

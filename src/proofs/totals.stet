@@ -1,0 +1,183 @@
+// The laws of adding many games, and of taking one away.
+part of theory
+
+pub proof fn plus_zero(game: Game) {
+  claim sum(game, number(0)) == game and sum(number(0), game) == game
+
+  sum_with_number(game, 0)
+  no_shift(game)
+}
+
+pub proof fn negative_of_sum(a: Game, b: Game) {
+  decreases a.size() + b.size()
+  claim negative(sum(a, b)) == sum(negative(a), negative(b))
+
+  prove every option in a.left {
+    negative(sum(option, b)) == sum(negative(option), negative(b))
+  } by {
+    negative_of_sum(option, b)
+  }
+
+  prove every option in a.right {
+    negative(sum(option, b)) == sum(negative(option), negative(b))
+  } by {
+    negative_of_sum(option, b)
+  }
+
+  prove every option in b.left {
+    negative(sum(a, option)) == sum(negative(a), negative(option))
+  } by {
+    negative_of_sum(a, option)
+  }
+
+  prove every option in b.right {
+    negative(sum(a, option)) == sum(negative(a), negative(option))
+  } by {
+    negative_of_sum(a, option)
+  }
+
+  options_of_sum(a, b)
+  options_of_sum(negative(a), negative(b))
+  unfold negative(a)
+  unfold negative(b)
+  unfold negative(sum(a, b))
+  prove negative(sum(a, b)).left == sum(negative(a), negative(b)).left
+  prove negative(sum(a, b)).right == sum(negative(a), negative(b)).right
+}
+
+// Whoever moves second in a game and its negative can copy each move.
+pub proof fn inverse(game: Game) {
+  decreases game.size()
+  claim equal(sum(game, negative(game)), number(0))
+
+  both = sum(game, negative(game))
+  options_of_sum(game, negative(game))
+  unfold negative(game)
+  prove every i, option in game.left {
+    not at_most(number(0), sum(option, negative(game)))
+      and not at_most(sum(game, negative(option)), number(0))
+  } by {
+    inverse(option)
+    options_of_sum(option, negative(game))
+    options_of_sum(game, negative(option))
+    prove sum(option, negative(game)).right[option.right.size + i] == sum(option, negative(option))
+    beats_options(sum(option, negative(game)), number(0))
+    beats_options(sum(game, negative(option)), number(0))
+  }
+
+  prove every i, option in game.right {
+    not at_most(sum(option, negative(game)), number(0))
+      and not at_most(number(0), sum(game, negative(option)))
+  } by {
+    inverse(option)
+    options_of_sum(option, negative(game))
+    options_of_sum(game, negative(option))
+    prove sum(option, negative(game)).left[option.left.size + i] == sum(option, negative(option))
+    beats_options(sum(option, negative(game)), number(0))
+    beats_options(sum(game, negative(option)), number(0))
+  }
+
+  unfold at_most(both, number(0))
+  unfold at_most(number(0), both)
+}
+
+pub proof fn pull_out(games: [Game], at: Int) {
+  require 0 <= at < games.size
+  decreases games.size
+  claim equal(total(games), sum(total(games.without(at)), games[at]))
+
+  (earlier, last) = (games[..games.size - 1], games[games.size - 1])
+  if at == games.size - 1 {
+    prove games.without(at) == earlier
+    reflexive(total(games))
+  } else {
+    rest = total(earlier.without(at))
+    pull_out(earlier, at)
+    prove games.without(at)[..games.size - 2] == earlier.without(at)
+    prove total(games.without(at)) == sum(rest, last)
+    reflexive(last)
+    sums_of_equals(total(earlier), last, sum(rest, games[at]), last)
+    swap_last(rest, games[at], last)
+    chain(total(games), sum(sum(rest, games[at]), last), sum(sum(rest, last), games[at]))
+  }
+}
+
+pub proof fn swap_last(a: Game, b: Game, c: Game) {
+  claim equal(sum(sum(a, b), c), sum(sum(a, c), b))
+
+  associative(a, b, c)
+  associative(a, c, b)
+  commutative(b, c)
+  reflexive(a)
+  sums_of_equals(a, sum(b, c), a, sum(c, b))
+}
+
+pub proof fn equal_totals(first: [Game], second: [Game]) {
+  require are_equal(first, second)
+  decreases first.size
+  claim equal(total(first), total(second))
+
+  reflexive(number(0))
+  if first.size > 0 {
+    last = first.size - 1
+    equal_totals(first[..last], second[..last])
+    sums_of_equals(total(first[..last]), first[last], total(second[..last]), second[last])
+  }
+}
+
+pub proof fn negative_of_total(games: [Game]) {
+  decreases games.size
+  claim negative(total(games)) == total(games.map(game => negative(game)))
+
+  unfold negative(number(0))
+  if games.size > 0 {
+    last = games.size - 1
+    negative_of_total(games[..last])
+    negative_of_sum(total(games[..last]), games[last])
+    prove games.map(game => negative(game))[..last] == games[..last].map(game => negative(game))
+  }
+}
+
+// Says whether Right can move in one of the first `count` games, and leave at most zero in all.
+pub spec fn wins_in(games: [Game], count: Int, beside: Game) -> Bool {
+  any at in 0..min(count, games.size) {
+    any option in games[at].right {
+      at_most(sum(total(games.with_item_at(at, option)), beside), number(0))
+    }
+  }
+}
+
+// Right's moves in a total are those in its games.
+pub proof fn moves_in_total(games: [Game], beside: Game) {
+  decreases games.size
+  claim (any option in total(games).right { at_most(sum(option, beside), number(0)) })
+    == wins_in(games, games.size, beside)
+  claim total(games).is_number() == every game in games { game.is_number() }
+
+  if games.size > 0 {
+    (earlier, last) = (games[..games.size - 1], games[games.size - 1])
+    moves_in_total(earlier, sum(last, beside))
+    options_of_sum(total(earlier), last)
+    prove every option in total(earlier).right {
+      sum(sum(option, last), beside) == sum(option, sum(last, beside))
+    } by {
+      associative(option, last, beside)
+    }
+
+    prove every at in 0..earlier.size {
+      every option in games[at].right {
+        sum(total(games.with_item_at(at, option)), beside)
+          == sum(total(earlier.with_item_at(at, option)), sum(last, beside))
+      }
+    } by {
+      prove games.with_item_at(at, option)[..earlier.size] == earlier.with_item_at(at, option)
+      associative(total(earlier.with_item_at(at, option)), last, beside)
+    }
+
+    prove every option in last.right {
+      total(games.with_item_at(earlier.size, option)) == sum(total(earlier), option)
+    } by {
+      prove games.with_item_at(earlier.size, option)[..earlier.size] == earlier
+    }
+  }
+}
