@@ -5,6 +5,7 @@ import ./grid { Grid, Island, Placement }
 import ./solver { Solver }
 import ./study { Study }
 import ./sums { Search }
+import ./theory { at_most }
 import ./tiles { Player, Rules, Square }
 
 pub table Outcome | sentence: Str {
@@ -77,10 +78,23 @@ type Judge {
 }
 
 fn Judge.new(edit games: Games, take values: List<Value>, effort: Int) -> Judge {
+  // The total is the islands' sum, and a player wins by moving first just when it says that they
+  // do.
+  spec whole = sums.worth(old games.forms.games, old values)
+  claim if succeeds and sums.can_add(old games, values) {
+    sums.add_up_to(games, result.total, whole)
+      and (result.outcome is :left | :first) == not at_most(whole, theory.number(0))
+      and (result.outcome is :right | :first) == not at_most(theory.number(0), whole)
+  }
+
   total = sums.add_up(edit games, values, effort)
   var search = Search.new()
+  spec known = games.forms.games
+  proof theory.same_winner(sums.worth(known, total), sums.worth(old games.forms.games, values))
   is_at_least_zero = search.is_at_least_zero(edit games, total)
+  proof forms.still_known(known, games.forms.games, total)
   is_at_most_zero = search.is_at_most_zero(edit games, total)
+  proof forms.still_known(known, games.forms.games, total)
   Judge { values, effort, total, outcome: outcome_of(is_at_least_zero, is_at_most_zero), search }
 }
 

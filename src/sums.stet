@@ -3,29 +3,89 @@
 // The canonical form of a sum grows exponentially with the number of unsettled games in it, and
 // soon takes far longer to find than the winner does. So a sum is a list of terms, which is usually
 // just one, and a search settles what their bounds don't.
-import ./forms { FormId, Value, zero }
-import ./games { Games }
+part proofs/winner
+
+import ./forms { FormId, Value, are_known, as_game, as_games, is_known, options_of_value, zero }
+import ./games { Games, negate, number_game }
+import ./theory { Game, at_most, equal }
+
+// The game that all of the values add up to. `known` is what the stored forms mean.
+pub spec fn worth(known: [Game], values: [Value]) -> Game { theory.total(as_games(known, values)) }
+
+pub spec fn can_add(games: Games, values: [Value]) -> Bool {
+  games.is_sound() and are_known(games.forms.games, values)
+}
+
+pub spec fn add_up_to(games: Games, terms: [Value], whole: Game) -> Bool {
+  can_add(games, terms) and equal(worth(games.forms.games, terms), whole)
+}
 
 // Returns terms with the same sum as the values. It keeps adding to one term until an addition
 // takes more than `effort` comparisons, and then starts another.
 pub fn add_up(edit games: Games, values: [Value], effort: Int) -> List<Value> {
+  claim (old games.forms.games).is_prefix_of(games.forms.games)
+  claim if succeeds and can_add(old games, values) {
+    add_up_to(games, result, worth(old games.forms.games, values))
+  }
+
+  spec is_fair = can_add(games, values)
   var terms = List<Value>(), term = zero, is_full = false
 
   // In this order, numbers come first, games that may cancel are together, and the simple ones are
   // before those that were built from them.
-  for value in values.sorted_by(value => value.form) {
-    if is_full { terms.push(replace(edit term, zero)) }
+  ordered = values.sorted_by(value => value.form)
+  spec summands = as_games(games.forms.games, ordered)
+  proof in_any_order(games.forms.games, ordered, values)
+  proof number_game(games.forms, zero)
+  proof no_terms()
+  for done, value in ordered {
+    invariant (old games.forms.games).is_prefix_of(games.forms.games)
+    invariant if is_fair {
+      add_up_to(games, terms + [term], theory.total(summands[..done]))
+    }
+
+    if is_full {
+      proof one_more_zero(games.forms, terms + [term])
+      terms.push(replace(edit term, zero))
+    }
+
     before = games.order.comparisons
+    spec (known, partial) = (games.forms.games, term)
     term = games.sum(term, value)
+    proof if is_fair {
+      added_to_last(known, games.forms.games, terms, partial, term, summands, done)
+    }
+
     is_full = games.order.comparisons - before > effort
   }
 
   terms.push(term)
+  proof theory.chain(
+    worth(games.forms.games, terms),
+    theory.total(summands),
+    worth(old games.forms.games, values),
+  )
   terms
 }
 
 // Returns terms that add up to the total, less `removed` and plus `added`.
 pub fn exchanged(edit games: Games, total: [Value], removed: Value, added: Value) -> List<Value> {
+  claim (old games.forms.games).is_prefix_of(games.forms.games)
+  claim if succeeds
+      and can_add(old games, total)
+      and (old games).knows(removed)
+      and (old games).knows(added) {
+    add_up_to(
+      games,
+      result,
+      theory.sum(
+        worth(old games.forms.games, total),
+        theory.sum(theory.negative((old games).game(removed)), (old games).game(added)),
+      ),
+    )
+  }
+
+  spec known = games.forms.games
   var terms = copy total
   minus_removed = games.negative(removed)
   if total.size == 1 {
@@ -37,11 +97,23 @@ pub fn exchanged(edit games: Games, total: [Value], removed: Value, added: Value
     terms.push(games.sum(minus_removed, added))
   }
 
+  proof forms.still_known(known, games.forms.games, total)
+  proof exchange(
+    games.forms.games,
+    total,
+    terms,
+    minus_removed,
+    added,
+    theory.negative(as_game(known, removed)),
+  )
   terms
 }
 
 // Returns a number that's at most the total less `removed`, and one that's at least that.
 pub fn bounds_without(total: [Value], removed: Value) -> (Value, Value) {
+  claim result.0.is_number() and result.0.ceiling + removed.ceiling <= total.sum(term => term.floor)
+  claim result.1.is_number() and result.1.floor + removed.floor >= total.sum(term => term.ceiling)
+
   floor = total.sum(term => term.floor) - removed.ceiling
   ceiling = total.sum(term => term.ceiling) - removed.floor
   step = forms.whole_move / 16
@@ -51,46 +123,157 @@ pub fn bounds_without(total: [Value], removed: Value) -> (Value, Value) {
 // It remembers its answers by the terms' forms and the sum of their ceilings.
 pub type Search { known: Map<(List<FormId>, Int), Bool> }
 
-pub fn Search.new() -> Search { Search { known: Map() } }
+// Every answer that it remembers is true of these games.
+pub spec fn Search.is_sound(self, games: [Game]) -> Bool {
+  opaque
+
+  every key, answer in @known {
+    (every form in key.0 { form < games.size })
+      and answer == at_most(theory.number(0), keyed(games, key.0, key.1))
+  }
+}
+
+pub spec fn Search.can_judge(self, games: Games, terms: [Value]) -> Bool {
+  can_add(games, terms) and @is_sound(games.forms.games)
+}
+
+pub fn Search.new() -> Search {
+  claim every games: List<Game> { result.is_sound(games) }
+
+  Search { known: Map() }
+}
 
 // Says whether Left wins the sum if Right moves first.
 pub fn Search.is_at_least_zero(edit self, edit games: Games, terms: [Value]) -> Bool {
+  claim (old games.forms.games).is_prefix_of(games.forms.games)
+  claim if (old self).can_judge(old games, terms) {
+    games.is_sound()
+      and @is_sound(games.forms.games)
+      and result == at_most(theory.number(0), worth(old games.forms.games, terms))
+  }
+
+  spec (is_fair, known) = (@can_judge(games, terms), games.forms.games)
   var floor = 0, ceiling = 0, widest = 0
-  for term in terms {
+  for done, term in terms {
+    invariant floor == terms[..done].sum(other => other.floor)
+      and ceiling == terms[..done].sum(other => other.ceiling)
+    invariant widest == 0 or any other in terms { widest == other.ceiling - other.floor }
+
     floor += term.floor
     ceiling += term.ceiling
     widest = max(widest, term.spread())
   }
 
   // Right can play for the floor of any one term, and hold Left to the ceilings of the others.
+  proof by_bounds(known, terms)
   if floor >= 0 { return true }
   if ceiling - widest < 0 { return false }
 
   parts = simplified(edit games, terms)
+  spec halfway = games.forms.games
+  proof stays_sound(self, known, halfway)
+  proof theory.same_winner(worth(halfway, parts), worth(known, terms))
+  proof number_game(games.forms, zero)
+  proof few_parts(halfway, parts)
   match parts {
     [only] => return games.is_at_most(zero, only)
-    [first, second] => return games.is_at_most(games.negative(first), second)
+    [first, second] => {
+      opposite = games.negative(first)
+      proof stays_sound(self, halfway, games.forms.games)
+      proof theory.reflexive(games.game(second))
+      proof theory.substitute(
+        games.game(opposite),
+        games.game(second),
+        theory.negative(as_game(halfway, first)),
+        games.game(second),
+      )
+      return games.is_at_most(opposite, second)
+    }
     else => {}
   }
 
   key = (parts.map(part => part.form), parts.sum(part => part.ceiling))
+  proof by_key(halfway, parts)
   if @known.get(key) is some(answer) { return answer }
   answer = not @has_win_for_right(edit games, parts)
+  proof by_moves(games.forms, halfway, parts)
+  proof forms.still_known(halfway, games.forms.games, parts)
+  proof by_key(games.forms.games, parts)
   @known[key] = answer
   answer
 }
 
 // Says whether Right wins the sum if Left moves first.
 pub fn Search.is_at_most_zero(edit self, edit games: Games, terms: [Value]) -> Bool {
-  negatives = terms.map(term => games.negative(term))
+  claim (old games.forms.games).is_prefix_of(games.forms.games)
+  claim if (old self).can_judge(old games, terms) {
+    games.is_sound()
+      and @is_sound(games.forms.games)
+      and result == at_most(worth(old games.forms.games, terms), theory.number(0))
+  }
+
+  spec (is_fair, known) = (@can_judge(games, terms), games.forms.games)
+  var negatives = List<Value>()
+  negatives.reserve(terms.size)
+  for done, term in terms {
+    invariant (old games.forms.games).is_prefix_of(games.forms.games)
+    invariant if is_fair {
+      games.is_sound() and negate(games.forms.games, negatives, as_games(known, terms)[..done])
+    }
+
+    negatives.push(games.negative(term))
+  }
+
+  proof stays_sound(self, known, games.forms.games)
+  proof if is_fair {
+    negated_total(games.forms.games, negatives, as_games(known, terms))
+  }
+
   @is_at_least_zero(edit games, negatives)
 }
 
 fn Search.has_win_for_right(edit self, edit games: Games, parts: [Value]) -> Bool {
+  claim (old games.forms.games).is_prefix_of(games.forms.games)
+  claim if (old self).can_judge(old games, parts) {
+    games.is_sound()
+      and @is_sound(games.forms.games)
+      and result
+        == theory.wins_in(as_games(old games.forms.games, parts), parts.size, theory.number(0))
+  }
+
+  spec (is_fair, known) = (@can_judge(games, parts), games.forms.games)
+  spec board = as_games(known, parts)
   var after = copy parts
   for at, part in parts {
+    invariant (old games.forms.games).is_prefix_of(games.forms.games)
+    invariant after == parts
+    invariant if is_fair {
+      games.is_sound()
+        and @is_sound(games.forms.games)
+        and not theory.wins_in(board, at, theory.number(0))
+    }
+
+    proof options_of_value(games.forms, part)
     for i in 0..games.forms.right(part.form).size {
+      invariant (old games.forms.games).is_prefix_of(games.forms.games)
+      invariant after == parts.with_item_at(at, after[at])
+      invariant if is_fair {
+        games.is_sound() and @is_sound(games.forms.games) and every k in 0..i {
+          not at_most(
+            theory.sum(theory.total(board.with_item_at(at, board[at].right[k])), theory.number(0)),
+            theory.number(0),
+          )
+        }
+      }
+
+      proof options_of_value(games.forms, part)
       after[at] = games.forms.right_option(part, i)
+      prove if is_fair {
+        are_known(games.forms.games, after)
+          and as_games(games.forms.games, after) == board.with_item_at(at, board[at].right[i])
+      }
+
+      proof theory.plus_zero(worth(games.forms.games, after))
       if @is_at_most_zero(edit games, after) { return true }
     }
 
@@ -103,20 +286,70 @@ fn Search.has_win_for_right(edit self, edit games: Games, parts: [Value]) -> Boo
 // Returns terms with the same sum, in which no two cancel and none is a number, unless it's alone.
 // Those with the most at stake come first, since that's where a winning move usually is.
 fn simplified(edit games: Games, terms: [Value]) -> List<Value> {
+  claim (old games.forms.games).is_prefix_of(games.forms.games)
+  claim if can_add(old games, terms) {
+    add_up_to(games, result, worth(old games.forms.games, terms))
+  }
+
+  claim result.size == 1
+    or (result.size > 1 and every part in result { part.form != forms.number_form })
+
+  spec (is_fair, summands) = (can_add(games, terms), as_games(games.forms.games, terms))
+  proof no_terms()
   var parts = List<Value>(), shift = 0
-  for term in terms {
+  for done, term in terms {
+    invariant (old games.forms.games).is_prefix_of(games.forms.games)
+    invariant every part in parts { part.form != forms.number_form }
+    invariant if is_fair {
+      can_add(games, parts) and is_left_over(games.forms.games, parts, shift, summands[..done])
+    }
+
+    spec (known, earlier, earlier_shift) = (games.forms.games, parts, shift)
     opposite = games.negative(term)
+    proof forms.still_known(known, games.forms.games, parts)
     if term.is_number() {
+      proof number_game(games.forms, term)
+      proof number_term(games.forms.games, parts, shift, summands, done, term.ceiling)
       shift += term.ceiling
     } else if parts.find_where(part => part.form == opposite.form) is some(at) {
       shift += parts.swap_remove(at).ceiling - opposite.ceiling
+      prove is_permutation(earlier, parts + [earlier[at]])
+      proof cancelled_term(
+        games.forms.games,
+        earlier,
+        earlier_shift,
+        summands,
+        done,
+        parts,
+        earlier[at],
+        opposite,
+      )
     } else {
+      proof kept_term(games.forms.games, parts, shift, summands, done, term)
       parts.push(term)
     }
   }
 
+  proof number_game(games.forms, zero)
+  proof theory.plus_zero(theory.number(0))
+  spec bare = parts
   if parts.is_empty() { parts.push(zero) }
+  prove if is_fair {
+    worth(games.forms.games, parts) == worth(games.forms.games, bare)
+  } by {
+    few_parts(games.forms.games, parts)
+  }
+
+  spec unshifted = parts
   parts[0] = parts[0].shifted(shift)
+  proof shift_first(games.forms.games, unshifted, parts, shift)
+  spec unsorted = parts
   parts.sort_by(part => (-part.spread(), part.form))
+  proof in_any_order(games.forms.games, parts, unsorted)
+  proof theory.chain(
+    worth(games.forms.games, parts),
+    worth(games.forms.games, unsorted),
+    theory.total(summands),
+  )
   parts
 }

@@ -16,7 +16,7 @@ spec fn are_negatives(games: [Game], negatives: [FormId]) -> Bool {
   }
 }
 
-spec fn negate(games: [Game], values: [Value], options: [Game]) -> Bool {
+pub spec fn negate(games: [Game], values: [Value], options: [Game]) -> Bool {
   values.size == options.size
     and every i, value in values { stands_for(games, value, theory.negative(options[i])) }
 }

@@ -65,7 +65,7 @@ proof fn offered(games: [Game], before: [Value], after: [Value], player: Player,
   }
 }
 
-proof fn number_game(stored: Forms, value: Value) {
+pub proof fn number_game(stored: Forms, value: Value) {
   claim if stored.is_sound() and value.form == forms.number_form {
     as_game(stored.games, value) == theory.number(value.ceiling)
       and is_known(stored.games, value) == (value.floor == value.ceiling)

@@ -181,3 +181,52 @@ pub proof fn moves_in_total(games: [Game], beside: Game) {
     }
   }
 }
+
+pub proof fn reordered(first: [Game], second: [Game]) {
+  require is_permutation(first, second)
+  decreases first.size
+  claim equal(total(first), total(second))
+
+  permutation_size(first, second)
+  reflexive(number(0))
+  if first.size > 0 {
+    (earlier, last) = (first[..first.size - 1], first[first.size - 1])
+    permutation_count_of(first, second, last)
+    if second.find_where(game => game == last) is some(at) {
+      prove every game: Game { earlier.count_of(game) == second.without(at).count_of(game) } by {
+        permutation_count_of(first, second, game)
+      }
+
+      reordered(earlier, second.without(at))
+      pull_out(second, at)
+      reflexive(last)
+      sums_of_equals(total(earlier), last, total(second.without(at)), last)
+      chain(total(first), sum(total(second.without(at)), last), total(second))
+    }
+  }
+}
+
+pub proof fn one_more(games: [Game], game: Game) {
+  claim total(games + [game]) == sum(total(games), game)
+
+  prove (games + [game])[..games.size] == games
+}
+
+// Equal games have the same winner.
+pub proof fn same_winner(a: Game, b: Game) {
+  claim if equal(a, b) {
+    at_most(number(0), a) == at_most(number(0), b) and at_most(a, number(0)) == at_most(b, number(0))
+  }
+
+  reflexive(number(0))
+  substitute(a, number(0), b, number(0))
+}
+
+pub proof fn at_least_zero_in_two(a: Game, b: Game) {
+  claim at_most(number(0), sum(a, b)) == at_most(negative(a), b)
+
+  order_beside(negative(a), b, a)
+  inverse(a)
+  reflexive(sum(a, b))
+  substitute(sum(a, negative(a)), sum(a, b), number(0), sum(a, b))
+}
