@@ -156,6 +156,8 @@ pub inline fn Conflicts.struck<n>(self, island: Moves<n>, move: Int) -> Remains<
 
 // Returns the remains with only the moves that are kept.
 pub inline fn Conflicts.keeping<n>(self, remains: Remains<n>, kept: Moves<n>) -> Remains<n> {
+  claim result.moves == kept
+
   var seeds = remains.seeds
   remains.moves.without(kept).each(move => { seeds = seeds.plus(@overlaps[move]) })
   Remains { moves: kept, seeds: seeds.within(kept) }
@@ -200,9 +202,26 @@ pub inline fn Conflicts.flooded<n>(self, position: Moves<n>, seeds: Moves<n>) ->
 
   claim @is_sealed(result, position)
 
+  // It floods no further than it has to.
+  claim every part: Moves<n> {
+    if @is_sealed(part, position) and is_within(position.within(seeds), part) {
+      is_within(result, part)
+    }
+  }
+
   var edge = position.within(seeds), dry = position.without(seeds)
   while not edge.is_empty() {
     invariant @is_flooding(position, edge, dry)
+    invariant every move in 0..64 * n {
+      if edge.has(move) { position.has(move) and not dry.has(move) }
+    }
+
+    invariant every part: Moves<n> {
+      if @is_sealed(part, position) and is_within(position.within(seeds), part) {
+        is_within(position.without(dry), part)
+      }
+    }
+
     invariant every move in 0..64 * n { not (dry.has(move) and seeds.has(move)) }
 
     wetted = @overlaps[edge.first()].within(dry)
@@ -211,6 +230,12 @@ pub inline fn Conflicts.flooded<n>(self, position: Moves<n>, seeds: Moves<n>) ->
   }
 
   position.without(dry)
+}
+
+pub spec fn is_within<n>(part: Moves<n>, whole: Moves<n>) -> Bool {
+  every move in 0..64 * n {
+    if part.has(move) { whole.has(move) }
+  }
 }
 
 // Only the moves on the flood's edge can still overlap a dry one.

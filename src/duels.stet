@@ -135,13 +135,28 @@ inline fn Explorer.recall<n>(self, game: Sum<n>, player: Player, goal: Int) -> I
   if high < goal { high } else { none }
 }
 
+// The bound says on which side of the goal the player's floor is, and is no further out than that.
+spec fn is_bound(bound: Int, game: theory.Game, player: Player, goal: Int) -> Bool {
+  floor = if player is :left { game.floor } else { -game.ceiling }
+  if bound >= goal { bound <= floor } else { floor <= bound }
+}
+
 inline fn floor_of_pair(edit games: Games, a: Value, b: Value, player: Player, goal: Int) -> Int {
+  claim if (old games).knows(a) and (old games).knows(b) {
+    games.is_sound()
+      and is_bound(result, theory.sum((old games).game(a), (old games).game(b)), player, goal)
+  }
+
+  spec (first, second) = (games.game(a), games.game(b))
   least = a.floor_for(player) + b.floor_for(player)
   most = least + min(a.spread(), b.spread())
   if least >= goal { return least }
   if most < goal { return most }
 
-  bar = games.negative(b).shifted(player.own(goal))
+  minus = games.negative(b)
+  bar = minus.shifted(player.own(goal))
+  proof forms.shift_value(games.forms.games, minus, player.own(goal))
+  proof theory.floor_by_order(first, second, games.game(minus), player.own(goal))
   reaches = if player is :left { games.is_at_most(bar, a) } else { games.is_at_most(a, bar) }
   if reaches { goal } else { goal - 1 }
 }

@@ -17,6 +17,7 @@ import ./mirrors { Image, Mirrors }
 import ./moves { Moves, no_moves, only }
 import ./rivals { Rivals }
 import ./symmetry { Symmetries }
+import ./theory
 import ./tiles { Player, Rules }
 
 // Positions with up to this many moves are solved by trying them all. They only affect the speed.

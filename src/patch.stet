@@ -114,15 +114,30 @@ inline fn flood(seed: u64, across: u64, down: u64, width: Side) -> u64 {
   claim (lowered(result & down, width) & ~result) == 0
   claim (raised(result, width) & down & ~result) == 0
 
+  // It covers nothing else: any set that has the seed, and that the flood can't leave, has all of
+  // it.
+  claim every set: u64 {
+    if (set & seed) == seed and is_closed(set, across, down, width) { (set & result) == result }
+  }
+
   var wet = seed
   loop {
     invariant (wet & seed) == seed
+    invariant every set: u64 {
+      if (set & seed) == seed and is_closed(set, across, down, width) { (set & wet) == wet }
+    }
 
     spread = wet
       | ((wet & across) <<% 1)
       | ((wet >> 1) & across)
       | lowered(wet & down, width)
       | (raised(wet, width) & down)
+    prove every set: u64 {
+      if (set & wet) == wet and is_closed(set, across, down, width) { (set & spread) == spread }
+    } by {
+      stays_inside(set, wet, across, down, width)
+    }
+
     if spread == wet { return wet }
     wet = spread
   }
@@ -166,3 +181,21 @@ inline fn cropped(island: u64, width: Side) -> Patch {
 }
 
 spec fn has(cells: u64, at: Int) -> Bool { 0 <= at < 64 and ((cells >> at) & 1) == 1 }
+
+// No square in the set is joined to one outside it.
+spec fn is_closed(set: u64, across: u64, down: u64, width: Side) -> Bool {
+  (((set & across) <<% 1) & ~set) == 0
+    and ((set >> 1) & across & ~set) == 0
+    and (lowered(set & down, width) & ~set) == 0
+    and (raised(set, width) & down & ~set) == 0
+}
+
+proof fn stays_inside(set: u64, wet: u64, across: u64, down: u64, width: Side) {
+  spec spread = ((wet & across) <<% 1)
+    | ((wet >> 1) & across)
+    | lowered(wet & down, width)
+    | (raised(wet, width) & down)
+  claim if (set & wet) == wet and is_closed(set, across, down, width) {
+    (spread & ~set) == 0
+  } by bits
+}

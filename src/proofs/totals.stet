@@ -215,7 +215,8 @@ pub proof fn one_more(games: [Game], game: Game) {
 // Equal games have the same winner.
 pub proof fn same_winner(a: Game, b: Game) {
   claim if equal(a, b) {
-    at_most(number(0), a) == at_most(number(0), b) and at_most(a, number(0)) == at_most(b, number(0))
+    at_most(number(0), a) == at_most(number(0), b)
+      and at_most(a, number(0)) == at_most(b, number(0))
   }
 
   reflexive(number(0))
@@ -229,4 +230,27 @@ pub proof fn at_least_zero_in_two(a: Game, b: Game) {
   inverse(a)
   reflexive(sum(a, b))
   substitute(sum(a, negative(a)), sum(a, b), number(0), sum(a, b))
+}
+
+// One comparison tells whether a sum's bounds are past a number.
+pub proof fn floor_by_order(a: Game, b: Game, minus: Game, goal: Int) {
+  claim if equal(minus, negative(b)) {
+    at_most(shifted(minus, goal), a) == (goal <= sum(a, b).floor)
+      and at_most(a, shifted(minus, goal)) == (sum(a, b).ceiling <= goal)
+  }
+
+  reflexive(b)
+  reflexive(sum(a, b))
+  inverse(b)
+  commutative(minus, b)
+  sums_of_equals(b, minus, b, negative(b))
+  chain(sum(b, minus), sum(b, negative(b)), number(0))
+  chain(sum(minus, b), sum(b, minus), number(0))
+  shift_equals(sum(minus, b), number(0), goal)
+  shift_beside(minus, goal, b)
+  unfold shifted(number(0), goal)
+  sum_keeps_order(shifted(minus, goal), a, b)
+  sum_keeps_order(a, shifted(minus, goal), b)
+  substitute(sum(shifted(minus, goal), b), sum(a, b), number(goal), sum(a, b))
+  against_number(sum(a, b), goal)
 }
