@@ -1,7 +1,9 @@
 // The Solver, which tries every move on every shape, is the plain version of the Explorer.
-import ./bridge { grid_of, rules_of }
+import random
+import ./bridge { grid_of, rules_of, values_of }
 import ./grid { Grid }
 import ./plain_boards { Setup, corridor_setup, crowded_setup, domineering, random_setup }
+import ./plain_games { Plain }
 import ./solver { Solver }
 
 fn expect_same_as_solver<n>(edit solver: Solver, island: Grid, sizes: Sizes) {
@@ -89,4 +91,49 @@ test "and a symmetric island with more moves than a word has bits" {
   expect 64 < board.placements(rules).size <= 128
   expect Symmetries.of(rules).motions_of(board).size == if board.height == 5 { 7 } else { 3 }
   expect_same_on_each_island<2>(setup)
+}
+
+// Most of the search's answers only steer it, so a wrong bound may change no value that's tested.
+// This asks one Explorer many questions, so that later ones are answered from what it remembers.
+fn expect_true_bounds(setup: Setup, seed: u64, sizes: Sizes) {
+  var solver = Solver.new(rules_of(setup)), rng = random.new(seed)
+  island =
+    (grid_of(setup).islands(solver.rules).max_by(island => island.grid.count()) else return).grid
+  placements = island.placements(solver.rules)
+  if placements.size > 64 { return }
+  var explorer = Explorer.new<1>(island, solver.rules, placements, solver.symmetries, sizes)
+  options = placements.map(
+    move => solver.board_value(island.after(move.tile_in(solver.rules), move.corner))
+  )
+  small = values_of(edit solver.games, Plain.random(seed, 10))
+  for _ in 0..60 {
+    move = rng.below(placements.size)
+    (loose, player) = (small[rng.below(small.size)], Player.all[rng.below(2)])
+    other = if rng.below(3) == 0 {
+      solver.games.negative(options[move])
+    } else {
+      small[rng.below(small.size)]
+    }
+
+    part = solver.games.sum(options[move], loose)
+    floor = solver.games.sum(part, other).floor_for(player)
+
+    // The goal is at the floor, just beside it, or a fraction of a move away.
+    near =
+      floor + rng.below(5) - 2 + (rng.below(3) - 1) * rng.below(2) * (whole_move >> rng.below(4))
+    goal = if other.is_number() { near } else { near & ~1 }
+    child =
+      explorer.child_of(edit solver.games, explorer.graph.after(explorer.graph.all, move), loose)
+    bound = explorer.child_floor(edit solver.games, child, other, player, goal)
+    expect if floor >= goal { goal <= bound <= floor } else { floor <= bound < goal }
+  }
+}
+
+test "every bound that the search returns is true, and settles the question" (seed: u64) {
+  set_time_limit(120s)
+  setup = random_setup(seed, 6, 5, 18)
+  for sizes in [Sizes { in_search: 0, when_needed: 0 }, Sizes { in_search: 3, when_needed: 6 }] {
+    expect_true_bounds(setup, seed, sizes)
+    expect_true_bounds(domineering(setup.board), seed, sizes)
+  }
 }

@@ -30,3 +30,12 @@ test "it gives up on a table that's too large" {
     Conflicts.of<1>(grid_of(setup), rules_of(setup), grid_of(setup).placements(rules_of(setup)))
   expect solve(graph, 10) is none and solve(graph, usual_limit) is not none
 }
+
+test "or whose size is only found out once the states are listed" {
+  setup = Setup { board: "....../......", left: ["xx", "x/x"], right: [] }
+  graph =
+    Conflicts.of<1>(grid_of(setup), rules_of(setup), grid_of(setup).placements(rules_of(setup)))
+  cells = (solve(graph, usual_limit) else panic("the island is small")).solved
+  expect halves.cut(graph).likely_cells < cells
+  expect solve(graph, cells - 1) is none and solve(graph, cells) is not none
+}

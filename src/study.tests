@@ -31,3 +31,29 @@ test "the generated boards reach the ways that they're meant to test" {
   expect share(:in_one_word, seed => corridor_setup(seed, 28, 2)) >= 30
   expect share(:in_halves, seed => corridor_setup(seed, 28, 2)) >= 10
 }
+
+// With one move more or less than each limit, an island changes ways but not its value.
+test "an island at each limit has the value that solving by shapes gives" {
+  set_time_limit(120s)
+  (moves, is_impartial, way) = each(
+    (64, false, Way.in_one_word),
+    (65, false, Way.in_two_words),
+    (128, false, Way.in_two_words),
+    (129, false, Way.in_grid),
+    (64, true, Way.in_halves),
+    (65, true, Way.in_grid),
+  )
+
+  // An L of n squares has n - 1 places for a domino.
+  bend = domineering(".".repeat(moves / 2 + 1) + "/.".repeat(moves - moves / 2))
+  setup = if is_impartial { bend.impartial() } else { bend }
+  expect way_of(setup) == way
+
+  var solver = Solver.new(rules_of(setup))
+  var study = Study.of(edit solver, grid_of(setup))
+  expect study.value == solver.island_value(study.island)
+  for move, placement in copy study.placements {
+    after = study.island.after(placement.tile_in(solver.rules), placement.corner)
+    expect study.option(edit solver, move) == solver.board_value(after)
+  }
+}
