@@ -162,6 +162,13 @@ test "and so does one in Domineering, beside other islands" (seed: u64) {
   expect_same_as_textbook(domineering(parts.join("//")))
 }
 
+// A move in one is judged against the sum of the others, which has to keep the island's twin.
+test "and so do two large islands of the same shape" (seed: u64) {
+  set_time_limit(120s)
+  island = random_setup(seed, 5, 4, 18).board
+  expect_same_as_textbook(domineering("{island}//{island}"))
+}
+
 test "and so does an impartial one" (seed: u64) {
   set_time_limit(120s)
   expect_same_as_textbook(random_setup(seed, 7, 6, 22).impartial())
@@ -245,4 +252,20 @@ test "and those get the textbook's answers too" (seed: u64) {
 test "swapping the tiles negates an empty board that's too large for the textbook" {
   set_time_limit(120s)
   expect_negated_by_swapping(domineering(each(rectangle(5, 5), rectangle(5, 6), rectangle(3, 9))))
+}
+
+test "a move is judged rightly when the other islands take too much effort to add up" {
+  set_time_limit(120s)
+  setup = domineering("..../..../..../....//..#...#..../..#...#....//../..")
+  var solver = Solver.new(rules_of(setup))
+  var studies =
+    grid_of(setup).islands(solver.rules).map(island => Study.of(edit solver, island.grid))
+  var judge = Judge.new(edit solver.games, studies.map(study => study.value), 1_000_000)
+  expected = judge.winning_moves(edit solver, edit studies[0])
+
+  var others: List<Value>? = judge.values[1..].map(value => value)
+  for move, placement in copy studies[0].placements {
+    expect judge.by_others(edit solver.games, edit studies[0], move, edit others) is none
+    expect judge.by_value(edit solver, edit studies[0], move) == expected.has(placement)
+  }
 }

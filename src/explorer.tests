@@ -68,6 +68,19 @@ test "and so do generated ones" (seed: u64) {
   expect_same_on_each_island<2>(crowded_setup(seed, 19, 7))
 }
 
+test "and so does one in which one player alone has more than that" {
+  set_time_limit(120s)
+  setup = Setup {
+    ..crowded_setup(1, 1, 11),
+    board: "...../...../...../.....",
+    right: ["xx/xx", "xxxx"],
+  }
+
+  placements = grid_of(setup).placements(rules_of(setup))
+  expect placements.count(move => move.player == :left) > 90 and placements.size <= 128
+  expect_same_on_each_island<2>(setup)
+}
+
 // Here the floods, the idle links and the cuts all cross from one word to the other.
 test "and a corridor with dominoes in both words" (seed: u64) {
   set_time_limit(120s)

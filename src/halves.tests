@@ -39,3 +39,14 @@ test "states whose hashes collide are still told apart" (seed: u64) {
   number = half.number(0) else panic("there's room")
   expect number != 1 and steps_of(half, number) == words and half.number(0) == number
 }
+
+test "a half gives up once its states can't be numbered" {
+  setup = plain_boards.domineering("../..")
+  (board, rules) = (grid_of(setup), rules_of(setup))
+  var half = Half.new(Conflicts.of<1>(board, rules, board.placements(rules)), only<1>(0))
+  half.states.grow_to(Int(unmoved), half.states[0])
+  half.pending = [1]
+  expect half.number(0) == unmoved - 1
+  half.pending = [2]
+  expect half.number(0) is none
+}

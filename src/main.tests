@@ -1,5 +1,6 @@
 // These tests run the real main on a simulated machine.
 import server/scenarios { CommandResult, run_command }
+import ./plain_boards { Cells, random_setup }
 
 const board = "..#.#\n..#.#\n###..\n"
 
@@ -91,4 +92,42 @@ test "bad input is refused" with scenarios {
 test "any bytes are read as a board or refused" (drawing: List<u8>) {
   board_read = Grid.parse(drawing) catch _ { return }
   expect board_read.count() == drawing.count(symbol => symbol == '.')
+}
+
+table announced(left_wins_first: Bool, right_wins_first: Bool) -> Str {
+  true  | false => "Left wins, whoever moves first."
+  false | true  => "Right wins, whoever moves first."
+  true  | true  => "Whoever moves first wins."
+  false | false => "Whoever moves first loses."
+}
+
+// Returns the moves that are listed for the player.
+fn listed_moves(lines: [Str], title: Str) -> List<Text> {
+  start = lines.find("{title}, moving first, wins by playing") else return []
+  var names = List<Text>()
+  for line in lines[start + 1..] {
+    (_, some(listed)) = line.cut(':') else break
+    for name in listed.split(',') { names.push(name.trim()) }
+  }
+
+  names.sorted()
+}
+
+fn names_of(moves: [Cells]) -> List<Text> {
+  moves
+    .map(cells => cells.map(((row, column)) => "{Char('a' + u8(column))}{row + 1}").join("-"))
+    .sorted()
+}
+
+test "the winner and the moves that it prints match a direct search" (seed: u64) with scenarios {
+  setup = random_setup(seed, 6, 5, 14)
+  (left, right) = (setup.winning_moves(is_left: true), setup.winning_moves(is_left: false))
+  arguments = (setup.left.map(tile => "-l {tile}") + setup.right.map(tile => "-r {tile}")).join(" ")
+  with_tool(() => {
+    output = run_command(arguments, input: setup.board.replace("/", "\n")).stdout
+    lines = output.lines()
+    expect lines.has(announced(not left.is_empty(), not right.is_empty()))
+    expect listed_moves(lines, "Left") == names_of(left)
+      and listed_moves(lines, "Right") == names_of(right)
+  })
 }

@@ -1,6 +1,8 @@
 import ./bridge { grid_of, rules_of }
+import ./moves
 import ./plain_boards { Setup, random_setup }
 import ./solver { Solver }
+import ./tiles { Rules }
 
 fn expect_same_as_solver(board: Str, tiles: [Text]) {
   setup = Setup { board, left: tiles, right: tiles }
@@ -38,4 +40,19 @@ test "or whose size is only found out once the states are listed" {
   cells = (solve(graph, usual_limit) else panic("the island is small")).solved
   expect halves.cut(graph).likely_cells < cells
   expect solve(graph, cells - 1) is none and solve(graph, cells) is not none
+}
+
+test "and on a nimber that's too large for the table" {
+  empty = grid_of(Setup { board: "", left: [], right: [] })
+  half = Half.new(Conflicts.of<1>(empty, Rules.new([], []), []), moves.no_moves<1>())
+  var scratch = Scratch {
+    seen: List.filled(lanes, u32.max_value() >> 1),
+    band: [[0; lanes]],
+    struck: [],
+    misses: [],
+  }
+
+  expect scratch.sweep(half) and scratch.band[0][0] == 31
+  scratch.seen[lanes - 1] = u32.max_value()
+  expect not scratch.sweep(half)
 }

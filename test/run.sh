@@ -68,6 +68,11 @@ expect_text err 'at most 1,000,000 squares'
 expect_exit 1 "$PROGRAM" --empty 1x9000
 expect_text err 'an island is too large to solve'
 
+if [ -w /dev/full ]; then
+  expect_exit 3 sh -c '"$PROGRAM" board > /dev/full'
+  expect_text err 'the output is incomplete'
+fi
+
 expect_exit 2 "$PROGRAM" missing
 expect_text err 'no such file or folder'
 
