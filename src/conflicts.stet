@@ -99,13 +99,6 @@ fn overlaps_of<n>(covered: [List<Int>], area: Size) -> List<Moves<n>> {
   var overlaps = List<Moves<n>>()
   for move, squares in covered {
     invariant overlaps.size == move
-    invariant every earlier in 0..move {
-      every other in 0..64 * n {
-        overlaps[earlier].has(other)
-          == (other < covered.size
-            and any square in covered[earlier] { covered[other].has(square) })
-      }
-    }
 
     var found = no_moves<n>()
     for done, square in squares {

@@ -104,11 +104,7 @@ proof fn in_one_block(below: u64, high: u64, other: u64, dropped: Int) {
     other.trailing_zeros() < dropped <= u64((high >> dropped) << dropped).trailing_zeros()
   }
 
-  prove if below < other <= high { below >> dropped <= other >> dropped <= high >> dropped } by {
-    cases dropped
-  }
+  prove if below < other <= high { below >> dropped <= other >> dropped <= high >> dropped }
 
-  prove if other.trailing_zeros() >= dropped { (other >> dropped) << dropped == other } by bits
-  prove (below >> dropped) << dropped <= below by bits
   prove dropped <= u64((high >> dropped) << dropped).trailing_zeros() by bits
 }

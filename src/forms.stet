@@ -194,7 +194,6 @@ spec fn is_origin(games: [Game], origin: Origin, game: Game) -> Bool {
 pub fn Forms.new() -> Forms {
   claim result.is_sound() and result.games == [theory.number(0)]
 
-  proof zero_is_probed()
   Forms {
     forms: [Form { start: 0, middle: 0, end: 0 }],
     options: [],

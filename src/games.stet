@@ -3,7 +3,7 @@ part proofs/adding, proofs/negating, proofs/reducing
 
 import ./dyadic { Dyadic }
 import ./forms {
-  FormId, Forms, Probes, Value, are_known, game_at, as_game, as_games, is_known, options_of_value,
+  FormId, Forms, Probes, Value, are_known, as_game, as_games, game_at, is_known, options_of_value,
   stands_for,
 }
 import ./memo { Memo }
@@ -85,7 +85,6 @@ pub fn Games.new() -> Games {
   claim result.is_sound()
 
   proof theory.no_shift(theory.number(0))
-  proof theory.reflexive(theory.number(0))
   Games {
     forms: Forms.new(),
     order: Order.new(),
@@ -108,7 +107,6 @@ pub inline fn Games.offer_left(edit self, edit options: Options, option: Value) 
     @has_added(old options, options, :left, option)
   }
 
-  proof offering(@forms.games, options.left, :left, option)
   if @order.has_at_least(@forms, options.left, 0, option) { return }
   @drop_dominated(edit options.left, :left, option)
   options.left.push(option)
@@ -120,7 +118,6 @@ pub inline fn Games.offer_right(edit self, edit options: Options, option: Value)
     @has_added(old options, options, :right, option)
   }
 
-  proof offering(@forms.games, options.right, :right, option)
   if @order.has_at_most(@forms, options.right, 0, option) { return }
   @drop_dominated(edit options.right, :right, option)
   options.right.push(option)
@@ -143,10 +140,8 @@ inline fn Games.drop_dominated(edit self, edit values: List<Value>, player: Play
     }
 
     other = values[at]
-    if if player is :left { @is_at_most(other, option) } else { @is_at_most(option, other) } {
-      continue
-    }
-
+    (lesser, greater) = if player is :left { (other, option) } else { (option, other) }
+    if @is_at_most(lesser, greater) { continue }
     values[kept] = other
     kept += 1
   }
@@ -194,7 +189,7 @@ pub fn Games.reduce(edit self, take options: Options) -> Value {
       )
   }
 
-  spec (is_fair, known, given) = (@knows_all(options), @forms.games, options)
+  spec (is_valid, known, given) = (@knows_all(options), @forms.games, options)
   (floor, ceiling) = forms.bounds(options.left, options.right)
 
   // If there's room for a number between the two players' options, the game is the simplest such.
@@ -213,10 +208,10 @@ pub fn Games.reduce(edit self, take options: Options) -> Value {
   game = Draft { floor, ceiling, probes, options }
   var canonical = @no_options()
   spec whole = game.tree(known)
-  prove if is_fair { game.is_sound(known) }
+  prove if is_valid { game.is_sound(known) }
   proof theory.reflexive(whole)
   for done, option in game.options.left {
-    invariant if is_fair {
+    invariant if is_valid {
       @knows_all(canonical)
         and canonical.right.size == 0
         and stands_in(@games(canonical, :left), :left, whole, whole.left[..done])
@@ -227,7 +222,7 @@ pub fn Games.reduce(edit self, take options: Options) -> Value {
 
   spec best_left = canonical.left
   for done, option in game.options.right {
-    invariant if is_fair {
+    invariant if is_valid {
       @knows_all(canonical)
         and canonical.left == best_left
         and stands_in(@games(canonical, :right), :right, whole, whole.right[..done])
@@ -237,11 +232,11 @@ pub fn Games.reduce(edit self, take options: Options) -> Value {
   }
 
   spec reduced = theory.choice(@games(canonical, :left), @games(canonical, :right))
-  proof if is_fair {
+  proof if is_valid {
     theory.bypassed(whole, @games(canonical, :left), @games(canonical, :right))
   }
 
-  prove if is_fair {
+  prove if is_valid {
     forms.has_options(known, reduced, canonical.left, canonical.right)
   }
 
@@ -261,9 +256,6 @@ pub fn Games.nimber(edit self, size: Size) -> Value {
   }
 
   while @nimbers.size <= size {
-    invariant (old @forms.games).is_prefix_of(@forms.games)
-    invariant if (old self).is_sound() { @is_sound() }
-
     spec known = @forms.games
     proof next_nimber(known, @nimbers)
     var left = copy @nimbers, right = copy @nimbers
@@ -306,14 +298,14 @@ fn Games.sum_of_forms(edit self, a: Value, b: Value) -> Value {
     return known.shifted(shift)
   }
 
-  spec (is_fair, whole) =
+  spec (is_valid, whole) =
     (@knows(a) and @knows(b) and not a.is_number(), theory.sum(@game(a), @game(b)))
   proof options_of_value(@forms, a)
   proof theory.options_of_sum(@game(a), @game(b))
   var options = @no_options()
   for done, player in Player.all {
     invariant (old @forms.games).is_prefix_of(@forms.games)
-    invariant if is_fair {
+    invariant if is_valid {
       @knows_all(options)
         and (if done < 1 {
           options.left.size == 0
@@ -331,7 +323,7 @@ fn Games.sum_of_forms(edit self, a: Value, b: Value) -> Value {
   }
 
   count = @forms.count()
-  proof if is_fair {
+  proof if is_valid {
     theory.same_reach(whole, @games(options, :left), @games(options, :right))
   }
 
@@ -393,13 +385,13 @@ inline fn Games.offer_sums(
       )
   }
 
-  spec is_fair = @knows(moved) and @knows(other) and @knows_all(options)
+  spec is_valid = @knows(moved) and @knows(other) and @knows_all(options)
   spec (own, rival) = (@games(options, player), @games(options, player.opponent()))
   spec (moves, beside) = (@game(moved).options(player), @game(other))
   proof options_of_value(@forms, moved)
   for i in 0..@forms.options_of(moved.form, player).size {
     invariant (old @forms.games).is_prefix_of(@forms.games)
-    invariant if is_fair {
+    invariant if is_valid {
       @knows_all(options)
         and @games(options, player.opponent()) == rival
         and adds_moves(own, @games(options, player), player, moves[..i], beside, poor)
@@ -410,7 +402,7 @@ inline fn Games.offer_sums(
     proof options_of_value(@forms, moved)
     after = @sum(@forms.option(moved, player, i), other)
     proof options_stay(known, @forms.games, options)
-    proof if is_fair {
+    proof if is_valid {
       theory.as_good_as_equal(@game(after), theory.sum(moves[i], beside), player)
     }
 
@@ -427,7 +419,7 @@ inline fn Games.poor_moves(edit self, a: Value, b: Value, player: Player) -> (u6
     @is_sound() and can_skip((old self).game(a), (old self).game(b), player, result.0, result.1)
   }
 
-  spec (is_fair, game_a, game_b) = (@knows(a) and @knows(b), @game(a), @game(b))
+  spec (is_valid, game_a, game_b) = (@knows(a) and @knows(b), @game(a), @game(b))
   proof options_of_value(@forms, a)
   proof options_of_value(@forms, b)
   proof skip_nothing(game_a, game_b, player)
@@ -435,7 +427,7 @@ inline fn Games.poor_moves(edit self, a: Value, b: Value, player: Player) -> (u6
   for i in 0..min(@forms.options_of(a.form, player).size, 64) {
     invariant (old @forms.games).is_prefix_of(@forms.games)
     invariant every later in i..64 { not has_bit(poor_in_a, later) }
-    invariant if is_fair {
+    invariant if is_valid {
       @is_sound() and can_skip(game_a, game_b, player, poor_in_a, poor_in_b)
     }
 
@@ -444,7 +436,7 @@ inline fn Games.poor_moves(edit self, a: Value, b: Value, player: Player) -> (u6
     proof options_of_value(@forms, b)
     for k in 0..min(@forms.options_of(b.form, player).size, 64) {
       invariant known.is_prefix_of(@forms.games) and poor_in_a == first_mask
-      invariant if is_fair {
+      invariant if is_valid {
         @is_sound() and can_skip(game_a, game_b, player, poor_in_a, poor_in_b)
       }
 
@@ -454,7 +446,7 @@ inline fn Games.poor_moves(edit self, a: Value, b: Value, player: Player) -> (u6
 
       in_a = @sum(a_after, b_before)
       in_b = @sum(a_before, b_after)
-      proof if is_fair {
+      proof if is_valid {
         compare_moves(
           game_a,
           i,
@@ -522,24 +514,14 @@ fn Games.negative_form(edit self, value: Value) -> FormId {
   if @negatives.get(value.form) is some(known) and known != forms.number_form { return known }
 
   // The mirror image of a canonical form is canonical already.
-  spec (is_fair, game) = (@knows(value) and value.form != forms.number_form, @game(value))
+  spec (is_valid, game) = (@knows(value) and value.form != forms.number_form, @game(value))
   var left = @negated_options(value, :right)
-  spec (halfway, given_left) = (@forms.games, left)
   var right = @negated_options(value, :left)
-  spec (known, given_right) = (@forms.games, right)
-  proof forms.still_known(halfway, known, left)
-  proof options_of_value(@forms, value)
-  proof if is_fair { mirror_image(known, game, left, right) }
+  spec known = @forms.games
+  proof if is_valid { mirror_image(known, game, left, right) }
   mirrored = @forms.store(edit left, edit right)
   proof grown(known, self)
-  proof if is_fair {
-    theory.chain(
-      @game(mirrored),
-      theory.choice(as_games(known, given_left), as_games(known, given_right)),
-      theory.negative(game),
-    )
-    opposite_forms(@forms.games, value, mirrored)
-  }
+  proof if is_valid { opposite_forms(@forms.games, value, mirrored) }
 
   form = mirrored.form
   @negatives.grow_to(@forms.count(), forms.number_form)
@@ -554,12 +536,11 @@ inline fn Games.negated_options(edit self, value: Value, player: Player) -> List
     @is_sound() and negate(@forms.games, result, (old self).game(value).options(player))
   }
 
-  spec (is_fair, options) = (@knows(value), @game(value).options(player))
+  spec (is_valid, options) = (@knows(value), @game(value).options(player))
   proof options_of_value(@forms, value)
   var negatives = List<Value>()
   for i in 0..@forms.options_of(value.form, player).size {
-    invariant (old @forms.games).is_prefix_of(@forms.games)
-    invariant if is_fair {
+    invariant if is_valid {
       @is_sound() and negate(@forms.games, negatives, options[..i])
     }
 
@@ -627,20 +608,20 @@ fn Games.bypass_left(edit self, game: Draft, option: Value, edit canonical: Opti
     @has_bypassed(game, :left, [@game(option)], old canonical, canonical)
   }
 
-  spec is_fair = @can_bypass(game, :left, option, canonical)
+  spec is_valid = @can_bypass(game, :left, option, canonical)
   proof options_of_value(@forms, option)
   for i in 0..@forms.right(option.form).size {
-    invariant canonical == old canonical and (not is_fair or @is_sound())
+    invariant canonical == old canonical and (not is_valid or @is_sound())
 
     answer = @forms.right_option(option, i)
     if not is_at_most_draft(edit @order, @forms, answer, game) { continue }
     proof options_of_value(@forms, answer)
-    proof if is_fair {
+    proof if is_valid {
       theory.reverses(game.tree(@forms.games), :left, @game(option), i)
     }
 
     for k in 0..@forms.left(answer.form).size {
-      invariant if is_fair {
+      invariant if is_valid {
         @has_bypassed(game, :left, @game(answer).left[..k], old canonical, canonical)
       }
 
@@ -658,20 +639,20 @@ fn Games.bypass_right(edit self, game: Draft, option: Value, edit canonical: Opt
     @has_bypassed(game, :right, [@game(option)], old canonical, canonical)
   }
 
-  spec is_fair = @can_bypass(game, :right, option, canonical)
+  spec is_valid = @can_bypass(game, :right, option, canonical)
   proof options_of_value(@forms, option)
   for i in 0..@forms.left(option.form).size {
-    invariant canonical == old canonical and (not is_fair or @is_sound())
+    invariant canonical == old canonical and (not is_valid or @is_sound())
 
     answer = @forms.left_option(option, i)
     if not is_at_least_draft(edit @order, @forms, answer, game) { continue }
     proof options_of_value(@forms, answer)
-    proof if is_fair {
+    proof if is_valid {
       theory.reverses(game.tree(@forms.games), :right, @game(option), i)
     }
 
     for k in 0..@forms.right(answer.form).size {
-      invariant if is_fair {
+      invariant if is_valid {
         @has_bypassed(game, :right, @game(answer).right[..k], old canonical, canonical)
       }
 

@@ -107,13 +107,7 @@ pub inline fn Order.has_at_least(
       }
   }
 
-  for done, option in options {
-    invariant if (old self).can_compare(forms, value, value) and are_known(forms.games, options) {
-      @is_sound(forms.games) and every at in 0..done {
-        not at_most(as_game(forms.games, value), game_at(forms.games, options[at], shift))
-      }
-    }
-
+  for option in options {
     if @is_at_most(forms, value, option.shifted(shift)) { return true }
   }
 
@@ -134,13 +128,7 @@ pub inline fn Order.has_at_most(
       }
   }
 
-  for done, option in options {
-    invariant if (old self).can_compare(forms, value, value) and are_known(forms.games, options) {
-      @is_sound(forms.games) and every at in 0..done {
-        not at_most(game_at(forms.games, options[at], shift), as_game(forms.games, value))
-      }
-    }
-
+  for option in options {
     if @is_at_most(forms, option.shifted(shift), value) { return true }
   }
 

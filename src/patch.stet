@@ -123,6 +123,8 @@ inline fn flood(seed: u64, across: u64, down: u64, width: Side) -> u64 {
   var wet = seed
   loop {
     invariant (wet & seed) == seed
+
+    // Each step stays inside every closed set that has the seed.
     invariant every set: u64 {
       if (set & seed) == seed and is_closed(set, across, down, width) { (set & wet) == wet }
     }

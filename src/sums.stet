@@ -28,7 +28,7 @@ pub fn add_up(edit games: Games, values: [Value], effort: Int) -> List<Value> {
     add_up_to(games, result, worth(old games.forms.games, values))
   }
 
-  spec is_fair = can_add(games, values)
+  spec is_valid = can_add(games, values)
   var terms = List<Value>(), term = zero, is_full = false
 
   // In this order, numbers come first, games that may cancel are together, and the simple ones are
@@ -40,7 +40,7 @@ pub fn add_up(edit games: Games, values: [Value], effort: Int) -> List<Value> {
   proof no_terms()
   for done, value in ordered {
     invariant (old games.forms.games).is_prefix_of(games.forms.games)
-    invariant if is_fair {
+    invariant if is_valid {
       add_up_to(games, terms + [term], theory.total(summands[..done]))
     }
 
@@ -52,7 +52,7 @@ pub fn add_up(edit games: Games, values: [Value], effort: Int) -> List<Value> {
     before = games.order.comparisons
     spec (known, partial) = (games.forms.games, term)
     term = games.sum(term, value)
-    proof if is_fair {
+    proof if is_valid {
       added_to_last(known, games.forms.games, terms, partial, term, summands, done)
     }
 
@@ -152,7 +152,7 @@ pub fn Search.is_at_least_zero(edit self, edit games: Games, terms: [Value]) -> 
       and result == at_most(theory.number(0), worth(old games.forms.games, terms))
   }
 
-  spec (is_fair, known) = (@can_judge(games, terms), games.forms.games)
+  spec known = games.forms.games
   var floor = 0, ceiling = 0, widest = 0
   for done, term in terms {
     invariant floor == terms[..done].sum(other => other.floor)
@@ -212,12 +212,11 @@ pub fn Search.is_at_most_zero(edit self, edit games: Games, terms: [Value]) -> B
       and result == at_most(worth(old games.forms.games, terms), theory.number(0))
   }
 
-  spec (is_fair, known) = (@can_judge(games, terms), games.forms.games)
+  spec (is_valid, known) = (@can_judge(games, terms), games.forms.games)
   var negatives = List<Value>()
   negatives.reserve(terms.size)
   for done, term in terms {
-    invariant (old games.forms.games).is_prefix_of(games.forms.games)
-    invariant if is_fair {
+    invariant if is_valid {
       games.is_sound() and negate(games.forms.games, negatives, as_games(known, terms)[..done])
     }
 
@@ -225,7 +224,7 @@ pub fn Search.is_at_most_zero(edit self, edit games: Games, terms: [Value]) -> B
   }
 
   proof stays_sound(self, known, games.forms.games)
-  proof if is_fair {
+  proof if is_valid {
     negated_total(games.forms.games, negatives, as_games(known, terms))
   }
 
@@ -241,13 +240,13 @@ fn Search.has_win_for_right(edit self, edit games: Games, parts: [Value]) -> Boo
         == theory.wins_in(as_games(old games.forms.games, parts), parts.size, theory.number(0))
   }
 
-  spec (is_fair, known) = (@can_judge(games, parts), games.forms.games)
+  spec (is_valid, known) = (@can_judge(games, parts), games.forms.games)
   spec board = as_games(known, parts)
   var after = copy parts
   for at, part in parts {
     invariant (old games.forms.games).is_prefix_of(games.forms.games)
     invariant after == parts
-    invariant if is_fair {
+    invariant if is_valid {
       games.is_sound()
         and @is_sound(games.forms.games)
         and not theory.wins_in(board, at, theory.number(0))
@@ -256,8 +255,7 @@ fn Search.has_win_for_right(edit self, edit games: Games, parts: [Value]) -> Boo
     proof options_of_value(games.forms, part)
     for i in 0..games.forms.right(part.form).size {
       invariant (old games.forms.games).is_prefix_of(games.forms.games)
-      invariant after == parts.with_item_at(at, after[at])
-      invariant if is_fair {
+      invariant if is_valid {
         games.is_sound() and @is_sound(games.forms.games) and every k in 0..i {
           not at_most(
             theory.sum(theory.total(board.with_item_at(at, board[at].right[k])), theory.number(0)),
@@ -268,7 +266,7 @@ fn Search.has_win_for_right(edit self, edit games: Games, parts: [Value]) -> Boo
 
       proof options_of_value(games.forms, part)
       after[at] = games.forms.right_option(part, i)
-      prove if is_fair {
+      prove if is_valid {
         are_known(games.forms.games, after)
           and as_games(games.forms.games, after) == board.with_item_at(at, board[at].right[i])
       }
@@ -294,13 +292,13 @@ fn simplified(edit games: Games, terms: [Value]) -> List<Value> {
   claim result.size == 1
     or (result.size > 1 and every part in result { part.form != forms.number_form })
 
-  spec (is_fair, summands) = (can_add(games, terms), as_games(games.forms.games, terms))
+  spec (is_valid, summands) = (can_add(games, terms), as_games(games.forms.games, terms))
   proof no_terms()
   var parts = List<Value>(), shift = 0
   for done, term in terms {
     invariant (old games.forms.games).is_prefix_of(games.forms.games)
     invariant every part in parts { part.form != forms.number_form }
-    invariant if is_fair {
+    invariant if is_valid {
       can_add(games, parts) and is_left_over(games.forms.games, parts, shift, summands[..done])
     }
 
@@ -334,7 +332,7 @@ fn simplified(edit games: Games, terms: [Value]) -> List<Value> {
   proof theory.plus_zero(theory.number(0))
   spec bare = parts
   if parts.is_empty() { parts.push(zero) }
-  prove if is_fair {
+  prove if is_valid {
     worth(games.forms.games, parts) == worth(games.forms.games, bare)
   } by {
     few_parts(games.forms.games, parts)

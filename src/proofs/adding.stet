@@ -22,12 +22,9 @@ proof fn plus_number(stored: Forms, a: Value, b: Value) {
     equal(game_at(games, a, b.ceiling), both)
   }
 
-  number_game(stored, a)
-  number_game(stored, b)
   theory.sum_with_number(as_game(stored.games, b), a.ceiling)
   theory.sum_with_number(as_game(stored.games, a), b.ceiling)
   forms.shift_value(stored.games, b, a.ceiling)
-  forms.shift_value(stored.games, a, b.ceiling)
   theory.reflexive(theory.sum(as_game(stored.games, a), as_game(stored.games, b)))
 }
 
@@ -52,7 +49,6 @@ proof fn shifted_sum(games: [Game], a: Value, b: Value, total: Value, shift: Int
     theory.shift_equals(lowered, theory.sum(first, second), both)
     theory.commutative(first, second)
     theory.chain(lowered, theory.sum(first, second), theory.sum(second, first))
-    theory.chain(lowered, theory.sum(second, first), theory.sum(first, second))
   }
 }
 
@@ -65,9 +61,6 @@ proof fn options_stay(games: [Game], more: [Game], options: Options) {
       and are_known(more, options.right)
       and as_games(more, options.right) == as_games(games, options.right)
   }
-
-  forms.still_known(games, more, options.left)
-  forms.still_known(games, more, options.right)
 }
 
 spec fn reach_alike(first: [Game], player: Player, second: [Game]) -> Bool {
@@ -109,7 +102,6 @@ spec fn can_skip(a: Game, b: Game, player: Player, poor_in_a: u64, poor_in_b: u6
 proof fn skip_nothing(a: Game, b: Game, player: Player) {
   claim can_skip(a, b, player, 0, 0)
 
-  zero_has_no_bits()
   theory.options_of_sum(a, b)
   prove every move in b.options(player) {
     every goal: Game {
@@ -158,7 +150,6 @@ proof fn dominates(better: Game, worse: Game, player: Player) {
     }
   } by {
     theory.transitive(goal, worse, better)
-    theory.transitive(better, worse, goal)
   }
 }
 
@@ -204,11 +195,4 @@ proof fn compare_moves(
   theory.compare_gains(a_move, a, a_after, a_before, b_move, b, b_after, b_before)
   theory.substitute(in_a, in_b, theory.sum(a_after, b_before), theory.sum(a_before, b_after))
   theory.commutative(a, b_move)
-  theory.reflexive(theory.sum(a_move, b))
-  theory.substitute(
-    theory.sum(a_move, b),
-    theory.sum(a, b_move),
-    theory.sum(a_move, b),
-    theory.sum(b_move, a),
-  )
 }

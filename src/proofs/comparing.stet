@@ -50,13 +50,9 @@ proof fn by_options(forms: Forms, a: Value, b: Value) {
 
   options_of_value(forms, a)
   options_of_value(forms, b)
-  theory.out_of_reach(as_game(forms.games, a), as_game(forms.games, b))
 }
 
 // The cache stays true when more forms are stored.
 pub proof fn stays_sound(cache: Order, games: [Game], more: [Game]) {
   claim if cache.is_sound(games) and games.is_prefix_of(more) { cache.is_sound(more) }
-
-  unfold cache.is_sound(games)
-  unfold cache.is_sound(more)
 }

@@ -14,8 +14,6 @@ pub proof fn options_of_value(forms: Forms, value: Value) {
   }
 
   if forms.is_sound() and is_known(forms.games, value) {
-    unfold forms.is_sound()
-    unfold theory.shifted(forms.games[value.form], value.ceiling)
     prove every option in forms.stored(value.form, :left) {
       theory.shifted(as_game(forms.games, option), value.ceiling)
         == game_at(forms.games, option, value.ceiling)
@@ -26,8 +24,6 @@ pub proof fn options_of_value(forms: Forms, value: Value) {
     prove every option in forms.stored(value.form, :right) {
       theory.shifted(as_game(forms.games, option), value.ceiling)
         == game_at(forms.games, option, value.ceiling)
-    } by {
-      shift_value(forms.games, option, value.ceiling)
     }
   }
 }
@@ -36,19 +32,6 @@ pub proof fn shift_value(games: [Game], value: Value, shift: Int) {
   claim theory.shifted(as_game(games, value), shift) == game_at(games, value, shift)
 
   theory.shifts_add(games.get(value.form) else theory.number(0), value.ceiling, shift)
-}
-
-proof fn zero_is_probed() {
-  claim every k in 0..2 {
-    theory.sum(theory.number(0), switch(stakes[k])) == switch(stakes[k])
-  } by {
-    theory.sum_with_number(switch(stakes[k]), 0)
-    theory.no_shift(switch(stakes[k]))
-  }
-
-  claim every k in 0..2 {
-    switch(stakes[k]).floor == -stakes[k] - 1 and switch(stakes[k]).ceiling == stakes[k] + 1
-  }
 }
 
 proof fn probes_keep_order(a: Game, b: Game, shift: Int) {
@@ -84,7 +67,6 @@ proof fn origin_of(forms: Forms, value: Value, first: Value) {
   }
 
   if forms.is_sound() and is_known(forms.games, value) {
-    unfold forms.is_sound()
     (games, terms) = (forms.games, forms.origins[value.form])
     (a, b) = (as_game(games, terms.first), as_game(games, terms.second))
     shift_value(games, terms.first, value.ceiling)
@@ -122,7 +104,6 @@ proof fn shared_term(
   if common.form == twin.form and is_sum(games, a, common, rest) and is_sum(games, b, twin, other) {
     shift = twin.ceiling - common.ceiling
     shift_value(games, common, shift)
-    shift_value(games, other, shift)
     theory.shift_beside(as_game(games, common), shift, as_game(games, other))
     theory.cancel(
       as_game(games, a),
@@ -144,7 +125,6 @@ proof fn origin_is_shifted(games: [Game], total: Value, first: Value, second: Va
 
   if is_sum(games, total, first, second) {
     shift_value(games, total, -total.ceiling)
-    shift_value(games, first, -total.ceiling)
     theory.no_shift(games[total.form])
     theory.shift_beside(as_game(games, first), -total.ceiling, as_game(games, second))
     theory.shift_equals(
@@ -161,8 +141,6 @@ pub proof fn sound_is_probed(forms: Forms) {
       and forms.probes.size == forms.games.size
       and forms.forms.size == forms.games.size
   }
-
-  unfold forms.is_sound()
 }
 
 spec fn highest_of(probes: [Probes], left: [Value], k: Int, start: Int) -> Int {
@@ -235,7 +213,6 @@ proof fn probe_by_options(
   both = theory.sum(game, probe)
   theory.options_of_sum(game, probe)
   prove probe.left == [theory.number(stakes[k])] and probe.right == [theory.number(-stakes[k])]
-  prove both.left[left.size].floor == game.floor + stakes[k]
   prove both.right[right.size].ceiling == game.ceiling - stakes[k]
   prove every i, option in left { both.left[i].floor == floor_in(table, option, k) } by {
     theory.shift_beside(games[option.form], option.ceiling, probe)
@@ -273,15 +250,6 @@ proof fn moved_reach(games: [Game], from: [Value], to: [Value], shift: Int, opti
   moved = options.map(option => theory.shifted(option, shift))
   prove every i, value in from { moved[i] == game_at(games, value, shift) } by {
     shift_value(games, value, shift)
-  }
-
-  prove every i, value in to { as_games(games, to)[i] == as_game(games, value) }
-  prove every game in moved {
-    any other in as_games(games, to) { other == game }
-  }
-
-  prove every game in as_games(games, to) {
-    any other in moved { other == game }
   }
 }
 
@@ -343,11 +311,6 @@ pub proof fn bounds_of_options(
     (left.size == 0 or theory.ceiling_of(as_games(games, left)) == ceiling)
       and (right.size == 0 or theory.floor_of(as_games(games, right)) == floor)
   }
-
-  if are_known(games, left) and are_known(games, right) {
-    prove every i, value in left { as_games(games, left)[i].floor == value.floor }
-    prove every i, value in right { as_games(games, right)[i].ceiling == value.ceiling }
-  }
 }
 
 proof fn found_form(forms: Forms, form: FormId, left: [Value], right: [Value]) {
@@ -364,7 +327,6 @@ proof fn found_form(forms: Forms, form: FormId, left: [Value], right: [Value]) {
       and left.size > 0
       and forms.stored(form, :left) == left
       and forms.stored(form, :right) == right {
-    unfold forms.is_sound()
     prove forms.games[form].left == as_games(forms.games, left)
     prove forms.games[form].right == as_games(forms.games, right)
   }
@@ -391,10 +353,6 @@ proof fn new_form(before: Forms, after: Forms, left: [Value], right: [Value], ga
   if before.is_sound() and has_options(before.games, game, left, right) {
     unfold before.is_sound()
     unfold after.is_sound()
-    prove every form in 0..before.games.size {
-      after.stored(form, :left) == before.stored(form, :left)
-        and after.stored(form, :right) == before.stored(form, :right)
-    }
 
     prove after.stored(before.games.size, :left) == left
       and after.stored(before.games.size, :right) == right

@@ -25,11 +25,6 @@ proof fn negative_number(stored: Forms) {
   claim if stored.is_sound() {
     are_opposite(stored.games, forms.number_form, forms.number_form)
   }
-
-  unfold stored.is_sound()
-  unfold theory.negative(theory.number(0))
-  theory.no_shift(theory.number(0))
-  theory.reflexive(theory.number(0))
 }
 
 proof fn negative_value(games: [Game], value: Value, form: FormId) {
@@ -55,7 +50,6 @@ proof fn mirror_image(games: [Game], game: Game, left: [Value], right: [Value]) 
   claim forms.has_options(games, made, left, right) and equal(made, theory.negative(game))
   claim made.floor == -game.ceiling and made.ceiling == -game.floor
 
-  unfold theory.negative(game)
   theory.equal_options(theory.negative(game), as_games(games, left), as_games(games, right))
 }
 
@@ -71,10 +65,8 @@ proof fn opposite_forms(games: [Game], value: Value, mirrored: Value) {
   theory.shifts_add(other, -game.floor, -value.ceiling)
   theory.shift_equals(theory.shifted(other, -game.floor), theory.negative(game), -value.ceiling)
   theory.negation_reverses_order(theory.shifted(other, -game.floor), theory.negative(game))
-  theory.negation_reverses_order(theory.negative(game), theory.shifted(other, -game.floor))
   theory.negation_undoes_itself(other, -game.floor)
   theory.shift_equals(game, theory.shifted(theory.negative(other), game.floor), -game.floor)
-  theory.shifts_add(theory.negative(other), game.floor, -game.floor)
   theory.no_shift(theory.negative(other))
 }
 
@@ -92,7 +84,6 @@ proof fn next_nimber(games: [Game], values: [Value]) {
 
   if are_nimbers(games, values) {
     next = theory.nimbers(values.size + 1)[values.size]
-    prove next.left == theory.nimbers(values.size) and next.right == next.left
     theory.equal_options(next, as_games(games, values), as_games(games, values))
   }
 }
@@ -106,7 +97,6 @@ proof fn one_more_nimber(games: [Game], more: [Game], values: [Value], next: Val
   }
 
   next_nimber(games, values)
-  theory.earlier_nimbers(values.size, values.size + 1)
   theory.chain(
     as_game(more, next),
     theory.choice(as_games(games, values), as_games(games, values)),

@@ -19,8 +19,6 @@ pub proof fn bounds_decide(a: Game, b: Game) {
   } by {
     bounds_decide(option, a)
   }
-
-  unfold at_most(a, b)
 }
 
 pub proof fn reflexive(game: Game) {
@@ -29,17 +27,9 @@ pub proof fn reflexive(game: Game) {
   claim every option in game.left { not at_most(game, option) }
   claim every option in game.right { not at_most(option, game) }
 
-  prove every option in game.left { not at_most(game, option) } by {
-    reflexive(option)
-    unfold at_most(game, option)
-  }
+  prove every option in game.left { not at_most(game, option) } by { reflexive(option) }
 
-  prove every option in game.right { not at_most(option, game) } by {
-    reflexive(option)
-    unfold at_most(option, game)
-  }
-
-  unfold at_most(game, game)
+  prove every option in game.right { not at_most(option, game) } by { reflexive(option) }
 }
 
 pub proof fn transitive(a: Game, b: Game, c: Game) {
@@ -49,17 +39,9 @@ pub proof fn transitive(a: Game, b: Game, c: Game) {
   if at_most(a, b) and at_most(b, c) {
     bounds_decide(a, b)
     bounds_decide(b, c)
-    prove every option in a.left { not at_most(c, option) } by {
-      transitive(b, c, option)
-      unfold at_most(a, b)
-    }
+    prove every option in a.left { not at_most(c, option) } by { transitive(b, c, option) }
 
-    prove every option in c.right { not at_most(option, a) } by {
-      transitive(option, a, b)
-      unfold at_most(b, c)
-    }
-
-    unfold at_most(a, c)
+    prove every option in c.right { not at_most(option, a) } by { transitive(option, a, b) }
   }
 }
 
@@ -70,19 +52,17 @@ pub proof fn substitute(a: Game, b: Game, same_a: Game, same_b: Game) {
   }
 
   transitive(same_a, a, b)
-  transitive(same_a, b, same_b)
   transitive(a, same_a, same_b)
-  transitive(a, same_b, b)
   transitive(same_b, b, a)
-  transitive(same_b, a, same_a)
   transitive(b, same_b, same_a)
-  transitive(b, same_a, a)
 }
 
 pub proof fn chain(a: Game, b: Game, c: Game) {
   claim if equal(a, b) and equal(b, c) { equal(a, c) }
 
   transitive(a, b, c)
+
+  // Equality is the order in both directions.
   transitive(c, b, a)
 }
 
@@ -102,9 +82,7 @@ pub proof fn shifts_add(game: Game, first: Int, second: Int) {
     shifts_add(option, first, second)
   }
 
-  unfold shifted(game, first)
   unfold shifted(game, first + second)
-  unfold shifted(shifted(game, first), second)
 }
 
 pub proof fn no_shift(game: Game) {
@@ -113,8 +91,6 @@ pub proof fn no_shift(game: Game) {
 
   prove every option in game.left { shifted(option, 0) == option } by { no_shift(option) }
   prove every option in game.right { shifted(option, 0) == option } by { no_shift(option) }
-
-  unfold shifted(game, 0)
 }
 
 pub proof fn shift_keeps_order(a: Game, b: Game, shift: Int) {
@@ -132,11 +108,6 @@ pub proof fn shift_keeps_order(a: Game, b: Game, shift: Int) {
   } by {
     shift_keeps_order(option, a, shift)
   }
-
-  unfold shifted(a, shift)
-  unfold shifted(b, shift)
-  unfold at_most(a, b)
-  unfold at_most(shifted(a, shift), shifted(b, shift))
 }
 
 pub proof fn negation_reverses_order(a: Game, b: Game) {
@@ -152,11 +123,6 @@ pub proof fn negation_reverses_order(a: Game, b: Game) {
   } by {
     negation_reverses_order(option, a)
   }
-
-  unfold negative(a)
-  unfold negative(b)
-  unfold at_most(a, b)
-  unfold at_most(negative(b), negative(a))
 }
 
 pub proof fn negation_undoes_itself(game: Game, shift: Int) {
@@ -179,19 +145,13 @@ pub proof fn negation_undoes_itself(game: Game, shift: Int) {
   }
 
   unfold negative(game)
-  unfold negative(negative(game))
-  unfold shifted(game, shift)
   unfold negative(shifted(game, shift))
-  unfold shifted(negative(game), -shift)
 }
 
 // A number tells where a game's bounds are.
 pub proof fn against_number(game: Game, half_units: Int) {
   claim at_most(number(half_units), game) == (half_units <= game.floor)
   claim at_most(game, number(half_units)) == (game.ceiling <= half_units)
-
-  bounds_decide(number(half_units), game)
-  bounds_decide(game, number(half_units))
 }
 
 // A game depends only on what its options reach.
@@ -220,8 +180,6 @@ pub proof fn same_reach(game: Game, left: [Game], right: [Game]) {
     and ceiling_of(left) == game.ceiling
     and floor_of(right) == game.floor
   other = choice(left, right)
-  out_of_reach(game, other)
-  out_of_reach(other, game)
   reflexive(game)
   reflexive(other)
 }
@@ -244,15 +202,12 @@ pub proof fn reaches_number(options: [Game], half_units: Int) {
 pub proof fn out_of_reach(a: Game, b: Game) {
   claim a.is_number() and b.is_number()
     or at_most(a, b) == (not reaches(a.left, :left, b) and not reaches(b.right, :right, a))
-
-  unfold at_most(a, b)
 }
 
 pub proof fn shift_equals(a: Game, b: Game, shift: Int) {
   claim equal(shifted(a, shift), shifted(b, shift)) == equal(a, b)
 
   shift_keeps_order(a, b, shift)
-  shift_keeps_order(b, a, shift)
 }
 
 pub proof fn shift_up(game: Game, low: Int, high: Int) {
@@ -261,7 +216,6 @@ pub proof fn shift_up(game: Game, low: Int, high: Int) {
   sum_with_number(game, low)
   sum_with_number(game, high)
   sum_keeps_order(number(low), number(high), game)
-  against_number(number(high), low)
 }
 
 // Each game in one list equals the one in the same place in the other.
@@ -278,13 +232,8 @@ pub proof fn equal_options(game: Game, left: [Game], right: [Game]) {
     reaches(left, :left, goal) == reaches(game.left, :left, goal)
       and reaches(right, :right, goal) == reaches(game.right, :right, goal)
   } by {
-    reflexive(goal)
     prove every i, option in left { at_most(goal, option) == at_most(goal, game.left[i]) } by {
       substitute(goal, option, goal, game.left[i])
-    }
-
-    prove every i, option in right { at_most(option, goal) == at_most(game.right[i], goal) } by {
-      substitute(goal, option, goal, game.right[i])
     }
   }
 
@@ -303,7 +252,6 @@ pub proof fn as_good_as_equal(a: Game, b: Game, player: Player) {
   claim every goal: Game {
     if equal(a, b) { is_as_good(a, player, goal) == is_as_good(b, player, goal) }
   } by {
-    reflexive(goal)
     substitute(a, goal, b, goal)
   }
 }

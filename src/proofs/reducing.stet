@@ -10,8 +10,6 @@ proof fn grown(before: [Game], after: Games) {
       and (are_nimbers(games, after.nimbers) or not are_nimbers(before, after.nimbers))
       and (are_sums(games, after.sums) or not are_sums(before, after.sums))
   }
-
-  stays_sound(after.order, before, after.forms.games)
 }
 
 spec fn undominated(games: [Game], values: [Value], player: Player, option: Value) -> [Value] {
@@ -22,24 +20,6 @@ proof fn reach_of(games: [Game], values: [Value], player: Player) {
   claim every goal: Game {
     reaches(as_games(games, values), player, goal)
       == any value in values { is_as_good(as_game(games, value), player, goal) }
-  }
-
-  prove every i, value in values { as_games(games, values)[i] == as_game(games, value) }
-}
-
-// An option that's dominated adds nothing.
-proof fn offering(games: [Game], values: [Value], player: Player, option: Value) {
-  claim every value in values {
-    every goal: Game {
-      if is_as_good(as_game(games, value), player, as_game(games, option))
-          and is_as_good(as_game(games, option), player, goal) {
-        reaches(as_games(games, values), player, goal)
-      }
-    }
-  } by {
-    reach_of(games, values, player)
-    theory.transitive(goal, as_game(games, option), as_game(games, value))
-    theory.transitive(as_game(games, value), as_game(games, option), goal)
   }
 }
 
@@ -52,7 +32,6 @@ proof fn offered(games: [Game], before: [Value], after: [Value], player: Player,
     }
   } by {
     reach_of(games, before, player)
-    reach_of(games, after, player)
     prove every value in before {
       if is_as_good(as_game(games, option), player, as_game(games, value))
           and is_as_good(as_game(games, value), player, goal) {
@@ -60,7 +39,6 @@ proof fn offered(games: [Game], before: [Value], after: [Value], player: Player,
       }
     } by {
       theory.transitive(goal, as_game(games, value), as_game(games, option))
-      theory.transitive(as_game(games, option), as_game(games, value), goal)
     }
   }
 }
@@ -70,9 +48,6 @@ pub proof fn number_game(stored: Forms, value: Value) {
     as_game(stored.games, value) == theory.number(value.ceiling)
       and is_known(stored.games, value) == (value.floor == value.ceiling)
   }
-
-  unfold stored.is_sound()
-  unfold theory.shifted(theory.number(0), value.ceiling)
 }
 
 proof fn settled(stored: Forms, options: Options, floor: Int, ceiling: Int, x: Dyadic) {
@@ -125,9 +100,6 @@ proof fn unsettled(stored: Forms, options: Options, floor: Int, ceiling: Int) {
       and game.floor == floor
       and game.ceiling == ceiling
   }
-
-  forms.sound_is_probed(stored)
-  forms.bounds_of_options(stored.games, options.left, options.right, floor, ceiling)
 }
 
 // What a comparison of a value with a draft goes by.
@@ -145,8 +117,6 @@ proof fn weighing(stored: Forms, value: Value, draft: Draft) {
 
   (first, second) = (as_game(stored.games, value), draft.tree(stored.games))
   options_of_value(stored, value)
-  theory.out_of_reach(first, second)
-  theory.out_of_reach(second, first)
   if is_known(stored.games, value) {
     theory.shift_keeps_order(first, second, -value.ceiling)
     forms.shift_value(stored.games, value, -value.ceiling)

@@ -49,7 +49,6 @@ pub proof fn reverses(game: Game, player: Player, option: Game, index: Int) {
   }
 
   answer = if player is :left { option.right[index] } else { option.left[index] }
-  beats_options(answer, game)
   bounds_decide(answer, game)
   bounds_decide(game, answer)
   prove every goal: Game {
@@ -59,19 +58,10 @@ pub proof fn reverses(game: Game, player: Player, option: Game, index: Int) {
   } by {
     beats_options(option, goal)
     out_of_reach(answer, goal)
-    out_of_reach(goal, answer)
-    bounds_decide(answer, goal)
-    bounds_decide(goal, answer)
     prove every reply in goal.right {
       if at_most(reply, answer) and at_most(answer, game) { at_most(reply, game) }
     } by {
       transitive(reply, answer, game)
-    }
-
-    prove every reply in goal.left {
-      if at_most(answer, reply) and at_most(game, answer) { at_most(game, reply) }
-    } by {
-      transitive(game, answer, reply)
     }
   }
 }
@@ -94,8 +84,5 @@ pub proof fn bypassed(game: Game, left: [Game], right: [Game]) {
     and ceiling_of(left) == game.ceiling
     and floor_of(right) == game.floor
   other = choice(left, right)
-  prove resists(other, :left, game) and resists(other, :right, game)
   reflexive(other)
-  out_of_reach(game, other)
-  out_of_reach(other, game)
 }

@@ -15,8 +15,6 @@ pub proof fn options_of_sum(a: Game, b: Game) {
   claim every i, option in sum(a, b).right {
     option == if i < a.right.size { sum(a.right[i], b) } else { sum(a, b.right[i - a.right.size]) }
   }
-
-  unfold sum(a, b)
 }
 
 // A game is never at most an option of Left's, or anything that's at most one. Likewise for Right.
@@ -28,9 +26,6 @@ pub proof fn beats_options(game: Game, other: Game) {
   claim if at_most(other, game) {
     every option in game.right { not at_most(option, other) }
   }
-
-  unfold at_most(game, other)
-  unfold at_most(other, game)
 }
 
 pub proof fn commutative(a: Game, b: Game) {
@@ -43,32 +38,24 @@ pub proof fn commutative(a: Game, b: Game) {
     not at_most(sum(b, a), sum(option, b)) and not at_most(sum(a, b), sum(b, option))
   } by {
     commutative(option, b)
-    beats_options(sum(b, a), sum(option, b))
-    beats_options(sum(a, b), sum(b, option))
   }
 
   prove every option in b.left {
     not at_most(sum(b, a), sum(a, option)) and not at_most(sum(a, b), sum(option, a))
   } by {
     commutative(a, option)
-    beats_options(sum(b, a), sum(a, option))
-    beats_options(sum(a, b), sum(option, a))
   }
 
   prove every option in a.right {
     not at_most(sum(option, b), sum(b, a)) and not at_most(sum(b, option), sum(a, b))
   } by {
     commutative(option, b)
-    beats_options(sum(b, a), sum(option, b))
-    beats_options(sum(a, b), sum(b, option))
   }
 
   prove every option in b.right {
     not at_most(sum(a, option), sum(b, a)) and not at_most(sum(option, a), sum(a, b))
   } by {
     commutative(a, option)
-    beats_options(sum(b, a), sum(a, option))
-    beats_options(sum(a, b), sum(option, a))
   }
 
   unfold at_most(sum(a, b), sum(b, a))
@@ -129,19 +116,17 @@ pub proof fn sum_keeps_order(a: Game, b: Game, c: Game) {
   if at_most(a, b) {
     prove every option in c.left { not at_most(sum(b, c), sum(a, option)) } by {
       sum_keeps_order(a, b, option)
+
+      // Left has the same move beside `b`, and it's at least as good.
       transitive(sum(b, c), sum(a, option), sum(b, option))
-      reflexive(sum(b, c))
     }
 
     prove every option in c.right { not at_most(sum(b, option), sum(a, c)) } by {
       sum_keeps_order(a, b, option)
-      transitive(sum(a, option), sum(b, option), sum(a, c))
-      reflexive(sum(a, c))
     }
   }
 
   bounds_decide(sum(a, c), sum(b, c))
-  unfold at_most(a, b)
   unfold at_most(sum(a, c), sum(b, c))
 }
 
@@ -165,8 +150,6 @@ pub proof fn sum_with_number(game: Game, shift: Int) {
   }
 
   options_of_sum(game, number(shift))
-  options_of_sum(number(shift), game)
-  unfold shifted(game, shift)
 }
 
 pub proof fn shifts_leave_sums(a: Game, b: Game, first: Int, second: Int) {
@@ -185,18 +168,14 @@ pub proof fn shifts_leave_sums(a: Game, b: Game, first: Int, second: Int) {
 pub proof fn sums_of_equals(a: Game, b: Game, same_a: Game, same_b: Game) {
   claim if equal(a, same_a) and equal(b, same_b) { equal(sum(a, b), sum(same_a, same_b)) }
 
-  sum_keeps_order(a, same_a, b)
   sum_keeps_order(same_a, a, b)
   order_beside(b, same_b, same_a)
-  order_beside(same_b, b, same_a)
-  chain(sum(a, b), sum(same_a, b), sum(same_a, same_b))
 }
 
 proof fn order_beside(a: Game, b: Game, c: Game) {
   claim at_most(sum(c, a), sum(c, b)) == at_most(a, b)
 
   commutative(c, a)
-  commutative(c, b)
   substitute(sum(c, a), sum(c, b), sum(a, c), sum(b, c))
   sum_keeps_order(a, b, c)
 }
@@ -211,26 +190,18 @@ pub proof fn cancel(a: Game, b: Game, common: Game, c: Game, d: Game) {
         and at_most(sum(b, y), sum(a, x)) == at_most(sum(d, y), sum(c, x))
     }
   } by {
-    reflexive(x)
-    reflexive(y)
-    sums_of_equals(a, x, sum(common, c), x)
-    sums_of_equals(b, y, sum(common, d), y)
     associative(common, c, x)
     associative(common, d, y)
     substitute(sum(a, x), sum(b, y), sum(common, sum(c, x)), sum(common, sum(d, y)))
     order_beside(sum(c, x), sum(d, y), common)
     order_beside(sum(d, y), sum(c, x), common)
   }
-
-  unfold same_trade(a, b, c, d)
 }
 
 pub proof fn trade_keeps_order(a: Game, b: Game, c: Game, d: Game) {
   claim if same_trade(a, b, c, d) { at_most(a, b) == at_most(c, d) }
 
-  unfold same_trade(a, b, c, d)
   sum_keeps_order(a, b, number(0))
-  sum_keeps_order(c, d, number(0))
 }
 
 // Two moves in a sum compare as their gains do.
@@ -248,12 +219,8 @@ pub proof fn compare_gains(
   claim at_most(sum(a_after, b), sum(a, b_after)) == at_most(sum(p, s), sum(q, r))
   claim at_most(sum(a, b_after), sum(a_after, b)) == at_most(sum(q, r), sum(p, s))
 
-  unfold same_trade(a_after, a, p, q)
-  unfold same_trade(b_after, b, r, s)
   commutative(p, b)
   commutative(q, b_after)
-  commutative(p, s)
-  commutative(q, r)
   substitute(sum(p, b), sum(q, b_after), sum(b, p), sum(b_after, q))
   substitute(sum(p, s), sum(q, r), sum(s, p), sum(r, q))
 }
@@ -263,7 +230,6 @@ pub proof fn shift_beside(a: Game, shift: Int, b: Game) {
   claim sum(a, shifted(b, shift)) == shifted(sum(a, b), shift)
 
   no_shift(a)
-  no_shift(b)
   shifts_leave_sums(a, b, shift, 0)
   shifts_leave_sums(a, b, 0, shift)
 }

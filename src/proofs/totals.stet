@@ -61,8 +61,6 @@ pub proof fn inverse(game: Game) {
     options_of_sum(option, negative(game))
     options_of_sum(game, negative(option))
     prove sum(option, negative(game)).right[option.right.size + i] == sum(option, negative(option))
-    beats_options(sum(option, negative(game)), number(0))
-    beats_options(sum(game, negative(option)), number(0))
   }
 
   prove every i, option in game.right {
@@ -70,15 +68,10 @@ pub proof fn inverse(game: Game) {
       and not at_most(number(0), sum(game, negative(option)))
   } by {
     inverse(option)
-    options_of_sum(option, negative(game))
-    options_of_sum(game, negative(option))
     prove sum(option, negative(game)).left[option.left.size + i] == sum(option, negative(option))
-    beats_options(sum(option, negative(game)), number(0))
-    beats_options(sum(game, negative(option)), number(0))
   }
 
   unfold at_most(both, number(0))
-  unfold at_most(number(0), both)
 }
 
 pub proof fn pull_out(games: [Game], at: Int) {
@@ -87,15 +80,9 @@ pub proof fn pull_out(games: [Game], at: Int) {
   claim equal(total(games), sum(total(games.without(at)), games[at]))
 
   (earlier, last) = (games[..games.size - 1], games[games.size - 1])
-  if at == games.size - 1 {
-    prove games.without(at) == earlier
-    reflexive(total(games))
-  } else {
+  if at == games.size - 1 {} else {
     rest = total(earlier.without(at))
     pull_out(earlier, at)
-    prove games.without(at)[..games.size - 2] == earlier.without(at)
-    prove total(games.without(at)) == sum(rest, last)
-    reflexive(last)
     sums_of_equals(total(earlier), last, sum(rest, games[at]), last)
     swap_last(rest, games[at], last)
     chain(total(games), sum(sum(rest, games[at]), last), sum(sum(rest, last), games[at]))
@@ -105,10 +92,8 @@ pub proof fn pull_out(games: [Game], at: Int) {
 pub proof fn swap_last(a: Game, b: Game, c: Game) {
   claim equal(sum(sum(a, b), c), sum(sum(a, c), b))
 
-  associative(a, b, c)
   associative(a, c, b)
   commutative(b, c)
-  reflexive(a)
   sums_of_equals(a, sum(b, c), a, sum(c, b))
 }
 
@@ -117,7 +102,6 @@ pub proof fn equal_totals(first: [Game], second: [Game]) {
   decreases first.size
   claim equal(total(first), total(second))
 
-  reflexive(number(0))
   if first.size > 0 {
     last = first.size - 1
     equal_totals(first[..last], second[..last])
@@ -129,12 +113,10 @@ pub proof fn negative_of_total(games: [Game]) {
   decreases games.size
   claim negative(total(games)) == total(games.map(game => negative(game)))
 
-  unfold negative(number(0))
   if games.size > 0 {
     last = games.size - 1
     negative_of_total(games[..last])
     negative_of_sum(total(games[..last]), games[last])
-    prove games.map(game => negative(game))[..last] == games[..last].map(game => negative(game))
   }
 }
 
@@ -187,19 +169,11 @@ pub proof fn reordered(first: [Game], second: [Game]) {
   decreases first.size
   claim equal(total(first), total(second))
 
-  permutation_size(first, second)
-  reflexive(number(0))
   if first.size > 0 {
     (earlier, last) = (first[..first.size - 1], first[first.size - 1])
-    permutation_count_of(first, second, last)
     if second.find_where(game => game == last) is some(at) {
-      prove every game: Game { earlier.count_of(game) == second.without(at).count_of(game) } by {
-        permutation_count_of(first, second, game)
-      }
-
       reordered(earlier, second.without(at))
       pull_out(second, at)
-      reflexive(last)
       sums_of_equals(total(earlier), last, total(second.without(at)), last)
       chain(total(first), sum(total(second.without(at)), last), total(second))
     }
@@ -208,8 +182,6 @@ pub proof fn reordered(first: [Game], second: [Game]) {
 
 pub proof fn one_more(games: [Game], game: Game) {
   claim total(games + [game]) == sum(total(games), game)
-
-  prove (games + [game])[..games.size] == games
 }
 
 // Equal games have the same winner.
@@ -219,7 +191,6 @@ pub proof fn same_winner(a: Game, b: Game) {
       and at_most(a, number(0)) == at_most(b, number(0))
   }
 
-  reflexive(number(0))
   substitute(a, number(0), b, number(0))
 }
 
@@ -228,8 +199,6 @@ pub proof fn at_least_zero_in_two(a: Game, b: Game) {
 
   order_beside(negative(a), b, a)
   inverse(a)
-  reflexive(sum(a, b))
-  substitute(sum(a, negative(a)), sum(a, b), number(0), sum(a, b))
 }
 
 // One comparison tells whether a sum's bounds are past a number.
@@ -248,9 +217,7 @@ pub proof fn floor_by_order(a: Game, b: Game, minus: Game, goal: Int) {
   chain(sum(minus, b), sum(b, minus), number(0))
   shift_equals(sum(minus, b), number(0), goal)
   shift_beside(minus, goal, b)
-  unfold shifted(number(0), goal)
   sum_keeps_order(shifted(minus, goal), a, b)
-  sum_keeps_order(a, shifted(minus, goal), b)
   substitute(sum(shifted(minus, goal), b), sum(a, b), number(goal), sum(a, b))
   against_number(sum(a, b), goal)
 }

@@ -4,18 +4,12 @@ part of sums
 proof fn no_terms() {
   claim equal(theory.sum(theory.number(0), theory.number(0)), theory.number(0))
   claim equal(theory.shifted(theory.number(0), 0), theory.number(0))
-
-  theory.plus_zero(theory.number(0))
-  theory.no_shift(theory.number(0))
-  theory.reflexive(theory.number(0))
 }
 
 proof fn with_term(games: [Game], terms: [Value], term: Value) {
   claim worth(games, terms + [term]) == theory.sum(worth(games, terms), as_game(games, term))
 
   prove as_games(games, terms + [term]) == as_games(games, terms) + [as_game(games, term)]
-
-  theory.one_more(as_games(games, terms), as_game(games, term))
 }
 
 proof fn in_any_order(games: [Game], first: [Value], second: [Value]) {
@@ -23,7 +17,6 @@ proof fn in_any_order(games: [Game], first: [Value], second: [Value]) {
   claim equal(worth(games, first), worth(games, second))
   claim are_known(games, first) == are_known(games, second)
 
-  permutation_map(first, second, value => as_game(games, value))
   theory.reordered(as_games(games, first), as_games(games, second))
 }
 
@@ -33,7 +26,6 @@ proof fn one_more_zero(stored: forms.Forms, terms: [Value]) {
       and worth(stored.games, terms + [zero]) == worth(stored.games, terms)
   }
 
-  number_game(stored, zero)
   with_term(stored.games, terms, zero)
   theory.plus_zero(worth(stored.games, terms))
 }
@@ -60,11 +52,6 @@ proof fn added_to_last(
   theory.reflexive(rest)
   theory.sums_of_equals(rest, as_game(more, after), rest, theory.sum(as_game(games, before), next))
   theory.associative(rest, as_game(games, before), next)
-  theory.chain(
-    theory.sum(rest, as_game(more, after)),
-    theory.sum(theory.sum(rest, as_game(games, before)), next),
-    theory.total(summands[..done + 1]),
-  )
 }
 
 proof fn next_summand(summands: [Game], done: Int, so_far: Game) {
@@ -73,10 +60,6 @@ proof fn next_summand(summands: [Game], done: Int, so_far: Game) {
     equal(theory.sum(so_far, summands[done]), theory.total(summands[..done + 1]))
   }
 
-  prove summands[..done + 1] == summands[..done] + [summands[done]]
-
-  theory.one_more(summands[..done], summands[done])
-  theory.reflexive(summands[done])
   theory.sums_of_equals(so_far, summands[done], theory.total(summands[..done]), summands[done])
 }
 
@@ -103,7 +86,6 @@ proof fn exchange(
 
   (rest, a, b, end) =
     (worth(games, total), as_game(games, minus), as_game(games, added), terms[terms.size - 1])
-  prove total + [minus, added] == (total + [minus]) + [added]
   with_term(games, total, minus)
   with_term(games, total + [minus], added)
   with_term(games, total, end)
@@ -113,7 +95,6 @@ proof fn exchange(
   theory.sums_of_equals(a, b, removed, b)
   theory.chain(as_game(games, end), theory.sum(a, b), theory.sum(removed, b))
   theory.sums_of_equals(rest, theory.sum(a, b), rest, theory.sum(removed, b))
-  theory.sums_of_equals(rest, as_game(games, end), rest, theory.sum(removed, b))
 }
 
 proof fn by_bounds(games: [Game], terms: [Value]) {
@@ -129,10 +110,6 @@ proof fn by_bounds(games: [Game], terms: [Value]) {
   if are_known(games, terms) {
     prove as_games(games, terms).sum(game => game.floor) == terms.sum(term => term.floor)
     prove as_games(games, terms).sum(game => game.ceiling) == terms.sum(term => term.ceiling)
-    prove every i, term in terms {
-      as_games(games, terms)[i].floor == term.floor
-        and as_games(games, terms)[i].ceiling == term.ceiling
-    }
   }
 }
 
@@ -146,11 +123,7 @@ proof fn few_parts(games: [Game], parts: [Value]) {
   if parts.size > 0 {
     with_term(games, [], parts[0])
     theory.plus_zero(as_game(games, parts[0]))
-    prove worth(games, [parts[0]]) == as_game(games, parts[0])
-    if parts.size == 1 { prove parts == [parts[0]] }
     if parts.size == 2 {
-      prove parts == [parts[0]] + [parts[1]]
-      with_term(games, [parts[0]], parts[1])
       theory.at_least_zero_in_two(as_game(games, parts[0]), as_game(games, parts[1]))
     }
   }
@@ -166,13 +139,11 @@ proof fn by_key(games: [Game], parts: [Value]) {
   claim worth(games, parts)
     == keyed(games, parts.map(part => part.form), parts.sum(part => part.ceiling))
 
-  theory.no_shift(theory.number(0))
   if parts.size > 0 {
     (earlier, last) = (parts[..parts.size - 1], parts[parts.size - 1])
     bare = earlier.map(part => part.form).map(form => games.get(form) else theory.number(0))
     next = games.get(last.form) else theory.number(0)
     by_key(games, earlier)
-    prove parts == earlier + [last]
     with_term(games, earlier, last)
     prove parts.map(part => part.form).map(form => games.get(form) else theory.number(0))
       == bare + [next]
@@ -188,15 +159,6 @@ proof fn by_key(games: [Game], parts: [Value]) {
 
 pub proof fn stays_sound(search: Search, games: [Game], more: [Game]) {
   claim if search.is_sound(games) and games.is_prefix_of(more) { search.is_sound(more) }
-
-  if search.is_sound(games) and games.is_prefix_of(more) {
-    unfold search.is_sound(games)
-    unfold search.is_sound(more)
-    prove every key, _ in search.known {
-      key.0.map(form => games.get(form) else theory.number(0))
-        == key.0.map(form => more.get(form) else theory.number(0))
-    }
-  }
 }
 
 // Left wins a sum that isn't a number, moving second, unless Right has a winning move.
@@ -229,7 +191,6 @@ proof fn negated_total(games: [Game], negatives: [Value], summands: [Game]) {
   theory.negative_of_total(summands)
   theory.same_winner(worth(games, negatives), theory.negative(theory.total(summands)))
   theory.negation_reverses_order(theory.total(summands), theory.number(0))
-  unfold theory.negative(theory.number(0))
 }
 
 // The parts and the shift are worth as much as the summands.
@@ -271,7 +232,6 @@ proof fn kept_term(
   }
 
   next_summand(summands, done, theory.shifted(worth(games, parts), shift))
-  with_term(games, parts, term)
   theory.shift_beside(worth(games, parts), shift, summands[done])
 }
 
@@ -322,10 +282,8 @@ proof fn taken_back(game: Game, minus: Game, term: Game) {
     equal(theory.sum(theory.sum(game, minus), term), game)
   }
 
-  theory.reflexive(term)
   theory.reflexive(game)
   theory.commutative(minus, term)
-  theory.sums_of_equals(term, minus, term, theory.negative(term))
   theory.inverse(term)
   theory.chain(theory.sum(term, minus), theory.sum(term, theory.negative(term)), theory.number(0))
   theory.chain(theory.sum(minus, term), theory.sum(term, minus), theory.number(0))
