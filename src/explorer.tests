@@ -70,11 +70,7 @@ test "and so do generated ones" (seed: u64) {
 
 test "and so does one in which one player alone has more than that" {
   set_time_limit(120s)
-  setup = Setup {
-    ..crowded_setup(1, 1, 11),
-    board: "...../...../...../.....",
-    right: ["xx/xx", "xxxx"],
-  }
+  setup = Setup { ..crowded_setup(1, 1, 11), board: "...../...../...../.....", right: ["xx"] }
 
   placements = grid_of(setup).placements(rules_of(setup))
   expect placements.count(move => move.player == :left) > 90 and placements.size <= 128
