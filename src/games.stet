@@ -81,6 +81,11 @@ pub spec fn is_value_of(game: Game, left: [Game], right: [Game]) -> Bool {
   }
 }
 
+pub spec fn is_too_fine(left: [Game], right: [Game]) -> Bool {
+  (left.size == 0 or right.size == 0 or theory.ceiling_of(left) <= theory.floor_of(right))
+    and every x: Dyadic { not theory.fits(left, right, 2 * x) }
+}
+
 pub fn Games.new() -> Games {
   claim result.is_sound()
 
@@ -189,6 +194,11 @@ pub fn Games.reduce(edit self, take options: Options) -> Value {
       )
   }
 
+  // It only refuses a game that's a number, and one that no Dyadic is equal to.
+  claim if fails and (old self).knows_all(options) {
+    is_too_fine((old self).games(options, :left), (old self).games(options, :right))
+  }
+
   spec (is_valid, known, given) = (@knows_all(options), @forms.games, options)
   (floor, ceiling) = forms.bounds(options.left, options.right)
 
@@ -197,6 +207,7 @@ pub fn Games.reduce(edit self, take options: Options) -> Value {
     @recycle(options)
     low = max(ceiling.ceil_div(2), -dyadic.max_units)
     high = min(floor.floor_div(2), dyadic.max_units)
+    proof room_between(known, given, floor, ceiling)
     if low > high { fail TooFine {} }
     simplest = dyadic.simplest(low, high)
     proof settled(@forms, given, floor, ceiling, simplest)

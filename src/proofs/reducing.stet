@@ -50,6 +50,30 @@ pub proof fn number_game(stored: Forms, value: Value) {
   }
 }
 
+proof fn room_between(games: [Game], options: Options, floor: Int, ceiling: Int) {
+  spec (left, right) = (as_games(games, options.left), as_games(games, options.right))
+
+  require forms.are_bounds(options.left, options.right, floor, ceiling), ceiling <= floor
+
+  claim if are_known(games, options.left) and are_known(games, options.right) {
+    (left.size == 0 or right.size == 0 or theory.ceiling_of(left) <= theory.floor_of(right))
+      and every x: Dyadic {
+        theory.fits(left, right, 2 * x) == (ceiling <= 2 * x <= floor)
+      }
+  }
+
+  forms.bounds_of_options(games, options.left, options.right, floor, ceiling)
+  if are_known(games, options.left) and are_known(games, options.right) {
+    (lefts, rights) = (as_games(games, options.left), as_games(games, options.right))
+    prove every x: Dyadic {
+      theory.fits(lefts, rights, 2 * x) == (ceiling <= 2 * x <= floor)
+    } by {
+      theory.reaches_number(lefts, 2 * x)
+      theory.reaches_number(rights, 2 * x)
+    }
+  }
+}
+
 proof fn settled(stored: Forms, options: Options, floor: Int, ceiling: Int, x: Dyadic) {
   spec value = Value { floor: 2 * x, ceiling: 2 * x, form: forms.number_form }
 
@@ -76,12 +100,7 @@ proof fn settled(stored: Forms, options: Options, floor: Int, ceiling: Int, x: D
     number_game(stored, Value { floor: 2 * x, ceiling: 2 * x, form: forms.number_form })
     forms.bounds_of_options(stored.games, options.left, options.right, floor, ceiling)
     theory.against_number(theory.choice(left, right), 2 * x)
-    prove every other: Dyadic {
-      theory.fits(left, right, 2 * other) == (ceiling <= 2 * other <= floor)
-    } by {
-      theory.reaches_number(left, 2 * other)
-      theory.reaches_number(right, 2 * other)
-    }
+    room_between(stored.games, options, floor, ceiling)
   }
 }
 
