@@ -77,12 +77,6 @@ fn overlaps_of<n>(covered: [List<Int>], area: Size) -> List<Moves<n>> {
 
   var covering = List.filled(area, no_moves<n>())
   for move, squares in covered {
-    invariant every index, users in covering {
-      every other in 0..64 * n {
-        users.has(other) == (other < move and covered[other].has(index))
-      }
-    }
-
     for done, square in squares {
       invariant every index, users in covering {
         every other in 0..64 * n {

@@ -105,6 +105,4 @@ proof fn in_one_block(below: u64, high: u64, other: u64, dropped: Int) {
   }
 
   prove if below < other <= high { below >> dropped <= other >> dropped <= high >> dropped }
-
-  prove dropped <= u64((high >> dropped) << dropped).trailing_zeros() by bits
 }

@@ -60,11 +60,6 @@ pub fn add_up(edit games: Games, values: [Value], effort: Int) -> List<Value> {
   }
 
   terms.push(term)
-  proof theory.chain(
-    worth(games.forms.games, terms),
-    theory.total(summands),
-    worth(old games.forms.games, values),
-  )
   terms
 }
 

@@ -20,11 +20,6 @@ pub proof fn options_of_value(forms: Forms, value: Value) {
     } by {
       shift_value(forms.games, option, value.ceiling)
     }
-
-    prove every option in forms.stored(value.form, :right) {
-      theory.shifted(as_game(forms.games, option), value.ceiling)
-        == game_at(forms.games, option, value.ceiling)
-    }
   }
 }
 
@@ -212,8 +207,6 @@ proof fn probe_by_options(
   probe = switch(stakes[k])
   both = theory.sum(game, probe)
   theory.options_of_sum(game, probe)
-  prove probe.left == [theory.number(stakes[k])] and probe.right == [theory.number(-stakes[k])]
-  prove both.right[right.size].ceiling == game.ceiling - stakes[k]
   prove every i, option in left { both.left[i].floor == floor_in(table, option, k) } by {
     theory.shift_beside(games[option.form], option.ceiling, probe)
   }

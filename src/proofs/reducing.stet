@@ -62,7 +62,6 @@ proof fn room_between(games: [Game], options: Options, floor: Int, ceiling: Int)
       }
   }
 
-  forms.bounds_of_options(games, options.left, options.right, floor, ceiling)
   if are_known(games, options.left) and are_known(games, options.right) {
     (lefts, rights) = (as_games(games, options.left), as_games(games, options.right))
     prove every x: Dyadic {

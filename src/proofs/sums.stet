@@ -104,7 +104,6 @@ pub proof fn sum_keeps_order(a: Game, b: Game, c: Game) {
   claim at_most(sum(a, c), sum(b, c)) == at_most(a, b)
 
   options_of_sum(a, c)
-  options_of_sum(b, c)
   prove every option in a.left { at_most(sum(b, c), sum(option, c)) == at_most(b, option) } by {
     sum_keeps_order(b, option, c)
   }

@@ -52,14 +52,12 @@ pub proof fn inverse(game: Game) {
 
   both = sum(game, negative(game))
   options_of_sum(game, negative(game))
-  unfold negative(game)
   prove every i, option in game.left {
     not at_most(number(0), sum(option, negative(game)))
       and not at_most(sum(game, negative(option)), number(0))
   } by {
     inverse(option)
     options_of_sum(option, negative(game))
-    options_of_sum(game, negative(option))
     prove sum(option, negative(game)).right[option.right.size + i] == sum(option, negative(option))
   }
 
@@ -175,7 +173,6 @@ pub proof fn reordered(first: [Game], second: [Game]) {
       reordered(earlier, second.without(at))
       pull_out(second, at)
       sums_of_equals(total(earlier), last, total(second.without(at)), last)
-      chain(total(first), sum(total(second.without(at)), last), total(second))
     }
   }
 }

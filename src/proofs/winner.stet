@@ -93,7 +93,6 @@ proof fn exchange(
   theory.reflexive(rest)
   theory.reflexive(b)
   theory.sums_of_equals(a, b, removed, b)
-  theory.chain(as_game(games, end), theory.sum(a, b), theory.sum(removed, b))
   theory.sums_of_equals(rest, theory.sum(a, b), rest, theory.sum(removed, b))
 }
 
