@@ -160,10 +160,14 @@ pub inline fn Conflicts.take_island<n>(self, edit remains: Remains<n>) -> Moves<
   }
 
   claim @is_sealed(result, (old remains).moves)
+  claim every seed in 0..64 * n {
+    if seed == (old remains).seeds.first() and (old remains).moves.has(seed) { result.has(seed) }
+  }
 
   var edge = remains.seeds.without(remains.seeds.rest()), dry = remains.moves.without(edge)
   loop {
     invariant @is_flooding(remains.moves, edge, dry)
+    invariant not dry.has(remains.seeds.first())
 
     wetted = @overlaps[edge.first()].within(dry)
     dry = dry.without(wetted)

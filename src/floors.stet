@@ -39,6 +39,7 @@ pub inline fn Ranges.most(self, player: Player) -> Int { -decoded(@negated_mosts
 pub inline fn Ranges.raise(edit self, player: Player, least: Int) {
   // Nothing is forgotten, and nothing is remembered that wasn't found.
   claim (old self).least(player) <= @least(player) <= max((old self).least(player), least)
+  claim @least(player) >= decoded(encoded(least))
   claim @least(player.opponent()) == (old self).least(player.opponent())
   claim every side: Player { @most(side) == (old self).most(side) }
 
@@ -47,6 +48,7 @@ pub inline fn Ranges.raise(edit self, player: Player, least: Int) {
 
 pub inline fn Ranges.lower(edit self, player: Player, most: Int) {
   claim min((old self).most(player), most) <= @most(player) <= (old self).most(player)
+  claim @most(player) <= -decoded(encoded(-most))
   claim @most(player.opponent()) == (old self).most(player.opponent())
   claim every side: Player { @least(side) == (old self).least(side) }
 
