@@ -76,26 +76,76 @@ Each island is solved in one of three ways, which give the same value.
   left, and is far slower on a large island.
 
 ## What's proved and what's tested
-Proved:
-- Reducing a number gives exactly the same number, in lowest terms, with a power of two below the
-  line. Turning that fraction into text is only tested.
-- The number that's chosen from a range lies in that range. That it's the simplest is only tested.
-- On an island that's solved by shapes and fits in one word, the flood fill never stops between two
-  squares that are marked as joined. Marking them, stopping everywhere else, and the floods that the
-  other two ways use are only tested.
+In short, the arithmetic of values is proved, from comparing two of them to finding who wins their
+sum. Getting from an island's squares to its value is mostly tested, and so is the choice of moves.
 
-Tested against plain models, on generated boards and tiles:
-- The winner and the list of winning moves match a direct search of the whole board. That's also
-  tried on every Domineering board of 3 by 4.
+### Proved
+**Values,** against the definitions in src/theory.stet.
+- Comparing two values gives Conway's order of their games, whichever shortcut or cache answers.
+- Reducing a game gives a value that behaves just as the game does. If there's room for numbers
+  between its options, that's the simplest of them, and it's only refused if none is within the
+  limits.
+- Adding two values gives the two games side by side. Negating one swaps the players' roles, and
+  each nimber is the game that it's named after.
+- Given the islands' values, the total is their sum, in however many terms it's left, and the winner
+  is the winner of that sum.
+
+Those proofs stop at these points.
+- The definitions take two textbook results as given: nobody needs to move in a number while there's
+  another game, and a game with room for numbers between its options is the simplest of them. The
+  tests' models use neither.
+- They hold for values that belong to the tables, and each operation is proved to return such a
+  value and to keep the tables true. That the three ways of solving pass in no others is only
+  tested.
+- That a value is the *simplest* game of its kind, so that equal islands get the same one, is only
+  tested. So is that an addition is never refused needlessly.
+
+**Numbers.** A fraction in lowest terms is exactly its number, with a power of two below the line.
+Turning it into text is only tested.
+
+**Parts of the three ways of solving.**
+- The memo table returns what was last put under a key, and nothing for any other key, however it
+  has grown. Editing an entry in place, as the search does with its bounds, is only tested.
+- A set of moves, in one word or two, gives the right union, intersection, difference, first move
+  and rest. Counting and visiting its moves are only tested.
+- Given each move's squares, two moves are marked as overlapping just when they share one. A move
+  takes away just those that it overlaps. Listing the moves and their squares is only tested.
+- Taking an island out of a position loses no move and invents none, and none of its moves overlaps
+  one that's left. That it's in one piece is only tested. The flood that the halves use covers just
+  what's joined to its seeds, and a part that hangs by one link has no other.
+- A bound that's stored in 32 bits never comes back tighter than it was found, except that "unknown"
+  counts as 2^19 moves out. One that's near a plain fraction comes back exactly.
+- Once the search has two solved games left, the bound that it gives for their sum is true.
+- On an island that's solved by shapes and fits in one word, the flood covers just the squares that
+  are marked as joined to its seed. Marking them is only tested, and so is the flood on a larger
+  grid.
+
+Every proof is about calls that return. None says that a search ends, or that nothing panics.
+
+### Only tested
+These use generated boards and tiles, and plain models that share no code with the program.
+- The winner and the winning moves match a direct search of the whole board, on up to 26 squares and
+  on every Domineering board of 3 by 4. The lines that are printed are checked that way too.
+- Each island's value, the total and the winning moves are those of a textbook solver, whichever way
+  the island is solved. That's on islands of about 24 squares, symmetric ones, twins, corridors of
+  up to 37 squares, and those with more than 64 moves.
 - A value that's found by shapes equals its board's whole game tree, and has no option that could be
-  simplified away.
-- Solving by search or in halves gives the same values and winning moves as solving by shapes.
-- Swapping the players' tiles negates the value.
+  simplified away. In frames that pass one word, it's the textbook's value.
+- Swapping the players' tiles negates each island's value and the total, and swaps the winners and
+  their moves. That's tried by search, with mirror images, in halves and by shapes.
 - The islands are just the groups of moves that overlap.
+
+These compare one part of the program with another.
+- Solving by search or in halves gives the same values as solving by shapes, also at the limits of
+  64 and 128 moves, and each bound that the search returns is true. So the guess, the cuts, the
+  mirror images, the moves that are skipped and the table of nimbers are tested, and not proved.
 - A value's text, read back, is that value.
 
-Some published values of Domineering and Dawson's Kayles are tested too. Overflow and indexes are
-checked at run time.
+Some published values of Domineering and Dawson's Kayles are tested too. Larger islands, such as the
+empty 6x6, are only checked against recorded answers.
+
+### Checked at run time
+Overflow, indexes and the depth of solving by shapes.
 
 ## The code
 | In src/ | What it has |
@@ -110,4 +160,5 @@ checked at run time.
 | nimbers, halves | Solving in halves |
 | study, analysis | Choosing the way for each island, and then the winner and the winning moves |
 | notation, report, main | The command |
-| plain_games, plain_boards | The tests' models |
+| theory, proofs/ | The definitions that the claims use, and the lemmas that prove them |
+| plain_games, plain_boards, textbook | The tests' models |
