@@ -24,6 +24,8 @@ pub fn Writer.has_labels(self) -> Bool { not @labeled.is_empty() }
 
 // Returns the value's text, or else a label and the number to add to it.
 pub fn Writer.text(edit self, value: Value) -> Text {
+  // A label is defined by its value's options, and a number's aren't stored.
+  if value.is_number() { return dyadic.text(value.left_stop()) }
   if @text_within(value, @width) is some(text) { return text }
   if not @labeled.has(value.form) { @undefined.push_back(value) }
   next = @labeled.size + 1

@@ -99,6 +99,11 @@ test "a long value is given a label, which is shared with others of its form" {
   expect simplified(`{{9|{7|6}}|{-1|{-3|-4}}}`, 8) == `G1; G1 = {G2|G2-10}; G2 = {9|{7|6}}`
 }
 
+test "a number never gets a label, however little room there is" {
+  expect simplified("-11/4", 4) == "-11/4"
+  expect simplified(`{1|-11/4}`, 4) == `G1; G1 = {1|-11/4}`
+}
+
 test "what's written means the value" (seed: u64) {
   var games = Games.new()
   for value in values_of(edit games, Plain.random(seed, 20)) {
