@@ -174,6 +174,15 @@ test "and so does an impartial one" (seed: u64) {
   expect_same_as_textbook(random_setup(seed, 7, 6, 22).impartial())
 }
 
+test "even if the halves refuse it, and it's solved by shapes instead" {
+  tiles: List<Text> = [".x/xx", "xx/x.", "xx/.x", "x./xx"]
+  expect_same_as_textbook(Setup {
+    board: "##..##/###.../##..../##..../###...",
+    left: tiles,
+    right: tiles,
+  })
+}
+
 test "and so does one with more moves than a word has bits" (seed: u64) {
   set_time_limit(120s)
   expect_same_as_textbook(crowded_setup(seed, 21, 7))

@@ -11,7 +11,9 @@ fn expect_same_as_solver(board: Str, tiles: [Text]) {
     placements = island.grid.placements(solver.rules).filter(move => move.player == :left)
     if not 4 <= placements.size <= 64 { continue }
     graph = Conflicts.of<1>(island.grid, solver.rules, placements)
-    found = solve(graph, usual_limit) else panic("the island is small")
+
+    // The estimate of a table's size can be far too high, and then the usual limit would refuse it.
+    found = solve(graph, Int.max_value()) else panic("the island is small")
     expect solver.games.nimber(found.whole) == solver.island_value(island.grid)
     for move, placement in placements {
       after = island.grid.after(placement.tile_in(solver.rules), placement.corner)
@@ -24,6 +26,10 @@ test "an island and its options have the nimbers that the Solver finds" (seed: u
   setup = random_setup(seed, 6, 5, 16)
   expect_same_as_solver(setup.board, setup.left + setup.right)
   expect_same_as_solver(setup.board, ["xx", "x/x"])
+}
+
+test "and so does one whose small table is estimated to be too large" {
+  expect_same_as_solver("##..##/###.../##..../##..../###...", [".x/xx", "xx/x.", "xx/.x", "x./xx"])
 }
 
 test "it gives up on a table that's too large" {
