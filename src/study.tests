@@ -1,6 +1,6 @@
 import ./bridge { grid_of, rules_of }
 import ./patch
-import ./plain_boards { Setup, corridor_setup, crowded_setup, domineering, random_setup }
+import ./plain_boards { Setup, corridor_setup, crowded_setup, domineering, random_setup, rectangle }
 
 // The tests tell "by shapes" in a frame that fits in one word from that in a larger one.
 type Way = in_patch | in_grid | in_one_word | in_two_words | in_halves
@@ -30,6 +30,11 @@ test "the generated boards reach the ways that they're meant to test" {
   expect share(:in_two_words, seed => crowded_setup(seed, 21, 7)) >= 50
   expect share(:in_one_word, seed => corridor_setup(seed, 28, 2)) >= 30
   expect share(:in_halves, seed => corridor_setup(seed, 28, 2)) >= 10
+}
+
+test "an empty 2x22 with dominoes either way is solved in halves" {
+  set_time_limit(120s)
+  expect way_of(domineering(rectangle(2, 22)).impartial()) == :in_halves
 }
 
 // With one move more or less than each limit, an island changes ways but not its value.

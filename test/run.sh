@@ -44,6 +44,12 @@ expect_exit 0 "$PROGRAM" "$(dirname "$0")/impartial.txt" -l x/x -l xx -r x/x -r 
 expect_text out 'The board is worth *16'
 expect_text out 'in island 1: a4-a5, d4-d5, d5-d6, g5-g6, g6-g7, b7-c7'
 
+# These take a few seconds in halves. By shapes, they took a minute each, and had the same values.
+for size in 4x9 5x7; do
+  expect_exit 0 timeout 30 "$PROGRAM" --empty "$size" -l x/x -l xx -r x/x -r xx
+  grep -qx 'The board is worth \*' out || { echo "$size: expected *, but got: $(cat out)"; exit 1; }
+done
+
 # A late game with 25 islands. The canonical form of its total takes minutes to find, and agrees.
 expect_exit 0 "$PROGRAM" "$(dirname "$0")/late.txt"
 expect_text out 'Right wins, whoever moves first.'
