@@ -11,9 +11,11 @@ fn expect_same_as_solver(board: Str, tiles: [Text]) {
     placements = island.grid.placements(solver.rules).filter(move => move.player == :left)
     if not 4 <= placements.size <= 64 { continue }
     graph = Conflicts.of<1>(island.grid, solver.rules, placements)
+    found = solve(graph, usual_limit) else panic("the island is small")
 
-    // The estimate of a table's size can be far too high, and then the usual limit would refuse it.
-    found = solve(graph, Int.max_value()) else panic("the island is small")
+    // An island is refused just when its table doesn't fit.
+    expect solve(graph, found.solved) is not none and solve(graph, found.solved - 1) is none
+
     expect solver.games.nimber(found.whole) == solver.island_value(island.grid)
     for move, placement in placements {
       after = island.grid.after(placement.tile_in(solver.rules), placement.corner)
