@@ -174,7 +174,7 @@ test "and so does an impartial one" (seed: u64) {
   expect_same_as_textbook(random_setup(seed, 7, 6, 22).impartial())
 }
 
-test "even if the halves refuse it, and it's solved by shapes instead" {
+test "even with tiles that overlap in many ways" {
   tiles: List<Text> = [".x/xx", "xx/x.", "xx/.x", "x./xx"]
   expect_same_as_textbook(Setup {
     board: "##..##/###.../##..../##..../###...",

@@ -9,12 +9,10 @@ import ./moves { Moves, no_moves, only }
 // The number n of the game *n. A set of these fits in a u32.
 pub type Nimber = u8 where it < 32
 
-pub data Cut { larger: Moves<1>, likely_cells: Int }
-
 // Grows a half from each move in turn, always by the move that adds least to its border.
-pub simd fn cut(graph: Conflicts<1>) -> Cut {
+pub simd fn larger_half(graph: Conflicts<1>) -> Moves<1> {
   count = graph.all.count()
-  var best = Cut { larger: graph.all, likely_cells: Int.max_value() }, least_cost = Int.max_value()
+  var best = graph.all, least_cost = Int.max_value()
   for seed in 0..count {
     var half = only<1>(seed), near = graph.overlapping(seed)
     for size in 2..=count * 3 / 4 {
@@ -34,14 +32,15 @@ pub simd fn cut(graph: Conflicts<1>) -> Cut {
       cost = first * second + 600 * (first + second)
       if cost >= least_cost { continue }
       least_cost = cost
-      best = Cut { larger: if first > second { half } else { rest }, likely_cells: first * second }
+      best = if first > second { half } else { rest }
     }
   }
 
   best
 }
 
-// The states roughly double with every two moves, and with every blow that the half can take.
+// The states roughly double with every two moves, and with every blow that the half can take. This
+// only ranks the cuts of one island, since it can be thousands of times too high.
 inline fn likely_states(graph: Conflicts<1>, half: Moves<1>, rest: Moves<1>) -> Int {
   var blows = 0, last = no_moves<1>()
   rest.each(move => {

@@ -20,7 +20,7 @@ test "states whose hashes collide are still told apart" (seed: u64) {
   (board, rules) =
     (grid_of(setup), rules_of(plain_boards.Setup { ..setup, left: ["xx", "x/x"], right: [] }))
   graph = Conflicts.of<1>(board, rules, board.placements(rules))
-  var half = Half.new(graph, cut(graph).larger), strays = Strays.new()
+  var half = Half.new(graph, larger_half(graph)), strays = Strays.new()
   _ = half.state_of(graph, edit strays, half.all)
   count = min(half.size(), 30)
   for state in 1..count {

@@ -7,18 +7,17 @@
 import ./conflicts { Conflicts, Remains }
 import ./halves { Half, Nimber, Step, Strays }
 
-// A table with more cells than this isn't worth its memory.
-pub const usual_limit = 1 << 28
+// The most cells in a table. Solving an island of that size by shapes takes about as much memory.
+pub const usual_limit = 1 << 29
 
 // The island's nimber, and the one that each move leaves.
 pub data Nimbers { whole: Nimber, options: List<Nimber>, solved: Int }
 
 // Returns none if the table would have more than `limit` cells, or a nimber is too large for it.
 pub fn solve(graph: Conflicts<1>, limit: Int) -> Nimbers? {
-  cut = halves.cut(graph)
-  if cut.likely_cells > limit { return none }
+  larger = halves.larger_half(graph)
   var strays = Strays.new()
-  var tall = Half.new(graph, cut.larger), wide = Half.new(graph, graph.all.without(cut.larger))
+  var tall = Half.new(graph, larger), wide = Half.new(graph, graph.all.without(larger))
   row = try tall.state_of(graph, edit strays, tall.all)
   column = try wide.state_of(graph, edit strays, wide.all)
   if tall.size() * wide.size() > limit { return none }

@@ -30,7 +30,7 @@ test "an island and its options have the nimbers that the Solver finds" (seed: u
   expect_same_as_solver(setup.board, ["xx", "x/x"])
 }
 
-test "and so does one whose small table is estimated to be too large" {
+test "and so does one with many overlaps and a small table" {
   expect_same_as_solver("##..##/###.../##..../##..../###...", [".x/xx", "xx/x.", "xx/.x", "x./xx"])
 }
 
@@ -39,15 +39,6 @@ test "it gives up on a table that's too large" {
   graph =
     Conflicts.of<1>(grid_of(setup), rules_of(setup), grid_of(setup).placements(rules_of(setup)))
   expect solve(graph, 10) is none and solve(graph, usual_limit) is not none
-}
-
-test "or whose size is only found out once the states are listed" {
-  setup = Setup { board: "....../......", left: ["xx", "x/x"], right: [] }
-  graph =
-    Conflicts.of<1>(grid_of(setup), rules_of(setup), grid_of(setup).placements(rules_of(setup)))
-  cells = (solve(graph, usual_limit) else panic("the island is small")).solved
-  expect halves.cut(graph).likely_cells < cells
-  expect solve(graph, cells - 1) is none and solve(graph, cells) is not none
 }
 
 test "and on a nimber that's too large for the table" {

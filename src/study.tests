@@ -37,6 +37,11 @@ test "an empty 2x22 with dominoes either way is solved in halves" {
   expect way_of(domineering(rectangle(2, 22)).impartial()) == :in_halves
 }
 
+test "an island that's too wide for the halves is left to the shapes" {
+  set_time_limit(120s)
+  expect way_of(domineering(rectangle(6, 6)).impartial()) == :in_patch
+}
+
 // With one move more or less than each limit, an island changes ways but not its value.
 test "an island at each limit has the value that solving by shapes gives" {
   set_time_limit(120s)
