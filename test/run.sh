@@ -58,6 +58,10 @@ expect_text out 'Right wins, whoever moves first.'
 expect_exit 0 "$PROGRAM" --empty 1x201
 expect_text out 'The board is worth -100'
 
+# Dawson's Kayles repeats with a period of 34, so 4,030 squares are worth as much as 86 are.
+expect_exit 0 timeout 30 "$PROGRAM" --empty 1x4030 -l xx -r xx
+expect_text out 'The board is worth *9'
+
 # The largest board, as 333 rows of 250 islands. Each is {2|-1/2}, and two of those make 3/2.
 awk 'BEGIN {
   for (i = 0; i < 250; i++) { free = free "...#"; wall = wall "####" }
@@ -71,8 +75,10 @@ echo . >> largest
 expect_exit 2 "$PROGRAM" largest
 expect_text err 'at most 1,000,000 squares'
 
-expect_exit 1 "$PROGRAM" --empty 1x9000
-expect_text err 'an island is too large to solve'
+for size in 1x9000 1000000x1; do
+  expect_exit 1 timeout 30 "$PROGRAM" --empty "$size"
+  expect_text err 'an island is too large to solve'
+done
 
 if [ -w /dev/full ]; then
   expect_exit 3 sh -c '"$PROGRAM" board > /dev/full'
