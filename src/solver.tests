@@ -1,3 +1,4 @@
+import random
 import ./bridge { copied_into, grid_of, rules_of, spelled_out }
 import ./notation { Writer }
 import ./plain_boards { Setup, corridor_setup, domineering, random_setup, rectangle }
@@ -31,6 +32,46 @@ test "the published nimbers of a strip" {
   for length, nimber in nimbers {
     expect worth(Setup { board: ".".repeat(length), left: ["xx"], right: ["xx"] }) == nimber
   }
+}
+
+// Returns one to three straight tiles of up to 6 squares.
+fn random_bars(edit rng: random.Rng) -> List<Int> {
+  List.filled_by(1 + rng.below(3), _ => 1 + rng.below(6))
+}
+
+fn drawn(bars: [Int], is_upright: Bool) -> List<Text> {
+  bars.map(size => List.filled(size, "x").join(if is_upright { "/" } else { "" }))
+}
+
+fn strip(length: Int, is_upright: Bool) -> Text {
+  if is_upright { rectangle(length, 1) } else { rectangle(1, length) }
+}
+
+// A strip's nimber is the least that no move leaves.
+fn strip_nimber(length: Int, bars: [Int]) -> Int {
+  var nimbers = List<Int>()
+  for size in 0..=length {
+    var reached = List.filled(1024, false)
+    for bar in bars {
+      for before in 0..=size - bar {
+        reached[nimbers[before] ^ nimbers[size - bar - before]] = true
+      }
+    }
+
+    nimbers.push(reached.find(false) else panic("the nimbers are small"))
+  }
+
+  nimbers[length]
+}
+
+// This has no time limit of its own, since it's there to catch work that grows too fast.
+test "a strip of hundreds of squares is solved quickly, with any bars" (seed: u64) {
+  var rng = random.new(seed)
+  (length, is_upright, bars) = (300 + rng.below(100), rng.below(2) == 0, random_bars(edit rng))
+  tiles = drawn(bars, is_upright)
+  setup = Setup { board: strip(length, is_upright), left: tiles, right: tiles }
+  var solver = Solver.new(rules_of(setup))
+  expect solver.board_value(grid_of(setup)) == solver.games.nimber(strip_nimber(length, bars))
 }
 
 fn expect_value_of_whole_tree(setup: Setup) {
@@ -99,4 +140,13 @@ test "and so does a room at the end of two long arms, with any tiles" (seed: u64
     board: rows.join("/"),
     left: setup.left + ["xx", "x/x"],
   })
+}
+
+test "and so do a flat strip and an upright one, when the players' bars differ" (seed: u64) {
+  set_time_limit(120s)
+  var rng = random.new(seed)
+  left = drawn(random_bars(edit rng), false) + drawn(random_bars(edit rng), true) + ["xx/x."]
+  right = drawn(random_bars(edit rng), false) + drawn(random_bars(edit rng), true)
+  board = "{strip(1 + rng.below(12), false)}//{strip(1 + rng.below(12), true)}"
+  expect_value_in_textbook(Setup { board, left, right })
 }
