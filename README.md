@@ -61,19 +61,22 @@ the game is close. It uses one core, and everything that's solved stays in memor
 | Empty 4x8 | 0.06 s | 5 MB |
 | Empty 6x6 | 0.09 s | 5 MB |
 | Empty 7x7 | 44 s | 700 MB |
+| Empty 1x8000 | 1.4 s | 13 MB |
+| Empty 5x7, with dominoes either way for both | 3 s | 380 MB |
 | test/winding.txt, 13x13 with an island of 46 squares | 0.02 s | 4 MB |
 | test/late.txt, 25x25 | 0.05 s | 7 MB |
 | test/bars.txt, 9x9, with `-l x/x/x -r xxx` | 0.01 s | 2 MB |
 | test/impartial.txt, 8x8, with dominoes either way for both | 0.03 s | 5 MB |
 | 1000x1000, in islands of 2x3 | 0.2 s | 35 MB |
 
-Each island is solved in one of three ways, which give the same value.
+Each island is solved in one of four ways, which give the same value.
+- **By lengths,** if it's a straight strip, since that only breaks into shorter strips.
 - **By search,** if it has 13 to 128 moves. Its value is guessed from its best moves, and a search for
   a winner shows that no other move can change it.
 - **In halves,** if both players have the same tiles and at most 64 moves each, and the island is
   narrow somewhere. The nimbers of all the pairs of the halves' states fill one table.
-- **By shapes** otherwise, and for a straight strip. That tries every move on every shape that can be
-  left, and is far slower on a large island.
+- **By shapes** otherwise. That tries every move on every shape that can be left, and is far slower
+  on a large island.
 
 ## What's proved and what's tested
 In short, the arithmetic of values is proved, from comparing two of them to finding who wins their
@@ -95,7 +98,7 @@ Those proofs stop at these points.
   another game, and a game with room for numbers between its options is the simplest of them. The
   tests' models use neither.
 - They hold for values that belong to the tables, and each operation is proved to return such a
-  value and to keep the tables true. That the three ways of solving pass in no others is only
+  value and to keep the tables true. That the four ways of solving pass in no others is only
   tested.
 - That a value is the *simplest* game of its kind, so that equal islands get the same one, is only
   tested. So is that an addition is never refused needlessly.
@@ -103,7 +106,7 @@ Those proofs stop at these points.
 **Numbers.** A fraction in lowest terms is exactly its number, with a power of two below the line.
 Turning it into text is only tested.
 
-**Parts of the three ways of solving.**
+**Parts of the four ways of solving.**
 - The memo table returns what was last put under a key, and nothing for any other key, however it
   has grown. Editing an entry in place, as the search does with its bounds, is only tested.
 - A set of moves, in one word or two, gives the right union, intersection, difference, first move
@@ -153,6 +156,7 @@ Overflow, indexes and the depth of solving by shapes.
 | tiles, grid | Tiles, and a bitboard of any size |
 | dyadic, forms, memo | Exact fractions, and the tables that store each form once |
 | order, games, sums | Comparing, reducing and adding values |
+| strips | Solving by lengths |
 | solver, patch, symmetry | Solving by shapes, with a bitboard that fits in one word and its reflections |
 | moves, conflicts | An island as a graph of the moves that overlap |
 | explorer, duels, floors | Solving by search: the guess, the search for a winner, and what that remembers |

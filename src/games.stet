@@ -280,6 +280,9 @@ pub fn Games.nimber(edit self, size: Size) -> Value {
   @nimbers[size]
 }
 
+// Returns the n of *n, which has that many options for each player.
+pub inline fn Games.size_of_nimber(self, nimber: Value) -> Size { @forms.left(nimber.form).size }
+
 // Returns the value of two games that are played side by side.
 pub inline fn Games.sum(edit self, a: Value, b: Value) -> Value {
   claim (old @forms.games).is_prefix_of(@forms.games)

@@ -4,6 +4,7 @@ import ./games { Games }
 import ./grid { Grid }
 import ./memo { Memo }
 import ./patch { Patch, Side, Stencil }
+import ./strips { Strips }
 import ./symmetry { Standard, Symmetries }
 import ./tiles { Player, Rules }
 
@@ -17,6 +18,8 @@ pub type Solver {
   pub readonly symmetries: Symmetries,
   shelves: List<Shelf>,     // by width - 1
   grids: Map<Grid, Value>,  // the islands that don't fit in a patch
+  rows: Strips,
+  columns: Strips,
   pending: List<Step> = [],
 }
 
@@ -30,10 +33,14 @@ pub fn Solver.new(take rules: Rules) -> Solver {
   })
 
   symmetries = Symmetries.of(rules)
-  Solver { rules, games: Games.new(), symmetries, shelves, grids: Map() }
+  (rows, columns) = (Strips.new(rules, :flat), Strips.new(rules, :upright))
+  Solver { rules, games: Games.new(), symmetries, shelves, grids: Map(), rows, columns }
 }
 
-pub fn Solver.solved_count(self) -> Int { @grids.size + @shelves.sum(shelf => shelf.values.size) }
+pub fn Solver.solved_count(self) -> Int {
+  strips = @rows.solved_count() + @columns.solved_count()
+  strips + @grids.size + @shelves.sum(shelf => shelf.values.size)
+}
 
 // Returns the value of any set of free squares.
 pub fn Solver.board_value(edit self, board: Grid) -> Value {
@@ -50,6 +57,8 @@ pub fn Solver.island_value(edit self, island: Grid) -> Value {
   // This keeps the search within the stack. It takes a level for each move in the game.
   max_depth 4096
 
+  if island.height == 1 { return @rows.value(edit @games, island.width) }
+  if island.width == 1 { return @columns.value(edit @games, island.height) }
   if Patch.of(island) is some(small) { return @patch_value(@symmetries.standard(small)) }
   if @grids.get(island) is some(known) { return known }
 

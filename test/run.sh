@@ -75,7 +75,7 @@ echo . >> largest
 expect_exit 2 "$PROGRAM" largest
 expect_text err 'at most 1,000,000 squares'
 
-for size in 1x9000 1000000x1; do
+for size in 1x9000 1000000x1 100x100; do
   expect_exit 1 timeout 30 "$PROGRAM" --empty "$size"
   expect_text err 'an island is too large to solve'
 done
