@@ -62,6 +62,12 @@ expect_text out 'The board is worth -100'
 expect_exit 0 timeout 30 "$PROGRAM" --empty 1x4030 -l xx -r xx
 expect_text out 'The board is worth *9'
 
+# With a bar of three for both players, these strips are worth *18, *33 and *18, and their moves
+# leave nimbers above *100.
+for length in 4000 3000 1000; do printf "%${length}s\n\n" '' | tr ' ' .; done > strips
+expect_exit 0 timeout 30 "$PROGRAM" strips -l xxx -r xxx
+expect_text out 'The board is worth *33'
+
 # The largest board, as 333 rows of 250 islands. Each is {2|-1/2}, and two of those make 3/2.
 awk 'BEGIN {
   for (i = 0; i < 250; i++) { free = free "...#"; wall = wall "####" }
