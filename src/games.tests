@@ -73,6 +73,25 @@ test "the sum of two values is the value of the two games side by side" (seed: u
   for (a, b, both) in sums { expect games.sum(values[a], values[b]) == values[both] }
 }
 
+type NimberSize = Int where 0 <= it <= 300
+
+test "nimbers add without carrying, and without comparing their options" (
+  a: NimberSize,
+  b: NimberSize,
+) {
+  var games = Games.new()
+  (first, second) = (games.nimber(a), games.nimber(b))
+  total = games.sum(first, second)
+  expect total == games.nimber(a ^ b) and games.order.comparisons == 0
+}
+
+test "and a number beside one isn't lost" (a: u8, b: u8) {
+  var games = Games.new()
+  (first, second) = (games.nimber(a % 8), games.nimber(b % 8))
+  total = games.sum(first.shifted(forms.whole_move), second)
+  expect total == games.nimber((a ^ b) % 8).shifted(forms.whole_move)
+}
+
 test "swapping the players negates a value, and the two add up to zero" (seed: u64) {
   plain = Plain.random(seed, 30)
   var games = Games.new()
