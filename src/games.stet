@@ -297,11 +297,27 @@ pub inline fn Games.sum(edit self, a: Value, b: Value) -> Value {
   @sum_of_forms(a, b)
 }
 
+// Returns the n of *n, if the value is one of the nimbers that have been asked for.
+inline fn Games.known_nimber(self, value: Value) -> Size? {
+  claim if result is some(size) { size < @nimbers.size and @nimbers[size] == value }
+
+  size = @size_of_nimber(value)
+  if @nimbers.get(size) == value { size } else { none }
+}
+
 fn Games.sum_of_forms(edit self, a: Value, b: Value) -> Value {
   claim (old @forms.games).is_prefix_of(@forms.games)
   claim if succeeds and (old self).knows(a) and (old self).knows(b) and not a.is_number() {
     @is_sound()
       and stands_for(@forms.games, result, theory.sum((old self).game(a), (old self).game(b)))
+  }
+
+  // Large nimbers would take minutes to add move by move.
+  if @known_nimber(a) is some(first) and @known_nimber(b) is some(second) {
+    spec before = self
+    both = @nimber(first ^ second)
+    proof added_nimbers(before.forms.games, before.nimbers, first, second, @game(both))
+    return both
   }
 
   pair = (u64(min(a.form, b.form)) << 32) | max(a.form, b.form)

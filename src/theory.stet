@@ -3,7 +3,7 @@
 // It takes two textbook results as given. Nobody needs to move in a number while there's another
 // game to move in, so a number has no options here. And a game with room for a number between the
 // two players' options is the simplest such number, so it has no other form here.
-part proofs/order, proofs/reversing, proofs/sums, proofs/totals
+part proofs/nimbers, proofs/order, proofs/reversing, proofs/sums, proofs/totals
 
 import ./tiles { Player }
 
@@ -140,6 +140,12 @@ pub spec fn nimbers(count: Int) -> [Game] {
   if count <= 0 { return [] }
   earlier = nimbers(count - 1)
   earlier + [if count == 1 { number(0) } else { choice(earlier, earlier) }]
+}
+
+pub spec fn nimber(size: Int) -> Game {
+  require size >= 0
+
+  nimbers(size + 1)[size]
 }
 
 // The game with a number added to it.

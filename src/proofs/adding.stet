@@ -196,3 +196,19 @@ proof fn compare_moves(
   theory.substitute(in_a, in_b, theory.sum(a_after, b_before), theory.sum(a_before, b_after))
   theory.commutative(a, b_move)
 }
+
+proof fn added_nimbers(games: [Game], values: [Value], a: Size, b: Size, total: Game) {
+  require a < values.size, b < values.size
+  claim if are_nimbers(games, values) and equal(total, theory.nimber(a ^ b)) {
+    equal(total, theory.sum(as_game(games, values[a]), as_game(games, values[b])))
+  }
+
+  (first, second) = (as_game(games, values[a]), as_game(games, values[b]))
+  both = theory.sum(theory.nimber(a), theory.nimber(b))
+  nimber_at(games, values, a)
+  nimber_at(games, values, b)
+  theory.sum_of_nimbers(a, b)
+  theory.sums_of_equals(first, second, theory.nimber(a), theory.nimber(b))
+  theory.chain(total, theory.nimber(a ^ b), both)
+  theory.chain(total, both, theory.sum(first, second))
+}
