@@ -71,6 +71,15 @@ test "a total that takes too much effort is left in several terms" with scenario
   })
 }
 
+test "and a term that has a label is shown with its stops" with scenarios {
+  input = "...#....#....\n...#....#....\n####....\n####...."
+  total = `The board is worth {{{4|2}|2}|{{3/2|-1/2}|-1/2}} + G1`
+  stops = "  G1 stops at 0 if Left starts and at 0 if Right does"
+  with_tool(() => {
+    expect run_command("--effort 0", input: input).stdout.contains("{total}\n{stops}\n")
+  })
+}
+
 test "bad input is refused" with scenarios {
   too_large = refusal("a board can have at most 1,000,000 squares")
   with_tool(() => {
