@@ -1,5 +1,5 @@
 import ./bridge { grid_of, rules_of }
-import ./plain_boards { domineering }
+import ./plain_boards { domineering, random_setup }
 import ./solver { Solver }
 
 fn report_on(board: Str, is_full: Bool = false) -> List<Text> {
@@ -40,4 +40,24 @@ test "a long value is only spelled out on request" {
   expect full[..short.size - 1] == short[..short.size - 1]
   expect full[short.size - 1..]
     == [`G1 = {0,{{2|0},{2|{2|0}}|{2|0},{{2|0}|0}}|0,{{0|-2},{0|{0|-2}}|{0|-2},{{0|-2}|-2}}}`]
+}
+
+test "every label for an island or a term of the total is shown with its stops" (seed: u64) {
+  parts = [0, 1, 2, 3].map(n => random_setup(seed +% u64(n), 4, 4, 14).board)
+  setup = domineering(parts.join("//"))
+  var solver = Solver.new(rules_of(setup)), lines = List<Text>()
+  found = analysis.analyze(edit solver, grid_of(setup), effort: each(0, 1_000_000))
+  write(found, solver.games.forms, false, line => lines.push(line))
+
+  texts = lines
+    .filter_map(line => line.cut_text(" is worth ").1)
+    .flat_map(rest => rest.cut_text(", ").0.split_text(" + ").map(text => "{text}"))
+  values = found.findings.map(finding => finding.value) + found.total
+  expect texts.size == values.size
+  for i, text in texts {
+    if not text.starts_with("G") { continue }
+    (left, right) = (dyadic.text(values[i].left_stop()), dyadic.text(values[i].right_stop()))
+    stops = "stops at {left} if Left starts and at {right} if Right does"
+    expect lines.any(line => line.ends_with(" {text}, which {stops}") or line == "  {text} {stops}")
+  }
 }
