@@ -22,6 +22,6 @@ SPEC.md is a short brief. These are the readings that were chosen where it's sil
 - Islands are numbered in reading order of their first squares.
 - Short rows end in taken squares. A board with no moves is worth 0, and has no islands.
 - A player who has no winning move is given no advice.
-- A value of more than 72 characters gets a label, and is shown with its stops: the numbers that best play reaches when Left starts and when Right does.
+- A value of more than 72 characters gets a label, and is shown with its stops: the numbers that best play reaches when Left starts and when Right does. In a total of several terms, each labeled term's stops have a line of their own.
 - The numbers of the labels that only `--full` shows, and the counts from `--stats`, depend on the order of the work, so they can change when the program does.
 - Nothing is printed until the whole board is solved. If the output can't be written, the exit code is 3.

@@ -18,13 +18,16 @@ pub fn write<E>(analysis: Analysis, forms: Forms, is_full: Bool, print: fn(Str) 
     print("")
   }
 
-  total = if analysis.total is [only] {
-    worth(edit writer, only)
+  if analysis.total is [only] {
+    print("The board is worth {worth(edit writer, only)}")
   } else {
-    analysis.total.map(term => writer.text(term)).join(" + ")
+    texts = analysis.total.map(term => writer.text(term))
+    print("The board is worth {texts.join(" + ")}")
+    for i, text in texts {
+      if is_label(text) { print("  {text} {stops(analysis.total[i])}") }
+    }
   }
 
-  print("The board is worth {total}")
   print(analysis.outcome.sentence)
   for player in Player.all {
     for line in advice(analysis.findings, player) { print(line) }
@@ -39,13 +42,18 @@ pub fn write<E>(analysis: Analysis, forms: Forms, is_full: Bool, print: fn(Str) 
   while writer.next_definition() is some(line) { print(line) }
 }
 
-// A label says nothing of a value's size, so its stops are shown too.
 fn worth(edit writer: Writer, value: Value) -> Text {
   text = writer.text(value)
-  if not text.starts_with("G") { return text }
+  if is_label(text) { "{text}, which {stops(value)}" } else { text }
+}
+
+fn is_label(text: Str) -> Bool { text.starts_with("G") }
+
+// A label says nothing of a value's size, so this is shown with it.
+fn stops(value: Value) -> Text {
   left = dyadic.text(value.left_stop())
   right = dyadic.text(value.right_stop())
-  "{text}, which stops at {left} if Left starts and at {right} if Right does"
+  "stops at {left} if Left starts and at {right} if Right does"
 }
 
 fn advice(findings: [Finding], player: Player) -> List<Text> {
