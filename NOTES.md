@@ -5,7 +5,7 @@ SPEC.md is a short brief. These are the readings that were chosen where it's sil
 - **Which tiles?** Any that are one piece, and a player may have several. They're laid as drawn, and never turned. With none given, the game is Domineering.
 - **What's an island?** Two free squares are in the same island if a chain of overlapping moves joins them. So squares that touch can be in different islands, and a square that no tile can cover is in none.
 - **Must the total be one canonical value?** Each island's always is. The total's can take minutes when the winner takes a moment, so it's left as an exact sum of several values once one addition passes `--effort` comparisons.
-- **How large?** The spec gives no limits, but fixed-point numbers and the stack need the three below. Passing one is an error, never a wrong answer.
+- **How large?** The spec gives no limits, but fixed-point numbers and the stack need the four below. Passing one is an error, never a wrong answer.
 
 ## Rules that must always hold
 1. The winner that's announced is the one that a direct search of the whole board finds.
@@ -17,7 +17,7 @@ SPEC.md is a short brief. These are the readings that were chosen where it's sil
 
 ## Other rules
 - A board has at most 1,000,000 squares, counted as its rows times its longest row.
-- A board isn't solved if a position that has to be solved needs a denominator above 2^40, or if an island's search goes more than 4,096 moves deep.
+- A board isn't solved if a position that has to be solved needs a denominator above 2^40, if an island's search goes more than 4,096 moves deep, or if the total becomes more than 100,000 moves deep as the islands are added, as a sum of 100,000 ups does.
 - Squares are named as in a spreadsheet: a1 is at the top left, and column aa follows z.
 - Islands are numbered in reading order of their first squares.
 - Short rows end in taken squares. A board with no moves is worth 0, and has no islands.

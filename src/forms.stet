@@ -95,6 +95,7 @@ pub type Forms {
   forms: List<Form>,
   options: List<Value>,
   origins: List<Origin>,
+  depths: List<u32>,
   probes: List<Probes>,  // each with its ceiling at zero
   by_hash: Memo<u64, FormId>,
   pub readonly games: ProofOnly<List<Game>>,  // what each form means, with its ceiling at zero
@@ -198,6 +199,7 @@ pub fn Forms.new() -> Forms {
     forms: [Form { start: 0, middle: 0, end: 0 }],
     options: [],
     origins: [no_origin],
+    depths: [0],
     probes: [Probes.of_zero()],
     by_hash: Memo.new(u64(0), number_form),
     games: proof_only([theory.number(0)]),
@@ -205,6 +207,10 @@ pub fn Forms.new() -> Forms {
 }
 
 pub fn Forms.count(self) -> Size { @forms.size }
+
+// The most moves that can be made in a form before it's a number. Comparing, adding and negating go
+// that deep into the stack.
+pub fn Forms.depth(self, form: FormId) -> Int { @depths[form] }
 
 // A form's options are measured from the ceiling of the value that has it. So shift each by that.
 pub inline fn Forms.left(self, form: FormId) -> [Value] {
@@ -355,12 +361,14 @@ pub fn Forms.store(edit self, edit left: [Value], edit right: [Value]) -> Value 
   }
 
   form = FormId(@forms.size)
+  deepest = max(greatest_depth(@depths, left), greatest_depth(@depths, right))
   proof sound_is_probed(self)
   start = @options.size
   @options.extend(left)
   @options.extend(right)
   @forms.push(Form { start: u32(start), middle: u32(start + left.size), end: u32(@options.size) })
   @origins.push(no_origin)
+  @depths.push(deepest + 1)
   @probes.push(@probes_from(floor - ceiling, 0, left, right))
   @by_hash.put(key, form)
   @games = proof_only(@games + [lowered])
@@ -392,6 +400,12 @@ pub spec fn are_bounds(left: [Value], right: [Value], floor: Int, ceiling: Int) 
     } else {
       any option in right { option.ceiling - 1 == floor }
     })
+}
+
+fn greatest_depth(depths: [u32], values: [Value]) -> u32 {
+  var greatest: u32 = 0
+  for value in values { greatest = max(greatest, depths[value.form]) }
+  greatest
 }
 
 fn hash_all(seed: u64, values: [Value]) -> u64 {

@@ -10,6 +10,7 @@ import ./games
 import ./grid { Grid }
 import ./report
 import ./solver { Solver }
+import ./sums
 import ./tiles { Rules, Tile }
 
 // Finds the value of each island on a board, who wins, and where to play. Draw the board with . for
@@ -86,6 +87,7 @@ fn run(options: Options) {
   found = analysis.analyze(edit solver, board, options.effort) catch e {
     fail Failure.unsolved(match e {
       games.TooFine(_) => "a value needs a denominator above 2^{dyadic.fraction_bits}"
+      sums.DeepTotal(_) => "the total is more than {sums.deepest_term.with_commas()} moves deep"
       TooDeep(_) => "an island is too large to solve"
     })
   }

@@ -20,9 +20,21 @@ pub spec fn add_up_to(games: Games, terms: [Value], whole: Game) -> Bool {
   can_add(games, terms) and equal(worth(games.forms.games, terms), whole)
 }
 
+// Infinitesimals are cheap to add, but each makes the sum deeper, and the stack has room for little
+// more than this. Starting another term wouldn't help, since the search would then have to play
+// them out.
+pub const deepest_term = 100_000
+
+pub data DeepTotal {}
+
 // Returns terms with the same sum as the values. It keeps adding to one term until an addition
 // takes more than `effort` comparisons, and then starts another.
-pub fn add_up(edit games: Games, values: [Value], effort: Int) -> List<Value> {
+pub fn add_up(
+  edit games: Games,
+  values: [Value],
+  effort: Int,
+  deepest: Int = deepest_term,
+) -> List<Value> {
   claim (old games.forms.games).is_prefix_of(games.forms.games)
   claim if succeeds and can_add(old games, values) {
     add_up_to(games, result, worth(old games.forms.games, values))
@@ -56,6 +68,7 @@ pub fn add_up(edit games: Games, values: [Value], effort: Int) -> List<Value> {
       added_to_last(known, games.forms.games, terms, partial, term, summands, done)
     }
 
+    if games.forms.depth(term.form) > deepest { fail DeepTotal {} }
     is_full = games.order.comparisons - before > effort
   }
 

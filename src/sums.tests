@@ -22,6 +22,26 @@ test "the terms have the values' sum, however little effort is allowed" (seed: u
   expect add_up(edit games, values, Int.max_value()) == [total]
 }
 
+fn depth_of(games: Games, value: Value, edit known: Map<FormId, Int>) -> Int {
+  if known.get(value.form) is some(depth) { return depth }
+  options = games.forms.left(value.form) + games.forms.right(value.form)
+  depth = options.map(option => 1 + depth_of(games, option, edit known)).max() else 0
+  known[value.form] = depth
+  depth
+}
+
+test "values are refused just when their sum gets too deep on the way" (seed: u64) {
+  var games = Games.new(), known = Map<FormId, Int>(), total = zero, deepest = 0
+  values = values_of(edit games, Plain.random(seed, 12)).sorted_by(value => value.form)
+  for value in values {
+    total = games.sum(total, value)
+    deepest = max(deepest, depth_of(games, total, edit known))
+  }
+
+  expect add_up(edit games, values, Int.max_value(), deepest) == [total]
+  expect add_up(edit games, values, Int.max_value(), deepest - 1) fails DeepTotal {}
+}
+
 test "the search agrees with the canonical form of the sum" (seed: u64) {
   var games = Games.new(), search = Search.new(), rng = random.new(seed)
   values = values_of(edit games, Plain.random(seed, 20))

@@ -1,5 +1,6 @@
 #!/bin/sh
 # The largest board of infinitesimals, whose total is too deep for the stack. Each row is worth ^2.
+# It takes up to a minute, so the gate leaves it out. Run it in an empty folder, with PROGRAM set.
 set -eu
 
 code=0
