@@ -210,5 +210,4 @@ proof fn added_nimbers(games: [Game], values: [Value], a: Size, b: Size, total: 
   theory.sum_of_nimbers(a, b)
   theory.sums_of_equals(first, second, theory.nimber(a), theory.nimber(b))
   theory.chain(total, theory.nimber(a ^ b), both)
-  theory.chain(total, both, theory.sum(first, second))
 }

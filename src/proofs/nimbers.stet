@@ -7,9 +7,6 @@ proof fn options_of_nimber(size: Int) {
   claim every i in 0..size {
     nimber(size).left[i] == nimber(i) and nimber(size).right[i] == nimber(i)
   }
-
-  prove every i in 0..size { nimbers(size)[i] == nimber(i) } by { earlier_nimbers(i + 1, size) }
-  prove nimber(size).left == nimbers(size) and nimber(size).right == nimbers(size)
 }
 
 proof fn distinct_nimbers(a: Int, b: Int) {
@@ -19,7 +16,6 @@ proof fn distinct_nimbers(a: Int, b: Int) {
   (low, high) = (min(a, b), max(a, b))
   options_of_nimber(high)
   reflexive(nimber(high))
-  prove nimber(high).left[low] == nimber(low) and nimber(high).right[low] == nimber(low)
 }
 
 proof fn smaller_part(a: Size, b: Size, goal: Int) {
@@ -37,7 +33,6 @@ pub proof fn sum_of_nimbers(a: Size, b: Size) {
   claim equal(sum(nimber(a), nimber(b)), nimber(a ^ b))
 
   (both, goal) = (sum(nimber(a), nimber(b)), nimber(a ^ b))
-  smaller_part(a, b, 0)
   options_of_nimber(a)
   options_of_nimber(b)
   options_of_nimber(a ^ b)
@@ -51,7 +46,7 @@ pub proof fn sum_of_nimbers(a: Size, b: Size) {
   prove every i in 0..b { is_apart(sum(nimber(a), nimber(i)), goal) } by {
     smaller_part(a, b, i)
     sum_of_nimbers(a, i)
-    equal_to_other(sum(nimber(a), nimber(i)), a ^ i, a ^ b)
+    equal_to_other(sum(nimber(a), nimber(i)), a ^ i, a ^ b)  // This mirrors the step above.
   }
 
   prove every i in 0..(a ^ b) { is_apart(both, nimber(i)) } by {
@@ -69,8 +64,6 @@ pub proof fn sum_of_nimbers(a: Size, b: Size) {
   prove every option in both.right { is_apart(option, goal) }
   prove every option in goal.left { is_apart(both, option) }
   prove every option in goal.right { is_apart(both, option) }
-  unfold at_most(both, goal)
-  unfold at_most(goal, both)
 }
 
 // Neither game is at most the other.
@@ -89,7 +82,4 @@ proof fn has_equal_move(game: Game, at: Int, other: Game) {
   require 0 <= at < game.left.size, at < game.right.size
   require equal(game.left[at], other), equal(game.right[at], other)
   claim is_apart(game, other)
-
-  unfold at_most(game, other)
-  unfold at_most(other, game)
 }
