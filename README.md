@@ -53,7 +53,9 @@ still exact, and so are the winner and the moves. A larger `--effort` adds more 
 
 ## How long it takes
 The time grows exponentially with an island's size, and with the number of unsettled islands when
-the game is close. It uses one core, and everything that's solved stays in memory.
+the game is close. A total that's left in several terms counts as close if the lead is less than
+about one move for each term. It uses one core, and everything that's solved stays in memory. There's
+no limit on either, so a board that's too hard runs until you stop it or the memory runs out.
 
 | Board | Time | Memory |
 |-|-|-|
@@ -137,6 +139,8 @@ These use generated boards and tiles, and plain models that share no code with t
 - Swapping the players' tiles negates each island's value and the total, and swaps the winners and
   their moves. That's tried by search, with mirror images, in halves and by shapes.
 - The islands are just the groups of moves that overlap.
+- A strip has the textbook's value on up to 12 squares. If both players have the same tiles, it has
+  the nimber from a plain table on up to 400.
 
 These compare one part of the program with another.
 - Solving by search or in halves gives the same values as solving by shapes, also at the limits of
@@ -148,7 +152,7 @@ Some published values of Domineering and Dawson's Kayles are tested too. Larger 
 empty 6x6, are only checked against recorded answers.
 
 ### Checked at run time
-Overflow, indexes and the depth of solving by shapes.
+Overflow, indexes, the depth of solving by shapes or by lengths, and the depth of the total.
 
 ## The code
 | In src/ | What it has |
@@ -166,3 +170,5 @@ Overflow, indexes and the depth of solving by shapes.
 | notation, report, main | The command |
 | theory, proofs/ | The definitions that the claims use, and the lemmas that prove them |
 | plain_games, plain_boards, textbook | The tests' models |
+
+slow/deep.sh is a test that takes too long for the gate, so it's run by hand.
