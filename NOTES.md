@@ -7,7 +7,7 @@ SPEC.md is a short brief. These are the readings that were chosen where it's sil
 - **Must the total be one canonical value?** Each island's always is. The total's can take minutes when the winner takes a moment, so it's left as an exact sum of several values once one addition passes `--effort` comparisons.
 - **How large?** The spec gives no limits, but fixed-point numbers and the stack need the four below. Passing one is an error, never a wrong answer.
 - **Should it give up on a board that's too hard?** It has no limit on time or memory, and prints nothing meanwhile. A limit would also refuse boards that someone is willing to wait for. These are the known cases.
-  - A close game in a total of several terms, as on about one late 100x100 board in eight, can take more than a minute. On 300x300, a lead of up to 20 moves counts as close.
+  - A close game in a total of several terms. Two of 18 random late boards of 100x100 were stopped after a minute, at over 5 GB. On 300x300, a lead of a dozen moves can still be close. Bounds from the terms' mean values would settle more of the large ones.
   - The empty 1000x1000 takes over two minutes and 1 GB to be refused.
   - An island that's too large for the search or the halves is solved by shapes. An L of 129 squares takes a moment, and one of 301 takes 15 s. The empty 6x6 with dominoes either way for both takes over half a minute.
   - Adding infinitesimals takes quadratic time, which is half a minute or more for 40,000 ups.
