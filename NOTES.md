@@ -6,11 +6,7 @@ SPEC.md is a short brief. These are the readings that were chosen where it's sil
 - **What's an island?** Two free squares are in the same island if a chain of overlapping moves joins them. So squares that touch can be in different islands, and a square that no tile can cover is in none.
 - **Must the total be one canonical value?** Each island's always is. The total's can take minutes when the winner takes a moment, so it's left as an exact sum of several values once one addition passes `--effort` comparisons.
 - **How large?** The spec gives no limits, but fixed-point numbers and the stack need the four below. Passing one is an error, never a wrong answer.
-- **Should it give up on a board that's too hard?** It has no limit on time or memory, and prints nothing meanwhile. A limit would also refuse boards that someone is willing to wait for. These are the known cases.
-  - A close game in a total of several terms. Two of 18 random late boards of 100x100 were stopped after a minute, at over 5 GB. On 300x300, a lead of a dozen moves can still be close. Bounds from the terms' mean values would settle more of the large ones.
-  - The empty 1000x1000 takes over two minutes and 1 GB to be refused.
-  - An island that's too large for the search or the halves is solved by shapes. An L of 129 squares takes a moment, and one of 301 takes 15 s. The empty 6x6 with dominoes either way for both takes over half a minute.
-  - Adding infinitesimals takes quadratic time, which is half a minute or more for 40,000 ups.
+- **What if the machine has less memory than `--memory` allows?** No limit has been passed then, so running out is still a trace and exit code 102.
 
 ## Rules that must always hold
 1. The winner that's announced is the one that a direct search of the whole board finds.
@@ -19,10 +15,16 @@ SPEC.md is a short brief. These are the readings that were chosen where it's sil
 4. A number is an exact fraction with a power of two below the line. Nothing is ever rounded.
 5. Swapping the players' tiles negates every value.
 6. Splitting a board loses no move and invents none: each move lies within exactly one island.
+7. A limit never changes an answer. The output is either the whole answer, just as it is with no limits, or a refusal and no part of one.
+8. Unless a limit is lifted, no board or set of tiles makes the program run or grow without end.
+9. A defect in the program is never reported as a limit that was passed.
 
 ## Other rules
 - A board has at most 1,000,000 squares, counted as its rows times its longest row.
 - A board isn't solved if a position that has to be solved needs a denominator above 2^40, if an island's search goes more than 4,096 moves deep, or if the total becomes more than 100,000 moves deep as the islands are added, as a sum of 100,000 ups does.
+- It gives up on a board after `--seconds` of processor time (120 by default) or at `--memory` megabytes (2000 by default), with one line on standard error and exit code 1. Each is from 0 to 1,000,000, and 0 lifts that limit alone.
+- The limits are for the whole board, from when it has been read until its answer is ready to print. So they cover putting the answer into words, and its text counts as memory. Waiting for input or for the output's reader doesn't count.
+- A megabyte is 2^20 bytes, and a table counts in full once it's allocated. If both limits are found to be passed at once, the message names `--seconds`.
 - Squares are named as in a spreadsheet: a1 is at the top left, and column aa follows z.
 - Islands are numbered in reading order of their first squares.
 - Short rows end in taken squares. A board with no moves is worth 0, and has no islands.
