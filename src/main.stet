@@ -79,12 +79,12 @@ fn read_board(file: cli.FileOrDash?) -> Grid {
   }
 }
 
-fn run(options: Options) {
-  rules =
-    Rules.new(read_tiles("--left", options.left, "x/x"), read_tiles("--right", options.right, "xx"))
-  board = if options.empty is some(size) { empty_board(size) } else { read_board(options.file) }
+// All that's printed for a board that's solved.
+data Answer { text: Text, statistics: Text }
+
+fn solve(rules: Rules, board: Grid, effort: Size, is_full: Bool) -> Answer {
   var solver = Solver.new(rules)
-  found = analysis.analyze(edit solver, board, options.effort) catch e {
+  found = analysis.analyze(edit solver, board, effort) catch e {
     fail Failure.unsolved(match e {
       games.TooFine(_) => "a value needs a denominator above 2^{dyadic.fraction_bits}"
       sums.DeepTotal(_) => "the total is more than {sums.deepest_term.with_commas()} moves deep"
@@ -92,13 +92,21 @@ fn run(options: Options) {
     })
   }
 
-  io.with_stdout(add => {
-    report.write(found, solver.games.forms, options.full, line => add("{line}\n"))
-  }) catch e {
+  var text = ""
+  report.write(found, solver.games.forms, is_full, line => text.add("{line}\n"))
+  Answer { text, statistics: statistics(solver, found.solved) }
+}
+
+fn run(options: Options) {
+  rules =
+    Rules.new(read_tiles("--left", options.left, "x/x"), read_tiles("--right", options.right, "xx"))
+  board = if options.empty is some(size) { empty_board(size) } else { read_board(options.file) }
+  answer = solve(rules, board, options.effort, options.full)
+  io.with_stdout(add => add(answer.text)) catch e {
     fail Failure.write_failed("the output is incomplete: {e.text()}")
   }
 
-  if options.stats { io.print_error(statistics(solver, found.solved)) }
+  if options.stats { io.print_error(answer.statistics) }
 }
 
 fn statistics(solver: Solver, solved: Int) -> Text {
