@@ -5,6 +5,7 @@ import cli
 import io
 import system
 import ./analysis
+import ./budget { Budget, Limit, Overrun }
 import ./dyadic
 import ./games
 import ./grid { Grid }
@@ -23,6 +24,7 @@ data Options {
   right: List<Text>,         // a tile that Right may lay (xx if there's none)
   full: Bool,                // spell out the values that are too long for a line
   effort: Size = 1_000_000,  // split the total if an addition takes more comparisons
+  seconds: Limit = 120,      // give up after this much processor time, or never if it's 0
   stats: Bool,               // say on standard error how much work it took
 } where file is none or empty is none, "give either a FILE or --empty"
 
@@ -97,11 +99,23 @@ fn solve(rules: Rules, board: Grid, effort: Size, is_full: Bool) -> Answer {
   Answer { text, statistics: statistics(solver, found.solved) }
 }
 
+fn gave_up(overrun: Overrun) -> Failure {
+  :unsolved(match overrun {
+    :time(limit) => "gave up after {limit} s; raise --seconds, or use 0 for no limit"
+  })
+}
+
 fn run(options: Options) {
   rules =
     Rules.new(read_tiles("--left", options.left, "x/x"), read_tiles("--right", options.right, "xx"))
   board = if options.empty is some(size) { empty_board(size) } else { read_board(options.file) }
-  answer = solve(rules, board, options.effort, options.full)
+  allowed = Budget { seconds: options.seconds }
+  answer = allowed.spend_on(
+    () => solve(rules, board, options.effort, options.full)
+  ) catch Overrun(overrun) {
+    fail gave_up(overrun)
+  }
+
   io.with_stdout(add => add(answer.text)) catch e {
     fail Failure.write_failed("the output is incomplete: {e.text()}")
   }

@@ -98,6 +98,21 @@ test "bad input is refused" with scenarios {
   })
 }
 
+test "a limit is a whole number from 0 to 1,000,000" with scenarios {
+  option = "--seconds"
+  with_tool(() => {
+    for limit in ["0", "1", "1000000"] {
+      expect run_command("board {option} {limit}") == run_command("board")
+    }
+
+    for limit in [" 1.5", " 1000001", " -1", "=-1", " 1s", " 99999999999999999999", "=", ""] {
+      refused = run_command("--empty 2x2 {option}{limit}")
+      expect refused.exit_code == 2 and refused.stdout == ""
+      expect refused.stderr.lines()[0].contains(option)
+    }
+  })
+}
+
 test "any bytes are read as a board or refused" (drawing: List<u8>) {
   board_read = Grid.parse(drawing) catch _ { return }
   expect board_read.count() == drawing.count(symbol => symbol == '.')

@@ -1,0 +1,67 @@
+// Gives up on work that takes too much processor time.
+//
+// The work runs on a helper thread, while a task watches what it has used. `tasks.isolated` has
+// limits of its own, but the runtime prints a trace when one of those is passed.
+import cores
+import tasks
+import unix
+
+// A limit of 0 is lifted.
+pub type Limit = Int where 0 <= it <= 1_000_000
+
+pub data Budget { seconds: Limit }
+
+// The limit that was passed.
+pub type Overrun = time(Limit)
+
+// What the process has used so far.
+port Meter {
+  processor_time() readonly -> Duration
+}
+
+default Meter = ProcessMeter {}
+
+type ProcessMeter {}
+
+ProcessMeter is Meter {
+  fn processor_time(self) -> Duration {
+    :ok(user, kernel, _) = unix.Process.resource_usage() else panic("a process can read its usage")
+    1us * (user + kernel)
+  }
+}
+
+const check_interval = 10ms
+
+// Returns the work's result, or fails with its failure or an Overrun.
+pub fn Budget.spend_on<R: Copy + Owned, E: Copy>(self, work: pure fn() -> R fails E) -> R {
+  var overrun: Overrun? = none
+  finished =
+    tasks.cancel_when_with(edit overrun, () => compute(work), (edit found) => { found = @watch() })
+  finished else fail (overrun else panic("only an overrun cancels the work"))
+}
+
+// Returns none if it's canceled. A panic or a lack of memory ends the program, as it would in main.
+fn compute<R: Copy + Owned, E: Copy>(work: pure fn() -> R fails E) -> R? {
+  // Without `isolated`, a machine that ran out of memory would give the exit code of a panic.
+  tasks.isolated(() => cores.compute(work)) catch tasks.StopReport(stop) {
+    match stop.reason {
+      :canceled => none
+      :memory => out_of_memory()
+      :panic | :cpu | :shutdown => panic("the work was stopped")
+    }
+  }
+}
+
+// Waits until a limit is passed. Returns none if it's canceled first.
+fn Budget.watch(self) -> Overrun? {
+  start = Meter.processor_time()
+  while tasks.sleep(check_interval) is :woke {
+    if @overrun(Meter.processor_time() - start) is some(overrun) { return overrun }
+  }
+
+  none
+}
+
+fn Budget.overrun(self, time: Duration) -> Overrun? {
+  if @seconds > 0 and time > 1s * @seconds { :time(@seconds) } else { none }
+}

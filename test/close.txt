@@ -1,0 +1,45 @@
+##..###.###.#.#####...#..###....###.######.##
+.########.#######..#.#.#.######..###.###.#.#.
+.#.##..###...#.#.#..#..#..#...##...########.#
+..##.#.#.#.##.#.....#####.#.####.##..#.#.....
+##.#.######.##..#.###.#..#..##.###.#...#.#.#.
+##....####.####.##.######..#.#####..#.#..###.
+..####.###.##.#######.#.##.########.####.####
+#.#####.#####.##.##.#.##.##.#..######..#..#.#
+#####...#..##.#.##.####.#.###.#.#.####..#..#.
+#....#.#.#####....#..#.####.###########.##...
+#.##.#....#####.#..#..#....#....#..#..###.##.
+##.#.##.##########..#.###..#.....#.##.#.##.#.
+.#####.#.......######..##...##.####.##.###.#.
+.######.####...##.####..##.#######.#.#..#.##.
+#####.#..#.##..##.####..#..#....#.###.#..#..#
+#####..##.#####...#.#.##.#...##.##.###.######
+..#...####.#.##..###..##.#.######..#.####.###
+##..####.#..####.#....##.#.####.##.########.#
+...####.###..####..#####.#.##############.###
+##.###.#..################.#.#.##.#..####...#
+#..######.#..####.##.##..##.#.###.##...#####.
+.#..#...#.#.##.#.####..#.###..#.#.##...#..###
+##.#...######.##.#..####.####..##.##.#..###.#
+##....####.##..##.#.##..##.##.####.#.##....##
+.#...###....#.###..#.......##.#####.#.###...#
+##.####..########..#.###.#.###.########....##
+#.#...###...####..#..#.#.#.#####..########...
+####....###.####.####.....##.#.###.##..#..#..
+..###.###...###.#####.##.#.###...##....##..#.
+..###.#...######.###.###.###.#.#...########..
+#.##..####.##.#.####.###########.###..######.
+###.#.###.#..##.#.#..###.....##.#####.#####.#
+#..#.#...####.###..###.#.#..######.#..#.####.
+.########.##...#.#.#.#..#.##.###.#####..##..#
+#.###.##.####.#.#..####..##....#...######..#.
+..#####.#.#######.##.###.....##...#.#..#.##.#
+#..####.##.##.###...###.############.#.#.####
+#..#..###.######.#..##.....#..####..#.#.#...#
+###.#..#.##...####.#..###.##.##.######.######
+######.#...###..#.#.#....#....###..#.##.#####
+#.#..###..##.####.##.##.#.##...##..#.#.#.#...
+.##.#.....##.###.###.##.#.#..####.##.#.#...#.
+###.####.#...####.###.#####...##.##########.#
+.##.###...####.###.#...#########.##.#..##..##
+###..##.##.####.####..############..######.##

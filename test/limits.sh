@@ -1,0 +1,48 @@
+#!/bin/sh
+# Tests that the built program, $PROGRAM, gives up on hard boards. It runs in an empty folder.
+set -eu
+. "$(dirname "$0")/helpers.sh"
+
+# The command has to print this one line, and nothing else.
+expect_refusal() {
+  line="islands: $1, or use 0 for no limit"
+  shift
+  expect_exit 1 timeout 30 "$PROGRAM" "$@" --stats
+  [ ! -s out ] || { echo "$*: it printed part of an answer"; exit 1; }
+  echo "$line" | cmp -s - err || { echo "$*: expected '$line', but got: $(cat err)"; exit 1; }
+}
+
+# The system kills the command if it uses a second more than it was given.
+expect_out_of_time() (
+  ulimit -t 2
+  expect_refusal 'gave up after 1 s; raise --seconds' "$@" --seconds 1
+)
+
+# Prints a symbol so many times.
+repeat() { printf "%${2}s" '' | tr ' ' "$1"; }
+
+# In turn, these are stopped while finding the islands, solving one by search, by shapes and by
+# lengths, adding them up and finding who wins.
+expect_out_of_time --empty 1x1000000 -l "$(repeat x 50000)"
+expect_out_of_time --empty 8x8
+expect_out_of_time --empty 1000x1000
+expect_out_of_time --empty 1x8000 -l xx -r xxx
+expect_out_of_time --empty 90000x4 -l x -l xx -r x
+expect_out_of_time "$(dirname "$0")/close.txt" --effort 0
+
+# Each of these islands is a 6x6 with two squares taken, which is solved in a moment by itself.
+awk 'BEGIN {
+  for (a = 0; a < 36; a++) for (b = 0; b < a; b++) {
+    for (i = 0; i < 36; i++) printf "%s%s", (i == a || i == b ? "#" : "."), (i % 6 == 5 ? "\n" : "")
+    print ""
+  }
+}' > holed
+expect_out_of_time holed
+
+# Waiting for the board doesn't count, and nor does waiting for an answer that overfills the pipe to
+# be read.
+for _ in $(seq 5000); do printf '...\n...\n\n'; done > many
+"$PROGRAM" many --seconds 0 > whole
+expect_text whole 'The board is worth 3750'
+{ sleep 2; cat many; } | "$PROGRAM" --seconds 1 | { sleep 4; cat; } > out
+cmp whole out
