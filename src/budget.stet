@@ -1,22 +1,26 @@
-// Gives up on work that takes too much processor time.
+// Gives up on work that takes too much processor time or memory.
 //
 // The work runs on a helper thread, while a task watches what it has used. `tasks.isolated` has
 // limits of its own, but the runtime prints a trace when one of those is passed.
 import cores
+import runtime
 import tasks
 import unix
 
 // A limit of 0 is lifted.
 pub type Limit = Int where 0 <= it <= 1_000_000
 
-pub data Budget { seconds: Limit }
+pub data Budget { seconds: Limit, megabytes: Limit }
+
+const megabyte = 1 << 20
 
 // The limit that was passed.
-pub type Overrun = time(Limit)
+pub type Overrun = time(Limit) | memory(Limit)
 
-// What the process has used so far.
+// The time that the process has used so far, and the memory that it holds now.
 port Meter {
   processor_time() readonly -> Duration
+  bytes_held() readonly -> Int
 }
 
 default Meter = ProcessMeter {}
@@ -27,6 +31,10 @@ ProcessMeter is Meter {
   fn processor_time(self) -> Duration {
     :ok(user, kernel, _) = unix.Process.resource_usage() else panic("a process can read its usage")
     1us * (user + kernel)
+  }
+
+  fn bytes_held(self) -> Int {
+    runtime.read(:memory) else panic("a native program counts its memory")
   }
 }
 
@@ -56,12 +64,15 @@ fn compute<R: Copy + Owned, E: Copy>(work: pure fn() -> R fails E) -> R? {
 fn Budget.watch(self) -> Overrun? {
   start = Meter.processor_time()
   while tasks.sleep(check_interval) is :woke {
-    if @overrun(Meter.processor_time() - start) is some(overrun) { return overrun }
+    spent = Meter.processor_time() - start
+    if @overrun(spent, Meter.bytes_held()) is some(overrun) { return overrun }
   }
 
   none
 }
 
-fn Budget.overrun(self, time: Duration) -> Overrun? {
-  if @seconds > 0 and time > 1s * @seconds { :time(@seconds) } else { none }
+fn Budget.overrun(self, time: Duration, bytes: Int) -> Overrun? {
+  if @seconds > 0 and time > 1s * @seconds { return :time(@seconds) }
+  if @megabytes > 0 and bytes > @megabytes * megabyte { return :memory(@megabytes) }
+  none
 }

@@ -24,7 +24,8 @@ data Options {
   right: List<Text>,         // a tile that Right may lay (xx if there's none)
   full: Bool,                // spell out the values that are too long for a line
   effort: Size = 1_000_000,  // split the total if an addition takes more comparisons
-  seconds: Limit = 120,      // give up after this much processor time, or never if it's 0
+  seconds: Limit = 120,      // give up after N seconds of processor time, or never if 0
+  memory: Limit = 2000,      // give up at N megabytes of memory, or never if 0
   stats: Bool,               // say on standard error how much work it took
 } where file is none or empty is none, "give either a FILE or --empty"
 
@@ -102,6 +103,7 @@ fn solve(rules: Rules, board: Grid, effort: Size, is_full: Bool) -> Answer {
 fn gave_up(overrun: Overrun) -> Failure {
   :unsolved(match overrun {
     :time(limit) => "gave up after {limit} s; raise --seconds, or use 0 for no limit"
+    :memory(limit) => "gave up at {limit} MB; raise --memory, or use 0 for no limit"
   })
 }
 
@@ -109,7 +111,7 @@ fn run(options: Options) {
   rules =
     Rules.new(read_tiles("--left", options.left, "x/x"), read_tiles("--right", options.right, "xx"))
   board = if options.empty is some(size) { empty_board(size) } else { read_board(options.file) }
-  allowed = Budget { seconds: options.seconds }
+  allowed = Budget { seconds: options.seconds, megabytes: options.memory }
   answer = allowed.spend_on(
     () => solve(rules, board, options.effort, options.full)
   ) catch Overrun(overrun) {

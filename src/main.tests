@@ -99,7 +99,7 @@ test "bad input is refused" with scenarios {
 }
 
 test "a limit is a whole number from 0 to 1,000,000" with scenarios {
-  option = "--seconds"
+  option = each("--seconds", "--memory")
   with_tool(() => {
     for limit in ["0", "1", "1000000"] {
       expect run_command("board {option} {limit}") == run_command("board")
@@ -110,6 +110,51 @@ test "a limit is a whole number from 0 to 1,000,000" with scenarios {
       expect refused.exit_code == 2 and refused.stdout == ""
       expect refused.stderr.lines()[0].contains(option)
     }
+  })
+}
+
+test "a board that's within the limits gets its whole answer" with scenarios {
+  limited = """
+    Island 1 is worth \{2|-1/2}
+        a b c
+      1 . . .
+      2 . . .
+
+    The board is worth \{2|-1/2}
+    Whoever moves first wins.
+    Left, moving first, wins by playing
+      in island 1: b1-b2
+    Right, moving first, wins by playing
+      in island 1: a1-b1, b1-c1, a2-b2, b2-c2
+
+    """
+  lifted = """
+    Island 1 is worth 1/2
+        a b
+      1 . #
+      2 . #
+      3 . .
+
+    The board is worth 1/2
+    Left wins, whoever moves first.
+    Left, moving first, wins by playing
+      in island 1: a2-a3
+    Right, moving first, has no winning move.
+
+    """
+  with_tool(() => {
+    expect run_command("--empty 2x3 --seconds 1 --memory 16") == CommandResult { stdout: limited }
+    expect run_command("--seconds 0 --memory 0", input: ".#\n.#\n..\n")
+      == CommandResult { stdout: lifted }
+  })
+}
+
+test "the help gives each limit's default" with scenarios {
+  (option, usual) = each(("--seconds N", "(120 by default)"), ("--memory N", "(2000 by default)"))
+  with_tool(() => {
+    expect run_command("--help").stdout
+      .lines()
+      .any(line => line.contains(option) and line.contains(usual))
   })
 }
 

@@ -18,6 +18,12 @@ expect_out_of_time() (
   expect_refusal 'gave up after 1 s; raise --seconds' "$@" --seconds 1
 )
 
+expect_out_of_memory() {
+  limit=$1
+  shift
+  expect_refusal "gave up at $limit MB; raise --memory" "$@" --seconds 0 --memory "$limit"
+}
+
 # Prints a symbol so many times.
 repeat() { printf "%${2}s" '' | tr ' ' "$1"; }
 
@@ -25,7 +31,7 @@ repeat() { printf "%${2}s" '' | tr ' ' "$1"; }
 # lengths, adding them up and finding who wins.
 expect_out_of_time --empty 1x1000000 -l "$(repeat x 50000)"
 expect_out_of_time --empty 8x8
-expect_out_of_time --empty 1000x1000
+expect_out_of_time --empty 1000x1000 --memory 0
 expect_out_of_time --empty 1x8000 -l xx -r xxx
 expect_out_of_time --empty 90000x4 -l x -l xx -r x
 expect_out_of_time "$(dirname "$0")/close.txt" --effort 0
@@ -38,6 +44,24 @@ awk 'BEGIN {
   }
 }' > holed
 expect_out_of_time holed
+
+# And these are stopped by search, by shapes, in halves, while adding up and while finding who wins.
+expect_out_of_memory 16 --empty 8x8
+expect_out_of_memory 16 --empty 1000x1000
+expect_out_of_memory 100 --empty 5x7 -l x/x -l xx -r x/x -r xx
+expect_out_of_memory 30 "$(dirname "$0")/close.txt" --effort 1000000000000
+expect_out_of_memory 30 "$(dirname "$0")/close.txt" --effort 0
+
+expect_exit 0 "$PROGRAM" --empty 2x3 --seconds 1 --memory 16
+expect_text out 'The board is worth {2|-1/2}'
+
+# This one lasts through several checks of the limits.
+"$PROGRAM" --empty 6x6 --full --seconds 0 --memory 0 > whole
+expect_exit 0 "$PROGRAM" --empty 6x6 --full --seconds 10 --memory 16
+cmp whole out
+
+# Memory that the machine lacks isn't a limit that was passed.
+expect_exit 102 env STET_MEMORY=50M "$PROGRAM" --empty 5x7 -l x/x -l xx -r x/x -r xx
 
 # Waiting for the board doesn't count, and nor does waiting for an answer that overfills the pipe to
 # be read.
