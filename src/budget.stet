@@ -40,24 +40,30 @@ ProcessMeter is Meter {
 
 const check_interval = 10ms
 
-// Returns the work's result, or fails with its failure or an Overrun.
-pub fn Budget.spend_on<R: Copy + Owned, E: Copy>(self, work: pure fn() -> R fails E) -> R {
-  var overrun: Overrun? = none
-  finished =
-    tasks.cancel_when_with(edit overrun, () => compute(work), (edit found) => { found = @watch() })
-  finished else fail (overrun else panic("only an overrun cancels the work"))
+// Returns the work's result, or fails with its failure. If a limit is passed first, `give_up` has
+// to end the program. Canceling the work would let it finish filling a table of any size.
+pub fn Budget.spend_on<R: Copy + Owned, E: Copy>(
+  self,
+  give_up: concurrent fn(Overrun) -> never,
+  work: pure fn() -> R fails E,
+) -> R {
+  tasks.cancel_when(
+    () => compute(work),
+    () => {
+      if @watch() is some(overrun) { give_up(overrun) }
+    },
+  )
 }
 
-// Returns none if it's canceled. A panic or a lack of memory ends the program, as it would in main.
-fn compute<R: Copy + Owned, E: Copy>(work: pure fn() -> R fails E) -> R? {
+// A panic or a lack of memory ends the program with its usual exit code.
+fn compute<R: Copy + Owned, E: Copy>(work: pure fn() -> R fails E) -> R {
   // Without `isolated`, a machine that ran out of memory would give the exit code of a panic.
-  tasks.isolated(() => cores.compute(work)) catch tasks.StopReport(stop) {
-    match stop.reason {
-      :canceled => none
-      :memory => out_of_memory()
-      :panic | :cpu | :shutdown => panic("the work was stopped")
-    }
+  finished = tasks.isolated(() => cores.compute(work)) catch tasks.StopReport(stop) {
+    if stop.reason is :memory { out_of_memory() }
+    panic("the work was stopped")
   }
+
+  finished else panic("nothing cancels the work")
 }
 
 // Waits until a limit is passed. Returns none if it's canceled first.

@@ -1,4 +1,5 @@
 // Work takes no time in a test, so test/limits.sh has the cases where real work is stopped.
+import sim
 
 // A process that had used an hour before the work began. Each second, it gets half of a core and
 // grows by 10 MB.
@@ -31,7 +32,24 @@ data Refusal {}
 
 fn refuse() -> Int { fail Refusal {} }
 
+fn must_not_give_up(_overrun: Overrun) -> never { panic("it gave up") }
+
 test "work that ends in time keeps its result or its failure" (budget: Budget) {
-  expect budget.spend_on(() => 7) == 7
-  expect budget.spend_on(refuse) fails Refusal {}
+  expect budget.spend_on(must_not_give_up, () => 7) == 7
+  expect budget.spend_on(must_not_give_up, refuse) fails Refusal {}
+
+  // Every limit is passed during this wait, as one might be while an answer is printed.
+  _ = tasks.sleep(1000h)
+}
+
+fn defect() -> Int { panic("a defect") }
+
+test "a defect in the work is a panic, and not an overrun" (budget: Budget) {
+  sim.allow_panics(3)
+  expect tasks.isolated(() => budget.spend_on(must_not_give_up, defect)) fails tasks.StopReport {
+    reason: :panic,
+    ..,
+  }
+
+  expect runtime.last_stop()?.message == "the work was stopped"
 }

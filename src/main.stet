@@ -4,6 +4,7 @@
 import cli
 import io
 import system
+import tasks
 import ./analysis
 import ./budget { Budget, Limit, Overrun }
 import ./dyadic
@@ -100,11 +101,13 @@ fn solve(rules: Rules, board: Grid, effort: Size, is_full: Bool) -> Answer {
   Answer { text, statistics: statistics(solver, found.solved) }
 }
 
-fn gave_up(overrun: Overrun) -> Failure {
-  :unsolved(match overrun {
+fn give_up(overrun: Overrun) -> never {
+  message = match overrun {
     :time(limit) => "gave up after {limit} s; raise --seconds, or use 0 for no limit"
     :memory(limit) => "gave up at {limit} MB; raise --memory, or use 0 for no limit"
-  })
+  }
+
+  tasks.quit(report_error(1, message))
 }
 
 fn run(options: Options) {
@@ -112,12 +115,7 @@ fn run(options: Options) {
     Rules.new(read_tiles("--left", options.left, "x/x"), read_tiles("--right", options.right, "xx"))
   board = if options.empty is some(size) { empty_board(size) } else { read_board(options.file) }
   allowed = Budget { seconds: options.seconds, megabytes: options.memory }
-  answer = allowed.spend_on(
-    () => solve(rules, board, options.effort, options.full)
-  ) catch Overrun(overrun) {
-    fail gave_up(overrun)
-  }
-
+  answer = allowed.spend_on(give_up, () => solve(rules, board, options.effort, options.full))
   io.with_stdout(add => add(answer.text)) catch e {
     fail Failure.write_failed("the output is incomplete: {e.text()}")
   }
