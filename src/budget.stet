@@ -78,6 +78,14 @@ fn Budget.watch(self) -> Overrun? {
 }
 
 fn Budget.overrun(self, time: Duration, bytes: Int) -> Overrun? {
+  // It only names a limit that's in force and has been passed.
+  claim if result is some(:time(limit)) { 0 < limit == @seconds and time > 1s * limit }
+  claim if result is some(:memory(limit)) { 0 < limit == @megabytes and bytes > limit * 1_048_576 }
+
+  // Work only goes on past a limit that's lifted, whatever the other limit is.
+  claim if result is none { @seconds == 0 or time <= 1s * @seconds }
+  claim if result is none { @megabytes == 0 or bytes <= @megabytes * 1_048_576 }
+
   if @seconds > 0 and time > 1s * @seconds { return :time(@seconds) }
   if @megabytes > 0 and bytes > @megabytes * megabyte { return :memory(@megabytes) }
   none

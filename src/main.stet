@@ -111,6 +111,11 @@ fn give_up(overrun: Overrun) -> never {
 }
 
 fn run(options: Options) {
+  // Nothing is printed until the limits have ended, and then nothing gives up.
+  claim before io.with_stdout(_) { Budget.spend_on returned _ }
+  claim never uses Stdout except [io.with_stdout]
+  claim before give_up(_) { io.with_stdout never called }
+
   rules =
     Rules.new(read_tiles("--left", options.left, "x/x"), read_tiles("--right", options.right, "xx"))
   board = if options.empty is some(size) { empty_board(size) } else { read_board(options.file) }
