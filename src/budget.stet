@@ -1,7 +1,8 @@
 // Gives up on work that takes too much processor time or memory.
 //
-// The work runs on a helper thread, while a task watches what it has used. `tasks.isolated` has
-// limits of its own, but the runtime prints a trace when one of those is passed.
+// The work stays on the main thread, while a second one watches what it has used. `tasks.isolated`
+// has limits of its own, but it prints a trace when one is passed, and work that can be stopped
+// runs about 5% slower.
 import cores
 import runtime
 import tasks
@@ -40,30 +41,24 @@ ProcessMeter is Meter {
 
 const check_interval = 10ms
 
-// Returns the work's result, or fails with its failure. If a limit is passed first, `give_up` has
-// to end the program. Canceling the work would let it finish filling a table of any size.
+// The work's result leaves its core as a failure, because that's what cancels the watch.
+data Finished<R> { outcome: R }
+
+// Returns the work's result, or fails with its failure, once the watch has ended. If a limit is
+// passed first, `give_up` has to end the program. Only main's own task can call this.
 pub fn Budget.spend_on<R: Copy + Owned, E: Copy>(
   self,
   give_up: concurrent fn(Overrun) -> never,
   work: pure fn() -> R fails E,
 ) -> R {
-  tasks.cancel_when(
-    () => compute(work),
-    () => {
-      if @watch() is some(overrun) { give_up(overrun) }
-    },
-  )
-}
-
-// A panic or a lack of memory ends the program with its usual exit code.
-fn compute<R: Copy + Owned, E: Copy>(work: pure fn() -> R fails E) -> R {
-  // Without `isolated`, a machine that ran out of memory would give the exit code of a panic.
-  finished = tasks.isolated(() => cores.compute(work)) catch tasks.StopReport(stop) {
-    if stop.reason is :memory { out_of_memory() }
-    panic("the work was stopped")
+  cores.each(2, core => {
+    if core == 0 { fail Finished { outcome: work() } }
+    if @watch() is some(overrun) { give_up(overrun) }
+  }) catch Finished(finished) {
+    return finished.outcome
   }
 
-  finished else panic("nothing cancels the work")
+  panic("the work's core always ends in a failure")
 }
 
 // Waits until a limit is passed. Returns none if it's canceled first.

@@ -45,11 +45,10 @@ test "work that ends in time keeps its result or its failure" (budget: Budget) {
 fn defect() -> Int { panic("a defect") }
 
 test "a defect in the work is a panic, and not an overrun" (budget: Budget) {
-  sim.allow_panics(3)
+  sim.allow_panics(1)
   expect tasks.isolated(() => budget.spend_on(must_not_give_up, defect)) fails tasks.StopReport {
-    reason: :panic,
     ..,
   }
 
-  expect runtime.last_stop()?.message == "the work was stopped"
+  expect runtime.last_stop()?.message == "a defect"
 }

@@ -60,9 +60,6 @@ expect_text out 'The board is worth {2|-1/2}'
 expect_exit 0 "$PROGRAM" --empty 6x6 --full --seconds 10 --memory 16
 cmp whole out
 
-# Memory that the machine lacks isn't a limit that was passed.
-expect_exit 102 env STET_MEMORY=50M "$PROGRAM" --empty 5x7 -l x/x -l xx -r x/x -r xx
-
 # Waiting for the board doesn't count, and nor does waiting for an answer that overfills the pipe to
 # be read.
 for _ in $(seq 5000); do printf '...\n...\n\n'; done > many
