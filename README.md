@@ -35,8 +35,9 @@ square, `.` for a gap and `/` between rows. Tiles aren't turned, so list each wa
     ./islands --empty 5x5 --stats                     # an empty one, and how much work it took
     ./islands --empty 4x5 -l xx/x. -r xxx -r x/x/x    # an L against bars that lie either way
     ./islands --empty 4x4 --full                      # with long values spelled out
+    ./islands --empty 8x8 --seconds 0 --memory 8000   # with no limit on time, and more memory
 
-It exits with 1 if it can't solve the board, and with 2 for a bad board, tile or option.
+It exits with 1 if it can't solve the board or gives up, and with 2 for a bad board, tile or option.
 
 ## Reading a value
 | Value | Meaning |
@@ -54,22 +55,21 @@ still exact, and so are the winner and the moves. A larger `--effort` adds more 
 ## How long it takes
 The time grows exponentially with an island's size, and with the number of unsettled islands when
 the game is close. A total that's left in several terms counts as close if the lead is less than
-about one move for each term. It uses one core, and everything that's solved stays in memory. There's
-no limit on either, so a board that's too hard runs until you stop it or the memory runs out.
+about one move for each term. It uses one core, and everything that's solved stays in memory.
 
 | Board | Time | Memory |
 |-|-|-|
-| Empty 5x6 | 0.01 s | 2 MB |
-| Empty 4x8 | 0.06 s | 5 MB |
-| Empty 6x6 | 0.09 s | 5 MB |
+| Empty 5x6 | 0.01 s | 4 MB |
+| Empty 4x8 | 0.06 s | 7 MB |
+| Empty 6x6 | 0.09 s | 7 MB |
 | Empty 7x7 | 44 s | 700 MB |
-| Empty 1x8000 | 1.4 s | 13 MB |
+| Empty 1x8000 | 1.4 s | 7 MB |
 | Empty 5x7, with dominoes either way for both | 3 s | 380 MB |
-| test/winding.txt, 13x13 with an island of 46 squares | 0.02 s | 4 MB |
-| test/late.txt, 25x25 | 0.05 s | 7 MB |
-| test/bars.txt, 9x9, with `-l x/x/x -r xxx` | 0.01 s | 2 MB |
-| test/impartial.txt, 8x8, with dominoes either way for both | 0.03 s | 5 MB |
-| 1000x1000, in islands of 2x3 | 0.2 s | 35 MB |
+| test/winding.txt, 13x13 with an island of 46 squares | 0.02 s | 6 MB |
+| test/late.txt, 25x25 | 0.05 s | 10 MB |
+| test/bars.txt, 9x9, with `-l x/x/x -r xxx` | 0.01 s | 4 MB |
+| test/impartial.txt, 8x8, with dominoes either way for both | 0.03 s | 7 MB |
+| 1000x1000, in islands of 2x3 | 0.2 s | 50 MB |
 
 Each island is solved in one of four ways, which give the same value.
 - **By lengths,** if it's a straight strip, since that only breaks into shorter strips.
@@ -79,6 +79,26 @@ Each island is solved in one of four ways, which give the same value.
   narrow somewhere. The nimbers of all the pairs of the halves' states fill one table.
 - **By shapes** otherwise. That tries every move on every shape that can be left, and is far slower
   on a large island.
+
+## Giving up
+A hard board can look like an easy one: the empty 6x7 takes under a second, and the 8x8 is too hard.
+So there are two limits, each for the whole board and every stage of the work.
+
+| Option | What it limits | Default |
+|-|-|-|
+| `--seconds N` | Processor time. Waiting for the board, or for the output to be read, doesn't count | 120 |
+| `--memory N` | Memory in megabytes, including the answer's text | 2000 |
+
+N is a whole number from 0 to 1,000,000, and 0 lifts that limit alone. When a limit is passed, the
+program exits with 1, and prints only one of these lines, on standard error. Once it has begun to
+print an answer, neither limit cuts it short.
+
+    islands: gave up after 120 s; raise --seconds, or use 0 for no limit
+    islands: gave up at 2000 MB; raise --memory, or use 0 for no limit
+
+The limits are checked every 10 ms, so memory can overshoot by what's filled between checks. On five
+kinds of hard board, with limits from 16 to 2000 MB, the whole process peaked at most 9 MB over the
+limit. It may also stop a third short of it, since a table counts in full before it's filled.
 
 ## What's proved and what's tested
 In short, the arithmetic of values is proved, from comparing two of them to finding who wins their
@@ -125,6 +145,11 @@ Turning it into text is only tested.
   are marked as joined to its seed. Marking them is only tested, and so is the flood on a larger
   grid.
 
+**Giving up.** Given the time and the memory that were measured, a limit is named only if it's in
+force and has been passed, and one is always named then. Standard output is only written once the
+limited work has returned, and the program never gives up after that. Measuring, acting on it in
+time and passing the answer on unchanged are only tested.
+
 Every proof is about calls that return. None says that a search ends, or that nothing panics.
 
 ### Only tested
@@ -151,8 +176,13 @@ These compare one part of the program with another.
 Some published values of Domineering and Dawson's Kayles are tested too. Larger islands, such as the
 empty 6x6, are only checked against recorded answers.
 
+The built program is stopped by a limit while finding the islands, in each way of solving, while
+adding up and while finding the winner. A slow writer or reader doesn't change its answer. A panic in
+the work stays a panic.
+
 ### Checked at run time
-Overflow, indexes, the depth of solving by shapes or by lengths, and the depth of the total.
+Overflow, indexes, the depth of solving by shapes or by lengths, the depth of the total, and the time
+and memory that are used.
 
 ## The code
 | In src/ | What it has |
@@ -167,8 +197,9 @@ Overflow, indexes, the depth of solving by shapes or by lengths, and the depth o
 | rivals, cuts, mirrors | What the search can skip: outdone moves, lost causes and mirror images |
 | nimbers, halves | Solving in halves |
 | study, analysis | Choosing the way for each island, and then the winner and the winning moves |
+| budget | The limits on time and memory |
 | notation, report, main | The command |
 | theory, proofs/ | The definitions that the claims use, and the lemmas that prove them |
 | plain_games, plain_boards, textbook | The tests' models |
 
-slow/deep.sh is a test that takes too long for the gate, so it's run by hand.
+The tests in slow/ take too long for the gate, so they're run by hand.
