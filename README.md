@@ -98,7 +98,7 @@ print an answer, neither limit cuts it short.
 
 The limits are checked every 10 ms, so memory can overshoot by what's filled between checks. On five
 kinds of hard board, with limits from 16 to 2000 MB, the whole process peaked at most 9 MB over the
-limit. It may also stop a third short of it, since a table counts in full before it's filled.
+limit. It also stopped up to 40% short of it, since a table counts in full before it's filled.
 
 ## What's proved and what's tested
 In short, the arithmetic of values is proved, from comparing two of them to finding who wins their
