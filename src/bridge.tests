@@ -4,6 +4,7 @@ import ./forms { Value }
 import ./games { Games }
 import ./grid { Grid }
 import ./plain_boards { Cells, Setup }
+import ./plain_cooling
 import ./plain_games { Plain }
 import ./textbook { Textbook }
 import ./tiles { Rules, Square, Tile }
@@ -17,6 +18,8 @@ pub fn rules_of(setup: Setup) -> Rules {
 pub fn cells_at(corner: Square, squares: [Square]) -> Cells {
   squares.map(square => (corner.row + square.row, corner.column + square.column))
 }
+
+pub fn units_of(steps: Int) -> Int { steps * (dyadic.one / plain_cooling.steps) }
 
 pub fn game_of(edit games: Games, left: [Value], right: [Value]) -> Value {
   var options = games.no_options()

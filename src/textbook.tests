@@ -95,7 +95,7 @@ fn Textbook.bypassed(edit self, option: Int, game: Int, is_left: Bool) -> List<I
   [option]
 }
 
-fn Textbook.options(self, game: Int, is_left: Bool) -> List<Int> {
+pub fn Textbook.options(self, game: Int, is_left: Bool) -> List<Int> {
   if is_left { @plain.nodes[game].left } else { @plain.nodes[game].right }
 }
 
