@@ -6,6 +6,7 @@ import ./solver { Solver }
 import ./study { Study }
 import ./sums { Search }
 import ./theory { at_most }
+import ./thermographs { Heat }
 import ./tiles { Player, Rules, Square }
 
 pub table Outcome | sentence: Str {
@@ -29,11 +30,28 @@ pub data Move { player: Player, squares: List<Square> }
 // A move wins if the player who makes it then wins the whole board.
 pub data Finding { island: Island, value: Value, winning_moves: List<Move> }
 
+// How many of each player's best moves are wanted.
+pub type MoveCount = Int where 0 <= it <= 1_000_000
+
+// There's a heat for each island.
+pub data Advice { heats: List<Heat> }
+
 // The board is worth the sum of the values in `total`. `solved` counts the positions that it took.
-pub data Analysis { findings: List<Finding>, total: List<Value>, outcome: Outcome, solved: Int }
+pub data Analysis {
+  findings: List<Finding>,
+  total: List<Value>,
+  outcome: Outcome,
+  advice: Advice?,
+  solved: Int,
+}
 
 // The total is left as several terms once adding an island takes more than `effort` comparisons.
-pub fn analyze(edit solver: Solver, board: Grid, effort: Int) -> Analysis {
+pub fn analyze(
+  edit solver: Solver,
+  board: Grid,
+  effort: Int,
+  advised: MoveCount? = none,
+) -> Analysis {
   // Islands of the same shape have the same value and the same winning moves.
   var findings = List<Finding>(), studies = List<Study>(), by_shape = Map<Grid, Int>()
   for island in take board.islands(solver.rules) {
@@ -52,8 +70,10 @@ pub fn analyze(edit solver: Solver, board: Grid, effort: Int) -> Analysis {
       winning[shape].map(placement => move_of(placement, corner, solver.rules))
   }
 
+  // This comes last, so that the forms that it stores can't change how any others are written.
+  advice = advised.map(_ => Advice { heats: thermographs.heats(solver.games.forms, judge.values) })
   solved = solver.solved_count() + studies.sum(study => study.solved_count())
-  Analysis { findings, total: judge.total, outcome: judge.outcome, solved }
+  Analysis { findings, total: judge.total, outcome: judge.outcome, advice, solved }
 }
 
 fn move_of(placement: Placement, island_corner: Square, rules: Rules) -> Move {

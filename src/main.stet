@@ -5,7 +5,7 @@ import cli
 import io
 import system
 import tasks
-import ./analysis
+import ./analysis { MoveCount }
 import ./budget { Budget, Limit, Overrun }
 import ./dyadic
 import ./games
@@ -24,6 +24,7 @@ data Options {
   left: List<Text>,          // a tile that Left may lay (x/x if there's none)
   right: List<Text>,         // a tile that Right may lay (xx if there's none)
   full: Bool,                // spell out the values that are too long for a line
+  advise: MoveCount?,        // give each island's mean and temperature
   effort: Size = 1_000_000,  // split the total if an addition takes more comparisons
   seconds: Limit = 120,      // give up after N seconds of processor time, or never if 0
   memory: Limit = 2000,      // give up at N megabytes of memory, or never if 0
@@ -86,9 +87,9 @@ fn read_board(file: cli.FileOrDash?) -> Grid {
 // All that's printed for a board that's solved.
 data Answer { text: Text, statistics: Text }
 
-fn solve(rules: Rules, board: Grid, effort: Size, is_full: Bool) -> Answer {
+fn solve(rules: Rules, board: Grid, options: Options) -> Answer {
   var solver = Solver.new(rules)
-  found = analysis.analyze(edit solver, board, effort) catch e {
+  found = analysis.analyze(edit solver, board, options.effort, options.advise) catch e {
     fail Failure.unsolved(match e {
       games.TooFine(_) => "a value needs a denominator above 2^{dyadic.fraction_bits}"
       sums.DeepTotal(_) => "the total is more than {sums.deepest_term.with_commas()} moves deep"
@@ -97,7 +98,7 @@ fn solve(rules: Rules, board: Grid, effort: Size, is_full: Bool) -> Answer {
   }
 
   var text = ""
-  report.write(found, solver.games.forms, is_full, line => text.add("{line}\n"))
+  report.write(found, solver.games.forms, options.full, line => text.add("{line}\n"))
   Answer { text, statistics: statistics(solver, found.solved) }
 }
 
@@ -120,7 +121,7 @@ fn run(options: Options) {
     Rules.new(read_tiles("--left", options.left, "x/x"), read_tiles("--right", options.right, "xx"))
   board = if options.empty is some(size) { empty_board(size) } else { read_board(options.file) }
   allowed = Budget { seconds: options.seconds, megabytes: options.memory }
-  answer = allowed.spend_on(give_up, () => solve(rules, board, options.effort, options.full))
+  answer = allowed.spend_on(give_up, () => solve(rules, board, options))
   io.with_stdout(add => add(answer.text)) catch e {
     fail Failure.write_failed("the output is incomplete: {e.text()}")
   }

@@ -158,6 +158,52 @@ test "the help gives each limit's default" with scenarios {
   })
 }
 
+// Returns the lines that --advise adds, which have to be all that it changes.
+fn advice_on(arguments: Str, count: Int, input: Str = "") -> List<Text> {
+  usual = run_command(arguments, input: input)
+  advised = run_command("{arguments} --advise {count}", input: input)
+  expect advised.exit_code == 0 and advised.stderr == ""
+
+  // The section goes before the note on labels, or their definitions, or else at the end.
+  (head, labels) = usual.stdout.cut_text("\nG1 ")
+  tail = if labels is some(rest) { "\nG1 {rest}" } else { "" }
+  expect advised.stdout.starts_with("{head}\n") and advised.stdout.ends_with(tail)
+  advised.stdout[head.size + 1..advised.stdout.size - tail.size].lines().map(line => "{line}")
+}
+
+test "islands are advised on hottest first, and numbers last" with scenarios {
+  with_tool(() => {
+    expect advice_on("", 0, ".#..#....#...#.#..\n.#.##....#...#.#..\n") == [
+      "Island 4 has mean 3/4 and temperature 5/4",
+      "Island 6 has mean 0 and temperature 1",
+      "Island 2 has mean 0 and temperature 0",
+      "Island 3 has mean 0 and temperature 0",
+      "Island 1 has mean 1 and is a number",
+      "Island 5 has mean 1 and is a number",
+      "The board has mean 11/4",
+    ]
+    expect advice_on("", 0, ".#\n") == ["The board has mean 0"]
+  })
+}
+
+test "the advice comes before anything about labels" with scenarios {
+  with_tool(() => {
+    expect advice_on(each("--empty 4x4", "--empty 4x4 --full"), 0)
+      == ["Island 1 has mean 0 and temperature 0", "The board has mean 0"]
+  })
+}
+
+test "the number of moves to advise on is a whole number from 0 to 1,000,000" with scenarios {
+  with_tool(() => {
+    expect run_command("--help").stdout.contains("--advise N")
+    for count in [" 1.5", " 1000001", " -1", "=-1", " all", " 99999999999999999999", "=", ""] {
+      refused = run_command("--empty 2x2 --advise{count}")
+      expect refused.exit_code == 2 and refused.stdout == ""
+      expect refused.stderr.lines()[0].contains("--advise")
+    }
+  })
+}
+
 test "any bytes are read as a board or refused" (drawing: List<u8>) {
   board_read = Grid.parse(drawing) catch _ { return }
   expect board_read.count() == drawing.count(symbol => symbol == '.')

@@ -4,6 +4,7 @@ import ./dyadic
 import ./forms { Forms, Value }
 import ./grid { Island }
 import ./notation { Writer }
+import ./thermographs { Heat }
 import ./tiles { Player, Square }
 
 // A value that's longer than this is given a label.
@@ -30,7 +31,12 @@ pub fn write<E>(analysis: Analysis, forms: Forms, is_full: Bool, print: fn(Str) 
 
   print(analysis.outcome.sentence)
   for player in Player.all {
-    for line in advice(analysis.findings, player) { print(line) }
+    for line in winning_moves(analysis.findings, player) { print(line) }
+  }
+
+  if analysis.advice is some(advice) {
+    print("")
+    write_heats(advice.heats, print)
   }
 
   if not writer.has_labels() { return }
@@ -56,7 +62,7 @@ fn stops(value: Value) -> Text {
   "stops at {left} if Left starts and at {right} if Right does"
 }
 
-fn advice(findings: [Finding], player: Player) -> List<Text> {
+fn winning_moves(findings: [Finding], player: Player) -> List<Text> {
   var lines = List<Text>()
   for i, finding in findings {
     moves = finding.winning_moves.filter(move => move.player == player)
@@ -71,6 +77,22 @@ fn advice(findings: [Finding], player: Player) -> List<Text> {
 
   lines.insert(0, "{player.title}, moving first, wins by playing")
   lines
+}
+
+// The hottest island comes first, and numbers come last.
+fn write_heats<E>(heats: [Heat], print: fn(Str) fails E) {
+  var order = List.filled_by(heats.size, i => i)
+  order.sort_by(i => (heats[i].temperature is none, -(heats[i].temperature else 0)))
+  for i in order {
+    urgency = match heats[i].temperature {
+      some(temperature) => "temperature {dyadic.text(temperature)}"
+      none => "is a number"
+    }
+
+    print("Island {i + 1} has mean {dyadic.text(heats[i].mean)} and {urgency}")
+  }
+
+  print("The board has mean {dyadic.text(heats.sum(heat => heat.mean))}")
 }
 
 fn drawing(island: Island) -> List<Text> {
