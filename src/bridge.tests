@@ -1,6 +1,7 @@
 // Carries games and boards between the real code and the plain models.
+import random
 import ./dyadic
-import ./forms { Value }
+import ./forms { Value, zero }
 import ./games { Games }
 import ./grid { Grid }
 import ./plain_boards { Cells, Setup }
@@ -34,6 +35,21 @@ pub fn values_of(edit games: Games, plain: Plain) -> List<Value> {
   for node in plain.nodes {
     value = game_of(edit games, node.left.map(i => values[i]), node.right.map(i => values[i]))
     values.push(value)
+  }
+
+  values
+}
+
+// Most of these are hot, and have several options that are best at different taxes.
+pub fn hot_values(edit games: Games, seed: u64, count: Int) -> List<Value> {
+  var rng = random.new(seed), values: List<Value> = [zero]
+  while values.size < count {
+    sides = [1, -1].map(sign => List.filled_by(1 + rng.below(3), _ => {
+      values[rng.below(values.size)].shifted(sign * (rng.below(6) - 1) * forms.whole_move / 2)
+    }))
+
+    value = game_of(edit games, sides[0], sides[1])
+    values.push(if games.forms.depth(value.form) <= 5 { value } else { zero })
   }
 
   values

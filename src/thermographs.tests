@@ -1,5 +1,4 @@
-import random
-import ./bridge { copied_into, game_of, units_of }
+import ./bridge { copied_into, game_of, hot_values, units_of }
 import ./dyadic { one }
 import ./forms { number, zero }
 import ./games { Games }
@@ -53,21 +52,6 @@ test "but an option's may be far finer, if the game's own aren't" {
   // Left has to answer each of Right's moves there, so it's as good as its right stop at low taxes.
   game = game_of(edit games, [fine], [number(fine.right_stop() - one)])
   expect heat_of(games, game) == Heat { mean: fine.right_stop() - one / 2, temperature: one / 2 }
-}
-
-// Most of these are hot, and have several options that are best at different taxes.
-fn hot_values(edit games: Games, seed: u64, count: Int) -> List<Value> {
-  var rng = random.new(seed), values: List<Value> = [zero]
-  while values.size < count {
-    sides = [1, -1].map(sign => List.filled_by(1 + rng.below(3), _ => {
-      values[rng.below(values.size)].shifted(sign * (rng.below(6) - 1) * forms.whole_move / 2)
-    }))
-
-    value = game_of(edit games, sides[0], sides[1])
-    values.push(if games.forms.depth(value.form) <= 5 { value } else { zero })
-  }
-
-  values
 }
 
 test "the mean and the temperature are those that cooling step by step finds" (seed: u64) {
