@@ -139,9 +139,6 @@ fn Judge.by_bounds(self, edit games: Games, edit study: Study, move: Int) -> Boo
   if try study.wins_after(edit games, move, worst) { true } else { none }
 }
 
-// With more moves than this, an island's options take longer to solve than the others take to add.
-const many_moves = 22
-
 // `others` keeps the sum of the other islands, from one move to the next.
 fn Judge.by_others(
   self,
@@ -150,9 +147,7 @@ fn Judge.by_others(
   move: Int,
   edit others: List<Value>?,
 ) -> Bool? {
-  if not study.is_searched() or study.placements.size <= many_moves or @total.size > 1 {
-    return none
-  }
+  if not study.is_searched() or not study.is_large() or @total.size > 1 { return none }
 
   if others is none {
     var values = copy @values

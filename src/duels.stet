@@ -38,8 +38,7 @@ inline fn Sum.shift<n>(self, player: Player) -> Int { player.own(@loose.ceiling 
 
 // Finds whether the sum's floor for the player reaches the goal. If so, it returns a number from
 // the goal up to the floor, and otherwise one below the goal that's at least the floor. A goal of 0
-// asks whether the player wins when their opponent starts. It has to be even unless `other` is a
-// number.
+// asks whether the player wins when their opponent starts.
 inline fn Explorer.floor_of<n>(
   edit self,
   edit games: Games,
@@ -136,12 +135,18 @@ inline fn Explorer.recall<n>(self, game: Sum<n>, player: Player, goal: Int) -> I
 }
 
 // The bound says on which side of the goal the player's floor is, and is no further out than that.
-spec fn is_bound(bound: Int, game: theory.Game, player: Player, goal: Int) -> Bool {
+pub spec fn is_bound(bound: Int, game: theory.Game, player: Player, goal: Int) -> Bool {
   floor = if player is :left { game.floor } else { -game.ceiling }
   if bound >= goal { bound <= floor } else { floor <= bound }
 }
 
-inline fn floor_of_pair(edit games: Games, a: Value, b: Value, player: Player, goal: Int) -> Int {
+pub inline fn floor_of_pair(
+  edit games: Games,
+  a: Value,
+  b: Value,
+  player: Player,
+  goal: Int,
+) -> Int {
   claim if (old games).knows(a) and (old games).knows(b) {
     games.is_sound()
       and is_bound(result, theory.sum((old games).game(a), (old games).game(b)), player, goal)

@@ -85,17 +85,17 @@ pub fn Explorer.option<n>(edit self, edit games: Games, move: Int) -> Value {
   @sum_of(edit games, @graph.after(@graph.all, move))
 }
 
-// Says whether the player wins what a first move leaves, beside another game, if their opponent
-// starts.
-pub fn Explorer.wins_after<n>(
+// Answers as `floor_of` does, about what a first move leaves beside another game.
+pub fn Explorer.floor_after<n>(
   edit self,
   edit games: Games,
   move: Int,
   player: Player,
   other: Value,
-) -> Bool {
+  goal: Int,
+) -> Int {
   child = @child_of(edit games, @graph.after(@graph.all, move), zero)
-  @child_floor(edit games, child, other, player, 0) >= 0
+  @child_floor(edit games, child, other, player, goal)
 }
 
 inline fn Explorer.sum_of<n>(edit self, edit games: Games, parts: Remains<n>) -> Value {

@@ -23,7 +23,7 @@ fn expect_same_as_solver<n>(edit solver: Solver, island: Grid, sizes: Sizes) {
       forms.number(option.right_stop()),
     ] {
       minus = solver.games.negative(other)
-      wins = explorer.wins_after(edit solver.games, move, placement.player, minus)
+      wins = explorer.floor_after(edit solver.games, move, placement.player, minus, 0) >= 0
       (lesser, greater) = if placement.player is :left { (other, option) } else { (option, other) }
       expect wins == solver.games.is_at_most(lesser, greater)
     }
@@ -128,9 +128,8 @@ fn expect_true_bounds(setup: Setup, seed: u64, sizes: Sizes) {
     floor = solver.games.sum(part, other).floor_for(player)
 
     // The goal is at the floor, just beside it, or a fraction of a move away.
-    near =
+    goal =
       floor + rng.below(5) - 2 + (rng.below(3) - 1) * rng.below(2) * (whole_move >> rng.below(4))
-    goal = if other.is_number() { near } else { near & ~1 }
     child =
       explorer.child_of(edit solver.games, explorer.graph.after(explorer.graph.all, move), loose)
     bound = explorer.child_floor(edit solver.games, child, other, player, goal)

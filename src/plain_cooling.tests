@@ -8,7 +8,11 @@ pub const steps = 1024
 // The stops at each tax, from 0 up to the first at which they meet.
 data Cooled { left: List<Int>, right: List<Int> }
 
-pub type Cooling { numbers: Map<Int, Int?> = Map(), cooled: Map<Int, Cooled> = Map() }
+pub type Cooling {
+  numbers: Map<Int, Int?> = Map(),
+  stops: Map<(Int, Bool), Int> = Map(),
+  cooled: Map<Int, Cooled> = Map(),
+}
 
 pub fn Cooling.new() -> Cooling { Cooling {} }
 
@@ -36,7 +40,12 @@ fn half(amount: Int) -> Int {
 
 // The number that play comes to if this player starts.
 pub fn Cooling.stop(edit self, book: Textbook, game: Int, is_left: Bool) -> Int {
-  @stop_at(book, game, is_left, 0)
+  if @number(book, game) is some(number) { return number }
+  if @stops.get((game, is_left)) is some(known) { return known }
+  stops = book.options(game, is_left).map(option => @stop(book, option, not is_left))
+  best = (if is_left { stops.max() } else { stops.min() }) else panic("only a number lacks a move")
+  @stops[(game, is_left)] = best
+  best
 }
 
 pub fn Cooling.mean(edit self, book: Textbook, game: Int) -> Int {

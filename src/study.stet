@@ -80,16 +80,27 @@ pub fn Study.option(edit self, edit solver: Solver, move: Int) -> Value {
   }
 }
 
-// Says whether `wins_after` gives answers.
+// With more moves than this, an island's options take longer to solve than the others take to add.
+const many_moves = 22
+
+pub fn Study.is_large(self) -> Bool { @placements.size > many_moves }
+
+// Says whether `wins_after` and `floor_after` give answers.
 pub fn Study.is_searched(self) -> Bool { @method is :in_one_word(_) | :in_two_words(_) }
 
 // Says whether a placement wins for its player, when the island is played beside another game.
 // Returns none if the method has no quicker way to tell than by the option's value.
 pub fn Study.wins_after(edit self, edit games: Games, move: Int, other: Value) -> Bool? {
+  (try @floor_after(edit games, move, other, 0)) >= 0
+}
+
+// The same, for any goal. If the player's floor reaches it, this returns a number from the goal up
+// to the floor, and otherwise one below the goal that's at least the floor.
+pub fn Study.floor_after(edit self, edit games: Games, move: Int, other: Value, goal: Int) -> Int? {
   player = @placements[move].player
   match edit @method {
-    :in_one_word(explorer) => explorer.wins_after(edit games, move, player, other)
-    :in_two_words(explorer) => explorer.wins_after(edit games, move, player, other)
+    :in_one_word(explorer) => explorer.floor_after(edit games, move, player, other, goal)
+    :in_two_words(explorer) => explorer.floor_after(edit games, move, player, other, goal)
     :by_shapes | :in_halves(_) => none
   }
 }
