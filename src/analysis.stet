@@ -2,6 +2,7 @@
 import ./forms { Value }
 import ./games { Games }
 import ./grid { Grid, Island, Placement }
+import ./ranking { Ranking, Site }
 import ./solver { Solver }
 import ./study { Study }
 import ./sums { Search }
@@ -33,8 +34,8 @@ pub data Finding { island: Island, value: Value, winning_moves: List<Move> }
 // How many of each player's best moves are wanted.
 pub type MoveCount = Int where 0 <= it <= 1_000_000
 
-// There's a heat for each island.
-pub data Advice { heats: List<Heat> }
+// There's a heat for each island, and a ranking for each player unless no moves were wanted.
+pub data Advice { heats: List<Heat>, rankings: List<Ranking> }
 
 // The board is worth the sum of the values in `total`. `solved` counts the positions that it took.
 pub data Analysis {
@@ -64,22 +65,33 @@ pub fn analyze(
   var winning = List<List<Placement>>()
   for edit study in studies { winning.push(judge.winning_moves(edit solver, edit study)) }
   for edit finding in findings {
-    shape = by_shape.get(finding.island.grid) else panic("every shape was studied")
+    shape = shape_of(finding.island, by_shape)
     corner = finding.island.corner
     finding.winning_moves =
       winning[shape].map(placement => move_of(placement, corner, solver.rules))
   }
 
   // This comes last, so that the forms that it stores can't change how any others are written.
-  advice = advised.map(_ => Advice { heats: thermographs.heats(solver.games.forms, judge.values) })
+  advice = advised.map(count => {
+    heats = thermographs.heats(solver.games.forms, judge.values)
+    if count == 0 { return Advice { heats, rankings: [] } }
+    sites = findings.map(finding => {
+      Site { corner: finding.island.corner, shape: shape_of(finding.island, by_shape) }
+    })
+
+    Advice { heats, rankings: ranking.best_moves(edit solver, edit studies, winning, sites, count) }
+  })
+
   solved = solver.solved_count() + studies.sum(study => study.solved_count())
   Analysis { findings, total: judge.total, outcome: judge.outcome, advice, solved }
 }
 
+fn shape_of(island: Island, by_shape: Map<Grid, Int>) -> Int {
+  by_shape.get(island.grid) else panic("every shape was studied")
+}
+
 fn move_of(placement: Placement, island_corner: Square, rules: Rules) -> Move {
-  corner = island_corner.plus(placement.corner)
-  squares = placement.tile_in(rules).squares.map(square => corner.plus(square))
-  Move { player: placement.player, squares }
+  Move { player: placement.player, squares: placement.squares(rules, island_corner) }
 }
 
 table wins_moving_first(player: Player, outcome: Outcome) -> Bool {

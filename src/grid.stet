@@ -20,6 +20,12 @@ pub inline fn Placement.each_square(self, rules: Rules, visit: fn(Square)) {
   for square in @tile_in(rules).squares { visit(@corner.plus(square)) }
 }
 
+// Returns the squares that it covers, in reading order, if its grid's corner is at `origin`.
+pub fn Placement.squares(self, rules: Rules, origin: Square) -> List<Square> {
+  corner = origin.plus(@corner)
+  @tile_in(rules).squares.map(square => corner.plus(square))
+}
+
 pub type BadBoard = too_large | unknown_symbol(Square)
 
 pub fn Grid.blank(width: Size, height: Size) -> Grid {
