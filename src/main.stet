@@ -24,7 +24,7 @@ data Options {
   left: List<Text>,          // a tile that Left may lay (x/x if there's none)
   right: List<Text>,         // a tile that Right may lay (xx if there's none)
   full: Bool,                // spell out the values that are too long for a line
-  advise: MoveCount?,        // give each island's mean and temperature
+  advise: MoveCount?,        // give means, temperatures and each player's best N moves
   effort: Size = 1_000_000,  // split the total if an addition takes more comparisons
   seconds: Limit = 120,      // give up after N seconds of processor time, or never if 0
   memory: Limit = 2000,      // give up at N megabytes of memory, or never if 0

@@ -193,6 +193,110 @@ test "the advice comes before anything about labels" with scenarios {
   })
 }
 
+test "each player's best moves follow the means" with scenarios {
+  with_tool(() => {
+    expect advice_on("board", 2) == [
+      "Island 1 has mean 0 and temperature 1",
+      "Island 2 has mean 1/2 and is a number",
+      "The board has mean 1/2",
+      "Left's best moves, 2 of 4:",
+      "  a1-a2 in island 1 scores 3/2 and wins",
+      "  b1-b2 in island 1 scores 3/2 and wins",
+      "Right's best moves, 2 of 3:",
+      "  a1-b1 in island 1 scores -1/2 and wins",
+      "  a2-b2 in island 1 scores -1/2 and wins",
+    ]
+    expect advice_on(each("--empty 4x4", "--empty 4x4 --full"), 1) == [
+      "Island 1 has mean 0 and temperature 0",
+      "The board has mean 0",
+      "Left's best moves, 1 of 12:",
+      "  a2-a3 in island 1 scores 0 and wins",
+      "Right's best moves, 1 of 12:",
+      "  b1-c1 in island 1 scores 0 and wins",
+    ]
+  })
+}
+
+test "a player who is lost gets advice, and a score of 0 can win or lose" with scenarios {
+  with_tool(() => {
+    expect advice_on("", 1_000_000, ".#...\n..#..\n#.##.\n") == [
+      "Island 2 has mean 0 and temperature 1",
+      "Island 1 has mean 1/2 and temperature 1/2",
+      "The board has mean 1/2",
+      "Left's best moves, 5 of 5:",
+      "  d1-d2 in island 2 scores 1 and wins",
+      "  e1-e2 in island 2 scores 0 and wins",
+      "  e2-e3 in island 2 scores 0 and wins",
+      "  a1-a2 in island 1 scores 0 and loses",
+      "  b2-b3 in island 1 scores 0 and loses",
+      "Right's best moves, 4 of 4:",
+      "  d2-e2 in island 2 scores 0 and loses",
+      "  a2-b2 in island 1 scores 1 and loses",
+      "  c1-d1 in island 2 scores 1 and loses",
+      "  d1-e1 in island 2 scores 1 and loses",
+    ]
+  })
+}
+
+test "the advice is the same when the total is left in several terms" with scenarios {
+  input = "..#...#...\n..#...#...\n######...#\n"
+  with_tool(() => {
+    expect run_command("--effort 0", input: input).stdout.contains(`}} + {3/2|-3/2}`)
+    expect advice_on(each("", "--effort 0"), 3, input) == [
+      "Island 3 has mean 0 and temperature 3/2",
+      "Island 2 has mean 3/4 and temperature 5/4",
+      "Island 1 has mean 0 and temperature 1",
+      "The board has mean 3/4",
+      "Left's best moves, 3 of 10:",
+      "  i1-i2 in island 3 scores 2 and wins",
+      "  a1-a2 in island 1 scores 3/2 and wins",
+      "  b1-b2 in island 1 scores 3/2 and wins",
+      "Right's best moves, 3 of 12:",
+      "  h2-i2 in island 3 scores -1/2 and wins",
+      "  a1-b1 in island 1 scores 0 and wins",
+      "  a2-b2 in island 1 scores 0 and wins",
+    ]
+  })
+}
+
+test "a tile that's given twice counts once, and a player may have no move" with scenarios {
+  with_tool(() => {
+    expect advice_on("--empty 1x3 -l xx -l xx -l x -r x/x", 9) == [
+      "Island 1 has mean 3 and is a number",
+      "The board has mean 3",
+      "Left's best moves, 5 of 5:",
+      "  a1 in island 1 scores 2 and wins",
+      "  b1 in island 1 scores 2 and wins",
+      "  c1 in island 1 scores 2 and wins",
+      "  a1-b1 in island 1 scores 1 and wins",
+      "  b1-c1 in island 1 scores 1 and wins",
+      "Right has no move.",
+    ]
+    expect advice_on("", 1, ".#\n")
+      == ["The board has mean 0", "Left has no move.", "Right has no move."]
+  })
+}
+
+test "the moves that are marked as winning are those of a direct search" (seed: u64)
+    with scenarios {
+  setup = random_setup(seed, 6, 5, 14)
+  arguments = (setup.left.map(tile => "-l {tile}") + setup.right.map(tile => "-r {tile}")).join(" ")
+  with_tool(() => {
+    lines = advice_on(arguments, 1_000_000, setup.board.replace("/", "\n"))
+    split = lines.find_where(line => line.starts_with("Right")) else panic("Right gets a line")
+    for (part, is_left) in [(lines[..split], true), (lines[split..], false)] {
+      winning = setup.winning_moves(is_left)
+      losing = plain_boards.moves(setup.free(), if is_left { setup.left } else { setup.right })
+        .filter(move => not winning.has(move))
+      for (verdict, moves) in [(" and wins", winning), (" and loses", losing)] {
+        listed =
+          part.filter(line => line.ends_with(verdict)).map(line => "{line.trim().cut(' ').0}")
+        expect listed.sorted() == names_of(moves)
+      }
+    }
+  })
+}
+
 test "the number of moves to advise on is a whole number from 0 to 1,000,000" with scenarios {
   with_tool(() => {
     expect run_command("--help").stdout.contains("--advise N")

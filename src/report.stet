@@ -1,9 +1,10 @@
 // Puts an analysis into words.
-import ./analysis { Analysis, Finding, Move }
+import ./analysis { Analysis, Finding }
 import ./dyadic
 import ./forms { Forms, Value }
 import ./grid { Island }
 import ./notation { Writer }
+import ./ranking { Ranking }
 import ./thermographs { Heat }
 import ./tiles { Player, Square }
 
@@ -37,6 +38,7 @@ pub fn write<E>(analysis: Analysis, forms: Forms, is_full: Bool, print: fn(Str) 
   if analysis.advice is some(advice) {
     print("")
     write_heats(advice.heats, print)
+    for ranked in advice.rankings { write_best_moves(ranked, print) }
   }
 
   if not writer.has_labels() { return }
@@ -67,7 +69,7 @@ fn winning_moves(findings: [Finding], player: Player) -> List<Text> {
   for i, finding in findings {
     moves = finding.winning_moves.filter(move => move.player == player)
     if not moves.is_empty() {
-      lines.push("  in island {i + 1}: {moves.map(move_name).join(", ")}")
+      lines.push("  in island {i + 1}: {moves.map(move => move_name(move.squares)).join(", ")}")
     }
   }
 
@@ -95,6 +97,18 @@ fn write_heats<E>(heats: [Heat], print: fn(Str) fails E) {
   print("The board has mean {dyadic.text(heats.sum(heat => heat.mean))}")
 }
 
+fn write_best_moves<E>(ranked: Ranking, print: fn(Str) fails E) {
+  Ranking { player, picks, legal } = ranked
+  if legal == 0 { return print("{player.title} has no move.") }
+  print("{player.title}'s best moves, {picks.size} of {legal}:")
+  for pick in picks {
+    place = "{move_name(pick.squares)} in island {pick.island + 1}"
+    print(
+      "  {place} scores {dyadic.text(pick.score)} and {if pick.wins { "wins" } else { "loses" }}"
+    )
+  }
+}
+
 fn drawing(island: Island) -> List<Text> {
   Island { corner, grid } = island
   margin = "{corner.row + grid.height}".size
@@ -109,7 +123,7 @@ fn drawing(island: Island) -> List<Text> {
   lines
 }
 
-fn move_name(move: Move) -> Text { move.squares.map(square_name).join("-") }
+fn move_name(squares: [Square]) -> Text { squares.map(square_name).join("-") }
 
 // The top left square is a1.
 pub fn square_name(square: Square) -> Text { "{column_name(square.column)}{square.row + 1}" }
