@@ -10,6 +10,7 @@ import ./games { Games }
 import ./rough { Rough }
 import ./solver { Solver }
 import ./study { Study }
+import ./tiles { Rules }
 
 // No score is lower.
 pub const lowest = -dyadic.max_units
@@ -46,7 +47,7 @@ pub fn Scorer.score(
   if range.high < wanted { return none }
 
   island = @rough.value(edit solver.games, study.value)
-  if study.is_large() and study.is_searched() {
+  if study.is_large() and study.is_searched() and is_short(study, solver.rules) {
     others = @without(edit solver.games, island)
     return range.settled(wanted, goal => {
       study.floor_after(edit solver.games, move, others, goal) else panic("it's searched")
@@ -63,6 +64,14 @@ pub fn Scorer.score(
   }
 
   range.settled(wanted, goal => floor_of_pair(edit solver.games, first, second, player, goal))
+}
+
+// Each move of a game can double a denominator. A search wouldn't notice a stop that's too fine, so
+// a game that's long enough to have one is scored by its options' values, which would be refused.
+fn is_short(study: Study, rules: Rules) -> Bool {
+  study.placements.all(placement => {
+    study.island.count() <= dyadic.fraction_bits * placement.tile_in(rules).squares.size
+  })
 }
 
 // A large island is slow to subtract, so the others are added up again.

@@ -78,3 +78,13 @@ test "and one in a long strip" {
   board = ".".repeat(17) + "#" + ".".repeat(each(5, 8, 17))
   expect_same_as_textbook(Setup { board, left: ["xx"], right: ["xxx"] })
 }
+
+test "an island in which a game can pass 40 moves is scored by its options' values" {
+  set_time_limit(120s)
+  (squares, short) = each((40, true), (41, false))
+  setup = Setup { board: ".".repeat(squares - 2) + "/./.", left: ["x", "x/x"], right: ["xx"] }
+  var solver = Solver.new(rules_of(setup))
+  study = Study.of(edit solver, grid_of(setup))
+  expect study.is_searched() and is_short(study, solver.rules) == short
+  expect_same_as_textbook(setup)
+}
