@@ -52,6 +52,14 @@ expect_out_of_memory 100 --empty 5x7 -l x/x -l xx -r x/x -r xx
 expect_out_of_memory 30 "$(dirname "$0")/close.txt" --effort 1000000000000
 expect_out_of_memory 30 "$(dirname "$0")/close.txt" --effort 0
 
+# Left's spare moves make this board quick to solve, but its moves are far too slow to score.
+{ cat "$(dirname "$0")/late.txt"; echo; cat "$(dirname "$0")/close.txt"; echo; } > lopsided
+for _ in $(seq 200); do echo .; done >> lopsided
+expect_exit 0 "$PROGRAM" lopsided --effort 0 --advise 0 --seconds 1 --memory 16
+expect_text out 'The board has mean '
+expect_out_of_time lopsided --effort 0 --advise 1
+expect_out_of_memory 16 lopsided --effort 0 --advise 1
+
 expect_exit 0 "$PROGRAM" --empty 2x3 --seconds 1 --memory 16
 expect_text out 'The board is worth {2|-1/2}'
 

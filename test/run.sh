@@ -17,6 +17,12 @@ expect_exit 0 "$PROGRAM" --empty 6x6
 expect_text out 'worth G1, which stops at 1 if Left starts and at -1 if Right does'
 expect_text out 'f1-f2, a3-a4, b3-b4, c3-c4, d3-d4, e3-e4, f3-f4, a5-a6,'
 
+# Its advice has to come within the default limits. The best moves score the stops above.
+expect_exit 0 "$PROGRAM" --empty 6x6 --advise 3
+expect_text out 'Island 1 has mean 0 and temperature 1'
+expect_text out 'b1-b2 in island 1 scores 1 and wins'
+expect_text out 'a2-b2 in island 1 scores -1 and wins'
+
 expect_exit 0 "$PROGRAM" "$(dirname "$0")/winding.txt"
 expect_text out 'Island 1 is worth G1, which stops at 5/2 if Left starts and at 1 if Right does'
 expect_text out 'The board is worth G2, which stops at 6 if Left starts and at 9/2 if Right does'
@@ -38,6 +44,15 @@ done
 # A late game with 25 islands. The canonical form of its total takes minutes to find, and agrees.
 expect_exit 0 "$PROGRAM" "$(dirname "$0")/late.txt"
 expect_text out 'Right wins, whoever moves first.'
+
+# The best moves score that canonical form's stops, however many terms the total is left in.
+for effort in 1000 1000000; do
+  expect_exit 0 "$PROGRAM" "$(dirname "$0")/late.txt" --advise 3 --effort "$effort"
+  expect_text out 'x19-x20 in island 21 scores -11/2 and loses'
+  expect_text out 'w20-x20 in island 21 scores -29/4 and wins'
+  grep -E ' has mean | best moves| scores ' out > "advice-$effort"
+done
+cmp advice-1000 advice-1000000
 
 # A strip that's too long for one word.
 expect_exit 0 "$PROGRAM" --empty 1x201
@@ -61,6 +76,16 @@ awk 'BEGIN {
 expect_exit 0 "$PROGRAM" largest
 expect_text out 'Island 83250 is worth {2|-1/2}'
 expect_text out 'The board is worth 124875/2'
+
+expect_exit 0 "$PROGRAM" largest --advise 1000000
+expect_text out 'The board has mean 124875/2'
+expect_text out "Left's best moves, 249750 of 249750:"
+expect_text out "Right's best moves, 333000 of 333000:"
+
+# The most moves that can be listed, on the board with the highest value.
+expect_exit 0 "$PROGRAM" --empty 1000000x1 -l x --advise 1000000
+expect_text out 'The board has mean 1000000'
+expect_text out 'a1000000 in island 1000000 scores 999999 and wins'
 
 echo . >> largest
 expect_exit 2 "$PROGRAM" largest
