@@ -36,7 +36,7 @@ SPEC.md is a short brief. These are the readings that were chosen where it's sil
 - `--advise N` takes 0 to 1,000,000. Its section comes after the winning moves, and before anything about labels. With 0 it ends at the board's mean, and no move is scored.
 - Islands are advised on hottest first and numbers last, with ties in the islands' order. A value such as `1*` has temperature 0, and a number has none.
 - Moves rank by winning, then by score, then by island, and then by their squares one by one in reading order, so a1 precedes a1-b1, which precedes a1-a2. Moves that cover the same squares count once.
-- With `--advise`, a board is also refused if an island's mean or temperature, or a score, needs a denominator above 2^40.
+- With `--advise`, a board is also refused if an island's mean or temperature, or a score, needs a denominator above 2^40. The means of positions within an island may be finer. The limit on the total's depth also covers the sum that moves are scored against.
 - A value of more than 72 characters gets a label, and is shown with its stops: the numbers that best play reaches when Left starts and when Right does. In a total of several terms, each labeled term's stops have a line of their own.
 - The numbers of the labels that only `--full` shows, and the counts from `--stats`, depend on the order of the work, so they can change when the program does.
 - Nothing is printed until the whole board is solved. If the output can't be written, the exit code is 3.

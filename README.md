@@ -35,6 +35,7 @@ square, `.` for a gap and `/` between rows. Tiles aren't turned, so list each wa
     ./islands --empty 5x5 --stats                     # an empty one, and how much work it took
     ./islands --empty 4x5 -l xx/x. -r xxx -r x/x/x    # an L against bars that lie either way
     ./islands --empty 4x4 --full                      # with long values spelled out
+    ./islands test/late.txt --advise 3                # with each player's three best moves
     ./islands --empty 8x8 --seconds 0 --memory 8000   # with no limit on time, and more memory
 
 It exits with 1 if it can't solve the board or gives up, and with 2 for a bad board, tile or option.
@@ -52,24 +53,60 @@ It exits with 1 if it can't solve the board or gives up, and with 2 for a bad bo
 If the total's simplest form would be slow to find, it's left as a sum such as `G1 + G2`. That's
 still exact, and so are the winner and the moves. A larger `--effort` adds more of it up.
 
+## Advice
+`--advise N` says which island is urgent, and ranks each player's best N moves, even if that player
+is lost. N is a whole number from 0 to 1,000,000. With `--advise 1`, the first board also gets this.
+
+```
+Island 1 has mean 0 and temperature 1
+Island 2 has mean 1/2 and is a number
+The board has mean 1/2
+Left's best moves, 1 of 4:
+  a1-a2 in island 1 scores 3/2 and wins
+Right's best moves, 1 of 3:
+  a1-b1 in island 1 scores -1/2 and wins
+```
+
+A game's *stop* is the number that best play comes to, if both players stop once it's a number.
+There's one for when Left starts, and one for when Right does.
+- **Mean** is what an island is worth to Left on average, in spare moves. The board's is their sum.
+- **Temperature** is how urgent it is to move there. If each move is taxed, an island's two stops
+  draw together. Its temperature is the least tax at which they meet, and its mean is where they
+  meet, as in Winning Ways. So `{2|-1/2}` has mean 3/4 and temperature 5/4, and `1*` has mean 1 and
+  temperature 0. A number has none. The hottest island is listed first.
+- **Score** is the stop of the whole board that a move leaves, with the other player to start. Left
+  wants it high, and Right wants it low. A move that scores 0 may win or lose, so each line says
+  which.
+
+Winning moves come first, then better scores, then lower-numbered islands, and then earlier squares.
+All of the numbers are exact, and the same at any `--effort`. A board is refused if one of them
+needs a denominator above 2^40.
+
+Scoring has to add up all of the islands, apart from their infinitesimal parts. With dozens of
+unsettled islands that can be too slow, even if the winner is plain. `--advise 0` scores no moves
+and ends at the board's mean, which takes little longer than solving the board.
+
 ## How long it takes
 The time grows exponentially with an island's size, and with the number of unsettled islands when
 the game is close. A total that's left in several terms counts as close if the lead is less than
 about one move for each term. It uses one core, and everything that's solved stays in memory.
 
-| Board | Time | Memory |
-|-|-|-|
-| Empty 5x6 | 0.01 s | 4 MB |
-| Empty 4x8 | 0.06 s | 7 MB |
-| Empty 6x6 | 0.09 s | 7 MB |
-| Empty 7x7 | 44 s | 700 MB |
-| Empty 1x8000 | 1.4 s | 7 MB |
-| Empty 5x7, with dominoes either way for both | 3 s | 380 MB |
-| test/winding.txt, 13x13 with an island of 46 squares | 0.02 s | 6 MB |
-| test/late.txt, 25x25 | 0.05 s | 10 MB |
-| test/bars.txt, 9x9, with `-l x/x/x -r xxx` | 0.01 s | 4 MB |
-| test/impartial.txt, 8x8, with dominoes either way for both | 0.03 s | 7 MB |
-| 1000x1000, in islands of 2x3 | 0.2 s | 50 MB |
+| Board | Time | Memory | With `--advise 3` |
+|-|-|-|-|
+| Empty 5x6 | 0.01 s | 4 MB | 0.01 s, 5 MB |
+| Empty 4x8 | 0.05 s | 7 MB | 0.05 s, 7 MB |
+| Empty 6x6 | 0.08 s | 7 MB | 0.08 s, 7 MB |
+| Empty 7x7 | 37 s | 700 MB | 38 s, 700 MB |
+| Empty 1x8000 | 1.5 s | 7 MB | 2.8 s, 7 MB |
+| Empty 5x7, with dominoes either way for both | 3 s | 380 MB | 3 s, 380 MB |
+| test/winding.txt, 13x13 with an island of 46 squares | 0.02 s | 6 MB | 0.02 s, 7 MB |
+| test/late.txt, 25x25 | 0.04 s | 10 MB | 0.4 s, 41 MB |
+| test/bars.txt, 9x9, with `-l x/x/x -r xxx` | 0.01 s | 4 MB | 0.01 s, 4 MB |
+| test/impartial.txt, 8x8, with dominoes either way for both | 0.04 s | 7 MB | 0.04 s, 7 MB |
+| 1000x1000, in islands of 2x3 | 0.11 s | 50 MB | 0.14 s, 63 MB |
+
+None of these gives up with `--advise 3`. test/late.txt and test/close.txt on one board, with 200
+more squares in a column, are solved in a second, but give up at 120 s with it.
 
 Each island is solved in one of four ways, which give the same value.
 - **By lengths,** if it's a straight strip, since that only breaks into shorter strips.
@@ -82,7 +119,7 @@ Each island is solved in one of four ways, which give the same value.
 
 ## Giving up
 A hard board can look like an easy one: the empty 6x7 takes under a second, and the 8x8 is too hard.
-So there are two limits, each for the whole board and every stage of the work.
+So there are two limits, each for the whole board and every stage of the work, including advice.
 
 | Option | What it limits | Default |
 |-|-|-|
@@ -96,13 +133,17 @@ print an answer, neither limit cuts it short.
     islands: gave up after 120 s; raise --seconds, or use 0 for no limit
     islands: gave up at 2000 MB; raise --memory, or use 0 for no limit
 
+If your machine has less memory to spare than `--memory` allows, lower it. Otherwise the memory can
+run out before the limit is reached, and the program ends with a trace and exit code 102.
+
 The limits are checked every 10 ms, so memory can overshoot by what's filled between checks. On five
 kinds of hard board, with limits from 16 to 2000 MB, the whole process peaked at most 9 MB over the
 limit. It also stopped up to 40% short of it, since a table counts in full before it's filled.
 
 ## What's proved and what's tested
 In short, the arithmetic of values is proved, from comparing two of them to finding who wins their
-sum. Getting from an island's squares to its value is mostly tested, and so is the choice of moves.
+sum. Getting from an island's squares to its value is mostly tested, and so are the choice of moves
+and the advice.
 
 ### Proved
 **Values,** against the definitions in src/theory.stet.
@@ -145,6 +186,13 @@ Turning it into text is only tested.
   are marked as joined to its seed. Marking them is only tested, and so is the flood on a larger
   grid.
 
+**Parts of the advice.**
+- The list of best moves keeps as many as were asked for, if it's offered that many, and returns
+  them best first. It only drops a move, or calls a score too low to offer, when it's full of moves
+  that rank higher. Offering it the right moves, in the order that breaks ties, is only tested.
+- Each step in the search for a score narrows its range, and keeps the true stop inside if the bound
+  that it's given is true. The games that those bounds are about are only tested.
+
 **Giving up.** Given the time and the memory that were measured, a limit is named only if it's in
 force and has been passed, and one is always named then. Standard output is only written once the
 limited work has returned, and the program never gives up after that. Measuring, acting on it in
@@ -166,19 +214,27 @@ These use generated boards and tiles, and plain models that share no code with t
 - The islands are just the groups of moves that overlap.
 - A strip has the textbook's value on up to 12 squares. If both players have the same tiles, it has
   the nimber from a plain table on up to 400.
+- Means and temperatures are those that cooling in small steps finds. Each move's score, whether it
+  wins and its rank are the textbook's, for several N and efforts, on islands of about 20 squares.
+  The moves that are printed as winning match a direct search.
 
 These compare one part of the program with another.
 - Solving by search or in halves gives the same values as solving by shapes, also at the limits of
   64 and 128 moves, and each bound that the search returns is true. So the guess, the cuts, the
   mirror images, the moves that are skipped and the table of nimbers are tested, and not proved.
 - A value's text, read back, is that value.
+- Leaving out a value's infinitesimal parts changes it by less than any number. The stops of a sum
+  are within its highest temperature of its means.
+- Unless the board is a number, each player's best move scores its stop. Swapping the tiles negates
+  every mean and score, and keeps every temperature.
+- A mean that's too fine is refused. That's tried on values, since no board with one was found.
 
 Some published values of Domineering and Dawson's Kayles are tested too. Larger islands, such as the
 empty 6x6, are only checked against recorded answers.
 
 The built program is stopped by a limit while finding the islands, in each way of solving, while
-adding up and while finding the winner. A slow writer or reader doesn't change its answer. A panic in
-the work stays a panic.
+adding up, while finding the winner and while scoring moves. A slow writer or reader doesn't change
+its answer. A panic in the work stays a panic.
 
 ### Checked at run time
 Overflow, indexes, the depth of solving by shapes or by lengths, the depth of the total, and the time
@@ -197,9 +253,12 @@ and memory that are used.
 | rivals, cuts, mirrors | What the search can skip: outdone moves, lost causes and mirror images |
 | nimbers, halves | Solving in halves |
 | study, analysis | Choosing the way for each island, and then the winner and the winning moves |
+| thermographs | Means and temperatures |
+| rough, scores | Values without their infinitesimal parts, and a move's score |
+| shortlist, ranking | Each player's best moves |
 | budget | The limits on time and memory |
 | notation, report, main | The command |
 | theory, proofs/ | The definitions that the claims use, and the lemmas that prove them |
-| plain_games, plain_boards, textbook | The tests' models |
+| plain_games, plain_boards, plain_cooling, textbook | The tests' models |
 
 The tests in slow/ take too long for the gate, so they're run by hand.
