@@ -6,12 +6,13 @@ SPEC.md is a short brief. These are the readings that were chosen where it's sil
 - **What's an island?** Two free squares are in the same island if a chain of overlapping moves joins them. So squares that touch can be in different islands, and a square that no tile can cover is in none.
 - **Must the total be one canonical value?** Each island's always is. The total's can take minutes when the winner takes a moment, so it's left as an exact sum of several values once one addition passes `--effort` comparisons.
 - **How large?** The spec gives no limits, but fixed-point numbers and the stack need the four below. Passing one is an error, never a wrong answer.
+- **What does `--decimal` do with 1/32?** At most four digits may follow the point, and 0.03125 has five. Rounding would break rule 4, so a number with a denominator above 16 stays a fraction. One answer, or one value, can then have both forms.
 
 ## Rules that must always hold
 1. The winner that's announced is the one that a direct search of the whole board finds.
 2. Every move that's listed as winning is legal and wins, and no winning move is left out.
 3. An island's value behaves just as the island does, and is the simplest game that does. So equal islands are given the same value.
-4. A number is an exact fraction with a power of two below the line. Nothing is ever rounded.
+4. A number is an exact fraction with a power of two below the line. Nothing is ever rounded, even when it's written as a decimal.
 5. Swapping the players' tiles negates every value.
 6. Splitting a board loses no move and invents none: each move lies within exactly one island.
 7. A limit never changes an answer. The output is either the whole answer, just as it is with no limits, or a refusal and no part of one.
@@ -21,6 +22,7 @@ SPEC.md is a short brief. These are the readings that were chosen where it's sil
 11. Unless the board is worth a number, each player's best move scores exactly the board's stop when that player starts.
 12. Swapping the players' tiles negates every mean and score, and keeps every temperature.
 13. `--advise` changes nothing in the rest of the output, and its section is the same at any `--effort`.
+14. `--decimal` changes only how numbers are written. Labels and the order of rival moves go by a value's text in fractions, with or without it.
 
 ## Other rules
 - A board has at most 1,000,000 squares, counted as its rows times its longest row.
@@ -37,6 +39,6 @@ SPEC.md is a short brief. These are the readings that were chosen where it's sil
 - Islands are advised on hottest first and numbers last, with ties in the islands' order. A value such as `1*` has temperature 0, and a number has none.
 - Moves rank by winning, then by score, then by island, and then by their squares one by one in reading order, so a1 precedes a1-b1, which precedes a1-a2. Moves that cover the same squares count once.
 - With `--advise`, a board is also refused if an island's mean or temperature, or a score, needs a denominator above 2^40. The means of positions within an island may be finer. The limit on the total's depth also covers the sum that moves are scored against.
-- A value of more than 72 characters gets a label, and is shown with its stops: the numbers that best play reaches when Left starts and when Right does. In a total of several terms, each labeled term's stops have a line of their own.
+- A value of more than 72 characters, when it's written in fractions, gets a label, and is shown with its stops: the numbers that best play reaches when Left starts and when Right does. In a total of several terms, each labeled term's stops have a line of their own.
 - The numbers of the labels that only `--full` shows, and the counts from `--stats`, depend on the order of the work, so they can change when the program does.
 - Nothing is printed until the whole board is solved. If the output can't be written, the exit code is 3.
