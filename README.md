@@ -36,6 +36,7 @@ square, `.` for a gap and `/` between rows. Tiles aren't turned, so list each wa
     ./islands --empty 4x5 -l xx/x. -r xxx -r x/x/x    # an L against bars that lie either way
     ./islands --empty 4x4 --full                      # with long values spelled out
     ./islands test/late.txt --advise 3                # with each player's three best moves
+    ./islands test/late.txt --advise 3 --decimal      # and with -7.25 in place of -29/4
     ./islands --empty 8x8 --seconds 0 --memory 8000   # with no limit on time, and more memory
 
 It exits with 1 if it can't solve the board or gives up, and with 2 for a bad board, tile or option.
@@ -52,6 +53,11 @@ It exits with 1 if it can't solve the board or gives up, and with 2 for a bad bo
 
 If the total's simplest form would be slow to find, it's left as a sum such as `G1 + G2`. That's
 still exact, and so are the winner and the moves. A larger `--effort` adds more of it up.
+
+`--decimal` writes numbers as decimals, in values, stops and advice alike: `0.5`, `-6.375`, `-0.5^`,
+`G1+0.75`. Whole numbers have no point. Nothing is rounded, so a number that would need more than
+four digits after the point, such as `1/32`, stays a fraction. The rest of the answer is just as it
+is without the option, with the same labels and in the same order.
 
 ## Advice
 `--advise N` says which island is urgent, and ranks each player's best N moves, even if that player
@@ -167,7 +173,9 @@ Those proofs stop at these points.
   tested. So is that an addition is never refused needlessly.
 
 **Numbers.** A fraction in lowest terms is exactly its number, with a power of two below the line.
-Turning it into text is only tested.
+The decimal that's found for a number is exactly that number, and one is found just when four digits
+after the point are enough. Turning either into text is only tested, and so is finding and reading
+the fractions that `--decimal` replaces.
 
 **Parts of the four ways of solving.**
 - The memo table returns what was last put under a key, and nothing for any other key, however it
@@ -217,6 +225,8 @@ These use generated boards and tiles, and plain models that share no code with t
 - Means and temperatures are those that cooling in small steps finds. Each move's score, whether it
   wins and its rank are the textbook's, for several N and efforts, on islands of about 20 squares.
   The moves that are printed as winning match a direct search.
+- A decimal has the digits that long division gives. An answer with `--decimal` is the one without
+  it, with each fraction down to sixteenths divided out, and has the same `--stats`.
 
 These compare one part of the program with another.
 - Solving by search or in halves gives the same values as solving by shapes, also at the limits of
@@ -257,7 +267,7 @@ and memory that are used.
 | rough, scores | Values without their infinitesimal parts, and a move's score |
 | shortlist, ranking | Each player's best moves |
 | budget | The limits on time and memory |
-| notation, report, main | The command |
+| notation, report, decimals, main | The command |
 | theory, proofs/ | The definitions that the claims use, and the lemmas that prove them |
 | plain_games, plain_boards, plain_cooling, textbook | The tests' models |
 

@@ -7,6 +7,7 @@ import system
 import tasks
 import ./analysis { MoveCount }
 import ./budget { Budget, Limit, Overrun }
+import ./decimals
 import ./dyadic
 import ./games
 import ./grid { Grid }
@@ -24,6 +25,7 @@ data Options {
   left: List<Text>,          // a tile that Left may lay (x/x if there's none)
   right: List<Text>,         // a tile that Right may lay (xx if there's none)
   full: Bool,                // spell out the values that are too long for a line
+  decimal: Bool,             // write 0.5 for 1/2, where four digits after the point are enough
   advise: MoveCount?,        // give means, temperatures and each player's best N moves
   effort: Size = 1_000_000,  // split the total if an addition takes more comparisons
   seconds: Limit = 120,      // give up after N seconds of processor time, or never if 0
@@ -98,7 +100,10 @@ fn solve(rules: Rules, board: Grid, options: Options) -> Answer {
   }
 
   var text = ""
-  report.write(found, solver.games.forms, options.full, line => text.add("{line}\n"))
+  report.write(found, solver.games.forms, options.full, line => {
+    if options.decimal { text.add("{decimals.rewrite(line)}\n") } else { text.add("{line}\n") }
+  })
+
   Answer { text, statistics: statistics(solver, found.solved) }
 }
 
