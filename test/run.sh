@@ -82,6 +82,18 @@ expect_text out 'The board has mean 124875/2'
 expect_text out "Left's best moves, 249750 of 249750:"
 expect_text out "Right's best moves, 333000 of 333000:"
 
+# Its only fractions are halves and quarters, and --decimal changes nothing else.
+awk '{
+  while (match($0, /[0-9]+\/[0-9]+/)) {
+    split(substr($0, RSTART, RLENGTH), sides, "/")
+    $0 = substr($0, 1, RSTART - 1) sprintf("%.10g", sides[1] / sides[2]) substr($0, RSTART + RLENGTH)
+  }
+  print
+}' out > divided
+expect_exit 0 "$PROGRAM" largest --advise 1000000 --decimal
+expect_text out 'The board has mean 62437.5'
+cmp divided out
+
 # The most moves that can be listed, on the board with the highest value.
 expect_exit 0 "$PROGRAM" --empty 1000000x1 -l x --advise 1000000
 expect_text out 'The board has mean 1000000'
