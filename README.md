@@ -148,8 +148,9 @@ limit. It also stopped up to 40% short of it, since a table counts in full befor
 
 ## What's proved and what's tested
 In short, the arithmetic of values is proved, from comparing two of them to finding who wins their
-sum. Getting from an island's squares to its value is mostly tested, and so are the choice of moves
-and the advice.
+sum. Getting from an island's squares to its value, the choice of moves and the advice are proved
+only in small parts. Reading the board, splitting it into islands and wording the answer are only
+tested. So it's tested, and not proved, that the printed winner is the one a direct search finds.
 
 ### Proved
 **Values,** against the definitions in src/theory.stet.
@@ -166,9 +167,8 @@ Those proofs stop at these points.
 - The definitions take two textbook results as given: nobody needs to move in a number while there's
   another game, and a game with room for numbers between its options is the simplest of them. The
   tests' models use neither.
-- They hold for values that belong to the tables, and each operation is proved to return such a
-  value and to keep the tables true. That the four ways of solving pass in no others is only
-  tested.
+- They assume that each operation is given well-formed values, and prove that it returns one. That
+  the solving and the advice pass in no others is only tested.
 - That a value is the *simplest* game of its kind, so that equal islands get the same one, is only
   tested. So is that an addition is never refused needlessly.
 
@@ -184,11 +184,12 @@ the fractions that `--decimal` replaces.
   and rest. Counting and visiting its moves are only tested.
 - Given each move's squares, two moves are marked as overlapping just when they share one. A move
   takes away just those that it overlaps. Listing the moves and their squares is only tested.
-- Taking an island out of a position loses no move and invents none, and none of its moves overlaps
-  one that's left. That it's in one piece is only tested. The flood that the halves use covers just
-  what's joined to its seeds, and a part that hangs by one link has no other.
-- A bound that's stored in 32 bits never comes back tighter than it was found, except that "unknown"
-  counts as 2^19 moves out. One that's near a plain fraction comes back exactly.
+- When an island breaks up in the search or the halves, taking out a part loses no move and invents
+  none, and none of its moves overlaps one that's left. That it's in one piece is only tested.
+- The flood that the halves use covers just what's joined to its seeds.
+- If the search finds that part of an island hangs by one link, that part has no other link.
+- Storing one of the search's bounds never makes it tighter, if it's within 2^19 moves of zero. It
+  comes back exactly if it's under 512 moves from zero, with a denominator of at most 2^18.
 - Once the search has two solved games left, the bound that it gives for their sum is true.
 - On an island that's solved by shapes and fits in one word, the flood covers just the squares that
   are marked as joined to its seed. Marking them is only tested, and so is the flood on a larger
@@ -199,11 +200,11 @@ the fractions that `--decimal` replaces.
   them best first. It only drops a move, or calls a score too low to offer, when it's full of moves
   that rank higher. Offering it the right moves, in the order that breaks ties, is only tested.
 - Each step in the search for a score narrows its range, and keeps the true stop inside if the bound
-  that it's given is true. The games that those bounds are about are only tested.
+  that it's given is true. That those bounds are true of the board after the move is only tested.
 
 **Giving up.** Given the time and the memory that were measured, a limit is named only if it's in
-force and has been passed, and one is always named then. Standard output is only written once the
-limited work has returned, and the program never gives up after that. Measuring, acting on it in
+force and has been passed, and one is always named then. No part of an answer is printed until the
+work is done, and the program never gives up once it has begun to print. Measuring, acting on it in
 time and passing the answer on unchanged are only tested.
 
 Every proof is about calls that return. None says that a search ends, or that nothing panics.
