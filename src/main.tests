@@ -98,6 +98,75 @@ test "bad input is refused" with scenarios {
   })
 }
 
+test "a board with spaces between its squares is refused" with scenarios {
+  spaced = refusal("leave out the spaces between squares, or draw taken squares as #")
+  with_tool(() => {
+    expect run_command("", input: ". .\n. .\n") == spaced
+    write_file("board.txt", "  . # . \n\n  a .  .\n  .\n")
+    expect run_command("board.txt --advise 1") == spaced
+  })
+}
+
+test "on any other board, a space is a taken square" with scenarios {
+  beside = """
+    Island 1 is worth \{1|-1}
+        a b
+      1 . .
+      2 . .
+
+    Island 2 is worth 1
+        d
+      1 .
+      2 .
+
+    The board is worth \{2|0}
+    Whoever moves first wins.
+    Left, moving first, wins by playing
+      in island 1: a1-a2, b1-b2
+    Right, moving first, wins by playing
+      in island 1: a1-b1, a2-b2
+
+    """
+  indented = """
+    Island 1 is worth 1
+        b
+      1 .
+      2 .
+      3 .
+
+    The board is worth 1
+    Left wins, whoever moves first.
+    Left, moving first, wins by playing
+      in island 1: b1-b2, b2-b3
+    Right, moving first, has no winning move.
+
+    """
+  walled = """
+    Island 1 is worth 1
+        a
+      1 .
+      2 .
+
+    Island 2 is worth 1
+        c
+      1 .
+      2 .
+
+    The board is worth 2
+    Left wins, whoever moves first.
+    Left, moving first, wins by playing
+      in island 1: a1-a2
+      in island 2: c1-c2
+    Right, moving first, has no winning move.
+
+    """
+  with_tool(() => {
+    expect run_command("", input: ".. .\n.. .\n") == CommandResult { stdout: beside }
+    expect run_command("", input: " .\n .\n .\n") == CommandResult { stdout: indented }
+    expect run_command("", input: ". .\n. .\n##\n") == CommandResult { stdout: walled }
+  })
+}
+
 test "a limit is a whole number from 0 to 1,000,000" with scenarios {
   option = each("--seconds", "--memory")
   with_tool(() => {
