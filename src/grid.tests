@@ -16,6 +16,31 @@ test "a bad drawing is refused" {
   expect Grid.parse(".".repeat(1000) + "\n.".repeat(999)).count() == 1999
 }
 
+// Some row has two marks, and none has two side by side.
+fn looks_spaced(drawing: Str) -> Bool {
+  var has_two = false, are_together = false
+  for row in drawing.split('\n') {
+    marks = row.bytes.map(symbol => symbol is '.' | '#' | 'a')
+    has_two |= marks.count(is_mark => is_mark) >= 2
+    for at in 1..marks.size { are_together |= marks[at - 1] and marks[at] }
+  }
+
+  has_two and not are_together
+}
+
+test "every short drawing is refused for its spaces, or else read as with # for each" {
+  set_time_limit(120s)
+  symbols = [".", "#", "a", " ", each("\n", "\r\n")]
+  for number in 0..symbols.size.pow(7) {
+    drawing =
+      List.filled_by(7, at => symbols[number / symbols.size.pow(at) % symbols.size]).join("")
+    free: List<Square>? = Grid.parse(drawing).squares() catch _ { none }
+    walled = Grid.parse(drawing.replace(" ", "#")).squares()
+    expect free == if looks_spaced(drawing) { none } else { walled }
+    expect Grid.parse("{drawing} ?") fails :unknown_symbol(_)
+  }
+}
+
 test "an island doesn't wrap around the edge, or reach across a corner" {
   expect islands_of(domineering("##../..##/##.#")) == ["..", ".."]
 }
