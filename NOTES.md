@@ -23,6 +23,7 @@ SPEC.md is a short brief. These are the readings that were chosen where it's sil
 12. Swapping the players' tiles negates every mean and score, and keeps every temperature.
 13. `--advise` changes nothing in the rest of the output, and its section is the same at any `--effort`.
 14. `--decimal` changes only how numbers are written. Labels and the order of rival moves go by a value's text in fractions, with or without it.
+15. A board with spaces is either refused, by the rule in README.md, or answered just as it is with `#` for each space.
 
 ## Other rules
 - A board has at most 1,000,000 squares, counted as its rows times its longest row.
@@ -33,6 +34,7 @@ SPEC.md is a short brief. These are the readings that were chosen where it's sil
 - A megabyte is 2^20 bytes, and a table counts in full once it's allocated. If both limits are found to be passed at once, the message names `--seconds`.
 - Squares are named as in a spreadsheet: a1 is at the top left, and column aa follows z.
 - Islands are numbered in reading order of their first squares.
+- A board with a bad symbol is never refused for its spaces. One that's both spaced and too large is refused for its spaces, unless it has over 3,000,000 bytes and so isn't read.
 - Short rows end in taken squares. A board with no moves is worth 0, and has no islands.
 - A player who has no winning move is only given advice with `--advise`.
 - `--advise N` takes 0 to 1,000,000. Its section comes after the winning moves, and before anything about labels. With 0 it ends at the board's mean, and no move is scored.

@@ -27,9 +27,14 @@ Right, moving first, wins by playing
   in island 1: a1-b1, a2-b2
 ```
 
-Draw a free square as `.`, and a taken one as `#`, a letter or a space. The game is Domineering,
-where Left's dominoes are upright and Right's lie flat, unless you draw other tiles with `x` for a
-square, `.` for a gap and `/` between rows. Tiles aren't turned, so list each way that one may lie.
+Draw a free square as `.`, and a taken one as `#`, a letter or a space. Don't put spaces between the
+squares, as the output does. Call `.`, `#` and letters *marks*: if some row has two or more marks,
+and no row has two side by side, the board is refused. Leave out the spaces, or if they're meant as
+taken squares, draw them as `#`.
+
+The game is Domineering, where Left's dominoes are upright and Right's lie flat, unless you draw
+other tiles with `x` for a square, `.` for a gap and `/` between rows. Tiles aren't turned, so list
+each way that one may lie.
 
     ./islands test/late.txt                           # a board from a file
     ./islands --empty 5x5 --stats                     # an empty one, and how much work it took

@@ -26,7 +26,7 @@ pub fn Placement.squares(self, rules: Rules, origin: Square) -> List<Square> {
   @tile_in(rules).squares.map(square => corner.plus(square))
 }
 
-pub type BadBoard = too_large | unknown_symbol(Square)
+pub type BadBoard = too_large | unknown_symbol(Square) | spaced
 
 pub fn Grid.blank(width: Size, height: Size) -> Grid {
   Grid { width, height, words: List.filled((width * height).ceil_div(64), u64(0)) }
@@ -44,6 +44,9 @@ pub fn Grid.full(width: Size, height: Size) -> Grid {
 // Reads a drawing in which a period is a free square. A letter, a # or a space is one that isn't.
 pub fn Grid.parse(drawing: [u8]) -> Grid {
   lines = drawing.trim_end().split('\n').map(line => line.trim_end())
+
+  // This comes first, since the spaces may be all that makes the board too large.
+  if is_spaced(lines) { fail BadBoard.spaced }
   width = lines.map(line => line.size).max() else 0
   if i128(width) * lines.size > max_squares { fail BadBoard.too_large }
 
@@ -52,13 +55,22 @@ pub fn Grid.parse(drawing: [u8]) -> Grid {
     for column, symbol in line {
       if symbol == '.' {
         grid.add(Square { row, column })
-      } else if not (symbol.is_letter() or symbol is '#' | ' ') {
+      } else if not is_mark(symbol) and symbol != ' ' {
         fail BadBoard.unknown_symbol(Square { row, column })
       }
     }
   }
 
   grid
+}
+
+fn is_mark(symbol: u8) -> Bool { symbol.is_letter() or symbol is '.' | '#' }
+
+// Says whether the drawing is only single marks with spaces between. Those spaces could be either
+// taken squares or mere gaps, like those in an island that the program prints.
+fn is_spaced(lines: [[u8]]) -> Bool {
+  lines.all(line => line.split(' ').all(word => word.size <= 1 and word.all(is_mark)))
+    and lines.any(line => line.count(is_mark) >= 2)
 }
 
 // Returns a line for each row, in the form that `parse` reads.

@@ -13,6 +13,8 @@ test "letters, spaces and the ends of short lines aren't free" {
 test "a bad drawing is refused" {
   expect Grid.parse("..\n.?") fails :unknown_symbol(Square { row: 1, column: 1 })
   expect Grid.parse(".".repeat(1001) + "\n.".repeat(999)) fails :too_large
+  expect Grid.parse(". ".repeat(1000) + "\n.".repeat(999)) fails :spaced
+  expect Grid.parse(". .\t.") fails :unknown_symbol(Square { row: 0, column: 3 })
   expect Grid.parse(".".repeat(1000) + "\n.".repeat(999)).count() == 1999
 }
 

@@ -79,6 +79,8 @@ fn read_board(file: cli.FileOrDash?) -> Grid {
   Grid.parse(drawing) catch e {
     fail match e {
       :too_large => too_large()
+      :spaced =>
+        Failure.bad_input("leave out the spaces between squares, or draw taken squares as #")
       :unknown_symbol(square) => Failure.bad_input(
         "line {square.row + 1}, column {square.column + 1}: draw a free square as . and a taken one as # or a letter"
       )
