@@ -63,6 +63,31 @@ test "the options choose the board and the tiles" with scenarios {
   })
 }
 
+test "a tile may fit one island and not another" with scenarios {
+  stdout = """
+    Island 1 is worth *2
+        a b c d e f
+      1 . . . . . .
+
+    Island 2 is worth -1
+        h
+      1 .
+      2 .
+      3 .
+
+    The board is worth -1*2
+    Right wins, whoever moves first.
+    Left, moving first, has no winning move.
+    Right, moving first, wins by playing
+      in island 1: a1-b1-c1, b1-c1-d1, c1-d1-e1, d1-e1-f1
+
+    """
+  with_tool(() => {
+    expect run_command("-l xxx -r xxx -r x/x/x", input: "......#.\n#######.\n#######.\n")
+      == CommandResult { stdout }
+  })
+}
+
 test "a total that takes too much effort is left in several terms" with scenarios {
   input = "..#...#....\n..#...#...."
   with_tool(() => {
