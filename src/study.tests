@@ -1,6 +1,9 @@
-import ./bridge { grid_of, rules_of }
+import random
+import ./bridge { copied_into, grid_of, rules_of }
 import ./patch
 import ./plain_boards { Setup, corridor_setup, crowded_setup, domineering, random_setup, rectangle }
+import ./textbook { Textbook }
+import ./tiles { Tile }
 
 // The tests tell "by shapes" in a frame that fits in one word from that in a larger one.
 type Way = in_patch | in_grid | in_one_word | in_two_words | in_halves
@@ -65,5 +68,62 @@ test "an island at each limit has the value that solving by shapes gives" {
   for move, placement in copy study.placements {
     after = study.island.after(placement.tile_in(solver.rules), placement.corner)
     expect study.option(edit solver, move) == solver.board_value(after)
+  }
+}
+
+// The values of an island and of what each move leaves, and the work that they took.
+data Result { values: List<Int>, solved: Int, comparisons: Int }
+
+fn result_of(edit book: Textbook, island: Grid, rules: Rules) -> Result {
+  var solver = Solver.new(rules)
+  var study = Study.of(edit solver, island), values: List<Value> = [study.value]
+  for move in 0..study.placements.size { values.push(study.option(edit solver, move)) }
+  Result {
+    values: values.map(value => copied_into(edit book, solver.games, value)),
+    solved: solver.solved_count() + study.solved_count(),
+    comparisons: solver.games.order.comparisons,
+  }
+}
+
+const odd_tiles: List<Text> = [
+  "x/x/x",
+  "xx/xx",
+  "xxx/xx.",
+  "xxxxx/x....",
+  "xxxx/xxx./xx..",
+  "xxxxxxx/.x.....",
+  "x/x/x/x/x/x/x",
+  "x".repeat(31),
+]
+
+test "tiles that fit nowhere on an island change neither its values nor the work" (seed: u64) {
+  set_time_limit(120s)
+  setup = match each(0..6) {
+    0 => random_setup(seed, 7, 6, 18)
+    1 => random_setup(seed, 7, 6, 18).impartial()
+    2 => Setup { ..random_setup(seed, 1, 1, 1), board: rectangle(4, 4) }
+    3 => Setup { ..random_setup(seed, 1, 1, 1), board: rectangle(1, 30) }.impartial()
+    4 => Setup { ..random_setup(seed, 1, 1, 1), board: rectangle(14, 1) }
+    else => crowded_setup(seed, 18, 12).impartial()
+  }
+
+  rules = rules_of(setup)
+  var rng = random.new(seed), book = Textbook.new()
+  for island in grid_of(setup).islands(rules) {
+    var sides = [copy rules.left, copy rules.right]
+    for tile in odd_tiles.map(drawing => Tile.parse(drawing)) {
+      if not island.grid.places(tile).is_empty() { continue }
+      edit side = sides[rng.below(2)]
+      side.insert(rng.below(side.size + 1), tile)
+    }
+
+    usual = result_of(edit book, island.grid, rules)
+    found = result_of(edit book, island.grid, Rules.new(sides[0], sides[1]))
+    expect found.values == usual.values
+
+    // A smaller island takes no time either way.
+    if island.grid.placements(rules).size > 12 {
+      expect (found.solved, found.comparisons) == (usual.solved, usual.comparisons)
+    }
   }
 }
