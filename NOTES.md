@@ -24,6 +24,7 @@ SPEC.md is a short brief. These are the readings that were chosen where it's sil
 13. `--advise` changes nothing in the rest of the output, and its section is the same at any `--effort`.
 14. `--decimal` changes only how numbers are written. Labels and the order of rival moves go by a value's text in fractions, with or without it.
 15. A board with spaces is either refused, by the rule in README.md, or answered just as it is with `#` for each space.
+16. A tile that fits nowhere on an island changes nothing about that island.
 
 ## Other rules
 - A board has at most 1,000,000 squares, counted as its rows times its longest row.

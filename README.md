@@ -119,7 +119,8 @@ about one move for each term. It uses one core, and everything that's solved sta
 None of these gives up with `--advise 3`. test/late.txt and test/close.txt on one board, with 200
 more squares in a column, are solved in a second, but give up at 120 s with it.
 
-Each island is solved in one of four ways, which give the same value.
+Each island is solved in one of four ways, which give the same value. Only the tiles that fit
+somewhere on an island count in choosing its way, and in finding its mirror images.
 - **By lengths,** if it's a straight strip, since that only breaks into shorter strips.
 - **By search,** if it has 13 to 128 moves. Its value is guessed from its best moves, and a search for
   a winner shows that no other move can change it.
@@ -238,6 +239,8 @@ These compare one part of the program with another.
 - Solving by search or in halves gives the same values as solving by shapes, also at the limits of
   64 and 128 moves, and each bound that the search returns is true. So the guess, the cuts, the
   mirror images, the moves that are skipped and the table of nimbers are tested, and not proved.
+- Adding tiles that fit nowhere on an island changes neither its value nor its options' values. If it
+  has over 12 moves, they take just the same work.
 - A value's text, read back, is that value.
 - Leaving out a value's infinitesimal parts changes it by less than any number. The stops of a sum
   are within its highest temperature of its means.

@@ -160,6 +160,16 @@ pub fn Grid.placements(self, rules: Rules) -> List<Placement> {
   placements
 }
 
+// Returns the rules without the tiles that none of the placements lays.
+pub fn tiles_laid(placements: [Placement], rules: Rules) -> Rules {
+  var laid = [List<Tile>(), List<Tile>()]
+  for run in placements.chunks_by(placement => (placement.player, placement.tile)) {
+    laid[Int(run[0].player)].push(run[0].tile_in(rules))
+  }
+
+  Rules.new(laid[0], laid[1])
+}
+
 // Returns what's still free once the tile has been laid in one of its `places`.
 pub fn Grid.after(self, tile: Tile, corner: Square) -> Grid {
   var rest = copy self

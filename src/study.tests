@@ -10,11 +10,11 @@ type Way = in_patch | in_grid | in_one_word | in_two_words | in_halves
 
 // Returns how the board's largest island is solved.
 fn way_of(setup: Setup) -> Way? {
-  solver = Solver.new(rules_of(setup))
+  var solver = Solver.new(rules_of(setup))
   islands = grid_of(setup).islands(solver.rules)
   island = (try islands.max_by(island => island.grid.count())).grid
-  match method_for(solver, island, island.placements(solver.rules)) {
-    :by_shapes => if patch.Patch.of(island) is none { :in_grid } else { :in_patch }
+  match method_for(edit solver, island, island.placements(solver.rules)) {
+    :by_shapes(_) => if patch.Patch.of(island) is none { :in_grid } else { :in_patch }
     :in_one_word(_) => :in_one_word
     :in_two_words(_) => :in_two_words
     :in_halves(_) => :in_halves
