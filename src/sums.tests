@@ -1,5 +1,5 @@
 import random
-import ./bridge { values_of }
+import ./bridge { hot_values, values_of }
 import ./plain_games { Plain }
 
 fn sum_of(edit games: Games, values: [Value]) -> Value {
@@ -20,6 +20,31 @@ test "the terms have the values' sum, however little effort is allowed" (seed: u
   total = sum_of(edit games, values)
   expect sum_of(edit games, terms) == total
   expect add_up(edit games, values, Int.max_value()) == [total]
+}
+
+test "a number is never a term beside another" (seed: u64) {
+  var games = Games.new(), rng = random.new(seed)
+  few = hot_values(edit games, seed, 6)
+  values = List.filled_by(8, _ => few[rng.below(few.size)])
+  terms = add_up(edit games, values, each(0, 5, 30))
+  expect terms.size == 1 or not terms.any(term => term.is_number())
+}
+
+test "large values that cancel take no comparisons to add, wherever they are" (seed: u64) {
+  var games = Games.new(), rng = random.new(seed)
+  large = hot_values(edit games, seed, 30).filter(value => games.forms.depth(value.form) > 3)
+  survivor = large.last() else zero
+  var values: List<Value> = [survivor], total = survivor
+  for value in large + large {
+    shift = (rng.below(9) - 4) * forms.whole_move / 4
+    values.extend([value, games.negative(value).shifted(shift)])
+    total = total.shifted(shift)
+  }
+
+  rng.shuffle(edit values)
+  before = games.order.comparisons
+  expect add_up(edit games, values, each(0, 1000)) == [total]
+  expect games.order.comparisons == before
 }
 
 fn depth_of(games: Games, value: Value, edit known: Map<FormId, Int>) -> Int {
