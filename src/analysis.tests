@@ -59,8 +59,14 @@ test "and on every Domineering board of 3 by 4" {
 }
 
 test "and on a board whose total is left in several terms" {
-  setup = domineering("..#...#..#../..#...#.##../#########/...#..../.#.#.##.")
+  setup = domineering("..#...#..#.../..#...#.##.../#########/...#..../.#.#.##.")
   expect analysis_of(setup, effort: 0).total.size > 1
+  expect_same_as_direct_search(setup)
+}
+
+test "and on one whose first term comes to a number" {
+  setup = domineering("..#...#..#../..#...#.##../#########/...#..../.#.#.##.")
+  expect analysis_of(setup, effort: 0).total.size == 1
   expect_same_as_direct_search(setup)
 }
 

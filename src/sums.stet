@@ -40,6 +40,39 @@ pub fn add_up(
     add_up_to(games, result, worth(old games.forms.games, values))
   }
 
+  needed = without_large_opposites(edit games, values)
+  spec known = games.forms.games
+  terms = add_in_turn(edit games, needed, effort, deepest)
+  proof theory.chain(
+    worth(games.forms.games, terms),
+    worth(known, needed),
+    worth(old games.forms.games, values),
+  )
+  terms
+}
+
+// A value that's no deeper than this is quick to add to its opposite.
+const shallow = 3
+
+fn without_large_opposites(edit games: Games, values: [Value]) -> List<Value> {
+  claim (old games.forms.games).is_prefix_of(games.forms.games)
+  claim if can_add(old games, values) {
+    add_up_to(games, result, worth(old games.forms.games, values))
+  }
+
+  small = values.filter(value => games.forms.depth(value.form) <= shallow)
+  large = values.filter(value => games.forms.depth(value.form) > shallow)
+  rest = simplified(edit games, large)
+  proof replaced_terms(old games.forms.games, games.forms.games, values, small, large, rest)
+  small + rest
+}
+
+fn add_in_turn(edit games: Games, values: [Value], effort: Int, deepest: Int) -> List<Value> {
+  claim (old games.forms.games).is_prefix_of(games.forms.games)
+  claim if succeeds and can_add(old games, values) {
+    add_up_to(games, result, worth(old games.forms.games, values))
+  }
+
   spec is_valid = can_add(games, values)
   var terms = List<Value>(), term = zero, is_full = false
 
@@ -69,7 +102,13 @@ pub fn add_up(
     }
 
     if games.forms.depth(term.form) > deepest { fail DeepTotal {} }
-    is_full = games.order.comparisons - before > effort
+    is_full = games.order.comparisons - before > effort and not term.is_number()
+  }
+
+  // A number costs nothing to add, so it's never left as a term of its own.
+  if term.is_number() and terms.pop() is some(last) {
+    proof number_to_last(games.forms, terms, last, term)
+    term = last.shifted(term.ceiling)
   }
 
   terms.push(term)

@@ -54,6 +54,63 @@ proof fn added_to_last(
   theory.associative(rest, as_game(games, before), next)
 }
 
+proof fn number_to_last(stored: forms.Forms, terms: [Value], last: Value, number: Value) {
+  spec games = stored.games
+  claim if stored.is_sound() and number.form == forms.number_form {
+    theory.sum(worth(games, terms), forms.game_at(games, last, number.ceiling))
+      == worth(games, terms + [last] + [number])
+  }
+
+  (known, rest) = (stored.games, worth(stored.games, terms))
+  number_game(stored, number)
+  with_term(known, terms, last)
+  with_term(known, terms + [last], number)
+  theory.associative(rest, as_game(known, last), as_game(known, number))
+  theory.sum_with_number(as_game(known, last), number.ceiling)
+  forms.shift_value(known, last, number.ceiling)
+}
+
+proof fn joined_terms(games: [Game], first: [Value], second: [Value]) {
+  decreases second.size
+  claim worth(games, first + second) == theory.sum(worth(games, first), worth(games, second))
+
+  theory.plus_zero(worth(games, first))
+  if second.size > 0 {
+    (earlier, last) = (second[..second.size - 1], second[second.size - 1])
+    joined_terms(games, first, earlier)
+    with_term(games, earlier, last)
+    with_term(games, first + earlier, last)
+    theory.associative(worth(games, first), worth(games, earlier), as_game(games, last))
+  }
+}
+
+proof fn replaced_terms(
+  games: [Game],
+  more: [Game],
+  values: [Value],
+  kept: [Value],
+  before: [Value],
+  after: [Value],
+) {
+  require games.is_prefix_of(more), is_permutation(values, kept + before)
+  claim if are_known(games, values) and equal(worth(more, after), worth(games, before)) {
+    are_known(more, kept) and equal(worth(more, kept + after), worth(games, values))
+  }
+
+  in_any_order(games, values, kept + before)
+  forms.still_known(games, more, kept)
+  joined_terms(games, kept, before)
+  joined_terms(more, kept, after)
+  theory.reflexive(worth(games, kept))
+  theory.sums_of_equals(
+    worth(games, kept),
+    worth(more, after),
+    worth(games, kept),
+    worth(games, before),
+  )
+  theory.chain(worth(more, kept + after), worth(games, kept + before), worth(games, values))
+}
+
 proof fn next_summand(summands: [Game], done: Int, so_far: Game) {
   require 0 <= done < summands.size
   claim if equal(so_far, theory.total(summands[..done])) {
