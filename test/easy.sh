@@ -47,3 +47,14 @@ for effort in '' '--effort 0'; do
   expect_quick five $effort
   expect_text out 'The board is worth G1, which stops at 1 if Left starts and at -1 if Right does'
 done
+
+# The two large islands take over a minute to add, but Left has 20 spare moves.
+{ echo '.#....'; rows 5 ......; sixes 1; rows 40 .; } > plain
+{ rows 2 ..; cat plain; } > topped
+for board in plain topped; do
+  for effort in '' '--effort 0'; do
+    expect_quick "$board" $effort
+    expect_text out 'Left wins, whoever moves first.'
+    expect_text out ' + G'
+  done
+done
