@@ -37,6 +37,7 @@ SPEC.md is a short brief. These are the readings that were chosen where it's sil
 - Islands are numbered in reading order of their first squares.
 - A board with a bad symbol is never refused for its spaces. One that's both spaced and too large is refused for its spaces, unless it has over 3,000,000 bytes and so isn't read.
 - Islands whose values are opposites, apart from a number, cancel at any `--effort` if those values are more than three moves deep. No term of a total is a plain number, unless it's the only one.
+- An addition that passes `--effort` ends its term. One that passes ten times that, and 1,000,000 comparisons, is dropped, and its island starts the next term.
 - Short rows end in taken squares. A board with no moves is worth 0, and has no islands.
 - A player who has no winning move is only given advice with `--advise`.
 - `--advise N` takes 0 to 1,000,000. Its section comes after the winning moves, and before anything about labels. With 0 it ends at the board's mean, and no move is scored.

@@ -134,7 +134,7 @@ fn Judge.winning_moves(edit self, edit solver: Solver, edit study: Study) -> Lis
   var moves = List<Placement>(), others: List<Value>? = none
   for move, placement in copy study.placements {
     if not wins_moving_first(placement.player, @outcome) { continue }
-    wins = @by_bounds(edit solver.games, edit study, move)
+    wins = @by_bounds(edit solver, edit study, move)
       else @by_others(edit solver.games, edit study, move, edit others)
       else @by_value(edit solver, edit study, move)
     if wins { moves.push(placement) }
@@ -144,11 +144,11 @@ fn Judge.winning_moves(edit self, edit solver: Solver, edit study: Study) -> Lis
 }
 
 // The rest of the board lies between two numbers, which settle most moves.
-fn Judge.by_bounds(self, edit games: Games, edit study: Study, move: Int) -> Bool? {
+fn Judge.by_bounds(self, edit solver: Solver, edit study: Study, move: Int) -> Bool? {
   (least, most) = sums.bounds_without(@total, study.value)
   (worst, best) = if study.placements[move].player is :left { (least, most) } else { (most, least) }
-  if not try study.wins_after(edit games, move, best) { return false }
-  if try study.wins_after(edit games, move, worst) { true } else { none }
+  if not study.wins_beside_number(edit solver, move, best) { return false }
+  if study.wins_beside_number(edit solver, move, worst) { true } else { none }
 }
 
 // `others` keeps the sum of the other islands, from one move to the next.
@@ -159,7 +159,8 @@ fn Judge.by_others(
   move: Int,
   edit others: List<Value>?,
 ) -> Bool? {
-  if not study.is_searched() or not study.is_large() or @total.size > 1 { return none }
+  // Without this island, a total of two terms may well be one.
+  if not study.is_searched() or not study.is_large() or @total.size > 2 { return none }
 
   if others is none {
     var values = copy @values
@@ -173,7 +174,7 @@ fn Judge.by_others(
 
 fn Judge.by_value(edit self, edit solver: Solver, edit study: Study, move: Int) -> Bool {
   remainder = study.option(edit solver, move)
-  after = sums.exchanged(edit solver.games, @total, study.value, remainder)
+  after = sums.exchanged(edit solver.games, @total, study.value, remainder, @effort)
   match study.placements[move].player {
     :left => @search.is_at_least_zero(edit solver.games, after)
     :right => @search.is_at_most_zero(edit solver.games, after)

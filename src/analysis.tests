@@ -1,4 +1,3 @@
-import random
 import ./bridge { cells_at, copied_into, grid_of, rules_of }
 import ./plain_boards {
   Cells, Setup, corridor_setup, crowded_setup, domineering, random_setup, rectangle,
@@ -284,33 +283,4 @@ test "a move is judged rightly when the other islands take too much effort to ad
     expect judge.by_others(edit solver.games, edit studies[0], move, edit others) is none
     expect judge.by_value(edit solver, edit studies[0], move) == expected.has(placement)
   }
-}
-
-// Counts the comparisons that a board takes, beyond those for its islands' and their options'
-// values.
-fn work_on_total(setup: Setup, effort: Int) -> Int {
-  var solver = Solver.new(rules_of(setup)), alone = Solver.new(rules_of(setup))
-  found = analyze(edit solver, grid_of(setup), effort)
-  for shape in Set.of(found.findings.map(finding => finding.island.grid)) {
-    var study = Study.of(edit alone, shape)
-    for move in 0..study.placements.size { _ = study.option(edit alone, move) }
-  }
-
-  solver.games.order.comparisons - alone.games.order.comparisons
-}
-
-// Returns a 6x6 with one square taken from its edge.
-fn notched(edit rng: random.Rng) -> Text {
-  var rows = List.filled(6, List.filled(6, u8('.')))
-  at = rng.below(6)
-  if rng.below(2) == 0 { rows[0][at] = '#' } else { rows[at][0] = '#' }
-  rows.map(row => row.utf8_lossy()).join("/")
-}
-
-test "with no effort, large islands take at most 2,000,000 comparisons each to add" {
-  set_time_limit(120s)
-  var rng = random.new(u64(each(0..8)))
-  islands = List.filled_by(2 + rng.below(2), _ => notched(edit rng))
-  setup = domineering("{islands.join("//")}//{rectangle(40, 1)}")
-  expect work_on_total(setup, effort: 0) <= 2_000_000 * islands.size
 }

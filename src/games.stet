@@ -14,6 +14,9 @@ import ./tiles { Player }
 // A value needs a denominator that's larger than `dyadic.one`.
 pub data TooFine {}
 
+// An addition was dropped at its deadline. The smaller sums that it found on the way are kept.
+pub data TooSlow {}
+
 // The options of a game that's being put together. None is dominated by another of its player's.
 pub type Options { left: List<Value> = [], right: List<Value> = [] }
 
@@ -291,10 +294,23 @@ pub inline fn Games.sum(edit self, a: Value, b: Value) -> Value {
       and stands_for(@forms.games, result, theory.sum((old self).game(a), (old self).game(b)))
   }
 
+  @sum_by(a, b, Int.max_value()) catch TooSlow(_) { panic("there's no deadline") }
+}
+
+// The same, but it fails soon after the count of comparisons passes the deadline.
+pub inline fn Games.sum_by(edit self, a: Value, b: Value, deadline: Int) -> Value {
+  claim (old @forms.games).is_prefix_of(@forms.games)
+  claim if succeeds and (old self).knows(a) and (old self).knows(b) {
+    @is_sound()
+      and stands_for(@forms.games, result, theory.sum((old self).game(a), (old self).game(b)))
+  }
+
+  claim if fails TooSlow and (old self).knows(a) and (old self).knows(b) { @is_sound() }
+
   proof plus_number(@forms, a, b)
   if a.is_number() { return b.shifted(a.ceiling) }
   if b.is_number() { return a.shifted(b.ceiling) }
-  @sum_of_forms(a, b)
+  @sum_of_forms(a, b, deadline)
 }
 
 // Returns the n of *n, if the value is one of the nimbers that have been asked for.
@@ -305,11 +321,15 @@ inline fn Games.known_nimber(self, value: Value) -> Size? {
   if @nimbers.get(size) == value { size } else { none }
 }
 
-fn Games.sum_of_forms(edit self, a: Value, b: Value) -> Value {
+fn Games.sum_of_forms(edit self, a: Value, b: Value, deadline: Int) -> Value {
   claim (old @forms.games).is_prefix_of(@forms.games)
   claim if succeeds and (old self).knows(a) and (old self).knows(b) and not a.is_number() {
     @is_sound()
       and stands_for(@forms.games, result, theory.sum((old self).game(a), (old self).game(b)))
+  }
+
+  claim if fails TooSlow and (old self).knows(a) and (old self).knows(b) and not a.is_number() {
+    @is_sound()
   }
 
   // Large nimbers would take minutes to add move by move.
@@ -328,6 +348,7 @@ fn Games.sum_of_forms(edit self, a: Value, b: Value) -> Value {
     return known.shifted(shift)
   }
 
+  if @order.comparisons > deadline { fail TooSlow {} }
   spec (is_valid, whole) =
     (@knows(a) and @knows(b) and not a.is_number(), theory.sum(@game(a), @game(b)))
   proof options_of_value(@forms, a)
@@ -349,7 +370,7 @@ fn Games.sum_of_forms(edit self, a: Value, b: Value) -> Value {
         })
     }
 
-    @offer_moves(edit options, player, a, b)
+    @offer_moves(edit options, player, a, b, deadline)
   }
 
   count = @forms.count()
@@ -367,7 +388,14 @@ fn Games.sum_of_forms(edit self, a: Value, b: Value) -> Value {
 }
 
 // Offers the player what each of their moves in the sum leaves, apart from some that are dominated.
-inline fn Games.offer_moves(edit self, edit options: Options, player: Player, a: Value, b: Value) {
+inline fn Games.offer_moves(
+  edit self,
+  edit options: Options,
+  player: Player,
+  a: Value,
+  b: Value,
+  deadline: Int,
+) {
   claim (old @forms.games).is_prefix_of(@forms.games)
   claim if succeeds
       and (old self).knows(a)
@@ -383,11 +411,18 @@ inline fn Games.offer_moves(edit self, edit options: Options, player: Player, a:
       )
   }
 
+  claim if fails TooSlow
+      and (old self).knows(a)
+      and (old self).knows(b)
+      and (old self).knows_all(old options) {
+    @is_sound()
+  }
+
   spec known = @forms.games
-  (poor_in_a, poor_in_b) = @poor_moves(a, b, player)
+  (poor_in_a, poor_in_b) = @poor_moves(a, b, player, deadline)
   proof options_stay(known, @forms.games, options)
-  @offer_sums(edit options, player, a, b, poor_in_a)
-  @offer_sums(edit options, player, b, a, poor_in_b)
+  @offer_sums(edit options, player, a, b, poor_in_a, deadline)
+  @offer_sums(edit options, player, b, a, poor_in_b, deadline)
 }
 
 inline fn Games.offer_sums(
@@ -397,6 +432,7 @@ inline fn Games.offer_sums(
   moved: Value,
   other: Value,
   poor: u64,
+  deadline: Int,
 ) {
   claim (old @forms.games).is_prefix_of(@forms.games)
   claim if succeeds
@@ -415,6 +451,13 @@ inline fn Games.offer_sums(
       )
   }
 
+  claim if fails TooSlow
+      and (old self).knows(moved)
+      and (old self).knows(other)
+      and (old self).knows_all(old options) {
+    @is_sound()
+  }
+
   spec is_valid = @knows(moved) and @knows(other) and @knows_all(options)
   spec (own, rival) = (@games(options, player), @games(options, player.opponent()))
   spec (moves, beside) = (@game(moved).options(player), @game(other))
@@ -430,7 +473,7 @@ inline fn Games.offer_sums(
     if i < 64 and ((poor >> i) & 1) == 1 { continue }
     spec known = @forms.games
     proof options_of_value(@forms, moved)
-    after = @sum(@forms.option(moved, player, i), other)
+    after = @sum_by(@forms.option(moved, player, i), other, deadline)
     proof options_stay(known, @forms.games, options)
     proof if is_valid {
       theory.as_good_as_equal(@game(after), theory.sum(moves[i], beside), player)
@@ -443,11 +486,19 @@ inline fn Games.offer_sums(
 // Returns masks of some of the player's moves in each game that a move in the other dominates, in
 // their sum. That depends only on what each move gains, which is often a far smaller game than the
 // sum is. So those options never have to be added up.
-inline fn Games.poor_moves(edit self, a: Value, b: Value, player: Player) -> (u64, u64) {
+inline fn Games.poor_moves(
+  edit self,
+  a: Value,
+  b: Value,
+  player: Player,
+  deadline: Int,
+) -> (u64, u64) {
   claim (old @forms.games).is_prefix_of(@forms.games)
   claim if succeeds and (old self).knows(a) and (old self).knows(b) {
     @is_sound() and can_skip((old self).game(a), (old self).game(b), player, result.0, result.1)
   }
+
+  claim if fails TooSlow and (old self).knows(a) and (old self).knows(b) { @is_sound() }
 
   spec (is_valid, game_a, game_b) = (@knows(a) and @knows(b), @game(a), @game(b))
   proof options_of_value(@forms, a)
@@ -474,8 +525,8 @@ inline fn Games.poor_moves(edit self, a: Value, b: Value, player: Player) -> (u6
       (b_after, b_before) = @gain(b, player, k)
       if a_before.form == a.form and b_before.form == b.form { continue }
 
-      in_a = @sum(a_after, b_before)
-      in_b = @sum(a_before, b_after)
+      in_a = @sum_by(a_after, b_before, deadline)
+      in_b = @sum_by(a_before, b_after, deadline)
       proof if is_valid {
         compare_moves(
           game_a,

@@ -6,7 +6,7 @@
 part proofs/winner
 
 import ./forms { FormId, Value, are_known, as_game, as_games, is_known, options_of_value, zero }
-import ./games { Games, negate, number_game }
+import ./games { Games, TooSlow, negate, number_game }
 import ./theory { Game, at_most, equal }
 
 // The game that all of the values add up to. `known` is what the stored forms mean.
@@ -28,7 +28,8 @@ pub const deepest_term = 100_000
 pub data DeepTotal {}
 
 // Returns terms with the same sum as the values. It keeps adding to one term until an addition
-// takes more than `effort` comparisons, and then starts another.
+// takes more than `effort` comparisons, and then starts another. If an addition takes far more,
+// it's dropped, and its value starts that term.
 pub fn add_up(
   edit games: Games,
   values: [Value],
@@ -67,6 +68,26 @@ fn without_large_opposites(edit games: Games, values: [Value]) -> List<Value> {
   small + rest
 }
 
+// An addition that passes its effort may still finish, within this many comparisons in all.
+fn patience(effort: Int) -> Int { 10 * effort.clamp(100_000, 1 << 56) }
+
+// Returns none if the addition takes more than about this many comparisons.
+fn sum_within(edit games: Games, a: Value, b: Value, comparisons: Int) -> Value? {
+  claim (old games.forms.games).is_prefix_of(games.forms.games)
+  claim if succeeds and (old games).knows(a) and (old games).knows(b) {
+    games.is_sound()
+      and if result is some(both) {
+        forms.stands_for(
+          games.forms.games,
+          both,
+          theory.sum((old games).game(a), (old games).game(b)),
+        )
+      }
+  }
+
+  games.sum_by(a, b, games.order.comparisons + comparisons) catch TooSlow(_) { none }
+}
+
 fn add_in_turn(edit games: Games, values: [Value], effort: Int, deepest: Int) -> List<Value> {
   claim (old games.forms.games).is_prefix_of(games.forms.games)
   claim if succeeds and can_add(old games, values) {
@@ -89,20 +110,25 @@ fn add_in_turn(edit games: Games, values: [Value], effort: Int, deepest: Int) ->
       add_up_to(games, terms + [term], theory.total(summands[..done]))
     }
 
-    if is_full {
-      proof one_more_zero(games.forms, terms + [term])
-      terms.push(replace(edit term, zero))
-    }
-
     before = games.order.comparisons
-    spec (known, partial) = (games.forms.games, term)
-    term = games.sum(term, value)
-    proof if is_valid {
-      added_to_last(known, games.forms.games, terms, partial, term, summands, done)
+    spec known = games.forms.games
+    if not is_full and sum_within(edit games, term, value, patience(effort)) is some(both) {
+      proof if is_valid {
+        added_to_last(known, games.forms.games, terms, term, both, summands, done)
+      }
+
+      term = both
+      is_full = games.order.comparisons - before > effort and not term.is_number()
+    } else {
+      proof if is_valid {
+        own_term(known, games.forms.games, terms + [term], value, summands, done)
+      }
+
+      terms.push(replace(edit term, value))
+      is_full = false
     }
 
     if games.forms.depth(term.form) > deepest { fail DeepTotal {} }
-    is_full = games.order.comparisons - before > effort and not term.is_number()
   }
 
   // A number costs nothing to add, so it's never left as a term of its own.
@@ -116,7 +142,13 @@ fn add_in_turn(edit games: Games, values: [Value], effort: Int, deepest: Int) ->
 }
 
 // Returns terms that add up to the total, less `removed` and plus `added`.
-pub fn exchanged(edit games: Games, total: [Value], removed: Value, added: Value) -> List<Value> {
+pub fn exchanged(
+  edit games: Games,
+  total: [Value],
+  removed: Value,
+  added: Value,
+  effort: Int,
+) -> List<Value> {
   claim (old games.forms.games).is_prefix_of(games.forms.games)
   claim if succeeds
       and can_add(old games, total)
@@ -135,13 +167,15 @@ pub fn exchanged(edit games: Games, total: [Value], removed: Value, added: Value
   spec known = games.forms.games
   var terms = copy total
   minus_removed = games.negative(removed)
-  if total.size == 1 {
-    // This may be one large island, which is slow to subtract from its option, but cancels the
-    // total.
-    terms.extend([minus_removed, added])
+
+  // Each term makes the search slower, but a large island is slow to subtract from its option, and
+  // may cancel a term instead.
+  can_cancel = total.size == 1 or total.any(term => term.form == removed.form)
+  if not can_cancel
+      and sum_within(edit games, minus_removed, added, patience(effort)) is some(gain) {
+    terms.push(gain)
   } else {
-    // Here the search is the slow part, and each term makes it slower.
-    terms.push(games.sum(minus_removed, added))
+    terms.extend([minus_removed, added])
   }
 
   proof forms.still_known(known, games.forms.games, total)

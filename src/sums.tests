@@ -1,6 +1,7 @@
 import random
-import ./bridge { hot_values, values_of }
+import ./bridge { copied_into, hot_values, values_of }
 import ./plain_games { Plain }
+import ./textbook { Textbook }
 
 fn sum_of(edit games: Games, values: [Value]) -> Value {
   var total = zero
@@ -45,6 +46,23 @@ test "large values that cancel take no comparisons to add, wherever they are" (s
   before = games.order.comparisons
   expect add_up(edit games, values, each(0, 1000)) == [total]
   expect games.order.comparisons == before
+}
+
+test "an addition that's cut short stops soon, and spoils no later one" (seed: u64) {
+  var games = Games.new(), plain = Games.new(), book = Textbook.new(), rng = random.new(seed)
+  (values, twins) = (hot_values(edit games, seed, 20), hot_values(edit plain, seed, 20))
+  for _ in 0..10 {
+    (a, b, allowed) = (rng.below(20), rng.below(20), rng.below(300))
+    before = games.order.comparisons
+    found = sum_within(edit games, values[a], values[b], allowed)
+    spent = games.order.comparisons - before
+    expect spent <= allowed + 1000
+
+    whole = games.sum(values[a], values[b])
+    expect found == whole or (found is none and spent > allowed)
+    twin = plain.sum(twins[a], twins[b])
+    expect copied_into(edit book, games, whole) == copied_into(edit book, plain, twin)
+  }
 }
 
 fn depth_of(games: Games, value: Value, edit known: Map<FormId, Int>) -> Int {

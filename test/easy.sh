@@ -3,9 +3,6 @@
 set -eu
 . "$(dirname "$0")/helpers.sh"
 
-# Each of these takes a few seconds at most.
-expect_quick() { expect_exit 0 "$PROGRAM" "$@" --seconds 20; }
-
 # An upright bar can't be laid in one row, even if it fits in another island.
 "$PROGRAM" --empty 1x1200 -l xxx -r xxx > usual
 expect_exit 0 "$PROGRAM" --empty 1x1200 -l xxx -r xxx -l x/x/x --seconds 2
@@ -16,8 +13,6 @@ printf '%3000s\n\n \n \n \n' '' | tr ' ' . > strips
 expect_quick strips -l xxx -r xxx -l x/x/x
 expect_text out 'The board is worth 1*33'
 
-# Prints a row so many times, and then a blank line.
-rows() { for _ in $(seq "$1"); do echo "$2"; done; echo; }
 sixes() { for _ in $(seq "$1"); do rows 6 ......; done; }
 
 # Two empty 6x6 islands are worth 0.

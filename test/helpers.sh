@@ -13,3 +13,9 @@ expect_exit() {
 expect_text() {
   grep -qF -- "$2" "$1" || { echo "expected '$2' in $1, but got: $(cat "$1")"; exit 1; }
 }
+
+# Runs the program on a board that should take a few seconds at most.
+expect_quick() { expect_exit 0 "$PROGRAM" "$@" --seconds 20; }
+
+# Prints a row so many times, and then a blank line.
+rows() { for _ in $(seq "$1"); do echo "$2"; done; echo; }

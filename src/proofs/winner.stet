@@ -20,14 +20,22 @@ proof fn in_any_order(games: [Game], first: [Value], second: [Value]) {
   theory.reordered(as_games(games, first), as_games(games, second))
 }
 
-proof fn one_more_zero(stored: forms.Forms, terms: [Value]) {
-  claim if stored.is_sound() {
-    is_known(stored.games, zero)
-      and worth(stored.games, terms + [zero]) == worth(stored.games, terms)
-  }
+proof fn own_term(
+  games: [Game],
+  more: [Game],
+  terms: [Value],
+  term: Value,
+  summands: [Game],
+  done: Int,
+) {
+  require 0 <= done < summands.size, games.is_prefix_of(more), are_known(games, terms)
+  require equal(worth(games, terms), theory.total(summands[..done]))
+  require as_game(more, term) == summands[done]
+  claim equal(worth(more, terms + [term]), theory.total(summands[..done + 1]))
 
-  with_term(stored.games, terms, zero)
-  theory.plus_zero(worth(stored.games, terms))
+  forms.still_known(games, more, terms)
+  with_term(more, terms, term)
+  next_summand(summands, done, worth(games, terms))
 }
 
 proof fn added_to_last(
