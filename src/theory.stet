@@ -3,7 +3,7 @@
 // It takes two textbook results as given. Nobody needs to move in a number while there's another
 // game to move in, so a number has no options here. And a game with room for a number between the
 // two players' options is the simplest such number, so it has no other form here.
-part proofs/nimbers, proofs/order, proofs/reversing, proofs/sums, proofs/totals
+part proofs/nimbers, proofs/order, proofs/reversing, proofs/sums, proofs/taxes, proofs/totals
 
 import ./tiles { Player }
 

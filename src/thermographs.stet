@@ -9,6 +9,8 @@ import ./forms { FormId, Forms, Value }
 import ./games { TooFine }
 import ./tiles { Player }
 
+pub type Temperature = Int where 0 <= it <= dyadic.max_units
+
 // A number has no temperature.
 pub data Heat { mean: Dyadic, temperature: Dyadic? }
 
@@ -24,11 +26,24 @@ data Thermograph { mean: Integer, temperature: Integer, walls: [List<Bend>; 2] }
 // So the work has `extra_bits` more below the line than a Dyadic has.
 type Cooler { forms: read Forms, extra_bits: Size, known: Map<FormId, Thermograph> = Map() }
 
+fn Cooler.new(stored: read Forms, values: [Value]) -> Cooler {
+  deepest = values.map(value => stored.depth(value.form)).max() else 0
+  Cooler { forms: stored, extra_bits: deepest }
+}
+
 // Fails if a mean or a temperature isn't a Dyadic.
 pub fn heats(stored: Forms, values: [Value]) -> List<Heat> {
-  deepest = values.map(value => stored.depth(value.form)).max() else 0
-  var cooler = Cooler { forms: stored, extra_bits: deepest }
+  var cooler = Cooler.new(stored, values)
   values.map(value => cooler.heat(value))
+}
+
+// Returns the temperatures, rounded down, of the values and of each position that play can reach
+// before its two stops are the same.
+pub fn temperatures(stored: Forms, values: [Value]) -> Map<FormId, Temperature> {
+  var cooler = Cooler.new(stored, values), found = Map<FormId, Temperature>()
+  for value in values { cooler.cool(value) }
+  for form, graph in cooler.known { found[form] = cooler.rounded_down(graph.temperature) }
+  found
 }
 
 fn Cooler.heat(edit self, value: Value) -> Heat {
@@ -43,8 +58,12 @@ fn Cooler.heat(edit self, value: Value) -> Heat {
 
 fn Cooler.widened(self, units: Int) -> Integer { Integer.from_int(units).shl(@extra_bits) }
 
+fn Cooler.rounded_down(self, number: Integer) -> Int {
+  number.shr(@extra_bits).to_int() else panic("it's no larger than the board")
+}
+
 fn Cooler.narrowed(self, number: Integer) -> Int {
-  units = number.shr(@extra_bits).to_int() else panic("it's no larger than the board")
+  units = @rounded_down(number)
   if @widened(units) != number { fail TooFine {} }
   units
 }
