@@ -25,6 +25,7 @@ SPEC.md is a short brief. These are the readings that were chosen where it's sil
 14. `--decimal` changes only how numbers are written. Labels and the order of rival moves go by a value's text in fractions, with or without it.
 15. A board with spaces is either refused, by the rule in README.md, or answered just as it is with `#` for each space.
 16. A tile that fits nowhere on an island changes nothing about that island.
+17. The islands' values, the winner and the winning moves are the same at any `--effort`, and the total's terms add up exactly to the board's value.
 
 ## Other rules
 - A board has at most 1,000,000 squares, counted as its rows times its longest row.
@@ -38,6 +39,7 @@ SPEC.md is a short brief. These are the readings that were chosen where it's sil
 - A board with a bad symbol is never refused for its spaces. One that's both spaced and too large is refused for its spaces, unless it has over 3,000,000 bytes and so isn't read.
 - Islands whose values are opposites, apart from a number, cancel at any `--effort` if those values are more than three moves deep. No term of a total is a plain number, unless it's the only one.
 - An addition that passes `--effort` ends its term. One that passes ten times that, and 1,000,000 comparisons, is dropped, and its island starts the next term.
+- If a player leads by more than five moves plus twice the highest temperature, that limit also covers the whole total. Once it's passed, an addition is dropped after 1,000 comparisons.
 - Short rows end in taken squares. A board with no moves is worth 0, and has no islands.
 - A player who has no winning move is only given advice with `--advise`.
 - `--advise N` takes 0 to 1,000,000. Its section comes after the winning moves, and before anything about labels. With 0 it ends at the board's mean, and no move is scored.

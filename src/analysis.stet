@@ -2,6 +2,7 @@
 import ./forms { Value }
 import ./games { Games }
 import ./grid { Grid, Island, Placement }
+import ./leads { Lead }
 import ./ranking { Ranking, Site }
 import ./solver { Solver }
 import ./study { Study }
@@ -105,6 +106,7 @@ type Judge {
   values: List<Value>,
   effort: Int,
   total: List<Value>,
+  lead: Lead,
   outcome: Outcome,
   search: Search,
 }
@@ -119,15 +121,27 @@ fn Judge.new(edit games: Games, take values: List<Value>, effort: Int) -> Judge 
       and (result.outcome is :right | :first) == not at_most(theory.number(0), whole)
   }
 
-  total = sums.add_up(edit games, values, effort)
+  // The bounds that moves are judged by are true of that sum.
+  claim if succeeds and sums.can_add(old games, values) {
+    result.lead.floor <= whole.floor and whole.ceiling <= result.lead.ceiling
+  }
+
+  // In a close game, each extra term slows the search. With a wide lead, they're only for show.
+  lead = Lead.of(games.forms, values)
+  total = sums.add_up(edit games, values, effort, may_hurry: lead.is_wide())
   var search = Search.new()
-  spec known = games.forms.games
-  proof theory.same_winner(sums.worth(known, total), sums.worth(old games.forms.games, values))
-  is_at_least_zero = search.is_at_least_zero(edit games, total)
+  spec (known, islands) = (games.forms.games, sums.worth(old games.forms.games, values))
+  proof theory.same_winner(sums.worth(known, total), islands)
+  proof theory.against_number(islands, 0)
+  proof sums.within_terms(known, total, islands)
+  is_at_least_zero =
+    lead.floor >= 0 or (lead.ceiling >= 0 and search.is_at_least_zero(edit games, total))
   proof forms.still_known(known, games.forms.games, total)
-  is_at_most_zero = search.is_at_most_zero(edit games, total)
+  is_at_most_zero =
+    lead.ceiling <= 0 or (lead.floor <= 0 and search.is_at_most_zero(edit games, total))
   proof forms.still_known(known, games.forms.games, total)
-  Judge { values, effort, total, outcome: outcome_of(is_at_least_zero, is_at_most_zero), search }
+  outcome = outcome_of(is_at_least_zero, is_at_most_zero)
+  Judge { values, effort, lead: lead.narrowed(total), total, outcome, search }
 }
 
 fn Judge.winning_moves(edit self, edit solver: Solver, edit study: Study) -> List<Placement> {
@@ -145,7 +159,7 @@ fn Judge.winning_moves(edit self, edit solver: Solver, edit study: Study) -> Lis
 
 // The rest of the board lies between two numbers, which settle most moves.
 fn Judge.by_bounds(self, edit solver: Solver, edit study: Study, move: Int) -> Bool? {
-  (least, most) = sums.bounds_without(@total, study.value)
+  (least, most) = sums.bounds_without(@lead, study.value)
   (worst, best) = if study.placements[move].player is :left { (least, most) } else { (most, least) }
   if not study.wins_beside_number(edit solver, move, best) { return false }
   if study.wins_beside_number(edit solver, move, worst) { true } else { none }

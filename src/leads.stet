@@ -24,6 +24,20 @@ pub fn Lead.of(stored: Forms, values: [Value]) -> Lead {
   }
 }
 
+// Says whether one player is so far ahead that hardly any move could throw that away. A bad move
+// loses more among hotter games, whose bounds are further apart.
+pub fn Lead.is_wide(self) -> Bool {
+  max(@floor, -@ceiling) >= 5 * forms.whole_move + (@ceiling - @floor) / 2
+}
+
+// The terms have to add up to the same sum. If they're few, their own bounds are the tighter.
+pub fn Lead.narrowed(self, terms: [Value]) -> Lead {
+  Lead {
+    floor: max(@floor, terms.sum(term => term.floor)),
+    ceiling: min(@ceiling, terms.sum(term => term.ceiling)),
+  }
+}
+
 fn floor_for(
   player: Player,
   stored: Forms,

@@ -7,6 +7,7 @@ part proofs/winner
 
 import ./forms { FormId, Value, are_known, as_game, as_games, is_known, options_of_value, zero }
 import ./games { Games, TooSlow, negate, number_game }
+import ./leads { Lead }
 import ./theory { Game, at_most, equal }
 
 // The game that all of the values add up to. `known` is what the stored forms mean.
@@ -30,11 +31,14 @@ pub data DeepTotal {}
 // Returns terms with the same sum as the values. It keeps adding to one term until an addition
 // takes more than `effort` comparisons, and then starts another. If an addition takes far more,
 // it's dropped, and its value starts that term.
+//
+// With `may_hurry`, once the whole total has taken that long, only quick additions are finished.
 pub fn add_up(
   edit games: Games,
   values: [Value],
   effort: Int,
   deepest: Int = deepest_term,
+  may_hurry: Bool = false,
 ) -> List<Value> {
   claim (old games.forms.games).is_prefix_of(games.forms.games)
   claim if succeeds and can_add(old games, values) {
@@ -43,7 +47,7 @@ pub fn add_up(
 
   needed = without_large_opposites(edit games, values)
   spec known = games.forms.games
-  terms = add_in_turn(edit games, needed, effort, deepest)
+  terms = add_in_turn(edit games, needed, effort, deepest, may_hurry)
   proof theory.chain(
     worth(games.forms.games, terms),
     worth(known, needed),
@@ -71,6 +75,8 @@ fn without_large_opposites(edit games: Games, values: [Value]) -> List<Value> {
 // An addition that passes its effort may still finish, within this many comparisons in all.
 fn patience(effort: Int) -> Int { 10 * effort.clamp(100_000, 1 << 56) }
 
+const quick_addition = 1000  // comparisons
+
 // Returns none if the addition takes more than about this many comparisons.
 fn sum_within(edit games: Games, a: Value, b: Value, comparisons: Int) -> Value? {
   claim (old games.forms.games).is_prefix_of(games.forms.games)
@@ -88,7 +94,13 @@ fn sum_within(edit games: Games, a: Value, b: Value, comparisons: Int) -> Value?
   games.sum_by(a, b, games.order.comparisons + comparisons) catch TooSlow(_) { none }
 }
 
-fn add_in_turn(edit games: Games, values: [Value], effort: Int, deepest: Int) -> List<Value> {
+fn add_in_turn(
+  edit games: Games,
+  values: [Value],
+  effort: Int,
+  deepest: Int,
+  may_hurry: Bool,
+) -> List<Value> {
   claim (old games.forms.games).is_prefix_of(games.forms.games)
   claim if succeeds and can_add(old games, values) {
     add_up_to(games, result, worth(old games.forms.games, values))
@@ -96,6 +108,7 @@ fn add_in_turn(edit games: Games, values: [Value], effort: Int, deepest: Int) ->
 
   spec is_valid = can_add(games, values)
   var terms = List<Value>(), term = zero, is_full = false
+  deadline = games.order.comparisons + patience(effort)
 
   // In this order, numbers come first, games that may cancel are together, and the simple ones are
   // before those that were built from them.
@@ -111,8 +124,9 @@ fn add_in_turn(edit games: Games, values: [Value], effort: Int, deepest: Int) ->
     }
 
     before = games.order.comparisons
+    allowed = if may_hurry and before > deadline { quick_addition } else { patience(effort) }
     spec known = games.forms.games
-    if not is_full and sum_within(edit games, term, value, patience(effort)) is some(both) {
+    if not is_full and sum_within(edit games, term, value, allowed) is some(both) {
       proof if is_valid {
         added_to_last(known, games.forms.games, terms, term, both, summands, done)
       }
@@ -191,12 +205,12 @@ pub fn exchanged(
 }
 
 // Returns a number that's at most the total less `removed`, and one that's at least that.
-pub fn bounds_without(total: [Value], removed: Value) -> (Value, Value) {
-  claim result.0.is_number() and result.0.ceiling + removed.ceiling <= total.sum(term => term.floor)
-  claim result.1.is_number() and result.1.floor + removed.floor >= total.sum(term => term.ceiling)
+pub fn bounds_without(total: Lead, removed: Value) -> (Value, Value) {
+  claim result.0.is_number() and result.0.ceiling + removed.ceiling <= total.floor
+  claim result.1.is_number() and result.1.floor + removed.floor >= total.ceiling
 
-  floor = total.sum(term => term.floor) - removed.ceiling
-  ceiling = total.sum(term => term.ceiling) - removed.floor
+  floor = total.floor - removed.ceiling
+  ceiling = total.ceiling - removed.floor
   step = forms.whole_move / 16
   (zero.shifted(floor.floor_div(step) * step), zero.shifted(ceiling.ceil_div(step) * step))
 }

@@ -177,6 +177,20 @@ proof fn by_bounds(games: [Game], terms: [Value]) {
   }
 }
 
+pub proof fn within_terms(games: [Game], terms: [Value], whole: Game) {
+  claim if are_known(games, terms) and equal(worth(games, terms), whole) {
+    terms.sum(term => term.floor) <= whole.floor
+      and whole.ceiling <= terms.sum(term => term.ceiling)
+  }
+
+  theory.bounds_decide(worth(games, terms), whole)
+  theory.bounds_decide(whole, worth(games, terms))
+  if are_known(games, terms) {
+    prove as_games(games, terms).sum(game => game.floor) == terms.sum(term => term.floor)
+    prove as_games(games, terms).sum(game => game.ceiling) == terms.sum(term => term.ceiling)
+  }
+}
+
 proof fn few_parts(games: [Game], parts: [Value]) {
   claim if parts.size == 1 { worth(games, parts) == as_game(games, parts[0]) }
   claim if parts.size == 2 {
