@@ -148,7 +148,7 @@ fn Judge.winning_moves(edit self, edit solver: Solver, edit study: Study) -> Lis
   var moves = List<Placement>(), others: List<Value>? = none
   for move, placement in copy study.placements {
     if not wins_moving_first(placement.player, @outcome) { continue }
-    wins = @by_bounds(edit solver, edit study, move)
+    wins = @by_bounds(edit solver.games, edit study, move)
       else @by_others(edit solver.games, edit study, move, edit others)
       else @by_value(edit solver, edit study, move)
     if wins { moves.push(placement) }
@@ -157,12 +157,17 @@ fn Judge.winning_moves(edit self, edit solver: Solver, edit study: Study) -> Lis
   moves
 }
 
-// The rest of the board lies between two numbers, which settle most moves.
-fn Judge.by_bounds(self, edit solver: Solver, edit study: Study, move: Int) -> Bool? {
+// The rest of the board lies between two numbers, which settle most moves. The first is the worse
+// for the move's player.
+fn Judge.rest_of_board(self, study: Study, move: Int) -> (Value, Value) {
   (least, most) = sums.bounds_without(@lead, study.value)
-  (worst, best) = if study.placements[move].player is :left { (least, most) } else { (most, least) }
-  if not study.wins_beside_number(edit solver, move, best) { return false }
-  if study.wins_beside_number(edit solver, move, worst) { true } else { none }
+  if study.placements[move].player is :left { (least, most) } else { (most, least) }
+}
+
+fn Judge.by_bounds(self, edit games: Games, edit study: Study, move: Int) -> Bool? {
+  (worst, best) = @rest_of_board(study, move)
+  if not try study.wins_after(edit games, move, best) { return false }
+  if try study.wins_after(edit games, move, worst) { true } else { none }
 }
 
 // `others` keeps the sum of the other islands, from one move to the next.
@@ -188,8 +193,13 @@ fn Judge.by_others(
 
 fn Judge.by_value(edit self, edit solver: Solver, edit study: Study, move: Int) -> Bool {
   remainder = study.option(edit solver, move)
+  player = study.placements[move].player
+  (worst, best) = @rest_of_board(study, move)
+  if remainder.floor_for(player) + best.floor_for(player) < 0 { return false }
+  if remainder.floor_for(player) + worst.floor_for(player) >= 0 { return true }
+
   after = sums.exchanged(edit solver.games, @total, study.value, remainder, @effort)
-  match study.placements[move].player {
+  match player {
     :left => @search.is_at_least_zero(edit solver.games, after)
     :right => @search.is_at_most_zero(edit solver.games, after)
   }

@@ -106,17 +106,8 @@ pub fn Study.wins_after(edit self, edit games: Games, move: Int, other: Value) -
   (try @floor_after(edit games, move, other, 0)) >= 0
 }
 
-// The same, beside a number. Every method can tell that.
-pub fn Study.wins_beside_number(edit self, edit solver: Solver, move: Int, number: Value) -> Bool {
-  require number.is_number()
-
-  if @wins_after(edit solver.games, move, number) is some(wins) { return wins }
-  option = @option(edit solver, move)
-  option.shifted(number.ceiling).floor_for(@placements[move].player) >= 0
-}
-
-// Like `wins_after`, for any goal. If the player's floor reaches it, this returns a number from the
-// goal up to the floor, and otherwise one below the goal that's at least the floor.
+// The same, for any goal. If the player's floor reaches it, this returns a number from the goal up
+// to the floor, and otherwise one below the goal that's at least the floor.
 pub fn Study.floor_after(edit self, edit games: Games, move: Int, other: Value, goal: Int) -> Int? {
   player = @placements[move].player
   match edit @method {
