@@ -178,8 +178,14 @@ fn Judge.by_others(
   move: Int,
   edit others: List<Value>?,
 ) -> Bool? {
-  // Without this island, a total of two terms may well be one.
-  if not study.is_searched() or not study.is_large() or @total.size > 2 { return none }
+  // Without this island, a total of two terms may well be one. But that will be slow to add up.
+  is_worth_adding = if @total.size == 1 {
+    study.is_large()
+  } else {
+    @total.size == 2 and study.is_huge()
+  }
+
+  if not study.is_searched() or not is_worth_adding { return none }
 
   if others is none {
     var values = copy @values

@@ -97,6 +97,9 @@ const many_moves = 22
 
 pub fn Study.is_large(self) -> Bool { @placements.size > many_moves }
 
+// Its options take longer to solve than even a slow total takes to add.
+pub fn Study.is_huge(self) -> Bool { @placements.size > 2 * many_moves }
+
 // Says whether `wins_after` and `floor_after` give answers.
 pub fn Study.is_searched(self) -> Bool { @method is :in_one_word(_) | :in_two_words(_) }
 
