@@ -4,9 +4,8 @@
 SPEC.md is a short brief. These are the readings that were chosen where it's silent.
 - **Which tiles?** Any that are one piece, and a player may have several. They're laid as drawn, and never turned. With none given, the game is Domineering.
 - **What's an island?** Two free squares are in the same island if a chain of overlapping moves joins them. So squares that touch can be in different islands, and a square that no tile can cover is in none.
-- **Must the total be one canonical value?** Each island's always is. The total's can take minutes when the winner takes a moment, so it's left as an exact sum of several values once one addition passes `--effort` comparisons.
+- **Must the total be one canonical value?** Each island's always is. The total's can take minutes when the winner takes a moment, so it's left as an exact sum of several values once it's slow to add up, as `--effort` sets.
 - **How large?** The spec gives no limits, but fixed-point numbers and the stack need the four below. Passing one is an error, never a wrong answer.
-- **What does `--decimal` do with 1/32?** At most four digits may follow the point, and 0.03125 has five. Rounding would break rule 4, so a number with a denominator above 16 stays a fraction. One answer, or one value, can then have both forms.
 
 ## Rules that must always hold
 1. The winner that's announced is the one that a direct search of the whole board finds.
@@ -29,7 +28,7 @@ SPEC.md is a short brief. These are the readings that were chosen where it's sil
 
 ## Other rules
 - A board has at most 1,000,000 squares, counted as its rows times its longest row.
-- A board isn't solved if a position that has to be solved needs a denominator above 2^40, if an island's search goes more than 4,096 moves deep, or if the total becomes more than 100,000 moves deep as the islands are added, as a sum of 100,000 ups does.
+- A board isn't solved if a position that has to be solved needs a denominator above 2^40, if an island's search goes 4,096 or more moves deep, as that of the empty 1x8192 does, or if the total becomes more than 100,000 moves deep as the islands are added, as a sum of 100,000 ups does.
 - It gives up on a board after `--seconds` of processor time (120 by default) or at `--memory` megabytes (2000 by default), with one line on standard error and exit code 1. Each is from 0 to 1,000,000, and 0 lifts that limit alone.
 - The limits are for the whole board, from when it has been read until its answer is ready to print. So they cover the advice and putting the answer into words, and its text counts as memory. Waiting for input or for the output's reader doesn't count.
 - If the machine has less memory than `--memory` allows, no limit has been passed when it runs out, so that's a trace and exit code 102.
@@ -38,8 +37,8 @@ SPEC.md is a short brief. These are the readings that were chosen where it's sil
 - Islands are numbered in reading order of their first squares.
 - A board with a bad symbol is never refused for its spaces. One that's both spaced and too large is refused for its spaces, unless it has over 3,000,000 bytes and so isn't read.
 - Islands whose values are opposites, apart from a number, cancel at any `--effort` if those values are more than three moves deep. No term of a total is a plain number, unless it's the only one.
-- An addition that passes `--effort` ends its term. One that passes ten times that, and 1,000,000 comparisons, is dropped, and its island starts the next term.
-- If a player leads by more than five moves plus twice the highest temperature, that limit also covers the whole total. Once it's passed, an addition is dropped after 1,000 comparisons.
+- An addition that passes `--effort` ends its term. One that passes ten times that, or 1,000,000 comparisons if that's more, is dropped, and its island starts the next term.
+- If the board's mean is further from zero than about five moves plus twice the highest temperature, that second limit also covers the whole total. Once it's passed, an addition is dropped after 1,000 comparisons.
 - Short rows end in taken squares. A board with no moves is worth 0, and has no islands.
 - A player who has no winning move is only given advice with `--advise`.
 - `--advise N` takes 0 to 1,000,000. Its section comes after the winning moves, and before anything about labels. With 0 it ends at the board's mean, and no move is scored.

@@ -32,6 +32,9 @@ squares, as the output does. Call `.`, `#` and letters *marks*: if some row has 
 and no row has two side by side, the board is refused. Leave out the spaces, or if they're meant as
 taken squares, draw them as `#`.
 
+Every letter is a taken square, even `o` or `x`. There are no comment lines, so a line that starts
+with `#` is a row like any other. A byte-order mark is refused, as a bad symbol at line 1, column 1.
+
 The game is Domineering, where Left's dominoes are upright and Right's lie flat, unless you draw
 other tiles with `x` for a square, `.` for a gap and `/` between rows. Tiles aren't turned, so list
 each way that one may lie.
@@ -45,6 +48,7 @@ each way that one may lie.
     ./islands --empty 8x8 --seconds 0 --memory 8000   # with no limit on time, and more memory
 
 It exits with 1 if it can't solve the board or gives up, and with 2 for a bad board, tile or option.
+It can't solve an island whose search goes 4,096 or more moves deep, such as the empty 1x8192.
 
 ## Reading a value
 | Value | Meaning |
@@ -99,8 +103,9 @@ and ends at the board's mean, which takes little longer than solving the board.
 
 ## How long it takes
 The time grows exponentially with an island's size, and with the number of unsettled islands when
-the game is close. A total that's left in several terms counts as close if the lead is less than
-about one move for each term. It uses one core, and everything that's solved stays in memory.
+the game is close. As few as three large islands can make a close game too hard. A game isn't close,
+however many islands it has, if its mean is further from zero than about five moves plus twice the
+highest temperature. It uses one core, and everything that's solved stays in memory.
 
 | Board | Time | Memory | With `--advise 3` |
 |-|-|-|-|
@@ -167,7 +172,9 @@ tested. So it's tested, and not proved, that the printed winner is the one a dir
 - Adding two values gives the two games side by side. Negating one swaps the players' roles, and
   each nimber is the game that it's named after.
 - Given the islands' values, the total is their sum, in however many terms it's left, and the winner
-  is the winner of that sum.
+  is the winner of that sum. That holds when an addition is dropped as too slow, when islands cancel,
+  and when the winner is told by the lead alone. The bounds on that sum that moves are judged by are
+  true too. That they're near its mean, and that `--effort` limits the work, are only tested.
 
 Those proofs stop at these points.
 - The definitions take two textbook results as given: nobody needs to move in a number while there's
@@ -226,6 +233,7 @@ These use generated boards and tiles, and plain models that share no code with t
   simplified away. In frames that pass one word, it's the textbook's value.
 - Swapping the players' tiles negates each island's value and the total, and swaps the winners and
   their moves. That's tried by search, with mirror images, in halves and by shapes.
+- Every drawing of seven symbols is either refused by the rule on spaces, or read as with `#` for each.
 - The islands are just the groups of moves that overlap.
 - A strip has the textbook's value on up to 12 squares. If both players have the same tiles, it has
   the nimber from a plain table on up to 400.
@@ -251,7 +259,10 @@ These compare one part of the program with another.
 Some published values of Domineering and Dawson's Kayles are tested too. Larger islands, such as the
 empty 6x6, are only checked against recorded answers.
 
-The built program is stopped by a limit while finding the islands, in each way of solving, while
+The built program has to be quick on copies of a large island, on several large islands beside a wide
+lead, and on late games of up to 1000x1000 that aren't close. Drawing those takes Python 3.
+
+It's also stopped by a limit while finding the islands, in each way of solving, while
 adding up, while finding the winner and while scoring moves. A slow writer or reader doesn't change
 its answer. A panic in the work stays a panic.
 
@@ -272,7 +283,7 @@ and memory that are used.
 | rivals, cuts, mirrors | What the search can skip: outdone moves, lost causes and mirror images |
 | nimbers, halves | Solving in halves |
 | study, analysis | Choosing the way for each island, and then the winner and the winning moves |
-| thermographs | Means and temperatures |
+| thermographs, leads | Means and temperatures, and the bounds that they give for the whole board |
 | rough, scores | Values without their infinitesimal parts, and a move's score |
 | shortlist, ranking | Each player's best moves |
 | budget | The limits on time and memory |

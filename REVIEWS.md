@@ -1,4 +1,5 @@
 # Reviews
+Bugs 1 to 4 have since been fixed, and so have the spaced boards and the totals such as "0 + 0".
 
 ## 2027-01-08, at c040b03
 No wrong answer and no panic was found. Both bugs are needless slowness.

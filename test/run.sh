@@ -103,7 +103,11 @@ echo . >> largest
 expect_exit 2 "$PROGRAM" largest
 expect_text err 'at most 1,000,000 squares'
 
-for size in 1x9000 1000000x1 100x100; do
+# The longest strip that can be solved has a game of 4,095 moves.
+expect_exit 0 "$PROGRAM" --empty 1x8191
+expect_text out 'The board is worth -4095'
+
+for size in 1x8192 1x9000 1000000x1 100x100; do
   expect_exit 1 timeout 30 "$PROGRAM" --empty "$size"
   expect_text err 'an island is too large to solve'
 done
