@@ -123,13 +123,11 @@ fn Assessor.moving_second(edit self, stored: Forms, value: Value, highest_tax: I
   opponent = @player.opponent()
   var least = @moving_first(stored, value, tax)
   for i in 0..stored.options_of(value.form, opponent).size {
-    invariant @player == old @player
     invariant if is_valid {
       @is_sound(stored.games) and theory.holds(game, @player, least, tax, i)
     }
 
     reply = stored.option(value, opponent, i)
-    proof options_of_value(stored, reply)
     var best = @moving_second(stored, reply, tax)
     if @tax_for(reply) > 0 { best = max(best, @moving_first(stored, reply, tax)) }
     proof if is_valid {
@@ -163,7 +161,6 @@ fn Assessor.moving_first(edit self, stored: Forms, value: Value, tax: Int) -> In
   proof options_of_value(stored, value)
   var best = Int.min_value()
   for i in 0..stored.options_of(value.form, @player).size {
-    invariant @player == old @player
     invariant if is_valid {
       @is_sound(stored.games)
         and if i == 0 { best == Int.min_value() } else { gains(game, @player, best, tax) }

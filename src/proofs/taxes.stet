@@ -85,9 +85,6 @@ proof fn lower_goal(game: Game, player: Player, goal: Int, lower: Int, tax: Int)
   } by {
     lower_hold(game, player, goal, lower, paid, count)
   }
-
-  unfold secures(game, player, goal, tax)
-  unfold secures(game, player, lower, tax)
 }
 
 proof fn lower_hold(game: Game, player: Player, goal: Int, lower: Int, tax: Int, count: Int) {
@@ -175,7 +172,6 @@ proof fn gained_in_sum(a: Game, b: Game, player: Player, in_a: Int, in_b: Int, t
     gains(sum(a, b), player, in_a + in_b, tax)
   }
 
-  options_of_sum(a, b)
   prove every i, option in a.options(player) {
     if secures(option, player, in_a + tax, tax) and secures(b, player, in_b, tax) {
       secures(sum(a, b).options(player)[i], player, in_a + in_b + tax, tax)
@@ -212,13 +208,6 @@ proof fn after_replies(game: Game, player: Player, goal: Int, highest_tax: Int) 
       }
     } by {
       lower_goal(reply, player, goal - tax, goal - highest_tax, tax)
-      prove every answer in reply.options(player) {
-        if secures(answer, player, goal, tax) { secures(answer, player, goal, highest_tax) }
-      }
-    }
-
-    prove every answer in reply.options(player) {
-      if goal <= answer.floor_for(player) { secures(answer, player, goal, highest_tax) }
     }
   }
 }

@@ -72,7 +72,6 @@ proof fn number_to_last(stored: forms.Forms, terms: [Value], last: Value, number
   (known, rest) = (stored.games, worth(stored.games, terms))
   number_game(stored, number)
   with_term(known, terms, last)
-  with_term(known, terms + [last], number)
   theory.associative(rest, as_game(known, last), as_game(known, number))
   theory.sum_with_number(as_game(known, last), number.ceiling)
   forms.shift_value(known, last, number.ceiling)
