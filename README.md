@@ -172,8 +172,8 @@ tested. So it's tested, and not proved, that the printed winner is the one a dir
 - Adding two values gives the two games side by side. Negating one swaps the players' roles, and
   each nimber is the game that it's named after.
 - Given the islands' values, the total is their sum, in however many terms it's left, and the winner
-  is the winner of that sum. That holds when an addition is dropped as too slow, when islands cancel,
-  and when the winner is told by the lead alone. The bounds on that sum that moves are judged by are
+  is the winner of that sum. That holds when an addition is dropped as too slow, when islands
+  cancel, and when the lead alone tells the winner. The sum's bounds, which moves are judged by, are
   true too. That they're near its mean, and that `--effort` limits the work, are only tested.
 
 Those proofs stop at these points.
@@ -233,7 +233,8 @@ These use generated boards and tiles, and plain models that share no code with t
   simplified away. In frames that pass one word, it's the textbook's value.
 - Swapping the players' tiles negates each island's value and the total, and swaps the winners and
   their moves. That's tried by search, with mirror images, in halves and by shapes.
-- Every drawing of seven symbols is either refused by the rule on spaces, or read as with `#` for each.
+- Every drawing of seven symbols is either refused by the rule on spaces, or read as it is with `#`
+  for each space.
 - The islands are just the groups of moves that overlap.
 - A strip has the textbook's value on up to 12 squares. If both players have the same tiles, it has
   the nimber from a plain table on up to 400.
@@ -247,8 +248,8 @@ These compare one part of the program with another.
 - Solving by search or in halves gives the same values as solving by shapes, also at the limits of
   64 and 128 moves, and each bound that the search returns is true. So the guess, the cuts, the
   mirror images, the moves that are skipped and the table of nimbers are tested, and not proved.
-- Adding tiles that fit nowhere on an island changes neither its value nor its options' values. If it
-  has over 12 moves, they take just the same work.
+- Adding tiles that fit nowhere on an island changes neither its value nor its options' values. If
+  it has over 12 moves, they take just the same work.
 - A value's text, read back, is that value.
 - Leaving out a value's infinitesimal parts changes it by less than any number. The stops of a sum
   are within its highest temperature of its means.
@@ -259,8 +260,8 @@ These compare one part of the program with another.
 Some published values of Domineering and Dawson's Kayles are tested too. Larger islands, such as the
 empty 6x6, are only checked against recorded answers.
 
-The built program has to be quick on copies of a large island, on several large islands beside a wide
-lead, and on late games of up to 1000x1000 that aren't close. Drawing those takes Python 3.
+The built program has to be quick on copies of a large island, on several large islands beside a
+wide lead, and on late games of up to 1000x1000 that aren't close. Drawing those takes Python 3.
 
 It's also stopped by a limit while finding the islands, in each way of solving, while
 adding up, while finding the winner and while scoring moves. A slow writer or reader doesn't change
