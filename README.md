@@ -1,8 +1,12 @@
 # islands
 
-A calculator for games in which two players, Left and Right, take turns laying their own tiles, and
-whoever can't move loses. It splits the board into islands, finds each one's exact value, adds them,
-and says who wins and by which moves.
+This is a calculator for games such as Domineering, in which two players, Left and Right, take turns
+laying their own tiles on a board, and whoever can't move loses. Late in such a game, the board
+falls into islands that can be studied separately. The program finds each island's exact value, adds
+the values up, and tells you who wins and by which moves.
+
+## Solving a board
+Build the program in this folder, and give it a drawing of a board.
 
     stet build -o islands
     printf '..#.#\n..#.#\n###..\n' | ./islands
@@ -27,6 +31,11 @@ Right, moving first, wins by playing
   in island 1: a1-b1, a2-b2
 ```
 
+Squares are named as in a spreadsheet, so a1 is at the top left, and `a1-a2` is the move that covers
+those two squares. Two free squares are in the same island if a chain of overlapping moves joins
+them. So squares that touch can be in different islands, and a square that no tile can cover is in
+none.
+
 Draw a free square as `.`, and a taken one as `#`, a letter or a space. Don't put spaces between the
 squares, as the output does. Call `.`, `#` and letters *marks*: if some row has two or more marks,
 and no row has two side by side, the board is refused. Leave out the spaces, or if they're meant as
@@ -36,8 +45,9 @@ Every letter is a taken square, even `o` or `x`. There are no comment lines, so 
 with `#` is a row like any other. A byte-order mark is refused, as a bad symbol at line 1, column 1.
 
 The game is Domineering, where Left's dominoes are upright and Right's lie flat, unless you draw
-other tiles with `x` for a square, `.` for a gap and `/` between rows. Tiles aren't turned, so list
-each way that one may lie.
+other tiles with `x` for a square, `.` for a gap and `/` between rows. A tile can be any shape
+that's in one piece, and a player may have several. Tiles aren't turned, so list each way that one
+may lie.
 
     ./islands test/late.txt                           # a board from a file
     ./islands --empty 5x5 --stats                     # an empty one, and how much work it took
@@ -47,8 +57,21 @@ each way that one may lie.
     ./islands test/late.txt --advise 3 --decimal      # and with -7.25 in place of -29/4
     ./islands --empty 8x8 --seconds 0 --memory 8000   # with no limit on time, and more memory
 
-It exits with 1 if it can't solve the board or gives up, and with 2 for a bad board, tile or option.
-It can't solve an island whose search goes 4,096 or more moves deep, such as the empty 1x8192.
+The largest board has 1,000,000 squares, counted as its rows times its longest row. Even a smaller
+one can't be solved in these three cases, and is then refused.
+- An island's search goes 4,096 or more moves deep, as that of the empty 1x8192 does.
+- A position that has to be solved needs a denominator above 2^40.
+- The total becomes more than 100,000 moves deep as the islands are added, as 100,000 ups do.
+
+| Exit code | Meaning |
+|-|-|
+| 0 | The board was solved, or `--help` was printed |
+| 1 | The board can't be solved, or the program gave up at its limit on time or memory |
+| 2 | The board, a tile or an option is bad, or the board is too large or can't be read |
+| 3 | The answer couldn't be written in full, as on a full disk |
+| 101 | The program has a defect and panicked, or `--help` couldn't be written |
+| 102 | The machine ran out of memory before the limit was reached |
+| 141 | The output's reader stopped early, as `head` does |
 
 ## Reading a value
 | Value | Meaning |
@@ -61,7 +84,9 @@ It can't solve an island whose search goes 4,096 or more moves deep, such as the
 | `G1`, `G1+2` | A value that's too long for a line, and that plus 2. `--full` spells it out |
 
 If the total's simplest form would be slow to find, it's left as a sum such as `G1 + G2`. That's
-still exact, and so are the winner and the moves. A larger `--effort` adds more of it up.
+still exact, and so are the winner and the moves. The program starts a new term once adding an
+island takes more than `--effort` comparisons, which is 1,000,000 by default. A larger `--effort`
+adds more of the total up.
 
 `--decimal` writes numbers as decimals, in values, stops and advice alike: `0.5`, `-6.375`, `-0.5^`,
 `G1+0.75`. Whole numbers have no point. Nothing is rounded, so a number that would need more than
