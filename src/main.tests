@@ -712,6 +712,200 @@ test "--decimal changes only how numbers are written" (seed: u64) with scenarios
   })
 }
 
+test "letters are taken squares, lines may end in CR LF, and column aa follows z" with scenarios {
+  input = "{"L".repeat(24)}...R.\r\n{"o".repeat(24)}x..R.\r\n{"#".repeat(26)}.\r\n"
+  stdout = """
+    Island 1 is worth \{1|-1}
+         y  z aa
+      1  .  .  .
+      2  #  .  .
+      3  #  #  .
+
+    Island 2 is worth 1
+        ac
+      1  .
+      2  .
+
+    The board is worth \{2|0}
+    Whoever moves first wins.
+    Left, moving first, wins by playing
+      in island 1: z1-z2, aa1-aa2, aa2-aa3
+    Right, moving first, wins by playing
+      in island 1: z2-aa2
+
+    """
+  with_tool(() => {
+    expect run_command("", input: input) == CommandResult { stdout }
+  })
+}
+
+test "a player may have several tiles of any shape, and gets advice on them all" with scenarios {
+  stdout = """
+    Island 1 is worth \{\{0|-1}|-3}
+        a b c d
+      1 . . . .
+      2 . . . .
+      3 . . . .
+
+    The board is worth \{\{0|-1}|-3}
+    Right wins, whoever moves first.
+    Left, moving first, has no winning move.
+    Right, moving first, wins by playing
+      in island 1: b1-c1-d1, a2-b2-c2, b2-c2-d2, b3-c3-d3, a1-a2-a3, b1-b2-b3, c1-c2-c3, d1-d2-d3
+
+    Island 1 has mean -7/4 and temperature 5/4
+    The board has mean -7/4
+    Left's best moves, 2 of 6:
+      a1-b1-a2 in island 1 scores -1 and loses
+      b1-c1-b2 in island 1 scores -1 and loses
+    Right's best moves, 2 of 10:
+      a2-b2-c2 in island 1 scores -3 and wins
+      b1-b2-b3 in island 1 scores -1 and wins
+
+    """
+  with_tool(() => {
+    expect run_command("--empty 3x4 -l xx/x. -r xxx -r x/x/x --advise 2")
+      == CommandResult { stdout }
+  })
+}
+
+test "an island is worth a nimber if both players have the same tiles" with scenarios {
+  input = ".....\n.....\n....#\n"
+  stdout = """
+    Island 1 is worth *3
+        a b c d e
+      1 . . . . .
+      2 . . . . .
+      3 . . . . #
+
+    The board is worth *3
+    Whoever moves first wins.
+    Left, moving first, wins by playing
+      in island 1: c1-d1
+    Right, moving first, wins by playing
+      in island 1: c1-d1
+
+    """
+  with_tool(() => {
+    expect run_command("-l x/x -l xx -r xx -r x/x", input: input) == CommandResult { stdout }
+  })
+}
+
+test "islands that add up to a number give one term, even with no effort" with scenarios {
+  input = "...#...#...#...\n...#...#...#...\n"
+  stdout = """
+    Island 1 is worth \{2|-1/2}
+        a b c
+      1 . . .
+      2 . . .
+
+    Island 2 is worth \{2|-1/2}
+        e f g
+      1 . . .
+      2 . . .
+
+    Island 3 is worth \{2|-1/2}
+        i j k
+      1 . . .
+      2 . . .
+
+    Island 4 is worth \{2|-1/2}
+        m n o
+      1 . . .
+      2 . . .
+
+    The board is worth 3
+    Left wins, whoever moves first.
+    Left, moving first, wins by playing
+      in island 1: a1-a2, b1-b2, c1-c2
+      in island 2: e1-e2, f1-f2, g1-g2
+      in island 3: i1-i2, j1-j2, k1-k2
+      in island 4: m1-m2, n1-n2, o1-o2
+    Right, moving first, has no winning move.
+
+    """
+  with_tool(() => {
+    expect run_command("--effort 0", input: input) == CommandResult { stdout }
+  })
+}
+
+test "a strip and an island that are both numbers are advised on" with scenarios {
+  input = ".....\n.....\n.....\n\n..................\n"
+  stdout = """
+    Island 1 is worth -1
+        a b c d e
+      1 . . . . .
+      2 . . . . .
+      3 . . . . .
+
+    Island 2 is worth -9
+        a b c d e f g h i j k l m n o p q r
+      5 . . . . . . . . . . . . . . . . . .
+
+    The board is worth -10
+    Right wins, whoever moves first.
+    Left, moving first, has no winning move.
+    Right, moving first, wins by playing
+      in island 1: a1-b1, b1-c1, c1-d1, d1-e1, a2-b2, b2-c2, c2-d2, d2-e2, a3-b3, b3-c3, c3-d3, d3-e3
+      in island 2: a5-b5, b5-c5, c5-d5, d5-e5, e5-f5, f5-g5, g5-h5, h5-i5, i5-j5, j5-k5, k5-l5, l5-m5, m5-n5, n5-o5, o5-p5, p5-q5, q5-r5
+
+    Island 1 has mean -1 and is a number
+    Island 2 has mean -9 and is a number
+    The board has mean -10
+    Left's best moves, 1 of 10:
+      b1-b2 in island 1 scores -10 and loses
+    Right's best moves, 1 of 29:
+      a2-b2 in island 1 scores -10 and wins
+
+    """
+  with_tool(() => {
+    expect run_command("--advise 1", input: input) == CommandResult { stdout }
+  })
+}
+
+test "a byte-order mark is refused as a bad symbol" with scenarios {
+  with_tool(() => {
+    expect run_command("", input: "\u{feff}..\n..\n")
+      == refusal("line 1, column 1: draw a free square as . and a taken one as # or a letter")
+  })
+}
+
+fn unsolved(message: Str) -> CommandResult {
+  CommandResult { exit_code: 1, stderr: "islands: {message}\n" }
+}
+
+test "an island whose search goes 4,096 moves deep is refused" with scenarios {
+  with_tool(() => {
+    expect run_command("--empty 1x8192") == unsolved("an island is too large to solve")
+  })
+}
+
+// Draws a Domineering island that's worth 1 / 2^halvings. Its head is worth 1/4, and each coil
+// that's added above and to the right halves that.
+fn snake(halvings: Int) -> Text {
+  coils = halvings - 2
+  var rows = List.filled(coils + 3, List.filled(4 * coils + 4, u8('#')))
+  for (row, column) in [(0, 0), (1, 0), (2, 0), (2, 1), (2, 2), (2, 3), (3, 3)] {
+    rows[row + coils - 1][column] = '.'
+  }
+
+  for coil in 0..coils {
+    for (row, column) in [(2, 4), (2, 5), (1, 5), (0, 5), (3, 5), (1, 6), (1, 7), (2, 7)] {
+      rows[row + coils - 1 - coil][column + 4 * coil] = '.'
+    }
+  }
+
+  rows.map(line => line.utf8_lossy()).join("\n")
+}
+
+test "a denominator of 2^40 is answered, and a larger one is refused" with scenarios {
+  set_time_limit(120s)
+  with_tool(() => {
+    expect run_command("", input: snake(40)).stdout.contains("The board is worth 1/1099511627776\n")
+    expect run_command("", input: snake(41)) == unsolved("a value needs a denominator above 2^40")
+  })
+}
+
 test "any bytes are read as a board or refused" (drawing: List<u8>) {
   board_read = Grid.parse(drawing) catch _ { return }
   expect board_read.count() == drawing.count(symbol => symbol == '.')
