@@ -301,7 +301,8 @@ and memory that are used.
 |-|-|
 | tiles, grid | Tiles, and a bitboard of any size |
 | dyadic, forms, memo | Exact fractions, and the tables that store each form once |
-| order, games, sums | Comparing, reducing and adding values |
+| order, games | Comparing, reducing and adding values |
+| sums, winner | Adding up a total of many values, and the search for who wins one |
 | strips | Solving by lengths |
 | solver, patch, symmetry | Solving by shapes, with a bitboard that fits in one word and its reflections |
 | moves, conflicts | An island as a graph of the moves that overlap |

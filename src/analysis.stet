@@ -6,10 +6,11 @@ import ./leads { Lead }
 import ./ranking { Ranking, Site }
 import ./solver { Solver }
 import ./study { Study }
-import ./sums { Search }
+import ./sums
 import ./theory { at_most }
 import ./thermographs { Heat }
 import ./tiles { Player, Rules, Square }
+import ./winner { Search }
 
 pub table Outcome | sentence: Str {
   left            | "Left wins, whoever moves first."

@@ -29,6 +29,12 @@ pub fn game_of(edit games: Games, left: [Value], right: [Value]) -> Value {
   games.reduce(options)
 }
 
+pub fn sum_of(edit games: Games, values: [Value]) -> Value {
+  var total = zero
+  for value in values { total = games.sum(total, value) }
+  total
+}
+
 // Returns the value of each of the model's games.
 pub fn values_of(edit games: Games, plain: Plain) -> List<Value> {
   var values = List<Value>()
