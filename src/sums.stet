@@ -28,11 +28,9 @@ pub const deepest_term = 100_000
 
 pub data DeepTotal {}
 
-// Returns terms with the same sum as the values. It keeps adding to one term until an addition
-// takes more than `effort` comparisons, and then starts another. If an addition takes far more,
-// it's dropped, and its value starts that term.
-//
-// With `may_hurry`, once the whole total has taken that long, only quick additions are finished.
+// Returns terms with the same sum as the values. Each value is added to the last term, and
+// `Limits.add` says when another is started. With `may_hurry`, the limit that drops one addition
+// also covers the whole total, and only quick additions are finished once it's passed.
 pub fn add_up(
   edit games: Games,
   values: [Value],
@@ -47,7 +45,8 @@ pub fn add_up(
 
   needed = cancel_large_opposites(edit games, values)
   spec known = games.forms.games
-  terms = add_in_turn(edit games, needed, effort, deepest, may_hurry)
+  hurry_after = if may_hurry { games.order.comparisons + drop_limit(effort) } else { none }
+  terms = add_in_turn(edit games, needed, Limits { effort, hurry_after, deepest })
   proof theory.chain(
     worth(games.forms.games, terms),
     worth(known, needed),
@@ -72,11 +71,6 @@ fn cancel_large_opposites(edit games: Games, values: [Value]) -> List<Value> {
   small + rest
 }
 
-// An addition that passes its effort may still finish, within this many comparisons in all.
-fn patience(effort: Int) -> Int { 10 * effort.clamp(100_000, 1 << 56) }
-
-const quick_addition = 1000  // comparisons
-
 // Returns none if the addition takes more than about this many comparisons.
 fn sum_within(edit games: Games, a: Value, b: Value, comparisons: Int) -> Value? {
   claim (old games.forms.games).is_prefix_of(games.forms.games)
@@ -94,21 +88,54 @@ fn sum_within(edit games: Games, a: Value, b: Value, comparisons: Int) -> Value?
   games.sum_by(a, b, games.order.comparisons + comparisons) catch TooSlow(_) { none }
 }
 
-fn add_in_turn(
-  edit games: Games,
-  values: [Value],
-  effort: Int,
-  deepest: Int,
-  may_hurry: Bool,
-) -> List<Value> {
+// The limits on each addition of a total. Work is counted in comparisons.
+data Limits {
+  effort: Int,        // an addition that takes more work ends its term
+  hurry_after: Int?,  // once this much has been done in all, only quick additions are finished
+  deepest: Int,       // a term that's deeper is refused
+}
+
+// An addition that passes its effort is worth finishing, unless it takes more work than this.
+fn drop_limit(effort: Int) -> Int { 10 * effort.clamp(100_000, 1 << 56) }
+
+const drop_limit_in_a_hurry = 1000
+
+// What came of adding a value to a term. If that's dropped, the value starts the next term.
+type Addition = extends_term(Value) | ends_term(Value) | dropped
+
+fn Limits.add(self, edit games: Games, term: Value, value: Value) -> Addition {
+  claim (old games.forms.games).is_prefix_of(games.forms.games)
+  claim if succeeds and (old games).knows(term) and (old games).knows(value) {
+    games.is_sound()
+      and if result is :extends_term(both) | :ends_term(both) {
+        forms.stands_for(
+          games.forms.games,
+          both,
+          theory.sum((old games).game(term), (old games).game(value)),
+        )
+      }
+  }
+
+  before = games.order.comparisons
+  is_hurried = @hurry_after is some(deadline) and before > deadline
+  allowed = if is_hurried { drop_limit_in_a_hurry } else { drop_limit(@effort) }
+  found = sum_within(edit games, term, value, allowed)
+  if games.forms.depth((found else value).form) > @deepest { fail DeepTotal {} }
+  both = found else return :dropped
+
+  // However slow a number was to find, it's quick to add to.
+  is_slow = games.order.comparisons - before > @effort
+  if is_slow and not both.is_number() { :ends_term(both) } else { :extends_term(both) }
+}
+
+fn add_in_turn(edit games: Games, values: [Value], limits: Limits) -> List<Value> {
   claim (old games.forms.games).is_prefix_of(games.forms.games)
   claim if succeeds and can_add(old games, values) {
     add_up_to(games, result, worth(old games.forms.games, values))
   }
 
   spec is_valid = can_add(games, values)
-  var terms = List<Value>(), term = zero, is_full = false
-  deadline = games.order.comparisons + patience(effort)
+  var terms = List<Value>(), term = zero
 
   // In this order, numbers come first, games that may cancel are together, and the simple ones are
   // before those that were built from them.
@@ -123,26 +150,33 @@ fn add_in_turn(
       add_up_to(games, terms + [term], theory.total(summands[..done]))
     }
 
-    before = games.order.comparisons
-    allowed = if may_hurry and before > deadline { quick_addition } else { patience(effort) }
     spec known = games.forms.games
-    if not is_full and sum_within(edit games, term, value, allowed) is some(both) {
-      proof if is_valid {
-        added_to_last(known, games.forms.games, terms, term, both, summands, done)
-      }
+    match limits.add(edit games, term, value) {
+      :extends_term(both) => {
+        proof if is_valid {
+          added_to_last(known, games.forms.games, terms, term, both, summands, done)
+        }
 
-      term = both
-      is_full = games.order.comparisons - before > effort and not term.is_number()
-    } else {
-      proof if is_valid {
-        own_term(known, games.forms.games, terms + [term], value, summands, done)
+        term = both
       }
+      :ends_term(both) => {
+        proof if is_valid {
+          added_to_last(known, games.forms.games, terms, term, both, summands, done)
+          zero_term(games.forms, terms + [both])
+        }
 
-      terms.push(replace(edit term, value))
-      is_full = false
+        terms.push(both)
+        term = zero
+      }
+      :dropped => {
+        proof if is_valid {
+          own_term(known, games.forms.games, terms + [term], value, summands, done)
+        }
+
+        terms.push(term)
+        term = value
+      }
     }
-
-    if games.forms.depth(term.form) > deepest { fail DeepTotal {} }
   }
 
   // A number costs nothing to add, so it's never left as a term of its own.
@@ -186,7 +220,7 @@ pub fn exchanged(
   // may cancel a term instead.
   can_cancel = total.size == 1 or total.any(term => term.form == removed.form)
   if not can_cancel
-      and sum_within(edit games, minus_removed, added, patience(effort)) is some(gain) {
+      and sum_within(edit games, minus_removed, added, drop_limit(effort)) is some(gain) {
     terms.push(gain)
   } else {
     terms.extend([minus_removed, added])

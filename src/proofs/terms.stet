@@ -62,6 +62,17 @@ proof fn added_to_last(
   theory.associative(rest, as_game(games, before), next)
 }
 
+proof fn zero_term(stored: forms.Forms, terms: [Value]) {
+  claim if stored.is_sound() {
+    forms.is_known(stored.games, zero)
+      and worth(stored.games, terms + [zero]) == worth(stored.games, terms)
+  }
+
+  number_game(stored, zero)
+  with_term(stored.games, terms, zero)
+  theory.plus_zero(worth(stored.games, terms))
+}
+
 proof fn number_to_last(stored: forms.Forms, terms: [Value], last: Value, number: Value) {
   spec games = stored.games
   claim if stored.is_sound() and number.form == forms.number_form {
