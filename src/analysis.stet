@@ -161,7 +161,7 @@ fn Judge.winning_moves(edit self, edit solver: Solver, edit study: Study) -> Lis
 // The rest of the board lies between two numbers, which settle most moves. The first is the worse
 // for the move's player.
 fn Judge.rest_of_board(self, study: Study, move: Int) -> (Value, Value) {
-  (least, most) = sums.bounds_without(@lead, study.value)
+  (least, most) = @lead.numbers_without(study.value)
   if study.placements[move].player is :left { (least, most) } else { (most, least) }
 }
 

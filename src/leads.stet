@@ -38,6 +38,21 @@ pub fn Lead.narrowed(self, terms: [Value]) -> Lead {
   }
 }
 
+// A bound may lie just beside a number, so it has to be rounded to be used as one. A search is
+// quicker beside a simple number, and settles fewer moves beside a loose one. Any power of two
+// would give the same answers, and this one is only a matter of speed.
+const rounding = forms.whole_move / 16
+
+// Returns a number that's at most the sum less `removed`, and one that's at least that.
+pub fn Lead.numbers_without(self, removed: Value) -> (Value, Value) {
+  claim result.0.is_number() and result.0.ceiling + removed.ceiling <= @floor
+  claim result.1.is_number() and result.1.floor + removed.floor >= @ceiling
+
+  least = (@floor - removed.ceiling).floor_div(rounding) * rounding
+  most = (@ceiling - removed.floor).ceil_div(rounding) * rounding
+  (forms.zero.shifted(least), forms.zero.shifted(most))
+}
+
 fn floor_for(
   player: Player,
   stored: Forms,

@@ -7,7 +7,6 @@ part proofs/terms
 
 import ./forms { FormId, Value, are_known, as_game, as_games, zero }
 import ./games { Games, TooSlow, number_game }
-import ./leads { Lead }
 import ./theory { Game, equal }
 
 // The game that all of the values add up to. `known` is what the stored forms mean.
@@ -236,17 +235,6 @@ pub fn exchanged(
     theory.negative(as_game(known, removed)),
   )
   terms
-}
-
-// Returns a number that's at most the total less `removed`, and one that's at least that.
-pub fn bounds_without(total: Lead, removed: Value) -> (Value, Value) {
-  claim result.0.is_number() and result.0.ceiling + removed.ceiling <= total.floor
-  claim result.1.is_number() and result.1.floor + removed.floor >= total.ceiling
-
-  floor = total.floor - removed.ceiling
-  ceiling = total.ceiling - removed.floor
-  step = forms.whole_move / 16
-  (zero.shifted(floor.floor_div(step) * step), zero.shifted(ceiling.ceil_div(step) * step))
 }
 
 // Drops each two terms that are opposites apart from a number, which takes no comparisons. The
