@@ -304,7 +304,8 @@ and memory that are used.
 | order, games | Comparing, reducing and adding values |
 | sums, winner | Adding up a total of many values, and the search for who wins one |
 | strips | Solving by lengths |
-| solver, patch, symmetry | Solving by shapes, with a bitboard that fits in one word and its reflections |
+| solver | The rules, values and tables that all of a board's islands share |
+| shapes, patch, symmetry | Solving by shapes, with a bitboard that fits in one word and its reflections |
 | moves, conflicts | An island as a graph of the moves that overlap |
 | explorer, duels, floors | Solving by search: the guess, the search for a winner, and what that remembers |
 | rivals, cuts, mirrors | What the search can skip: outdone moves, lost causes and mirror images |

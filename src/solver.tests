@@ -1,3 +1,4 @@
+// These test solving by shapes and by lengths, through the Solver that holds their tables.
 import random
 import ./bridge { copied_into, grid_of, rules_of, spelled_out }
 import ./notation { Writer }
