@@ -308,6 +308,7 @@ and memory that are used.
 | shapes, patch, symmetry | Solving by shapes, with a bitboard that fits in one word and its reflections |
 | moves, conflicts | An island as a graph of the moves that overlap |
 | explorer, duels, floors | Solving by search: the guess, the search for a winner, and what that remembers |
+| any_explorer | That search, for an island whose moves take either one word or two |
 | rivals, cuts, mirrors | What the search can skip: outdone moves, lost causes and mirror images |
 | nimbers, halves | Solving in halves |
 | study, analysis | Choosing the way for each island, and then the winner and the winning moves |

@@ -167,8 +167,10 @@ fn Judge.rest_of_board(self, study: Study, move: Int) -> (Value, Value) {
 
 fn Judge.by_bounds(self, edit games: Games, edit study: Study, move: Int) -> Bool? {
   (worst, best) = @rest_of_board(study, move)
-  if not try study.wins_after(edit games, move, best) { return false }
-  if try study.wins_after(edit games, move, worst) { true } else { none }
+  player = study.placements[move].player
+  edit explorer = study.explorer() else return none
+  if not explorer.wins_after(edit games, move, player, best) { return false }
+  if explorer.wins_after(edit games, move, player, worst) { true } else { none }
 }
 
 // `others` keeps the sum of the other islands, from one move to the next.
@@ -186,16 +188,18 @@ fn Judge.by_others(
     @total.size == 2 and study.is_huge()
   }
 
-  if not study.is_searched() or not is_worth_adding { return none }
+  if not is_worth_adding { return none }
 
+  (player, island) = (study.placements[move].player, study.value)
+  edit explorer = study.explorer() else return none
   if others is none {
     var values = copy @values
-    _ = values.remove(values.find(study.value) else panic("the island is on the board"))
+    _ = values.remove(values.find(island) else panic("the island is on the board"))
     others = sums.add_up(edit games, values, @effort)
   }
 
   some([other]) = others else return none
-  study.wins_after(edit games, move, other)
+  explorer.wins_after(edit games, move, player, other)
 }
 
 fn Judge.by_value(edit self, edit solver: Solver, edit study: Study, move: Int) -> Bool {

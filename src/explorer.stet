@@ -50,11 +50,10 @@ pub fn Explorer.new<n>(
   island: Grid,
   rules: Rules,
   placements: [Placement],
-  symmetries: Symmetries,
   sizes: Sizes,
 ) -> Explorer<n> {
   graph = Conflicts.of<n>(island, rules, placements)
-  mirrors = Mirrors.of<n>(island, rules, placements, symmetries.motions_of(island))
+  mirrors = Mirrors.of<n>(island, rules, placements, Symmetries.of(rules).motions_of(island))
   rivals = Rivals.of(graph)
   count = graph.all.count()
   tries = if count > sizes.when_needed { count * count * count / 1600 } else { 0 }

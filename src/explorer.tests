@@ -9,8 +9,7 @@ import ./solver { Solver }
 fn expect_same_as_solver<n>(edit solver: Solver, island: Grid, sizes: Sizes) {
   placements = island.placements(solver.rules)
   if placements.size > 64 * n { return }
-  var explorer =
-    Explorer.new<n>(island, solver.rules, placements, Symmetries.of(solver.rules), sizes)
+  var explorer = Explorer.new<n>(island, solver.rules, placements, sizes)
   value = explorer.value(edit solver.games)
   expect value == solver.island_value(island)
   for move, placement in placements {
@@ -111,8 +110,7 @@ fn expect_true_bounds(setup: Setup, seed: u64, sizes: Sizes) {
     (grid_of(setup).islands(solver.rules).max_by(island => island.grid.count()) else return).grid
   placements = island.placements(solver.rules)
   if placements.size > 64 { return }
-  var explorer =
-    Explorer.new<1>(island, solver.rules, placements, Symmetries.of(solver.rules), sizes)
+  var explorer = Explorer.new<1>(island, solver.rules, placements, sizes)
   options = placements.map(
     move => solver.board_value(island.after(move.tile_in(solver.rules), move.corner))
   )

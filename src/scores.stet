@@ -10,7 +10,6 @@ import ./games { Games }
 import ./rough { Rough }
 import ./solver { Solver }
 import ./study { Study }
-import ./tiles { Rules }
 
 // No score is lower.
 pub const lowest = -dyadic.max_units
@@ -47,10 +46,13 @@ pub fn Scorer.score(
   if range.high < wanted { return none }
 
   island = @rough.value(edit solver.games, study.value)
-  if study.is_large() and study.is_searched() and is_short(study, solver.rules) {
+
+  // A search wouldn't notice a stop that's too fine, so a game that's long enough to have one is
+  // scored by its options' values, which would be refused.
+  if study.is_large() and study.is_short and edit study.explorer() is some(explorer) {
     others = @without(edit solver.games, island)
     return range.settled(wanted, goal => {
-      study.floor_after(edit solver.games, move, others, goal) else panic("it's searched")
+      explorer.floor_after(edit solver.games, move, player, others, goal)
     })
   }
 
@@ -66,14 +68,6 @@ pub fn Scorer.score(
   range.settled(wanted, goal => floor_of_pair(edit solver.games, first, second, player, goal))
 }
 
-// Each move of a game can double a denominator. A search wouldn't notice a stop that's too fine, so
-// a game that's long enough to have one is scored by its options' values, which would be refused.
-fn is_short(study: Study, rules: Rules) -> Bool {
-  study.placements.all(placement => {
-    study.island.count() <= dyadic.fraction_bits * placement.tile_in(rules).squares.size
-  })
-}
-
 // A large island is slow to subtract, so the others are added up again.
 fn Scorer.without(edit self, edit games: Games, island: Value) -> Value {
   if @others.get(island) is some(known) { return known }
@@ -87,7 +81,8 @@ fn Scorer.without(edit self, edit games: Games, island: Value) -> Value {
 // What's known of a score. It includes both ends.
 data Range { low: Dyadic, high: Dyadic }
 
-// `bound_for` is given a goal for the player's floor, and answers as `Study.floor_after` does.
+// `bound_for` is given a goal for the player's floor, and answers as `AnyExplorer.floor_after`
+// does.
 fn Range.settled<E>(self, wanted: Int, bound_for: fn(Int) -> Int fails E) -> Dyadic? {
   var range = self
   while range.low < range.high and wanted <= range.high {

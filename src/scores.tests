@@ -85,6 +85,6 @@ test "an island in which a game can pass 40 moves is scored by its options' valu
   setup = Setup { board: ".".repeat(squares - 2) + "/./.", left: ["x", "x/x"], right: ["xx"] }
   var solver = Solver.new(rules_of(setup))
   study = Study.of(edit solver, grid_of(setup))
-  expect study.is_searched() and is_short(study, solver.rules) == short
+  expect study.explorer() is not none and study.is_short == short
   expect_same_as_textbook(setup)
 }

@@ -15,8 +15,8 @@ fn way_of(setup: Setup) -> Way? {
   island = (try islands.max_by(island => island.grid.count())).grid
   match method_for(edit solver, island, island.placements(solver.rules)) {
     :by_shapes(_) => if patch.Patch.of(island) is none { :in_grid } else { :in_patch }
-    :in_one_word(_) => :in_one_word
-    :in_two_words(_) => :in_two_words
+    :by_search(:in_one_word(_)) => :in_one_word
+    :by_search(:in_two_words(_)) => :in_two_words
     :in_halves(_) => :in_halves
   }
 }
