@@ -5,7 +5,7 @@ import ./games { Games }
 import ./grid { Grid }
 import ./memo { Memo }
 import ./patch { Patch, Side, Stencil }
-import ./strips { Strips }
+import ./strips { Strip, Strips }
 import ./symmetry { Standard, Symmetries }
 import ./tiles { Player, Rules }
 
@@ -52,12 +52,19 @@ pub fn Shapes.board_value(edit self, edit games: Games, board: Grid) -> Value {
   total
 }
 
+pub fn Shapes.strip_value(edit self, edit games: Games, strip: Strip) -> Value {
+  match strip.direction {
+    :flat => @rows.value(edit games, strip.length)
+    :upright => @columns.value(edit games, strip.length)
+  }
+}
+
 pub fn Shapes.island_value(edit self, edit games: Games, island: Grid) -> Value {
   // This keeps the search within the stack. It takes a level for each move in the game.
   max_depth 4096
 
-  if island.height == 1 { return @rows.value(edit games, island.width) }
-  if island.width == 1 { return @columns.value(edit games, island.height) }
+  // A move in any island may leave a strip.
+  if Strip.of(island) is some(strip) { return @strip_value(edit games, strip) }
   if Patch.of(island) is some(small) {
     return @patch_value(edit games, @symmetries.standard(small))
   }

@@ -4,6 +4,7 @@ import ./forms { Value }
 import ./games { Games }
 import ./grid { Grid }
 import ./shapes { Shapes }
+import ./strips { Strip }
 import ./tiles { Rules }
 
 pub type Solver {
@@ -37,4 +38,8 @@ pub fn Solver.board_value(edit self, board: Grid, set: TileSet = all_tiles) -> V
 
 pub fn Solver.island_value(edit self, island: Grid, set: TileSet = all_tiles) -> Value {
   @shapes[set.index].island_value(edit @games, island)
+}
+
+pub fn Solver.strip_value(edit self, strip: Strip, set: TileSet) -> Value {
+  @shapes[set.index].strip_value(edit @games, strip)
 }

@@ -2,9 +2,19 @@
 // there is to a position, and nothing has to be flooded.
 import ./forms { Value }
 import ./games { Games }
+import ./grid { Grid }
 import ./tiles { Player, Rules }
 
 pub type Direction = flat | upright
+
+pub data Strip { direction: Direction, length: Size }
+
+// Returns none unless the island is a single row or column.
+pub inline fn Strip.of(island: Grid) -> Strip? {
+  if island.height == 1 { return Strip { direction: :flat, length: island.width } }
+  if island.width == 1 { return Strip { direction: :upright, length: island.height } }
+  none
+}
 
 // A straight tile.
 data Bar { player: Player, length: Size }

@@ -7,17 +7,23 @@ import ./forms { Value }
 import ./grid { Grid, Placement }
 import ./nimbers { Nimbers }
 import ./solver { Solver, TileSet, all_tiles }
+import ./strips { Strip }
 import ./tiles { Rules }
 
 // An island with no more moves than this has few positions, and other islands have most of them
 // too.
 const few_moves = 12
 
-type Method = by_search(AnyExplorer) | in_halves(Nimbers) | by_shapes(TileSet)
+// These are the four ways in README.md.
+type Method =
+  | by_lengths(Strip, TileSet)
+  | by_search(AnyExplorer)
+  | in_halves(Nimbers)
+  | by_shapes(TileSet)
 
 pub type Study {
   pub readonly island: Grid,
-  pub readonly placements: List<Placement>,
+  pub readonly placements: List<Placement>,  // a move's number is its place in this list
   pub readonly value: Value,
   pub readonly is_short: Bool,  // no game here lasts long enough to need too fine a fraction
   method: Method,
@@ -27,9 +33,10 @@ pub fn Study.of(edit solver: Solver, take island: Grid) -> Study {
   placements = island.placements(solver.rules)
   var method = method_for(edit solver, island, placements)
   value = match edit method {
-    :by_shapes(set) => solver.island_value(island, set)
+    :by_lengths(strip, set) => solver.strip_value(strip, set)
     :by_search(explorer) => explorer.value(edit solver.games)
     :in_halves(found) => solver.games.nimber(found.whole)
+    :by_shapes(set) => solver.island_value(island, set)
   }
 
   Study { is_short: is_short(island, placements, solver.rules), island, placements, value, method }
@@ -42,28 +49,35 @@ fn is_short(island: Grid, placements: [Placement], rules: Rules) -> Bool {
 }
 
 fn method_for(edit solver: Solver, island: Grid, placements: [Placement]) -> Method {
-  if placements.size <= few_moves { return :by_shapes(all_tiles) }
-
-  // A tile that fits nowhere mustn't hide that the game here is impartial or symmetric.
-  fitting = grid.tiles_laid(placements, solver.rules)
-  quicker_method(solver.rules, fitting, island, placements)
-    else :by_shapes(solver.tile_set(fitting))
-}
-
-// Returns none if the island is best solved by shapes.
-fn quicker_method(rules: Rules, fitting: Rules, island: Grid, placements: [Placement]) -> Method? {
   // A straight strip only breaks into shorter strips, so it has few shapes but many positions.
-  if island.width == 1 or island.height == 1 { return none }
+  if Strip.of(island) is some(strip) {
+    return :by_lengths(strip, tile_set_for(edit solver, placements))
+  }
 
-  // Here no position is better than another, so a search for a winner could skip hardly any.
-  if fitting.is_impartial() { return impartial_method(rules, island, placements) }
-  if placements.size > any_explorer.max_moves { return none }
-  :by_search(AnyExplorer.new(island, fitting))
+  if few_moves < placements.size <= any_explorer.max_moves {
+    // A tile that fits nowhere mustn't hide that the game here is impartial or symmetric. Leaving
+    // it out changes no move's number.
+    fitting = grid.tiles_laid(placements, solver.rules)
+    if not fitting.is_impartial() { return :by_search(AnyExplorer.new(island, fitting)) }
+
+    // Here no position is better than another, so a search for a winner could skip hardly any.
+    if nimbers_of(island, fitting) is some(found) { return :in_halves(found) }
+  }
+
+  :by_shapes(tile_set_for(edit solver, placements))
 }
 
-fn impartial_method(rules: Rules, island: Grid, placements: [Placement]) -> Method? {
+// Small islands all share one set of tables. A larger one uses those for just the tiles that fit.
+fn tile_set_for(edit solver: Solver, placements: [Placement]) -> TileSet {
+  if placements.size <= few_moves { return all_tiles }
+  solver.tile_set(grid.tiles_laid(placements, solver.rules))
+}
+
+// The rules have to be impartial, and give each player at most 64 moves. Returns none if the island
+// is too wide to solve in halves.
+fn nimbers_of(island: Grid, rules: Rules) -> Nimbers? {
+  placements = island.placements(rules)
   lefts = placements[..placements.size / 2]
-  if lefts.size > 64 { return none }
   found = try nimbers.solve(Conflicts.of<1>(island, rules, lefts), nimbers.usual_limit)
 
   // Right has the same moves, but may list its tiles in another order.
@@ -73,13 +87,13 @@ fn impartial_method(rules: Rules, island: Grid, placements: [Placement]) -> Meth
     found.options[lefts.find(twin) else panic("Left has the same moves")]
   })
 
-  :in_halves(Nimbers { ..found, options })
+  Nimbers { ..found, options }
 }
 
 // Returns the value of what's left after one of the placements.
 pub fn Study.option(edit self, edit solver: Solver, move: Int) -> Value {
   match edit @method {
-    :by_shapes(set) => {
+    :by_lengths(_, set) | :by_shapes(set) => {
       placement = @placements[move]
       solver.board_value(@island.after(placement.tile_in(solver.rules), placement.corner), set)
     }
@@ -105,7 +119,7 @@ pub fn Study.explorer(self) -> edit AnyExplorer? {
 // Counts the islands that were solved here, and not by the Solver.
 pub fn Study.solved_count(self) -> Int {
   match @method {
-    :by_shapes(_) => 0
+    :by_lengths(_, _) | :by_shapes(_) => 0
     :by_search(explorer) => explorer.solved_count()
     :in_halves(found) => found.solved
   }

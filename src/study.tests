@@ -6,7 +6,7 @@ import ./textbook { Textbook }
 import ./tiles { Tile }
 
 // The tests tell "by shapes" in a frame that fits in one word from that in a larger one.
-type Way = in_patch | in_grid | in_one_word | in_two_words | in_halves
+type Way = by_lengths | in_patch | in_grid | in_one_word | in_two_words | in_halves
 
 // Returns how the board's largest island is solved.
 fn way_of(setup: Setup) -> Way? {
@@ -14,6 +14,7 @@ fn way_of(setup: Setup) -> Way? {
   islands = grid_of(setup).islands(solver.rules)
   island = (try islands.max_by(island => island.grid.count())).grid
   match method_for(edit solver, island, island.placements(solver.rules)) {
+    :by_lengths(_, _) => :by_lengths
     :by_shapes(_) => if patch.Patch.of(island) is none { :in_grid } else { :in_patch }
     :by_search(:in_one_word(_)) => :in_one_word
     :by_search(:in_two_words(_)) => :in_two_words
@@ -33,6 +34,11 @@ test "the generated boards reach the ways that they're meant to test" {
   expect share(:in_two_words, seed => crowded_setup(seed, 21, 7)) >= 50
   expect share(:in_one_word, seed => corridor_setup(seed, 28, 2)) >= 30
   expect share(:in_halves, seed => corridor_setup(seed, 28, 2)) >= 10
+}
+
+test "a strip of any length is solved by lengths, whichever way it lies" {
+  length = each(2, 40, 200)
+  expect way_of(domineering(each(rectangle(1, length), rectangle(length, 1)))) == :by_lengths
 }
 
 test "an empty 2x22 with dominoes either way is solved in halves" {
