@@ -39,13 +39,13 @@ pub type MoveCount = Int where 0 <= it <= 1_000_000
 // There's a heat for each island, and a ranking for each player unless no moves were wanted.
 pub data Advice { heats: List<Heat>, rankings: List<Ranking> }
 
-// The board is worth the sum of the values in `total`. `solved` counts the positions that it took.
+// The board is worth the sum of the values in `total`.
 pub data Analysis {
   findings: List<Finding>,
   total: List<Value>,
   outcome: Outcome,
   advice: Advice?,
-  solved: Int,
+  positions_solved: Int,  // the entries in the tables of all four ways of solving
 }
 
 // The total is left as several terms once adding an island takes more than `effort` comparisons.
@@ -84,8 +84,8 @@ pub fn analyze(
     Advice { heats, rankings: ranking.best_moves(edit solver, edit studies, winning, sites, count) }
   })
 
-  solved = solver.solved_count() + studies.sum(study => study.solved_count())
-  Analysis { findings, total: judge.total, outcome: judge.outcome, advice, solved }
+  positions_solved = solver.positions_solved() + studies.sum(study => study.positions_solved())
+  Analysis { findings, total: judge.total, outcome: judge.outcome, advice, positions_solved }
 }
 
 fn shape_of(island: Island, by_shape: Map<Grid, Int>) -> Int {

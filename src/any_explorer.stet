@@ -64,9 +64,9 @@ pub fn AnyExplorer.wins_after(
   @floor_after(edit games, move, player, other, goal: 0) >= 0
 }
 
-pub fn AnyExplorer.solved_count(self) -> Int {
+pub fn AnyExplorer.positions_solved(self) -> Int {
   match self {
-    :in_one_word(explorer) => explorer.solved_count()
-    :in_two_words(explorer) => explorer.solved_count()
+    :in_one_word(explorer) => explorer.positions_solved()
+    :in_two_words(explorer) => explorer.positions_solved()
   }
 }

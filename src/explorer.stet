@@ -72,7 +72,7 @@ pub fn Explorer.new<n>(
   }
 }
 
-pub fn Explorer.solved_count<n>(self) -> Int { @values.size }
+pub fn Explorer.positions_solved<n>(self) -> Int { @values.size }
 
 // Returns the value of the whole island.
 pub fn Explorer.value<n>(edit self, edit games: Games) -> Value {

@@ -106,7 +106,7 @@ fn solve(rules: Rules, board: Grid, options: Options) -> Answer {
     if options.decimal { text.add("{decimals.rewrite(line)}\n") } else { text.add("{line}\n") }
   })
 
-  Answer { text, statistics: statistics(solver, found.solved) }
+  Answer { text, statistics: statistics(solver, found.positions_solved) }
 }
 
 fn give_up(overrun: Overrun) -> never {
@@ -136,8 +136,9 @@ fn run(options: Options) {
   if options.stats { io.print_error(answer.statistics) }
 }
 
-fn statistics(solver: Solver, solved: Int) -> Text {
-  islands = solved.with_commas()
+// What this calls islands are the positions that were solved, whichever way that was done.
+fn statistics(solver: Solver, positions_solved: Int) -> Text {
+  islands = positions_solved.with_commas()
   forms = solver.games.forms.count().with_commas()
   comparisons = solver.games.order.comparisons.with_commas()
   "islands solved: {islands}, forms stored: {forms}, comparisons: {comparisons}"

@@ -10,8 +10,8 @@ import ./halves { Half, Nimber, Step, Strays }
 // The most cells in a table. Solving an island of that size by shapes takes about as much memory.
 pub const usual_limit = 1 << 29
 
-// The island's nimber, and the one that each move leaves.
-pub data Nimbers { whole: Nimber, options: List<Nimber>, solved: Int }
+// The island's nimber, and the one that each move leaves. The table had a cell for each position.
+pub data Nimbers { whole: Nimber, options: List<Nimber>, table_size: Int }
 
 // Returns none if the table would have more than `limit` cells, or a nimber is too large for it.
 pub fn solve(graph: Conflicts<1>, limit: Int) -> Nimbers? {
@@ -31,7 +31,7 @@ pub fn solve(graph: Conflicts<1>, limit: Int) -> Nimbers? {
     options.push(nimber_at(cells, wide.size(), first, second))
   }
 
-  Nimbers { whole: nimber_at(cells, wide.size(), row, column), options, solved: cells.size }
+  Nimbers { whole: nimber_at(cells, wide.size(), row, column), options, table_size: cells.size }
 }
 
 inline fn nimber_at(cells: [u8], width: Size, row: Step, column: Step) -> Nimber {

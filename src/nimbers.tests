@@ -14,7 +14,7 @@ fn expect_same_as_solver(board: Str, tiles: [Text]) {
     found = solve(graph, usual_limit) else panic("the island is small")
 
     // An island is refused just when its table doesn't fit.
-    expect solve(graph, found.solved) is not none and solve(graph, found.solved - 1) is none
+    expect solve(graph, found.table_size) is not none and solve(graph, found.table_size - 1) is none
 
     expect solver.games.nimber(found.whole) == solver.island_value(island.grid)
     for move, placement in placements {

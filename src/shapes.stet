@@ -37,8 +37,8 @@ pub fn Shapes.new(take rules: Rules) -> Shapes {
   Shapes { rules, symmetries, shelves, grids: Map(), rows, columns }
 }
 
-pub fn Shapes.solved_count(self) -> Int {
-  strips = @rows.solved_count() + @columns.solved_count()
+pub fn Shapes.positions_solved(self) -> Int {
+  strips = @rows.positions_solved() + @columns.positions_solved()
   strips + @grids.size + @shelves.sum(shelf => shelf.values.size)
 }
 

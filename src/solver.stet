@@ -28,7 +28,7 @@ pub fn Solver.tile_set(edit self, rules: Rules) -> TileSet {
   TileSet { index }
 }
 
-pub fn Solver.solved_count(self) -> Int { @shapes.sum(shapes => shapes.solved_count()) }
+pub fn Solver.positions_solved(self) -> Int { @shapes.sum(shapes => shapes.positions_solved()) }
 
 // Returns the value of any set of free squares, by shapes. `set` has to have every tile that fits
 // there.

@@ -38,7 +38,7 @@ pub fn Strips.new(rules: Rules, direction: Direction) -> Strips {
   Strips { bars, is_impartial: rules.is_impartial() }
 }
 
-pub fn Strips.solved_count(self) -> Int { @values.count(value => value is not none) }
+pub fn Strips.positions_solved(self) -> Int { @values.count(value => value is not none) }
 
 pub fn Strips.value(edit self, edit games: Games, length: Size) -> Value {
   // This keeps the search within the stack. It takes a level for each move in the game.

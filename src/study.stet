@@ -116,11 +116,11 @@ pub fn Study.explorer(self) -> edit AnyExplorer? {
   if edit @method is :by_search(explorer) { explorer } else { none }
 }
 
-// Counts the islands that were solved here, and not by the Solver.
-pub fn Study.solved_count(self) -> Int {
+// Leaves out those in the Solver's tables, which other islands share.
+pub fn Study.positions_solved(self) -> Int {
   match @method {
     :by_lengths(_, _) | :by_shapes(_) => 0
-    :by_search(explorer) => explorer.solved_count()
-    :in_halves(found) => found.solved
+    :by_search(explorer) => explorer.positions_solved()
+    :in_halves(found) => found.table_size
   }
 }

@@ -78,7 +78,7 @@ test "an island at each limit has the value that solving by shapes gives" {
 }
 
 // The values of an island and of what each move leaves, and the work that they took.
-data Result { values: List<Int>, solved: Int, comparisons: Int }
+data Result { values: List<Int>, positions: Int, comparisons: Int }
 
 fn result_of(edit book: Textbook, island: Grid, rules: Rules) -> Result {
   var solver = Solver.new(rules)
@@ -86,7 +86,7 @@ fn result_of(edit book: Textbook, island: Grid, rules: Rules) -> Result {
   for move in 0..study.placements.size { values.push(study.option(edit solver, move)) }
   Result {
     values: values.map(value => copied_into(edit book, solver.games, value)),
-    solved: solver.solved_count() + study.solved_count(),
+    positions: solver.positions_solved() + study.positions_solved(),
     comparisons: solver.games.order.comparisons,
   }
 }
@@ -129,7 +129,7 @@ test "tiles that fit nowhere on an island change neither its values nor the work
 
     // A smaller island takes no time either way.
     if island.grid.placements(rules).size > 12 {
-      expect (found.solved, found.comparisons) == (usual.solved, usual.comparisons)
+      expect (found.positions, found.comparisons) == (usual.positions, usual.comparisons)
     }
   }
 }
