@@ -1,7 +1,7 @@
 // Adds up a board's islands, to find who wins and by which moves.
 import ./forms { Value }
 import ./games { Games }
-import ./grid { Grid, Island, Placement }
+import ./grid { Grid, Island }
 import ./leads { Lead }
 import ./ranking { Ranking, Site }
 import ./solver { Solver }
@@ -56,31 +56,28 @@ pub fn analyze(
   advised: MoveCount? = none,
 ) -> Analysis {
   // Islands of the same shape have the same value and the same winning moves.
-  var findings = List<Finding>(), studies = List<Study>(), by_shape = Map<Grid, Int>()
-  for island in take board.islands(solver.rules) {
+  islands = board.islands(solver.rules)
+  var studies = List<Study>(), by_shape = Map<Grid, Int>()
+  sites = islands.map(island => {
     shape = by_shape.get_or_insert(island.grid, studies.size)
     if shape == studies.size { studies.push(Study.of(edit solver, island.grid)) }
-    findings.push(Finding { island, value: studies[shape].value, winning_moves: [] })
-  }
+    Site { corner: island.corner, shape }
+  })
 
-  var judge = Judge.new(edit solver.games, findings.map(finding => finding.value), effort)
-  var winning = List<List<Placement>>()
+  var judge = Judge.new(edit solver.games, sites.map(site => studies[site.shape].value), effort)
+  var winning = List<List<Int>>()
   for edit study in studies { winning.push(judge.winning_moves(edit solver, edit study)) }
-  for edit finding in findings {
-    shape = shape_of(finding.island, by_shape)
-    corner = finding.island.corner
-    finding.winning_moves =
-      winning[shape].map(placement => move_of(placement, corner, solver.rules))
+
+  var findings = List<Finding>()
+  for i, island in take islands {
+    shape = sites[i].shape
+    findings.push(Finding.of(island, studies[shape], winning[shape], solver.rules))
   }
 
   // This comes last, so that the forms that it stores can't change how any others are written.
   advice = advised.map(count => {
     heats = thermographs.heats(solver.games.forms, judge.values)
     if count == 0 { return Advice { heats, rankings: [] } }
-    sites = findings.map(finding => {
-      Site { corner: finding.island.corner, shape: shape_of(finding.island, by_shape) }
-    })
-
     Advice { heats, rankings: ranking.best_moves(edit solver, edit studies, winning, sites, count) }
   })
 
@@ -88,12 +85,14 @@ pub fn analyze(
   Analysis { findings, total: judge.total, outcome: judge.outcome, advice, positions_solved }
 }
 
-fn shape_of(island: Island, by_shape: Map<Grid, Int>) -> Int {
-  by_shape.get(island.grid) else panic("every shape was studied")
-}
+// `winning` has the numbers of the study's winning moves.
+fn Finding.of(take island: Island, study: Study, winning: [Int], rules: Rules) -> Finding {
+  winning_moves = winning.map(move => {
+    placement = study.placements[move]
+    Move { player: placement.player, squares: placement.squares(rules, island.corner) }
+  })
 
-fn move_of(placement: Placement, island_corner: Square, rules: Rules) -> Move {
-  Move { player: placement.player, squares: placement.squares(rules, island_corner) }
+  Finding { island, value: study.value, winning_moves }
 }
 
 table wins_moving_first(player: Player, outcome: Outcome) -> Bool {
@@ -145,14 +144,15 @@ fn Judge.new(edit games: Games, take values: List<Value>, effort: Int) -> Judge 
   Judge { values, effort, lead: lead.narrowed(total), total, outcome, search }
 }
 
-fn Judge.winning_moves(edit self, edit solver: Solver, edit study: Study) -> List<Placement> {
-  var moves = List<Placement>(), others: List<Value>? = none
+// Returns the numbers of the moves that win the whole board.
+fn Judge.winning_moves(edit self, edit solver: Solver, edit study: Study) -> List<Int> {
+  var moves = List<Int>(), others: List<Value>? = none
   for move, placement in copy study.placements {
     if not wins_moving_first(placement.player, @outcome) { continue }
     wins = @by_bounds(edit solver.games, edit study, move)
       else @by_others(edit solver.games, edit study, move, edit others)
       else @by_value(edit solver, edit study, move)
-    if wins { moves.push(placement) }
+    if wins { moves.push(move) }
   }
 
   moves

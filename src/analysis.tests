@@ -87,7 +87,8 @@ fn expect_same_as_solver(setup: Setup) {
   for placement in board.placements(rules) {
     after = solver.board_value(board.after(placement.tile_in(rules), placement.corner))
     if after.floor_for(placement.player) >= 0 {
-      winning.push(move_of(placement, Square { row: 0, column: 0 }, rules))
+      squares = placement.squares(rules, Square { row: 0, column: 0 })
+      winning.push(Move { player: placement.player, squares })
     }
   }
 
@@ -279,8 +280,8 @@ test "a move is judged rightly when the other islands take too much effort to ad
   expected = judge.winning_moves(edit solver, edit studies[0])
 
   var others: List<Value>? = judge.values[1..].map(value => value)
-  for move, placement in copy studies[0].placements {
+  for move in 0..studies[0].placements.size {
     expect judge.by_others(edit solver.games, edit studies[0], move, edit others) is none
-    expect judge.by_value(edit solver, edit studies[0], move) == expected.has(placement)
+    expect judge.by_value(edit solver, edit studies[0], move) == expected.has(move)
   }
 }

@@ -1,6 +1,5 @@
 // Finds each player's best moves on the whole board.
 import ./dyadic { Dyadic }
-import ./grid { Placement }
 import ./scores { Scorer }
 import ./shortlist { Entry, Shortlist }
 import ./solver { Solver }
@@ -16,11 +15,11 @@ pub data Pick { island: Int, squares: List<Square>, score: Dyadic, wins: Bool }
 // Some of a player's `legal` moves, with the best first.
 pub data Ranking { player: Player, picks: List<Pick>, legal: Int }
 
-// Returns each player's best `count` moves. `winning` has the winning placements of each study.
+// Returns each player's best `count` moves. `winning` has each study's winning moves, by number.
 pub fn best_moves(
   edit solver: Solver,
   edit studies: [Study],
-  winning: [List<Placement>],
+  winning: [List<Int>],
   sites: [Site],
   count: Size,
 ) -> List<Ranking> {
@@ -49,17 +48,11 @@ pub fn best_moves(
 
 // Returns the player's moves that win, or else those that lose, in the order of their squares. No
 // two cover the same ones, since the rules list no tile twice.
-fn moves_in(
-  study: Study,
-  winning: [Placement],
-  rules: Rules,
-  player: Player,
-  wins: Bool,
-) -> List<Int> {
+fn moves_in(study: Study, winning: [Int], rules: Rules, player: Player, wins: Bool) -> List<Int> {
   winners = Set.of(winning)
   var moves = List<Int>()
   for move, placement in study.placements {
-    if placement.player == player and winners.has(placement) == wins { moves.push(move) }
+    if placement.player == player and winners.has(move) == wins { moves.push(move) }
   }
 
   moves.sort_by(move => study.placements[move].squares(rules, Square { row: 0, column: 0 }))
