@@ -311,7 +311,9 @@ and memory that are used.
 | any_explorer | That search, for an island whose moves take either one word or two |
 | rivals, cuts, mirrors | What the search can skip: outdone moves, lost causes and mirror images |
 | nimbers, halves | Solving in halves |
-| study, analysis | Choosing the way for each island, and then the winner and the winning moves |
+| study | Choosing the way for each island |
+| judge | The winner and the winning moves |
+| analysis | All of those steps in order, for a whole board |
 | thermographs, leads | Means and temperatures, and the bounds that they give for the whole board |
 | rough, scores | Values without their infinitesimal parts, and a move's score |
 | shortlist, ranking | Each player's best moves |

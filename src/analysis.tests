@@ -1,4 +1,5 @@
 import ./bridge { cells_at, copied_into, grid_of, rules_of }
+import ./games { Games }
 import ./plain_boards {
   Cells, Setup, corridor_setup, crowded_setup, domineering, random_setup, rectangle,
   symmetric_board,
@@ -17,6 +18,13 @@ fn advice(analysis: Analysis, player: Player) -> List<Cells> {
     .sorted()
 }
 
+fn wins_first(analysis: Analysis, player: Player) -> Bool {
+  match player {
+    :left => analysis.outcome is :left | :first
+    :right => analysis.outcome is :right | :first
+  }
+}
+
 fn expect_same_as_direct_search(setup: Setup) {
   left = setup.winning_moves(is_left: true).sorted()
   right = setup.winning_moves(is_left: false).sorted()
@@ -24,8 +32,8 @@ fn expect_same_as_direct_search(setup: Setup) {
   // With no effort allowed, the total is left in as many terms as it can be.
   for analysis in [analysis_of(setup), analysis_of(setup, effort: 0)] {
     expect advice(analysis, :left) == left and advice(analysis, :right) == right
-    expect (analysis.outcome is :left | :first) == not left.is_empty()
-    expect (analysis.outcome is :right | :first) == not right.is_empty()
+    expect wins_first(analysis, :left) == not left.is_empty()
+    expect wins_first(analysis, :right) == not right.is_empty()
   }
 }
 
@@ -143,10 +151,9 @@ fn expect_same_as_textbook(setup: Setup) {
     })
 
     expect values_in(edit book, solver.games, found) == islands + [whole]
-    expect found.outcome
-      == outcome_of(book.wins_second(whole, true), book.wins_second(whole, false))
     for player in Player.all {
       is_left = player is :left
+      expect wins_first(found, player) == not book.wins_second(whole, not is_left)
       winning = plain_boards.moves(setup.free(), if is_left { setup.left } else { setup.right })
         .filter(move => {
           after = board.value(edit book, board.all() & ~board.squares_of(move))
@@ -217,7 +224,7 @@ test "the winning moves among 26 squares match a direct search" (seed: u64) {
     winning = plain_boards.moves(setup.free(), if is_left { setup.left } else { setup.right })
       .filter(move => not board.wins_first(board.all() & ~board.squares_of(move), not is_left))
     expect advice(found, player) == winning.sorted()
-    expect wins_moving_first(player, found.outcome) == not winning.is_empty()
+    expect wins_first(found, player) == not winning.is_empty()
   }
 }
 
@@ -235,8 +242,7 @@ fn expect_negated_by_swapping(setup: Setup) {
   expect values.map(value => book.negative(value)) == negatives
   for player in Player.all {
     expect advice(found, player) == advice(swapped, player.opponent())
-    expect wins_moving_first(player, found.outcome)
-      == wins_moving_first(player.opponent(), swapped.outcome)
+    expect wins_first(found, player) == wins_first(swapped, player.opponent())
   }
 }
 
@@ -268,20 +274,4 @@ test "and those get the textbook's answers too" (seed: u64) {
 test "swapping the tiles negates an empty board that's too large for the textbook" {
   set_time_limit(120s)
   expect_negated_by_swapping(domineering(each(rectangle(5, 5), rectangle(5, 6), rectangle(3, 9))))
-}
-
-test "a move is judged rightly when the other islands take too much effort to add up" {
-  set_time_limit(120s)
-  setup = domineering("..../..../..../....//..#...#..../..#...#....//../..")
-  var solver = Solver.new(rules_of(setup))
-  var studies =
-    grid_of(setup).islands(solver.rules).map(island => Study.of(edit solver, island.grid))
-  var judge = Judge.new(edit solver.games, studies.map(study => study.value), 1_000_000)
-  expected = judge.winning_moves(edit solver, edit studies[0])
-
-  var others: List<Value>? = judge.values[1..].map(value => value)
-  for move in 0..studies[0].placements.size {
-    expect judge.by_others(edit solver.games, edit studies[0], move, edit others) is none
-    expect judge.by_value(edit solver, edit studies[0], move) == expected.has(move)
-  }
 }

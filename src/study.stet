@@ -103,12 +103,9 @@ pub fn Study.option(edit self, edit solver: Solver, move: Int) -> Value {
 }
 
 // With more moves than this, an island's options take longer to solve than the others take to add.
-const many_moves = 22
+pub const many_moves = 22
 
 pub fn Study.is_large(self) -> Bool { @placements.size > many_moves }
-
-// Its options take longer to solve than even a slow total takes to add.
-pub fn Study.is_huge(self) -> Bool { @placements.size > 2 * many_moves }
 
 // Returns none unless the island was solved by search. Its explorer can judge a move far more
 // quickly than `option` can find what the move leaves.
