@@ -243,10 +243,18 @@ spec fn Conflicts.is_flooding<n>(self, position: Moves<n>, edge: Moves<n>, dry: 
     }
 }
 
-// A rough measure of how good a move is, from how many of each player's moves it takes away.
+// A rough measure of what some moves are worth to a player, in sixths of a spare move. Each of
+// their own adds a third, and each of their opponent's takes away a half. Those weights were only
+// found by timing. They set the order in which moves are tried, and change no answer.
+pub inline fn Conflicts.rough_worth<n>(self, moves: Moves<n>, player: Player) -> Int {
+  own = moves.within(@moves_of(player)).count()
+  opposing = moves.count() - own
+  2 * own - 3 * opposing
+}
+
+// A rough measure of how good a move is, from the moves that it takes away.
 pub inline fn Conflicts.gain<n>(self, position: Moves<n>, player: Player, move: Int) -> Int {
-  lost = @overlaps[move].within(position)
-  3 * lost.count() - 5 * lost.within(@moves_of(player)).count()
+  -@rough_worth(@overlaps[move].within(position), player)
 }
 
 // Returns the part of an island that has `move`, if its only link to the rest is that `move`

@@ -166,6 +166,10 @@ pub inline fn floor_of_pair(
   if reaches { goal } else { goal - 1 }
 }
 
+// Finding an island's value costs about as much as a search for each of its moves. The 4 was only
+// found by timing, and changes no answer.
+inline fn visits_before_solving<n>(island: Moves<n>) -> Int { island.count() + 4 }
+
 simd fn Explorer.search<n>(
   edit self,
   edit games: Games,
@@ -182,7 +186,7 @@ simd fn Explorer.search<n>(
   bound = if history.idle_link is some(move) {
     child = @child_of(edit games, @graph.struck(game.island, move), game.loose)
     @child_floor(edit games, child, game.other, player, goal)
-  } else if history.visits > game.island.count() + 4 {
+  } else if history.visits > visits_before_solving(game.island) {
     // Bounds aren't doing much good here, and the island's value will answer every question.
     value = @value_of(edit games, game.island)
     total = games.sum(value, game.loose)
@@ -339,11 +343,12 @@ inline fn Sum.with_value<n>(self, place: Place, value: Value) -> Sum<n> {
   if place is :other { Sum { ..self, other: value } } else { Sum { ..self, loose: value } }
 }
 
-// A rough measure of how good a child is for the player who chose it, in 48ths of a move.
+// A rough measure of how good a child is for the player who chose it, in 48ths of a move. The
+// loose islands count as the middle of their bounds.
 inline fn Explorer.promise_of<n>(self, child: Child<n>, player: Player) -> i32 {
-  own = child.island.within(@graph.moves_of(player)).count()
-  middle = player.own(child.loose.floor + child.loose.ceiling) / (whole_move / 8)
-  i32(8 * (5 * own - 3 * child.island.count()) + 3 * middle)
+  sixths = @graph.rough_worth(child.island, player)
+  sixteenths = player.own(child.loose.floor + child.loose.ceiling) / (whole_move / 8)
+  i32(8 * sixths + 3 * sixteenths)
 }
 
 // An island whose options all leave the player at least `bound` could still be a number below the

@@ -56,6 +56,9 @@ pub fn Explorer.new<n>(
   mirrors = Mirrors.of<n>(island, rules, placements, Symmetries.of(rules).motions_of(island))
   rivals = Rivals.of(graph)
   count = graph.all.count()
+
+  // A larger island is searched for far longer, so it repays far more tries at finding good cuts.
+  // The cube and the 1600 were only found by timing, and change no answer.
   tries = if count > sizes.when_needed { count * count * count / 1600 } else { 0 }
   cuts = [
     Cuts.of(graph, :left, sizes.when_needed, tries),
