@@ -36,7 +36,8 @@ pub fn Mirrors.of<n>(
     var targets = [move; 8]
     for k, motion in motions {
       negates[k + 1] = motion.negates
-      squares = covered[move].map(square => motion.moved(square, island)).sorted()
+      squares =
+        covered[move].map(square => motion.turn.moved(square, island.width, island.height)).sorted()
       targets[k + 1] = find_move(placements, covered, squares, placement, motion)
     }
 

@@ -9,8 +9,32 @@ import ./tiles { Rules, Square, Tile }
 
 type Effect = keeps | negates | changes
 
-// What each symmetry of a rectangle does to values, in the order: as it is, mirrored left to right,
-// flipped top to bottom, and both. `transposed` is for the same after rows have become columns.
+// The symmetries that every rectangle has.
+pub table Flip  | reverses_rows: Bool | reverses_columns: Bool {
+  unflipped     | false               | false
+  left_to_right | false               | true
+  top_to_bottom | true                | false
+  both_ways     | true                | true
+}
+
+// One of the eight symmetries of a square. If it's transposed, rows become columns before the flip.
+pub data Turn { is_transposed: Bool, flip: Flip }
+
+// Returns where a square goes, in a frame that has this size afterward.
+pub fn Turn.moved(self, square: Square, width: Int, height: Int) -> Square {
+  (row, column) = if @is_transposed {
+    (square.column, square.row)
+  } else {
+    (square.row, square.column)
+  }
+
+  Square {
+    row: if @flip.reverses_rows { height - 1 - row } else { row },
+    column: if @flip.reverses_columns { width - 1 - column } else { column },
+  }
+}
+
+// What each Flip does to values. `transposed` is for the same after rows have become columns.
 pub type Symmetries { upright: [Effect; 4], transposed: [Effect; 4], can_transpose: Bool }
 
 pub fn Symmetries.of(rules: Rules) -> Symmetries {
@@ -24,15 +48,18 @@ pub fn Symmetries.of(rules: Rules) -> Symmetries {
 
 fn effects_of(rules: Rules, is_transposed: Bool) -> [Effect; 4] {
   var effects = [Effect.changes; 4]
-  for kind in 0..4 { effects[kind] = effect_of(rules, is_transposed, kind) }
+  for flip in Flip.all {
+    effects[Int(flip)] = effect_of(rules, Turn { is_transposed, flip })
+  }
+
   effects
 }
 
-fn effect_of(rules: Rules, is_transposed: Bool, kind: Int) -> Effect {
+fn effect_of(rules: Rules, turn: Turn) -> Effect {
   (left, right) = (Set.of(rules.left), Set.of(rules.right))
   images = (
-    Set.of(rules.left.map(tile => tile_image(tile, is_transposed, kind))),
-    Set.of(rules.right.map(tile => tile_image(tile, is_transposed, kind))),
+    Set.of(rules.left.map(tile => tile_image(tile, turn))),
+    Set.of(rules.right.map(tile => tile_image(tile, turn))),
   )
 
   if images == (left, right) {
@@ -44,48 +71,25 @@ fn effect_of(rules: Rules, is_transposed: Bool, kind: Int) -> Effect {
   }
 }
 
-fn tile_image(tile: Tile, is_transposed: Bool, kind: Int) -> Tile {
-  tile.moved(square => {
-    (row, column) = if is_transposed {
-      (square.column, square.row)
-    } else {
-      (square.row, square.column)
-    }
-
-    Square {
-      row: if kind >= 2 { -row } else { row },
-      column: if kind % 2 == 1 { -column } else { column },
-    }
-  })
-}
+// A tile is measured from its own corner, so any frame will do.
+fn tile_image(tile: Tile, turn: Turn) -> Tile { tile.moved(square => turn.moved(square, 1, 1)) }
 
 // A symmetry that keeps values or negates them.
-pub data Motion { is_transposed: Bool, kind: Int, negates: Bool }
-
-// Returns where a square goes, in a frame that the motion leaves the same shape.
-pub fn Motion.moved(self, square: Square, frame: Grid) -> Square {
-  (row, column) = if @is_transposed {
-    (square.column, square.row)
-  } else {
-    (square.row, square.column)
-  }
-
-  Square {
-    row: if @kind >= 2 { frame.height - 1 - row } else { row },
-    column: if @kind % 2 == 1 { frame.width - 1 - column } else { column },
-  }
-}
+pub data Motion { turn: Turn, negates: Bool }
 
 // Returns the motions that take the island to itself, apart from the one that moves nothing.
 pub fn Symmetries.motions_of(self, island: Grid) -> List<Motion> {
   var motions = List<Motion>()
   squares = island.squares()
-  for number in 1..if island.width == island.height { 8 } else { 4 } {
-    (is_transposed, kind) = (number >= 4, number % 4)
-    effect = if is_transposed { @transposed[kind] } else { @upright[kind] }
-    motion = Motion { is_transposed, kind, negates: effect == :negates }
-    if effect != :changes and squares.all(square => island.has(motion.moved(square, island))) {
-      motions.push(motion)
+  for is_transposed in [false, true] {
+    if is_transposed and island.width != island.height { break }
+    for flip in Flip.all {
+      effect = if is_transposed { @transposed[Int(flip)] } else { @upright[Int(flip)] }
+      if effect == :changes or (not is_transposed and flip == :unflipped) { continue }
+      turn = Turn { is_transposed, flip }
+      if squares.all(square => island.has(turn.moved(square, island.width, island.height))) {
+        motions.push(Motion { turn, negates: effect == :negates })
+      }
     }
   }
 
@@ -110,6 +114,8 @@ pub inline fn Symmetries.standard(self, island: Patch) -> Standard {
 inline fn least_image(island: Patch, effects: [Effect; 4]) -> Standard {
   spare = 64 - Int(island.width) * island.height
   flipped = flipped_cells(island)
+
+  // These are in the order of Flip.
   images = [
     island.cells,
     flipped.reverse_bits() >> spare,
@@ -117,10 +123,10 @@ inline fn least_image(island: Patch, effects: [Effect; 4]) -> Standard {
     island.cells.reverse_bits() >> spare,
   ]
   var cells = u64.max_value(), is_negated = false
-  for kind in 0..4 {
-    is_better = (effects[kind] != :changes) & (images[kind] <= cells)
-    cells = if is_better { images[kind] } else { cells }
-    is_negated = if is_better { effects[kind] == :negates } else { is_negated }
+  for flip in 0..4 {
+    is_better = (effects[flip] != :changes) & (images[flip] <= cells)
+    cells = if is_better { images[flip] } else { cells }
+    is_negated = if is_better { effects[flip] == :negates } else { is_negated }
   }
 
   Standard { patch: Patch { ..island, cells }, is_negated }
