@@ -5,6 +5,7 @@ import ./plain_boards {
   symmetric_board,
 }
 import ./textbook { Board, Textbook }
+import ./tiles { top_left }
 
 fn analysis_of(setup: Setup, effort: Int = 1_000_000) -> Analysis {
   var solver = Solver.new(rules_of(setup))
@@ -14,7 +15,7 @@ fn analysis_of(setup: Setup, effort: Int = 1_000_000) -> Analysis {
 fn advice(analysis: Analysis, player: Player) -> List<Cells> {
   analysis.findings
     .flat_map(finding => finding.winning_moves.filter(move => move.player == player))
-    .map(move => cells_at(Square { row: 0, column: 0 }, move.squares))
+    .map(move => cells_at(top_left, move.squares))
     .sorted()
 }
 
@@ -95,8 +96,7 @@ fn expect_same_as_solver(setup: Setup) {
   for placement in board.placements(rules) {
     after = solver.board_value(board.after(placement.tile_in(rules), placement.corner))
     if after.floor_for(placement.player) >= 0 {
-      squares = placement.squares(rules, Square { row: 0, column: 0 })
-      winning.push(Move { player: placement.player, squares })
+      winning.push(Move { player: placement.player, squares: placement.squares(rules) })
     }
   }
 

@@ -20,6 +20,12 @@ pub fn cells_at(corner: Square, squares: [Square]) -> Cells {
   squares.map(square => (corner.row + square.row, corner.column + square.column))
 }
 
+pub fn places_of(tile: Tile, board: Grid) -> List<Square> {
+  var corners = List<Square>()
+  board.each_place(tile, corner => corners.push(corner))
+  corners
+}
+
 pub fn units_of(steps: Int) -> Int { steps * (dyadic.one / plain_cooling.steps) }
 
 pub fn game_of(edit games: Games, left: [Value], right: [Value]) -> Value {

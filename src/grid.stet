@@ -1,6 +1,6 @@
 // A bitboard of any size, and the flood fill that splits it into islands.
 import ./dyadic
-import ./tiles { Player, Rules, Square, Tile, step_across, step_down }
+import ./tiles { Player, Rules, Square, Tile, step_across, step_down, top_left }
 
 // With no more squares than this, every value's whole part fits in a Dyadic.
 pub const max_squares = dyadic.max_whole
@@ -16,12 +16,8 @@ pub data Placement { player: Player, tile: Int, corner: Square }
 
 pub fn Placement.tile_in(self, rules: Rules) -> read Tile { rules.tiles(@player)[@tile] }
 
-pub inline fn Placement.each_square(self, rules: Rules, visit: fn(Square)) {
-  for square in @tile_in(rules).squares { visit(@corner.plus(square)) }
-}
-
 // Returns the squares that it covers, in reading order, if its grid's corner is at `origin`.
-pub fn Placement.squares(self, rules: Rules, origin: Square) -> List<Square> {
+pub fn Placement.squares(self, rules: Rules, origin: Square = top_left) -> List<Square> {
   corner = origin.plus(@corner)
   @tile_in(rules).squares.map(square => corner.plus(square))
 }
@@ -142,12 +138,6 @@ pub inline fn Grid.each_place<E>(self, tile: Tile, visit: fn(Square) fails E) {
   })
 }
 
-pub fn Grid.places(self, tile: Tile) -> List<Square> {
-  var corners = List<Square>()
-  @each_place(tile, corner => corners.push(corner))
-  corners
-}
-
 // Returns every legal move, with Left's first.
 pub fn Grid.placements(self, rules: Rules) -> List<Placement> {
   var placements = List<Placement>()
@@ -170,7 +160,7 @@ pub fn tiles_laid(placements: [Placement], rules: Rules) -> Rules {
   Rules.new(laid[0], laid[1])
 }
 
-// Returns what's still free once the tile has been laid in one of its `places`.
+// Returns what's still free once the tile has been laid at a corner that `each_place` visits.
 pub fn Grid.after(self, tile: Tile, corner: Square) -> Grid {
   var rest = copy self
   for square in tile.squares { rest.remove(corner.plus(square)) }

@@ -1,4 +1,4 @@
-import ./bridge { cells_at, grid_of, rules_of }
+import ./bridge { cells_at, grid_of, places_of, rules_of }
 import ./plain_boards { Cells, Setup, domineering, moves, random_setup }
 
 fn islands_of(setup: Setup) -> List<Text> {
@@ -57,7 +57,7 @@ test "a tile's places are just the legal ones" (seed: u64) {
   setup = random_setup(seed, 13, 11, 70)
   for drawing in setup.left + setup.right {
     tile = Tile.parse(drawing)
-    found = grid_of(setup).places(tile).map(corner => cells_at(corner, tile.squares))
+    found = places_of(tile, grid_of(setup)).map(corner => cells_at(corner, tile.squares))
     expect found == moves(setup.free(), [drawing])
   }
 }

@@ -24,12 +24,7 @@ pub fn Mirrors.of<n>(
   var negates = [false; 8]
   if motions.is_empty() { return Mirrors { images: [], negates } }
 
-  covered = placements.map(placement => {
-    var squares = List<Square>()
-    placement.each_square(rules, square => squares.push(square))
-    squares
-  })
-
+  covered = placements.map(placement => placement.squares(rules))
   var images = List.filled(16 * 16 * n, [[u64(0); 8]; n])
   for move, placement in placements {
     // The first image is the move itself, and so are any that no motion needs.

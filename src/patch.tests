@@ -1,4 +1,4 @@
-import ./bridge { grid_of, rules_of }
+import ./bridge { grid_of, places_of, rules_of }
 import ./plain_boards { random_setup }
 
 // The frames here fill as much of the word as they can, to try its top bits.
@@ -17,7 +17,9 @@ test "a word has the same places and islands as a Grid" (seed: u64, width: Side,
   }
 
   for player in Player.all {
-    for tile in rules.tiles(player) { expected.append(board.places(tile).map(at => (player, at))) }
+    for tile in rules.tiles(player) {
+      expected.append(places_of(tile, board).map(at => (player, at)))
+    }
   }
 
   expect places == expected

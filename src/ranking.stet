@@ -55,7 +55,7 @@ fn moves_in(study: Study, winning: [Int], rules: Rules, player: Player, wins: Bo
     if placement.player == player and winners.has(move) == wins { moves.push(move) }
   }
 
-  moves.sort_by(move => study.placements[move].squares(rules, Square { row: 0, column: 0 }))
+  moves.sort_by(move => study.placements[move].squares(rules))
   moves
 }
 

@@ -1,5 +1,5 @@
 import random
-import ./bridge { copied_into, grid_of, rules_of }
+import ./bridge { copied_into, grid_of, places_of, rules_of }
 import ./patch
 import ./plain_boards { Setup, corridor_setup, crowded_setup, domineering, random_setup, rectangle }
 import ./textbook { Textbook }
@@ -118,7 +118,7 @@ test "tiles that fit nowhere on an island change neither its values nor the work
   for island in grid_of(setup).islands(rules) {
     var sides = [copy rules.left, copy rules.right]
     for tile in odd_tiles.map(drawing => Tile.parse(drawing)) {
-      if not island.grid.places(tile).is_empty() { continue }
+      if not places_of(tile, island.grid).is_empty() { continue }
       edit side = sides[rng.below(2)]
       side.insert(rng.below(side.size + 1), tile)
     }

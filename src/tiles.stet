@@ -9,6 +9,7 @@ pub fn Square.plus(self, other: Square) -> Square {
   Square { row: @row + other.row, column: @column + other.column }
 }
 
+pub const top_left = Square { row: 0, column: 0 }
 pub const step_across = Square { row: 0, column: 1 }
 pub const step_down = Square { row: 1, column: 0 }
 
