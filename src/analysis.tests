@@ -1,8 +1,8 @@
 import ./bridge { cells_at, copied_into, grid_of, rules_of }
 import ./games { Games }
 import ./plain_boards {
-  Cells, Setup, corridor_setup, crowded_setup, domineering, random_setup, rectangle,
-  symmetric_board,
+  Cells, Setup, corridor_setup, crowded_setup, domineering, random_board, random_boards,
+  random_setup, rectangle, stacked, symmetric_board, with_random_tiles,
 }
 import ./textbook { Board, Textbook }
 import ./tiles { top_left }
@@ -51,8 +51,7 @@ test "the winner and the winning moves match a direct search" (seed: u64) {
 }
 
 test "and they do on a board of many islands" (seed: u64) {
-  parts = [0, 1, 2, 3].map(n => random_setup(seed +% u64(n), 3, 2, 4).board)
-  expect_same_as_direct_search(Setup { ..random_setup(seed, 1, 1, 1), board: parts.join("//") })
+  expect_same_as_direct_search(with_random_tiles(seed, random_boards(seed, 4, 3, 2, 4)))
 }
 
 test "and on every Domineering board of 3 by 4" {
@@ -104,9 +103,9 @@ fn expect_same_as_solver(setup: Setup) {
 }
 
 test "a board with large islands gets the answers that trying every move gives" (seed: u64) {
-  parts = [random_setup(seed, 7, 4, 19).board, random_setup(seed +% 1, 5, 3, 9).board]
-  expect_same_as_solver(Setup { ..random_setup(seed, 1, 1, 1), board: parts.join("//") })
-  expect_same_as_solver(domineering(parts.join("//")))
+  board = stacked([random_board(seed, 7, 4, 19), random_board(seed +% 1, 5, 3, 9)])
+  expect_same_as_solver(with_random_tiles(seed, board))
+  expect_same_as_solver(domineering(board))
 }
 
 test "and so do games in progress" {
@@ -172,15 +171,15 @@ test "an island of some 24 squares gets the textbook's answers" (seed: u64) {
 
 test "and so does one in Domineering, beside other islands" (seed: u64) {
   set_time_limit(120s)
-  parts = [random_setup(seed, 7, 6, 24).board, random_setup(seed +% 1, 5, 3, 9).board]
-  expect_same_as_textbook(domineering(parts.join("//")))
+  board = stacked([random_board(seed, 7, 6, 24), random_board(seed +% 1, 5, 3, 9)])
+  expect_same_as_textbook(domineering(board))
 }
 
 // A move in one is judged against the sum of the others, which has to keep the island's twin.
 test "and so do two large islands of the same shape" (seed: u64) {
   set_time_limit(120s)
-  island = random_setup(seed, 5, 4, 18).board
-  expect_same_as_textbook(domineering("{island}//{island}"))
+  island = random_board(seed, 5, 4, 18)
+  expect_same_as_textbook(domineering(stacked([island, island])))
 }
 
 test "and so does an impartial one" (seed: u64) {
@@ -248,8 +247,8 @@ fn expect_negated_by_swapping(setup: Setup) {
 
 test "swapping the tiles negates every value, and swaps the winners and their moves" (seed: u64) {
   set_time_limit(120s)
-  parts = [random_setup(seed, 7, 6, 26).board, random_setup(seed +% 1, 5, 3, 9).board]
-  expect_negated_by_swapping(Setup { ..random_setup(seed, 1, 1, 1), board: parts.join("//") })
+  board = stacked([random_board(seed, 7, 6, 26), random_board(seed +% 1, 5, 3, 9)])
+  expect_negated_by_swapping(with_random_tiles(seed, board))
 }
 
 test "and it does in two words, and in halves" (seed: u64) {
@@ -261,14 +260,14 @@ test "and it does in two words, and in halves" (seed: u64) {
 // Mirror images stand for each other only on an island that has symmetries.
 test "and on islands that look the same when they're turned or reflected" (seed: u64) {
   set_time_limit(120s)
-  setup = Setup { ..random_setup(seed, 1, 1, 1), board: symmetric_board(seed) }
+  setup = with_random_tiles(seed, symmetric_board(seed))
   expect_negated_by_swapping(setup)
   expect_negated_by_swapping(domineering(setup.board))
 }
 
 test "and those get the textbook's answers too" (seed: u64) {
   set_time_limit(120s)
-  expect_same_as_textbook(Setup { ..random_setup(seed, 1, 1, 1), board: symmetric_board(seed) })
+  expect_same_as_textbook(with_random_tiles(seed, symmetric_board(seed)))
 }
 
 test "swapping the tiles negates an empty board that's too large for the textbook" {

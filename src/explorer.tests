@@ -2,7 +2,9 @@
 import random
 import ./bridge { grid_of, rules_of, values_of }
 import ./grid { Grid }
-import ./plain_boards { Setup, corridor_setup, crowded_setup, domineering, random_setup }
+import ./plain_boards {
+  Setup, corridor_setup, crowded_setup, domineering, random_setup, with_random_tiles,
+}
 import ./plain_games { Plain }
 import ./solver { Solver }
 
@@ -46,11 +48,10 @@ test "an island and its options have the values that the Solver finds" (seed: u6
 }
 
 test "and so does one that has symmetries" (seed: u64) {
-  setup = random_setup(seed, 1, 1, 1)
   for board in [
     "..../..../..../....", "#..#/..../..../#..#", "...../...../.....", "..##/..../#.../#...",
   ] {
-    expect_same_on_each_island<1>(Setup { ..setup, board })
+    expect_same_on_each_island<1>(with_random_tiles(seed, board))
   }
 }
 

@@ -1,6 +1,6 @@
 // These tests run the real main on a simulated machine.
 import server/scenarios { CommandResult, run_command, write_file }
-import ./plain_boards { Cells, random_setup }
+import ./plain_boards { Cells, Setup, random_boards, random_setup }
 
 const board = "..#.#\n..#.#\n###..\n"
 
@@ -700,9 +700,9 @@ fn plain_decimals(answer: Str) -> Text {
 }
 
 test "--decimal changes only how numbers are written" (seed: u64) with scenarios {
-  parts = [0, 1].map(n => random_setup(seed +% u64(n), 6, 4, 18))
-  input = parts.map(part => part.board).join("//").replace("/", "\n")
-  tiles = parts[0].left.map(tile => "-l {tile}") + parts[0].right.map(tile => "-r {tile}")
+  setup = Setup { ..random_setup(seed, 6, 4, 18), board: random_boards(seed, 2, 6, 4, 18) }
+  input = setup.board.replace("/", "\n")
+  tiles = setup.left.map(tile => "-l {tile}") + setup.right.map(tile => "-r {tile}")
   arguments = "{each("", tiles.join(" "))} {each("--full", "--effort 0")} --advise 3 --stats"
   with_tool(() => {
     usual = run_command(arguments, input: input)

@@ -118,6 +118,24 @@ pub fn random_setup(seed: u64, width: Int, height: Int, free: Int) -> Setup {
   setup_of(rows, pairs[rng.below(pairs.size)])
 }
 
+// Returns the board with any pair of tiles. They're those of a random setup, whose own board is as
+// small as can be since it isn't used.
+pub fn with_random_tiles(seed: u64, board: Str) -> Setup {
+  Setup { ..random_setup(seed, 1, 1, 1), board }
+}
+
+pub fn random_board(seed: u64, width: Int, height: Int, free: Int) -> Text {
+  random_setup(seed, width, height, free).board
+}
+
+// Returns the boards one below another, with a taken row between each two.
+pub fn stacked(boards: [Text]) -> Text { boards.join("//") }
+
+// Returns `count` different random boards of one size, stacked.
+pub fn random_boards(seed: u64, count: Int, width: Int, height: Int, free: Int) -> Text {
+  stacked(List.filled_by(count, n => random_board(seed +% u64(n), width, height, free)))
+}
+
 fn setup_of(rows: [List<u8>], pair: (Text, Text)) -> Setup {
   Setup {
     board: rows.map(line => line.utf8_lossy()).join("/"),

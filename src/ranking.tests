@@ -1,7 +1,8 @@
 import ./analysis { Advice, Analysis }
 import ./bridge { cells_at, grid_of, rules_of, units_of }
 import ./plain_boards {
-  Cells, Setup, corridor_setup, domineering, random_setup, rectangle, symmetric_board,
+  Cells, Setup, corridor_setup, domineering, random_board, random_boards, random_setup, rectangle,
+  stacked, symmetric_board, with_random_tiles,
 }
 import ./plain_cooling { Cooling }
 import ./textbook { Board, Textbook }
@@ -63,26 +64,24 @@ fn expect_same_as_textbook(setup: Setup) {
   }
 }
 
-fn small_islands(seed: u64, count: Int) -> Text {
-  List.filled_by(count, n => random_setup(seed +% u64(n), 4, 3, 7).board).join("//")
-}
+fn small_islands(seed: u64, count: Int) -> Text { random_boards(seed, count, 4, 3, 7) }
 
 test "the advice on small islands is the textbook's" (seed: u64) {
   set_time_limit(120s)
-  expect_same_as_textbook(Setup { ..random_setup(seed, 1, 1, 1), board: small_islands(seed, 3) })
+  expect_same_as_textbook(with_random_tiles(seed, small_islands(seed, 3)))
   expect_same_as_textbook(domineering(small_islands(seed, 4)))
 }
 
 test "and so is that on twins, with another island between them" (seed: u64) {
   set_time_limit(120s)
-  board = "{small_islands(seed, 2)}//{small_islands(seed, 1)}"
-  expect_same_as_textbook(Setup { ..random_setup(seed, 1, 1, 1), board })
+  board = stacked([small_islands(seed, 2), small_islands(seed, 1)])
+  expect_same_as_textbook(with_random_tiles(seed, board))
 }
 
 test "and on a large island beside a small one" (seed: u64) {
   set_time_limit(120s)
-  board = "{small_islands(seed, 1)}//{random_setup(seed, 6, 5, 20).board}"
-  expect_same_as_textbook(Setup { ..random_setup(seed, 1, 1, 1), board })
+  board = stacked([small_islands(seed, 1), random_board(seed, 6, 5, 20)])
+  expect_same_as_textbook(with_random_tiles(seed, board))
 }
 
 test "and on symmetric, winding and impartial islands" (seed: u64) {
@@ -124,8 +123,8 @@ test "the best move scores the board's stop, and swapping the tiles negates the 
   seed: u64,
 ) {
   set_time_limit(120s)
-  board = "{random_setup(seed, 7, 6, 26).board}//{small_islands(seed, 4)}"
-  expect_rules_to_hold(Setup { ..random_setup(seed, 1, 1, 1), board })
+  board = stacked([random_board(seed, 7, 6, 26), small_islands(seed, 4)])
+  expect_rules_to_hold(with_random_tiles(seed, board))
   expect_rules_to_hold(domineering(board))
 }
 

@@ -1,5 +1,5 @@
 import ./bridge { grid_of, rules_of }
-import ./plain_boards { domineering, random_setup }
+import ./plain_boards { domineering, random_boards }
 import ./solver { Solver }
 
 fn report_on(board: Str, is_full: Bool = false) -> List<Text> {
@@ -43,8 +43,7 @@ test "a long value is only spelled out on request" {
 }
 
 test "every label for an island or a term of the total is shown with its stops" (seed: u64) {
-  parts = [0, 1, 2, 3].map(n => random_setup(seed +% u64(n), 4, 4, 14).board)
-  setup = domineering(parts.join("//"))
+  setup = domineering(random_boards(seed, 4, 4, 4, 14))
   var solver = Solver.new(rules_of(setup)), lines = List<Text>()
   found = analysis.analyze(edit solver, grid_of(setup), effort: each(0, 1_000_000))
   write(found, solver.games.forms, false, line => lines.push(line))

@@ -1,5 +1,8 @@
 import ./bridge { cells_at, grid_of, rules_of, units_of }
-import ./plain_boards { Setup, corridor_setup, crowded_setup, domineering, random_setup }
+import ./plain_boards {
+  Setup, corridor_setup, crowded_setup, domineering, random_board, random_boards, random_setup,
+  stacked, with_random_tiles,
+}
 import ./plain_cooling { Cooling }
 import ./textbook { Board, Textbook }
 
@@ -48,22 +51,22 @@ fn expect_same_as_textbook(setup: Setup) {
 
 test "a move among small islands scores the textbook's stop" (seed: u64) {
   set_time_limit(120s)
-  board = [0, 1, 2].map(n => random_setup(seed +% u64(n), 4, 3, 7).board).join("//")
-  expect_same_as_textbook(Setup { ..random_setup(seed, 1, 1, 1), board })
+  board = random_boards(seed, 3, 4, 3, 7)
+  expect_same_as_textbook(with_random_tiles(seed, board))
   expect_same_as_textbook(domineering(board))
 }
 
 test "and so does one in or beside a large island" (seed: u64) {
   set_time_limit(120s)
-  board = [random_setup(seed, 6, 5, 20).board, random_setup(seed +% 1, 5, 3, 8).board].join("//")
-  expect_same_as_textbook(Setup { ..random_setup(seed, 1, 1, 1), board })
+  board = stacked([random_board(seed, 6, 5, 20), random_board(seed +% 1, 5, 3, 8)])
+  expect_same_as_textbook(with_random_tiles(seed, board))
   expect_same_as_textbook(domineering(board))
 }
 
 test "and one that has a twin" {
   set_time_limit(120s)
-  island = "...../...../....."
-  expect_same_as_textbook(domineering("{island}/.#//{island}/.#"))
+  island = "...../...../...../.#"
+  expect_same_as_textbook(domineering(stacked([island, island])))
 }
 
 test "and one in two words, in a corridor or in halves" (seed: u64) {

@@ -2,7 +2,7 @@
 import random
 import ./bridge { copied_into, grid_of, rules_of, spelled_out }
 import ./notation { Writer }
-import ./plain_boards { Setup, corridor_setup, domineering, random_setup, rectangle }
+import ./plain_boards { Setup, corridor_setup, domineering, random_setup, rectangle, stacked }
 import ./plain_games { Plain }
 import ./textbook { Board, Textbook }
 
@@ -148,6 +148,6 @@ test "and so do a flat strip and an upright one, when the players' bars differ" 
   var rng = random.new(seed)
   left = drawn(random_bars(edit rng), false) + drawn(random_bars(edit rng), true) + ["xx/x."]
   right = drawn(random_bars(edit rng), false) + drawn(random_bars(edit rng), true)
-  board = "{strip(1 + rng.below(12), false)}//{strip(1 + rng.below(12), true)}"
+  board = stacked([strip(1 + rng.below(12), false), strip(1 + rng.below(12), true)])
   expect_value_in_textbook(Setup { board, left, right })
 }

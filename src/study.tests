@@ -1,7 +1,9 @@
 import random
 import ./bridge { copied_into, grid_of, places_of, rules_of }
 import ./patch
-import ./plain_boards { Setup, corridor_setup, crowded_setup, domineering, random_setup, rectangle }
+import ./plain_boards {
+  Setup, corridor_setup, crowded_setup, domineering, random_setup, rectangle, with_random_tiles,
+}
 import ./textbook { Textbook }
 import ./tiles { Tile }
 
@@ -107,9 +109,9 @@ test "tiles that fit nowhere on an island change neither its values nor the work
   setup = match each(0..6) {
     0 => random_setup(seed, 7, 6, 18)
     1 => random_setup(seed, 7, 6, 18).impartial()
-    2 => Setup { ..random_setup(seed, 1, 1, 1), board: rectangle(4, 4) }
-    3 => Setup { ..random_setup(seed, 1, 1, 1), board: rectangle(1, 30) }.impartial()
-    4 => Setup { ..random_setup(seed, 1, 1, 1), board: rectangle(14, 1) }
+    2 => with_random_tiles(seed, rectangle(4, 4))
+    3 => with_random_tiles(seed, rectangle(1, 30)).impartial()
+    4 => with_random_tiles(seed, rectangle(14, 1))
     else => crowded_setup(seed, 18, 12).impartial()
   }
 
