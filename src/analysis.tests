@@ -1,4 +1,4 @@
-import ./bridge { cells_at, copied_into, grid_of, rules_of }
+import ./bridge { analysis_of, cells_at, copied_into, grid_of, rules_of }
 import ./games { Games }
 import ./plain_boards {
   Cells, Setup, corridor_setup, crowded_setup, domineering, random_board, random_boards,
@@ -7,12 +7,8 @@ import ./plain_boards {
 import ./textbook { Board, Textbook }
 import ./tiles { top_left }
 
-fn analysis_of(setup: Setup, effort: Int = 1_000_000) -> Analysis {
-  var solver = Solver.new(rules_of(setup))
-  analyze(edit solver, grid_of(setup), effort)
-}
-
-fn advice(analysis: Analysis, player: Player) -> List<Cells> {
+// Returns the squares of each of the player's winning moves, as the plain models list them.
+fn winning_cells(analysis: Analysis, player: Player) -> List<Cells> {
   analysis.findings
     .flat_map(finding => finding.winning_moves.filter(move => move.player == player))
     .map(move => cells_at(top_left, move.squares))
@@ -32,7 +28,7 @@ fn expect_same_as_direct_search(setup: Setup) {
 
   // With no effort allowed, the total is left in as many terms as it can be.
   for analysis in [analysis_of(setup), analysis_of(setup, effort: 0)] {
-    expect advice(analysis, :left) == left and advice(analysis, :right) == right
+    expect winning_cells(analysis, :left) == left and winning_cells(analysis, :right) == right
     expect wins_first(analysis, :left) == not left.is_empty()
     expect wins_first(analysis, :right) == not right.is_empty()
   }
@@ -78,8 +74,8 @@ test "and on one whose first term comes to a number" {
   expect_same_as_direct_search(setup)
 }
 
-// The plain way: the Solver finds the value of the whole board, and of what each move leaves.
-fn expect_same_as_solver(setup: Setup) {
+// The plain way is to solve the whole board by shapes, and then what each move leaves.
+fn expect_answers_by_shapes(setup: Setup) {
   (board, rules) = (grid_of(setup), rules_of(setup))
   var solver = Solver.new(rules)
   found = analyze(edit solver, board, each(0, 1_000_000))
@@ -104,23 +100,23 @@ fn expect_same_as_solver(setup: Setup) {
 
 test "a board with large islands gets the answers that trying every move gives" (seed: u64) {
   board = stacked([random_board(seed, 7, 4, 19), random_board(seed +% 1, 5, 3, 9)])
-  expect_same_as_solver(with_random_tiles(seed, board))
-  expect_same_as_solver(domineering(board))
+  expect_answers_by_shapes(with_random_tiles(seed, board))
+  expect_answers_by_shapes(domineering(board))
 }
 
 test "and so do games in progress" {
   set_time_limit(120s)
-  expect_same_as_solver(
+  expect_answers_by_shapes(
     domineering(".....##./..#####./....#.../##....../.#.#.##./.#.###../..#...##/..#...##")
   )
-  expect_same_as_solver(Setup {
+  expect_answers_by_shapes(Setup {
     board: "..###..../.###.#.../.....#.../....##.../....#..../#...####./#...#..../#...####./....#....",
     left: ["x/x/x"],
     right: ["xxx"],
   })
 
   // Right's tiles are in the other order.
-  expect_same_as_solver(Setup {
+  expect_answers_by_shapes(Setup {
     board: "###....#/#....###/.#..#.../.#..#.../.....#../##...##./###.#.#./#...#...",
     left: ["xx", "x/x"],
     right: ["x/x", "xx"],
@@ -138,7 +134,7 @@ fn values_in(edit book: Textbook, games: Games, analysis: Analysis) -> List<Int>
   analysis.findings.map(finding => copied_into(edit book, games, finding.value)) + [total]
 }
 
-fn expect_same_as_textbook(setup: Setup) {
+fn expect_textbook_answers(setup: Setup) {
   var book = Textbook.new(), board = Board.of(setup)
   whole = board.value(edit book, board.all())
   for effort in [0, 1_000_000] {
@@ -159,37 +155,37 @@ fn expect_same_as_textbook(setup: Setup) {
           book.wins_second(after, is_left)
         })
 
-      expect advice(found, player) == winning.sorted()
+      expect winning_cells(found, player) == winning.sorted()
     }
   }
 }
 
 test "an island of some 24 squares gets the textbook's answers" (seed: u64) {
   set_time_limit(120s)
-  expect_same_as_textbook(random_setup(seed, 7, 6, 24))
+  expect_textbook_answers(random_setup(seed, 7, 6, 24))
 }
 
 test "and so does one in Domineering, beside other islands" (seed: u64) {
   set_time_limit(120s)
   board = stacked([random_board(seed, 7, 6, 24), random_board(seed +% 1, 5, 3, 9)])
-  expect_same_as_textbook(domineering(board))
+  expect_textbook_answers(domineering(board))
 }
 
 // A move in one is judged against the sum of the others, which has to keep the island's twin.
 test "and so do two large islands of the same shape" (seed: u64) {
   set_time_limit(120s)
   island = random_board(seed, 5, 4, 18)
-  expect_same_as_textbook(domineering(stacked([island, island])))
+  expect_textbook_answers(domineering(stacked([island, island])))
 }
 
 test "and so does an impartial one" (seed: u64) {
   set_time_limit(120s)
-  expect_same_as_textbook(random_setup(seed, 7, 6, 22).impartial())
+  expect_textbook_answers(random_setup(seed, 7, 6, 22).impartial())
 }
 
 test "even with tiles that overlap in many ways" {
   tiles: List<Text> = [".x/xx", "xx/x.", "xx/.x", "x./xx"]
-  expect_same_as_textbook(Setup {
+  expect_textbook_answers(Setup {
     board: "##..##/###.../##..../##..../###...",
     left: tiles,
     right: tiles,
@@ -198,19 +194,19 @@ test "even with tiles that overlap in many ways" {
 
 test "and so does one with more moves than a word has bits" (seed: u64) {
   set_time_limit(120s)
-  expect_same_as_textbook(crowded_setup(seed, 21, 7))
+  expect_textbook_answers(crowded_setup(seed, 21, 7))
 }
 
 test "and so does a corridor" (seed: u64) {
   set_time_limit(120s)
-  expect_same_as_textbook(corridor_setup(seed, 28, 2))
+  expect_textbook_answers(corridor_setup(seed, 28, 2))
 }
 
 test "and one that's long enough to need two words" {
   set_time_limit(120s)
   setup = Setup { ..corridor_setup(1, 36, 1), left: ["xx", "x/x"], right: ["x/x", "xx", "xxx"] }
   expect 64 < grid_of(setup).placements(rules_of(setup)).size <= 128
-  expect_same_as_textbook(setup)
+  expect_textbook_answers(setup)
 }
 
 test "the winning moves among 26 squares match a direct search" (seed: u64) {
@@ -222,7 +218,7 @@ test "the winning moves among 26 squares match a direct search" (seed: u64) {
     is_left = player is :left
     winning = plain_boards.moves(setup.free(), if is_left { setup.left } else { setup.right })
       .filter(move => not board.wins_first(board.all() & ~board.squares_of(move), not is_left))
-    expect advice(found, player) == winning.sorted()
+    expect winning_cells(found, player) == winning.sorted()
     expect wins_first(found, player) == not winning.is_empty()
   }
 }
@@ -240,7 +236,7 @@ fn expect_negated_by_swapping(setup: Setup) {
   negatives = values_in(edit book, other.games, swapped)
   expect values.map(value => book.negative(value)) == negatives
   for player in Player.all {
-    expect advice(found, player) == advice(swapped, player.opponent())
+    expect winning_cells(found, player) == winning_cells(swapped, player.opponent())
     expect wins_first(found, player) == wins_first(swapped, player.opponent())
   }
 }
@@ -267,7 +263,7 @@ test "and on islands that look the same when they're turned or reflected" (seed:
 
 test "and those get the textbook's answers too" (seed: u64) {
   set_time_limit(120s)
-  expect_same_as_textbook(with_random_tiles(seed, symmetric_board(seed)))
+  expect_textbook_answers(with_random_tiles(seed, symmetric_board(seed)))
 }
 
 test "swapping the tiles negates an empty board that's too large for the textbook" {

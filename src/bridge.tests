@@ -1,5 +1,6 @@
 // Carries games and boards between the real code and the plain models.
 import random
+import ./analysis { Analysis, MoveCount }
 import ./dyadic
 import ./forms { Value, zero }
 import ./games { Games }
@@ -7,6 +8,7 @@ import ./grid { Grid }
 import ./plain_boards { Cells, Setup }
 import ./plain_cooling
 import ./plain_games { Plain }
+import ./solver { Solver }
 import ./textbook { Textbook }
 import ./tiles { Rules, Square, Tile }
 
@@ -14,6 +16,11 @@ pub fn grid_of(setup: Setup) -> Grid { Grid.parse(setup.board.replace("/", "\n")
 
 pub fn rules_of(setup: Setup) -> Rules {
   Rules.new(setup.left.map(tile => Tile.parse(tile)), setup.right.map(tile => Tile.parse(tile)))
+}
+
+pub fn analysis_of(setup: Setup, effort: Int = 1_000_000, advised: MoveCount? = none) -> Analysis {
+  var solver = Solver.new(rules_of(setup))
+  analysis.analyze(edit solver, grid_of(setup), effort, advised)
 }
 
 pub fn cells_at(corner: Square, squares: [Square]) -> Cells {

@@ -1,4 +1,4 @@
-// The Solver, which tries every move on every shape, is the plain version of the Explorer.
+// Solving by shapes, which tries every move, is the plain version of the Explorer.
 import random
 import ./bridge { grid_of, rules_of, values_of }
 import ./grid { Grid }
@@ -8,7 +8,7 @@ import ./plain_boards {
 import ./plain_games { Plain }
 import ./solver { Solver }
 
-fn expect_same_as_solver<n>(edit solver: Solver, island: Grid, sizes: Sizes) {
+fn expect_values_by_shapes<n>(edit solver: Solver, island: Grid, sizes: Sizes) {
   placements = island.placements(solver.rules)
   if placements.size > 64 * n { return }
   var explorer = Explorer.new<n>(island, solver.rules, placements, sizes)
@@ -34,24 +34,24 @@ fn expect_same_as_solver<n>(edit solver: Solver, island: Grid, sizes: Sizes) {
   }
 }
 
-fn expect_same_on_each_island<n>(setup: Setup) {
+fn expect_values_on_each_island<n>(setup: Setup) {
   var solver = Solver.new(rules_of(setup))
   for island in grid_of(setup).islands(solver.rules) {
-    expect_same_as_solver<n>(edit solver, island.grid, Sizes.suiting(0))
-    expect_same_as_solver<n>(edit solver, island.grid, Sizes { in_search: 0, when_needed: 0 })
-    expect_same_as_solver<n>(edit solver, island.grid, Sizes { in_search: 3, when_needed: 6 })
+    expect_values_by_shapes<n>(edit solver, island.grid, Sizes.suiting(0))
+    expect_values_by_shapes<n>(edit solver, island.grid, Sizes { in_search: 0, when_needed: 0 })
+    expect_values_by_shapes<n>(edit solver, island.grid, Sizes { in_search: 3, when_needed: 6 })
   }
 }
 
 test "an island and its options have the values that the Solver finds" (seed: u64) {
-  expect_same_on_each_island<1>(random_setup(seed, 6, 5, 17))
+  expect_values_on_each_island<1>(random_setup(seed, 6, 5, 17))
 }
 
 test "and so does one that has symmetries" (seed: u64) {
   for board in [
     "..../..../..../....", "#..#/..../..../#..#", "...../...../.....", "..##/..../#.../#...",
   ] {
-    expect_same_on_each_island<1>(with_random_tiles(seed, board))
+    expect_values_on_each_island<1>(with_random_tiles(seed, board))
   }
 }
 
@@ -61,12 +61,12 @@ test "and so does an island with more moves than a word has bits" {
   right: List<Text> = ["xx/x./x.", "xx/.x/.x", "x./x./xx", ".x/.x/xx", "x./xx/x."]
   setup = Setup { board: "....#/...../...../.....", left, right }
   expect 64 < grid_of(setup).placements(rules_of(setup)).size <= 128
-  expect_same_on_each_island<2>(setup)
+  expect_values_on_each_island<2>(setup)
 }
 
 test "and so do generated ones" (seed: u64) {
   set_time_limit(120s)
-  expect_same_on_each_island<2>(crowded_setup(seed, 19, 7))
+  expect_values_on_each_island<2>(crowded_setup(seed, 19, 7))
 }
 
 test "and so does one in which one player alone has more than that" {
@@ -75,7 +75,7 @@ test "and so does one in which one player alone has more than that" {
 
   placements = grid_of(setup).placements(rules_of(setup))
   expect placements.count(move => move.player == :left) > 90 and placements.size <= 128
-  expect_same_on_each_island<2>(setup)
+  expect_values_on_each_island<2>(setup)
 }
 
 // Here the floods, the idle links and the cuts all cross from one word to the other.
@@ -86,7 +86,7 @@ test "and a corridor with dominoes in both words" (seed: u64) {
   [island] = grid_of(setup).islands(solver.rules) else panic("a corridor is one island")
   count = island.grid.placements(solver.rules).size
   expect 64 < count <= 128
-  expect_same_as_solver<2>(edit solver, island.grid, Sizes.suiting(count))
+  expect_values_by_shapes<2>(edit solver, island.grid, Sizes.suiting(count))
 }
 
 test "and a symmetric island with more moves than a word has bits" {
@@ -100,7 +100,7 @@ test "and a symmetric island with more moves than a word has bits" {
   (board, rules) = (grid_of(setup), rules_of(setup))
   expect 64 < board.placements(rules).size <= 128
   expect Symmetries.of(rules).motions_of(board).size == if board.height == 5 { 7 } else { 3 }
-  expect_same_on_each_island<2>(setup)
+  expect_values_on_each_island<2>(setup)
 }
 
 // Most of the search's answers only steer it, so a wrong bound may change no value that's tested.

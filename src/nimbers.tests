@@ -4,7 +4,7 @@ import ./plain_boards { Setup, random_setup }
 import ./solver { Solver }
 import ./tiles { Rules }
 
-fn expect_same_as_solver(board: Str, tiles: [Text]) {
+fn expect_nimbers_by_shapes(board: Str, tiles: [Text]) {
   setup = Setup { board, left: tiles, right: tiles }
   var solver = Solver.new(rules_of(setup))
   for island in grid_of(setup).islands(solver.rules) {
@@ -26,12 +26,14 @@ fn expect_same_as_solver(board: Str, tiles: [Text]) {
 
 test "an island and its options have the nimbers that the Solver finds" (seed: u64) {
   setup = random_setup(seed, 6, 5, 16)
-  expect_same_as_solver(setup.board, setup.left + setup.right)
-  expect_same_as_solver(setup.board, ["xx", "x/x"])
+  expect_nimbers_by_shapes(setup.board, setup.left + setup.right)
+  expect_nimbers_by_shapes(setup.board, ["xx", "x/x"])
 }
 
 test "and so does one with many overlaps and a small table" {
-  expect_same_as_solver("##..##/###.../##..../##..../###...", [".x/xx", "xx/x.", "xx/.x", "x./xx"])
+  expect_nimbers_by_shapes("##..##/###.../##..../##..../###...", [
+    ".x/xx", "xx/x.", "xx/.x", "x./xx",
+  ])
 }
 
 test "it gives up on a table that's too large" {

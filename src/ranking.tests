@@ -1,5 +1,5 @@
 import ./analysis { Advice, Analysis }
-import ./bridge { cells_at, grid_of, rules_of, units_of }
+import ./bridge { analysis_of, cells_at, grid_of, rules_of, units_of }
 import ./plain_boards {
   Cells, Setup, corridor_setup, domineering, random_board, random_boards, random_setup, rectangle,
   stacked, symmetric_board, with_random_tiles,
@@ -7,11 +7,6 @@ import ./plain_boards {
 import ./plain_cooling { Cooling }
 import ./textbook { Board, Textbook }
 import ./thermographs { Heat }
-
-fn analysis_of(setup: Setup, count: Int, effort: Int = 1_000_000) -> Analysis {
-  var solver = Solver.new(rules_of(setup))
-  analysis.analyze(edit solver, grid_of(setup), effort, count)
-}
 
 fn advice_in(found: Analysis) -> Advice { found.advice else panic("advice was asked for") }
 
@@ -40,7 +35,7 @@ fn plain_ranking(
     })
 }
 
-fn expect_same_as_textbook(setup: Setup) {
+fn expect_textbook_advice(setup: Setup) {
   var book = Textbook.new(), board = Board.of(setup), cooling = Cooling.new()
   islands = grid_of(setup)
     .islands(rules_of(setup))
@@ -55,7 +50,7 @@ fn expect_same_as_textbook(setup: Setup) {
 
   all = Player.all.map(player => plain_ranking(edit book, edit board, setup, islands, player))
   for (count, effort) in [(1, 1_000_000), (2, 0), (5, 1_000_000), (1_000_000, 0)] {
-    advice = advice_in(analysis_of(setup, count, effort))
+    advice = advice_in(analysis_of(setup, effort, advised: count))
     expect advice.heats == heats
     expect advice.rankings == Player.all.map(player => {
       picks = all[Int(player)]
@@ -68,31 +63,31 @@ fn small_islands(seed: u64, count: Int) -> Text { random_boards(seed, count, 4, 
 
 test "the advice on small islands is the textbook's" (seed: u64) {
   set_time_limit(120s)
-  expect_same_as_textbook(with_random_tiles(seed, small_islands(seed, 3)))
-  expect_same_as_textbook(domineering(small_islands(seed, 4)))
+  expect_textbook_advice(with_random_tiles(seed, small_islands(seed, 3)))
+  expect_textbook_advice(domineering(small_islands(seed, 4)))
 }
 
 test "and so is that on twins, with another island between them" (seed: u64) {
   set_time_limit(120s)
   board = stacked([small_islands(seed, 2), small_islands(seed, 1)])
-  expect_same_as_textbook(with_random_tiles(seed, board))
+  expect_textbook_advice(with_random_tiles(seed, board))
 }
 
 test "and on a large island beside a small one" (seed: u64) {
   set_time_limit(120s)
   board = stacked([small_islands(seed, 1), random_board(seed, 6, 5, 20)])
-  expect_same_as_textbook(with_random_tiles(seed, board))
+  expect_textbook_advice(with_random_tiles(seed, board))
 }
 
 test "and on symmetric, winding and impartial islands" (seed: u64) {
   set_time_limit(120s)
-  expect_same_as_textbook(domineering(symmetric_board(seed)))
-  expect_same_as_textbook(corridor_setup(seed, 20, 2))
-  expect_same_as_textbook(random_setup(seed, 6, 5, 14).impartial())
+  expect_textbook_advice(domineering(symmetric_board(seed)))
+  expect_textbook_advice(corridor_setup(seed, 20, 2))
+  expect_textbook_advice(random_setup(seed, 6, 5, 14).impartial())
 }
 
 test "and when one tile is the start of another, or is drawn twice" {
-  expect_same_as_textbook(Setup {
+  expect_textbook_advice(Setup {
     board: "..#./..#.",
     left: ["x/x", "xx/x.", "xx", "x", ".x", "../xx"],
     right: ["x/x", "x"],
@@ -105,8 +100,8 @@ fn expect_rules_to_hold(setup: Setup) {
   found = analysis.analyze(edit solver, grid_of(setup), Int.max_value(), 1_000_000)
   [total] = found.total else panic("there's no limit on the effort")
   advice = advice_in(found)
-  swapped = advice_in(analysis_of(setup.swapped(), 1_000_000))
-  few = advice_in(analysis_of(setup, 3, effort: 0))
+  swapped = advice_in(analysis_of(setup.swapped(), advised: 1_000_000))
+  few = advice_in(analysis_of(setup, effort: 0, advised: 3))
   expect swapped.heats == advice.heats.map(heat => Heat { ..heat, mean: -heat.mean })
   for Ranking { player, picks, legal } in advice.rankings {
     expect picks.size == legal and few.rankings[Int(player)].picks == picks.first_items(3)

@@ -24,7 +24,7 @@ test "any stop is found from answers that say no more than yes or no" (
   }
 }
 
-fn expect_same_as_textbook(setup: Setup) {
+fn expect_textbook_scores(setup: Setup) {
   var book = Textbook.new(), board = Board.of(setup), cooling = Cooling.new()
   var solver = Solver.new(rules_of(setup))
   islands = grid_of(setup).islands(solver.rules)
@@ -52,34 +52,34 @@ fn expect_same_as_textbook(setup: Setup) {
 test "a move among small islands scores the textbook's stop" (seed: u64) {
   set_time_limit(120s)
   board = random_boards(seed, 3, 4, 3, 7)
-  expect_same_as_textbook(with_random_tiles(seed, board))
-  expect_same_as_textbook(domineering(board))
+  expect_textbook_scores(with_random_tiles(seed, board))
+  expect_textbook_scores(domineering(board))
 }
 
 test "and so does one in or beside a large island" (seed: u64) {
   set_time_limit(120s)
   board = stacked([random_board(seed, 6, 5, 20), random_board(seed +% 1, 5, 3, 8)])
-  expect_same_as_textbook(with_random_tiles(seed, board))
-  expect_same_as_textbook(domineering(board))
+  expect_textbook_scores(with_random_tiles(seed, board))
+  expect_textbook_scores(domineering(board))
 }
 
 test "and one that has a twin" {
   set_time_limit(120s)
   island = "...../...../...../.#"
-  expect_same_as_textbook(domineering(stacked([island, island])))
+  expect_textbook_scores(domineering(stacked([island, island])))
 }
 
 test "and one in two words, in a corridor or in halves" (seed: u64) {
   set_time_limit(120s)
-  expect_same_as_textbook(crowded_setup(seed, 20, 7))
-  expect_same_as_textbook(corridor_setup(seed, 24, 2))
-  expect_same_as_textbook(random_setup(seed, 6, 5, 16).impartial())
+  expect_textbook_scores(crowded_setup(seed, 20, 7))
+  expect_textbook_scores(corridor_setup(seed, 24, 2))
+  expect_textbook_scores(random_setup(seed, 6, 5, 16).impartial())
 }
 
 test "and one in a long strip" {
   set_time_limit(120s)
   board = ".".repeat(17) + "#" + ".".repeat(each(5, 8, 17))
-  expect_same_as_textbook(Setup { board, left: ["xx"], right: ["xxx"] })
+  expect_textbook_scores(Setup { board, left: ["xx"], right: ["xxx"] })
 }
 
 test "an island in which a game can pass 40 moves is scored by its options' values" {
@@ -89,5 +89,5 @@ test "an island in which a game can pass 40 moves is scored by its options' valu
   var solver = Solver.new(rules_of(setup))
   study = Study.of(edit solver, grid_of(setup))
   expect study.explorer() is not none and study.is_short == short
-  expect_same_as_textbook(setup)
+  expect_textbook_scores(setup)
 }
