@@ -34,7 +34,7 @@ fn expect_same_as_direct_search(setup: Setup) {
   }
 }
 
-test "each of the four outcomes" {
+test "a board can have each of the four outcomes" {
   expect analysis_of(domineering("./.")).outcome == :left
   expect analysis_of(domineering("..")).outcome == :right
   expect analysis_of(domineering("../..")).outcome == :first
@@ -46,11 +46,11 @@ test "the winner and the winning moves match a direct search" (seed: u64) {
   expect_same_as_direct_search(random_setup(seed, 5, 5, 14))
 }
 
-test "and they do on a board of many islands" (seed: u64) {
+test "the winner and the moves on many small islands match a direct search" (seed: u64) {
   expect_same_as_direct_search(with_random_tiles(seed, random_boards(seed, 4, 3, 2, 4)))
 }
 
-test "and on every Domineering board of 3 by 4" {
+test "the winner and the moves on every Domineering board of 3 by 4 match a direct search" {
   for bits in 0..4096 {
     var board = ""
     for i in 0..12 {
@@ -62,13 +62,13 @@ test "and on every Domineering board of 3 by 4" {
   }
 }
 
-test "and on a board whose total is left in several terms" {
+test "a board whose total is left in several terms matches a direct search" {
   setup = domineering("..#...#..#.../..#...#.##.../#########/...#..../.#.#.##.")
   expect analysis_of(setup, effort: 0).total.size > 1
   expect_same_as_direct_search(setup)
 }
 
-test "and on one whose first term comes to a number" {
+test "a board whose first term comes to a number matches a direct search" {
   setup = domineering("..#...#..#../..#...#.##../#########/...#..../.#.#.##.")
   expect analysis_of(setup, effort: 0).total.size == 1
   expect_same_as_direct_search(setup)
@@ -104,7 +104,7 @@ test "a board with large islands gets the answers that trying every move gives" 
   expect_answers_by_shapes(domineering(board))
 }
 
-test "and so do games in progress" {
+test "games in progress get the answers that trying every move gives" {
   set_time_limit(120s)
   expect_answers_by_shapes(
     domineering(".....##./..#####./....#.../##....../.#.#.##./.#.###../..#...##/..#...##")
@@ -165,25 +165,25 @@ test "an island of some 24 squares gets the textbook's answers" (seed: u64) {
   expect_textbook_answers(random_setup(seed, 7, 6, 24))
 }
 
-test "and so does one in Domineering, beside other islands" (seed: u64) {
+test "a large Domineering island beside others gets the textbook's answers" (seed: u64) {
   set_time_limit(120s)
   board = stacked([random_board(seed, 7, 6, 24), random_board(seed +% 1, 5, 3, 9)])
   expect_textbook_answers(domineering(board))
 }
 
 // A move in one is judged against the sum of the others, which has to keep the island's twin.
-test "and so do two large islands of the same shape" (seed: u64) {
+test "two large islands of the same shape get the textbook's answers" (seed: u64) {
   set_time_limit(120s)
   island = random_board(seed, 5, 4, 18)
   expect_textbook_answers(domineering(stacked([island, island])))
 }
 
-test "and so does an impartial one" (seed: u64) {
+test "a large impartial island gets the textbook's answers" (seed: u64) {
   set_time_limit(120s)
   expect_textbook_answers(random_setup(seed, 7, 6, 22).impartial())
 }
 
-test "even with tiles that overlap in many ways" {
+test "an impartial island whose tiles overlap in many ways gets the textbook's answers" {
   tiles: List<Text> = [".x/xx", "xx/x.", "xx/.x", "x./xx"]
   expect_textbook_answers(Setup {
     board: "##..##/###.../##..../##..../###...",
@@ -192,17 +192,17 @@ test "even with tiles that overlap in many ways" {
   })
 }
 
-test "and so does one with more moves than a word has bits" (seed: u64) {
+test "an island with more moves than a word has bits gets the textbook's answers" (seed: u64) {
   set_time_limit(120s)
   expect_textbook_answers(crowded_setup(seed, 21, 7))
 }
 
-test "and so does a corridor" (seed: u64) {
+test "a corridor gets the textbook's answers" (seed: u64) {
   set_time_limit(120s)
   expect_textbook_answers(corridor_setup(seed, 28, 2))
 }
 
-test "and one that's long enough to need two words" {
+test "a corridor that's long enough to need two words gets the textbook's answers" {
   set_time_limit(120s)
   setup = Setup { ..corridor_setup(1, 36, 1), left: ["xx", "x/x"], right: ["x/x", "xx", "xxx"] }
   expect 64 < grid_of(setup).placements(rules_of(setup)).size <= 128
@@ -247,21 +247,21 @@ test "swapping the tiles negates every value, and swaps the winners and their mo
   expect_negated_by_swapping(with_random_tiles(seed, board))
 }
 
-test "and it does in two words, and in halves" (seed: u64) {
+test "swapping the tiles negates an island that's solved in two words or in halves" (seed: u64) {
   set_time_limit(120s)
   expect_negated_by_swapping(crowded_setup(seed, 21, 7))
   expect_negated_by_swapping(random_setup(seed, 7, 6, 22).impartial())
 }
 
 // Mirror images stand for each other only on an island that has symmetries.
-test "and on islands that look the same when they're turned or reflected" (seed: u64) {
+test "swapping the tiles negates a symmetric island" (seed: u64) {
   set_time_limit(120s)
   setup = with_random_tiles(seed, symmetric_board(seed))
   expect_negated_by_swapping(setup)
   expect_negated_by_swapping(domineering(setup.board))
 }
 
-test "and those get the textbook's answers too" (seed: u64) {
+test "a symmetric island gets the textbook's answers" (seed: u64) {
   set_time_limit(120s)
   expect_textbook_answers(with_random_tiles(seed, symmetric_board(seed)))
 }

@@ -12,7 +12,7 @@ test "the simplest number is the whole one that's nearest to zero" {
   expect simplest(-max_units, -2 * one) == -2 * one
 }
 
-test "or else the one with the smallest denominator" {
+test "if no whole number fits, the simplest is the one with the smallest denominator" {
   expect simplest(eighth, 7 * eighth) == 4 * eighth
   expect simplest(9 * eighth, 11 * eighth) == 10 * eighth
   expect simplest(-7 * eighth, -6 * eighth) == -6 * eighth
@@ -35,7 +35,7 @@ fn plain_simplest(low: Int, high: Int) -> Int {
 
 type Scale = Int where 0 <= it <= 32
 
-test "it finds the number that's born first" (start: i16, length: u8, scale: Scale) {
+test "the simplest number is the one that's born first" (start: i16, length: u8, scale: Scale) {
   low = Int(start) * (1 << scale)
   high = low + Int(length) * (1 << scale)
   expect simplest(low, high) == plain_simplest(low, high)

@@ -43,11 +43,11 @@ fn expect_values_on_each_island<n>(setup: Setup) {
   }
 }
 
-test "an island and its options have the values that the Solver finds" (seed: u64) {
+test "the search gives an island and its options the same values as shapes do" (seed: u64) {
   expect_values_on_each_island<1>(random_setup(seed, 6, 5, 17))
 }
 
-test "and so does one that has symmetries" (seed: u64) {
+test "the search agrees with shapes on a symmetric island" (seed: u64) {
   for board in [
     "..../..../..../....", "#..#/..../..../#..#", "...../...../.....", "..##/..../#.../#...",
   ] {
@@ -56,7 +56,7 @@ test "and so does one that has symmetries" (seed: u64) {
 }
 
 // Large tiles that lie many ways make a game with many moves, but only a few in a row.
-test "and so does an island with more moves than a word has bits" {
+test "the search agrees with shapes on an island with more moves than a word has bits" {
   left: List<Text> = ["xxx/x..", "xxx/..x", "x../xxx", "..x/xxx", "xxx/.x.", "xx/xx"]
   right: List<Text> = ["xx/x./x.", "xx/.x/.x", "x./x./xx", ".x/.x/xx", "x./xx/x."]
   setup = Setup { board: "....#/...../...../.....", left, right }
@@ -64,12 +64,12 @@ test "and so does an island with more moves than a word has bits" {
   expect_values_on_each_island<2>(setup)
 }
 
-test "and so do generated ones" (seed: u64) {
+test "the search agrees with shapes on generated islands of large tiles" (seed: u64) {
   set_time_limit(120s)
   expect_values_on_each_island<2>(crowded_setup(seed, 19, 7))
 }
 
-test "and so does one in which one player alone has more than that" {
+test "the search agrees with shapes when one player alone has more than 64 moves" {
   set_time_limit(120s)
   setup = Setup { ..crowded_setup(1, 1, 11), board: "...../...../...../.....", right: ["xx"] }
 
@@ -79,7 +79,7 @@ test "and so does one in which one player alone has more than that" {
 }
 
 // Here the floods, the idle links and the cuts all cross from one word to the other.
-test "and a corridor with dominoes in both words" (seed: u64) {
+test "the search agrees with shapes on a corridor with dominoes in both words" (seed: u64) {
   set_time_limit(120s)
   setup = Setup { ..corridor_setup(seed, 36, 1), left: ["xx", "x/x"], right: ["x/x", "xx", "xxx"] }
   var solver = Solver.new(rules_of(setup))
@@ -89,7 +89,7 @@ test "and a corridor with dominoes in both words" (seed: u64) {
   expect_values_by_shapes<2>(edit solver, island.grid, Sizes.suiting(count))
 }
 
-test "and a symmetric island with more moves than a word has bits" {
+test "the search agrees with shapes on a symmetric island that needs two words" {
   set_time_limit(120s)
   setup = Setup {
     board: each("#...#/...../...../...../#...#", "...../...../...../....."),

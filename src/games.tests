@@ -85,7 +85,7 @@ test "nimbers add without carrying, and without comparing their options" (
   expect total == games.nimber(a ^ b) and games.order.comparisons == 0
 }
 
-test "and a number beside one isn't lost" (a: u8, b: u8) {
+test "a number beside a nimber isn't lost when another nimber is added" (a: u8, b: u8) {
   var games = Games.new()
   (first, second) = (games.nimber(a % 8), games.nimber(b % 8))
   total = games.sum(first.shifted(forms.whole_move), second)

@@ -10,7 +10,7 @@ test "letters, spaces and the ends of short lines aren't free" {
   expect Grid.parse("").count() == 0
 }
 
-test "a bad drawing is refused" {
+test "a bad drawing of a board is refused" {
   expect Grid.parse("\u{feff}..") fails :unknown_symbol(Square { row: 0, column: 0 })
   expect Grid.parse("..\n.?") fails :unknown_symbol(Square { row: 1, column: 1 })
   expect Grid.parse(".".repeat(1001) + "\n.".repeat(999)) fails :too_large

@@ -3,7 +3,7 @@ import ./bridge { game_of, hot_values, values_of }
 import ./games { Games }
 import ./plain_games { Plain }
 
-test "nothing has a lead of about zero" {
+test "a sum of no games has a lead of about zero" {
   expect Lead.of(Forms.new(), []) == Lead { floor: -1, ceiling: 1 }
 }
 
@@ -26,7 +26,7 @@ test "a lead is true of the sum's canonical form" (seed: u64) {
   expect lead.floor <= total.floor and total.ceiling <= lead.ceiling
 }
 
-test "and is within the highest temperature of the mean, however many games there are" (seed: u64) {
+test "a lead is within the highest temperature of the mean, even of many games" (seed: u64) {
   var games = Games.new()
   values = hot_values(edit games, seed, 200)
   heats = thermographs.heats(games.forms, values)

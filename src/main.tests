@@ -12,7 +12,7 @@ fn refusal(message: Str) -> CommandResult {
   CommandResult { exit_code: 2, stderr: "islands: {message}\n" }
 }
 
-test "it reports on a board from a file or standard input" with scenarios {
+test "a board is read from a file or from standard input, and answered in full" with scenarios {
   stdout = """
     Island 1 is worth \{1|-1}
         a b
@@ -96,7 +96,7 @@ test "a total that takes too much effort is left in several terms" with scenario
   })
 }
 
-test "and a term that has a label is shown with its stops" with scenarios {
+test "a term of the total that has a label is shown with its stops" with scenarios {
   input = "...#....#....\n...#....#....\n####....\n####...."
   total = `The board is worth {{{4|2}|2}|{{3/2|-1/2}|-1/2}} + G1`
   stops = "  G1 stops at 0 if Left starts and at 0 if Right does"
@@ -132,7 +132,7 @@ test "a board with spaces between its squares is refused" with scenarios {
   })
 }
 
-test "on any other board, a space is a taken square" with scenarios {
+test "a space is a taken square, unless the whole board is spaced" with scenarios {
   beside = """
     Island 1 is worth \{1|-1}
         a b
@@ -490,7 +490,7 @@ test "a decimal can come before an up or a star" with scenarios {
   })
 }
 
-test "stops and the number after a label are decimals too" with scenarios {
+test "stops and the number after a label are written as decimals" with scenarios {
   stdout = """
     Island 1 is worth G1, which stops at -1 if Left starts and at -2.25 if Right does
         a b c d e f g h
@@ -530,7 +530,7 @@ test "stops and the number after a label are decimals too" with scenarios {
   })
 }
 
-test "so are the numbers that --full spells out" with scenarios {
+test "the numbers that --full spells out are written as decimals" with scenarios {
   stdout = """
     Island 1 is worth -0.5
         a b c
@@ -583,7 +583,7 @@ test "a value gets no label for growing past 72 characters in decimals" with sce
   })
 }
 
-test "and keeps its label if it shrinks below that" with scenarios {
+test "a value keeps its label if it shrinks below 72 characters in decimals" with scenarios {
   input = "....#\n.....\n....#\n..#.#\n\n..............\n"
   value = `{-6*|{{-6.5*|-7}|{-8.5*|-9}},{{-6.5,{-6|-6.5}|-8*}|{{-8|-8.5}|-10*}}}`
   expect value.size < 72

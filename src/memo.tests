@@ -1,4 +1,4 @@
-test "it agrees with the built-in Map" (writes: List<(u8, Int)>) {
+test "a Memo agrees with the built-in Map" (writes: List<(u8, Int)>) {
   var memo = Memo.new(u64(0), 0), model = Map<u64, Int>()
   for (byte, value) in writes {
     memo.put(u64(byte) + 1, value)
@@ -9,7 +9,7 @@ test "it agrees with the built-in Map" (writes: List<(u8, Int)>) {
   for key in 0..=256 { expect memo.get(u64(key)) == model.get(u64(key)) }
 }
 
-test "nothing is lost as it grows" {
+test "nothing is lost as a Memo grows" {
   var memo = Memo.new(u64(0), 0)
   for n in 1..=5000 { memo.put(u64(n) << 40, n) }
   for n in 1..=5000 {

@@ -12,7 +12,10 @@ fn set_of(numbers: [Number]) -> Moves<2> {
   moves
 }
 
-test "it agrees with the built-in Set, in both words" (a: List<Number>, b: List<Number>) {
+test "a set of moves agrees with the built-in Set, in both words" (
+  a: List<Number>,
+  b: List<Number>,
+) {
   all = Set.of(a.map(number => Int(number))).keys().sorted()
   expect listed(set_of(a)) == all and set_of(a).count() == all.size
   expect listed(set_of(a).within(set_of(b))) == all.filter(move => b.any(other => other == move))

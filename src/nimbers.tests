@@ -24,26 +24,26 @@ fn expect_nimbers_by_shapes(board: Str, tiles: [Text]) {
   }
 }
 
-test "an island and its options have the nimbers that the Solver finds" (seed: u64) {
+test "the halves give an island and its options the same nimbers as shapes do" (seed: u64) {
   setup = random_setup(seed, 6, 5, 16)
   expect_nimbers_by_shapes(setup.board, setup.left + setup.right)
   expect_nimbers_by_shapes(setup.board, ["xx", "x/x"])
 }
 
-test "and so does one with many overlaps and a small table" {
+test "the halves agree with shapes on an island with many overlaps and a small table" {
   expect_nimbers_by_shapes("##..##/###.../##..../##..../###...", [
     ".x/xx", "xx/x.", "xx/.x", "x./xx",
   ])
 }
 
-test "it gives up on a table that's too large" {
+test "solving in halves gives up on a table that's too large" {
   setup = Setup { board: "..../..../....", left: ["xx", "x/x"], right: [] }
   graph =
     Conflicts.of<1>(grid_of(setup), rules_of(setup), grid_of(setup).placements(rules_of(setup)))
   expect solve(graph, 10) is none and solve(graph, usual_limit) is not none
 }
 
-test "and on a nimber that's too large for the table" {
+test "solving in halves gives up on a nimber that's too large for the table" {
   empty = grid_of(Setup { board: "", left: [], right: [] })
   half = Half.new(Conflicts.of<1>(empty, Rules.new([], []), []), moves.no_moves<1>())
   var scratch = Scratch {

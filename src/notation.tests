@@ -104,7 +104,7 @@ test "a number never gets a label, however little room there is" {
   expect simplified(`{1|-11/4}`, 4) == `G1; G1 = {1|-11/4}`
 }
 
-test "what's written means the value" (seed: u64) {
+test "a value's text, read back, is that value" (seed: u64) {
   var games = Games.new()
   for value in values_of(edit games, Plain.random(seed, 20)) {
     for width in [4, 12, 500] {

@@ -67,26 +67,26 @@ test "the advice on small islands is the textbook's" (seed: u64) {
   expect_textbook_advice(domineering(small_islands(seed, 4)))
 }
 
-test "and so is that on twins, with another island between them" (seed: u64) {
+test "the advice on twins with another island between them is the textbook's" (seed: u64) {
   set_time_limit(120s)
   board = stacked([small_islands(seed, 2), small_islands(seed, 1)])
   expect_textbook_advice(with_random_tiles(seed, board))
 }
 
-test "and on a large island beside a small one" (seed: u64) {
+test "the advice on a large island beside a small one is the textbook's" (seed: u64) {
   set_time_limit(120s)
   board = stacked([small_islands(seed, 1), random_board(seed, 6, 5, 20)])
   expect_textbook_advice(with_random_tiles(seed, board))
 }
 
-test "and on symmetric, winding and impartial islands" (seed: u64) {
+test "the advice on symmetric, winding and impartial islands is the textbook's" (seed: u64) {
   set_time_limit(120s)
   expect_textbook_advice(domineering(symmetric_board(seed)))
   expect_textbook_advice(corridor_setup(seed, 20, 2))
   expect_textbook_advice(random_setup(seed, 6, 5, 14).impartial())
 }
 
-test "and when one tile is the start of another, or is drawn twice" {
+test "the advice is the textbook's when one tile is the start of another, or is drawn twice" {
   expect_textbook_advice(Setup {
     board: "..#./..#.",
     left: ["x/x", "xx/x.", "xx", "x", ".x", "../xx"],
@@ -123,7 +123,7 @@ test "the best move scores the board's stop, and swapping the tiles negates the 
   expect_rules_to_hold(domineering(board))
 }
 
-test "and so it is on empty boards" {
+test "on empty boards, the best move scores the stop, and swapping negates the advice" {
   set_time_limit(120s)
   expect_rules_to_hold(domineering(each(rectangle(5, 5), rectangle(5, 6), rectangle(3, 9))))
 }

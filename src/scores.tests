@@ -56,27 +56,27 @@ test "a move among small islands scores the textbook's stop" (seed: u64) {
   expect_textbook_scores(domineering(board))
 }
 
-test "and so does one in or beside a large island" (seed: u64) {
+test "a move in or beside a large island scores the textbook's stop" (seed: u64) {
   set_time_limit(120s)
   board = stacked([random_board(seed, 6, 5, 20), random_board(seed +% 1, 5, 3, 8)])
   expect_textbook_scores(with_random_tiles(seed, board))
   expect_textbook_scores(domineering(board))
 }
 
-test "and one that has a twin" {
+test "a move in an island that has a twin scores the textbook's stop" {
   set_time_limit(120s)
   island = "...../...../...../.#"
   expect_textbook_scores(domineering(stacked([island, island])))
 }
 
-test "and one in two words, in a corridor or in halves" (seed: u64) {
+test "a move in two words, in a corridor or in halves scores the textbook's stop" (seed: u64) {
   set_time_limit(120s)
   expect_textbook_scores(crowded_setup(seed, 20, 7))
   expect_textbook_scores(corridor_setup(seed, 24, 2))
   expect_textbook_scores(random_setup(seed, 6, 5, 16).impartial())
 }
 
-test "and one in a long strip" {
+test "a move in a long strip scores the textbook's stop" {
   set_time_limit(120s)
   board = ".".repeat(17) + "#" + ".".repeat(each(5, 8, 17))
   expect_textbook_scores(Setup { board, left: ["xx"], right: ["xxx"] })

@@ -2,7 +2,7 @@
 type Score = Int where -2 <= it <= 2
 type Limit = Int where 1 <= it <= 8
 
-test "it keeps the first of the sorted entries, even if only the wanted ones are offered" (
+test "a shortlist keeps the best entries, even if only the wanted ones are offered" (
   scores: List<Score>,
   limit: Limit,
   is_choosy: Bool,
@@ -17,7 +17,7 @@ test "it keeps the first of the sorted entries, even if only the wanted ones are
   expect shortlist.ranked() == entries.sorted_by(entry => -entry.score).first_items(limit)
 }
 
-test "once it's full, it wants more than its worst score" {
+test "a full shortlist wants more than its worst score" {
   var shortlist = Shortlist.new(2)
   shortlist.offer(Entry { number: 0, score: 5 })
   expect shortlist.wanted() is none

@@ -14,7 +14,7 @@ fn worth(setup: Setup) -> Text {
 }
 
 // These are in Winning Ways, by Berlekamp, Conway and Guy.
-test "the published values of Domineering" {
+test "small Domineering boards have their published values" {
   expect worth(domineering("./.")) == "1" and worth(domineering(".....")) == "-2"
   expect worth(domineering("../.#")) == "*" and worth(domineering(".#/.#/..")) == "1/2"
   expect worth(domineering(rectangle(2, 2))) == `{1|-1}`
@@ -26,7 +26,7 @@ test "the published values of Domineering" {
 }
 
 // When both lay dominoes along a strip, the game is Dawson's Kayles.
-test "the published nimbers of a strip" {
+test "strips with dominoes for both players have their published nimbers" {
   nimbers = [
     "0", "0", "*", "*", "*2", "0", "*3", "*", "*", "0", "*3", "*3", "*2", "*2", "*4", "0", "*5",
   ]
@@ -108,7 +108,10 @@ table Extra | drawing: Str {
 }
 
 // Two long arms make a frame that's too large for a patch, until moves have shortened them.
-test "an island that doesn't fit in a word has the right value too" (branch: Branch, other: Extra) {
+test "an island that doesn't fit in a word equals its whole game tree" (
+  branch: Branch,
+  other: Extra,
+) {
   var rows = List.filled(9, ".")
   rows[0] = ".".repeat(8)
   rows[branch] = ".."
@@ -123,15 +126,13 @@ fn expect_value_in_textbook(setup: Setup) {
   expect found == board.value(edit book, board.all())
 }
 
-test "and so does a corridor of any shape, whose frame shrinks to a word as it's played" (
-  seed: u64,
-) {
+test "a corridor whose frame shrinks to a word has the textbook's value" (seed: u64) {
   set_time_limit(120s)
   expect_value_in_textbook(corridor_setup(seed, 22, 3))
 }
 
 // The room gives every kind of tile a place, and the two arms make the frame too large.
-test "and so does a room at the end of two long arms, with any tiles" (seed: u64) {
+test "a room at the end of two long arms has the textbook's value, with any tiles" (seed: u64) {
   set_time_limit(120s)
   setup = random_setup(seed, 4, 4, 9)
   var rows = setup.board.split('/').map(row => ".{row}") + List.filled(4, ".")
@@ -143,7 +144,7 @@ test "and so does a room at the end of two long arms, with any tiles" (seed: u64
   })
 }
 
-test "and so do a flat strip and an upright one, when the players' bars differ" (seed: u64) {
+test "flat and upright strips have the textbook's value when the players' bars differ" (seed: u64) {
   set_time_limit(120s)
   var rng = random.new(seed)
   left = drawn(random_bars(edit rng), false) + drawn(random_bars(edit rng), true) + ["xx/x."]

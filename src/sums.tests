@@ -3,7 +3,7 @@ import ./bridge { copied_into, hot_values, sum_of, values_of }
 import ./plain_games { Plain }
 import ./textbook { Textbook }
 
-test "nothing adds up to zero" {
+test "a total of no values is zero" {
   var games = Games.new()
   expect add_up(edit games, [], 0) == [zero]
 }

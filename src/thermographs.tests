@@ -36,7 +36,7 @@ test "a mean or a temperature that's too fine is refused, and not rounded" {
   expect heat_of(games, too_fine) fails TooFine {}
 }
 
-test "but an option's may be far finer, if the game's own aren't" {
+test "an option's mean may be far too fine, if the game's own isn't" {
   // Each of these has half the mean of the one before, give or take a whole number.
   var games = Games.new(), fine = number(1)
   for stake in 1..=150 {

@@ -13,7 +13,7 @@ test "margins don't change a tile, and a repeated one counts once" {
   expect Rules.new([Tile.parse("xx"), Tile.parse(".xx")], []).left == [Tile.parse("xx")]
 }
 
-test "a bad drawing is refused" {
+test "a bad drawing of a tile is refused" {
   expect Tile.parse("xo") fails :unknown_symbol
   expect Tile.parse(each("", "../.")) fails :empty
   expect Tile.parse(each("x.x", "x./.x", "x//x")) fails :in_pieces
