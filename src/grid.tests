@@ -19,6 +19,11 @@ test "a bad drawing of a board is refused" {
   expect Grid.parse(".".repeat(1000) + "\n.".repeat(999)).count() == 1999
 }
 
+test "any bytes are read as a board or refused" (drawing: List<u8>) {
+  board_read = Grid.parse(drawing) catch _ { return }
+  expect board_read.count() == drawing.count(symbol => symbol == '.')
+}
+
 // Some row has two marks, and none has two side by side.
 fn looks_spaced(drawing: Str) -> Bool {
   var has_two = false, are_together = false
