@@ -13,17 +13,10 @@ test "a move is judged rightly when the other islands take too much effort to ad
   expected = judge.winning_moves(edit solver, edit studies[0])
 
   var rest = Rest { ..judge.rest_beside(studies[0]), sum: :too_slow }
-  var unsettled = 0
   for move in 0..studies[0].placements.size {
-    match judge.by_search(edit solver.games, edit studies[0], move, edit rest) {
-      some(wins) => { expect wins == expected.has(move) }
-      none => unsettled += 1
-    }
-
+    expect judge.by_search(edit solver.games, edit studies[0], move, edit rest) is none
     expect judge.by_value(edit solver, edit studies[0], move, rest) == expected.has(move)
   }
-
-  expect unsettled > 0
 }
 
 test "the rest of a board has no value if its sum is left in several terms" {
