@@ -19,3 +19,13 @@ expect_quick() { expect_exit 0 "$PROGRAM" "$@" --seconds 20; }
 
 # Prints a row so many times, and then a blank line.
 rows() { for _ in $(seq "$1"); do echo "$2"; done; echo; }
+
+# Prints a 6x6, and then a blank line. Each argument is a square that's taken, numbered from 0.
+six_by_six() {
+  awk -v taken=" $* " 'BEGIN {
+    for (i = 0; i < 36; i++) {
+      printf "%s%s", (index(taken, " " i " ") ? "#" : "."), (i % 6 == 5 ? "\n" : "")
+    }
+    print ""
+  }'
+}

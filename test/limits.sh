@@ -37,12 +37,9 @@ expect_out_of_time --empty 90000x4 -l x -l xx -r x
 expect_out_of_time "$(dirname "$0")/close.txt" --effort 0
 
 # Each of these islands is a 6x6 with two squares taken, which is solved in a moment by itself.
-awk 'BEGIN {
-  for (a = 0; a < 36; a++) for (b = 0; b < a; b++) {
-    for (i = 0; i < 36; i++) printf "%s%s", (i == a || i == b ? "#" : "."), (i % 6 == 5 ? "\n" : "")
-    print ""
-  }
-}' > holed
+for first in $(seq 35); do
+  for second in $(seq 0 $((first - 1))); do six_by_six "$first" "$second"; done
+done > holed
 expect_out_of_time holed
 
 # And these are stopped by search, by shapes, in halves, while adding up and while finding who wins.

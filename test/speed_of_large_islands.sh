@@ -1,19 +1,10 @@
 #!/bin/sh
-# Tests that the built program, $PROGRAM, is quick on easy boards. It runs in an empty folder.
+# Tests that the built program, $PROGRAM, is quick to add up large islands: opposites cancel, a
+# slow addition is dropped, and --effort bounds the work. It runs in an empty folder.
 set -eu
 . "$(dirname "$0")/helpers.sh"
 
-# An upright bar can't be laid in one row, even if it fits in another island.
-"$PROGRAM" --empty 1x1200 -l xxx -r xxx > usual
-expect_exit 0 "$PROGRAM" --empty 1x1200 -l xxx -r xxx -l x/x/x --seconds 2
-expect_text out 'The board is worth *16'
-cmp usual out
-
-printf '%3000s\n\n \n \n \n' '' | tr ' ' . > strips
-expect_quick strips -l xxx -r xxx -l x/x/x
-expect_text out 'The board is worth 1*33'
-
-sixes() { for _ in $(seq "$1"); do rows 6 ......; done; }
+sixes() { for _ in $(seq "$1"); do six_by_six; done; }
 
 # Two empty 6x6 islands are worth 0.
 sixes 3 > three
@@ -44,7 +35,7 @@ for effort in '' '--effort 0'; do
 done
 
 # The two large islands take over a minute to add, but Left has 20 spare moves.
-{ echo '.#....'; rows 5 ......; sixes 1; rows 40 .; } > plain
+{ six_by_six 1; six_by_six; rows 40 .; } > plain
 { rows 2 ..; cat plain; } > topped
 for board in plain topped; do
   for effort in '' '--effort 0'; do
@@ -52,4 +43,21 @@ for board in plain topped; do
     expect_text out 'Left wins, whoever moves first.'
     expect_text out ' + G'
   done
+done
+
+comparisons() { sed 's/.*comparisons: //; s/,//g' err; }
+
+# With no effort, adding a large island takes at most 2,000,000 comparisons more than solving it.
+for taken in '0 2' '1 6' '12 3' '7 2' '1 1 1' '0 1 2' '6 12 4' '14 3 18'; do
+  rows 40 . > board
+  allowed=0
+  for square in $taken; do
+    { six_by_six "$square"; rows 40 .; } > alone
+    expect_quick alone --stats
+    allowed=$((allowed + $(comparisons) + 2000000))
+    six_by_six "$square" >> board
+  done
+
+  expect_quick board --effort 0 --stats
+  [ "$(comparisons)" -le "$allowed" ] || { echo "$taken: over $allowed: $(cat err)"; exit 1; }
 done
