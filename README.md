@@ -183,118 +183,59 @@ kinds of hard board, with limits from 16 to 2000 MB, the whole process peaked at
 limit. It also stopped up to 40% short of it, since a table counts in full before it's filled.
 
 ## What's proved and what's tested
-In short, the arithmetic of values is proved, from comparing two of them to finding who wins their
-sum. Getting from an island's squares to its value, the choice of moves and the advice are proved
-only in small parts. Reading the board, splitting it into islands and wording the answer are only
-tested. So it's tested, and not proved, that the printed winner is the one a direct search finds.
+The arithmetic of values is proved, from comparing two of them to finding who wins their sum.
+Getting from a drawing to its islands' values, choosing the moves and wording the answer are tested,
+and only small steps of them are proved. Most of the tests use generated boards and tiles, and
+compare the answers with those of slow, plain models that share no code with the program.
 
-### Proved
-**Values,** against the definitions in src/theory.stet.
-- Comparing two values gives Conway's order of their games, whichever shortcut or cache answers.
-- Reducing a game gives a value that behaves just as the game does. If there's room for numbers
-  between its options, that's the simplest of them, and it's only refused if none is within the
-  limits.
-- Adding two values gives the two games side by side. Negating one swaps the players' roles, and
-  each nimber is the game that it's named after.
-- Given the islands' values, the total is their sum, in however many terms it's left, and the winner
-  is the winner of that sum. That holds when an addition is dropped as too slow, when islands
-  cancel, and when the lead alone tells the winner. The sum's bounds, which moves are judged by, are
-  true too. That they're near its mean, and that `--effort` limits the work, are only tested.
+**The winner is the one that a direct search of the whole board finds.** Given the islands' values,
+it's proved that the total is their sum, at any `--effort` and in however many terms it's left, and
+that the winner is the winner of that sum. The whole rule, from the drawing to the printed line, is
+only tested. The direct search is run on boards of up to 26 free squares, and on every Domineering
+board of 3 by 4.
 
-Those proofs stop at these points.
-- The definitions take two textbook results as given: nobody needs to move in a number while there's
-  another game, and a game with room for numbers between its options is the simplest of them. The
-  tests' models use neither.
+**The moves that are listed are just those that win.** This is only tested, against the same direct
+search.
+
+**An island's value is exact, and as simple as it can be.** It's proved that comparing, adding and
+negating values follow the definitions of those games, and that simplifying a game doesn't change
+how it behaves. That the result is the simplest is only tested. So is splitting the board into
+islands, and so is each of the four ways of solving one, against a textbook solver on islands of
+about 24 squares and corridors of up to 37. Some published values of Domineering and Dawson's Kayles
+are tested too. Most larger islands, such as the empty 6x6, are only checked against recorded
+answers or another way of solving them.
+
+**Numbers are never rounded.** It's proved that the fraction that's found for a number is exactly
+that number, in lowest terms and with a power of two below the line. It's also proved that a decimal
+is exactly its number, and that one is found just when four digits after the point are enough.
+Writing them out is only tested, and so is that `--decimal` changes nothing else.
+
+**Swapping the players' tiles negates every value.** This is only tested, as is that it negates
+every mean and score, and keeps every temperature.
+
+**The advice is exact.** Means, temperatures, scores and ranks are only tested, against the plain
+models on islands of about 20 squares. It's proved that the list of best moves is sorted, and never
+drops a move that it's offered in favor of a worse one. Offering it the right moves is only tested.
+
+**A limit never cuts an answer short.** It's proved that no part of an answer is printed until the
+work is done, and that the program never gives up once it has begun to print. Given the time and the
+memory that were measured, it's also proved that a limit is named just when one is in force and has
+been passed. Measuring them and stopping in time are only tested, at each stage of the work.
+Overflow, indexes and the limits on depth are checked as the program runs.
+
+**A drawing is read as described above, or else refused.** This is only tested, as are the options,
+the exit codes from 0 to 3 and the speed.
+
+The proofs stop at these points.
+- Their definitions, in src/theory.stet, take two textbook results as given. Nobody needs to move in
+  a number while there's another game, and a game with room for numbers between its options is the
+  simplest of them. The tests' models use neither.
 - They assume that each operation is given well-formed values, and prove that it returns one. That
   the solving and the advice pass in no others is only tested.
-- That a value is the *simplest* game of its kind, so that equal islands get the same one, is only
-  tested. So is that an addition is never refused needlessly.
+- They're about work that finishes with an answer. None says that a search ends, that nothing
+  panics, or that a sum is never refused needlessly.
 
-**Numbers.** A fraction in lowest terms is exactly its number, with a power of two below the line.
-The decimal that's found for a number is exactly that number, and one is found just when four digits
-after the point are enough. Turning either into text is only tested, and so is finding and reading
-the fractions that `--decimal` replaces.
-
-**Parts of the four ways of solving.**
-- The memo table returns what was last put under a key, and nothing for any other key, however it
-  has grown. Editing an entry in place, as the search does with its bounds, is only tested.
-- A set of moves, in one word or two, gives the right union, intersection, difference, first move
-  and rest. Counting and visiting its moves are only tested.
-- Given each move's squares, two moves are marked as overlapping just when they share one. A move
-  takes away just those that it overlaps. Listing the moves and their squares is only tested.
-- When an island breaks up in the search or the halves, taking out a part loses no move and invents
-  none, and none of its moves overlaps one that's left. That it's in one piece is only tested.
-- The flood that the halves use covers just what's joined to its seeds.
-- If the search finds that part of an island hangs by one link, that part has no other link.
-- Storing one of the search's bounds never makes it tighter, if it's within 2^19 moves of zero. It
-  comes back exactly if it's under 512 moves from zero, with a denominator of at most 2^18.
-- Once the search has two solved games left, the bound that it gives for their sum is true.
-- On an island that's solved by shapes and fits in one word, the flood covers just the squares that
-  are marked as joined to its seed. Marking them is only tested, and so is the flood on a larger
-  grid.
-
-**Parts of the advice.**
-- The list of best moves keeps as many as were asked for, if it's offered that many, and returns
-  them best first. It only drops a move, or calls a score too low to offer, when it's full of moves
-  that rank higher. Offering it the right moves, in the order that breaks ties, is only tested.
-- Each step in the search for a score narrows its range, and keeps the true stop inside if the bound
-  that it's given is true. That those bounds are true of the board after the move is only tested.
-
-**Giving up.** Given the time and the memory that were measured, a limit is named only if it's in
-force and has been passed, and one is always named then. No part of an answer is printed until the
-work is done, and the program never gives up once it has begun to print. Measuring, acting on it in
-time and passing the answer on unchanged are only tested.
-
-Every proof is about calls that return. None says that a search ends, or that nothing panics.
-
-### Only tested
-These use generated boards and tiles, and plain models that share no code with the program.
-- The winner and the winning moves match a direct search of the whole board, on up to 26 squares and
-  on every Domineering board of 3 by 4. The lines that are printed are checked that way too.
-- Each island's value, the total and the winning moves are those of a textbook solver, whichever way
-  the island is solved. That's on islands of about 24 squares, symmetric ones, twins, corridors of
-  up to 37 squares, and those with more than 64 moves.
-- A value that's found by shapes equals its board's whole game tree, and has no option that could be
-  simplified away. In frames that pass one word, it's the textbook's value.
-- Swapping the players' tiles negates each island's value and the total, and swaps the winners and
-  their moves. That's tried by search, with mirror images, in halves and by shapes.
-- Every drawing of seven symbols is either refused by the rule on spaces, or read as it is with `#`
-  for each space.
-- The islands are just the groups of moves that overlap.
-- A strip has the textbook's value on up to 12 squares. If both players have the same tiles, it has
-  the nimber from a plain table on up to 400.
-- Means and temperatures are those that cooling in small steps finds. Each move's score, whether it
-  wins and its rank are the textbook's, for several N and efforts, on islands of about 20 squares.
-  The moves that are printed as winning match a direct search.
-- A decimal has the digits that long division gives. An answer with `--decimal` is the one without
-  it, with each fraction down to sixteenths divided out, and has the same `--stats`.
-
-These compare one part of the program with another.
-- Solving by search or in halves gives the same values as solving by shapes, also at the limits of
-  64 and 128 moves, and each bound that the search returns is true. So the guess, the cuts, the
-  mirror images, the moves that are skipped and the table of nimbers are tested, and not proved.
-- Adding tiles that fit nowhere on an island changes neither its value nor its options' values. If
-  it has over 12 moves, they take just the same work.
-- A value's text, read back, is that value.
-- Leaving out a value's infinitesimal parts changes it by less than any number. The stops of a sum
-  are within its highest temperature of its means.
-- Unless the board is a number, each player's best move scores its stop. Swapping the tiles negates
-  every mean and score, and keeps every temperature.
-- A mean that's too fine is refused. That's tried on values, since no board with one was found.
-
-Some published values of Domineering and Dawson's Kayles are tested too. Larger islands, such as the
-empty 6x6, are only checked against recorded answers.
-
-The built program has to be quick on copies of a large island, on several large islands beside a
-wide lead, and on late games of up to 1000x1000 that aren't close. Drawing those takes Python 3.
-
-It's also stopped by a limit while finding the islands, in each way of solving, while
-adding up, while finding the winner and while scoring moves. A slow writer or reader doesn't change
-its answer. A panic in the work stays a panic.
-
-### Checked at run time
-Overflow, indexes, the depth of solving by shapes or by lengths, the depth of the total, and the time
-and memory that are used.
+`stet prove --list-claims` lists every claim, including those about the small steps.
 
 ## The code
 | In src/ | What it has |
@@ -303,8 +244,8 @@ and memory that are used.
 | dyadic, forms, memo | Exact fractions, and the tables that store each form once |
 | order, games | Comparing, reducing and adding values |
 | sums, winner | Adding up a total of many values, and the search for who wins one |
-| strips | Solving by lengths |
 | solver | The rules, values and tables that all of a board's islands share |
+| strips | Solving by lengths |
 | shapes, patch, symmetry | Solving by shapes, with a bitboard that fits in one word and its reflections |
 | moves, conflicts | An island as a graph of the moves that overlap |
 | explorer, duels, floors | Solving by search: the guess, the search for a winner, and what that remembers |
@@ -320,6 +261,12 @@ and memory that are used.
 | budget | The limits on time and memory |
 | notation, report, decimals, main | The command |
 | theory, proofs/ | The definitions that the claims use, and the lemmas that prove them |
-| plain_games, plain_boards, plain_cooling, textbook | The tests' models |
+| plain_games, plain_boards, plain_cooling, textbook | The tests' models, and their generated boards |
+| bridge | What the tests use to carry games and boards between the program and those models |
 
-The tests in slow/ take too long for the gate, so they're run by hand.
+A module's tests are beside it, in a .tests file. Those of the command are in main.tests and
+main_*.tests, and the scripts in test/ try the built program, for which they need Python 3. These two
+commands check everything but the scripts in slow/, which take minutes and are run by hand.
+
+    stet prove --thorough
+    stet test --thorough --scripts

@@ -1,6 +1,6 @@
 #!/bin/sh
-# Tests that a tile that can't be laid on an island doesn't slow the built program, $PROGRAM. It runs
-# in an empty folder.
+# Tests that a tile that can't be laid on an island doesn't slow the built program, $PROGRAM. It
+# runs in an empty folder.
 set -eu
 . "$(dirname "$0")/helpers.sh"
 
