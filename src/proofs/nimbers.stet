@@ -63,6 +63,8 @@ pub proof fn sum_of_nimbers(a: Size, b: Size) {
   prove every option in both.left { is_apart(option, goal) }
   prove every option in both.right { is_apart(option, goal) }
   prove every option in goal.left { is_apart(both, option) }
+
+  // With this last side, no move in either game reaches the other, so the two are equal.
   prove every option in goal.right { is_apart(both, option) }
 }
 

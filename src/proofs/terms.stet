@@ -68,7 +68,6 @@ proof fn zero_term(stored: forms.Forms, terms: [Value]) {
       and worth(stored.games, terms + [zero]) == worth(stored.games, terms)
   }
 
-  number_game(stored, zero)
   with_term(stored.games, terms, zero)
   theory.plus_zero(worth(stored.games, terms))
 }
@@ -188,10 +187,7 @@ pub proof fn within_terms(games: [Game], terms: [Value], whole: Game) {
 pub proof fn one_term(games: [Game], terms: [Value]) {
   claim if terms.size == 1 { worth(games, terms) == as_game(games, terms[0]) }
 
-  if terms.size > 0 {
-    with_term(games, [], terms[0])
-    theory.plus_zero(as_game(games, terms[0]))
-  }
+  if terms.size > 0 { theory.plus_zero(as_game(games, terms[0])) }
 }
 
 // The sum of the games with these forms, whose ceilings add up to `shift`.
